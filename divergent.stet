@@ -1,0 +1,4 @@
+// A simulated graphics processor that runs thirty-two lanes under one program counter, and shows
+// which branches and pixels of a picture leave lanes idle.
+
+pub module
