@@ -1,0 +1,81 @@
+test "each call adds one instruction, with a new register for its result" {
+  var k = Builder.new(memory_size: 4)
+  two = k.number(2.0)
+  column = k.input(:column)
+  sum = k.add(two, column)
+  k.assign(two, sum)
+
+  kernel = k.finish()
+  expect kernel.register_count == 3 and kernel.memory_size == 4
+  expect kernel.code == [
+    :compute(:set(two, 2.0)),
+    :compute(:input(column, :column)),
+    :compute(:binary(sum, :add, two, column)),
+    :compute(:unary(two, :same, sum)),
+  ]
+}
+
+test "labels become positions, whether they're behind, ahead or at the end" {
+  var k = Builder.new()
+  (top, end) = (k.label(), k.label())
+  flag = k.number(1.0)
+  k.place(top)
+  k.branch_if("leave", flag, end)
+  k.branch_unless("again", flag, top)
+  k.jump(top)
+  k.halt()
+  k.place(end)
+
+  kernel = k.finish()
+  expect kernel.code[1..] == [:branch(0), :branch(1), :jump(1), :jump(5)]
+  expect kernel.branches.map(b => (b.name, b.at, b.if_true, b.if_false))
+    == [("leave", 1, 5, 2), ("again", 2, 3, 1)]
+}
+
+test "a label has to be placed only if something goes to it" {
+  var k = Builder.new()
+  nowhere = k.label()
+  flag = k.number(1.0)
+  expect k.finish() succeeds
+  k.branch_if("lost", flag, nowhere)
+  expect k.finish() fails :unplaced_label(1)
+}
+
+test "a label can't be in two places, and the first mistake is the one reported" {
+  var k = Builder.new()
+  label = k.label()
+  for _ in 0..3 {
+    k.place(label)
+    k.halt()
+  }
+
+  expect k.finish() fails :label_placed_twice(1)
+}
+
+test "a label that this builder doesn't have is refused" {
+  var other = Builder.new(), k = Builder.new()
+  label = other.label()
+  match each(0..3) {
+    0 => k.place(label)
+    1 => k.jump(label)
+    else => k.branch_if("astray", k.register(), label)
+  }
+
+  expect k.finish() fails :foreign_label(0)
+}
+
+test "a register that this builder doesn't have is refused" {
+  var other = Builder.new(), k = Builder.new()
+  _ = other.register()
+  (own, foreign) = (k.register(), other.register())
+  match each(0..4) {
+    0 => k.assign(foreign, own)
+    1 => k.paint(own, own, foreign)
+    2 => k.emit(:select(own, own, own, foreign))
+    else => k.branch_if("astray", foreign, k.label())
+  }
+
+  expect k.finish() fails :foreign_register(0)
+}
+
+expect "{BuildError.unplaced_label(3)}" == "instruction 3 goes to a label that was never placed"

@@ -1,0 +1,36 @@
+// A finished program, in the form that the processor runs.
+import ./operations { Operation, Register }
+
+// An instruction's place in a kernel's code. The code's size stands for the end of the kernel.
+pub type Position = Size
+
+pub type Instruction =
+  | compute(Operation)
+  | jump(to: Position)
+  | branch(index: Size)  // An index into the kernel's branches.
+
+pub data Branch {
+  name: Text,
+  at: Position,
+  condition: Register,
+  if_true: Position,
+  if_false: Position,
+}
+
+// Every lane starts at the first instruction, and has finished when it reaches the end.
+pub type Kernel {
+  pub readonly code: List<Instruction>,
+  pub readonly branches: List<Branch>,  // These are in the order of the code.
+  pub readonly register_count: Size,
+  pub readonly memory_size: Size,  // The cells of memory that each lane has.
+}
+
+// The builder has checked that the code names only its own positions, branches and registers.
+internal fn Kernel.assemble(
+  take code: List<Instruction>,
+  take branches: List<Branch>,
+  register_count: Size,
+  memory_size: Size,
+) -> Kernel {
+  Kernel { code, branches, register_count, memory_size }
+}
