@@ -32,6 +32,22 @@ test "labels become positions, whether they're behind, ahead or at the end" {
     == [("leave", 1, 5, 2), ("again", 2, 3, 1)]
 }
 
+test "a branch rejoins where its sides meet, which is the end if one of them can halt" {
+  halts = each(false, true)
+  var k = Builder.new()
+  (other_side, after) = (k.label(), k.label())
+  flag = k.register()
+  k.branch_if("side", flag, other_side)
+  if halts { k.halt() } else { k.jump(after) }
+  k.place(other_side)
+  k.assign(flag, flag)
+  k.place(after)
+  k.paint(flag, flag, flag)
+
+  kernel = k.finish()
+  expect kernel.rejoin_point(kernel.branches[0]) == if halts { 4 } else { 3 }
+}
+
 test "a label has to be placed only if something goes to it" {
   var k = Builder.new()
   nowhere = k.label()

@@ -1,5 +1,6 @@
 // A finished program, in the form that the processor runs.
 import ./operations { Operation, Register }
+import ./post_dominators
 
 // An instruction's place in a kernel's code. The code's size stands for the end of the kernel.
 pub type Position = Size
@@ -21,6 +22,7 @@ pub data Branch {
 pub type Kernel {
   pub readonly code: List<Instruction>,
   pub readonly branches: List<Branch>,  // These are in the order of the code.
+  meeting_points: List<Position>,       // Each instruction's immediate post-dominator.
   pub readonly register_count: Size,
   pub readonly memory_size: Size,  // The cells of memory that each lane has.
 }
@@ -32,5 +34,19 @@ internal fn Kernel.assemble(
   register_count: Size,
   memory_size: Size,
 ) -> Kernel {
-  Kernel { code, branches, register_count, memory_size }
+  var graph = List<post_dominators.Successors>()
+  for at, instruction in code {
+    graph.push(match instruction {
+      :compute(_) => (at + 1, at + 1)
+      :jump(to) => (to, to)
+      :branch(index) => (branches[index].if_true, branches[index].if_false)
+    })
+  }
+
+  meeting_points = post_dominators.immediate(graph)
+  Kernel { code, branches, meeting_points, register_count, memory_size }
 }
+
+// Returns where lanes that part at a branch run together again, which is its immediate
+// post-dominator. That's the end of the kernel if they meet no sooner, or if no side can end.
+pub fn Kernel.rejoin_point(self, branch: Branch) -> Position { @meeting_points[branch.at] }
