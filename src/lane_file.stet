@@ -1,0 +1,193 @@
+// The registers, memory and colors of thirty-two lanes, and what an operation does to them.
+import ./operations { Binary, Input, Operation, Register, Unary }
+
+pub const lane_count = 32
+
+pub type Lane = Int where 0 <= it < lane_count
+
+// A set of lanes, in which bit k stands for lane k.
+pub type Mask = u32
+
+pub inline fn has(mask: Mask, lane: Lane) -> Bool { (mask & (u32(1) << lane)) != 0 }
+
+// One value for each lane. They lie side by side so that an operation becomes vector instructions.
+pub type Row = [F64; lane_count]
+
+pub data Color { red: u8 = 0, green: u8 = 0, blue: u8 = 0 }
+
+// What the lanes can read and can't change.
+pub data Surroundings { columns: Row, rows: Row, width: F64, height: F64, table: [F64] }
+
+pub type LaneFile {
+  pub readonly registers: List<Row>,
+  pub readonly memory: List<Row>,
+  pub readonly colors: [Color; lane_count],
+}
+
+const zeros: Row = [0.0; lane_count]
+
+pub fn LaneFile.new(register_count: Size, memory_size: Size) -> LaneFile {
+  LaneFile {
+    registers: List.filled(register_count, zeros),
+    memory: List.filled(memory_size, zeros),
+    colors: [Color {}; lane_count],
+  }
+}
+
+// Runs the operation in the active lanes. Returns those that gave it a bad address, which it leaves
+// as they were.
+pub inline fn LaneFile.execute(
+  edit self,
+  operation: Operation,
+  active: Mask,
+  around: Surroundings,
+) -> Mask {
+  match operation {
+    :set(to, value) => @write(to, [value; lane_count], active)
+    :input(to, input) => @write(to, around.row(input), active)
+    :unary(to, op, a) => @write(to, unary_row(op, @registers[a.number], active), active)
+    :binary(to, op, a, b) => {
+      @write(to, binary_row(op, @registers[a.number], @registers[b.number]), active)
+    }
+    :select(to, condition, a, b) => {
+      chosen = select_row(@registers[condition.number], @registers[a.number], @registers[b.number])
+      @write(to, chosen, active)
+    }
+    :load(to, address) => return @load(to, address, active)
+    :store(address, from) => return @store(address, from, active)
+    :look_up(to, address) => return @look_up(to, address, active, around.table)
+    :paint(red, green, blue) => @paint(red, green, blue, active)
+  }
+
+  0
+}
+
+// Returns the lanes in which the register is true, whether or not they're active.
+pub inline fn LaneFile.true_lanes(self, condition: Register) -> Mask {
+  values = @registers[condition.number]
+  var found: Mask = 0
+  for lane in 0..lane_count {
+    found |= if values[lane] != 0.0 { u32(1) << lane } else { 0 }
+  }
+
+  found
+}
+
+inline fn LaneFile.write(edit self, to: Register, values: Row, active: Mask) {
+  edit row = @registers[to.number]
+  for lane in 0..lane_count {
+    row[lane] = if has(active, lane) { values[lane] } else { row[lane] }
+  }
+}
+
+fn LaneFile.load(edit self, to: Register, address: Register, active: Mask) -> Mask {
+  var faulted: Mask = 0
+  for lane in 0..lane_count {
+    if not has(active, lane) { continue }
+    match cell_at(@registers[address.number][lane], @memory.size) {
+      some(cell) => @registers[to.number][lane] = @memory[cell][lane]
+      none => faulted |= u32(1) << lane
+    }
+  }
+
+  faulted
+}
+
+fn LaneFile.store(edit self, address: Register, from: Register, active: Mask) -> Mask {
+  var faulted: Mask = 0
+  for lane in 0..lane_count {
+    if not has(active, lane) { continue }
+    match cell_at(@registers[address.number][lane], @memory.size) {
+      some(cell) => @memory[cell][lane] = @registers[from.number][lane]
+      none => faulted |= u32(1) << lane
+    }
+  }
+
+  faulted
+}
+
+fn LaneFile.look_up(
+  edit self,
+  to: Register,
+  address: Register,
+  active: Mask,
+  table: [F64],
+) -> Mask {
+  var faulted: Mask = 0
+  for lane in 0..lane_count {
+    if not has(active, lane) { continue }
+    match cell_at(@registers[address.number][lane], table.size) {
+      some(cell) => @registers[to.number][lane] = table[cell]
+      none => faulted |= u32(1) << lane
+    }
+  }
+
+  faulted
+}
+
+fn LaneFile.paint(edit self, red: Register, green: Register, blue: Register, active: Mask) {
+  for lane in 0..lane_count {
+    if not has(active, lane) { continue }
+    @colors[lane] = Color {
+      red: channel(@registers[red.number][lane]),
+      green: channel(@registers[green.number][lane]),
+      blue: channel(@registers[blue.number][lane]),
+    }
+  }
+}
+
+// An address with a fraction is refused and not rounded, since it's most likely a slip.
+inline fn cell_at(address: F64, size: Size) -> Size? {
+  cell = try address.to_int(0, Int.max_value())
+  if cell < size and F64(cell) == address { cell } else { none }
+}
+
+// A level that's out of range is clamped, as on a real display, and a NaN is dark.
+inline fn channel(level: F64) -> u8 { u8((level * 255.0 + 0.5).to_int_clamped(0, 255)) }
+
+inline fn Surroundings.row(self, input: Input) -> Row {
+  match input {
+    :column => @columns
+    :row => @rows
+    :width => [@width; lane_count]
+    :height => [@height; lane_count]
+  }
+}
+
+// The functions that have no vector instruction are slow, so they skip the masked lanes.
+inline fn unary_row(op: Unary, a: Row, active: Mask) -> Row {
+  match op {
+    :same => a
+    :negate => row_by(lane => -a[lane])
+    :abs => row_by(lane => a[lane].abs())
+    :floor => row_by(lane => a[lane].floor())
+    :sqrt => row_by(lane => a[lane].sqrt())
+    :log2 => row_by(lane => if has(active, lane) { a[lane].log2() } else { 0.0 })
+    :sin => row_by(lane => if has(active, lane) { a[lane].sin() } else { 0.0 })
+    :cos => row_by(lane => if has(active, lane) { a[lane].cos() } else { 0.0 })
+  }
+}
+
+inline fn binary_row(op: Binary, a: Row, b: Row) -> Row {
+  match op {
+    :add => row_by(lane => a[lane] + b[lane])
+    :subtract => row_by(lane => a[lane] - b[lane])
+    :multiply => row_by(lane => a[lane] * b[lane])
+    :divide => row_by(lane => a[lane] / b[lane])
+    :min => row_by(lane => a[lane].min_ignoring_nan(b[lane]))
+    :max => row_by(lane => a[lane].max_ignoring_nan(b[lane]))
+    :less => row_by(lane => if a[lane] < b[lane] { 1.0 } else { 0.0 })
+    :at_most => row_by(lane => if a[lane] <= b[lane] { 1.0 } else { 0.0 })
+    :equal => row_by(lane => if a[lane] == b[lane] { 1.0 } else { 0.0 })
+  }
+}
+
+inline fn select_row(condition: Row, if_true: Row, if_false: Row) -> Row {
+  row_by(lane => if condition[lane] != 0.0 { if_true[lane] } else { if_false[lane] })
+}
+
+inline fn row_by(value_of: fn(Lane) -> F64) -> Row {
+  var row = zeros
+  for lane in 0..lane_count { row[lane] = value_of(lane) }
+  row
+}

@@ -1,0 +1,97 @@
+import random
+import ../tests/lone_lane { LoneLane, World }
+
+// These include good addresses, addresses that are nearly good, and values that compare oddly.
+const odd_values: List<F64> = [
+  0.0,
+  -0.0,
+  1.0,
+  2.0,
+  3.0,
+  4.0,
+  -1.0,
+  0.5,
+  -0.5,
+  0.3,
+  1e19,
+  1e300,
+  F64.infinity(),
+  F64.nan(),
+]
+
+const table: List<F64> = [7.0, 8.0, 9.0, 10.0]
+
+fn odd_rows(edit rng: random.Rng, count: Size) -> List<Row> {
+  List.filled_by(count, _ => row_by(_ => odd_values[rng.below(odd_values.size)]))
+}
+
+// Lists an operation of every kind. With three registers, operands are often the same one.
+fn every_operation(edit rng: random.Rng) -> List<Operation> {
+  [a, b, c, d] = List.filled_by(4, _ => Register.numbered(rng.below(3))) else panic("there are 4")
+  others: List<Operation> = [
+    :set(a, 2.5),
+    :select(a, b, c, d),
+    :load(a, b),
+    :store(a, b),
+    :look_up(a, b),
+    :paint(a, b, c),
+  ]
+
+  others
+    + Input.all.map(input => Operation.input(a, input))
+    + Unary.all.map(op => Operation.unary(a, op, b))
+    + Binary.all.map(op => Operation.binary(a, op, b, c))
+}
+
+fn LaneFile.lane(self, lane: Lane) -> LoneLane {
+  LoneLane {
+    registers: @registers.map(row => row[lane]),
+    memory: @memory.map(row => row[lane]),
+    color: @colors[lane],
+  }
+}
+
+// Unlike the floats, their bits tell 0 from -0, and make a NaN equal to itself.
+fn exact_contents(lane: LoneLane) -> (List<u64>, Color) {
+  ((lane.registers + lane.memory).map(value => value.bits()), lane.color)
+}
+
+test "an active lane does what it would alone, and a masked one does nothing" (seed: u32) {
+  var rng = random.new(seed)
+  active = [0, u32.max_value(), u32.wrap(rng.next()), u32.wrap(rng.next())][rng.below(4)]
+  before = LaneFile {
+    registers: odd_rows(edit rng, 3),
+    memory: odd_rows(edit rng, 3),
+    colors: [Color { red: 1, green: 2, blue: 3 }; lane_count],
+  }
+
+  columns = row_by(lane => F64(lane))
+  around = Surroundings { columns, rows: [5.0; lane_count], width: 40.0, height: 6.0, table }
+  for operation in every_operation(edit rng) {
+    var after = copy before
+    faulted = after.execute(operation, active, around)
+    for lane in 0..lane_count {
+      var alone = before.lane(lane)
+      world = World { column: lane, row: 5, width: 40, height: 6, table }
+      is_active = (active >> lane) % 2 == 1
+      faults = is_active and not alone.apply(operation, world)
+      expect exact_contents(after.lane(lane)) == exact_contents(alone)
+      expect ((faulted >> lane) % 2 == 1) == faults
+    }
+  }
+}
+
+test "any value but zero is true, even a NaN" {
+  var file = LaneFile.new(1, 0)
+  file.registers[0][..4].copy_from([-0.0, -1.0, F64.nan(), 0.0])
+  file.registers[0][31] = 0.1
+  expect file.true_lanes(Register.numbered(0)) == 0x8000_0006
+}
+
+test channel {
+  -1.0      => 0
+  F64.nan() => 0
+  0.5       => 128
+  1.0       => 255
+  1e300     => 255
+}

@@ -1,0 +1,87 @@
+// The plain version of a lane, which runs by itself and has no mask. It shares no code with the
+// processor, so that one slip can't change both.
+import ../src/lane_file { Color }
+import ../src/operations { Binary, Operation, Unary }
+
+pub data World { column: Int, row: Int, width: Int, height: Int, table: List<F64> }
+
+pub data LoneLane { registers: List<F64>, memory: List<F64>, color: Color = Color {} }
+
+// Returns false for a bad address.
+pub fn LoneLane.apply(edit self, operation: Operation, world: World) -> Bool {
+  match operation {
+    :set(to, value) => @registers[to.number] = value
+    :input(to, :column) => @registers[to.number] = F64(world.column)
+    :input(to, :row) => @registers[to.number] = F64(world.row)
+    :input(to, :width) => @registers[to.number] = F64(world.width)
+    :input(to, :height) => @registers[to.number] = F64(world.height)
+    :unary(to, op, a) => @registers[to.number] = unary(op, @registers[a.number])
+    :binary(to, op, a, b) => {
+      @registers[to.number] = binary(op, @registers[a.number], @registers[b.number])
+    }
+    :select(to, condition, a, b) => {
+      from = if @registers[condition.number] == 0.0 { b } else { a }
+      @registers[to.number] = @registers[from.number]
+    }
+    :load(to, address) => {
+      cell = find_cell(@memory, @registers[address.number]) else return false
+      @registers[to.number] = @memory[cell]
+    }
+    :store(address, from) => {
+      cell = find_cell(@memory, @registers[address.number]) else return false
+      @memory[cell] = @registers[from.number]
+    }
+    :look_up(to, address) => {
+      cell = find_cell(world.table, @registers[address.number]) else return false
+      @registers[to.number] = world.table[cell]
+    }
+    :paint(red, green, blue) => {
+      @color.red = brightness(@registers[red.number])
+      @color.green = brightness(@registers[green.number])
+      @color.blue = brightness(@registers[blue.number])
+    }
+  }
+
+  true
+}
+
+fn find_cell(cells: [F64], address: F64) -> Int? {
+  for cell in 0..cells.size {
+    if F64(cell) == address { return cell }
+  }
+
+  none
+}
+
+fn brightness(level: F64) -> u8 {
+  if level >= 1.0 { return 255 }
+  if not (level > 0.0) { return 0 }
+  u8((level * 255.0 + 0.5).floor().to_int() else panic("the level is between 0 and 1"))
+}
+
+fn unary(op: Unary, a: F64) -> F64 {
+  match op {
+    :same => a
+    :negate => -a
+    :abs => a.abs()
+    :floor => a.floor()
+    :sqrt => a.sqrt()
+    :log2 => a.log2()
+    :sin => a.sin()
+    :cos => a.cos()
+  }
+}
+
+fn binary(op: Binary, a: F64, b: F64) -> F64 {
+  match op {
+    :add => a + b
+    :subtract => a - b
+    :multiply => a * b
+    :divide => a / b
+    :min => if a.is_nan() or b < a { b } else { a }
+    :max => if a.is_nan() or b > a { b } else { a }
+    :less => F64(Int(a < b))
+    :at_most => F64(Int(a <= b))
+    :equal => F64(Int(a == b))
+  }
+}
