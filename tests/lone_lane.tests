@@ -1,11 +1,43 @@
 // The plain version of a lane, which runs by itself and has no mask. It shares no code with the
 // processor, so that one slip can't change both.
+import ../src/kernel { Kernel }
 import ../src/lane_file { Color }
 import ../src/operations { Binary, Operation, Unary }
+import ../src/warp { Outcome }
 
 pub data World { column: Int, row: Int, width: Int, height: Int, table: List<F64> }
 
 pub data LoneLane { registers: List<F64>, memory: List<F64>, color: Color = Color {} }
+
+// The path lists the position of each instruction that the lane ran.
+pub data Run { outcome: Outcome, path: List<Int>, lane: LoneLane }
+
+pub fn run(kernel: Kernel, world: World, step_limit: Int) -> Run {
+  var at: Size = 0, path = List<Int>()
+  var lane = LoneLane {
+    registers: List.filled(kernel.register_count, 0.0),
+    memory: List.filled(kernel.memory_size, 0.0),
+  }
+
+  while at < kernel.code.size {
+    if path.size == step_limit { return Run { outcome: :runaway(at), path, lane } }
+    path.push(at)
+    match kernel.code[at] {
+      :compute(operation) => {
+        if not lane.apply(operation, world) { return Run { outcome: :bad_address(at), path, lane } }
+        at += 1
+      }
+      :jump(to) => at = to
+      :branch(index) => {
+        branch = kernel.branches[index]
+        is_false = lane.registers[branch.condition.number] == 0.0
+        at = if is_false { branch.if_false } else { branch.if_true }
+      }
+    }
+  }
+
+  Run { outcome: :finished(lane.color), path, lane }
+}
 
 // Returns false for a bad address.
 pub fn LoneLane.apply(edit self, operation: Operation, world: World) -> Bool {

@@ -1,0 +1,97 @@
+import random
+import ./builder { Builder }
+import ../tests/lone_lane { World }
+import ../tests/tangled_kernels { table, tangled_kernel }
+
+const all_lanes = u32.max_value()
+
+fn run_row(kernel: Kernel, lanes: Mask = all_lanes, step_limit: Size = 1000) -> Warp {
+  var columns = [0.0; lane_count]
+  for lane in 0..lane_count { columns[lane] = F64(lane) }
+  around = Surroundings { columns, rows: [1.0; lane_count], width: 32.0, height: 3.0, table }
+  run(kernel, lanes, around, step_limit)
+}
+
+fn alone(kernel: Kernel, lane: Lane, step_limit: Size) -> lone_lane.Run {
+  lone_lane.run(kernel, World { column: lane, row: 1, width: 32, height: 3, table }, step_limit)
+}
+
+// Lane n goes around n times, so it runs 4 + 3 * n instructions.
+fn countdown() -> Kernel {
+  var k = Builder.new()
+  (top, done) = (k.label(), k.label())
+  (left, one) = (k.input(:column), k.number(1.0))
+  k.place(top)
+  k.branch_unless("more", left, done)
+  k.emit(:binary(left, :subtract, left, one))
+  k.jump(top)
+  k.place(done)
+  k.paint(one, left, left)
+  k.finish()
+}
+
+const red = Color { red: 255 }
+
+test "every lane can leave a loop on a different pass" {
+  warp = run_row(countdown())
+  for lane in 0..lane_count {
+    expect warp.outcome(lane) == :finished(red) and warp.steps[lane] == 4 + 3 * lane
+  }
+}
+
+test "a lane may use exactly its limit, and those that need more don't hold it back" {
+  warp = run_row(countdown(), step_limit: 10)
+  expect warp.outcome(2) == :finished(red) and warp.steps[2] == 10
+  expect warp.outcome(3) == :runaway(4) and warp.steps[3] == 10
+  expect run_row(countdown(), step_limit: 9).outcome(2) == :runaway(5)
+}
+
+test "a kernel with no way out is stopped" {
+  var k = Builder.new()
+  top = k.label()
+  k.place(top)
+  k.jump(top)
+  expect run_row(k.finish()).outcome(each(0, 31)) == :runaway(0)
+}
+
+test "an empty kernel needs no steps" {
+  expect run_row(Builder.new().finish(), step_limit: 0).outcome(0) == :finished(Color {})
+}
+
+test "a bad address stops only the lane that has it" {
+  var k = Builder.new(memory_size: 2)
+  (address, one, zero) = (k.input(:column), k.number(1.0), k.register())
+  k.store(address, one)
+  k.paint(k.load(address), zero, zero)
+
+  warp = run_row(k.finish())
+  expect warp.outcome(1) == :finished(red) and warp.outcome(2) == :bad_address(2)
+}
+
+test "each lane ends as it would alone, down to its registers and memory" (seed: u32) {
+  var rng = random.new(seed)
+  kernel = tangled_kernel(edit rng)
+  lanes = if rng.chance(0.7) { all_lanes } else { u32.wrap(rng.next()) }
+  step_limit = rng.below(400)
+  warp = run_row(kernel, lanes, step_limit)
+
+  for lane in 0..lane_count {
+    is_launched = (lanes >> lane) % 2 == 1
+    expected = alone(kernel, lane, if is_launched { step_limit } else { 0 })
+    if is_launched { expect warp.outcome(lane) == expected.outcome }
+    expect warp.steps[lane] == expected.path.size
+    expect (warp.file.registers + warp.file.memory).map(row => row[lane].bits())
+      == (expected.lane.registers + expected.lane.memory).map(value => value.bits())
+  }
+}
+
+test "the generated kernels mix every outcome in one warp" {
+  expect List.filled_by(100, seed => seed).any(seed => {
+    var rng = random.new(seed)
+    warp = run_row(tangled_kernel(edit rng), step_limit: 200)
+    outcomes = List.filled_by(lane_count, lane => warp.outcome(lane))
+    outcomes.any(outcome => outcome is :finished(_))
+      and outcomes.any(outcome => outcome is :runaway(_))
+      and outcomes.any(outcome => outcome is :bad_address(_))
+  })
+}
