@@ -6,6 +6,7 @@
 import masks
 import ./kernel { Kernel, Position }
 import ./lane_file { Color, Lane, LaneFile, Mask, Surroundings, has, lane_count }
+import ./tally { BranchTally, Tally }
 
 // How a lane ended. A lane that never paints finishes black.
 pub type Outcome =
@@ -13,8 +14,15 @@ pub type Outcome =
   | runaway(at: Position)      // It had used all its steps when it came to this instruction.
   | bad_address(at: Position)  // This load, store or look-up named a cell that doesn't exist.
 
-// A branch at which lanes disagreed, and haven't rejoined yet.
-type Split { rejoin: Position, parked: Mask, parked_at: Position }
+// A branch at which lanes disagreed, and haven't rejoined yet. An idle lane is parked in just one
+// split, and that split's branch takes the blame for it.
+type Split {
+  branch: Size,
+  rejoin: Position,
+  parked: Mask,
+  parked_at: Position,
+  parked_since: Size,  // How many instructions had been issued.
+}
 
 pub type Warp {
   file: LaneFile,
@@ -23,27 +31,51 @@ pub type Warp {
   splits: List<Split> = [],  // Each has fewer lanes than the one below, so there are at most 31.
   stops: [Outcome?; lane_count] = [none; lane_count],
   pub readonly steps: [Int; lane_count] = [0; lane_count],  // The instructions that each lane ran.
+  absent: Mask,                                             // The lanes that have no pixel.
+  stopped: Mask = 0,
+  issued: Size = 0,
+  idle_at_branches: Size = 0,
+  idle_stopped: Size = 0,
 }
 
-// Runs the given lanes until each has finished or been stopped.
+// Runs the given lanes until each has finished or been stopped, and adds to the branches' counts.
 //
 // The step limit is on each lane's own steps. A limit on the warp's would let a slow lane cut its
 // neighbors short, and their pixels would differ from what they'd make alone.
-pub simd fn run(kernel: Kernel, lanes: Mask, around: Surroundings, step_limit: Size) -> Warp {
-  var warp = Warp { file: LaneFile.new(kernel.register_count, kernel.memory_size), active: lanes }
+pub simd fn run(
+  kernel: Kernel,
+  lanes: Mask,
+  around: Surroundings,
+  step_limit: Size,
+  edit branches: [BranchTally],
+) -> Warp {
+  require branches.size == kernel.branches.size
+
+  file = LaneFile.new(kernel.register_count, kernel.memory_size)
+  var warp = Warp { file, active: lanes, absent: ~lanes }
   loop {
     rejoin = warp.splits.last()?.rejoin else kernel.code.size
     if warp.active != 0 and warp.at != rejoin {
-      warp.advance(kernel, around, rejoin, step_limit)
+      warp.advance(kernel, around, rejoin, step_limit, edit branches)
     } else if warp.splits.is_empty() {
       return warp
     } else {
-      warp.end_side()
+      warp.end_side(edit branches)
     }
   }
 }
 
 pub fn Warp.outcome(self, lane: Lane) -> Outcome { @stops[lane] else :finished(@file.colors[lane]) }
+
+pub fn Warp.tally(self) -> Tally {
+  Tally {
+    issued: @issued,
+    active: @steps.sum(),
+    idle_at_branches: @idle_at_branches,
+    idle_stopped: @idle_stopped,
+    idle_off_picture: @absent.count_ones() * @issued,
+  }
+}
 
 // Why a stretch of instructions under one mask came to an end.
 type Pause = arrived | out_of_steps | faulted(Mask) | disagreed(branch: Size, true_lanes: Mask)
@@ -56,8 +88,12 @@ inline fn Warp.advance(
   around: Surroundings,
   rejoin: Position,
   step_limit: Size,
+  edit branches: [BranchTally],
 ) {
-  (issued, pause) = @run_stretch(kernel, around, rejoin, step_limit - @most_active_steps())
+  allowance = step_limit - @most_active_steps()
+  (issued, pause) = @run_stretch(kernel, around, rejoin, allowance, edit branches)
+  @issued += issued
+  @idle_stopped += @stopped.count_ones() * issued
   for lane in 0..lane_count {
     @steps[lane] += if has(@active, lane) { issued } else { 0 }
   }
@@ -69,7 +105,10 @@ inline fn Warp.advance(
       @stop(lanes, :bad_address(@at))
       @at += 1
     }
-    :disagreed(branch, true_lanes) => @split(kernel, branch, true_lanes)
+    :disagreed(branch, true_lanes) => {
+      branches[branch].splits += 1
+      @split(kernel, branch, true_lanes)
+    }
   }
 }
 
@@ -81,6 +120,7 @@ inline fn Warp.run_stretch(
   around: Surroundings,
   rejoin: Position,
   allowance: Int,
+  edit branches: [BranchTally],
 ) -> (Int, Pause) {
   var issued = 0
   while @at != rejoin {
@@ -95,6 +135,7 @@ inline fn Warp.run_stretch(
       :jump(to) => @at = to
       :branch(index) => {
         branch = kernel.branches[index]
+        branches[index].issued += 1
         true_lanes = @file.true_lanes(branch.condition) & @active
         if true_lanes != 0 and true_lanes != @active {
           return (issued, :disagreed(index, true_lanes))
@@ -124,6 +165,7 @@ fn Warp.exhausted_lanes(self, step_limit: Size) -> Mask {
 // Takes active lanes out of the warp for good. No split holds them, so they never come back.
 fn Warp.stop(edit self, lanes: Mask, outcome: Outcome) {
   @active &= ~lanes
+  @stopped |= lanes
   for lane in 0..lane_count {
     if has(lanes, lane) { @stops[lane] = outcome }
   }
@@ -132,9 +174,11 @@ fn Warp.stop(edit self, lanes: Mask, outcome: Outcome) {
 fn Warp.split(edit self, kernel: Kernel, index: Size, true_lanes: Mask) {
   branch = kernel.branches[index]
   @splits.push(Split {
+    branch: index,
     rejoin: kernel.rejoin_point(branch),
     parked: @active & ~true_lanes,
     parked_at: branch.if_false,
+    parked_since: @issued,
   })
 
   @active = true_lanes
@@ -142,13 +186,17 @@ fn Warp.split(edit self, kernel: Kernel, index: Size, true_lanes: Mask) {
 }
 
 // The running side of the newest split is over, since its lanes have arrived or have all stopped.
-fn Warp.end_side(edit self) {
+fn Warp.end_side(edit self, edit branches: [BranchTally]) {
   split = @splits.pop() else panic("a side belongs to a split")
+  idle = split.parked.count_ones() * (@issued - split.parked_since)
+  @idle_at_branches += idle
+  branches[split.branch].idle += idle
+
   @at = split.parked_at
   if split.parked_at == split.rejoin {
     @active |= split.parked
   } else {
-    @splits.push(Split { ..split, parked: @active, parked_at: split.rejoin })
+    @splits.push(Split { ..split, parked: @active, parked_at: split.rejoin, parked_since: @issued })
     @active = split.parked
   }
 }

@@ -1,15 +1,26 @@
 import random
 import ./builder { Builder }
+import ../tests/lockstep
 import ../tests/lone_lane { World }
 import ../tests/tangled_kernels { table, tangled_kernel }
 
 const all_lanes = u32.max_value()
 
 fn run_row(kernel: Kernel, lanes: Mask = all_lanes, step_limit: Size = 1000) -> Warp {
+  run_and_count(kernel, lanes, step_limit).0
+}
+
+fn run_and_count(
+  kernel: Kernel,
+  lanes: Mask = all_lanes,
+  step_limit: Size = 1000,
+) -> (Warp, List<BranchTally>) {
   var columns = [0.0; lane_count]
   for lane in 0..lane_count { columns[lane] = F64(lane) }
   around = Surroundings { columns, rows: [1.0; lane_count], width: 32.0, height: 3.0, table }
-  run(kernel, lanes, around, step_limit)
+  var branches = List.filled(kernel.branches.size, BranchTally {})
+  warp = run(kernel, lanes, around, step_limit, edit branches)
+  (warp, branches)
 }
 
 fn alone(kernel: Kernel, lane: Lane, step_limit: Size) -> lone_lane.Run {
@@ -94,4 +105,50 @@ test "the generated kernels mix every outcome in one warp" {
       and outcomes.any(outcome => outcome is :runaway(_))
       and outcomes.any(outcome => outcome is :bad_address(_))
   })
+}
+
+test "lanes that leave a loop early wait for the last, and the exit takes the blame" {
+  (warp, branches) = run_and_count(countdown())
+
+  // Lane n waits while lane 31 makes 31 - n more passes. Those add up to 496 passes of 3 steps.
+  expect warp.tally() == Tally { issued: 97, active: 32 * 97 - 1488, idle_at_branches: 1488 }
+  expect branches == [BranchTally { issued: 32, splits: 31, idle: 1488 }]
+}
+
+test "an inner branch is blamed only for the lanes that came to it" {
+  var k = Builder.new()
+  (inner_end, outer_end) = (k.label(), k.label())
+  column = k.input(:column)
+  k.branch_unless("below 8", k.less(column, k.number(8.0)), outer_end)
+  k.branch_unless("below 2", k.less(column, k.number(2.0)), inner_end)
+  k.assign(column, column)
+  k.place(inner_end)
+  k.assign(column, column)
+  k.place(outer_end)
+  k.assign(column, column)
+
+  (warp, branches) = run_and_count(k.finish())
+  expect warp.tally().issued == 10
+  expect branches.map(branch => branch.idle) == [24 * 5, 6 * 1]
+}
+
+test "no branch is blamed for a lane that has stopped or has no pixel" {
+  var k = Builder.new(memory_size: 1)
+  value = k.load(k.input(:column))
+  k.paint(value, value, value)
+  expect run_row(k.finish(), lanes: 0b111).tally()
+    == Tally { issued: 3, active: 7, idle_stopped: 2, idle_off_picture: 29 * 3 }
+}
+
+test "the counts are those of a replay that asks every lane at every step" (seed: u32) {
+  var rng = random.new(seed)
+  kernel = tangled_kernel(edit rng)
+  lanes = if rng.chance(0.7) { all_lanes } else { u32.wrap(rng.next()) }
+  step_limit = rng.below(300)
+  runs = List<lone_lane.Run?>.filled_by(lane_count, lane => {
+    if (lanes >> lane) % 2 == 1 { alone(kernel, lane, step_limit) } else { none }
+  })
+
+  (warp, branches) = run_and_count(kernel, lanes, step_limit)
+  expect (warp.tally(), branches) == lockstep.count(kernel, runs)
 }

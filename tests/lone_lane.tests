@@ -9,34 +9,42 @@ pub data World { column: Int, row: Int, width: Int, height: Int, table: List<F64
 
 pub data LoneLane { registers: List<F64>, memory: List<F64>, color: Color = Color {} }
 
-// The path lists the position of each instruction that the lane ran.
-pub data Run { outcome: Outcome, path: List<Int>, lane: LoneLane }
+pub data Run {
+  outcome: Outcome,
+  path: List<Int>,       // The position of each instruction that the lane ran.
+  true_steps: Set<Int>,  // The places in the path at which a branch's condition was true.
+  lane: LoneLane,
+}
 
 pub fn run(kernel: Kernel, world: World, step_limit: Int) -> Run {
-  var at: Size = 0, path = List<Int>()
+  var at: Size = 0, path = List<Int>(), true_steps = Set<Int>()
   var lane = LoneLane {
     registers: List.filled(kernel.register_count, 0.0),
     memory: List.filled(kernel.memory_size, 0.0),
   }
 
   while at < kernel.code.size {
-    if path.size == step_limit { return Run { outcome: :runaway(at), path, lane } }
+    if path.size == step_limit { return Run { outcome: :runaway(at), path, true_steps, lane } }
     path.push(at)
     match kernel.code[at] {
       :compute(operation) => {
-        if not lane.apply(operation, world) { return Run { outcome: :bad_address(at), path, lane } }
+        if not lane.apply(operation, world) {
+          return Run { outcome: :bad_address(at), path, true_steps, lane }
+        }
+
         at += 1
       }
       :jump(to) => at = to
       :branch(index) => {
         branch = kernel.branches[index]
         is_false = lane.registers[branch.condition.number] == 0.0
+        if not is_false { true_steps.add(path.size - 1) }
         at = if is_false { branch.if_false } else { branch.if_true }
       }
     }
   }
 
-  Run { outcome: :finished(lane.color), path, lane }
+  Run { outcome: :finished(lane.color), path, true_steps, lane }
 }
 
 // Returns false for a bad address.

@@ -1,0 +1,23 @@
+// Counts of where the processor's effort went. A lane step is one lane's part in one instruction.
+import ./lane_file { lane_count }
+
+// Each of the five numbers is counted separately, so the rule below is a real check on them.
+pub data Tally {
+  issued: Size = 0,            // Instructions, each of which takes thirty-two lane steps.
+  active: Size = 0,            // Steps in which the lane ran the instruction.
+  idle_at_branches: Size = 0,  // Steps in which it was masked, since it had gone another way.
+  idle_stopped: Size = 0,      // Steps after it was stopped as a runaway or for a bad address.
+  idle_off_picture: Size = 0,  // Steps of a lane whose pixel would be past the picture's edge.
+} where active + idle_at_branches + idle_stopped + idle_off_picture == lane_count * issued
+
+pub fn Tally.idle(self) -> Int {
+  claim @active + result == 32 * @issued
+
+  @idle_at_branches + @idle_stopped + @idle_off_picture
+}
+
+pub data BranchTally {
+  issued: Size = 0,  // How often the branch was issued.
+  splits: Size = 0,  // How often the active lanes disagreed at it.
+  idle: Size = 0,    // The steps that lanes spent masked because of those splits.
+}
