@@ -4,8 +4,12 @@
 pub module
 
 import ./src/builder
+import ./src/frame
 import ./src/kernel
+import ./src/lane_file
 import ./src/operations
+import ./src/tally
+import ./src/warp
 
 pub type Builder = builder.Builder
 pub type BuildError = builder.BuildError
@@ -20,3 +24,22 @@ pub type Binary = operations.Binary
 pub type Kernel = kernel.Kernel
 pub type Instruction = kernel.Instruction
 pub type Branch = kernel.Branch
+
+pub type Side = frame.Side
+pub type Options = frame.Options
+pub type PatchShape = frame.PatchShape
+
+pub type Frame = frame.Frame
+pub type Patch = frame.Patch
+pub type Pixel = frame.Pixel
+pub type Outcome = warp.Outcome
+pub type Color = lane_file.Color
+pub type Tally = tally.Tally
+pub type BranchReport = frame.BranchReport
+pub type BranchTally = tally.BranchTally
+
+// Runs the kernel once for each pixel, and returns the picture with its counts of idle lanes. A
+// lane that runs away or has a bad address is stopped, and its pixel's outcome says so.
+pub fn render(program: Kernel, width: Side, height: Side, options: Options = Options {}) -> Frame {
+  frame.render(program, width, height, options)
+}

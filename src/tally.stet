@@ -16,8 +16,26 @@ pub fn Tally.idle(self) -> Int {
   @idle_at_branches + @idle_stopped + @idle_off_picture
 }
 
+pub fn Tally.plus(self, other: Tally) -> Tally {
+  Tally {
+    issued: @issued + other.issued,
+    active: @active + other.active,
+    idle_at_branches: @idle_at_branches + other.idle_at_branches,
+    idle_stopped: @idle_stopped + other.idle_stopped,
+    idle_off_picture: @idle_off_picture + other.idle_off_picture,
+  }
+}
+
 pub data BranchTally {
   issued: Size = 0,  // How often the branch was issued.
   splits: Size = 0,  // How often the active lanes disagreed at it.
   idle: Size = 0,    // The steps that lanes spent masked because of those splits.
+}
+
+pub fn BranchTally.plus(self, other: BranchTally) -> BranchTally {
+  BranchTally {
+    issued: @issued + other.issued,
+    splits: @splits + other.splits,
+    idle: @idle + other.idle,
+  }
 }

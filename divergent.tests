@@ -1,0 +1,96 @@
+import random
+import ./tests/lockstep
+import ./tests/lone_lane { World }
+import ./tests/tangled_kernels { table, tangled_kernel }
+
+test "each lane is told where its pixel is, whatever the patches' shape" {
+  var k = Builder.new()
+  scale = k.number(255.0)
+  area = k.multiply(k.input(:width), k.input(:height))
+  k.paint(k.divide(k.input(:column), scale), k.divide(k.input(:row), scale), k.divide(area, scale))
+
+  picture = render(k.finish(), 35, 7, Options { patch_shape: each(PatchShape.all) })
+  for row in 0..7 {
+    for column in 0..35 {
+      expected = Color { red: u8(column), green: u8(row), blue: 245 }
+      expect picture.pixel(column, row).outcome == :finished(expected)
+    }
+  }
+}
+
+test "only the patch that a boundary crosses has idle lanes" {
+  var k = Builder.new()
+  end = k.label()
+  column = k.input(:column)
+  k.branch_unless("left of 10", k.less(column, k.number(10.0)), end)
+  k.paint(column, column, column)
+  k.place(end)
+
+  picture = render(k.finish(), 24, 4)
+  expect picture.patches.map(patch => (patch.left, patch.tally.idle()))
+    == [(0, 0), (8, 24), (16, 0)]
+  expect picture.pixel(9, 0).idle == 0 and picture.pixel(10, 0).idle == 1
+  expect picture.branches == [
+    BranchReport {
+      name: "left of 10",
+      at: 3,
+      tally: BranchTally { issued: 3, splits: 1, idle: 24 },
+    },
+  ]
+}
+
+test "the lanes past the edge of a one-pixel picture are idle" {
+  var k = Builder.new()
+  k.halt()
+  expect render(k.finish(), 1, 1).total == Tally { issued: 1, active: 1, idle_off_picture: 31 }
+}
+
+test "a picture's pixels and counts are those of lanes that run alone" (seed: u32) {
+  var rng = random.new(seed)
+  program = tangled_kernel(edit rng)
+  (width, height, step_limit) = (1 + rng.below(18), 1 + rng.below(9), rng.below(150))
+  shape = PatchShape.all[rng.below(PatchShape.all.size)]
+  picture = render(program, width, height, Options { step_limit, patch_shape: shape, table })
+
+  var seen = Set<(Int, Int)>(), tallies = List<Tally>(), by_branch = List<List<BranchTally>>()
+  for patch in picture.patches {
+    var runs = List<lone_lane.Run?>()
+    for row in patch.top..patch.top + shape.height {
+      for column in patch.left..patch.left + shape.width {
+        if column >= width or row >= height {
+          runs.push(none)
+          continue
+        }
+
+        run = lone_lane.run(program, World { column, row, width, height, table }, step_limit)
+        (active, idle) = (run.path.size, patch.tally.issued - run.path.size)
+        expect picture.pixel(column, row) == Pixel { outcome: run.outcome, active, idle }
+        expect not seen.has((column, row))
+        seen.add((column, row))
+        runs.push(run)
+      }
+    }
+
+    (patch_tally, branch_tallies) = lockstep.count(program, runs)
+    expect patch.tally == patch_tally
+    tallies.push(patch_tally)
+    by_branch.push(branch_tallies)
+  }
+
+  expect seen.size == width * height
+  expect picture.total == Tally {
+    issued: tallies.sum(each => each.issued),
+    active: tallies.sum(each => each.active),
+    idle_at_branches: picture.branches.sum(branch => branch.tally.idle),
+    idle_stopped: tallies.sum(each => each.idle_stopped),
+    idle_off_picture: tallies.sum(each => each.idle_off_picture),
+  }
+
+  for index, branch in picture.branches {
+    expect branch.tally == BranchTally {
+      issued: by_branch.sum(each => each[index].issued),
+      splits: by_branch.sum(each => each[index].splits),
+      idle: by_branch.sum(each => each[index].idle),
+    }
+  }
+}
