@@ -11,6 +11,8 @@ pub type BuildError =
   | label_placed_twice(at: Position)  // This is the second place.
   | foreign_label(at: Position)
   | foreign_register(at: Position)
+  | unmatched_call(at: Position)  // An else, an end or a break doesn't fit the open blocks.
+  | unended_block(at: Position)   // The if or the loop that begins here has no end.
 
 BuildError is Shown {
   fn text(self) -> Text {
@@ -19,6 +21,8 @@ BuildError is Shown {
       :label_placed_twice(at) => "a label is placed for a second time at instruction {at}"
       :foreign_label(at) => "the label at instruction {at} is from another builder"
       :foreign_register(at) => "instruction {at} has a register from another builder"
+      :unmatched_call(at) => "the else, end or break at instruction {at} has no block to match"
+      :unended_block(at) => "the if or loop that begins at instruction {at} is never ended"
     }
   }
 }
@@ -30,11 +34,16 @@ type Draft =
   | branch(name: Text, condition: Register, jumps_if: Bool, to: Label)
   | halt
 
+// An if or a loop that has begun and not ended. Its `end` label isn't placed yet.
+type Block { kind: BlockKind, begins_at: Position, end: Label }
+type BlockKind = if_side | else_side | loop_body(top: Label)
+
 pub type Builder {
   memory_size: Size,
   drafts: List<Draft> = [],
   places: List<Position?> = [],  // Where each label is.
   register_count: Size = 0,
+  open_blocks: List<Block> = [],
   first_mistake: BuildError? = none,
 }
 
@@ -154,9 +163,65 @@ fn Builder.branch(edit self, name: Str, condition: Register, jumps_if: Bool, to:
 // Jumps to the end of the kernel.
 pub fn Builder.halt(edit self) { @drafts.push(:halt) }
 
+// The instructions from here to the matching `begin_else` or `end_if` run if the condition is true.
+pub fn Builder.begin_if(edit self, name: Str, condition: Register) {
+  end = @label()
+  @open_blocks.push(Block { kind: :if_side, begins_at: @drafts.size, end })
+  @branch_unless(name, condition, end)
+}
+
+pub fn Builder.begin_else(edit self) {
+  some(Block { kind: :if_side, begins_at, end: else_start }) =
+    @open_blocks.pop() else return @note(:unmatched_call(@drafts.size))
+
+  end = @label()
+  @jump(end)
+  @place(else_start)
+  @open_blocks.push(Block { kind: :else_side, begins_at, end })
+}
+
+pub fn Builder.end_if(edit self) {
+  match @open_blocks.pop() {
+    some(Block { kind: :if_side | :else_side, end, .. }) => @place(end)
+    else => @note(:unmatched_call(@drafts.size))
+  }
+}
+
+// The instructions from here to the matching `end_loop` repeat until the lane breaks out.
+pub fn Builder.begin_loop(edit self) {
+  (top, end) = (@label(), @label())
+  @place(top)
+  @open_blocks.push(Block { kind: :loop_body(top), begins_at: @drafts.size, end })
+}
+
+pub fn Builder.end_loop(edit self) {
+  some(Block { kind: :loop_body(top), end, .. }) =
+    @open_blocks.pop() else return @note(:unmatched_call(@drafts.size))
+
+  @jump(top)
+  @place(end)
+}
+
+// Leaves the innermost loop, even from inside an if.
+pub fn Builder.break_if(edit self, name: Str, condition: Register) {
+  @break_when(name, condition, true)
+}
+
+pub fn Builder.break_unless(edit self, name: Str, condition: Register) {
+  @break_when(name, condition, false)
+}
+
+fn Builder.break_when(edit self, name: Str, condition: Register, breaks_if: Bool) {
+  match @open_blocks.last_where(block => block.kind is :loop_body(_))?.end {
+    some(end) => @branch(name, condition, breaks_if, end)
+    none => @note(:unmatched_call(@drafts.size))
+  }
+}
+
 // Returns the kernel, or fails with the first mistake that was made in building it.
 pub fn Builder.finish(self) -> Kernel fails BuildError {
   if @first_mistake is some(mistake) { fail mistake }
+  if @open_blocks.last() is some(block) { fail :unended_block(block.begins_at) }
 
   var code = List<Instruction>(), branches = List<Branch>()
   for at, draft in @drafts {

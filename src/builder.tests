@@ -94,4 +94,47 @@ test "a register that this builder doesn't have is refused" {
   expect k.finish() fails :foreign_register(0)
 }
 
+test "an else, an end or a break needs an open block of its own kind" {
+  var k = Builder.new()
+  flag = k.register()
+  match each(0..8) {
+    0 => k.begin_else()
+    1 => k.end_if()
+    2 => k.end_loop()
+    3 => {
+      k.begin_if("outside a loop", flag)
+      k.break_if("break", flag)
+    }
+    4 => {
+      k.begin_if("if", flag)
+      k.end_loop()
+    }
+    5 => {
+      k.begin_loop()
+      k.end_if()
+    }
+    6 => {
+      k.begin_loop()
+      k.begin_else()
+    }
+    else => {
+      k.begin_if("if", flag)
+      k.begin_else()
+      k.begin_else()
+    }
+  }
+
+  expect k.finish() fails :unmatched_call(k.drafts.size)
+}
+
+test "a block has to be ended" {
+  var k = Builder.new()
+  k.begin_if("if", k.number(1.0))
+  k.begin_else()
+  expect k.finish() fails :unended_block(1)
+  k.end_if()
+  k.begin_loop()
+  expect k.finish() fails :unended_block(3)
+}
+
 expect "{BuildError.unplaced_label(3)}" == "instruction 3 goes to a label that was never placed"
