@@ -8,6 +8,7 @@ import ./src/frame
 import ./src/kernel
 import ./src/lane_file
 import ./src/operations
+import ./src/picture
 import ./src/tally
 import ./src/warp
 
@@ -25,11 +26,12 @@ pub type Kernel = kernel.Kernel
 pub type Instruction = kernel.Instruction
 pub type Branch = kernel.Branch
 
-pub type Side = frame.Side
+pub type Side = picture.Side
 pub type Options = frame.Options
 pub type PatchShape = frame.PatchShape
 
 pub type Frame = frame.Frame
+pub type Picture = picture.Picture
 pub type Patch = frame.Patch
 pub type Pixel = frame.Pixel
 pub type Outcome = warp.Outcome

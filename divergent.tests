@@ -9,11 +9,11 @@ test "each lane is told where its pixel is, whatever the patches' shape" {
   area = k.multiply(k.input(:width), k.input(:height))
   k.paint(k.divide(k.input(:column), scale), k.divide(k.input(:row), scale), k.divide(area, scale))
 
-  picture = render(k.finish(), 35, 7, Options { patch_shape: each(PatchShape.all) })
+  drawn = render(k.finish(), 35, 7, Options { patch_shape: each(PatchShape.all) })
   for row in 0..7 {
     for column in 0..35 {
       expected = Color { red: u8(column), green: u8(row), blue: 245 }
-      expect picture.pixel(column, row).outcome == :finished(expected)
+      expect drawn.pixel(column, row).outcome == :finished(expected)
     }
   }
 }
@@ -26,11 +26,10 @@ test "only the patch that a boundary crosses has idle lanes" {
   k.paint(column, column, column)
   k.place(end)
 
-  picture = render(k.finish(), 24, 4)
-  expect picture.patches.map(patch => (patch.left, patch.tally.idle()))
-    == [(0, 0), (8, 24), (16, 0)]
-  expect picture.pixel(9, 0).idle == 0 and picture.pixel(10, 0).idle == 1
-  expect picture.branches == [
+  drawn = render(k.finish(), 24, 4)
+  expect drawn.patches.map(patch => (patch.left, patch.tally.idle())) == [(0, 0), (8, 24), (16, 0)]
+  expect drawn.pixel(9, 0).idle == 0 and drawn.pixel(10, 0).idle == 1
+  expect drawn.branches == [
     BranchReport {
       name: "left of 10",
       at: 3,
@@ -50,10 +49,10 @@ test "a picture's pixels and counts are those of lanes that run alone" (seed: u3
   program = tangled_kernel(edit rng)
   (width, height, step_limit) = (1 + rng.below(18), 1 + rng.below(9), rng.below(150))
   shape = PatchShape.all[rng.below(PatchShape.all.size)]
-  picture = render(program, width, height, Options { step_limit, patch_shape: shape, table })
+  drawn = render(program, width, height, Options { step_limit, patch_shape: shape, table })
 
   var seen = Set<(Int, Int)>(), tallies = List<Tally>(), by_branch = List<List<BranchTally>>()
-  for patch in picture.patches {
+  for patch in drawn.patches {
     var runs = List<lone_lane.Run?>()
     for row in patch.top..patch.top + shape.height {
       for column in patch.left..patch.left + shape.width {
@@ -64,7 +63,7 @@ test "a picture's pixels and counts are those of lanes that run alone" (seed: u3
 
         run = lone_lane.run(program, World { column, row, width, height, table }, step_limit)
         (active, idle) = (run.path.size, patch.tally.issued - run.path.size)
-        expect picture.pixel(column, row) == Pixel { outcome: run.outcome, active, idle }
+        expect drawn.pixel(column, row) == Pixel { outcome: run.outcome, active, idle }
         expect not seen.has((column, row))
         seen.add((column, row))
         runs.push(run)
@@ -78,15 +77,15 @@ test "a picture's pixels and counts are those of lanes that run alone" (seed: u3
   }
 
   expect seen.size == width * height
-  expect picture.total == Tally {
+  expect drawn.total == Tally {
     issued: tallies.sum(each => each.issued),
     active: tallies.sum(each => each.active),
-    idle_at_branches: picture.branches.sum(branch => branch.tally.idle),
+    idle_at_branches: drawn.branches.sum(branch => branch.tally.idle),
     idle_stopped: tallies.sum(each => each.idle_stopped),
     idle_off_picture: tallies.sum(each => each.idle_off_picture),
   }
 
-  for index, branch in picture.branches {
+  for index, branch in drawn.branches {
     expect branch.tally == BranchTally {
       issued: by_branch.sum(each => each[index].issued),
       splits: by_branch.sum(each => each[index].splits),

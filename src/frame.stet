@@ -1,12 +1,13 @@
 // Renders a picture, with one warp for each patch of it, and keeps the pixels and the counts.
+part frame_views
+
 import parallel
+import unicode
 import ./kernel { Kernel }
-import ./lane_file { Lane, Surroundings, lane_count }
+import ./lane_file { Color, Lane, Surroundings, channel, lane_count }
+import ./picture { Picture, Side }
 import ./tally { BranchTally, Tally }
 import ./warp { Outcome }
-
-// The upper limit is the largest that a PNG file can record.
-pub type Side = Int where 1 <= it < 1 << 31
 
 // How a warp's thirty-two lanes are laid over the picture, in columns by rows.
 pub table PatchShape | width: Int | height: Int {

@@ -143,7 +143,7 @@ inline fn cell_at(address: F64, size: Size) -> Size? {
 }
 
 // A level that's out of range is clamped, as on a real display, and a NaN is dark.
-inline fn channel(level: F64) -> u8 { u8((level * 255.0 + 0.5).to_int_clamped(0, 255)) }
+pub inline fn channel(level: F64) -> u8 { u8((level * 255.0 + 0.5).to_int_clamped(0, 255)) }
 
 inline fn Surroundings.row(self, input: Input) -> Row {
   match input {
