@@ -85,6 +85,79 @@ fn wave(edit k: Builder, angle: Register, phase: F64) -> Register {
   k.add(half, k.multiply(half, k.unary(:cos, k.add(angle, k.number(phase)))))
 }
 
+// A Pythagoras tree of 3-4-5 triangles. Each lane searches the tree for the largest square that
+// holds its point, with a stack in its own memory, so neighbors part and rejoin all through the
+// loop.
+pub fn tree(view: View = View { x: -0.04, y: 2.1, span: 6.8 }, levels: u8 = 13) -> Kernel {
+  var k = Builder.new(memory_size: cells_per_square * (Int(levels) + 1))
+  (zero, one, half) = (k.number(0.0), k.number(1.0), k.number(0.5))
+  stack = Stack { size: k.register(), one }
+  (point_x, point_y) = point_in_view(edit k, view)
+  stack.push(edit k, [point_x, point_y, zero])
+  (found, none_found) = (k.number(F64(levels)), k.number(F64(levels)))
+
+  // A square is the unit square in its own coordinates, and its branches lie within this circle.
+  (circle_y, radius_squared) = (k.number(1.5), k.number(4.3 * 4.3))
+  (left_slope, right_slope) = (k.number(0.75), k.number(-4.0 / 3.0))
+  (apex_x, apex_y) = (k.number(0.64), k.number(1.48))
+
+  k.begin_loop()
+  k.break_unless("squares left", stack.size)
+  (level, y, x) = (stack.pop(edit k), stack.pop(edit k), stack.pop(edit k))
+  above = k.subtract(y, circle_y)
+  is_near = k.less(k.add(k.multiply(x, x), k.multiply(above, above)), radius_squared)
+  k.begin_if("worth a look", k.select(is_near, k.less(level, found), zero))
+
+  (off_x, off_y) = (k.unary(:abs, k.subtract(x, half)), k.unary(:abs, k.subtract(y, half)))
+  k.begin_if("in the square", k.binary(:at_most, k.binary(:max, off_x, off_y), half))
+  k.assign(found, level)
+  k.begin_else()
+  next = k.add(level, one)
+  (left_x, left_y) = turn(edit k, x, k.subtract(y, one), left_slope)
+  stack.push(edit k, [left_x, left_y, next])
+  (right_x, right_y) = turn(edit k, k.subtract(x, apex_x), k.subtract(y, apex_y), right_slope)
+  stack.push(edit k, [right_x, right_y, next])
+  k.end_if()
+
+  k.end_if()
+  k.end_loop()
+
+  k.begin_if("on the tree", k.less(found, none_found))
+  height = k.divide(found, none_found)
+  k.paint(ramp(edit k, height, 0.4, 0.3), ramp(edit k, height, 0.22, 0.8), k.number(0.12))
+  k.begin_else()
+  k.paint(k.number(0.96), k.number(0.95), k.number(0.88))
+  k.end_if()
+  finished(k)
+}
+
+// A square on the stack is the point's x and y in its coordinates, and its level.
+const cells_per_square = 3
+
+// A stack at the start of each lane's memory.
+type Stack { size: Register, one: Register }
+
+fn Stack.push(self, edit k: Builder, values: [Register]) {
+  for value in values {
+    k.store(@size, value)
+    k.emit(:binary(@size, :add, @size, @one))
+  }
+}
+
+fn Stack.pop(self, edit k: Builder) -> Register {
+  k.emit(:binary(@size, :subtract, @size, @one))
+  k.load(@size)
+}
+
+// Returns a point's coordinates in a smaller square, whose base rises at this slope.
+fn turn(edit k: Builder, x: Register, y: Register, slope: Register) -> (Register, Register) {
+  (k.add(x, k.multiply(slope, y)), k.subtract(y, k.multiply(slope, x)))
+}
+
+fn ramp(edit k: Builder, share: Register, from: F64, to: F64) -> Register {
+  k.add(k.number(from), k.multiply(share, k.number(to - from)))
+}
+
 fn finished(k: Builder) -> Kernel {
   k.finish() catch mistake { panic("a sample is built correctly, but {mistake}") }
 }

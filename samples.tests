@@ -53,3 +53,33 @@ test "square patches leave fewer lanes idle than rows do" {
 
   expect idle[0] < idle[1]
 }
+
+// Grows the whole tree from the base of its trunk, and returns the lowest level that has the point.
+fn level_at(p: (F64, F64), a: (F64, F64), b: (F64, F64), level: Int, levels: Int) -> Int {
+  if level == levels { return levels }
+  (dx, dy) = (b.0 - a.0, b.1 - a.1)
+  along = ((p.0 - a.0) * dx + (p.1 - a.1) * dy) / (dx * dx + dy * dy)
+  up = ((p.1 - a.1) * dx - (p.0 - a.0) * dy) / (dx * dx + dy * dy)
+  if 0.0 <= along <= 1.0 and 0.0 <= up <= 1.0 { return level }
+
+  left = (a.0 - dy, a.1 + dx)
+  right = (b.0 - dy, b.1 + dx)
+  apex = (left.0 + 0.64 * dx - 0.48 * dy, left.1 + 0.64 * dy + 0.48 * dx)
+  min(level_at(p, left, apex, level + 1, levels), level_at(p, apex, right, level + 1, levels))
+}
+
+test "the tree's search finds the same squares as growing all of them" {
+  view = View { x: -0.213, y: 2.071, span: 4.567 }
+  picture = render(tree(view, 7), 24, 16)
+  greens = [56, 77, 98, 119, 141, 162, 183, 242]  // One for each level, and then the sky's.
+  for row in 0..16 {
+    for column in 0..24 {
+      level = level_at(point(view, column, row), (0.0, 0.0), (1.0, 0.0), 0, 7)
+      expect picture.pixel(column, row).outcome is :finished(color) and color.green == greens[level]
+    }
+  }
+}
+
+test "a tree with no levels is all sky" {
+  expect render(tree(levels: 0), 1, 1).pixel(0, 0).outcome is :finished(Color { green: 242, .. })
+}

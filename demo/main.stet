@@ -13,7 +13,7 @@ data Arguments {
   step_limit: Size = 100_000,      // the steps after which a lane is stopped
 }
 
-type Sample = mandelbrot | julia
+type Sample = mandelbrot | julia | tree
 
 Arguments is cli.Cli { sample as "SAMPLE", folder as "FOLDER", patch as "--patch" }
 
@@ -22,6 +22,7 @@ fn main() -> u8 {
   kernel = match arguments.sample {
     :mandelbrot => samples.mandelbrot()
     :julia => samples.julia()
+    :tree => samples.tree()
   }
 
   options = Options { patch_shape: arguments.patch, step_limit: arguments.step_limit }
