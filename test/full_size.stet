@@ -1,0 +1,110 @@
+// Checks what only a built program shows: real sizes, real vector instructions and several cores.
+import divergent { Builder, Color, Frame, Kernel, Options }
+import ../samples { View }
+
+const side = 512
+
+// SPEC.md asks for a hundred million lane steps "in seconds".
+const time_allowed = 10s
+
+fn check(holds: Bool, rule: Str) {
+  if not holds { panic("it should be true that {rule}") }
+}
+
+fn timed_render(name: Str, kernel: Kernel, options: Options = Options {}) -> Frame {
+  start = Clock.monotonic()
+  frame = divergent.render(kernel, side, side, options)
+  elapsed = Clock.monotonic() - start
+  lane_steps = 32 * frame.total.issued
+  Console.print("{name}: {lane_steps.with_commas()} lane steps in {elapsed}")
+
+  check(lane_steps >= 100_000_000, "the picture is as much work as SPEC.md speaks of")
+  check(elapsed < time_allowed, "it renders in seconds")
+  check(
+    frame.branches.sum(branch => branch.tally.idle) == frame.total.idle_at_branches,
+    "the cores' counts for the branches add up",
+  )
+
+  frame
+}
+
+// Works out the Julia sample's color directly, and the passes that it takes.
+fn julia_pixel(column: Int, row: Int) -> (Color, Int) {
+  pixel_size = 3.2 / F64(side)
+  var x = (F64(column - side / 2) + 0.5) * pixel_size, y = (F64(side / 2 - row) - 0.5) * pixel_size
+  var passes = 0
+  while x * x + y * y <= 256.0 {
+    if passes == 1000 { return (Color {}, passes) }
+    (x, y) = (x * x - y * y - 0.8, 2.0 * x * y + 0.156)
+    passes += 1
+  }
+
+  angle = max(F64(passes + 5) - (x * x + y * y).log2().log2(), 1.0).log2() * 1.2
+  (Color { red: wave(angle + 0.6), green: wave(angle + 1.2), blue: wave(angle + 1.9) }, passes)
+}
+
+fn wave(angle: F64) -> u8 {
+  u8(((0.5 + 0.5 * angle.cos()) * 255.0 + 0.5).to_int_clamped(0, 255))
+}
+
+fn check_julia() {
+  frame = timed_render("julia", samples.julia(-0.8, 0.156, View { span: 3.2 }, 1000))
+  fixed_steps = frame.pixel(0, 0).active - 14 * julia_pixel(0, 0).1
+  for row in 0..side {
+    for column in 0..side {
+      (color, passes) = julia_pixel(column, row)
+      pixel = frame.pixel(column, row)
+      check(pixel.outcome == :finished(color), "each pixel has the color that it would alone")
+      check(color == Color {} or pixel.active == fixed_steps + 14 * passes, "its steps are its own")
+    }
+  }
+}
+
+fn check_tree() {
+  squares = timed_render("tree", samples.tree())
+  rows = timed_render("tree in rows", samples.tree(), Options { patch_shape: :shape_32x1 })
+  check(squares.count_pixels(outcome => outcome is :finished(_)) == side * side, "all lanes finish")
+  check(squares.image().colors == rows.image().colors, "a pixel doesn't depend on its neighbors")
+  check(squares.total.active == rows.total.active, "nor do its steps")
+}
+
+fn check_runaways() {
+  var k = Builder.new()
+  k.begin_loop()
+  k.end_loop()
+  frame = timed_render("runaways", k.finish(), Options { step_limit: 10_000 })
+  check(
+    frame.count_pixels(outcome => outcome is :runaway(_)) == side * side,
+    "all lanes are stopped",
+  )
+}
+
+// Nothing recurses, so a kernel's depth is limited only by memory.
+fn check_deep_kernel() {
+  depth = 100_000
+  var k = Builder.new()
+  column = k.input(:column)
+  for level in 0..depth {
+    k.begin_loop()
+    k.break_if("deep enough", k.less(column, k.number(F64(level))))
+  }
+
+  for _ in 0..depth {
+    k.break_if("leave", k.number(1.0))
+    k.end_loop()
+  }
+
+  start = Clock.monotonic()
+  kernel = k.finish()
+  Console.print("{kernel.code.size.with_commas()} instructions in {Clock.monotonic() - start}")
+  frame = divergent.render(kernel, 32, 4)
+  check(frame.pixel(31, 0).active == 1 + 33 * 3 + 32 * 2, "a lane goes only as deep as it should")
+}
+
+fn main() {
+  _ = timed_render("mandelbrot", samples.mandelbrot())
+  check_julia()
+  check_tree()
+  check_runaways()
+  check_deep_kernel()
+}
