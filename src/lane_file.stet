@@ -8,7 +8,11 @@ pub type Lane = Int where 0 <= it < lane_count
 // A set of lanes, in which bit k stands for lane k.
 pub type Mask = u32
 
-pub inline fn has(mask: Mask, lane: Lane) -> Bool { (mask & (u32(1) << lane)) != 0 }
+pub inline fn has(mask: Mask, lane: Lane) -> Bool {
+  claim result == ((Int(mask) >> lane) % 2 == 1)
+
+  (mask & (u32(1) << lane)) != 0
+}
 
 // One value for each lane. They lie side by side so that an operation becomes vector instructions.
 pub type Row = [F64; lane_count]
@@ -22,6 +26,22 @@ pub type LaneFile {
   pub readonly registers: List<Row>,
   pub readonly memory: List<Row>,
   pub readonly colors: [Color; lane_count],
+}
+
+// Whether every lane outside the mask has the registers, the memory and the color that it had
+// before.
+pub spec fn LaneFile.differs_only_in(self, mask: Mask, before: LaneFile) -> Bool {
+  rows_differ_only_in(mask, @registers, before.registers)
+    and rows_differ_only_in(mask, @memory, before.memory)
+    and every lane in 0..lane_count { has(mask, lane) or @colors[lane] == before.colors[lane] }
+}
+
+spec fn rows_differ_only_in(mask: Mask, now: [Row], before: [Row]) -> Bool {
+  now.size == before.size and every at in 0..now.size {
+    every lane in 0..lane_count {
+      has(mask, lane) or identical(now[at][lane], before[at][lane])
+    }
+  }
 }
 
 const zeros: Row = [0.0; lane_count]
@@ -42,6 +62,9 @@ pub inline fn LaneFile.execute(
   active: Mask,
   around: Surroundings,
 ) -> Mask {
+  claim @differs_only_in(active, old self)
+  claim (result & ~active) == 0
+
   match operation {
     :set(to, value) => @write(to, [value; lane_count], active)
     :input(to, input) => @write(to, around.row(input), active)
