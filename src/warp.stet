@@ -3,6 +3,8 @@
 // When the active lanes disagree at a branch, those for which it's true run first, and the others
 // are parked on a stack. At the branch's rejoin point the two groups trade places, and when the
 // second gets there too, they run on as one.
+part warp_lemmas
+
 import masks
 import ./kernel { Kernel, Position }
 import ./lane_file { Color, Lane, LaneFile, Mask, Surroundings, has, lane_count }
@@ -37,6 +39,24 @@ pub type Warp {
   idle_at_branches: Size = 0,
   idle_stopped: Size = 0,
 }
+  // Each lane is in just one place: active, parked in one split, stopped or absent.
+  claim (@active & @stopped) == 0
+  claim every split in @splits { (split.parked & (@active | @stopped)) == 0 }
+  claim every i in 0..@splits.size {
+    every j in 0..i { (@splits[i].parked & @splits[j].parked) == 0 }
+  }
+
+  claim @active.count_ones() + parked_count(@splits) + @stopped.count_ones() + @absent.count_ones()
+    == 32
+
+  // Each instruction has taken thirty-two lane steps. A parked lane's are counted when its wait
+  // ends.
+  claim @steps.sum()
+      + @idle_at_branches
+      + uncounted_idle(@splits, @issued)
+      + @idle_stopped
+      + @absent.count_ones() * @issued
+    == 32 * @issued
 
 // Runs the given lanes until each has finished or been stopped, and adds to the branches' counts.
 //
@@ -50,7 +70,9 @@ pub simd fn run(
   edit branches: [BranchTally],
 ) -> Warp {
   require branches.size == kernel.branches.size
+  claim result.is_over()
 
+  proof counts_divide(u32.max_value(), lanes)
   file = LaneFile.new(kernel.register_count, kernel.memory_size)
   var warp = Warp { file, active: lanes, absent: ~lanes }
   loop {
@@ -67,7 +89,15 @@ pub simd fn run(
 
 pub fn Warp.outcome(self, lane: Lane) -> Outcome { @stops[lane] else :finished(@file.colors[lane]) }
 
+pub spec fn Warp.is_over(self) -> Bool { @splits.is_empty() }
+
 pub fn Warp.tally(self) -> Tally {
+  proved require @is_over()
+
+  // So the rule on Tally holds by proof, and not only because it's tested as the record is made.
+  prove @steps.sum() + @idle_at_branches + @idle_stopped + @absent.count_ones() * @issued
+    == 32 * @issued
+
   Tally {
     issued: @issued,
     active: @steps.sum(),
@@ -92,11 +122,7 @@ inline fn Warp.advance(
 ) {
   allowance = step_limit - @most_active_steps()
   (issued, pause) = @run_stretch(kernel, around, rejoin, allowance, edit branches)
-  @issued += issued
-  @idle_stopped += @stopped.count_ones() * issued
-  for lane in 0..lane_count {
-    @steps[lane] += if has(@active, lane) { issued } else { 0 }
-  }
+  @count_steps(issued)
 
   match pause {
     :arrived => {}
@@ -121,8 +147,12 @@ inline fn Warp.run_stretch(
   rejoin: Position,
   allowance: Int,
   edit branches: [BranchTally],
-) -> (Int, Pause) {
-  var issued = 0
+) -> (Size, Pause) {
+  claim identical(self, Warp { ..old self, file: @file, at: @at })
+  claim @file.differs_only_in(@active, old @file)
+  claim if result.1 is :faulted(lanes) | :disagreed(_, lanes) { (lanes & ~@active) == 0 }
+
+  var issued: Size = 0
   while @at != rejoin {
     if issued >= allowance { return (issued, :out_of_steps) }
     issued += 1
@@ -149,6 +179,23 @@ inline fn Warp.run_stretch(
   (issued, :arrived)
 }
 
+inline fn Warp.count_steps(edit self, issued: Size) {
+  @issued += issued
+  @idle_stopped += @stopped.count_ones() * issued
+  add_steps(edit @steps, @active, issued)
+}
+
+inline fn add_steps(edit steps: [Int; lane_count], lanes: Mask, count: Size) {
+  claim steps.sum() == (old steps).sum() + lanes.count_ones() * count
+
+  for lane in 0..lane_count {
+    invariant steps.sum() == (old steps).sum() + count_below(lanes, lane) * count
+
+    proof count_below_grows(lanes, lane)
+    steps[lane] += if has(lanes, lane) { count } else { 0 }
+  }
+}
+
 inline fn Warp.most_active_steps(self) -> Int {
   var most = 0
   for lane in 0..lane_count {
@@ -164,6 +211,10 @@ fn Warp.exhausted_lanes(self, step_limit: Size) -> Mask {
 
 // Takes active lanes out of the warp for good. No split holds them, so they never come back.
 fn Warp.stop(edit self, lanes: Mask, outcome: Outcome) {
+  proved require (lanes & ~@active) == 0
+
+  proof counts_divide(@active, lanes)
+  proof counts_add(@stopped, lanes)
   @active &= ~lanes
   @stopped |= lanes
   for lane in 0..lane_count {
@@ -172,6 +223,9 @@ fn Warp.stop(edit self, lanes: Mask, outcome: Outcome) {
 }
 
 fn Warp.split(edit self, kernel: Kernel, index: Size, true_lanes: Mask) {
+  proved require (true_lanes & ~@active) == 0
+
+  proof counts_divide(@active, true_lanes)
   branch = kernel.branches[index]
   @splits.push(Split {
     branch: index,
@@ -194,6 +248,7 @@ fn Warp.end_side(edit self, edit branches: [BranchTally]) {
 
   @at = split.parked_at
   if split.parked_at == split.rejoin {
+    proof counts_add(@active, split.parked)
     @active |= split.parked
   } else {
     @splits.push(Split { ..split, parked: @active, parked_at: split.rejoin, parked_since: @issued })

@@ -1,0 +1,29 @@
+// The terms and lemmas that the warp's proofs use. None of this is compiled.
+part of warp
+
+spec fn parked_count(splits: [Split]) -> Int { splits.sum(split => split.parked.count_ones()) }
+
+// The steps that the lanes which are parked now have spent waiting so far.
+spec fn uncounted_idle(splits: [Split], issued: Int) -> Int {
+  parked_count(splits) * issued
+    - splits.sum(split => split.parked.count_ones() * split.parked_since)
+}
+
+// Counts the lanes whose numbers are below `end`.
+spec fn count_below(lanes: Mask, end: Int) -> Int {
+  if 0 <= end < 32 { (lanes & ((u32(1) << end) - 1)).count_ones() } else { lanes.count_ones() }
+}
+
+proof fn count_below_grows(lanes: Mask, lane: Lane) {
+  claim count_below(lanes, lane + 1) == count_below(lanes, lane) + Int(has(lanes, lane))
+}
+
+proof fn counts_add(a: Mask, b: Mask) {
+  require (a & b) == 0
+  claim (a | b).count_ones() == a.count_ones() + b.count_ones()
+}
+
+proof fn counts_divide(whole: Mask, some_lanes: Mask) {
+  require (some_lanes & ~whole) == 0
+  claim whole.count_ones() == some_lanes.count_ones() + (whole & ~some_lanes).count_ones()
+}
