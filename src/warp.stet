@@ -70,12 +70,22 @@ pub simd fn run(
   edit branches: [BranchTally],
 ) -> Warp {
   require branches.size == kernel.branches.size
-  claim result.is_over()
+  claim terminates
+  claim result.is_over() and result.is_within(step_limit)
 
   proof counts_divide(u32.max_value(), lanes)
   file = LaneFile.new(kernel.register_count, kernel.memory_size)
   var warp = Warp { file, active: lanes, absent: ~lanes }
   loop {
+    // Each pass runs an instruction, stops a lane, or ends one side of a split.
+    invariant warp.is_within(step_limit)
+    decreases (
+      32 * step_limit - warp.steps.sum(),
+      32 - warp.stopped.count_ones(),
+      sides_left(warp.splits),
+    )
+
+    proof sum_bounds(warp.steps, steps => steps, 0, step_limit)
     rejoin = warp.splits.last()?.rejoin else kernel.code.size
     if warp.active != 0 and warp.at != rejoin {
       warp.advance(kernel, around, rejoin, step_limit, edit branches)
@@ -90,6 +100,10 @@ pub simd fn run(
 pub fn Warp.outcome(self, lane: Lane) -> Outcome { @stops[lane] else :finished(@file.colors[lane]) }
 
 pub spec fn Warp.is_over(self) -> Bool { @splits.is_empty() }
+
+pub spec fn Warp.is_within(self, step_limit: Int) -> Bool {
+  every lane in 0..lane_count { 0 <= @steps[lane] <= step_limit }
+}
 
 pub fn Warp.tally(self) -> Tally {
   proved require @is_over()
@@ -120,6 +134,12 @@ inline fn Warp.advance(
   step_limit: Size,
   edit branches: [BranchTally],
 ) {
+  proved require @active != 0 and @at != rejoin and @is_within(step_limit)
+  claim @is_within(step_limit)
+  claim @file.differs_only_in(old @active, old @file)
+  claim @steps.sum() > (old @steps).sum()
+    or (@steps.sum() == (old @steps).sum() and @stopped.count_ones() > (old @stopped).count_ones())
+
   allowance = step_limit - @most_active_steps()
   (issued, pause) = @run_stretch(kernel, around, rejoin, allowance, edit branches)
   @count_steps(issued)
@@ -151,9 +171,13 @@ inline fn Warp.run_stretch(
   claim identical(self, Warp { ..old self, file: @file, at: @at })
   claim @file.differs_only_in(@active, old @file)
   claim if result.1 is :faulted(lanes) | :disagreed(_, lanes) { (lanes & ~@active) == 0 }
+  claim result.0 <= max(allowance, 0)
+  claim if result.0 == 0 and old @at != rejoin { result.1 is :out_of_steps and allowance <= 0 }
 
   var issued: Size = 0
   while @at != rejoin {
+    decreases allowance - issued
+
     if issued >= allowance { return (issued, :out_of_steps) }
     issued += 1
     match kernel.code[@at] {
@@ -180,6 +204,9 @@ inline fn Warp.run_stretch(
 }
 
 inline fn Warp.count_steps(edit self, issued: Size) {
+  claim @active == old @active and @stopped == old @stopped
+  claim @steps.sum() == (old @steps).sum() + @active.count_ones() * issued
+
   @issued += issued
   @idle_stopped += @stopped.count_ones() * issued
   add_steps(edit @steps, @active, issued)
@@ -187,6 +214,9 @@ inline fn Warp.count_steps(edit self, issued: Size) {
 
 inline fn add_steps(edit steps: [Int; lane_count], lanes: Mask, count: Size) {
   claim steps.sum() == (old steps).sum() + lanes.count_ones() * count
+  claim every k in 0..lane_count {
+    steps[k] == (old steps)[k] + if has(lanes, k) { count } else { 0 }
+  }
 
   for lane in 0..lane_count {
     invariant steps.sum() == (old steps).sum() + count_below(lanes, lane) * count
@@ -197,6 +227,12 @@ inline fn add_steps(edit steps: [Int; lane_count], lanes: Mask, count: Size) {
 }
 
 inline fn Warp.most_active_steps(self) -> Int {
+  claim every k in 0..lane_count {
+    if has(@active, k) { @steps[k] <= result }
+  }
+
+  claim result == 0 or any k in 0..lane_count { has(@active, k) and @steps[k] == result }
+
   var most = 0
   for lane in 0..lane_count {
     most = max(most, if has(@active, lane) { @steps[lane] } else { 0 })
@@ -212,6 +248,7 @@ fn Warp.exhausted_lanes(self, step_limit: Size) -> Mask {
 // Takes active lanes out of the warp for good. No split holds them, so they never come back.
 fn Warp.stop(edit self, lanes: Mask, outcome: Outcome) {
   proved require (lanes & ~@active) == 0
+  claim if lanes != 0 { @stopped.count_ones() > (old @stopped).count_ones() }
 
   proof counts_divide(@active, lanes)
   proof counts_add(@stopped, lanes)
@@ -241,6 +278,9 @@ fn Warp.split(edit self, kernel: Kernel, index: Size, true_lanes: Mask) {
 
 // The running side of the newest split is over, since its lanes have arrived or have all stopped.
 fn Warp.end_side(edit self, edit branches: [BranchTally]) {
+  claim @steps == old @steps and @stopped == old @stopped
+  claim sides_left(@splits) < sides_left(old @splits)
+
   split = @splits.pop() else panic("a side belongs to a split")
   idle = split.parked.count_ones() * (@issued - split.parked_since)
   @idle_at_branches += idle

@@ -27,3 +27,9 @@ proof fn counts_divide(whole: Mask, some_lanes: Mask) {
   require (some_lanes & ~whole) == 0
   claim whole.count_ones() == some_lanes.count_ones() + (whole & ~some_lanes).count_ones()
 }
+
+spec fn sides_left(splits: [Split]) -> Int {
+  claim result >= 0
+
+  splits.sum(split => if split.parked_at == split.rejoin { 1 } else { 2 })
+}
