@@ -73,7 +73,6 @@ pub simd fn run(
   claim terminates
   claim result.is_over() and result.is_within(step_limit)
 
-  proof counts_divide(u32.max_value(), lanes)
   file = LaneFile.new(kernel.register_count, kernel.memory_size)
   var warp = Warp { file, active: lanes, absent: ~lanes }
   loop {
