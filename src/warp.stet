@@ -281,6 +281,10 @@ fn Warp.end_side(edit self, edit branches: [BranchTally]) {
   claim sides_left(@splits) < sides_left(old @splits)
 
   split = @splits.pop() else panic("a side belongs to a split")
+
+  // The lanes that wake here aren't held by any older split.
+  prove every older in @splits { (older.parked & split.parked) == 0 }
+
   idle = split.parked.count_ones() * (@issued - split.parked_since)
   @idle_at_branches += idle
   branches[split.branch].idle += idle
