@@ -18,6 +18,16 @@ test "each lane is told where its pixel is, whatever the patches' shape" {
   }
 }
 
+test "lanes look things up in the render's table, and one that looks past its end is stopped" {
+  var k = Builder.new()
+  level = k.look_up(k.input(:column))
+  k.paint(level, k.register(), k.register())
+
+  drawn = render(k.finish(), 3, 1, Options { table: [1.0, 0.2] })
+  expect [0, 1, 2].map(column => drawn.pixel(column, 0).outcome)
+    == [:finished(Color { red: 255 }), :finished(Color { red: 51 }), :bad_address(1)]
+}
+
 test "only the patch that a boundary crosses has idle lanes" {
   var k = Builder.new()
   end = k.label()
