@@ -16,3 +16,23 @@
 5. Each idle step is blamed once, on the branch that caused it and on the patch where it happened.
 6. Every render ends, and a pixel that was stopped is never passed off as a finished one.
 7. A fractal of a hundred million lane steps renders in seconds.
+
+## Other rules
+- At a split, the lanes whose condition is true run first.
+- An idle lane is blamed on the branch at which it parted from the lanes that are running. A lane that
+  halts early waits at the kernel's end, and is blamed in the same way.
+- No branch is blamed for a lane that's been stopped, or whose pixel is past the picture's edge. A
+  patch's idle steps include both.
+- Post-dominators count only paths that reach the end. A branch with no such path rejoins at the end,
+  and a loop with no way out is accepted, and stopped by the step limit.
+- Jumps and branches take a step each. `begin_else` and `end_loop` add a jump, and `end_if`,
+  `begin_loop` and `place` add nothing.
+- A lane may use exactly `step_limit` steps. An instruction with a bad address counts as an active
+  step, and changes nothing.
+- An address with a fraction is a bad address, and isn't rounded. Memory starts at 0 for each pixel.
+- Arithmetic never stops a lane: it follows IEEE 754. A NaN is true as a condition, and `:min` and
+  `:max` ignore it.
+- `paint` clamps its levels, and takes a NaN as 0. The last paint wins, and an unpainted pixel is black.
+- A register or a label from another builder is refused only if this builder has none with its number.
+- Each map of idle steps is scaled to its own brightest place, so two maps can't be compared by color.
+- A picture's sides are from 1 to 2^31 - 1 pixels, as a PNG's are.

@@ -2,3 +2,125 @@
 
 A simulated graphics processor that runs thirty-two lanes under one program counter, and shows which
 branches and pixels of a fractal leave lanes idle.
+
+You build a kernel by calls, and it runs once for each pixel, a patch of thirty-two pixels at a time.
+When lanes disagree at a branch, each side runs under a mask while the other lanes idle, and a stack
+rejoins them at the branch's immediate post-dominator. You get the image, and the idle steps by
+branch, by patch and by pixel.
+
+## Try the demo
+
+    stet build demo/main.stet -o tmp/demo
+    tmp/demo mandelbrot tmp/pictures
+
+That saves image.png, idle-by-pixel.png and idle-by-patch.png, and prints a report that begins:
+
+    Lane steps                    count   share
+    active                  209,029,944   61.9%
+    idle at branches        128,713,672   38.1%
+    idle once stopped                 0    0.0%
+    idle off the picture              0    0.0%
+    32 x 10,554,488 issued  337,743,616  100.0%
+
+    Branch                at   issued  splits  idle steps  of all idle
+    escaped               38  724,862  13,150  95,620,180        74.3%
+    outside the cardioid  29    8,192     160  32,985,020        25.6%
+    needs a color         48    6,944     382     108,472         0.1%
+    passes left           40  718,560       0           0         0.0%
+
+The other samples are `julia` and `tree`. Add `--patch shape-32x1` to see what rows cost in place of
+squares. Each sample is 512 pixels on a side and over 300 million lane steps, and took a few tenths
+of a second at most on a server processor, even with one core.
+
+## Write a kernel
+
+Add the package to your project with `stet add PATH_TO_THIS_FOLDER art/divergent`. This program draws
+the Burning Ship. To let it save its pictures, put `may edit ship.png, ship-idle.png` under the limits
+in your package.stet. The package itself needs no permissions.
+
+```stet
+import io
+import art/divergent { Builder }
+import art/divergent/samples { View, point_in_view }
+
+fn main() {
+  var k = Builder.new()
+  (c_x, c_y) = point_in_view(edit k, View { x: -1.755, y: 0.035, span: 0.11 })
+  (x, y, passes) = (k.number(0.0), k.number(0.0), k.number(0.0))
+  (one, four, limit) = (k.number(1.0), k.number(4.0), k.number(100.0))
+
+  k.begin_loop()
+  (xx, yy) = (k.multiply(x, x), k.multiply(y, y))
+  k.break_if("escaped", k.less(four, k.add(xx, yy)))
+  k.break_unless("passes left", k.less(passes, limit))
+  k.assign(y, k.subtract(k.unary(:abs, k.multiply(k.add(x, x), y)), c_y))
+  k.assign(x, k.add(k.subtract(xx, yy), c_x))
+  k.assign(passes, k.add(passes, one))
+  k.end_loop()
+
+  k.begin_if("outside", k.less(passes, limit))
+  glow = k.divide(passes, k.number(50.0))
+  k.paint(glow, k.multiply(glow, glow), k.number(0.15))
+  k.end_if()
+
+  frame = divergent.render(k.finish(), 400, 400)
+  io.save("ship.png", frame.image().png())
+  io.save("ship-idle.png", frame.idle_by_pixel().png())
+  Console.print(frame.report())
+}
+```
+
+Every register holds a 64-bit float and starts at 0. A comparison gives 1 or 0, and any value but 0
+is true. Each instruction takes one step, whatever it does, and that includes `number`, so call it
+before a loop. A call that computes returns a new register.
+
+| Builder call | What the lane does |
+|-|-|
+| `number(v)`, `input(i)` | Gets a constant, or its pixel's `:column` or `:row`, or the picture's `:width` or `:height` |
+| `add`, `subtract`, `multiply`, `divide`, `less` | Works on two registers. `binary(op, a, b)` also has `:min`, `:max`, `:at_most` and `:equal` |
+| `unary(op, a)` | `:negate`, `:abs`, `:floor`, `:sqrt`, `:log2`, `:sin`, `:cos` or `:same` |
+| `select(condition, a, b)` | Chooses a value without a branch |
+| `assign(to, from)`, `emit(operation)` | Writes an existing register, as in `emit(:binary(x, :add, x, one))` |
+| `load(address)`, `store(address, from)` | Uses its own memory, whose size you give to `Builder.new` |
+| `look_up(address)` | Reads the table that all lanes share, such as a palette |
+| `paint(red, green, blue)` | Sets its pixel's color, from levels between 0 and 1 |
+| `begin_if`, `begin_else`, `end_if` | Takes one side. A branch's name appears in the report |
+| `begin_loop`, `break_if`, `break_unless`, `end_loop` | Repeats until it breaks out |
+| `label`, `place`, `jump`, `branch_if`, `branch_unless`, `halt` | Goes anywhere, even into a loop |
+
+`finish()` returns the kernel, or fails with the first mistake, such as a loop that isn't ended.
+`kernel.rejoin_point(branch)` gives the immediate post-dominator of one of `kernel.branches`.
+
+`render` also takes `Options { step_limit, patch_shape, table }`. A lane that needs more than
+`step_limit` instructions, which is 100,000 by default, is stopped as a runaway. So is one whose
+address isn't a cell's number, and the other lanes carry on. In the image, a runaway is magenta and a
+bad address is cyan.
+
+| On the frame | What it gives |
+|-|-|
+| `pixel(column, row)` | The outcome (`:finished(color)`, `:runaway(at)` or `:bad_address(at)`), and the lane's active and idle steps |
+| `count_pixels(test)` | How many outcomes pass a test |
+| `branches` | For each branch, how often it was issued, how often it split the lanes, and the idle steps that it caused |
+| `patches`, `patch_at(column, row)`, `total` | Instructions issued, active steps, and idle steps by cause |
+| `image()`, `idle_by_pixel()`, `idle_by_patch()` | Pictures, with `colors` and `png()` |
+| `report()` | The tables above, and the patches that idled most |
+
+## What's proved, and what's tested
+
+Proved, for every kernel:
+- No instruction changes a masked lane's registers, memory or color.
+- In each patch, active and idle lane steps total thirty-two for each instruction issued. The same
+  rule is checked at run time on each patch and on the picture's total.
+- No patch runs forever, and no lane's count of steps passes the limit.
+
+Only tested:
+- Each pixel, with its registers, memory and steps, is what its lane would make alone. The tests
+  compare with a one-lane interpreter on generated kernels that jump anywhere, run away and fault, and
+  with a tree walker on nested ifs and loops.
+- Post-dominators agree with their definition, on every graph of three nodes and on generated ones.
+- Idle steps are blamed on the right branch, patch and pixel, as a step-by-step replay finds them.
+- The builder's refusals, the samples, the pictures, the report, and speed at full size.
+
+Indexes and counters are checked at run time, so it isn't proved that a render never panics. Asking
+for a pixel outside the picture does panic. A frame takes about 25 bytes for each pixel, and nothing
+refuses one that's too large for the machine's memory.
