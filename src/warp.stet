@@ -143,6 +143,9 @@ inline fn Warp.advance(
   (issued, pause) = @run_stretch(kernel, around, rejoin, allowance, edit branches)
   @count_steps(issued)
 
+  // Some lane is active, so an instruction always adds to the steps.
+  prove @steps.sum() >= (old @steps).sum() + issued by { prove @active.count_ones() >= 1 }
+
   match pause {
     :arrived => {}
     :out_of_steps => @stop(@exhausted_lanes(step_limit), :runaway(@at))
@@ -282,8 +285,11 @@ fn Warp.end_side(edit self, edit branches: [BranchTally]) {
 
   split = @splits.pop() else panic("a side belongs to a split")
 
-  // The lanes that wake here aren't held by any older split.
+  // No older split holds a lane of either side, so the sides can merge or trade places.
+  prove every i in 0..@splits.size { (@splits[i].parked & @active) == 0 }
   prove every older in @splits { (older.parked & split.parked) == 0 }
+  prove every older in @splits { (older.parked & (@active | @stopped)) == 0 }
+  prove (split.parked & (@active | @stopped)) == 0
 
   idle = split.parked.count_ones() * (@issued - split.parked_since)
   @idle_at_branches += idle
