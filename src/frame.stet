@@ -4,7 +4,8 @@ part frame_views
 import parallel
 import unicode
 import ./kernel { Kernel }
-import ./lane_file { Color, Lane, Surroundings, channel, lane_count }
+import ./lane_file { Color, Colors, Lane, Surroundings, channel, lane_count, lanes_where, row_by }
+import ./packed_pixels { PackedPixels, Packing }
 import ./picture { Picture, Side }
 import ./tally { BranchTally, Tally }
 import ./warp { Outcome }
@@ -30,8 +31,7 @@ pub type Patch {
   pub readonly left: Size = 0,
   pub readonly top: Size = 0,
   pub readonly tally: Tally = Tally {},
-  outcomes: [Outcome; lane_count] = [:runaway(0); lane_count],
-  steps: [Int; lane_count] = [0; lane_count],
+  packing: Packing = Packing.new(),
 }
 
 // A pixel's active and idle steps add up to the instructions that its patch issued.
@@ -46,78 +46,110 @@ pub type Frame {
   pub readonly patches: List<Patch>,          // These are in reading order.
   pub readonly branches: List<BranchReport>,  // These are in the order of the kernel's code.
   pub readonly total: Tally,
+  batch_size: Size,
+  batches: List<PackedPixels>,  // Each has the pixels of that many patches.
 }
+
+// Patches are rendered in about this many batches, so that the cores finish at nearly the same
+// time.
+const batch_count = 256
+
+// What one core found in a batch of patches, apart from the patches themselves.
+type Batch { pixels: PackedPixels, branches: List<BranchTally>, total: Tally }
 
 // Runs the kernel once for each pixel. A lane that's stopped doesn't fail the render, since the
 // rest of the picture helps to find out why. Its pixel's outcome says what happened.
 pub fn render(kernel: Kernel, width: Side, height: Side, options: Options = Options {}) -> Frame {
   shape = options.patch_shape
-  (across, down) = (width.ceil_div(shape.width), height.ceil_div(shape.height))
-  var patches = List.filled(across * down, Patch {})
+  var patches = List.filled(width.ceil_div(shape.width) * height.ceil_div(shape.height), Patch {})
+  batch_size = min(patches.size.ceil_div(batch_count), packed_pixels.max_patches)
+  bounds = List.filled_by(
+    patches.size.ceil_div(batch_size) + 1,
+    number => min(number * batch_size, patches.size),
+  )
 
-  // Rows of patches run on different cores, so each has its own counts for the branches.
-  var branches_by_row = List.filled(down, List.filled(kernel.branches.size, BranchTally {}))
-  parallel.each_index(down, row => {
-    for column, edit patch in patches.chunk(row, across) {
-      corner = (column * shape.width, row * shape.height)
-      patch = render_patch(kernel, corner, (width, height), options, edit branches_by_row[row])
-    }
+  rendered = parallel.map_parts(edit patches, bounds, (number, edit part) => {
+    render_batch(kernel, (width, height), options, bounds[number], edit part)
   })
 
+  var total = Tally {}, batches = List<PackedPixels>()
   var branches =
     kernel.branches.map(b => BranchReport { name: b.name, at: b.at, tally: BranchTally {} })
-  for tallies in branches_by_row {
-    for index, edit branch in branches { branch.tally = branch.tally.plus(tallies[index]) }
+  for batch in take rendered {
+    for index, edit branch in branches { branch.tally = branch.tally.plus(batch.branches[index]) }
+    total = total.plus(batch.total)
+    batches.push(take batch.pixels)
   }
 
-  var total = Tally {}
-  for patch in patches { total = total.plus(patch.tally) }
-  Frame { width, height, patch_shape: shape, patches, branches, total }
+  Frame { width, height, patch_shape: shape, patches, branches, total, batch_size, batches }
 }
 
-fn render_patch(
+// Renders patches in reading order, from the one with this number.
+simd fn render_batch(
   kernel: Kernel,
-  corner: (Size, Size),
   size: (Side, Side),
   options: Options,
-  edit branches: [BranchTally],
-) -> Patch {
-  ((left, top), (width, height)) = (corner, size)
-  var columns = [0.0; lane_count], rows = [0.0; lane_count], lanes: u32 = 0
-  for lane in 0..lane_count {
-    column = left + lane % options.patch_shape.width
-    row = top + lane / options.patch_shape.width
-    (columns[lane], rows[lane]) = (F64(column), F64(row))
-    if column < width and row < height { lanes |= u32(1) << lane }
+  first: Size,
+  edit patches: [Patch],
+) -> Batch {
+  ((width, height), shape) = (size, options.patch_shape)
+  across = width.ceil_div(shape.width)
+  var left: Size = first % across * shape.width, top: Size = first / across * shape.height
+  var batch = Batch {
+    pixels: PackedPixels.new(),
+    branches: List.filled(kernel.branches.size, BranchTally {}),
+    total: Tally {},
   }
 
-  around = Surroundings {
-    columns,
-    rows,
-    width: F64(width),
-    height: F64(height),
-    table: options.table,
+  (right, down) = (row_by(lane => F64(lane % shape.width)), row_by(lane => F64(lane / shape.width)))
+  for edit patch in patches {
+    (columns, rows) =
+      (row_by(lane => F64(left) + right[lane]), row_by(lane => F64(top) + down[lane]))
+    lanes = lanes_where(lane => (columns[lane] < F64(width)) & (rows[lane] < F64(height)))
+    around = Surroundings {
+      columns,
+      rows,
+      width: F64(width),
+      height: F64(height),
+      table: options.table,
+    }
+
+    ended = warp.run(kernel, lanes, around, options.step_limit, edit batch.branches)
+    patch = Patch { left, top, tally: ended.tally(), packing: batch.pixels.add(ended, lanes) }
+    batch.total = batch.total.plus(patch.tally)
+
+    left += shape.width
+    if left >= width { (left, top) = (0, top + shape.height) }
   }
 
-  ended = warp.run(kernel, lanes, around, options.step_limit, edit branches)
-  var patch = Patch { left, top, tally: ended.tally(), steps: ended.steps }
-  for lane in 0..lane_count { patch.outcomes[lane] = ended.outcome(lane) }
-  patch
+  batch.pixels.finish()
+  batch
 }
 
 // Returns the patch that a pixel is in.
 pub fn Frame.patch_at(self, column: Int, row: Int) -> read Patch {
   require 0 <= column < @width, 0 <= row < @height
 
-  across = @width.ceil_div(@patch_shape.width)
-  @patches[row / @patch_shape.height * across + column / @patch_shape.width]
+  @patches[@patch_number(column, row)]
 }
 
 pub fn Frame.pixel(self, column: Int, row: Int) -> Pixel {
   require 0 <= column < @width, 0 <= row < @height
 
-  patch = @patch_at(column, row)
+  number = @patch_number(column, row)
+  patch = @patches[number]
+  pixels = @pixels_of(number)
   lane: Lane = (row - patch.top) * @patch_shape.width + (column - patch.left)
-  active = patch.steps[lane]
-  Pixel { outcome: patch.outcomes[lane], active, idle: patch.tally.issued - active }
+  idle = pixels.idle(patch.packing, lane)
+  Pixel { outcome: pixels.outcome(patch.packing, lane), active: patch.tally.issued - idle, idle }
+}
+
+fn Frame.patches_across(self) -> Size { @width.ceil_div(@patch_shape.width) }
+
+fn Frame.patch_number(self, column: Size, row: Size) -> Size {
+  row / @patch_shape.height * @patches_across() + column / @patch_shape.width
+}
+
+fn Frame.pixels_of(self, patch_number: Size) -> read PackedPixels {
+  @batches[patch_number / @batch_size]
 }

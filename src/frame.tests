@@ -1,4 +1,6 @@
+import random
 import ./builder { Builder }
+import ../tests/tangled_kernels { table, tangled_kernel }
 
 // In a picture that's 10 by 4, column 0 runs away, column 1 has a bad address, and the rest are
 // white.
@@ -57,4 +59,66 @@ test "a frame in which nothing ran can be shown" {
   frame = render(Builder.new().finish(), 1, 1)
   expect frame.idle_by_pixel().colors == [black] and frame.idle_by_patch().colors == [black]
   expect frame.report().ends_with("0, 0               0             -")
+}
+
+// The plain versions of the views, which ask for one pixel at a time.
+fn Frame.plain_image(self) -> Picture {
+  Picture.filled_by(@width, @height, (column, row) => match @pixel(column, row).outcome {
+    :finished(color) => color
+    :runaway(_) => runaway_color
+    :bad_address(_) => bad_address_color
+  })
+}
+
+fn Frame.plain_heat_map(self, idle_at: fn(Int, Int) -> Int) -> Picture {
+  var most = 1
+  for row in 0..@height {
+    for column in 0..@width { most = max(most, idle_at(column, row)) }
+  }
+
+  Picture.filled_by(@width, @height, (column, row) => heat(F64(idle_at(column, row)) / F64(most)))
+}
+
+test "the views are those of the plain versions" (seed: u32) {
+  var rng = random.new(seed)
+  patch_shape = PatchShape.all[rng.below(PatchShape.all.size)]
+  options = Options { step_limit: rng.below(400), patch_shape, table }
+  frame = render(tangled_kernel(edit rng), 1 + rng.below(35), 1 + rng.below(9), options)
+
+  expect frame.image() == frame.plain_image()
+  expect frame.idle_by_pixel() == frame.plain_heat_map((x, y) => frame.pixel(x, y).idle)
+  expect frame.idle_by_patch() == frame.plain_heat_map((x, y) => frame.patch_at(x, y).tally.idle())
+  expect frame.batches.sum(batch => batch.runaways)
+    == frame.count_pixels(outcome => outcome is :runaway(_))
+  expect frame.batches.sum(batch => batch.bad_addresses)
+    == frame.count_pixels(outcome => outcome is :bad_address(_))
+
+  count = rng.below(8)
+  numbers = List<Size>.filled_by(frame.patches.size, at => at)
+  by_idle = numbers.sorted_by(at => -frame.patches[at].tally.idle())
+  expect frame.idlest_patches(count) == by_idle.first_items(count)
+}
+
+test "a batch can begin and end anywhere in a row of patches" {
+  var k = Builder.new()
+  scale = k.number(255.0)
+  k.paint(k.divide(k.input(:column), scale), k.divide(k.input(:row), scale), scale)
+  frame = render(k.finish(), 197, 90)
+
+  expect frame.batch_size == 3
+  expect frame.image()
+    == Picture.filled_by(197, 90, (x, y) => { Color { red: u8(x), green: u8(y), blue: 255 } })
+}
+
+test "long waits and distant stops are kept whole" {
+  var k = Builder.new()
+  column = k.input(:column)
+  for _ in 0..300 { k.assign(column, column) }
+  k.begin_loop()
+  k.break_if("not column 0", column)
+  k.end_loop()
+
+  frame = render(k.finish(), 2, 1, Options { step_limit: 70_000 })
+  expect frame.pixel(0, 0) == Pixel { outcome: :runaway(302), active: 70_000, idle: 0 }
+  expect frame.pixel(1, 0) == Pixel { outcome: :finished(black), active: 302, idle: 69_698 }
 }

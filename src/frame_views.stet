@@ -6,34 +6,78 @@ const bad_address_color = Color { green: 255, blue: 255 }
 
 // Returns what the kernel painted. A runaway's pixel is magenta, and one with a bad address is
 // cyan.
-pub fn Frame.image(self) -> Picture {
-  Picture.filled_by(@width, @height, (column, row) => match @pixel(column, row).outcome {
+pub fn Frame.image(self) -> Picture { @picture(:image) }
+
+// Shows each pixel's idle steps, from black for none, through red and yellow, to white for the
+// most.
+pub fn Frame.idle_by_pixel(self) -> Picture {
+  var most = 1
+  for batch in @batches { most = max(most, batch.most_idle) }
+  @picture(:idle_by_pixel(F64(most)))
+}
+
+// Shows each patch's idle steps in the same way.
+pub fn Frame.idle_by_patch(self) -> Picture {
+  var most = 1
+  for patch in @patches { most = max(most, patch.tally.idle()) }
+  @picture(:idle_by_patch(F64(most)))
+}
+
+// What a picture of a frame shows. A map has the idle steps that make it white.
+type Subject = image | idle_by_pixel(most: F64) | idle_by_patch(most: F64)
+
+fn Frame.picture(self, subject: Subject) -> Picture {
+  Picture.drawn_in_strips(@width, @height, @patch_shape.height, (number, edit strip) => {
+    @draw_strip(number, edit strip, subject)
+  })
+}
+
+// Draws one row of patches.
+simd fn Frame.draw_strip(self, row: Size, edit strip: [Color], subject: Subject) {
+  (across, strip_height) = (@patches_across(), strip.size / @width)
+  for number in row * across..(row + 1) * across {
+    patch = @patches[number]
+    colors = match subject {
+      :image => shown_colors(@pixels_of(number), patch.packing)
+      :idle_by_pixel(most) => {
+        if not patch.packing.has_idle_lanes() { continue }
+        heat_of_each(@pixels_of(number).idle_of_each(patch.packing), most)
+      }
+      :idle_by_patch(most) => {
+        if patch.tally.idle() == 0 { continue }
+        Colors.all(heat(F64(patch.tally.idle()) / most))
+      }
+    }
+
+    var by_lane = [Color {}; lane_count]
+    for lane in 0..lane_count { by_lane[lane] = colors.of(lane) }
+
+    visible = min(@patch_shape.width, @width - patch.left)
+    for line in 0..strip_height {
+      edit room = strip[line * @width + patch.left..][..visible]
+      room.copy_from(by_lane[line * @patch_shape.width..][..visible])
+    }
+  }
+}
+
+inline fn shown_colors(pixels: PackedPixels, packing: Packing) -> Colors {
+  if packing.has_stops() { colors_with_stops(pixels, packing) } else { pixels.colors(packing) }
+}
+
+fn colors_with_stops(pixels: PackedPixels, packing: Packing) -> Colors {
+  Colors.by(lane => match pixels.outcome(packing, lane) {
     :finished(color) => color
     :runaway(_) => runaway_color
     :bad_address(_) => bad_address_color
   })
 }
 
-// Shows each pixel's idle steps, from black for none, through red and yellow, to white for the
-// most.
-pub fn Frame.idle_by_pixel(self) -> Picture { @heat_map((column, row) => @pixel(column, row).idle) }
-
-// Shows each patch's idle steps in the same way.
-pub fn Frame.idle_by_patch(self) -> Picture {
-  @heat_map((column, row) => @patch_at(column, row).tally.idle())
-}
-
-fn Frame.heat_map(self, idle_at: fn(Int, Int) -> Int) -> Picture {
-  var most = 1
-  for row in 0..@height {
-    for column in 0..@width { most = max(most, idle_at(column, row)) }
-  }
-
-  Picture.filled_by(@width, @height, (column, row) => heat(F64(idle_at(column, row)) / F64(most)))
+inline fn heat_of_each(idle: [Int; lane_count], most: F64) -> Colors {
+  Colors.by(lane => heat(F64(idle[lane]) / most))
 }
 
 // The square root keeps a few very idle places from leaving all the others black.
-fn heat(share: F64) -> Color {
+inline fn heat(share: F64) -> Color {
   level = share.sqrt() * 3.0
   Color { red: channel(level), green: channel(level - 1.0), blue: channel(level - 2.0) }
 }
@@ -52,8 +96,8 @@ pub fn Frame.count_pixels(self, matches: fn(Outcome) -> Bool) -> Int {
 pub fn Frame.report(self, patch_rows: Size = 5) -> Text {
   var sections =
     [@totals_table(), @branch_table(), @patch_table(patch_rows)].map(text => text.trim_end())
-  runaways = @count_pixels(outcome => outcome is :runaway(_))
-  faults = @count_pixels(outcome => outcome is :bad_address(_))
+  runaways = @batches.sum(batch => batch.runaways)
+  faults = @batches.sum(batch => batch.bad_addresses)
   stopped =
     "Stopped pixels: {runaways.with_commas()} runaway, {faults.with_commas()} with a bad address"
   if runaways + faults > 0 { sections.push(stopped) }
@@ -86,8 +130,7 @@ fn Frame.branch_table(self) -> Text {
 }
 
 fn Frame.patch_table(self, row_count: Size) -> Text {
-  by_idle = List.filled_by(@patches.size, at => at).sorted_by(at => -@patches[at].tally.idle())
-  rows = by_idle.first_items(row_count).map(at => {
+  rows = @idlest_patches(row_count).map(at => {
     patch = @patches[at]
     idle = patch.tally.idle()
     share = percent(idle, patch.tally.active + idle)
@@ -95,6 +138,29 @@ fn Frame.patch_table(self, row_count: Size) -> Text {
   })
 
   table_text(["Patch at", "idle steps", "of its steps"], rows)
+}
+
+// Returns the numbers of the patches that idled most, worst first, and in reading order for a tie.
+fn Frame.idlest_patches(self, count: Size) -> List<Size> {
+  if count == 0 { return [] }
+
+  // Whenever there are twice as many as needed, the worse half is kept, and the bar is raised.
+  var idlest = List<Size>(), bar = -1
+  for number, patch in @patches {
+    if patch.tally.idle() > bar { idlest.push(number) }
+    if idlest.size == 2 * count {
+      @keep_idlest(edit idlest, count)
+      bar = @patches[idlest[count - 1]].tally.idle()
+    }
+  }
+
+  @keep_idlest(edit idlest, count)
+  idlest
+}
+
+fn Frame.keep_idlest(self, edit numbers: List<Size>, count: Size) {
+  numbers.sort_by(number => -@patches[number].tally.idle())
+  numbers.truncate(count)
 }
 
 fn cells(texts: [Text]) -> List<Text> { copy texts }

@@ -19,13 +19,52 @@ pub type Row = [F64; lane_count]
 
 pub data Color { red: u8 = 0, green: u8 = 0, blue: u8 = 0 }
 
+// One byte for each lane.
+pub type Plane = [u8; lane_count]
+
+// One color for each lane.
+pub data Colors { reds: Plane, greens: Plane, blues: Plane }
+
+pub inline fn Colors.all(color: Color) -> Colors {
+  Colors {
+    reds: [color.red; lane_count],
+    greens: [color.green; lane_count],
+    blues: [color.blue; lane_count],
+  }
+}
+
+pub inline fn Colors.by(color_of: fn(Lane) -> Color) -> Colors {
+  var colors = Colors.all(Color {})
+  for lane in 0..lane_count {
+    Color { red, green, blue } = color_of(lane)
+    (colors.reds[lane], colors.greens[lane], colors.blues[lane]) = (red, green, blue)
+  }
+
+  colors
+}
+
+pub inline fn Colors.of(self, lane: Lane) -> Color {
+  Color { red: @reds[lane], green: @greens[lane], blue: @blues[lane] }
+}
+
+pub inline fn Colors.are_all_the_same(self) -> Bool {
+  var differences: u8 = 0
+  for lane in 0..lane_count {
+    differences |= (@reds[lane] ^ @reds[0])
+      | (@greens[lane] ^ @greens[0])
+      | (@blues[lane] ^ @blues[0])
+  }
+
+  differences == 0
+}
+
 // What the lanes can read and can't change.
 pub data Surroundings { columns: Row, rows: Row, width: F64, height: F64, table: [F64] }
 
 pub type LaneFile {
   pub readonly registers: List<Row>,
   pub readonly memory: List<Row>,
-  pub readonly colors: [Color; lane_count],
+  pub readonly colors: Colors,
 }
 
 // Whether every lane outside the mask has the registers, the memory and the color that it had
@@ -33,7 +72,9 @@ pub type LaneFile {
 pub spec fn LaneFile.differs_only_in(self, mask: Mask, before: LaneFile) -> Bool {
   rows_differ_only_in(mask, @registers, before.registers)
     and rows_differ_only_in(mask, @memory, before.memory)
-    and every lane in 0..lane_count { has(mask, lane) or @colors[lane] == before.colors[lane] }
+    and every lane in 0..lane_count {
+      has(mask, lane) or @colors.of(lane) == before.colors.of(lane)
+    }
 }
 
 spec fn rows_differ_only_in(mask: Mask, now: [Row], before: [Row]) -> Bool {
@@ -50,7 +91,7 @@ pub fn LaneFile.new(register_count: Size, memory_size: Size) -> LaneFile {
   LaneFile {
     registers: List.filled(register_count, zeros),
     memory: List.filled(memory_size, zeros),
-    colors: [Color {}; lane_count],
+    colors: Colors.all(Color {}),
   }
 }
 
@@ -62,7 +103,7 @@ pub inline fn LaneFile.execute(
   active: Mask,
   around: Surroundings,
 ) -> Mask {
-  claim @differs_only_in(active, old self)
+  tested claim @differs_only_in(active, old self)
   claim (result & ~active) == 0
 
   match operation {
@@ -88,12 +129,7 @@ pub inline fn LaneFile.execute(
 // Returns the lanes in which the register is true, whether or not they're active.
 pub inline fn LaneFile.true_lanes(self, condition: Register) -> Mask {
   values = @registers[condition.number]
-  var found: Mask = 0
-  for lane in 0..lane_count {
-    found |= if values[lane] != 0.0 { u32(1) << lane } else { 0 }
-  }
-
-  found
+  lanes_where(lane => values[lane] != 0.0)
 }
 
 inline fn LaneFile.write(edit self, to: Register, values: Row, active: Mask) {
@@ -148,14 +184,16 @@ fn LaneFile.look_up(
   faulted
 }
 
-fn LaneFile.paint(edit self, red: Register, green: Register, blue: Register, active: Mask) {
+inline fn LaneFile.paint(edit self, red: Register, green: Register, blue: Register, active: Mask) {
+  paint_plane(edit @colors.reds, @registers[red.number], active)
+  paint_plane(edit @colors.greens, @registers[green.number], active)
+  paint_plane(edit @colors.blues, @registers[blue.number], active)
+}
+
+inline fn paint_plane(edit plane: Plane, levels: Row, active: Mask) {
   for lane in 0..lane_count {
-    if not has(active, lane) { continue }
-    @colors[lane] = Color {
-      red: channel(@registers[red.number][lane]),
-      green: channel(@registers[green.number][lane]),
-      blue: channel(@registers[blue.number][lane]),
-    }
+    painted = channel(levels[lane])
+    plane[lane] = if has(active, lane) { painted } else { plane[lane] }
   }
 }
 
@@ -209,8 +247,24 @@ inline fn select_row(condition: Row, if_true: Row, if_false: Row) -> Row {
   row_by(lane => if condition[lane] != 0.0 { if_true[lane] } else { if_false[lane] })
 }
 
-inline fn row_by(value_of: fn(Lane) -> F64) -> Row {
+pub inline fn row_by(value_of: fn(Lane) -> F64) -> Row {
   var row = zeros
   for lane in 0..lane_count { row[lane] = value_of(lane) }
   row
+}
+
+pub inline fn lanes_where(holds: fn(Lane) -> Bool) -> Mask {
+  eight_where(0, holds) | eight_where(8, holds) | eight_where(16, holds) | eight_where(24, holds)
+}
+
+// Eight floats fill the widest vector, and comparing them gives these bits in one instruction.
+inline fn eight_where(first: Lane, holds: fn(Lane) -> Bool) -> Mask {
+  require first <= lane_count - 8
+
+  var found: u8 = 0
+  for k in 0..8 {
+    found |= if holds(first + k) { u8(1) << k } else { 0 }
+  }
+
+  u32(found) << first
 }

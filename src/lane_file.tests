@@ -47,7 +47,7 @@ fn LaneFile.lane(self, lane: Lane) -> LoneLane {
   LoneLane {
     registers: @registers.map(row => row[lane]),
     memory: @memory.map(row => row[lane]),
-    color: @colors[lane],
+    color: @colors.of(lane),
   }
 }
 
@@ -62,7 +62,7 @@ test "an active lane does what it would alone, and a masked one does nothing" (s
   before = LaneFile {
     registers: odd_rows(edit rng, 3),
     memory: odd_rows(edit rng, 3),
-    colors: [Color { red: 1, green: 2, blue: 3 }; lane_count],
+    colors: Colors.all(Color { red: 1, green: 2, blue: 3 }),
   }
 
   columns = row_by(lane => F64(lane))

@@ -19,3 +19,19 @@ pub fn Picture.filled_by(width: Side, height: Side, color_at: fn(Int, Int) -> Co
   colors = List.filled_by(width * height, at => color_at(at % width, at / width))
   Picture { width, height, colors }
 }
+
+// Starts with black, and has each strip of this many rows drawn, on any core. The last strip may
+// have fewer rows.
+internal fn Picture.drawn_in_strips(
+  width: Side,
+  height: Side,
+  strip_height: Side,
+  draw: pure fn(Size, edit [Color]),
+) -> Picture {
+  var colors = List.filled(width * height, Color {})
+  parallel.each_index(height.ceil_div(strip_height), number => {
+    draw(number, edit colors.chunk_up_to(number, width * strip_height))
+  })
+
+  Picture { width, height, colors }
+}

@@ -27,15 +27,15 @@ type Split {
 }
 
 pub type Warp {
-  file: LaneFile,
+  pub readonly file: LaneFile,
   at: Position = 0,
   active: Mask,
   splits: List<Split> = [],  // Each has fewer lanes than the one below, so there are at most 31.
   stops: [Outcome?; lane_count] = [none; lane_count],
   pub readonly steps: [Int; lane_count] = [0; lane_count],  // The instructions that each lane ran.
   absent: Mask,                                             // The lanes that have no pixel.
-  stopped: Mask = 0,
-  issued: Size = 0,
+  pub readonly stopped: Mask = 0,
+  pub readonly issued: Size = 0,
   idle_at_branches: Size = 0,
   idle_stopped: Size = 0,
 }
@@ -96,7 +96,9 @@ pub simd fn run(
   }
 }
 
-pub fn Warp.outcome(self, lane: Lane) -> Outcome { @stops[lane] else :finished(@file.colors[lane]) }
+pub fn Warp.outcome(self, lane: Lane) -> Outcome {
+  @stops[lane] else :finished(@file.colors.of(lane))
+}
 
 pub spec fn Warp.is_over(self) -> Bool { @splits.is_empty() }
 
