@@ -18,6 +18,11 @@ pub data Branch {
   if_false: Position,
 }
 
+// One side of a branch is the next instruction. This returns the other.
+internal fn Branch.target(self) -> Position { if @jumps_if_true() { @if_true } else { @if_false } }
+
+internal fn Branch.jumps_if_true(self) -> Bool { @if_false == @at + 1 }
+
 // Every lane starts at the first instruction, and has finished when it reaches the end.
 pub type Kernel {
   pub readonly code: List<Instruction>,
@@ -50,3 +55,24 @@ internal fn Kernel.assemble(
 // Returns where lanes that part at a branch run together again, which is its immediate
 // post-dominator. That's the end of the kernel if they meet no sooner, or if no side can end.
 pub fn Kernel.rejoin_point(self, branch: Branch) -> Position { @meeting_points[branch.at] }
+
+// Returns where a jump or a branch can go, other than to the next instruction.
+internal fn Kernel.target_at(self, at: Position) -> Position? {
+  match @code[at] {
+    :compute(_) => none
+    :jump(to) => to
+    :branch(index) => @branches[index].target()
+  }
+}
+
+internal fn Kernel.written_at(self, at: Position) -> Register? {
+  if @code[at] is :compute(operation) { operation.written() } else { none }
+}
+
+internal fn Kernel.each_read(self, at: Position, visit: fn(Register)) {
+  match @code[at] {
+    :compute(operation) => operation.each_read(visit)
+    :jump(_) => {}
+    :branch(index) => visit(@branches[index].condition)
+  }
+}

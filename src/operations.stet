@@ -35,3 +35,20 @@ pub fn Operation.registers(self) -> List<Register> {
     :select(a, b, c, d) => [a, b, c, d]
   }
 }
+
+internal fn Operation.written(self) -> Register? {
+  match self {
+    :set(to, _) | :input(to, _) | :load(to, _) | :look_up(to, _) => to
+    :unary(to, _, _) | :binary(to, _, _, _) | :select(to, _, _, _) => to
+    :store(_, _) | :paint(_, _, _) => none
+  }
+}
+
+internal fn Operation.each_read(self, visit: fn(Register)) {
+  match self {
+    :set(_, _) | :input(_, _) => {}
+    :unary(_, _, a) | :load(_, a) | :look_up(_, a) => visit(a)
+    :binary(_, _, a, b) | :store(a, b) => for register in [a, b] { visit(register) }
+    :select(_, a, b, c) | :paint(a, b, c) => for register in [a, b, c] { visit(register) }
+  }
+}

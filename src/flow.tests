@@ -1,0 +1,69 @@
+import random
+import ./builder { Builder }
+import ../tests/tangled_kernels { tangled_kernel }
+
+fn successors(kernel: Kernel, at: Position) -> List<Position> {
+  match kernel.code[at] {
+    :compute(_) => [at + 1]
+    :jump(to) => [to]
+    :branch(index) => [kernel.branches[index].if_true, kernel.branches[index].if_false]
+  }
+}
+
+// The plain version searches forward for a read that no write comes before.
+fn is_read_first(kernel: Kernel, register: Register, from: Position) -> Bool {
+  var waiting: List<Position> = [from], seen = Set<Position>()
+  while waiting.pop() is some(at) {
+    if at == kernel.code.size or seen.has(at) { continue }
+    seen.add(at)
+
+    // An operation lists the register that it writes first.
+    (written, reads) = match kernel.code[at] {
+      :compute(operation) => {
+        count = Int(operation is not :store(_, _) | :paint(_, _, _))
+        (copy operation.registers()[..count], copy operation.registers()[count..])
+      }
+      :jump(_) => (List<Register>(), List<Register>())
+      :branch(index) => (List<Register>(), List.filled(1, kernel.branches[index].condition))
+    }
+
+    if reads.has(register) { return true }
+    if not written.has(register) { waiting.append(successors(kernel, at)) }
+  }
+
+  false
+}
+
+test "a register is live at a head just if some path from there reads it first" (seed: u32) {
+  var rng = random.new(seed)
+  kernel = tangled_kernel(edit rng)
+  flow = Flow.of(kernel)
+  trace = flow.traces[rng.below(flow.traces.size)]
+  for number in 0..min(kernel.register_count, 40) {
+    register = Register.numbered(number)
+    expect flow.is_live(register, trace.head) == is_read_first(kernel, register, trace.head)
+  }
+}
+
+test "lanes enter a trace, and rejoin, only at its head" (seed: u32) {
+  var rng = random.new(seed)
+  kernel = tangled_kernel(edit rng)
+  traces = Flow.of(kernel).traces
+  heads = traces.map(trace => trace.head) + List<Position>.filled(1, kernel.code.size)
+
+  expect heads[0] == 0 and traces.map(trace => trace.end) == heads[1..]
+  expect kernel.branches.all(branch => heads.has(kernel.rejoin_point(branch)))
+  for at in 0..kernel.code.size {
+    expect successors(kernel, at).all(to => to == at + 1 or heads.has(to))
+  }
+}
+
+test "registers that are too many to follow are taken to be live" {
+  var k = Builder.new()
+  numbers = List.filled_by(max_followed + 2 * max_trace_size, n => k.number(F64(n)))
+  for number in numbers { k.paint(number, number, number) }
+
+  flow = Flow.of(k.finish())
+  expect flow.traces.all(trace => trace.end - trace.head <= max_trace_size)
+  expect not flow.is_live(numbers[max_followed - 1], 0) and flow.is_live(numbers[max_followed], 0)
+}
