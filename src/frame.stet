@@ -7,8 +7,10 @@ import ./kernel { Kernel }
 import ./lane_file { Color, Colors, Lane, Surroundings, channel, lane_count, lanes_where, row_by }
 import ./packed_pixels { PackedPixels, Packing }
 import ./picture { Picture, Side }
+import ./plan { Plan }
+import ./planner
 import ./tally { BranchTally, Tally }
-import ./warp { Outcome }
+import ./warp { Outcome, Warp }
 
 // How a warp's thirty-two lanes are laid over the picture, in columns by rows.
 pub table PatchShape | width: Int | height: Int {
@@ -68,8 +70,9 @@ pub fn render(kernel: Kernel, width: Side, height: Side, options: Options = Opti
     number => min(number * batch_size, patches.size),
   )
 
+  plan = planner.plan_of(kernel)
   rendered = parallel.map_parts(edit patches, bounds, (number, edit part) => {
-    render_batch(kernel, (width, height), options, bounds[number], edit part)
+    render_batch(kernel, plan, (width, height), options, bounds[number], edit part)
   })
 
   var total = Tally {}, batches = List<PackedPixels>()
@@ -87,6 +90,7 @@ pub fn render(kernel: Kernel, width: Side, height: Side, options: Options = Opti
 // Renders patches in reading order, from the one with this number.
 simd fn render_batch(
   kernel: Kernel,
+  plan: Plan,
   size: (Side, Side),
   options: Options,
   first: Size,
@@ -102,20 +106,24 @@ simd fn render_batch(
   }
 
   (right, down) = (row_by(lane => F64(lane % shape.width)), row_by(lane => F64(lane / shape.width)))
-  for edit patch in patches {
-    (columns, rows) =
-      (row_by(lane => F64(left) + right[lane]), row_by(lane => F64(top) + down[lane]))
-    lanes = lanes_where(lane => (columns[lane] < F64(width)) & (rows[lane] < F64(height)))
-    around = Surroundings {
-      columns,
-      rows,
-      width: F64(width),
-      height: F64(height),
-      table: options.table,
-    }
+  var around = Surroundings {
+    columns: right,
+    rows: down,
+    width: F64(width),
+    height: F64(height),
+    table: options.table,
+  }
 
-    ended = warp.run(kernel, lanes, around, options.step_limit, edit batch.branches)
-    patch = Patch { left, top, tally: ended.tally(), packing: batch.pixels.add(ended, lanes) }
+  var warp = Warp.new(kernel, plan, around)
+  for edit patch in patches {
+    around.columns = row_by(lane => F64(left) + right[lane])
+    around.rows = row_by(lane => F64(top) + down[lane])
+    lanes = lanes_where(
+      lane => (around.columns[lane] < around.width) & (around.rows[lane] < around.height)
+    )
+
+    warp.run(kernel, plan, lanes, around, options.step_limit, edit batch.branches)
+    patch = Patch { left, top, tally: warp.tally(), packing: batch.pixels.add(warp, lanes) }
     batch.total = batch.total.plus(patch.tally)
 
     left += shape.width

@@ -19,7 +19,9 @@ pub data Branch {
 }
 
 // One side of a branch is the next instruction. This returns the other.
-internal fn Branch.target(self) -> Position { if @jumps_if_true() { @if_true } else { @if_false } }
+internal fn Branch.target(self) -> Position {
+  if @jumps_if_true() { @if_true } else { @if_false }
+}
 
 internal fn Branch.jumps_if_true(self) -> Bool { @if_false == @at + 1 }
 

@@ -1,5 +1,10 @@
 // The registers, memory and colors of thirty-two lanes, and what an operation does to them.
-import ./operations { Binary, Input, Operation, Register, Unary }
+part plan_runner
+
+import ./kernel { Position }
+import ./operations { Binary, Input, Operation, Unary }
+import ./plan { Exit, Op, OpNumber, Plan }
+import ./tally { BranchTally }
 
 pub const lane_count = 32
 
@@ -7,6 +12,8 @@ pub type Lane = Int where 0 <= it < lane_count
 
 // A set of lanes, in which bit k stands for lane k.
 pub type Mask = u32
+
+pub const all_lanes: Mask = 0xffff_ffff
 
 pub inline fn has(mask: Mask, lane: Lane) -> Bool {
   claim result == ((Int(mask) >> lane) % 2 == 1)
@@ -95,6 +102,14 @@ pub fn LaneFile.new(register_count: Size, memory_size: Size) -> LaneFile {
   }
 }
 
+// Readies the file for a patch, by giving each lane its place and forgetting the last one's work.
+pub inline fn LaneFile.start(edit self, plan: Plan, around: Surroundings) {
+  (@registers[plan.columns], @registers[plan.rows]) = (around.columns, around.rows)
+  for slot in plan.cleared { @registers[slot] = zeros }
+  @memory.fill(zeros)
+  @colors = Colors.all(Color {})
+}
+
 // Runs the operation in the active lanes. Returns those that gave it a bad address, which it leaves
 // as they were.
 pub inline fn LaneFile.execute(
@@ -107,44 +122,44 @@ pub inline fn LaneFile.execute(
   claim (result & ~active) == 0
 
   match operation {
-    :set(to, value) => @write(to, [value; lane_count], active)
-    :input(to, input) => @write(to, around.row(input), active)
-    :unary(to, op, a) => @write(to, unary_row(op, @registers[a.number], active), active)
+    :set(to, value) => @write(to.number, [value; lane_count], active)
+    :input(to, input) => @write(to.number, around.row(input), active)
+    :unary(to, op, a) => @write(to.number, unary_row(op, @registers[a.number]), active)
     :binary(to, op, a, b) => {
-      @write(to, binary_row(op, @registers[a.number], @registers[b.number]), active)
+      @write(to.number, binary_row(op, @registers[a.number], @registers[b.number]), active)
     }
     :select(to, condition, a, b) => {
       chosen = select_row(@registers[condition.number], @registers[a.number], @registers[b.number])
-      @write(to, chosen, active)
+      @write(to.number, chosen, active)
     }
-    :load(to, address) => return @load(to, address, active)
-    :store(address, from) => return @store(address, from, active)
-    :look_up(to, address) => return @look_up(to, address, active, around.table)
-    :paint(red, green, blue) => @paint(red, green, blue, active)
+    :load(to, address) => return @load(to.number, address.number, active)
+    :store(address, from) => return @store(address.number, from.number, active)
+    :look_up(to, address) => return @look_up(to.number, address.number, active, around.table)
+    :paint(red, green, blue) => @paint(red.number, green.number, blue.number, active)
   }
 
   0
 }
 
 // Returns the lanes in which the register is true, whether or not they're active.
-pub inline fn LaneFile.true_lanes(self, condition: Register) -> Mask {
-  values = @registers[condition.number]
+pub inline fn LaneFile.true_lanes(self, condition: Size) -> Mask {
+  values = @registers[condition]
   lanes_where(lane => values[lane] != 0.0)
 }
 
-inline fn LaneFile.write(edit self, to: Register, values: Row, active: Mask) {
-  edit row = @registers[to.number]
+inline fn LaneFile.write(edit self, to: Size, values: Row, active: Mask) {
+  edit row = @registers[to]
   for lane in 0..lane_count {
     row[lane] = if has(active, lane) { values[lane] } else { row[lane] }
   }
 }
 
-fn LaneFile.load(edit self, to: Register, address: Register, active: Mask) -> Mask {
+fn LaneFile.load(edit self, to: Size, address: Size, active: Mask) -> Mask {
   var faulted: Mask = 0
   for lane in 0..lane_count {
     if not has(active, lane) { continue }
-    match cell_at(@registers[address.number][lane], @memory.size) {
-      some(cell) => @registers[to.number][lane] = @memory[cell][lane]
+    match cell_at(@registers[address][lane], @memory.size) {
+      some(cell) => @registers[to][lane] = @memory[cell][lane]
       none => faulted |= u32(1) << lane
     }
   }
@@ -152,12 +167,12 @@ fn LaneFile.load(edit self, to: Register, address: Register, active: Mask) -> Ma
   faulted
 }
 
-fn LaneFile.store(edit self, address: Register, from: Register, active: Mask) -> Mask {
+fn LaneFile.store(edit self, address: Size, from: Size, active: Mask) -> Mask {
   var faulted: Mask = 0
   for lane in 0..lane_count {
     if not has(active, lane) { continue }
-    match cell_at(@registers[address.number][lane], @memory.size) {
-      some(cell) => @memory[cell][lane] = @registers[from.number][lane]
+    match cell_at(@registers[address][lane], @memory.size) {
+      some(cell) => @memory[cell][lane] = @registers[from][lane]
       none => faulted |= u32(1) << lane
     }
   }
@@ -165,18 +180,12 @@ fn LaneFile.store(edit self, address: Register, from: Register, active: Mask) ->
   faulted
 }
 
-fn LaneFile.look_up(
-  edit self,
-  to: Register,
-  address: Register,
-  active: Mask,
-  table: [F64],
-) -> Mask {
+fn LaneFile.look_up(edit self, to: Size, address: Size, active: Mask, table: [F64]) -> Mask {
   var faulted: Mask = 0
   for lane in 0..lane_count {
     if not has(active, lane) { continue }
-    match cell_at(@registers[address.number][lane], table.size) {
-      some(cell) => @registers[to.number][lane] = table[cell]
+    match cell_at(@registers[address][lane], table.size) {
+      some(cell) => @registers[to][lane] = table[cell]
       none => faulted |= u32(1) << lane
     }
   }
@@ -184,10 +193,10 @@ fn LaneFile.look_up(
   faulted
 }
 
-inline fn LaneFile.paint(edit self, red: Register, green: Register, blue: Register, active: Mask) {
-  paint_plane(edit @colors.reds, @registers[red.number], active)
-  paint_plane(edit @colors.greens, @registers[green.number], active)
-  paint_plane(edit @colors.blues, @registers[blue.number], active)
+inline fn LaneFile.paint(edit self, red: Size, green: Size, blue: Size, active: Mask) {
+  paint_plane(edit @colors.reds, @registers[red], active)
+  paint_plane(edit @colors.greens, @registers[green], active)
+  paint_plane(edit @colors.blues, @registers[blue], active)
 }
 
 inline fn paint_plane(edit plane: Plane, levels: Row, active: Mask) {
@@ -215,17 +224,16 @@ inline fn Surroundings.row(self, input: Input) -> Row {
   }
 }
 
-// The functions that have no vector instruction are slow, so they skip the masked lanes.
-inline fn unary_row(op: Unary, a: Row, active: Mask) -> Row {
+inline fn unary_row(op: Unary, a: Row) -> Row {
   match op {
     :same => a
     :negate => row_by(lane => -a[lane])
     :abs => row_by(lane => a[lane].abs())
     :floor => row_by(lane => a[lane].floor())
     :sqrt => row_by(lane => a[lane].sqrt())
-    :log2 => row_by(lane => if has(active, lane) { a[lane].log2() } else { 0.0 })
-    :sin => row_by(lane => if has(active, lane) { a[lane].sin() } else { 0.0 })
-    :cos => row_by(lane => if has(active, lane) { a[lane].cos() } else { 0.0 })
+    :log2 => row_by(lane => a[lane].log2())
+    :sin => row_by(lane => a[lane].sin())
+    :cos => row_by(lane => a[lane].cos())
   }
 }
 

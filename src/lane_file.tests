@@ -1,4 +1,5 @@
 import random
+import ./operations { Register }
 import ../tests/lone_lane { LoneLane, World }
 
 // These include good addresses, addresses that are nearly good, and values that compare oddly.
@@ -85,7 +86,7 @@ test "any value but zero is true, even a NaN" {
   var file = LaneFile.new(1, 0)
   file.registers[0][..4].copy_from([-0.0, -1.0, F64.nan(), 0.0])
   file.registers[0][31] = 0.1
-  expect file.true_lanes(Register.numbered(0)) == 0x8000_0006
+  expect file.true_lanes(0) == 0x8000_0006
 }
 
 test channel {

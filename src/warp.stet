@@ -6,8 +6,9 @@
 part warp_lemmas
 
 import masks
-import ./kernel { Kernel, Position }
-import ./lane_file { Color, Lane, LaneFile, Mask, Surroundings, has, lane_count }
+import ./kernel { Branch, Kernel, Position }
+import ./lane_file { Color, Lane, LaneFile, Mask, Surroundings, all_lanes, has, lane_count }
+import ./plan { OpNumber, Plan }
 import ./tally { BranchTally, Tally }
 
 // How a lane ended. A lane that never paints finishes black.
@@ -16,24 +17,27 @@ pub type Outcome =
   | runaway(at: Position)      // It had used all its steps when it came to this instruction.
   | bad_address(at: Position)  // This load, store or look-up named a cell that doesn't exist.
 
+// Where lanes go on from. In the middle of a planned trace, their registers aren't up to date.
+type Place = instruction(Position) | op(OpNumber)
+
 // A branch at which lanes disagreed, and haven't rejoined yet. An idle lane is parked in just one
 // split, and that split's branch takes the blame for it.
 type Split {
   branch: Size,
   rejoin: Position,
   parked: Mask,
-  parked_at: Position,
+  parked_at: Place,
   parked_since: Size,  // How many instructions had been issued.
 }
 
 pub type Warp {
   pub readonly file: LaneFile,
-  at: Position = 0,
-  active: Mask,
+  at: Place = :instruction(0),
+  active: Mask = 0,
   splits: List<Split> = [],  // Each has fewer lanes than the one below, so there are at most 31.
   stops: [Outcome?; lane_count] = [none; lane_count],
   pub readonly steps: [Int; lane_count] = [0; lane_count],  // The instructions that each lane ran.
-  absent: Mask,                                             // The lanes that have no pixel.
+  absent: Mask = all_lanes,                                 // The lanes that have no pixel.
   pub readonly stopped: Mask = 0,
   pub readonly issued: Size = 0,
   idle_at_branches: Size = 0,
@@ -58,42 +62,48 @@ pub type Warp {
       + @absent.count_ones() * @issued
     == 32 * @issued
 
+// Returns a warp that can run this plan on one patch after another, in a picture of one size.
+pub simd fn Warp.new(kernel: Kernel, plan: Plan, around: Surroundings) -> Warp {
+  var file = LaneFile.new(plan.row_count, kernel.memory_size)
+  for operation in plan.setup { _ = file.execute(operation, all_lanes, around) }
+  Warp { file }
+}
+
 // Runs the given lanes until each has finished or been stopped, and adds to the branches' counts.
 //
 // The step limit is on each lane's own steps. A limit on the warp's would let a slow lane cut its
 // neighbors short, and their pixels would differ from what they'd make alone.
-pub simd fn run(
+pub simd fn Warp.run(
+  edit self,
   kernel: Kernel,
+  plan: Plan,
   lanes: Mask,
   around: Surroundings,
   step_limit: Size,
   edit branches: [BranchTally],
-) -> Warp {
+) {
   require branches.size == kernel.branches.size
-  claim terminates
-  claim result.is_over() and result.is_within(step_limit)
+  tested claim @is_over() and @is_within(step_limit)
 
-  file = LaneFile.new(kernel.register_count, kernel.memory_size)
-  var warp = Warp { file, active: lanes, absent: ~lanes }
+  @start(plan, lanes, around)
   loop {
-    // Each pass runs an instruction, stops a lane, or ends one side of a split.
-    invariant warp.is_within(step_limit)
-    decreases (
-      32 * step_limit - warp.steps.sum(),
-      32 - warp.stopped.count_ones(),
-      sides_left(warp.splits),
-    )
-
-    proof sum_bounds(warp.steps, steps => steps, 0, step_limit)
-    rejoin = warp.splits.last()?.rejoin else kernel.code.size
-    if warp.active != 0 and warp.at != rejoin {
-      warp.advance(kernel, around, rejoin, step_limit, edit branches)
-    } else if warp.splits.is_empty() {
-      return warp
+    rejoin = @splits.last()?.rejoin else kernel.code.size
+    if @active != 0 and @at != :instruction(rejoin) {
+      @advance(kernel, plan, around, rejoin, step_limit, edit branches)
+    } else if @splits.is_empty() {
+      return
     } else {
-      warp.end_side(edit branches)
+      @end_side(edit branches)
     }
   }
+}
+
+inline fn Warp.start(edit self, plan: Plan, lanes: Mask, around: Surroundings) {
+  @file.start(plan, around)
+  @splits.clear()
+  if @stopped != 0 { @stops.fill(none) }
+  (@at, @active, @absent, @stopped) = (:instruction(0), lanes, ~lanes, 0)
+  (@steps, @issued, @idle_at_branches, @idle_stopped) = ([0; lane_count], 0, 0, 0)
 }
 
 pub fn Warp.outcome(self, lane: Lane) -> Outcome {
@@ -123,88 +133,127 @@ pub fn Warp.tally(self) -> Tally {
 }
 
 // Why a stretch of instructions under one mask came to an end.
-type Pause = arrived | out_of_steps | faulted(Mask) | disagreed(branch: Size, true_lanes: Mask)
+type Pause =
+  | arrived(Position)
+  | out_of_steps(at: Position)
+  | faulted(lanes: Mask, at: Position, next: Place)
+  | disagreed(branch: Size, true_lanes: Mask, if_true: Place, if_false: Place)
 
 // Issues instructions for as long as the mask can stay the same, and then changes it. Steps are
 // counted once for the whole stretch, which keeps that work out of the inner loop.
 inline fn Warp.advance(
   edit self,
   kernel: Kernel,
+  plan: Plan,
   around: Surroundings,
   rejoin: Position,
   step_limit: Size,
   edit branches: [BranchTally],
 ) {
-  proved require @active != 0 and @at != rejoin and @is_within(step_limit)
-  claim @is_within(step_limit)
-  claim @file.differs_only_in(old @active, old @file)
-  claim @steps.sum() > (old @steps).sum()
-    or (@steps.sum() == (old @steps).sum() and @stopped.count_ones() > (old @stopped).count_ones())
+  tested claim @is_within(step_limit)
+  tested claim @file.differs_only_in(old @active, old @file)
 
   allowance = step_limit - @most_active_steps()
-  (issued, pause) = @run_stretch(kernel, around, rejoin, allowance, edit branches)
+  (issued, pause) = match planned_place(plan, @at, allowance) {
+    :op(first) => @run_planned(plan, first, around, rejoin, allowance, edit branches)
+    :instruction(at) => @run_singly(kernel, plan, at, around, allowance, rejoin, edit branches)
+  }
+
   @count_steps(issued)
-
-  // Some lane is active, so an instruction always adds to the steps.
-  prove @steps.sum() >= (old @steps).sum() + issued by { prove @active.count_ones() >= 1 }
-
   match pause {
-    :arrived => {}
-    :out_of_steps => @stop(@exhausted_lanes(step_limit), :runaway(@at))
-    :faulted(lanes) => {
-      @stop(lanes, :bad_address(@at))
-      @at += 1
+    :arrived(at) => @at = :instruction(at)
+    :out_of_steps(at) => {
+      @stop(@exhausted_lanes(step_limit), :runaway(at))
+      @at = :instruction(at)
     }
-    :disagreed(branch, true_lanes) => {
+    :faulted(lanes, at, next) => {
+      @stop(lanes, :bad_address(at))
+      @at = next
+    }
+    :disagreed(branch, true_lanes, if_true, if_false) => {
       branches[branch].splits += 1
-      @split(kernel, branch, true_lanes)
+      @split(kernel, branch, true_lanes, if_true, if_false)
     }
   }
 }
 
-// Returns how many instructions were issued, which is at most `allowance`, and why it went no
-// further.
-inline fn Warp.run_stretch(
+// Lanes enter a trace's ops only if none of them could run out of steps before it leaves.
+inline fn planned_place(plan: Plan, place: Place, allowance: Int) -> Place {
+  if place is :instruction(at) and plan.entries[at] is some(entry) and entry.reach <= allowance {
+    return :op(entry.op)
+  }
+
+  place
+}
+
+inline fn Warp.run_planned(
   edit self,
-  kernel: Kernel,
+  plan: Plan,
+  first: OpNumber,
   around: Surroundings,
   rejoin: Position,
   allowance: Int,
   edit branches: [BranchTally],
 ) -> (Size, Pause) {
-  claim identical(self, Warp { ..old self, file: @file, at: @at })
-  claim @file.differs_only_in(@active, old @file)
-  claim if result.1 is :faulted(lanes) | :disagreed(_, lanes) { (lanes & ~@active) == 0 }
-  claim result.0 <= max(allowance, 0)
-  claim if result.0 == 0 and old @at != rejoin { result.1 is :out_of_steps and allowance <= 0 }
+  (issued, halt) =
+    @file.run_ops(plan, first, @active, around.table, rejoin, allowance, edit branches)
+  pause: Pause = match halt {
+    :reached(head) => :arrived(head)
+    :faulted(lanes, at, next) => :faulted(lanes, at, :op(next))
+    :parted(leaving, exit, next) if exit.leaves_if => {
+      :disagreed(exit.branch, leaving, :op(exit.ops), :op(next))
+    }
+    :parted(leaving, exit, next) => {
+      :disagreed(exit.branch, @active & ~leaving, :op(next), :op(exit.ops))
+    }
+  }
 
-  var issued: Size = 0
-  while @at != rejoin {
+  (issued, pause)
+}
+
+// Runs the kernel's own instructions one by one, up to the next head, as lanes must when they're
+// near the step limit. Returns how many were issued, which is at most `allowance`, and why it went
+// no further.
+simd fn Warp.run_singly(
+  edit self,
+  kernel: Kernel,
+  plan: Plan,
+  from: Position,
+  around: Surroundings,
+  allowance: Int,
+  rejoin: Position,
+  edit branches: [BranchTally],
+) -> (Size, Pause) {
+  var at = from, issued: Size = 0
+  while at != rejoin and (issued == 0 or plan.entries[at] is none) {
     decreases allowance - issued
 
-    if issued >= allowance { return (issued, :out_of_steps) }
+    if issued >= allowance { return (issued, :out_of_steps(at)) }
     issued += 1
-    match kernel.code[@at] {
+    match kernel.code[at] {
       :compute(operation) => {
         faulted = @file.execute(operation, @active, around)
-        if faulted != 0 { return (issued, :faulted(faulted)) }
-        @at += 1
+        if faulted != 0 { return (issued, :faulted(faulted, at, :instruction(at + 1))) }
+        at += 1
       }
-      :jump(to) => @at = to
+      :jump(to) => at = to
       :branch(index) => {
-        branch = kernel.branches[index]
+        Branch { condition, if_true, if_false, .. } = kernel.branches[index]
         branches[index].issued += 1
-        true_lanes = @file.true_lanes(branch.condition) & @active
+        true_lanes = @file.true_lanes(condition.number) & @active
         if true_lanes != 0 and true_lanes != @active {
-          return (issued, :disagreed(index, true_lanes))
+          return (
+            issued,
+            :disagreed(index, true_lanes, :instruction(if_true), :instruction(if_false)),
+          )
         }
 
-        @at = if true_lanes != 0 { branch.if_true } else { branch.if_false }
+        at = if true_lanes != 0 { if_true } else { if_false }
       }
     }
   }
 
-  (issued, :arrived)
+  (issued, :arrived(at))
 }
 
 inline fn Warp.count_steps(edit self, issued: Size) {
@@ -263,7 +312,14 @@ fn Warp.stop(edit self, lanes: Mask, outcome: Outcome) {
   }
 }
 
-fn Warp.split(edit self, kernel: Kernel, index: Size, true_lanes: Mask) {
+inline fn Warp.split(
+  edit self,
+  kernel: Kernel,
+  index: Size,
+  true_lanes: Mask,
+  if_true: Place,
+  if_false: Place,
+) {
   proved require (true_lanes & ~@active) == 0
 
   proof counts_divide(@active, true_lanes)
@@ -272,16 +328,16 @@ fn Warp.split(edit self, kernel: Kernel, index: Size, true_lanes: Mask) {
     branch: index,
     rejoin: kernel.rejoin_point(branch),
     parked: @active & ~true_lanes,
-    parked_at: branch.if_false,
+    parked_at: if_false,
     parked_since: @issued,
   })
 
   @active = true_lanes
-  @at = branch.if_true
+  @at = if_true
 }
 
 // The running side of the newest split is over, since its lanes have arrived or have all stopped.
-fn Warp.end_side(edit self, edit branches: [BranchTally]) {
+inline fn Warp.end_side(edit self, edit branches: [BranchTally]) {
   claim @steps == old @steps and @stopped == old @stopped
   claim sides_left(@splits) < sides_left(old @splits)
 
@@ -298,11 +354,17 @@ fn Warp.end_side(edit self, edit branches: [BranchTally]) {
   branches[split.branch].idle += idle
 
   @at = split.parked_at
-  if split.parked_at == split.rejoin {
+  if split.parked_at == :instruction(split.rejoin) {
     proof counts_add(@active, split.parked)
     @active |= split.parked
   } else {
-    @splits.push(Split { ..split, parked: @active, parked_at: split.rejoin, parked_since: @issued })
+    @splits.push(Split {
+      ..split,
+      parked: @active,
+      parked_at: :instruction(split.rejoin),
+      parked_since: @issued,
+    })
+
     @active = split.parked
   }
 }

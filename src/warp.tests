@@ -1,10 +1,10 @@
 import random
 import ./builder { Builder }
+import ./planner { plan_of }
+import ../tests/dense_kernels { dense_kernel }
 import ../tests/lockstep
 import ../tests/lone_lane { World }
 import ../tests/tangled_kernels { table, tangled_kernel }
-
-const all_lanes = u32.max_value()
 
 fn run_row(kernel: Kernel, lanes: Mask = all_lanes, step_limit: Size = 1000) -> Warp {
   run_and_count(kernel, lanes, step_limit).0
@@ -15,11 +15,35 @@ fn run_and_count(
   lanes: Mask = all_lanes,
   step_limit: Size = 1000,
 ) -> (Warp, List<BranchTally>) {
+  run_plan(kernel, plan_of(kernel), lanes, step_limit)
+}
+
+// With no ops, the warp runs every instruction by itself, and so writes every register.
+fn empty_plan(kernel: Kernel) -> Plan {
+  count = u32(kernel.register_count)
+  Plan {
+    row_count: count + 2,
+    ops: [],
+    entries: List.filled(kernel.code.size + 1, none),
+    setup: [],
+    cleared: [],
+    columns: count,
+    rows: count + 1,
+  }
+}
+
+fn run_plan(
+  kernel: Kernel,
+  plan: Plan,
+  lanes: Mask,
+  step_limit: Size,
+) -> (Warp, List<BranchTally>) {
   var columns = [0.0; lane_count]
   for lane in 0..lane_count { columns[lane] = F64(lane) }
   around = Surroundings { columns, rows: [1.0; lane_count], width: 32.0, height: 3.0, table }
   var branches = List.filled(kernel.branches.size, BranchTally {})
-  warp = run(kernel, lanes, around, step_limit, edit branches)
+  var warp = Warp.new(kernel, plan, around)
+  warp.run(kernel, plan, lanes, around, step_limit, edit branches)
   (warp, branches)
 }
 
@@ -84,15 +108,22 @@ test "each lane ends as it would alone, down to its registers and memory" (seed:
   kernel = tangled_kernel(edit rng)
   lanes = if rng.chance(0.7) { all_lanes } else { u32.wrap(rng.next()) }
   step_limit = rng.below(400)
-  warp = run_row(kernel, lanes, step_limit)
+  (warp, planned) =
+    (run_plan(kernel, empty_plan(kernel), lanes, step_limit).0, run_row(kernel, lanes, step_limit))
 
   for lane in 0..lane_count {
     is_launched = (lanes >> lane) % 2 == 1
     expected = alone(kernel, lane, if is_launched { step_limit } else { 0 })
     if is_launched { expect warp.outcome(lane) == expected.outcome }
     expect warp.steps[lane] == expected.path.size
-    expect (warp.file.registers + warp.file.memory).map(row => row[lane].bits())
-      == (expected.lane.registers + expected.lane.memory).map(value => value.bits())
+    expect (warp.file.registers[..kernel.register_count] + warp.file.memory).map(
+      row => row[lane].bits()
+    ) == (expected.lane.registers + expected.lane.memory).map(value => value.bits())
+
+    // A plan doesn't write a register that nothing will read, and is otherwise the same.
+    expect planned.outcome(lane) == warp.outcome(lane) and planned.steps[lane] == warp.steps[lane]
+    expect planned.file.memory.map(row => row[lane].bits())
+      == expected.lane.memory.map(value => value.bits())
   }
 }
 
@@ -151,4 +182,59 @@ test "the counts are those of a replay that asks every lane at every step" (seed
 
   (warp, branches) = run_and_count(kernel, lanes, step_limit)
   expect (warp.tally(), branches) == lockstep.count(kernel, runs)
+}
+
+fn expect_same_as_alone(kernel: Kernel, step_limit: Size) {
+  runs = List<lone_lane.Run?>.filled_by(lane_count, lane => alone(kernel, lane, step_limit))
+  (warp, branches) = run_and_count(kernel, all_lanes, step_limit)
+  expect (warp.tally(), branches) == lockstep.count(kernel, runs)
+  for lane in 0..lane_count {
+    expected = runs[lane] else panic("every lane was run")
+    expect warp.outcome(lane) == expected.outcome and warp.steps[lane] == expected.path.size
+    expect warp.file.memory.map(row => row[lane].bits())
+      == expected.lane.memory.map(value => value.bits())
+  }
+}
+
+test "a plan keeps every bit of a dense kernel's results, and every count" (seed: u32) {
+  expect_same_as_alone(dense_kernel(seed), 100 + seed % 300)
+}
+
+test "a trace can be cut anywhere, and share any number of registers" {
+  var k = Builder.new(memory_size: 1)
+  (column, sum, end) = (k.input(:column), k.register(), k.label())
+  parts = List.filled_by(300, n => k.add(column, k.number(F64(n))))
+  for n, part in parts {
+    k.emit(:binary(sum, :add, sum, part))
+    if n % 10 == 0 {
+      k.branch_if("enough", k.less(k.number(6000.0 - F64(n)), sum), end)
+    }
+  }
+
+  k.place(end)
+  k.store(k.register(), sum)
+  expect_same_as_alone(k.finish(), each(650, 2000))
+}
+
+test "a warp keeps nothing from the patch before" (seed: u32) {
+  kernel = dense_kernel(seed)
+  plan = plan_of(kernel)
+  var warp = run_plan(kernel, plan, all_lanes, 200).0
+  var branches = List.filled(kernel.branches.size, BranchTally {})
+  around = Surroundings {
+    columns: [7.0; lane_count],
+    rows: [1.0; lane_count],
+    width: 32.0,
+    height: 3.0,
+    table,
+  }
+
+  warp.run(kernel, plan, all_lanes, around, 200, edit branches)
+
+  expected = alone(kernel, 7, 200)
+  for lane in 0..lane_count {
+    expect warp.outcome(lane) == expected.outcome and warp.steps[lane] == expected.path.size
+    expect warp.file.memory.map(row => row[lane].bits())
+      == expected.lane.memory.map(value => value.bits())
+  }
 }

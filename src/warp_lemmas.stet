@@ -31,5 +31,5 @@ proof fn counts_divide(whole: Mask, some_lanes: Mask) {
 spec fn sides_left(splits: [Split]) -> Int {
   claim result >= 0
 
-  splits.sum(split => if split.parked_at == split.rejoin { 1 } else { 2 })
+  splits.sum(split => if split.parked_at == :instruction(split.rejoin) { 1 } else { 2 })
 }

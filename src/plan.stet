@@ -1,0 +1,84 @@
+// A kernel as the simulator runs it. Each trace becomes a few ops, which do the work of its
+// instructions on whole rows of lanes, and count the steps that those would have taken.
+import ./kernel { Position }
+import ./operations { Operation }
+
+// A row of the lane file. The kernel's registers come first, and then the plan's own rows.
+pub type Slot = u32
+
+// An op's place in the plan.
+pub type OpNumber = u32
+
+// The instructions that have been issued since the last op that counted any.
+pub type Steps = u8
+
+// An op reads up to four rows, and most write one. Any that it doesn't use repeat `a`.
+pub data Op { action: Action, to: Slot, a: Slot, b: Slot, c: Slot, d: Slot }
+
+pub type Action =
+  | same
+  | negate
+  | abs
+  | floor
+  | sqrt
+  | log2
+  | sin
+  | cos
+  | add
+  | subtract
+  | multiply
+  | divide
+  | min
+  | max
+  | less
+  | at_most
+  | equal
+  | select
+  | paint
+  | load(Access)
+  | store(Access)
+  | look_up(Access)
+  | branch(Exit)
+  | jump(Link)
+
+// An instruction that can stop a lane.
+pub data Access { steps: Steps, at: Position }
+
+// A branch, at which some lanes may leave the trace while the others go on to the next op.
+pub data Exit {
+  steps: Steps,
+  branch: Size,
+  leaves_if: Bool,
+  ops: OpNumber,  // These write the registers that the leaving lanes will need, and then jump.
+}
+
+// The way from one trace to the next, or to the kernel's end.
+pub data Link { steps: Steps, to: Position, entry: Entry = Entry {} }
+
+// A trace's first op, and the most instructions that a lane can run before it leaves the trace.
+pub data Entry { op: OpNumber = 0, reach: Steps = 0 }
+
+pub data Plan {
+  row_count: Size,
+  ops: List<Op>,
+  entries: List<Entry?>,   // There's one for each position that's a head.
+  setup: List<Operation>,  // These fill the rows that are the same in every lane of every patch.
+  cleared: List<Slot>,     // The registers that a lane might read before it writes them.
+  columns: Slot,           // This row and the next are given each lane's column and row.
+  rows: Slot,
+} where every op in ops { op.is_within(row_count) }
+
+pub fn Op.is_within(self, row_count: Size) -> Bool {
+  @to < row_count and @a < row_count and @b < row_count and @c < row_count and @d < row_count
+}
+
+pub fn Op.of(action: Action, to: Slot, reads: [Slot]) -> Op {
+  a = reads.first() else to
+  Op { action, to, a, b: reads.get(1) else a, c: reads.get(2) else a, d: reads.get(3) else a }
+}
+
+pub fn Op.reads(self, slot: Slot) -> Bool { @a == slot or @b == slot or @c == slot or @d == slot }
+
+pub fn Op.reading(self, slot: Slot, in_place_of: Slot) -> Op {
+  Op.of(@action, @to, [@a, @b, @c, @d].map(each => if each == in_place_of { slot } else { each }))
+}

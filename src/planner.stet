@@ -1,0 +1,256 @@
+// Turns a kernel into a plan.
+//
+// Within a trace, an instruction that only computes becomes a value, and gets an op only when
+// something needs it. What's the same for every pixel is moved to the plan's setup. A register is
+// written when lanes leave the trace, if it's live where they're going. So a value that's only used
+// after a loop is worked out once, and not on each pass.
+part planner_ops
+
+import ./flow { Flow, Trace }
+import ./kernel { Kernel, Position }
+import ./operations { Binary, Operation, Register, Unary }
+import ./plan { Access, Action, Entry, Exit, Link, Op, Plan, Slot, Steps }
+
+// A value's place among those of the trace that's being planned.
+type ValueNumber = Size
+
+type Formula =
+  | given  // It's in its row already.
+  | unary(Unary, ValueNumber)
+  | binary(Binary, ValueNumber, ValueNumber)
+  | select(ValueNumber, ValueNumber, ValueNumber)
+
+type Value {
+  formula: Formula,
+  home: Slot,  // The row that holds it, once it's ready.
+  is_ready: Bool,
+  is_fixed: Bool = false,  // Whether it's the same for every pixel.
+}
+
+// What's known of a register throughout the kernel.
+type RegisterFacts { writes: Size = 0, is_fixed: Bool = false }
+
+type Planner {
+  kernel: read Kernel,
+  flow: Flow,
+  registers: List<RegisterFacts>,
+  row_count: Size,
+  setup: List<Operation> = [],
+  ops: List<Op> = [],
+
+  // The rest are for one trace at a time.
+  head: Position = 0,
+  counted_to: Position = 0,  // The instructions before this one have been counted by some op.
+  values: List<Value> = [],
+  contents: Map<Size, ValueNumber> = Map(),  // What each register that it has used holds now.
+  trace_ops: List<Op> = [],
+}
+
+pub fn plan_of(kernel: Kernel) -> Plan {
+  flow = Flow.of(kernel)
+  var registers = List.filled(kernel.register_count, RegisterFacts {})
+  for at in 0..kernel.code.size {
+    if kernel.written_at(at) is some(register) { registers[register.number].writes += 1 }
+  }
+
+  var cleared = List<Slot>()
+  for number, edit facts in registers {
+    facts.is_fixed = facts.writes == 0
+    if facts.writes > 0 and flow.is_live(Register.numbered(number), 0) {
+      cleared.push(Slot(number))
+    }
+  }
+
+  traces = copy flow.traces
+  var planner = Planner { kernel, flow, registers, row_count: kernel.register_count + 2 }
+  var entries = List<Entry?>.filled(kernel.code.size + 1, none)
+  for trace in traces { entries[trace.head] = planner.plan_trace(trace) }
+  for edit op in planner.ops {
+    if edit op.action is :jump(link) and entries[link.to] is some(entry) { link.entry = entry }
+  }
+
+  Plan {
+    row_count: planner.row_count,
+    columns: planner.columns(),
+    rows: planner.rows(),
+    ops: take planner.ops,
+    setup: take planner.setup,
+    entries,
+    cleared,
+  }
+}
+
+fn Planner.columns(self) -> Slot { Slot(@kernel.register_count) }
+
+fn Planner.rows(self) -> Slot { Slot(@kernel.register_count + 1) }
+
+fn Planner.new_row(edit self) -> Slot {
+  @row_count += 1
+  Slot(@row_count - 1)
+}
+
+fn Planner.plan_trace(edit self, trace: Trace) -> Entry {
+  (@head, @counted_to) = (trace.head, trace.head)
+  @values.clear()
+  @contents.clear()
+
+  var next = trace.end
+  for at in trace.head..trace.end {
+    match copy @kernel.code[at] {
+      :compute(operation) => @plan_operation(operation, at)
+      :branch(index) => @plan_branch(index, at)
+      :jump(to) => next = to
+    }
+  }
+
+  @leave(next, @count_steps(trace.end))
+  Entry { op: @place_ops(0), reach: Steps(trace.end - trace.head) }
+}
+
+// Returns the steps that no op has counted yet, up to this position.
+fn Planner.count_steps(edit self, end: Position) -> Steps {
+  Steps(end - replace(edit @counted_to, end))
+}
+
+// Moves the trace's newest ops to the plan, and returns the number of the first.
+fn Planner.place_ops(edit self, from: Size) -> plan.OpNumber {
+  first = plan.OpNumber(@ops.size)
+  @ops.extend(@trace_ops[from..])
+  @trace_ops.truncate(from)
+  first
+}
+
+fn Planner.plan_operation(edit self, operation: Operation, at: Position) {
+  match operation {
+    :input(to, :column) => @contents[to.number] = @given(@columns())
+    :input(to, :row) => @contents[to.number] = @given(@rows())
+    :input(to, input) => @fix(to, slot => :input(slot, input))
+    :set(to, number) => @fix(to, slot => :set(slot, number))
+    :unary(to, :same, a) => @contents[to.number] = @read(a)
+    :unary(to, op, a) => @define(to, :unary(op, @read(a)))
+    :binary(to, op, a, b) => @define(to, :binary(op, @read(a), @read(b)))
+    :select(to, condition, a, b) => @define(to, :select(@read(condition), @read(a), @read(b)))
+    :load(to, address) => @fetch(to, :load(@access(at)), address)
+    :look_up(to, address) => @fetch(to, :look_up(@access(at)), address)
+    :store(address, from) => @act(:store(@access(at)), [@read(address), @read(from)])
+    :paint(red, green, blue) => @act(:paint, [@read(red), @read(green), @read(blue)])
+  }
+}
+
+fn Planner.access(edit self, at: Position) -> Access { Access { steps: @count_steps(at + 1), at } }
+
+fn Planner.fetch(edit self, to: Register, action: Action, address: Register) {
+  home = @home_for(to)
+  op = @op_on(action, home, [@read(address)])
+  @trace_ops.push(op)
+  @contents[to.number] = @given(home)
+}
+
+// Adds an op that writes no row.
+fn Planner.act(edit self, action: Action, operands: [ValueNumber]) {
+  op = @op_on(action, 0, operands)
+  @trace_ops.push(op)
+}
+
+fn Planner.plan_branch(edit self, index: Size, at: Position) {
+  (register, target, leaves_if) = @exit_of(index)
+  condition = @read(register)
+  slot = @ready(condition)
+
+  // Only the lanes that leave run the exit's ops, so what those work out isn't ready for the rest.
+  (start, was_ready) = (@trace_ops.size, @values.map(value => value.is_ready))
+  @leave(target, 0)
+  for number, is_ready in was_ready { @values[number].is_ready = is_ready }
+
+  exit = Exit { steps: @count_steps(at + 1), branch: index, leaves_if, ops: @place_ops(start) }
+  @trace_ops.push(Op.of(:branch(exit), 0, [slot]))
+}
+
+fn Planner.exit_of(self, index: Size) -> (Register, Position, Bool) {
+  branch = @kernel.branches[index]
+  (branch.condition, branch.target(), branch.jumps_if_true())
+}
+
+fn Planner.add_value(edit self, value: Value) -> ValueNumber {
+  @values.push(value)
+  @values.size - 1
+}
+
+fn Planner.given(edit self, home: Slot, is_fixed: Bool = false) -> ValueNumber {
+  @add_value(Value { formula: :given, home, is_ready: true, is_fixed })
+}
+
+fn Planner.read(edit self, register: Register) -> ValueNumber {
+  if @contents.get(register.number) is some(value) { return value }
+
+  value = @given(Slot(register.number), @registers[register.number].is_fixed)
+  @contents[register.number] = value
+  value
+}
+
+// A value can go straight to its register if nothing else ever does, and no lane needs what was
+// there at the head.
+fn Planner.home_for(edit self, register: Register) -> Slot {
+  if @is_written_once(register, @head) { Slot(register.number) } else { @new_row() }
+}
+
+fn Planner.is_written_once(self, register: Register, dead_at: Position) -> Bool {
+  @registers[register.number].writes == 1 and not @flow.is_live(register, dead_at)
+}
+
+// Has the setup work out a value. If the register never holds another when it's read, it's fixed.
+fn Planner.fix(edit self, to: Register, operation_for: fn(Register) -> Operation) {
+  is_fixed = @is_written_once(to, 0)
+  home = if is_fixed { Slot(to.number) } else { @new_row() }
+  @registers[to.number].is_fixed = is_fixed
+  @setup.push(operation_for(Register.numbered(home)))
+  @contents[to.number] = @given(home, is_fixed: true)
+}
+
+fn Planner.define(edit self, to: Register, formula: Formula) {
+  match formula {
+    :unary(op, a) if @fixed_row(a) is some(x) => @fix(to, slot => :unary(slot, op, x))
+    :binary(op, a, b) if @fixed_row(a) is some(x) and @fixed_row(b) is some(y) => {
+      @fix(to, slot => :binary(slot, op, x, y))
+    }
+    else => {
+      home = @home_for(to)
+      @contents[to.number] = @add_value(Value { formula, home, is_ready: false })
+    }
+  }
+}
+
+fn Planner.fixed_row(self, value: ValueNumber) -> Register? {
+  if @values[value].is_fixed { Register.numbered(@values[value].home) } else { none }
+}
+
+// Adds the ops that write the registers which are live at a head, and then jump there.
+fn Planner.leave(edit self, head: Position, steps: Steps) {
+  var writes = List<Op>()
+  for entry in @contents.entry_list() {
+    if not @flow.is_live(Register.numbered(entry.key), head) { continue }
+    if @values[entry.value].home == entry.key {
+      _ = @ready(entry.value)
+    } else {
+      writes.push(@op_for(entry.value, Slot(entry.key)))
+    }
+  }
+
+  @write_at_once(writes)
+  @trace_ops.push(Op.of(:jump(Link { steps, to: head }), 0, []))
+}
+
+// Adds ops in an order in which each reads the registers as they were before any of them.
+fn Planner.write_at_once(edit self, take writes: List<Op>) {
+  while writes.first() is some(Op { to: blocked, .. }) {
+    if writes.find_where(op => writes.all(other => other == op or not other.reads(op.to)))
+        is some(at) {
+      @trace_ops.push(writes.remove(at))
+    } else {
+      // They wait for each other in a ring, which a copy of one register breaks.
+      saved = @new_row()
+      @trace_ops.push(Op.of(:same, saved, [blocked]))
+      for edit op in writes[1..] { op = op.reading(saved, in_place_of: blocked) }
+    }
+  }
+}
