@@ -148,6 +148,8 @@ pub inline fn LaneFile.true_lanes(self, condition: Size) -> Mask {
 }
 
 inline fn LaneFile.write(edit self, to: Size, values: Row, active: Mask) {
+  require to < @registers.size
+
   edit row = @registers[to]
   for lane in 0..lane_count {
     row[lane] = if has(active, lane) { values[lane] } else { row[lane] }

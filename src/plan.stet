@@ -1,6 +1,7 @@
 // A kernel as the simulator runs it. Each trace becomes a few ops, which do the work of its
 // instructions on whole rows of lanes, and count the steps that those would have taken.
 import ./kernel { Position }
+import ./lane_file { Mask }
 import ./operations { Operation }
 
 // A row of the lane file. The kernel's registers come first, and then the plan's own rows.
@@ -15,6 +16,7 @@ pub type Steps = u8
 // An op reads up to four rows, and most write one. Any that it doesn't use repeat `a`.
 pub data Op { action: Action, to: Slot, a: Slot, b: Slot, c: Slot, d: Slot }
 
+// One that does several sums rounds after each, just as the separate instructions would.
 pub type Action =
   | same
   | negate
@@ -34,11 +36,28 @@ pub type Action =
   | at_most
   | equal
   | select
+  | select_less       // if a < b { c } else { d }
+  | product_plus      // a * b + c
+  | product_minus     // a * b - c
+  | minus_product     // c - a * b
+  | sum_plus          // a + b + c
+  | difference_plus   // a - b + c
+  | sum_times         // (a + b) * c
+  | difference_times  // (a - b) * c
+  | distance          // |a - b|
+  | norm              // a * a + b * b
   | paint
   | load(Access)
   | store(Access)
   | look_up(Access)
   | branch(Exit)
+  | branch_less(Exit)  // These test a < b and the like, and never write it to a row.
+  | branch_at_most(Exit)
+  | branch_equal(Exit)
+  | branch_norm_less(Exit)  // These compare a * a + b * b with c.
+  | branch_norm_at_most(Exit)
+  | branch_norm_more(Exit)
+  | branch_norm_at_least(Exit)
   | jump(Link)
 
 // An instruction that can stop a lane.
@@ -48,7 +67,7 @@ pub data Access { steps: Steps, at: Position }
 pub data Exit {
   steps: Steps,
   branch: Size,
-  leaves_if: Bool,
+  flip: Mask,     // No lanes if they leave when the condition is true, and otherwise all of them.
   ops: OpNumber,  // These write the registers that the leaving lanes will need, and then jump.
 }
 

@@ -22,10 +22,10 @@ pub inline fn LaneFile.run_ops(
   require @registers.size == plan.row_count
   tested claim @differs_only_in(active, old self)
 
-  var next: Size = first, issued: Size = 0
+  var run = Run { next: first, active }
   loop {
-    op = plan.ops[next]
-    next += 1
+    op = plan.ops[run.next]
+    run.next += 1
     match op.action {
       :same => @unary(op, :same, active)
       :negate => @unary(op, :negate, active)
@@ -44,52 +44,103 @@ pub inline fn LaneFile.run_ops(
       :less => @binary(op, :less, active)
       :at_most => @binary(op, :at_most, active)
       :equal => @binary(op, :equal, active)
-      :select => {
-        @write(op.to, select_row(@registers[op.a], @registers[op.b], @registers[op.c]), active)
-      }
+      :select => @compute(op, active, (a, b, c, _) => if a != 0.0 { b } else { c })
+      :select_less => @compute(op, active, (a, b, c, d) => if a < b { c } else { d })
+      :product_plus => @compute(op, active, (a, b, c, _) => a * b + c)
+      :product_minus => @compute(op, active, (a, b, c, _) => a * b - c)
+      :minus_product => @compute(op, active, (a, b, c, _) => c - a * b)
+      :sum_plus => @compute(op, active, (a, b, c, _) => a + b + c)
+      :difference_plus => @compute(op, active, (a, b, c, _) => a - b + c)
+      :sum_times => @compute(op, active, (a, b, c, _) => (a + b) * c)
+      :difference_times => @compute(op, active, (a, b, c, _) => (a - b) * c)
+      :distance => @compute(op, active, (a, b, _, _) => (a - b).abs())
+      :norm => @compute(op, active, (a, b, _, _) => a * a + b * b)
       :paint => @paint(op.a, op.b, op.c, active)
       :load(access) => {
-        issued += access.steps
+        run.issued += access.steps
         faulted = @load(op.to, op.a, active)
         if faulted != 0 {
-          return (issued, :faulted(faulted, access.at, OpNumber(next)))
+          return (run.issued, :faulted(faulted, access.at, OpNumber(run.next)))
         }
       }
       :store(access) => {
-        issued += access.steps
+        run.issued += access.steps
         faulted = @store(op.a, op.b, active)
         if faulted != 0 {
-          return (issued, :faulted(faulted, access.at, OpNumber(next)))
+          return (run.issued, :faulted(faulted, access.at, OpNumber(run.next)))
         }
       }
       :look_up(access) => {
-        issued += access.steps
+        run.issued += access.steps
         faulted = @look_up(op.to, op.a, active, table)
         if faulted != 0 {
-          return (issued, :faulted(faulted, access.at, OpNumber(next)))
+          return (run.issued, :faulted(faulted, access.at, OpNumber(run.next)))
         }
       }
       :branch(exit) => {
-        issued += exit.steps
-        branches[exit.branch].issued += 1
-        true_lanes = @true_lanes(op.a)
-        leaving = active & if exit.leaves_if { true_lanes } else { ~true_lanes }
-        if leaving == active {
-          next = exit.ops
-        } else if leaving != 0 {
-          return (issued, :parted(leaving, exit, OpNumber(next)))
-        }
+        true_lanes = @test(op, (a, _, _) => a != 0.0)
+        if not run.branch(exit, true_lanes, edit branches) { return run.parted(exit) }
+      }
+      :branch_less(exit) => {
+        true_lanes = @test(op, (a, b, _) => a < b)
+        if not run.branch(exit, true_lanes, edit branches) { return run.parted(exit) }
+      }
+      :branch_at_most(exit) => {
+        true_lanes = @test(op, (a, b, _) => a <= b)
+        if not run.branch(exit, true_lanes, edit branches) { return run.parted(exit) }
+      }
+      :branch_equal(exit) => {
+        true_lanes = @test(op, (a, b, _) => a == b)
+        if not run.branch(exit, true_lanes, edit branches) { return run.parted(exit) }
+      }
+      :branch_norm_less(exit) => {
+        true_lanes = @test(op, (a, b, c) => a * a + b * b < c)
+        if not run.branch(exit, true_lanes, edit branches) { return run.parted(exit) }
+      }
+      :branch_norm_at_most(exit) => {
+        true_lanes = @test(op, (a, b, c) => a * a + b * b <= c)
+        if not run.branch(exit, true_lanes, edit branches) { return run.parted(exit) }
+      }
+      :branch_norm_more(exit) => {
+        true_lanes = @test(op, (a, b, c) => a * a + b * b > c)
+        if not run.branch(exit, true_lanes, edit branches) { return run.parted(exit) }
+      }
+      :branch_norm_at_least(exit) => {
+        true_lanes = @test(op, (a, b, c) => a * a + b * b >= c)
+        if not run.branch(exit, true_lanes, edit branches) { return run.parted(exit) }
       }
       :jump(link) => {
-        issued += link.steps
-        if link.to == rejoin or issued + link.entry.reach > allowance {
-          return (issued, :reached(link.to))
+        run.issued += link.steps
+        if link.to == rejoin or link.entry.reach > allowance - run.issued {
+          return (run.issued, :reached(link.to))
         }
 
-        next = link.entry.op
+        run.next = link.entry.op
       }
     }
   }
+}
+
+// How far the ops have got under one mask.
+type Run { next: Size, active: Mask, issued: Int = 0, leaving: Mask = 0 }
+
+// Returns whether the lanes agree. If they do, they go on or take the exit together.
+inline fn Run.branch(
+  edit self,
+  exit: Exit,
+  true_lanes: Mask,
+  edit branches: [BranchTally],
+) -> Bool {
+  @issued += exit.steps
+  branches[exit.branch].issued += 1
+  @leaving = @active & (true_lanes ^ exit.flip)
+  if @leaving == 0 { return true }
+  if @leaving == @active { @next = exit.ops }
+  @leaving == @active
+}
+
+inline fn Run.parted(self, exit: Exit) -> (Size, Halt) {
+  (@issued, :parted(@leaving, exit, OpNumber(@next)))
 }
 
 inline fn LaneFile.unary(edit self, op: Op, unary: Unary, active: Mask) {
@@ -98,4 +149,20 @@ inline fn LaneFile.unary(edit self, op: Op, unary: Unary, active: Mask) {
 
 inline fn LaneFile.binary(edit self, op: Op, binary: Binary, active: Mask) {
   @write(op.to, binary_row(binary, @registers[op.a], @registers[op.b]), active)
+}
+
+// The compiler doesn't load a row that the formula ignores.
+inline fn LaneFile.compute(
+  edit self,
+  op: Op,
+  active: Mask,
+  formula: fn(F64, F64, F64, F64) -> F64,
+) {
+  (a, b, c, d) = (@registers[op.a], @registers[op.b], @registers[op.c], @registers[op.d])
+  values = row_by(lane => formula(a[lane], b[lane], c[lane], d[lane]))
+  @write(op.to, values, active)
+}
+
+inline fn LaneFile.test(self, op: Op, holds: fn(F64, F64, F64) -> Bool) -> Mask {
+  lanes_where(lane => holds(@registers[op.a][lane], @registers[op.b][lane], @registers[op.c][lane]))
 }

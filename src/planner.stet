@@ -8,6 +8,7 @@ part planner_ops
 
 import ./flow { Flow, Trace }
 import ./kernel { Kernel, Position }
+import ./lane_file
 import ./operations { Binary, Operation, Register, Unary }
 import ./plan { Access, Action, Entry, Exit, Link, Op, Plan, Slot, Steps }
 
@@ -154,16 +155,16 @@ fn Planner.act(edit self, action: Action, operands: [ValueNumber]) {
 
 fn Planner.plan_branch(edit self, index: Size, at: Position) {
   (register, target, leaves_if) = @exit_of(index)
-  condition = @read(register)
-  slot = @ready(condition)
+  (test, slots) = @test_for(@read(register))
 
   // Only the lanes that leave run the exit's ops, so what those work out isn't ready for the rest.
   (start, was_ready) = (@trace_ops.size, @values.map(value => value.is_ready))
   @leave(target, 0)
   for number, is_ready in was_ready { @values[number].is_ready = is_ready }
 
-  exit = Exit { steps: @count_steps(at + 1), branch: index, leaves_if, ops: @place_ops(start) }
-  @trace_ops.push(Op.of(:branch(exit), 0, [slot]))
+  flip = if leaves_if { 0 } else { lane_file.all_lanes }
+  exit = Exit { steps: @count_steps(at + 1), branch: index, flip, ops: @place_ops(start) }
+  @trace_ops.push(Op.of(test.action(exit), 0, slots))
 }
 
 fn Planner.exit_of(self, index: Size) -> (Register, Position, Bool) {

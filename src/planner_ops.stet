@@ -1,4 +1,7 @@
 // Chooses the ops that work out a value.
+//
+// Reading and writing rows costs more than arithmetic on them, so one op does two or three
+// instructions' work where it can, even if a part is then worked out again for another use.
 part of planner
 
 // Returns the row that holds a value, and first adds the ops that put it there, if none have yet.
@@ -15,11 +18,88 @@ fn Planner.ready(edit self, value: ValueNumber) -> Slot {
 
 // Returns an op that writes the value to a row, after it has made that op's operands ready.
 fn Planner.op_for(edit self, value: ValueNumber, to: Slot) -> Op {
+  if @norm_parts(value) is some((x, y)) { return @op_on(:norm, to, [x, y]) }
+
   match @formula_left(value) {
     :given => @op_on(:same, to, [value])
+    :unary(:abs, a) if @formula_left(a) is :binary(:subtract, x, y) => @op_on(:distance, to, [x, y])
     :unary(op, a) => @op_on(unary_action(op), to, [a])
-    :binary(op, a, b) => @op_on(binary_action(op), to, [a, b])
+    :binary(op, a, b) => @binary_op(op, a, b, to)
+    :select(condition, a, b) if @formula_left(condition) is :binary(:less, x, y) => {
+      @op_on(:select_less, to, [x, y, a, b])
+    }
     :select(condition, a, b) => @op_on(:select, to, [condition, a, b])
+  }
+}
+
+fn Planner.binary_op(edit self, op: Binary, a: ValueNumber, b: ValueNumber, to: Slot) -> Op {
+  if a != b {
+    if @formula_left(a) is :binary(inner, x, y) and with_first_inside(op, inner) is some(action) {
+      return @op_on(action, to, [x, y, b])
+    }
+
+    if @formula_left(b) is :binary(inner, x, y) and with_second_inside(op, inner) is some(action) {
+      return @op_on(action, to, [x, y, a])
+    }
+  }
+
+  @op_on(binary_action(op), to, [a, b])
+}
+
+table with_first_inside(outer: Binary, inner: Binary) -> Action? {
+  :add      | :multiply => :product_plus
+  :add      | :add      => :sum_plus
+  :add      | :subtract => :difference_plus
+  :subtract | :multiply => :product_minus
+  :multiply | :add      => :sum_times
+  :multiply | :subtract => :difference_times
+  _         | _         => none
+}
+
+fn with_second_inside(outer: Binary, inner: Binary) -> Action? {
+  if outer is not :subtract { return with_first_inside(outer, inner) }
+  if inner is :multiply { :minus_product } else { none }
+}
+
+// Returns x and y, if what's left to do for the value is x * x + y * y.
+fn Planner.norm_parts(self, value: ValueNumber) -> (ValueNumber, ValueNumber)? {
+  :binary(:add, a, b) = @formula_left(value) else return none
+  (try @square_root(a), try @square_root(b))
+}
+
+// Returns x, if the value is x * x.
+fn Planner.square_root(self, value: ValueNumber) -> ValueNumber? {
+  if @values[value].formula is :binary(:multiply, a, b) and a == b { a } else { none }
+}
+
+// How a branch's op tests its condition, and the rows that it reads to do so.
+type Test = is_true | less | at_most | equal | norm_less | norm_at_most | norm_more | norm_at_least
+
+fn Planner.test_for(edit self, condition: ValueNumber) -> (Test, List<Slot>) {
+  (test, operands): (Test, List<ValueNumber>) = match @formula_left(condition) {
+    :binary(:less, a, b) if @norm_parts(a) is some((x, y)) => (:norm_less, [x, y, b])
+    :binary(:less, a, b) if @norm_parts(b) is some((x, y)) => (:norm_more, [x, y, a])
+    :binary(:less, a, b) => (:less, [a, b])
+    :binary(:at_most, a, b) if @norm_parts(a) is some((x, y)) => (:norm_at_most, [x, y, b])
+    :binary(:at_most, a, b) if @norm_parts(b) is some((x, y)) => (:norm_at_least, [x, y, a])
+    :binary(:at_most, a, b) => (:at_most, [a, b])
+    :binary(:equal, a, b) => (:equal, [a, b])
+    else => (:is_true, [condition])
+  }
+
+  (test, operands.map(operand => @ready(operand)))
+}
+
+fn Test.action(self, exit: Exit) -> Action {
+  match self {
+    :is_true => :branch(exit)
+    :less => :branch_less(exit)
+    :at_most => :branch_at_most(exit)
+    :equal => :branch_equal(exit)
+    :norm_less => :branch_norm_less(exit)
+    :norm_at_most => :branch_norm_at_most(exit)
+    :norm_more => :branch_norm_more(exit)
+    :norm_at_least => :branch_norm_at_least(exit)
   }
 }
 

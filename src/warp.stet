@@ -200,7 +200,7 @@ inline fn Warp.run_planned(
   pause: Pause = match halt {
     :reached(head) => :arrived(head)
     :faulted(lanes, at, next) => :faulted(lanes, at, :op(next))
-    :parted(leaving, exit, next) if exit.leaves_if => {
+    :parted(leaving, exit, next) if exit.flip == 0 => {
       :disagreed(exit.branch, leaving, :op(exit.ops), :op(next))
     }
     :parted(leaving, exit, next) => {
