@@ -1,5 +1,5 @@
 // The registers, memory and colors of thirty-two lanes, and what an operation does to them.
-part plan_runner
+part lane_memory, plan_runner
 
 import ./kernel { Position }
 import ./operations { Binary, Input, Operation, Unary }
@@ -150,49 +150,13 @@ pub inline fn LaneFile.true_lanes(self, condition: Size) -> Mask {
 inline fn LaneFile.write(edit self, to: Size, values: Row, active: Mask) {
   require to < @registers.size
 
-  edit row = @registers[to]
+  blend(edit @registers[to], values, active)
+}
+
+inline fn blend(edit row: Row, values: Row, active: Mask) {
   for lane in 0..lane_count {
     row[lane] = if has(active, lane) { values[lane] } else { row[lane] }
   }
-}
-
-fn LaneFile.load(edit self, to: Size, address: Size, active: Mask) -> Mask {
-  var faulted: Mask = 0
-  for lane in 0..lane_count {
-    if not has(active, lane) { continue }
-    match cell_at(@registers[address][lane], @memory.size) {
-      some(cell) => @registers[to][lane] = @memory[cell][lane]
-      none => faulted |= u32(1) << lane
-    }
-  }
-
-  faulted
-}
-
-fn LaneFile.store(edit self, address: Size, from: Size, active: Mask) -> Mask {
-  var faulted: Mask = 0
-  for lane in 0..lane_count {
-    if not has(active, lane) { continue }
-    match cell_at(@registers[address][lane], @memory.size) {
-      some(cell) => @memory[cell][lane] = @registers[from][lane]
-      none => faulted |= u32(1) << lane
-    }
-  }
-
-  faulted
-}
-
-fn LaneFile.look_up(edit self, to: Size, address: Size, active: Mask, table: [F64]) -> Mask {
-  var faulted: Mask = 0
-  for lane in 0..lane_count {
-    if not has(active, lane) { continue }
-    match cell_at(@registers[address][lane], table.size) {
-      some(cell) => @registers[to][lane] = table[cell]
-      none => faulted |= u32(1) << lane
-    }
-  }
-
-  faulted
 }
 
 inline fn LaneFile.paint(edit self, red: Size, green: Size, blue: Size, active: Mask) {
@@ -206,12 +170,6 @@ inline fn paint_plane(edit plane: Plane, levels: Row, active: Mask) {
     painted = channel(levels[lane])
     plane[lane] = if has(active, lane) { painted } else { plane[lane] }
   }
-}
-
-// An address with a fraction is refused and not rounded, since it's most likely a slip.
-inline fn cell_at(address: F64, size: Size) -> Size? {
-  cell = try address.to_int(0, Int.max_value())
-  if cell < size and F64(cell) == address { cell } else { none }
 }
 
 // A level that's out of range is clamped, as on a real display, and a NaN is dark.

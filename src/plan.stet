@@ -47,6 +47,7 @@ pub type Action =
   | distance          // |a - b|
   | norm              // a * a + b * b
   | paint
+  | aim  // Groups the lanes by the addresses in a, for the loads and stores that follow.
   | load(Access)
   | store(Access)
   | look_up(Access)
@@ -60,8 +61,8 @@ pub type Action =
   | branch_norm_at_least(Exit)
   | jump(Link)
 
-// An instruction that can stop a lane.
-pub data Access { steps: Steps, at: Position }
+// An instruction that can stop a lane. Its address is a plus the offset.
+pub data Access { steps: Steps, at: Position, offset: i32 }
 
 // A branch, at which some lanes may leave the trace while the others go on to the next op.
 pub data Exit {

@@ -22,7 +22,7 @@ pub inline fn LaneFile.run_ops(
   require @registers.size == plan.row_count
   tested claim @differs_only_in(active, old self)
 
-  var run = Run { next: first, active }
+  var run = Run { next: first, active }, aim = Aim {}
   loop {
     op = plan.ops[run.next]
     run.next += 1
@@ -56,16 +56,17 @@ pub inline fn LaneFile.run_ops(
       :distance => @compute(op, active, (a, b, _, _) => (a - b).abs())
       :norm => @compute(op, active, (a, b, _, _) => a * a + b * b)
       :paint => @paint(op.a, op.b, op.c, active)
+      :aim => aim.regroup(@registers[op.a], active, @memory.size)
       :load(access) => {
         run.issued += access.steps
-        faulted = @load(op.to, op.a, active)
+        faulted = @load_aimed(op, access.offset, aim, active)
         if faulted != 0 {
           return (run.issued, :faulted(faulted, access.at, OpNumber(run.next)))
         }
       }
       :store(access) => {
         run.issued += access.steps
-        faulted = @store(op.a, op.b, active)
+        faulted = @store_aimed(op, access.offset, aim, active)
         if faulted != 0 {
           return (run.issued, :faulted(faulted, access.at, OpNumber(run.next)))
         }

@@ -26,10 +26,19 @@ type Value {
   home: Slot,  // The row that holds it, once it's ready.
   is_ready: Bool,
   is_fixed: Bool = false,  // Whether it's the same for every pixel.
+  number: F64? = none,     // What it is, if it comes from a `set`.
+  cell: Cell? = none,
 }
 
+// A value that's exactly an address plus an offset. The address has been used, so it's a whole
+// number in every lane that's still running, and whole numbers add up the same in any order.
+type Cell { address: ValueNumber, offset: i32 }
+
+// The most that one instruction can add to a Cell's offset, so that a trace's total fits.
+const max_offset_change = Int(i32.max_value()) / flow.max_trace_size
+
 // What's known of a register throughout the kernel.
-type RegisterFacts { writes: Size = 0, is_fixed: Bool = false }
+type RegisterFacts { writes: Size = 0, is_fixed: Bool = false, number: F64? = none }
 
 type Planner {
   kernel: read Kernel,
@@ -45,6 +54,7 @@ type Planner {
   values: List<Value> = [],
   contents: Map<Size, ValueNumber> = Map(),  // What each register that it has used holds now.
   trace_ops: List<Op> = [],
+  aimed_at: ValueNumber? = none,
 }
 
 pub fn plan_of(kernel: Kernel) -> Plan {
@@ -94,6 +104,7 @@ fn Planner.plan_trace(edit self, trace: Trace) -> Entry {
   (@head, @counted_to) = (trace.head, trace.head)
   @values.clear()
   @contents.clear()
+  @aimed_at = none
 
   var next = trace.end
   for at in trace.head..trace.end {
@@ -126,23 +137,61 @@ fn Planner.plan_operation(edit self, operation: Operation, at: Position) {
     :input(to, :column) => @contents[to.number] = @given(@columns())
     :input(to, :row) => @contents[to.number] = @given(@rows())
     :input(to, input) => @fix(to, slot => :input(slot, input))
-    :set(to, number) => @fix(to, slot => :set(slot, number))
+    :set(to, number) => @fix(to, slot => :set(slot, number), number)
     :unary(to, :same, a) => @contents[to.number] = @read(a)
     :unary(to, op, a) => @define(to, :unary(op, @read(a)))
-    :binary(to, op, a, b) => @define(to, :binary(op, @read(a), @read(b)))
+    :binary(to, op, a, b) => @plan_binary(to, op, @read(a), @read(b))
     :select(to, condition, a, b) => @define(to, :select(@read(condition), @read(a), @read(b)))
-    :load(to, address) => @fetch(to, :load(@access(at)), address)
-    :look_up(to, address) => @fetch(to, :look_up(@access(at)), address)
-    :store(address, from) => @act(:store(@access(at)), [@read(address), @read(from)])
+    :look_up(to, address) => @fetch(to, :look_up(@access(at, 0)), @read(address))
+    :load(to, address) => {
+      cell = @aim_at(@read(address))
+      @fetch(to, :load(@access(at, cell.offset)), cell.address)
+    }
+    :store(address, from) => {
+      cell = @aim_at(@read(address))
+      @act(:store(@access(at, cell.offset)), [cell.address, @read(from)])
+    }
     :paint(red, green, blue) => @act(:paint, [@read(red), @read(green), @read(blue)])
   }
 }
 
-fn Planner.access(edit self, at: Position) -> Access { Access { steps: @count_steps(at + 1), at } }
+fn Planner.plan_binary(edit self, to: Register, op: Binary, a: ValueNumber, b: ValueNumber) {
+  moved = match op {
+    :add => @moved_cell(a, b, 1) else @moved_cell(b, a, 1)
+    :subtract => @moved_cell(a, b, -1)
+    else => none
+  }
 
-fn Planner.fetch(edit self, to: Register, action: Action, address: Register) {
+  some(cell) = moved else return @define(to, :binary(op, a, b))
+  @define(to, :binary(:add, cell.address, @constant(F64(cell.offset))))
+  @values[@read(to)].cell = cell
+}
+
+// Returns the cell that's some whole number away from another. Adding 0 can turn -0 into 0, and
+// subtracting it can't, so that's left to the instruction.
+fn Planner.moved_cell(self, from: ValueNumber, distance: ValueNumber, sign: Int) -> Cell? {
+  (cell, number) = (try @values[from].cell, try @values[distance].number)
+  change = try number.to_int(-max_offset_change, max_offset_change)
+  if change == 0 or F64(change) != number { return none }
+  Cell { ..cell, offset: i32(cell.offset + sign * change) }
+}
+
+// Has the lanes grouped for a load or a store at this address, unless they are already.
+fn Planner.aim_at(edit self, address: ValueNumber) -> Cell {
+  cell = @values[address].cell else Cell { address, offset: 0 }
+  @values[address].cell = cell
+  if @aimed_at != cell.address { @act(:aim, [cell.address]) }
+  @aimed_at = cell.address
+  cell
+}
+
+fn Planner.access(edit self, at: Position, offset: i32) -> Access {
+  Access { steps: @count_steps(at + 1), at, offset }
+}
+
+fn Planner.fetch(edit self, to: Register, action: Action, address: ValueNumber) {
   home = @home_for(to)
-  op = @op_on(action, home, [@read(address)])
+  op = @op_on(action, home, [address])
   @trace_ops.push(op)
   @contents[to.number] = @given(home)
 }
@@ -165,6 +214,7 @@ fn Planner.plan_branch(edit self, index: Size, at: Position) {
   flip = if leaves_if { 0 } else { lane_file.all_lanes }
   exit = Exit { steps: @count_steps(at + 1), branch: index, flip, ops: @place_ops(start) }
   @trace_ops.push(Op.of(test.action(exit), 0, slots))
+  @aimed_at = none  // Other lanes may run before the next op does.
 }
 
 fn Planner.exit_of(self, index: Size) -> (Register, Position, Bool) {
@@ -177,14 +227,26 @@ fn Planner.add_value(edit self, value: Value) -> ValueNumber {
   @values.size - 1
 }
 
-fn Planner.given(edit self, home: Slot, is_fixed: Bool = false) -> ValueNumber {
-  @add_value(Value { formula: :given, home, is_ready: true, is_fixed })
+fn Planner.given(
+  edit self,
+  home: Slot,
+  is_fixed: Bool = false,
+  number: F64? = none,
+) -> ValueNumber {
+  @add_value(Value { formula: :given, home, is_ready: true, is_fixed, number })
+}
+
+fn Planner.constant(edit self, number: F64) -> ValueNumber {
+  home = @new_row()
+  @setup.push(:set(Register.numbered(home), number))
+  @given(home, true, number)
 }
 
 fn Planner.read(edit self, register: Register) -> ValueNumber {
   if @contents.get(register.number) is some(value) { return value }
 
-  value = @given(Slot(register.number), @registers[register.number].is_fixed)
+  RegisterFacts { is_fixed, number, .. } = @registers[register.number]
+  value = @given(Slot(register.number), is_fixed, number)
   @contents[register.number] = value
   value
 }
@@ -200,12 +262,20 @@ fn Planner.is_written_once(self, register: Register, dead_at: Position) -> Bool 
 }
 
 // Has the setup work out a value. If the register never holds another when it's read, it's fixed.
-fn Planner.fix(edit self, to: Register, operation_for: fn(Register) -> Operation) {
+fn Planner.fix(
+  edit self,
+  to: Register,
+  operation_for: fn(Register) -> Operation,
+  number: F64? = none,
+) {
   is_fixed = @is_written_once(to, 0)
   home = if is_fixed { Slot(to.number) } else { @new_row() }
-  @registers[to.number].is_fixed = is_fixed
+  if is_fixed {
+    @registers[to.number] = RegisterFacts { writes: 1, is_fixed, number }
+  }
+
   @setup.push(operation_for(Register.numbered(home)))
-  @contents[to.number] = @given(home, is_fixed: true)
+  @contents[to.number] = @given(home, true, number)
 }
 
 fn Planner.define(edit self, to: Register, formula: Formula) {
