@@ -3,7 +3,7 @@ part lane_memory, plan_runner
 
 import ./kernel { Position }
 import ./operations { Binary, Input, Operation, Unary }
-import ./plan { Exit, Op, OpNumber, Plan }
+import ./plan { Exit, Op, OpNumber, Plan, Square }
 import ./tally { BranchTally }
 
 pub const lane_count = 32

@@ -46,6 +46,7 @@ pub type Action =
   | difference_times  // (a - b) * c
   | distance          // |a - b|
   | norm              // a * a + b * b
+  | square(Square)    // Replaces a + b i with its square, plus c + d i.
   | paint
   | aim  // Groups the lanes by the addresses in a, for the loads and stores that follow.
   | load(Access)
@@ -60,6 +61,17 @@ pub type Action =
   | branch_norm_more(Exit)
   | branch_norm_at_least(Exit)
   | jump(Link)
+
+// The ways to write a complex square, which don't all round alike.
+pub data Square {
+  doubling: Doubling,
+  is_folded: Bool,  // Whether the square's imaginary part loses its sign.
+  subtracts_c: Bool,
+  subtracts_d: Bool,
+}
+
+// What's doubled in the imaginary part of (x + y i) squared.
+pub type Doubling = x | y | product
 
 // An instruction that can stop a lane. Its address is a plus the offset.
 pub data Access { steps: Steps, at: Position, offset: i32 }
@@ -95,6 +107,11 @@ pub fn Op.is_within(self, row_count: Size) -> Bool {
 pub fn Op.of(action: Action, to: Slot, reads: [Slot]) -> Op {
   a = reads.first() else to
   Op { action, to, a, b: reads.get(1) else a, c: reads.get(2) else a, d: reads.get(3) else a }
+}
+
+// Returns the rows that a computing op writes, which may be the same one twice.
+pub fn Op.written(self) -> [Slot; 2] {
+  [@to, if @action is :square(_) { @b } else { @to }]
 }
 
 pub fn Op.reads(self, slot: Slot) -> Bool { @a == slot or @b == slot or @c == slot or @d == slot }

@@ -55,6 +55,7 @@ pub inline fn LaneFile.run_ops(
       :difference_times => @compute(op, active, (a, b, c, _) => (a - b) * c)
       :distance => @compute(op, active, (a, b, _, _) => (a - b).abs())
       :norm => @compute(op, active, (a, b, _, _) => a * a + b * b)
+      :square(square) => @square(op, square, active)
       :paint => @paint(op.a, op.b, op.c, active)
       :aim => aim.regroup(@registers[op.a], active, @memory.size)
       :load(access) => {
@@ -162,6 +163,30 @@ inline fn LaneFile.compute(
   (a, b, c, d) = (@registers[op.a], @registers[op.b], @registers[op.c], @registers[op.d])
   values = row_by(lane => formula(a[lane], b[lane], c[lane], d[lane]))
   @write(op.to, values, active)
+}
+
+inline fn LaneFile.square(edit self, op: Op, square: Square, active: Mask) {
+  (x, y) = (copy @registers[op.a], copy @registers[op.b])
+  var imaginary = match square.doubling {
+    :x => row_by(lane => (x[lane] + x[lane]) * y[lane])
+    :y => row_by(lane => x[lane] * (y[lane] + y[lane]))
+    :product => row_by(lane => x[lane] * y[lane] * 2.0)
+  }
+
+  if square.is_folded { imaginary = unary_row(:abs, imaginary) }
+  real = row_by(lane => x[lane] * x[lane] - y[lane] * y[lane])
+
+  new_x = plus_or_minus(real, @registers[op.c], square.subtracts_c, x, active)
+  new_y = plus_or_minus(imaginary, @registers[op.d], square.subtracts_d, y, active)
+  (@registers[op.a], @registers[op.b]) = (new_x, new_y)
+}
+
+inline fn plus_or_minus(a: Row, b: Row, subtracts: Bool, masked: Row, active: Mask) -> Row {
+  if subtracts {
+    row_by(lane => if has(active, lane) { a[lane] - b[lane] } else { masked[lane] })
+  } else {
+    row_by(lane => if has(active, lane) { a[lane] + b[lane] } else { masked[lane] })
+  }
 }
 
 inline fn LaneFile.test(self, op: Op, holds: fn(F64, F64, F64) -> Bool) -> Mask {

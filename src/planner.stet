@@ -4,13 +4,13 @@
 // something needs it. What's the same for every pixel is moved to the plan's setup. A register is
 // written when lanes leave the trace, if it's live where they're going. So a value that's only used
 // after a loop is worked out once, and not on each pass.
-part planner_ops
+part planner_ops, planner_squares
 
 import ./flow { Flow, Trace }
 import ./kernel { Kernel, Position }
 import ./lane_file
 import ./operations { Binary, Operation, Register, Unary }
-import ./plan { Access, Action, Entry, Exit, Link, Op, Plan, Slot, Steps }
+import ./plan { Access, Action, Doubling, Entry, Exit, Link, Op, Plan, Slot, Square, Steps }
 
 // A value's place among those of the trace that's being planned.
 type ValueNumber = Size
@@ -297,31 +297,48 @@ fn Planner.fixed_row(self, value: ValueNumber) -> Register? {
 
 // Adds the ops that write the registers which are live at a head, and then jump there.
 fn Planner.leave(edit self, head: Position, steps: Steps) {
-  var writes = List<Op>()
+  var writes = List<Write>()
   for entry in @contents.entry_list() {
     if not @flow.is_live(Register.numbered(entry.key), head) { continue }
     if @values[entry.value].home == entry.key {
       _ = @ready(entry.value)
     } else {
-      writes.push(@op_for(entry.value, Slot(entry.key)))
+      writes.push(Write { to: Slot(entry.key), value: entry.value })
     }
   }
 
-  @write_at_once(writes)
+  var ops = List<Op>()
+  for write in writes {
+    if @square_op(write, writes) is some(op)
+        and not ops.any(other => op.written().any(slot => other.written().has(slot))) {
+      ops.push(op)
+    }
+  }
+
+  for write in writes {
+    if not ops.any(op => op.written().has(write.to)) { ops.push(@op_for(write.value, write.to)) }
+  }
+
+  @write_at_once(ops)
   @trace_ops.push(Op.of(:jump(Link { steps, to: head }), 0, []))
 }
 
 // Adds ops in an order in which each reads the registers as they were before any of them.
-fn Planner.write_at_once(edit self, take writes: List<Op>) {
-  while writes.first() is some(Op { to: blocked, .. }) {
-    if writes.find_where(op => writes.all(other => other == op or not other.reads(op.to)))
-        is some(at) {
-      @trace_ops.push(writes.remove(at))
-    } else {
-      // They wait for each other in a ring, which a copy of one register breaks.
+fn Planner.write_at_once(edit self, take ops: List<Op>) {
+  while not ops.is_empty() {
+    unblocked = ops.find_where(
+      op => not ops.any(other => other.to != op.to and op.written().any(slot => other.reads(slot)))
+    )
+    op = ops.remove(unblocked else 0)
+
+    // If they all wait for each other, the rest are given a copy of what this one overwrites.
+    for slot in op.written() {
+      if not ops.any(other => other.reads(slot)) { continue }
       saved = @new_row()
-      @trace_ops.push(Op.of(:same, saved, [blocked]))
-      for edit op in writes[1..] { op = op.reading(saved, in_place_of: blocked) }
+      @trace_ops.push(Op.of(:same, saved, [slot]))
+      for edit other in ops { other = other.reading(saved, in_place_of: slot) }
     }
+
+    @trace_ops.push(op)
   }
 }

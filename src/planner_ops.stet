@@ -67,9 +67,9 @@ fn Planner.norm_parts(self, value: ValueNumber) -> (ValueNumber, ValueNumber)? {
   (try @square_root(a), try @square_root(b))
 }
 
-// Returns x, if the value is x * x.
+// Returns x, if the value is x * x or |x| * |x|.
 fn Planner.square_root(self, value: ValueNumber) -> ValueNumber? {
-  if @values[value].formula is :binary(:multiply, a, b) and a == b { a } else { none }
+  if @values[value].formula is :binary(:multiply, a, b) and a == b { @without_abs(a) } else { none }
 }
 
 // How a branch's op tests its condition, and the rows that it reads to do so.
