@@ -1,6 +1,7 @@
 // The registers, memory and colors of thirty-two lanes, and what an operation does to them.
 part lane_memory, plan_runner
 
+import hint
 import ./kernel { Position }
 import ./operations { Binary, Input, Operation, Unary }
 import ./plan { Exit, Op, OpNumber, Plan, Square }
@@ -18,7 +19,8 @@ pub const all_lanes: Mask = 0xffff_ffff
 pub inline fn has(mask: Mask, lane: Lane) -> Bool {
   claim result == ((Int(mask) >> lane) % 2 == 1)
 
-  (mask & (u32(1) << lane)) != 0
+  // Written with `!= 0`, this would cost each masked write a blend of its own.
+  (u64(mask) & (u64(1) << lane)) > 0
 }
 
 // One value for each lane. They lie side by side so that an operation becomes vector instructions.

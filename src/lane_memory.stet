@@ -7,56 +7,74 @@ const max_groups = 6
 
 // The active lanes, grouped by their address. It's worked out once for a run of loads and stores
 // that use those addresses, each with its own offset.
-type Aim {
-  count: Size = 0,  // It's 0 if the lanes weren't grouped.
+pub type Aim {
+  only_cell: Int = no_cell,  // The cell that every lane has, if they agree.
+  count: Size = 0,           // Otherwise, how many groups there are, or 0 if they weren't grouped.
   cells: [Size; max_groups] = [0; max_groups],
   lanes: [Mask; max_groups] = [0; max_groups],
-  lowest: Int = 0,
-  highest: Int = 0,
-} where count <= max_groups
+} where count <= max_groups and no_cell <= only_cell <= Size.largest()
+
+// No offset can bring this up to a cell's number.
+const no_cell = -(1 << 32)
+
+pub fn Aim.new() -> Aim { Aim {} }
+
+inline fn Aim.forget(edit self) { (@only_cell, @count) = (no_cell, 0) }
 
 inline fn Aim.regroup(edit self, addresses: Row, active: Mask, memory_size: Size) {
-  (@count, @lowest, @highest) = (0, memory_size, 0)
-  var left = active
-  for group in 0..max_groups {
+  @forget()
+  var left = active, count: Size = 0
+  while left != 0 {
+    decreases max_groups - count
+
     address = addresses[left.trailing_zeros()]
-    if not is_cell(address, memory_size) { return }
-    cell = cell_number(address)
+    cell = address.to_int(0, memory_size) else return
+    if F64(cell) != address or count == max_groups { return }
+
     lanes = left & lanes_where(lane => addresses[lane] == address)
-    (@cells[group], @lanes[group]) = (cell, lanes)
-    (@lowest, @highest) = (min(@lowest, cell), max(@highest, cell))
-    left &= ~lanes
-    if left == 0 {
-      @count = group + 1
+    if lanes == active {
+      @only_cell = cell
       return
     }
+
+    (@cells[count], @lanes[count]) = (cell, lanes)
+    (left, count) = (left & ~lanes, count + 1)
   }
+
+  @count = count
 }
 
-inline fn Aim.covers(self, offset: i32, memory_size: Size) -> Bool {
-  @count > 0 and @lowest + offset >= 0 and @highest + offset < memory_size
-}
-
+// This and the next go lane by lane if any address is bad, and return the lanes that have one.
 inline fn LaneFile.load_aimed(edit self, op: Op, offset: i32, aim: Aim, active: Mask) -> Mask {
-  if not aim.covers(offset, @memory.size) { return @load(op.to, op.a, active, offset) }
-
-  var values = copy @memory[aim.cells[0] + offset]
-  for group in 1..aim.count {
-    blend(edit values, @memory[aim.cells[group] + offset], aim.lanes[group])
+  if 0 <= aim.only_cell + offset < @memory.size {
+    @write(op.to, @memory[aim.only_cell + offset], active)
+    return 0
   }
 
+  var values = zeros, moved: Size = 0
+  while moved < aim.count and @memory.get(aim.cells[moved] + offset) is some(row) {
+    blend(edit values, row, aim.lanes[moved])
+    moved += 1
+  }
+
+  if moved == 0 or moved < aim.count { return @load(op.to, op.a, active, offset) }
   @write(op.to, values, active)
   0
 }
 
 inline fn LaneFile.store_aimed(edit self, op: Op, offset: i32, aim: Aim, active: Mask) -> Mask {
-  if not aim.covers(offset, @memory.size) { return @store(op.a, op.b, active, offset) }
-
-  for group in 0..aim.count {
-    blend(edit @memory[aim.cells[group] + offset], @registers[op.b], active & aim.lanes[group])
+  if 0 <= aim.only_cell + offset < @memory.size {
+    blend(edit @memory[aim.only_cell + offset], @registers[op.b], active)
+    return 0
   }
 
-  0
+  var moved: Size = 0
+  while moved < aim.count and 0 <= aim.cells[moved] + offset < @memory.size {
+    blend(edit @memory[aim.cells[moved] + offset], @registers[op.b], active & aim.lanes[moved])
+    moved += 1
+  }
+
+  if moved == 0 or moved < aim.count { @store(op.a, op.b, active, offset) } else { 0 }
 }
 
 // This and the next two return the lanes whose address is bad.

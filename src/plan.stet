@@ -66,7 +66,6 @@ pub type Action =
 pub data Square {
   doubling: Doubling,
   is_folded: Bool,  // Whether the square's imaginary part loses its sign.
-  subtracts_c: Bool,
   subtracts_d: Bool,
 }
 

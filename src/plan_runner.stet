@@ -9,7 +9,7 @@ pub type Halt =
   | parted(leaving: Mask, exit: Exit, next: OpNumber)
 
 // Runs from an op until the mask has to change, and returns how many instructions that issued.
-pub inline fn LaneFile.run_ops(
+pub simd fn LaneFile.run_ops(
   edit self,
   plan: Plan,
   first: OpNumber,
@@ -17,12 +17,15 @@ pub inline fn LaneFile.run_ops(
   table: [F64],
   rejoin: Position,
   allowance: Int,
+  edit aim: Aim,
   edit branches: [BranchTally],
 ) -> (Size, Halt) {
   require @registers.size == plan.row_count
   tested claim @differs_only_in(active, old self)
 
-  var run = Run { next: first, active }, aim = Aim {}
+  hint.no_inline()
+  var run = Run { next: first, active }
+  aim.forget()
   loop {
     op = plan.ops[run.next]
     run.next += 1
@@ -167,26 +170,22 @@ inline fn LaneFile.compute(
 
 inline fn LaneFile.square(edit self, op: Op, square: Square, active: Mask) {
   (x, y) = (copy @registers[op.a], copy @registers[op.b])
-  var imaginary = match square.doubling {
+  var cross = match square.doubling {
     :x => row_by(lane => (x[lane] + x[lane]) * y[lane])
     :y => row_by(lane => x[lane] * (y[lane] + y[lane]))
     :product => row_by(lane => x[lane] * y[lane] * 2.0)
   }
 
-  if square.is_folded { imaginary = unary_row(:abs, imaginary) }
-  real = row_by(lane => x[lane] * x[lane] - y[lane] * y[lane])
-
-  new_x = plus_or_minus(real, @registers[op.c], square.subtracts_c, x, active)
-  new_y = plus_or_minus(imaginary, @registers[op.d], square.subtracts_d, y, active)
-  (@registers[op.a], @registers[op.b]) = (new_x, new_y)
-}
-
-inline fn plus_or_minus(a: Row, b: Row, subtracts: Bool, masked: Row, active: Mask) -> Row {
-  if subtracts {
-    row_by(lane => if has(active, lane) { a[lane] - b[lane] } else { masked[lane] })
+  if square.is_folded { cross = unary_row(:abs, cross) }
+  if square.subtracts_d {
+    cross = binary_row(:subtract, cross, @registers[op.d])
   } else {
-    row_by(lane => if has(active, lane) { a[lane] + b[lane] } else { masked[lane] })
+    cross = binary_row(:add, cross, @registers[op.d])
   }
+
+  real = row_by(lane => x[lane] * x[lane] - y[lane] * y[lane] + @registers[op.c][lane])
+  @write(op.a, real, active)
+  @write(op.b, cross, active)
 }
 
 inline fn LaneFile.test(self, op: Op, holds: fn(F64, F64, F64) -> Bool) -> Mask {

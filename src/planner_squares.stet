@@ -14,17 +14,12 @@ fn Planner.square_op(edit self, real: Write, writes: [Write]) -> Op? {
   for real_sum in @as_sums(real.value) {
     :binary(:subtract, xx, yy) = @values[real_sum.term].formula else continue
     (some(x), some(y)) = (@square_root(xx), @square_root(yy)) else continue
-    if x == y or not @is_old_value(x, real.to) { continue }
+    if real_sum.subtracts or x == y or not @is_old_value(x, real.to) { continue }
 
     imaginary = writes.first_where(write => @is_old_value(y, write.to)) else continue
     for imaginary_sum in @as_sums(imaginary.value) {
       (doubling, is_folded) = @cross_term(imaginary_sum.term, x, y) else continue
-      square = Square {
-        doubling,
-        is_folded,
-        subtracts_c: real_sum.subtracts,
-        subtracts_d: imaginary_sum.subtracts,
-      }
+      square = Square { doubling, is_folded, subtracts_d: imaginary_sum.subtracts }
 
       return @op_on(:square(square), real.to, [x, y, real_sum.addend, imaginary_sum.addend])
     }

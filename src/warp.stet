@@ -6,8 +6,9 @@
 part warp_lemmas
 
 import masks
+import ./flow { max_trace_size }
 import ./kernel { Branch, Kernel, Position }
-import ./lane_file { Color, Lane, LaneFile, Mask, Surroundings, all_lanes, has, lane_count }
+import ./lane_file { Aim, Color, Lane, LaneFile, Mask, Surroundings, all_lanes, has, lane_count }
 import ./plan { OpNumber, Plan }
 import ./tally { BranchTally, Tally }
 
@@ -32,6 +33,7 @@ type Split {
 
 pub type Warp {
   pub readonly file: LaneFile,
+  aim: Aim = Aim.new(),
   at: Place = :instruction(0),
   active: Mask = 0,
   splits: List<Split> = [],  // Each has fewer lanes than the one below, so there are at most 31.
@@ -153,7 +155,7 @@ inline fn Warp.advance(
   tested claim @is_within(step_limit)
   tested claim @file.differs_only_in(old @active, old @file)
 
-  allowance = step_limit - @most_active_steps()
+  allowance = @allowance(step_limit)
   (issued, pause) = match planned_place(plan, @at, allowance) {
     :op(first) => @run_planned(plan, first, around, rejoin, allowance, edit branches)
     :instruction(at) => @run_singly(kernel, plan, at, around, allowance, rejoin, edit branches)
@@ -171,10 +173,16 @@ inline fn Warp.advance(
       @at = next
     }
     :disagreed(branch, true_lanes, if_true, if_false) => {
-      branches[branch].splits += 1
-      @split(kernel, branch, true_lanes, if_true, if_false)
+      @split(kernel, branch, true_lanes, if_true, if_false, edit branches)
     }
   }
+}
+
+// Returns how many instructions every active lane can still run. No lane has run more than the warp
+// has issued, so far from the limit that's a good enough count for them all.
+inline fn Warp.allowance(self, step_limit: Size) -> Int {
+  if step_limit - @issued >= max_trace_size { return step_limit - @issued }
+  step_limit - @most_active_steps()
 }
 
 // Lanes enter a trace's ops only if none of them could run out of steps before it leaves.
@@ -196,7 +204,7 @@ inline fn Warp.run_planned(
   edit branches: [BranchTally],
 ) -> (Size, Pause) {
   (issued, halt) =
-    @file.run_ops(plan, first, @active, around.table, rejoin, allowance, edit branches)
+    @file.run_ops(plan, first, @active, around.table, rejoin, allowance, edit @aim, edit branches)
   pause: Pause = match halt {
     :reached(head) => :arrived(head)
     :faulted(lanes, at, next) => :faulted(lanes, at, :op(next))
@@ -319,21 +327,68 @@ inline fn Warp.split(
   true_lanes: Mask,
   if_true: Place,
   if_false: Place,
+  edit branches: [BranchTally],
 ) {
-  proved require (true_lanes & ~@active) == 0
-
-  proof counts_divide(@active, true_lanes)
   branch = kernel.branches[index]
-  @splits.push(Split {
-    branch: index,
-    rejoin: kernel.rejoin_point(branch),
-    parked: @active & ~true_lanes,
-    parked_at: if_false,
-    parked_since: @issued,
-  })
+  rejoin = kernel.rejoin_point(branch)
 
-  @active = true_lanes
-  @at = if_true
+  // If the true side has no instructions, it would be over at once, so it's parked instead.
+  if branch.if_true == rejoin {
+    @park_at_rejoin(index, rejoin, true_lanes, if_true, edit branches)
+    @at = if_false
+  } else if branch.if_false == rejoin {
+    @park_at_rejoin(index, rejoin, @active & ~true_lanes, if_false, edit branches)
+    @at = if_true
+  } else {
+    @park(index, rejoin, @active & ~true_lanes, if_false, edit branches)
+    @at = if_true
+  }
+}
+
+inline fn Warp.park(
+  edit self,
+  branch: Size,
+  rejoin: Position,
+  lanes: Mask,
+  place: Place,
+  edit branches: [BranchTally],
+) {
+  proved require (lanes & ~@active) == 0
+
+  proof counts_divide(@active, lanes)
+  branches[branch].splits += 1
+  @splits.push(Split { branch, rejoin, parked: lanes, parked_at: place, parked_since: @issued })
+  @active &= ~lanes
+}
+
+// Parks lanes that have nothing to run before the rejoin point. Those that left a loop by the same
+// branch on earlier passes will wake at the same time, so they share one split.
+inline fn Warp.park_at_rejoin(
+  edit self,
+  branch: Size,
+  rejoin: Position,
+  lanes: Mask,
+  place: Place,
+  edit branches: [BranchTally],
+) {
+  proved require (lanes & ~@active) == 0
+
+  if @splits.last() is some(newest) and newest.branch == branch and newest.parked_at == place {
+    earlier = @unpark(edit branches).parked
+    @active |= earlier
+    @park(branch, rejoin, earlier | lanes, place, edit branches)
+  } else {
+    @park(branch, rejoin, lanes, place, edit branches)
+  }
+}
+
+// Takes the newest split off the stack, and blames its branch for the time that its lanes waited.
+inline fn Warp.unpark(edit self, edit branches: [BranchTally]) -> Split {
+  split = @splits.pop() else panic("a side belongs to a split")
+  idle = split.parked.count_ones() * (@issued - split.parked_since)
+  @idle_at_branches += idle
+  branches[split.branch].idle += idle
+  split
 }
 
 // The running side of the newest split is over, since its lanes have arrived or have all stopped.
@@ -341,18 +396,7 @@ inline fn Warp.end_side(edit self, edit branches: [BranchTally]) {
   claim @steps == old @steps and @stopped == old @stopped
   claim sides_left(@splits) < sides_left(old @splits)
 
-  split = @splits.pop() else panic("a side belongs to a split")
-
-  // No older split holds a lane of either side, so the sides can merge or trade places.
-  prove every i in 0..@splits.size { (@splits[i].parked & @active) == 0 }
-  prove every older in @splits { (older.parked & split.parked) == 0 }
-  prove every older in @splits { (older.parked & (@active | @stopped)) == 0 }
-  prove (split.parked & (@active | @stopped)) == 0
-
-  idle = split.parked.count_ones() * (@issued - split.parked_since)
-  @idle_at_branches += idle
-  branches[split.branch].idle += idle
-
+  split = @unpark(edit branches)
   @at = split.parked_at
   if split.parked_at == :instruction(split.rejoin) {
     proof counts_add(@active, split.parked)
