@@ -1,10 +1,10 @@
 // The registers, memory and colors of thirty-two lanes, and what an operation does to them.
-part lane_memory, plan_runner
+part escape_loop, lane_memory, plan_runner
 
 import hint
 import ./kernel { Position }
 import ./operations { Binary, Input, Operation, Unary }
-import ./plan { Exit, Op, OpNumber, Plan, Square }
+import ./plan { Counter, EscapeLoop, Exit, Op, OpNumber, Plan, Square }
 import ./tally { BranchTally }
 
 pub const lane_count = 32

@@ -61,6 +61,7 @@ pub type Action =
   | branch_norm_more(Exit)
   | branch_norm_at_least(Exit)
   | jump(Link)
+  | repeat(steps: Steps, escape_loop: Size)  // Ends a pass, and has the warp run many more at once.
 
 // The ways to write a complex square, which don't all round alike.
 pub data Square {
@@ -89,9 +90,29 @@ pub data Link { steps: Steps, to: Position, entry: Entry = Entry {} }
 // A trace's first op, and the most instructions that a lane can run before it leaves the trace.
 pub data Entry { op: OpNumber = 0, reach: Steps = 0 }
 
+// A loop that replaces x + y i with its square plus c + d i, until its norm passes the radius.
+pub data EscapeLoop {
+  x: Slot,
+  y: Slot,
+  c: Slot,
+  d: Slot,
+  square: Square,
+  radius: Slot,  // This is the same in every lane.
+  stays_at_radius: Bool,
+  exit: Exit,
+  rejoin: Position,  // The exit goes straight here.
+  steps_to_exit: Steps,
+  steps_per_pass: Steps,
+  counter: Counter?,
+}
+
+// A register that goes up or down by 1 on each pass, and the branch that compares it with a bound.
+pub data Counter { count: Slot, step: F64, bound: Slot, branch: Size }
+
 pub data Plan {
   row_count: Size,
   ops: List<Op>,
+  escape_loops: List<EscapeLoop>,
   entries: List<Entry?>,   // There's one for each position that's a head.
   setup: List<Operation>,  // These fill the rows that are the same in every lane of every patch.
   cleared: List<Slot>,     // The registers that a lane might read before it writes them.

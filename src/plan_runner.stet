@@ -7,6 +7,7 @@ pub type Halt =
   | reached(head: Position)  // It's the rejoin point, or its trace might pass the allowance.
   | faulted(lanes: Mask, at: Position, next: OpNumber)
   | parted(leaving: Mask, exit: Exit, next: OpNumber)
+  | repeating(escape_loop: Size, next: OpNumber)
 
 // Runs from an op until the mask has to change, and returns how many instructions that issued.
 pub simd fn LaneFile.run_ops(
@@ -114,6 +115,7 @@ pub simd fn LaneFile.run_ops(
         true_lanes = @test(op, (a, b, c) => a * a + b * b >= c)
         if not run.branch(exit, true_lanes, edit branches) { return run.parted(exit) }
       }
+      :repeat(steps, number) => return (run.issued + steps, :repeating(number, OpNumber(run.next)))
       :jump(link) => {
         run.issued += link.steps
         if link.to == rejoin or link.entry.reach > allowance - run.issued {

@@ -4,13 +4,15 @@
 // something needs it. What's the same for every pixel is moved to the plan's setup. A register is
 // written when lanes leave the trace, if it's live where they're going. So a value that's only used
 // after a loop is worked out once, and not on each pass.
-part planner_ops, planner_squares
+part planner_loops, planner_ops, planner_squares
 
 import ./flow { Flow, Trace }
 import ./kernel { Kernel, Position }
 import ./lane_file
 import ./operations { Binary, Operation, Register, Unary }
-import ./plan { Access, Action, Doubling, Entry, Exit, Link, Op, Plan, Slot, Square, Steps }
+import ./plan {
+  Access, Action, Counter, Doubling, Entry, EscapeLoop, Exit, Link, Op, Plan, Slot, Square, Steps,
+}
 
 // A value's place among those of the trace that's being planned.
 type ValueNumber = Size
@@ -47,6 +49,7 @@ type Planner {
   row_count: Size,
   setup: List<Operation> = [],
   ops: List<Op> = [],
+  escape_loops: List<EscapeLoop> = [],
 
   // The rest are for one trace at a time.
   head: Position = 0,
@@ -73,7 +76,7 @@ pub fn plan_of(kernel: Kernel) -> Plan {
   }
 
   traces = copy flow.traces
-  var planner = Planner { kernel, flow, registers, row_count: kernel.register_count + 2 }
+  var planner = Planner { kernel, flow, registers, row_count: kernel.register_count + 3 }
   var entries = List<Entry?>.filled(kernel.code.size + 1, none)
   for trace in traces { entries[trace.head] = planner.plan_trace(trace) }
   for edit op in planner.ops {
@@ -85,6 +88,7 @@ pub fn plan_of(kernel: Kernel) -> Plan {
     columns: planner.columns(),
     rows: planner.rows(),
     ops: take planner.ops,
+    escape_loops: take planner.escape_loops,
     setup: take planner.setup,
     entries,
     cleared,
@@ -94,6 +98,9 @@ pub fn plan_of(kernel: Kernel) -> Plan {
 fn Planner.columns(self) -> Slot { Slot(@kernel.register_count) }
 
 fn Planner.rows(self) -> Slot { Slot(@kernel.register_count + 1) }
+
+// Nothing writes this row.
+fn Planner.zeros(self) -> Slot { Slot(@kernel.register_count + 2) }
 
 fn Planner.new_row(edit self) -> Slot {
   @row_count += 1
@@ -115,7 +122,16 @@ fn Planner.plan_trace(edit self, trace: Trace) -> Entry {
     }
   }
 
-  @leave(next, @count_steps(trace.end))
+  steps = @count_steps(trace.end)
+  @write_live_registers(next)
+  if next == trace.head and @escape_loop(trace) is some(escape) {
+    @trace_ops.push(Op.of(:repeat(steps, @escape_loops.size), 0, []))
+    @escape_loops.push(escape)
+    @jump(next, 0)
+  } else {
+    @jump(next, steps)
+  }
+
   Entry { op: @place_ops(0), reach: Steps(trace.end - trace.head) }
 }
 
@@ -208,7 +224,8 @@ fn Planner.plan_branch(edit self, index: Size, at: Position) {
 
   // Only the lanes that leave run the exit's ops, so what those work out isn't ready for the rest.
   (start, was_ready) = (@trace_ops.size, @values.map(value => value.is_ready))
-  @leave(target, 0)
+  @write_live_registers(target)
+  @jump(target, 0)
   for number, is_ready in was_ready { @values[number].is_ready = is_ready }
 
   flip = if leaves_if { 0 } else { lane_file.all_lanes }
@@ -295,8 +312,11 @@ fn Planner.fixed_row(self, value: ValueNumber) -> Register? {
   if @values[value].is_fixed { Register.numbered(@values[value].home) } else { none }
 }
 
-// Adds the ops that write the registers which are live at a head, and then jump there.
-fn Planner.leave(edit self, head: Position, steps: Steps) {
+fn Planner.jump(edit self, head: Position, steps: Steps) {
+  @trace_ops.push(Op.of(:jump(Link { steps, to: head }), 0, []))
+}
+
+fn Planner.write_live_registers(edit self, head: Position) {
   var writes = List<Write>()
   for entry in @contents.entry_list() {
     if not @flow.is_live(Register.numbered(entry.key), head) { continue }
@@ -320,7 +340,6 @@ fn Planner.leave(edit self, head: Position, steps: Steps) {
   }
 
   @write_at_once(ops)
-  @trace_ops.push(Op.of(:jump(Link { steps, to: head }), 0, []))
 }
 
 // Adds ops in an order in which each reads the registers as they were before any of them.

@@ -8,8 +8,10 @@ part warp_lemmas
 import masks
 import ./flow { max_trace_size }
 import ./kernel { Branch, Kernel, Position }
-import ./lane_file { Aim, Color, Lane, LaneFile, Mask, Surroundings, all_lanes, has, lane_count }
-import ./plan { OpNumber, Plan }
+import ./lane_file {
+  Aim, Color, Departure, Lane, LaneFile, Mask, Passes, Surroundings, all_lanes, has, lane_count,
+}
+import ./plan { EscapeLoop, OpNumber, Plan }
 import ./tally { BranchTally, Tally }
 
 // How a lane ended. A lane that never paints finishes black.
@@ -33,6 +35,7 @@ type Split {
 
 pub type Warp {
   pub readonly file: LaneFile,
+  passes: Passes = Passes.new(),
   aim: Aim = Aim.new(),
   at: Place = :instruction(0),
   active: Mask = 0,
@@ -140,6 +143,7 @@ type Pause =
   | out_of_steps(at: Position)
   | faulted(lanes: Mask, at: Position, next: Place)
   | disagreed(branch: Size, true_lanes: Mask, if_true: Place, if_false: Place)
+  | repeating(escape_loop: Size, next: Place)
 
 // Issues instructions for as long as the mask can stay the same, and then changes it. Steps are
 // counted once for the whole stretch, which keeps that work out of the inner loop.
@@ -170,6 +174,10 @@ inline fn Warp.advance(
     }
     :faulted(lanes, at, next) => {
       @stop(lanes, :bad_address(at))
+      @at = next
+    }
+    :repeating(number, next) => {
+      @run_escape_loop(plan.escape_loops[number], allowance - issued, edit branches)
       @at = next
     }
     :disagreed(branch, true_lanes, if_true, if_false) => {
@@ -206,6 +214,7 @@ inline fn Warp.run_planned(
   (issued, halt) =
     @file.run_ops(plan, first, @active, around.table, rejoin, allowance, edit @aim, edit branches)
   pause: Pause = match halt {
+    :repeating(number, next) => :repeating(number, :op(next))
     :reached(head) => :arrived(head)
     :faulted(lanes, at, next) => :faulted(lanes, at, :op(next))
     :parted(leaving, exit, next) if exit.flip == 0 => {
@@ -217,6 +226,28 @@ inline fn Warp.run_planned(
   }
 
   (issued, pause)
+}
+
+// Runs whole passes of the loop, and then counts them, and parks each lane that escaped from the
+// step at which it did.
+inline fn Warp.run_escape_loop(
+  edit self,
+  escape: EscapeLoop,
+  allowance: Size,
+  edit branches: [BranchTally],
+) {
+  @file.run_passes(escape, @active, allowance / escape.steps_per_pass, edit @passes)
+  branches[escape.exit.branch].issued += @passes.count
+  if escape.counter is some(counter) { branches[counter.branch].issued += @passes.count }
+
+  start = @issued
+  for number in 0..@passes.departures().size {
+    Departure { lanes, passes } = @passes.departures()[number]
+    @count_steps(start + passes * escape.steps_per_pass + escape.steps_to_exit - @issued)
+    @park_at_rejoin(escape.exit.branch, escape.rejoin, lanes, :op(escape.exit.ops), edit branches)
+  }
+
+  @count_steps(start + @passes.count * escape.steps_per_pass - @issued)
 }
 
 // Runs the kernel's own instructions one by one, up to the next head, as lanes must when they're

@@ -1,7 +1,9 @@
 import random
 import ./builder { Builder }
+import ./operations
 import ./planner { plan_of }
 import ../tests/dense_kernels { dense_kernel }
+import ../tests/escape_kernels { escape_kernel }
 import ../tests/lockstep
 import ../tests/lone_lane { World }
 import ../tests/tangled_kernels { table, tangled_kernel }
@@ -24,6 +26,7 @@ fn empty_plan(kernel: Kernel) -> Plan {
   Plan {
     row_count: count + 2,
     ops: [],
+    escape_loops: [],
     entries: List.filled(kernel.code.size + 1, none),
     setup: [],
     cleared: [],
@@ -198,6 +201,41 @@ fn expect_same_as_alone(kernel: Kernel, step_limit: Size) {
 
 test "a plan keeps every bit of a dense kernel's results, and every count" (seed: u32) {
   expect_same_as_alone(dense_kernel(seed), 100 + seed % 300)
+}
+
+test "an escape-time loop keeps every bit and every count" (seed: u32) {
+  expect_same_as_alone(escape_kernel(seed), 40 + seed % 400)
+}
+
+test "most of the generated loops are run many passes at a time" {
+  kernels = List.filled_by(40, seed => escape_kernel(u32(seed)))
+  expect kernels.count(kernel => not plan_of(kernel).escape_loops.is_empty()) >= 28
+}
+
+// Makes three passes from x + y i, adding c + d i, and stores y and the count.
+fn three_passes(x: F64, y: F64, c: F64, d: F64, radius: F64, may_equal: Bool) -> Kernel {
+  var k = Builder.new(memory_size: 2)
+  (real, imaginary, count, one) = (k.number(x), k.number(y), k.number(3.0), k.number(1.0))
+  k.begin_loop()
+  (xx, yy) = (k.multiply(real, real), k.multiply(imaginary, imaginary))
+  op: operations.Binary = if may_equal { :at_most } else { :less }
+  k.break_unless("inside", k.binary(op, k.add(xx, yy), k.number(radius)))
+  k.break_unless("passes left", count)
+  k.assign(imaginary, k.add(k.multiply(k.add(real, real), imaginary), k.number(d)))
+  k.assign(real, k.add(k.subtract(xx, yy), k.number(c)))
+  k.assign(count, k.subtract(count, one))
+  k.end_loop()
+  k.store(k.register(), imaginary)
+  k.store(one, count)
+  k.finish()
+}
+
+test "a norm that lands exactly on the radius is tested as the kernel says" {
+  expect_same_as_alone(three_passes(0.0, 0.0, 1.0, 0.0, 4.0, each(true, false)), 100)
+}
+
+test "a product that's nearly too small for a float is rounded as the kernel says" {
+  expect_same_as_alone(three_passes(0.5, 5e-324, 0.25, each(0.0, 1e-323), 4.0, true), 100)
 }
 
 test "a trace can be cut anywhere, and share any number of registers" {
