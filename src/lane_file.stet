@@ -2,6 +2,7 @@
 part escape_loop, lane_memory, plan_runner
 
 import hint
+import cpu/simd512
 import ./kernel { Position }
 import ./operations { Binary, Input, Operation, Unary }
 import ./plan { Counter, EscapeLoop, Exit, Op, OpNumber, Plan, Square }

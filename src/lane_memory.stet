@@ -53,7 +53,7 @@ inline fn LaneFile.load_aimed(edit self, op: Op, offset: i32, aim: Aim, active: 
 
   var values = zeros, moved: Size = 0
   while moved < aim.count and @memory.get(aim.cells[moved] + offset) is some(row) {
-    blend(edit values, row, aim.lanes[moved])
+    blend_group(edit values, row, aim.lanes[moved])
     moved += 1
   }
 
@@ -70,7 +70,11 @@ inline fn LaneFile.store_aimed(edit self, op: Op, offset: i32, aim: Aim, active:
 
   var moved: Size = 0
   while moved < aim.count and 0 <= aim.cells[moved] + offset < @memory.size {
-    blend(edit @memory[aim.cells[moved] + offset], @registers[op.b], active & aim.lanes[moved])
+    blend_group(
+      edit @memory[aim.cells[moved] + offset],
+      @registers[op.b],
+      active & aim.lanes[moved],
+    )
     moved += 1
   }
 
@@ -126,4 +130,11 @@ inline fn is_cell(address: F64, size: Size) -> Bool {
 
 inline fn cell_number(address: F64) -> Size {
   address.to_int(0, Size.largest()) else panic("the address has been tested")
+}
+
+// This is `blend` for a mask that's used only once, and spelled so that it's quick to unpack.
+inline fn blend_group(edit row: Row, values: Row, lanes: Mask) {
+  for lane in 0..lane_count {
+    row[lane] = if (lanes & (u32(1) << lane)) != 0 { values[lane] } else { row[lane] }
+  }
 }

@@ -24,7 +24,9 @@ pub simd fn LaneFile.run_ops(
   require @registers.size == plan.row_count
   tested claim @differs_only_in(active, old self)
 
+  // Inlined in the warp, this would get no version for AVX-512, and take half as long again.
   hint.no_inline()
+  simd512.enable()
   var run = Run { next: first, active }
   aim.forget()
   loop {

@@ -23,6 +23,15 @@ type Formula =
   | binary(Binary, ValueNumber, ValueNumber)
   | select(ValueNumber, ValueNumber, ValueNumber)
 
+fn Formula.each_operand(self, visit: fn(ValueNumber)) {
+  match self {
+    :given => {}
+    :unary(_, a) => visit(a)
+    :binary(_, a, b) => for operand in [a, b] { visit(operand) }
+    :select(a, b, c) => for operand in [a, b, c] { visit(operand) }
+  }
+}
+
 type Value {
   formula: Formula,
   home: Slot,  // The row that holds it, once it's ready.
@@ -52,7 +61,7 @@ type Planner {
   escape_loops: List<EscapeLoop> = [],
 
   // The rest are for one trace at a time.
-  head: Position = 0,
+  trace: Trace = Trace { head: 0, end: 0 },
   counted_to: Position = 0,  // The instructions before this one have been counted by some op.
   values: List<Value> = [],
   contents: Map<Size, ValueNumber> = Map(),  // What each register that it has used holds now.
@@ -108,7 +117,7 @@ fn Planner.new_row(edit self) -> Slot {
 }
 
 fn Planner.plan_trace(edit self, trace: Trace) -> Entry {
-  (@head, @counted_to) = (trace.head, trace.head)
+  (@trace, @counted_to) = (trace, trace.head)
   @values.clear()
   @contents.clear()
   @aimed_at = none
@@ -220,6 +229,7 @@ fn Planner.act(edit self, action: Action, operands: [ValueNumber]) {
 
 fn Planner.plan_branch(edit self, index: Size, at: Position) {
   (register, target, leaves_if) = @exit_of(index)
+  @write_shared_registers(target, at)
   (test, slots) = @test_for(@read(register))
 
   // Only the lanes that leave run the exit's ops, so what those work out isn't ready for the rest.
@@ -232,6 +242,49 @@ fn Planner.plan_branch(edit self, index: Size, at: Position) {
   exit = Exit { steps: @count_steps(at + 1), branch: index, flip, ops: @place_ops(start) }
   @trace_ops.push(Op.of(test.action(exit), 0, slots))
   @aimed_at = none  // Other lanes may run before the next op does.
+}
+
+// Writes the registers whose last values are needed on both sides of a branch, before the lanes
+// part. That's one op in place of two, and often leaves the exit with nothing to do.
+fn Planner.write_shared_registers(edit self, target: Position, at: Position) {
+  next = if @kernel.code[@trace.end - 1] is :jump(to) { to } else { @trace.end }
+  if next == @trace.head { return }  // A loop's own exits are seldom taken.
+
+  for entry in @contents.entry_list() {
+    (register, slot) = (Register.numbered(entry.key), Slot(entry.key))
+    if @values[entry.value].home == slot or @is_written_in(register, at, @trace.end) { continue }
+    if not (@flow.is_live(register, target) and @flow.is_live(register, next)) { continue }
+    if @still_needs(slot, apart_from: entry.key) { continue }
+
+    op = @op_for(entry.value, slot)
+    @trace_ops.push(op)
+    @contents[entry.key] = @given(slot)
+  }
+}
+
+fn Planner.is_written_in(self, register: Register, from: Position, end: Position) -> Bool {
+  for at in from..end {
+    if @kernel.written_at(at) == register { return true }
+  }
+
+  false
+}
+
+// Whether an op that's still to come might read this row for some other register's sake.
+fn Planner.still_needs(self, slot: Slot, apart_from: Size) -> Bool {
+  var is_needed = List.filled(@values.size, false)
+  for register, value in @contents {
+    is_needed[value] = is_needed[value] or register != apart_from
+  }
+
+  for number, value in reverse @values {
+    if not is_needed[number] { continue }
+    if value.home == slot { return true }
+    if value.cell is some(cell) { is_needed[cell.address] = true }
+    value.formula.each_operand(operand => { is_needed[operand] = true })
+  }
+
+  false
 }
 
 fn Planner.exit_of(self, index: Size) -> (Register, Position, Bool) {
@@ -271,7 +324,7 @@ fn Planner.read(edit self, register: Register) -> ValueNumber {
 // A value can go straight to its register if nothing else ever does, and no lane needs what was
 // there at the head.
 fn Planner.home_for(edit self, register: Register) -> Slot {
-  if @is_written_once(register, @head) { Slot(register.number) } else { @new_row() }
+  if @is_written_once(register, @trace.head) { Slot(register.number) } else { @new_row() }
 }
 
 fn Planner.is_written_once(self, register: Register, dead_at: Position) -> Bool {

@@ -5,13 +5,15 @@
 // second gets there too, they run on as one.
 part warp_lemmas
 
+import hint
 import masks
+import cpu/simd512
 import ./flow { max_trace_size }
 import ./kernel { Branch, Kernel, Position }
 import ./lane_file {
   Aim, Color, Departure, Lane, LaneFile, Mask, Passes, Surroundings, all_lanes, has, lane_count,
 }
-import ./plan { EscapeLoop, OpNumber, Plan }
+import ./plan { EscapeLoop, Exit, OpNumber, Plan }
 import ./tally { BranchTally, Tally }
 
 // How a lane ended. A lane that never paints finishes black.
@@ -47,7 +49,7 @@ pub type Warp {
   pub readonly issued: Size = 0,
   idle_at_branches: Size = 0,
   idle_stopped: Size = 0,
-}
+} where every lane in 0..lane_count { 0 <= steps[lane] <= issued }
   // Each lane is in just one place: active, parked in one split, stopped or absent.
   claim (@active & @stopped) == 0
   claim every split in @splits { (split.parked & (@active | @stopped)) == 0 }
@@ -165,7 +167,7 @@ inline fn Warp.advance(
     :instruction(at) => @run_singly(kernel, plan, at, around, allowance, rejoin, edit branches)
   }
 
-  @count_steps(issued)
+  if issued > 0 { @count_steps(issued) }
   match pause {
     :arrived(at) => @at = :instruction(at)
     :out_of_steps(at) => {
@@ -177,7 +179,7 @@ inline fn Warp.advance(
       @at = next
     }
     :repeating(number, next) => {
-      @run_escape_loop(plan.escape_loops[number], allowance - issued, edit branches)
+      @run_escape_loop(plan, plan.escape_loops[number], allowance - issued, edit branches)
       @at = next
     }
     :disagreed(branch, true_lanes, if_true, if_false) => {
@@ -218,20 +220,26 @@ inline fn Warp.run_planned(
     :reached(head) => :arrived(head)
     :faulted(lanes, at, next) => :faulted(lanes, at, :op(next))
     :parted(leaving, exit, next) if exit.flip == 0 => {
-      :disagreed(exit.branch, leaving, :op(exit.ops), :op(next))
+      :disagreed(exit.branch, leaving, place_after(plan, exit), :op(next))
     }
     :parted(leaving, exit, next) => {
-      :disagreed(exit.branch, @active & ~leaving, :op(next), :op(exit.ops))
+      :disagreed(exit.branch, @active & ~leaving, :op(next), place_after(plan, exit))
     }
   }
 
   (issued, pause)
 }
 
+// Lanes that have no registers to write as they leave a trace are at the next head already.
+inline fn place_after(plan: Plan, exit: Exit) -> Place {
+  if plan.ops[exit.ops].action is :jump(link) { :instruction(link.to) } else { :op(exit.ops) }
+}
+
 // Runs whole passes of the loop, and then counts them, and parks each lane that escaped from the
 // step at which it did.
 inline fn Warp.run_escape_loop(
   edit self,
+  plan: Plan,
   escape: EscapeLoop,
   allowance: Size,
   edit branches: [BranchTally],
@@ -240,11 +248,11 @@ inline fn Warp.run_escape_loop(
   branches[escape.exit.branch].issued += @passes.count
   if escape.counter is some(counter) { branches[counter.branch].issued += @passes.count }
 
-  start = @issued
+  (start, place) = (@issued, place_after(plan, escape.exit))
   for number in 0..@passes.departures().size {
     Departure { lanes, passes } = @passes.departures()[number]
     @count_steps(start + passes * escape.steps_per_pass + escape.steps_to_exit - @issued)
-    @park_at_rejoin(escape.exit.branch, escape.rejoin, lanes, :op(escape.exit.ops), edit branches)
+    @park_at_rejoin(escape.exit.branch, escape.rejoin, lanes, place, edit branches)
   }
 
   @count_steps(start + @passes.count * escape.steps_per_pass - @issued)
@@ -304,12 +312,15 @@ inline fn Warp.count_steps(edit self, issued: Size) {
   add_steps(edit @steps, @active, issued)
 }
 
-inline fn add_steps(edit steps: [Int; lane_count], lanes: Mask, count: Size) {
+simd fn add_steps(edit steps: [Int; lane_count], lanes: Mask, count: Size) {
+  require every k in 0..lane_count { 0 <= steps[k] <= Size.largest() }
   claim steps.sum() == (old steps).sum() + lanes.count_ones() * count
   claim every k in 0..lane_count {
     steps[k] == (old steps)[k] + if has(lanes, k) { count } else { 0 }
   }
 
+  hint.no_inline()
+  simd512.enable()
   for lane in 0..lane_count {
     invariant steps.sum() == (old steps).sum() + count_below(lanes, lane) * count
 
@@ -318,13 +329,14 @@ inline fn add_steps(edit steps: [Int; lane_count], lanes: Mask, count: Size) {
   }
 }
 
-inline fn Warp.most_active_steps(self) -> Int {
+simd fn Warp.most_active_steps(self) -> Int {
   claim every k in 0..lane_count {
     if has(@active, k) { @steps[k] <= result }
   }
 
   claim result == 0 or any k in 0..lane_count { has(@active, k) and @steps[k] == result }
 
+  hint.no_inline()
   var most = 0
   for lane in 0..lane_count {
     most = max(most, if has(@active, lane) { @steps[lane] } else { 0 })
