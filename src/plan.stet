@@ -52,6 +52,8 @@ pub type Action =
   | load(Access)
   | store(Access)
   | look_up(Access)
+  | and_less  // These make the next branch's condition false, in the lanes where their own is.
+  | and_norm_less
   | branch(Exit)
   | branch_less(Exit)  // These test a < b and the like, and never write it to a row.
   | branch_at_most(Exit)

@@ -85,6 +85,8 @@ pub simd fn LaneFile.run_ops(
           return (run.issued, :faulted(faulted, access.at, OpNumber(run.next)))
         }
       }
+      :and_less => run.eligible = @test(op, (a, b, _) => a < b)
+      :and_norm_less => run.eligible = @test(op, (a, b, c) => a * a + b * b < c)
       :branch(exit) => {
         true_lanes = @test(op, (a, _, _) => a != 0.0)
         if not run.branch(exit, true_lanes, edit branches) { return run.parted(exit) }
@@ -131,7 +133,13 @@ pub simd fn LaneFile.run_ops(
 }
 
 // How far the ops have got under one mask.
-type Run { next: Size, active: Mask, issued: Int = 0, leaving: Mask = 0 }
+type Run {
+  next: Size,
+  active: Mask,
+  issued: Int = 0,
+  leaving: Mask = 0,
+  eligible: Mask = all_lanes,
+}
 
 // Returns whether the lanes agree. If they do, they go on or take the exit together.
 inline fn Run.branch(
@@ -142,7 +150,8 @@ inline fn Run.branch(
 ) -> Bool {
   @issued += exit.steps
   branches[exit.branch].issued += 1
-  @leaving = @active & (true_lanes ^ exit.flip)
+  @leaving = @active & ((true_lanes & @eligible) ^ exit.flip)
+  @eligible = all_lanes
   if @leaving == 0 { return true }
   if @leaving == @active { @next = exit.ops }
   @leaving == @active

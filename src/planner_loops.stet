@@ -61,7 +61,7 @@ fn sort_loop_ops(ops: [Op]) -> LoopOps? {
       :branch(_) | :branch_less(_) | :branch_at_most(_) | :branch_equal(_) =>
         replace(edit sorted.test, op)
       :square(_) => replace(edit sorted.square, op)
-      :paint | :aim | :load(_) | :store(_) | :look_up(_) => return none
+      :and_less | :and_norm_less | :paint | :aim | :load(_) | :store(_) | :look_up(_) => return none
       else => {
         sorted.others.push(op)
         none

@@ -75,7 +75,34 @@ fn Planner.square_root(self, value: ValueNumber) -> ValueNumber? {
 // How a branch's op tests its condition, and the rows that it reads to do so.
 type Test = is_true | less | at_most | equal | norm_less | norm_at_most | norm_more | norm_at_least
 
+// If the condition is that two things both hold, this also adds the op that tests the first.
 fn Planner.test_for(edit self, condition: ValueNumber) -> (Test, List<Slot>) {
+  some((first, second)) = @both(condition) else return @single_test(condition)
+  :binary(:less, a, b) = @formula_left(first) else return @single_test(condition)
+
+  op = match @norm_parts(a) {
+    some((x, y)) => @op_on(:and_norm_less, 0, [x, y, b])
+    none => @op_on(:and_less, 0, [a, b])
+  }
+
+  @trace_ops.push(op)
+  @single_test(second)
+}
+
+// Returns two conditions, if this one is true just when both of them are.
+fn Planner.both(self, condition: ValueNumber) -> (ValueNumber, ValueNumber)? {
+  match @formula_left(condition) {
+    :select(first, second, otherwise) if @values[otherwise].number == 0.0 => (first, second)
+    :binary(:multiply | :min, a, b) if @is_comparison(a) and @is_comparison(b) => (a, b)
+    else => none
+  }
+}
+
+fn Planner.is_comparison(self, value: ValueNumber) -> Bool {
+  @values[value].formula is :binary(:less | :at_most | :equal, _, _)
+}
+
+fn Planner.single_test(edit self, condition: ValueNumber) -> (Test, List<Slot>) {
   (test, operands): (Test, List<ValueNumber>) = match @formula_left(condition) {
     :binary(:less, a, b) if @norm_parts(a) is some((x, y)) => (:norm_less, [x, y, b])
     :binary(:less, a, b) if @norm_parts(b) is some((x, y)) => (:norm_more, [x, y, a])

@@ -114,6 +114,14 @@ fn Maker.maybe_abs(edit self, a: Register) -> Register {
 
 fn Maker.condition(edit self) -> Register {
   if @rng.chance(0.2) { return @formula(2) }
+  if @rng.chance(0.2) {
+    (first, second) = (@condition(), @condition())
+    if @rng.chance(0.5) {
+      return @k.select(first, second, @k.number([0.0, -0.0, 1.0][@rng.below(3)]))
+    }
+
+    return @k.binary([Binary.multiply, :min, :max][@rng.below(3)], first, second)
+  }
 
   op = [Binary.less, :less, :at_most, :equal][@rng.below(4)]
   (a, b) = (if @rng.chance(0.3) { @norm() } else { @formula(1) }, @operand())
