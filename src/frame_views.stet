@@ -32,32 +32,55 @@ fn Frame.picture(self, subject: Subject) -> Picture {
   })
 }
 
-// Draws one row of patches.
+// Draws one row of patches. A patch that's all black is left as it is.
 simd fn Frame.draw_strip(self, row: Size, edit strip: [Color], subject: Subject) {
   (across, strip_height) = (@patches_across(), strip.size / @width)
+  var by_lane = [Color {}; lane_count]
   for number in row * across..(row + 1) * across {
     patch = @patches[number]
-    colors = match subject {
-      :image => shown_colors(@pixels_of(number), patch.packing)
+    match subject {
+      :image => {
+        if patch.packing.only_color == Color {} and not patch.packing.has_stops() { continue }
+        interleave(shown_colors(@pixels_of(number), patch.packing), edit by_lane)
+      }
       :idle_by_pixel(most) => {
         if not patch.packing.has_idle_lanes() { continue }
-        heat_of_each(@pixels_of(number).idle_of_each(patch.packing), most)
+        interleave(heat_of_each(@pixels_of(number).idle_of_each(patch.packing), most), edit by_lane)
       }
       :idle_by_patch(most) => {
         if patch.tally.idle() == 0 { continue }
-        Colors.all(heat(F64(patch.tally.idle()) / most))
+        interleave(Colors.all(heat(F64(patch.tally.idle()) / most)), edit by_lane)
       }
     }
 
-    var by_lane = [Color {}; lane_count]
-    for lane in 0..lane_count { by_lane[lane] = colors.of(lane) }
-
-    visible = min(@patch_shape.width, @width - patch.left)
-    for line in 0..strip_height {
-      edit room = strip[line * @width + patch.left..][..visible]
-      room.copy_from(by_lane[line * @patch_shape.width..][..visible])
+    // A copy whose size is a constant needs no call.
+    edit corner = strip[patch.left..]
+    match min(@patch_shape.width, @width - patch.left) {
+      8 => @copy_lines(by_lane, edit corner, 8, strip_height)
+      32 => @copy_lines(by_lane, edit corner, 32, strip_height)
+      visible => @copy_lines(by_lane, edit corner, visible, strip_height)
     }
   }
+}
+
+inline fn Frame.copy_lines(
+  self,
+  by_lane: [Color],
+  edit corner: [Color],
+  width: Size,
+  height: Size,
+) {
+  for line in 0..height {
+    corner[line * @width..][..width].copy_from(by_lane[line * @patch_shape.width..][..width])
+  }
+}
+
+// On its own and over a slice, this loop becomes a few shuffles. Inlined, it moves each byte.
+simd fn interleave(colors: Colors, edit by_lane: [Color]) {
+  require by_lane.size <= lane_count
+
+  hint.no_inline()
+  for lane, edit color in by_lane { color = colors.of(lane) }
 }
 
 inline fn shown_colors(pixels: PackedPixels, packing: Packing) -> Colors {

@@ -28,7 +28,7 @@ internal fn Picture.drawn_in_strips(
   strip_height: Side,
   draw: pure fn(Size, edit [Color]),
 ) -> Picture {
-  var colors = List.filled(width * height, Color {})
+  var colors = parallel.filled_by(width * height, _ => Color {})
   parallel.each_index(height.ceil_div(strip_height), number => {
     draw(number, edit colors.chunk_up_to(number, width * strip_height))
   })

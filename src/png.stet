@@ -28,17 +28,16 @@ pub fn Picture.png(self) -> List<u8> {
   header.put_be32(u32(@height))
   header.extend([8, 2, 0, 0, 0])  // 8 bits each of red, green and blue, with no interlacing.
 
-  var file: List<u8> = copy png_signature[..]
-  put_chunk(edit file, "IHDR", header)
+  var head: List<u8> = copy png_signature[..], tail = List<u8>()
+  put_chunk(edit head, "IHDR", header)
+  put_chunk(edit tail, "IEND", [])
 
   stream_size = @blocks_end() + block_head_size + adler_size
-  chunks_size = stream_size + stream_size.ceil_div(data_chunk_size) * chunk_frame_size
-  start = file.size
-  file.reserve_exact(chunks_size + chunk_frame_size)
-  file.grow_by(chunks_size, 0)
-  @write_data_chunks(edit file[start..], stream_size)
-
-  put_chunk(edit file, "IEND", [])
+  chunks_end = head.size + stream_size + stream_size.ceil_div(data_chunk_size) * chunk_frame_size
+  var file = parallel.filled_by(chunks_end + tail.size, _ => u8(0))
+  file[..head.size].copy_from(head)
+  @write_data_chunks(edit file[head.size..chunks_end], stream_size)
+  file[chunks_end..].copy_from(tail)
   file
 }
 
