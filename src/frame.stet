@@ -57,6 +57,9 @@ pub type Frame {
 // time.
 const batch_count = 256
 
+// Planning an instruction takes about as long as running it in this many patches.
+const fewest_to_plan = 4
+
 // What one core found in a batch of patches, apart from the patches themselves.
 type Batch { pixels: PackedPixels, branches: List<BranchTally>, total: Tally }
 
@@ -71,7 +74,12 @@ pub fn render(kernel: Kernel, width: Side, height: Side, options: Options = Opti
     number => min(number * batch_size, patches.size),
   )
 
-  plan = planner.plan_of(kernel)
+  plan = if patches.size < fewest_to_plan {
+    planner.empty_plan(kernel)
+  } else {
+    planner.plan_of(kernel)
+  }
+
   rendered = parallel.map_parts(edit patches, bounds, (number, edit part) => {
     render_batch(kernel, plan, (width, height), options, bounds[number], edit part)
   })

@@ -69,6 +69,21 @@ type Planner {
   aimed_at: ValueNumber? = none,
 }
 
+// With no ops, the warp runs every instruction by itself, and so writes every register.
+pub fn empty_plan(kernel: Kernel) -> Plan {
+  count = kernel.register_count
+  Plan {
+    row_count: count + 2,
+    ops: [],
+    escape_loops: [],
+    entries: List.filled(kernel.code.size + 1, none),
+    setup: [],
+    cleared: List.filled_by(count, number => Slot(number)),
+    columns: Slot(count),
+    rows: Slot(count + 1),
+  }
+}
+
 pub fn plan_of(kernel: Kernel) -> Plan {
   flow = Flow.of(kernel)
   var registers = List.filled(kernel.register_count, RegisterFacts {})

@@ -5,6 +5,7 @@
 part of planner
 
 // Returns the row that holds a value, and first adds the ops that put it there, if none have yet.
+// allow(may-not-terminate): Operands come before their value, so it's no deeper than a trace is long.
 fn Planner.ready(edit self, value: ValueNumber) -> Slot {
   home = @values[value].home
   if not @values[value].is_ready {

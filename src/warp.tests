@@ -1,7 +1,7 @@
 import random
 import ./builder { Builder }
 import ./operations
-import ./planner { plan_of }
+import ./planner { empty_plan, plan_of }
 import ../tests/dense_kernels { dense_kernel }
 import ../tests/escape_kernels { escape_kernel }
 import ../tests/lockstep
@@ -18,21 +18,6 @@ fn run_and_count(
   step_limit: Size = 1000,
 ) -> (Warp, List<BranchTally>) {
   run_plan(kernel, plan_of(kernel), lanes, step_limit)
-}
-
-// With no ops, the warp runs every instruction by itself, and so writes every register.
-fn empty_plan(kernel: Kernel) -> Plan {
-  count = u32(kernel.register_count)
-  Plan {
-    row_count: count + 2,
-    ops: [],
-    escape_loops: [],
-    entries: List.filled(kernel.code.size + 1, none),
-    setup: [],
-    cleared: [],
-    columns: count,
-    rows: count + 1,
-  }
 }
 
 fn run_plan(

@@ -107,8 +107,8 @@ test "ifs, loops, breaks and halts mean the same however they're nested" (seed: 
   build(program, edit k, state)
   show(edit k, state)
 
-  picture = divergent.render(k.finish(), 64, 1, Options { patch_shape: :shape_32x1 })
-  for column in 0..64 {
+  picture = divergent.render(k.finish(), 128, 1, Options { patch_shape: :shape_32x1 })
+  for column in 0..128 {
     var expected: Int = column
     _ = walk(program, edit expected)
     expect picture.pixel(column, 0).outcome == :finished(Color { red: u8(expected) })
