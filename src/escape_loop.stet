@@ -36,8 +36,8 @@ pub simd fn LaneFile.run_passes(
   most: Size,
   edit passes: Passes,
 ) {
-  tested claim @differs_only_in(active, old self)
-  tested claim passes.count <= most
+  claim @differs_only_in(active, old self)
+  claim passes.count <= most
 
   (passes.count, passes.departure_count) = (0, 0)
   allowed = if escape.counter is some(counter) { min(most, @room(counter, active)) } else { most }

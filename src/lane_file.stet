@@ -121,7 +121,7 @@ pub inline fn LaneFile.execute(
   active: Mask,
   around: Surroundings,
 ) -> Mask {
-  tested claim @differs_only_in(active, old self)
+  claim @differs_only_in(active, old self)
   claim (result & ~active) == 0
 
   match operation {

@@ -83,6 +83,8 @@ inline fn LaneFile.store_aimed(edit self, op: Op, offset: i32, aim: Aim, active:
 
 // This and the next two return the lanes whose address is bad.
 simd fn LaneFile.load(edit self, to: Size, address: Size, active: Mask, offset: i32 = 0) -> Mask {
+  claim @differs_only_in(active, old self) and (result & ~active) == 0
+
   addresses = plus(@registers[address], offset)
   edit row = @registers[to]
   each_cell(addresses, active, @memory.size, (lane, cell) => { row[lane] = @memory[cell][lane] })
@@ -95,12 +97,16 @@ simd fn LaneFile.store(
   active: Mask,
   offset: i32 = 0,
 ) -> Mask {
+  claim @differs_only_in(active, old self) and (result & ~active) == 0
+
   addresses = plus(@registers[address], offset)
   row = @registers[from]
   each_cell(addresses, active, @memory.size, (lane, cell) => { @memory[cell][lane] = row[lane] })
 }
 
 simd fn LaneFile.look_up(edit self, to: Size, address: Size, active: Mask, table: [F64]) -> Mask {
+  claim @differs_only_in(active, old self) and (result & ~active) == 0
+
   addresses = copy @registers[address]
   edit row = @registers[to]
   each_cell(addresses, active, table.size, (lane, cell) => { row[lane] = table[cell] })

@@ -22,7 +22,8 @@ pub simd fn LaneFile.run_ops(
   edit branches: [BranchTally],
 ) -> (Size, Halt) {
   require @registers.size == plan.row_count
-  tested claim @differs_only_in(active, old self)
+  claim @differs_only_in(active, old self)
+  claim if result.1 is :faulted(lanes, _, _) | :parted(lanes, _, _) { (lanes & ~active) == 0 }
 
   // Inlined in the warp, this would get no version for AVX-512, and take half as long again.
   hint.no_inline()

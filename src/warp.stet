@@ -90,7 +90,8 @@ pub simd fn Warp.run(
   edit branches: [BranchTally],
 ) {
   require branches.size == kernel.branches.size
-  tested claim @is_over() and @is_within(step_limit)
+  claim @is_over()
+  tested claim @is_within(step_limit)
 
   @start(plan, lanes, around)
   loop {
@@ -158,8 +159,8 @@ inline fn Warp.advance(
   step_limit: Size,
   edit branches: [BranchTally],
 ) {
-  tested claim @is_within(step_limit)
-  tested claim @file.differs_only_in(old @active, old @file)
+  tested claim if (old self).is_within(step_limit) { @is_within(step_limit) }
+  claim @file.differs_only_in(old @active, old @file)
 
   allowance = @allowance(step_limit)
   (issued, pause) = match planned_place(plan, @at, allowance) {
@@ -244,8 +245,11 @@ inline fn Warp.run_escape_loop(
   allowance: Size,
   edit branches: [BranchTally],
 ) {
+  claim @file.differs_only_in(old @active, old @file)
+
   @file.run_passes(escape, @active, allowance / escape.steps_per_pass, edit @passes)
   branches[escape.exit.branch].issued += @passes.count
+  branches[escape.exit.branch].splits += @passes.departures().size
   if escape.counter is some(counter) { branches[counter.branch].issued += @passes.count }
 
   (start, place) = (@issued, place_after(plan, escape.exit))
@@ -271,6 +275,14 @@ simd fn Warp.run_singly(
   rejoin: Position,
   edit branches: [BranchTally],
 ) -> (Size, Pause) {
+  claim identical(self, Warp { ..old self, file: @file })
+  claim @file.differs_only_in(@active, old @file)
+  claim if result.1 is :faulted(lanes, _, _) | :disagreed(_, lanes, _, _) {
+    (lanes & ~@active) == 0
+  }
+
+  claim result.0 <= max(allowance, 0)
+
   var at = from, issued: Size = 0
   while at != rejoin and (issued == 0 or plan.entries[at] is none) {
     decreases allowance - issued
@@ -372,8 +384,11 @@ inline fn Warp.split(
   if_false: Place,
   edit branches: [BranchTally],
 ) {
+  require (true_lanes & ~@active) == 0
+
   branch = kernel.branches[index]
   rejoin = kernel.rejoin_point(branch)
+  branches[index].splits += 1
 
   // If the true side has no instructions, it would be over at once, so it's parked instead.
   if branch.if_true == rejoin {
@@ -383,23 +398,15 @@ inline fn Warp.split(
     @park_at_rejoin(index, rejoin, @active & ~true_lanes, if_false, edit branches)
     @at = if_true
   } else {
-    @park(index, rejoin, @active & ~true_lanes, if_false, edit branches)
+    @park(index, rejoin, @active & ~true_lanes, if_false)
     @at = if_true
   }
 }
 
-inline fn Warp.park(
-  edit self,
-  branch: Size,
-  rejoin: Position,
-  lanes: Mask,
-  place: Place,
-  edit branches: [BranchTally],
-) {
+inline fn Warp.park(edit self, branch: Size, rejoin: Position, lanes: Mask, place: Place) {
   proved require (lanes & ~@active) == 0
 
   proof counts_divide(@active, lanes)
-  branches[branch].splits += 1
   @splits.push(Split { branch, rejoin, parked: lanes, parked_at: place, parked_since: @issued })
   @active &= ~lanes
 }
@@ -414,44 +421,48 @@ inline fn Warp.park_at_rejoin(
   place: Place,
   edit branches: [BranchTally],
 ) {
-  proved require (lanes & ~@active) == 0
+  require (lanes & ~@active) == 0
+  claim identical(@file, old @file)
 
   if @splits.last() is some(newest) and newest.branch == branch and newest.parked_at == place {
     earlier = @unpark(edit branches).parked
-    @active |= earlier
-    @park(branch, rejoin, earlier | lanes, place, edit branches)
+    @park(branch, rejoin, earlier | lanes, place)
   } else {
-    @park(branch, rejoin, lanes, place, edit branches)
+    @park(branch, rejoin, lanes, place)
   }
 }
 
-// Takes the newest split off the stack, and blames its branch for the time that its lanes waited.
+// Makes the newest split's lanes active too, and blames its branch for the time that they waited.
 inline fn Warp.unpark(edit self, edit branches: [BranchTally]) -> Split {
+  claim @active == (old @active | result.parked)
+
   split = @splits.pop() else panic("a side belongs to a split")
+
+  // No older split holds a lane of either side, so the sides can merge.
+  prove every i in 0..@splits.size { (@splits[i].parked & @active) == 0 }
+  prove every older in @splits { (older.parked & split.parked) == 0 }
+  prove every older in @splits { (older.parked & (@active | @stopped)) == 0 }
+  prove (split.parked & (@active | @stopped)) == 0
+
   idle = split.parked.count_ones() * (@issued - split.parked_since)
   @idle_at_branches += idle
   branches[split.branch].idle += idle
+
+  proof counts_add(@active, split.parked)
+  @active |= split.parked
   split
 }
 
 // The running side of the newest split is over, since its lanes have arrived or have all stopped.
+// If the other side has yet to run, the two trade places.
 inline fn Warp.end_side(edit self, edit branches: [BranchTally]) {
   claim @steps == old @steps and @stopped == old @stopped
   claim sides_left(@splits) < sides_left(old @splits)
 
+  arrived = @active
   split = @unpark(edit branches)
   @at = split.parked_at
-  if split.parked_at == :instruction(split.rejoin) {
-    proof counts_add(@active, split.parked)
-    @active |= split.parked
-  } else {
-    @splits.push(Split {
-      ..split,
-      parked: @active,
-      parked_at: :instruction(split.rejoin),
-      parked_since: @issued,
-    })
-
-    @active = split.parked
+  if split.parked_at != :instruction(split.rejoin) {
+    @park(split.branch, split.rejoin, arrived, :instruction(split.rejoin))
   }
 }
