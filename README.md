@@ -29,8 +29,8 @@ That saves image.png, idle-by-pixel.png and idle-by-patch.png, and prints a repo
     passes left           40  718,560       0           0         0.0%
 
 The other samples are `julia` and `tree`. Add `--patch shape-32x1` to see what rows cost in place of
-squares. Each sample is 512 pixels on a side and over 300 million lane steps, and took a few tenths
-of a second at most on a server processor, even with one core.
+squares. Each sample is 512 pixels on a side and over 300 million lane steps, and took under a tenth
+of a second on a server processor, even with one core.
 
 ## Write a kernel
 
@@ -105,22 +105,38 @@ bad address is cyan.
 | `image()`, `idle_by_pixel()`, `idle_by_patch()` | Pictures, with `colors` and `png()` |
 | `report()` | The tables above, and the patches that idled most |
 
+## How it runs
+
+The counts are those of a processor that issues one instruction at a time, but the simulator doesn't
+work that way. It cuts the kernel into traces (src/flow.stet), and plans each as a few vector ops that
+keep the same mask and stack (src/planner.stet). A loop that only squares a complex number, tests its
+size and counts its passes runs many passes at once (src/escape_loop.stet), and is about twice as
+quick as it would be otherwise. Lanes that are near the step limit run the kernel's own instructions.
+
+bench/frames.stet times 24 frames of 1920 by 1080, with their reports and PNG files. That's 96 billion
+lane steps, and took 1.5 to 2 s and 32 MB on four shared cores with AVX-512. bench/unusual.stet times
+tiny and odd inputs.
+
 ## What's proved, and what's tested
 
 Proved, for every kernel:
-- No instruction changes a masked lane's registers, memory or color.
+- No instruction changes a masked lane's registers, memory or color, whether it's run by itself or as
+  part of a plan.
 - In each patch, active and idle lane steps total thirty-two for each instruction issued. The same
-  rule is checked at run time on each patch and on the picture's total.
-- No patch runs forever, and no lane's count of steps passes the limit.
+  rule is checked at run time on each patch and on the picture's total. That a plan counts the right
+  instructions is only tested.
 
 Only tested:
-- Each pixel, with its registers, memory and steps, is what its lane would make alone. The tests
-  compare with a one-lane interpreter on generated kernels that jump anywhere, run away and fault, and
-  with a tree walker on nested ifs and loops.
+- No patch runs forever, and no lane's count of steps passes the limit.
+- Each pixel, with its memory and steps, is what its lane would make alone. The tests compare with a
+  one-lane interpreter on generated kernels that jump anywhere, run away and fault, on dense formulas
+  and escape-time loops, and with a tree walker on nested ifs and loops. They compare every register
+  when there's no plan. A plan doesn't write a register that nothing will read.
 - Post-dominators agree with their definition, on every graph of three nodes and on generated ones.
 - Idle steps are blamed on the right branch, patch and pixel, as a step-by-step replay finds them.
-- The builder's refusals, the samples, the pictures, the report, and speed at full size.
+- The pictures and their PNG files are those of plain versions.
+- The builder's refusals, the samples, the report, and speed at full size.
 
 Indexes and counters are checked at run time, so it isn't proved that a render never panics. Asking
-for a pixel outside the picture does panic. A frame takes about 25 bytes for each pixel, and nothing
-refuses one that's too large for the machine's memory.
+for a pixel outside the picture does panic. A frame takes about 2 to 8 bytes for each pixel, or a few
+more where lanes were stopped, and nothing refuses one that's too large for the machine's memory.

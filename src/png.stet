@@ -194,6 +194,7 @@ simd fn Adler.add(edit self, bytes: [u8]) {
     rows = run.size / adler_columns
     var sums = [u32(0); adler_columns], weighted = [u32(0); adler_columns]
     for row in 0..rows {
+      // This is why the sums can't overflow, and so need no guards.
       invariant every k in 0..adler_columns {
         sums[k] <= 255 * row and weighted[k] <= 255 * adler_rows * row
       }

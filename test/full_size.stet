@@ -49,12 +49,14 @@ fn wave(angle: F64) -> u8 {
 
 fn check_julia() {
   frame = timed_render("julia", samples.julia(-0.8, 0.156, View { span: 3.2 }, 1000))
+  image = frame.image()
   fixed_steps = frame.pixel(0, 0).active - 14 * julia_pixel(0, 0).1
   for row in 0..side {
     for column in 0..side {
       (color, passes) = julia_pixel(column, row)
       pixel = frame.pixel(column, row)
       check(pixel.outcome == :finished(color), "each pixel has the color that it would alone")
+      check(image.colors[row * side + column] == color, "the cores draw it in its place")
       check(color == Color {} or pixel.active == fixed_steps + 14 * passes, "its steps are its own")
     }
   }
