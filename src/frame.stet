@@ -1,7 +1,6 @@
 // Renders a picture, with one warp for each patch of it, and keeps the pixels and the counts.
 part frame_views
 
-import hint
 import parallel
 import unicode
 import ./kernel { Kernel }

@@ -75,11 +75,10 @@ inline fn Frame.copy_lines(
   }
 }
 
-// On its own and over a slice, this loop becomes a few shuffles. Inlined, it moves each byte.
+// Over a slice, this loop becomes a few shuffles. Over an array, it would move each byte.
 simd fn interleave(colors: Colors, edit by_lane: [Color]) {
   require by_lane.size <= lane_count
 
-  hint.no_inline()
   for lane, edit color in by_lane { color = colors.of(lane) }
 }
 

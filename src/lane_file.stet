@@ -1,7 +1,6 @@
 // The registers, memory and colors of thirty-two lanes, and what an operation does to them.
 part escape_loop, lane_memory, plan_runner
 
-import hint
 import cpu/simd512
 import ./kernel { Position }
 import ./operations { Binary, Input, Operation, Unary }

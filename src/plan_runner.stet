@@ -25,8 +25,7 @@ pub simd fn LaneFile.run_ops(
   claim @differs_only_in(active, old self)
   claim if result.1 is :faulted(lanes, _, _) | :parted(lanes, _, _) { (lanes & ~active) == 0 }
 
-  // Inlined in the warp, this would get no version for AVX-512, and take half as long again.
-  hint.no_inline()
+  // If this were `inline` in the warp, it would get no version for AVX-512, and be much slower.
   simd512.enable()
   var run = Run { next: first, active }
   aim.forget()

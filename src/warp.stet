@@ -5,7 +5,6 @@
 // second gets there too, they run on as one.
 part warp_lemmas
 
-import hint
 import masks
 import cpu/simd512
 import ./flow { max_trace_size }
@@ -331,7 +330,6 @@ simd fn add_steps(edit steps: [Int; lane_count], lanes: Mask, count: Size) {
     steps[k] == (old steps)[k] + if has(lanes, k) { count } else { 0 }
   }
 
-  hint.no_inline()
   simd512.enable()
   for lane in 0..lane_count {
     invariant steps.sum() == (old steps).sum() + count_below(lanes, lane) * count
@@ -348,7 +346,6 @@ simd fn Warp.most_active_steps(self) -> Int {
 
   claim result == 0 or any k in 0..lane_count { has(@active, k) and @steps[k] == result }
 
-  hint.no_inline()
   var most = 0
   for lane in 0..lane_count {
     most = max(most, if has(@active, lane) { @steps[lane] } else { 0 })
