@@ -114,7 +114,7 @@ size and counts its passes runs many passes at once (src/escape_loop.stet), and 
 quick as it would be otherwise. Lanes that are near the step limit run the kernel's own instructions.
 
 bench/frames.stet times 24 frames of 1920 by 1080, with their reports and PNG files. That's 92 billion
-lane steps, and took 1.5 to 2 s and 32 MB on four shared cores with AVX-512. bench/unusual.stet times
+lane steps, and took 1.5 to 2.3 s and 32 MB on four shared cores with AVX-512. bench/unusual.stet times
 tiny and odd inputs.
 
 ## What's proved, and what's tested

@@ -28,10 +28,17 @@ internal fn Picture.drawn_in_strips(
   strip_height: Side,
   draw: pure fn(Size, edit [Color]),
 ) -> Picture {
-  var colors = parallel.filled_by(width * height, _ => Color {})
+  var colors = blank(width * height, Color {})
   parallel.each_index(height.ceil_div(strip_height), number => {
     draw(number, edit colors.chunk_up_to(number, width * strip_height))
   })
 
   Picture { width, height, colors }
+}
+
+// One core can fill a list of this size in about the time that it takes to start the others.
+const worth_sharing = 1 << 17
+
+fn blank<T: Plain>(size: Size, item: T) -> List<T> {
+  if size < worth_sharing { List.filled(size, item) } else { parallel.filled_by(size, _ => item) }
 }

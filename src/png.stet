@@ -34,7 +34,7 @@ pub fn Picture.png(self) -> List<u8> {
 
   stream_size = @blocks_end() + block_head_size + adler_size
   chunks_end = head.size + stream_size + stream_size.ceil_div(data_chunk_size) * chunk_frame_size
-  var file = parallel.filled_by(chunks_end + tail.size, _ => u8(0))
+  var file = blank(chunks_end + tail.size, u8(0))
   file[..head.size].copy_from(head)
   @write_data_chunks(edit file[head.size..chunks_end], stream_size)
   file[chunks_end..].copy_from(tail)

@@ -282,6 +282,7 @@ simd fn Warp.run_singly(
 
   claim result.0 <= max(allowance, 0)
 
+  simd512.enable()
   var at = from, issued: Size = 0
   while at != rejoin and (issued == 0 or plan.entries[at] is none) {
     decreases allowance - issued
