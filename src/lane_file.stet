@@ -3,6 +3,7 @@ part escape_loop, lane_memory, plan_runner
 
 import cpu/simd512
 import ./kernel { Position }
+import ./lane_model { LaneState, Viewpoint, binary_value, brightness, cell_named, unary_value }
 import ./operations { Binary, Input, Operation, Unary }
 import ./plan { Counter, EscapeLoop, Exit, Op, OpNumber, Plan, Square }
 import ./tally { BranchTally }
@@ -70,10 +71,29 @@ pub inline fn Colors.are_all_the_same(self) -> Bool {
 // What the lanes can read and can't change.
 pub data Surroundings { columns: Row, rows: Row, width: F64, height: F64, table: [F64] }
 
+pub spec fn Surroundings.seen_by(self, lane: Lane) -> Viewpoint {
+  Viewpoint {
+    column: @columns[lane],
+    row: @rows[lane],
+    width: @width,
+    height: @height,
+    table: @table,
+  }
+}
+
 pub type LaneFile {
   pub readonly registers: List<Row>,
   pub readonly memory: List<Row>,
   pub readonly colors: Colors,
+}
+
+// Returns one lane's share of the file.
+pub spec fn LaneFile.state_of(self, lane: Lane) -> LaneState {
+  LaneState {
+    registers: @registers.map(row => row[lane]),
+    memory: @memory.map(row => row[lane]),
+    color: @colors.of(lane),
+  }
 }
 
 // Whether every lane outside the mask has the registers, the memory and the color that it had
@@ -123,6 +143,17 @@ pub inline fn LaneFile.execute(
   claim @differs_only_in(active, old self)
   claim (result & ~active) == 0
 
+  // Each active lane gets what it would alone.
+  claim every lane in 0..lane_count {
+    if has(active, lane) {
+      identical(@state_of(lane), (old self).state_of(lane).after(operation, around.seen_by(lane)))
+        and has(result, lane)
+          == (old self).state_of(lane).has_bad_address(operation, around.seen_by(lane))
+    }
+  } by {
+    cases operation
+  }
+
   match operation {
     :set(to, value) => @write(to.number, [value; lane_count], active)
     :input(to, input) => @write(to.number, around.row(input), active)
@@ -145,12 +176,20 @@ pub inline fn LaneFile.execute(
 
 // Returns the lanes in which the register is true, whether or not they're active.
 pub inline fn LaneFile.true_lanes(self, condition: Size) -> Mask {
+  claim every lane in 0..lane_count { has(result, lane) == @state_of(lane).is_true(condition) }
+
   values = @registers[condition]
   lanes_where(lane => values[lane] != 0.0)
 }
 
 inline fn LaneFile.write(edit self, to: Size, values: Row, active: Mask) {
   require to < @registers.size
+  claim @differs_only_in(active, old self)
+  claim every lane in 0..lane_count {
+    if has(active, lane) {
+      identical(@state_of(lane), (old self).state_of(lane).with_register(to, values[lane]))
+    }
+  }
 
   blend(edit @registers[to], values, active)
 }
@@ -162,6 +201,13 @@ inline fn blend(edit row: Row, values: Row, active: Mask) {
 }
 
 inline fn LaneFile.paint(edit self, red: Size, green: Size, blue: Size, active: Mask) {
+  claim @differs_only_in(active, old self)
+  claim every lane in 0..lane_count {
+    if has(active, lane) {
+      identical(@state_of(lane), (old self).state_of(lane).painted(red, green, blue))
+    }
+  }
+
   paint_plane(edit @colors.reds, @registers[red], active)
   paint_plane(edit @colors.greens, @registers[green], active)
   paint_plane(edit @colors.blues, @registers[blue], active)
@@ -187,6 +233,8 @@ inline fn Surroundings.row(self, input: Input) -> Row {
 }
 
 inline fn unary_row(op: Unary, a: Row) -> Row {
+  claim every lane in 0..lane_count { identical(result[lane], unary_value(op, a[lane])) }
+
   match op {
     :same => a
     :negate => row_by(lane => -a[lane])
@@ -200,6 +248,8 @@ inline fn unary_row(op: Unary, a: Row) -> Row {
 }
 
 inline fn binary_row(op: Binary, a: Row, b: Row) -> Row {
+  claim every lane in 0..lane_count { identical(result[lane], binary_value(op, a[lane], b[lane])) }
+
   match op {
     :add => row_by(lane => a[lane] + b[lane])
     :subtract => row_by(lane => a[lane] - b[lane])
@@ -224,17 +274,35 @@ pub inline fn row_by(value_of: fn(Lane) -> F64) -> Row {
 }
 
 pub inline fn lanes_where(holds: fn(Lane) -> Bool) -> Mask {
+  claim every lane in 0..lane_count { has(result, lane) == holds(lane) }
+
   eight_where(0, holds) | eight_where(8, holds) | eight_where(16, holds) | eight_where(24, holds)
 }
 
 // Eight floats fill the widest vector, and comparing them gives these bits in one instruction.
 inline fn eight_where(first: Lane, holds: fn(Lane) -> Bool) -> Mask {
   require first <= lane_count - 8
+  claim every lane in 0..lane_count {
+    has(result, lane) == (first <= lane < first + 8 and holds(lane))
+  }
 
   var found: u8 = 0
   for k in 0..8 {
+    invariant every lane in 0..lane_count {
+      has(u32(found) << first, lane) == (first <= lane < first + k and holds(lane))
+    }
+
+    proof one_lane_is_added(found, first, k)
     found |= if holds(first + k) { u8(1) << k } else { 0 }
   }
 
   u32(found) << first
+}
+
+proof fn one_lane_is_added(found: u8, first: Lane, k: Int) {
+  require first <= lane_count - 8, 0 <= k < 8
+  claim every lane in 0..lane_count {
+    has(u32(found | (u8(1) << k)) << first, lane)
+      == (has(u32(found) << first, lane) or lane == first + k)
+  }
 }

@@ -84,10 +84,10 @@ inline fn LaneFile.store_aimed(edit self, op: Op, offset: i32, aim: Aim, active:
 // This and the next two return the lanes whose address is bad.
 simd fn LaneFile.load(edit self, to: Size, address: Size, active: Mask, offset: i32 = 0) -> Mask {
   claim @differs_only_in(active, old self) and (result & ~active) == 0
+  claim @has_loaded(old self, to, address, offset, active, result)
 
   addresses = plus(@registers[address], offset)
-  edit row = @registers[to]
-  each_cell(addresses, active, @memory.size, (lane, cell) => { row[lane] = @memory[cell][lane] })
+  gather(edit @registers[to], addresses, active, @memory.size, (lane, cell) => @memory[cell][lane])
 }
 
 simd fn LaneFile.store(
@@ -98,44 +98,150 @@ simd fn LaneFile.store(
   offset: i32 = 0,
 ) -> Mask {
   claim @differs_only_in(active, old self) and (result & ~active) == 0
+  claim @has_stored(old self, address, from, offset, active, result)
 
-  addresses = plus(@registers[address], offset)
-  row = @registers[from]
-  each_cell(addresses, active, @memory.size, (lane, cell) => { @memory[cell][lane] = row[lane] })
+  scatter(edit @memory, plus(@registers[address], offset), active, @registers[from])
 }
 
 simd fn LaneFile.look_up(edit self, to: Size, address: Size, active: Mask, table: [F64]) -> Mask {
   claim @differs_only_in(active, old self) and (result & ~active) == 0
+  claim every lane in 0..lane_count {
+    if has(active, lane) {
+      before = (old self).state_of(lane)
+      identical(@state_of(lane), before.loaded(to, table, before.register(address)))
+        and has(result, lane) == (cell_named(before.register(address), table.size) is none)
+    }
+  }
 
   addresses = copy @registers[address]
-  edit row = @registers[to]
-  each_cell(addresses, active, table.size, (lane, cell) => { row[lane] = table[cell] })
+  gather(edit @registers[to], addresses, active, table.size, (_, cell) => table[cell])
+}
+
+// Whether each active lane has loaded what it would alone, or else is one of those that faulted.
+spec fn LaneFile.has_loaded(
+  self,
+  before: LaneFile,
+  to: Int,
+  address: Int,
+  offset: i32,
+  active: Mask,
+  faulted: Mask,
+) -> Bool {
+  every lane in 0..lane_count {
+    if has(active, lane) {
+      state = before.state_of(lane)
+      place = state.register(address) + F64(offset)
+      identical(@state_of(lane), state.loaded(to, state.memory, place))
+        and has(faulted, lane) == (cell_named(place, state.memory.size) is none)
+    }
+  }
+}
+
+spec fn LaneFile.has_stored(
+  self,
+  before: LaneFile,
+  address: Int,
+  from: Int,
+  offset: i32,
+  active: Mask,
+  faulted: Mask,
+) -> Bool {
+  every lane in 0..lane_count {
+    if has(active, lane) {
+      state = before.state_of(lane)
+      place = state.register(address) + F64(offset)
+      identical(@state_of(lane), state.stored(place, state.register(from)))
+        and has(faulted, lane) == (cell_named(place, state.memory.size) is none)
+    }
+  }
 }
 
 inline fn plus(addresses: Row, offset: i32) -> Row { row_by(lane => addresses[lane] + F64(offset)) }
 
-// Visits each active lane whose address is a cell's number, and returns the others.
-inline fn each_cell(addresses: Row, active: Mask, size: Size, visit: fn(Lane, Size)) -> Mask {
-  good = lanes_where(lane => is_cell(addresses[lane], size))
-  var left = active & good
+// Gives each active lane the value of its cell, and returns the lanes whose address names none.
+inline fn gather(
+  edit row: Row,
+  addresses: Row,
+  active: Mask,
+  size: Size,
+  value_at: fn(Lane, Size) -> F64,
+) -> Mask {
+  var left = active, bad: Mask = 0
   while left != 0 {
+    invariant (left & ~active) == 0 and (bad & ~active) == 0
+    invariant every lane in 0..lane_count {
+      is_done = has(active & ~left, lane)
+      found = cell_named(addresses[lane], size)
+      has(bad, lane) == (is_done and found is none)
+        and identical(
+          row[lane],
+          if is_done and found is some(cell) { value_at(lane, cell) } else { (old row)[lane] },
+        )
+    }
+
     decreases left
 
     lane = left.trailing_zeros()
-    visit(lane, cell_number(addresses[lane]))
+    match cell_at(addresses[lane], size) {
+      some(cell) => row[lane] = value_at(lane, cell)
+      none => bad |= u32(1) << lane
+    }
+
     left &= left - 1
   }
 
-  active & ~good
+  bad
+}
+
+// Writes each active lane's value to its cell, and returns the lanes whose address names none.
+inline fn scatter(edit memory: [Row], addresses: Row, active: Mask, values: Row) -> Mask {
+  claim (result & ~active) == 0
+  claim has_scattered(memory, old memory, addresses, active, values, result)
+
+  var left = active, bad: Mask = 0
+  while left != 0 {
+    invariant (left & ~active) == 0 and (bad & ~active) == 0
+    invariant has_scattered(memory, old memory, addresses, active & ~left, values, bad)
+    decreases left
+
+    lane = left.trailing_zeros()
+    proof lowest_lane_is_next(active, left)
+    match cell_at(addresses[lane], memory.size) {
+      some(cell) => memory[cell][lane] = values[lane]
+      none => bad |= u32(1) << lane
+    }
+
+    left &= left - 1
+  }
+
+  bad
+}
+
+spec fn has_scattered(
+  memory: [Row],
+  before: [Row],
+  addresses: Row,
+  done: Mask,
+  values: Row,
+  bad: Mask,
+) -> Bool {
+  memory.size == before.size and every lane in 0..lane_count {
+    found = cell_named(addresses[lane], memory.size)
+    has(bad, lane) == (has(done, lane) and found is none) and every cell in 0..memory.size {
+      identical(
+        memory[cell][lane],
+        if has(done, lane) and found == cell { values[lane] } else { before[cell][lane] },
+      )
+    }
+  }
 }
 
 // An address with a fraction is refused and not rounded, since it's most likely a slip.
-inline fn is_cell(address: F64, size: Size) -> Bool {
-  (address >= 0.0) & (address < F64(size)) & (address.floor() == address)
-}
+inline fn cell_at(address: F64, size: Size) -> Size? {
+  claim result == cell_named(address, size)
 
-inline fn cell_number(address: F64) -> Size {
-  address.to_int(0, Size.largest()) else panic("the address has been tested")
+  cell = try address.to_int(0, Size.largest())
+  if cell < size and F64(cell) == address { cell } else { none }
 }
 
 // This is `blend` for a mask that's used only once, and spelled so that it's quick to unpack.
@@ -143,4 +249,14 @@ inline fn blend_group(edit row: Row, values: Row, lanes: Mask) {
   for lane in 0..lane_count {
     row[lane] = if (lanes & (u32(1) << lane)) != 0 { values[lane] } else { row[lane] }
   }
+}
+
+proof fn lowest_lane_is_next(active: Mask, left: Mask) {
+  require left != 0, (left & ~active) == 0
+  claim every lane in 0..lane_count {
+    has(active & ~(left & (left - 1)), lane)
+      == (has(active & ~left, lane) or lane == left.trailing_zeros())
+  }
+
+  claim not has(active & ~left, left.trailing_zeros())
 }
