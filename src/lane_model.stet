@@ -1,8 +1,11 @@
 // What an operation does in one lane that runs alone, with no mask. The claims about thirty-two
 // lanes are stated in these terms. None of this is compiled, and it calls none of the processor's
 // code.
+part op_model
+
 import ./lane_file { Color }
 import ./operations { Binary, Input, Operation, Unary }
+import ./plan { Action, Op, Square }
 
 pub spec data LaneState { registers: [F64], memory: [F64], color: Color }
 

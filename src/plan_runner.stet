@@ -33,36 +33,6 @@ pub simd fn LaneFile.run_ops(
     op = plan.ops[run.next]
     run.next += 1
     match op.action {
-      :same => @unary(op, :same, active)
-      :negate => @unary(op, :negate, active)
-      :abs => @unary(op, :abs, active)
-      :floor => @unary(op, :floor, active)
-      :sqrt => @unary(op, :sqrt, active)
-      :log2 => @unary(op, :log2, active)
-      :sin => @unary(op, :sin, active)
-      :cos => @unary(op, :cos, active)
-      :add => @binary(op, :add, active)
-      :subtract => @binary(op, :subtract, active)
-      :multiply => @binary(op, :multiply, active)
-      :divide => @binary(op, :divide, active)
-      :min => @binary(op, :min, active)
-      :max => @binary(op, :max, active)
-      :less => @binary(op, :less, active)
-      :at_most => @binary(op, :at_most, active)
-      :equal => @binary(op, :equal, active)
-      :select => @compute(op, active, (a, b, c, _) => if a != 0.0 { b } else { c })
-      :select_less => @compute(op, active, (a, b, c, d) => if a < b { c } else { d })
-      :product_plus => @compute(op, active, (a, b, c, _) => a * b + c)
-      :product_minus => @compute(op, active, (a, b, c, _) => a * b - c)
-      :minus_product => @compute(op, active, (a, b, c, _) => c - a * b)
-      :sum_plus => @compute(op, active, (a, b, c, _) => a + b + c)
-      :difference_plus => @compute(op, active, (a, b, c, _) => a - b + c)
-      :sum_times => @compute(op, active, (a, b, c, _) => (a + b) * c)
-      :difference_times => @compute(op, active, (a, b, c, _) => (a - b) * c)
-      :distance => @compute(op, active, (a, b, _, _) => (a - b).abs())
-      :norm => @compute(op, active, (a, b, _, _) => a * a + b * b)
-      :square(square) => @square(op, square, active)
-      :paint => @paint(op.a, op.b, op.c, active)
       :aim => aim.regroup(@registers[op.a], active, @memory.size)
       :load(access) => {
         run.issued += access.steps
@@ -85,39 +55,16 @@ pub simd fn LaneFile.run_ops(
           return (run.issued, :faulted(faulted, access.at, OpNumber(run.next)))
         }
       }
-      :and_less => run.eligible = @test(op, (a, b, _) => a < b)
-      :and_norm_less => run.eligible = @test(op, (a, b, c) => a * a + b * b < c)
-      :branch(exit) => {
-        true_lanes = @test(op, (a, _, _) => a != 0.0)
-        if not run.branch(exit, true_lanes, edit branches) { return run.parted(exit) }
-      }
-      :branch_less(exit) => {
-        true_lanes = @test(op, (a, b, _) => a < b)
-        if not run.branch(exit, true_lanes, edit branches) { return run.parted(exit) }
-      }
-      :branch_at_most(exit) => {
-        true_lanes = @test(op, (a, b, _) => a <= b)
-        if not run.branch(exit, true_lanes, edit branches) { return run.parted(exit) }
-      }
-      :branch_equal(exit) => {
-        true_lanes = @test(op, (a, b, _) => a == b)
-        if not run.branch(exit, true_lanes, edit branches) { return run.parted(exit) }
-      }
-      :branch_norm_less(exit) => {
-        true_lanes = @test(op, (a, b, c) => a * a + b * b < c)
-        if not run.branch(exit, true_lanes, edit branches) { return run.parted(exit) }
-      }
-      :branch_norm_at_most(exit) => {
-        true_lanes = @test(op, (a, b, c) => a * a + b * b <= c)
-        if not run.branch(exit, true_lanes, edit branches) { return run.parted(exit) }
-      }
-      :branch_norm_more(exit) => {
-        true_lanes = @test(op, (a, b, c) => a * a + b * b > c)
-        if not run.branch(exit, true_lanes, edit branches) { return run.parted(exit) }
-      }
-      :branch_norm_at_least(exit) => {
-        true_lanes = @test(op, (a, b, c) => a * a + b * b >= c)
-        if not run.branch(exit, true_lanes, edit branches) { return run.parted(exit) }
+      :and_less | :and_norm_less => run.eligible = @passing_lanes(op)
+      :branch(exit)
+          | :branch_less(exit)
+          | :branch_at_most(exit)
+          | :branch_equal(exit)
+          | :branch_norm_less(exit)
+          | :branch_norm_at_most(exit)
+          | :branch_norm_more(exit)
+          | :branch_norm_at_least(exit) => {
+        if not run.branch(exit, @passing_lanes(op), edit branches) { return run.parted(exit) }
       }
       :repeat(steps, number) => return (run.issued + steps, :repeating(number, OpNumber(run.next)))
       :jump(link) => {
@@ -128,6 +75,7 @@ pub simd fn LaneFile.run_ops(
 
         run.next = link.entry.op
       }
+      else => @calculate(op, active)
     }
   }
 }
@@ -161,6 +109,69 @@ inline fn Run.parted(self, exit: Exit) -> (Size, Halt) {
   (@issued, :parted(@leaving, exit, OpNumber(@next)))
 }
 
+inline fn LaneFile.calculate(edit self, op: Op, active: Mask) {
+  claim @differs_only_in(active, old self)
+  claim every lane in 0..lane_count {
+    if has(active, lane) {
+      identical(@state_of(lane), (old self).state_of(lane).after_calculation(op))
+    }
+  } by {
+    cases op.action
+  }
+
+  match op.action {
+    :same => @unary(op, :same, active)
+    :negate => @unary(op, :negate, active)
+    :abs => @unary(op, :abs, active)
+    :floor => @unary(op, :floor, active)
+    :sqrt => @unary(op, :sqrt, active)
+    :log2 => @unary(op, :log2, active)
+    :sin => @unary(op, :sin, active)
+    :cos => @unary(op, :cos, active)
+    :add => @binary(op, :add, active)
+    :subtract => @binary(op, :subtract, active)
+    :multiply => @binary(op, :multiply, active)
+    :divide => @binary(op, :divide, active)
+    :min => @binary(op, :min, active)
+    :max => @binary(op, :max, active)
+    :less => @binary(op, :less, active)
+    :at_most => @binary(op, :at_most, active)
+    :equal => @binary(op, :equal, active)
+    :select => @compute(op, active, (a, b, c, _) => if a != 0.0 { b } else { c })
+    :select_less => @compute(op, active, (a, b, c, d) => if a < b { c } else { d })
+    :product_plus => @compute(op, active, (a, b, c, _) => a * b + c)
+    :product_minus => @compute(op, active, (a, b, c, _) => a * b - c)
+    :minus_product => @compute(op, active, (a, b, c, _) => c - a * b)
+    :sum_plus => @compute(op, active, (a, b, c, _) => a + b + c)
+    :difference_plus => @compute(op, active, (a, b, c, _) => a - b + c)
+    :sum_times => @compute(op, active, (a, b, c, _) => (a + b) * c)
+    :difference_times => @compute(op, active, (a, b, c, _) => (a - b) * c)
+    :distance => @compute(op, active, (a, b, _, _) => (a - b).abs())
+    :norm => @compute(op, active, (a, b, _, _) => a * a + b * b)
+    :square(square) => @square(op, square, active)
+    :paint => @paint(op.a, op.b, op.c, active)
+    else => {}
+  }
+}
+
+// Returns the lanes in which the op's condition is true, whether or not they're active.
+inline fn LaneFile.passing_lanes(self, op: Op) -> Mask {
+  require op.is_within(@registers.size)
+  claim every lane in 0..lane_count { has(result, lane) == @state_of(lane).passes(op) }
+
+  match op.action {
+    :branch(_) => @true_lanes(op.a)
+    :branch_less(_) | :and_less => @test(op, (a, b, _) => a < b)
+    :branch_at_most(_) => @test(op, (a, b, _) => a <= b)
+    :branch_equal(_) => @test(op, (a, b, _) => a == b)
+    :branch_norm_less(_) | :and_norm_less => @test(op, (a, b, c) => a * a + b * b < c)
+    :branch_norm_at_most(_) => @test(op, (a, b, c) => a * a + b * b <= c)
+    :branch_norm_more(_) => @test(op, (a, b, c) => a * a + b * b > c)
+    :branch_norm_at_least(_) => @test(op, (a, b, c) => a * a + b * b >= c)
+    else => 0
+  }
+}
+
 inline fn LaneFile.unary(edit self, op: Op, unary: Unary, active: Mask) {
   @write(op.to, unary_row(unary, @registers[op.a]), active)
 }
@@ -182,6 +193,14 @@ inline fn LaneFile.compute(
 }
 
 inline fn LaneFile.square(edit self, op: Op, square: Square, active: Mask) {
+  proved require op.action == :square(square)
+  claim @differs_only_in(active, old self)
+  claim every lane in 0..lane_count {
+    if has(active, lane) {
+      identical(@state_of(lane), (old self).state_of(lane).after_calculation(op))
+    }
+  }
+
   (x, y) = (copy @registers[op.a], copy @registers[op.b])
   var cross = match square.doubling {
     :x => row_by(lane => (x[lane] + x[lane]) * y[lane])
