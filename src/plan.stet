@@ -94,6 +94,7 @@ pub data Entry { op: OpNumber = 0, reach: Steps = 0 }
 
 // A loop that replaces x + y i with its square plus c + d i, until its norm passes the radius.
 pub data EscapeLoop {
+  head: Position,
   x: Slot,
   y: Slot,
   c: Slot,

@@ -66,7 +66,14 @@ pub simd fn LaneFile.run_ops(
           | :branch_norm_at_least(exit) => {
         if not run.branch(exit, @passing_lanes(op), edit branches) { return run.parted(exit) }
       }
-      :repeat(steps, number) => return (run.issued + steps, :repeating(number, OpNumber(run.next)))
+      :repeat(steps, number) => {
+        run.issued += steps
+
+        // If other lanes are to be met at the top of the loop, these mustn't go around again.
+        if plan.escape_loops[number].head != rejoin {
+          return (run.issued, :repeating(number, OpNumber(run.next)))
+        }
+      }
       :jump(link) => {
         run.issued += link.steps
         if link.to == rejoin or link.entry.reach > allowance - run.issued {

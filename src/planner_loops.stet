@@ -37,6 +37,7 @@ fn Planner.escape_loop(self, trace: Trace) -> EscapeLoop? {
   }
 
   EscapeLoop {
+    head: trace.head,
     x,
     y,
     c,

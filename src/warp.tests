@@ -261,3 +261,35 @@ test "a warp keeps nothing from the patch before" (seed: u32) {
       == expected.lane.memory.map(value => value.bits())
   }
 }
+
+// Odd lanes take the second exit on their first pass. It leads back to the top of the loop, so that
+// is where the even lanes have to wait for them.
+test "lanes wait at the top of an escape-time loop, if that's where they rejoin" {
+  var k = Builder.new(memory_size: 1)
+  (top, refill, done) = (k.label(), k.label(), k.label())
+  (column, one, two, four) = (k.input(:column), k.number(1.0), k.number(2.0), k.number(4.0))
+  is_even = k.binary(:equal, k.multiply(k.unary(:floor, k.divide(column, two)), two), column)
+  (count, c) = (k.multiply(is_even, k.number(20.0)), k.divide(column, k.number(32.0)))
+  (x, y, d) = (k.number(0.0), k.number(0.0), k.number(0.3))
+  k.place(top)
+  (xx, yy) = (k.multiply(x, x), k.multiply(y, y))
+  k.branch_if("escaped", k.less(four, k.add(xx, yy)), done)
+  k.branch_unless("passes left", count, refill)
+  k.assign(y, k.add(k.multiply(k.add(x, x), y), d))
+  k.assign(x, k.add(k.subtract(xx, yy), c))
+  k.assign(count, k.subtract(count, one))
+  k.jump(top)
+  k.place(refill)
+  k.assign(count, k.number(20.0))
+  k.jump(top)
+  k.place(done)
+  k.store(k.register(), count)
+
+  kernel = k.finish()
+  expect plan_of(kernel).escape_loops.size == 1
+  expect_same_as_alone(kernel, 500)
+}
+
+test "lanes that were to meet at the top of a loop don't run off the kernel's end" {
+  expect_same_as_alone(escape_kernel(9766), 206)
+}

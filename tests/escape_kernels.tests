@@ -1,6 +1,6 @@
 // Generates escape-time loops, spelled in many ways, and with numbers that test each shortcut.
 import random
-import ../src/builder { Builder }
+import ../src/builder { Builder, Label }
 import ../src/kernel { Kernel }
 import ../src/operations { Binary, Register }
 
@@ -33,10 +33,10 @@ fn Maker.write(edit self) {
   (x, y) = (@spread(0.0, 0.01), @spread(0.1, -0.01))
   (c, d) = (@spread(-0.5, 0.03), @spread(0.7, -0.02))
   (radius, one) = (@number([4.0, 2.0, 0.25][@rng.below(3)]), @k.number(1.0))
-  count = if @rng.chance(0.9) {
-    @number(-9.0)
-  } else {
-    @k.subtract(@k.input(:column), @number(20.0))
+  count = match @rng.below(10) {
+    0 => @k.subtract(@k.input(:column), @number(20.0))
+    1..=3 => @k.select(@is_past_a_column(), @number(-9.0), @number(F64(@rng.below(4))))
+    else => @number(-9.0)
   }
 
   bound = @number([0.0, 3.0, 2.5, -30.0][@rng.below(4)])
@@ -44,13 +44,15 @@ fn Maker.write(edit self) {
 
   // Some lanes skip the loop, and the rest are parked and woken around it.
   @k.begin_if("enter", @k.less(@k.number(F64(@rng.below(9) - 4)), @k.input(:column)))
-  @k.begin_loop()
+  (top, again, done) = (@k.label(), @k.label(), @k.label())
+  count_exit = if @rng.chance(0.6) { done } else { [top, again, again][@rng.below(3)] }
+  @k.place(top)
   is_tested_first = @rng.chance(0.5)
-  if is_counted and is_tested_first { @test_count(count, bound) }
+  if is_counted and is_tested_first { @test_count(count, bound, count_exit) }
   (xx, yy) = (@k.multiply(x, x), @k.multiply(y, y))
   norm = if @rng.chance(0.5) { @k.add(xx, yy) } else { @k.add(yy, xx) }
-  @test_norm(norm, radius)
-  if is_counted and not is_tested_first { @test_count(count, bound) }
+  @test_norm(norm, radius, done)
+  if is_counted and not is_tested_first { @test_count(count, bound, count_exit) }
 
   @k.emit(:binary(y, if @rng.chance(0.5) { :add } else { :subtract }, @cross(x, y), d))
   @k.emit(:binary(x, :add, @k.subtract(xx, yy), c))
@@ -62,29 +64,40 @@ fn Maker.write(edit self) {
     @k.emit(:binary(count, if @rng.chance(0.8) { :add } else { :subtract }, count, one))
   }
 
-  @k.end_loop()
+  @k.jump(top)
+
+  // An exit can lead back into the loop, so that its top is where lanes rejoin.
+  @k.place(again)
+  @k.assign(count, @number(-5.0))
+  @k.branch_if("again", if @rng.chance(0.5) { one } else { @is_past_a_column() }, top)
+  if @rng.chance(0.7) { @k.jump(top) }
+  @k.place(done)
   @k.end_if()
 
   for at, register in [x, y, count, norm, total] { @k.store(@k.number(F64(at)), register) }
 }
 
-fn Maker.test_norm(edit self, norm: Register, radius: Register) {
+fn Maker.is_past_a_column(edit self) -> Register {
+  @k.less(@k.number(F64(@rng.below(31))), @k.input(:column))
+}
+
+fn Maker.test_norm(edit self, norm: Register, radius: Register, exit: Label) {
   op: Binary = if @rng.chance(0.5) { :less } else { :at_most }
   match @rng.below(11) {
-    0..=4 => @k.break_if("escaped", @k.binary(op, radius, norm))
-    5..=9 => @k.break_unless("inside", @k.binary(op, norm, radius))
-    else => @k.break_if("small", @k.binary(op, norm, radius))
+    0..=4 => @k.branch_if("escaped", @k.binary(op, radius, norm), exit)
+    5..=9 => @k.branch_unless("inside", @k.binary(op, norm, radius), exit)
+    else => @k.branch_if("small", @k.binary(op, norm, radius), exit)
   }
 }
 
-fn Maker.test_count(edit self, count: Register, bound: Register) {
+fn Maker.test_count(edit self, count: Register, bound: Register, exit: Label) {
   match @rng.below(6) {
-    0 => @k.break_unless("not zero", count)
-    1 => @k.break_if("equal", @k.binary(:equal, bound, count))
-    2 => @k.break_if("past", @k.binary(:at_most, bound, count))
-    3 => @k.break_unless("above", @k.less(bound, count))
-    4 => @k.break_unless("at most", @k.binary(:at_most, count, bound))
-    else => @k.break_unless("below", @k.less(count, bound))
+    0 => @k.branch_unless("not zero", count, exit)
+    1 => @k.branch_if("equal", @k.binary(:equal, bound, count), exit)
+    2 => @k.branch_if("past", @k.binary(:at_most, bound, count), exit)
+    3 => @k.branch_unless("above", @k.less(bound, count), exit)
+    4 => @k.branch_unless("at most", @k.binary(:at_most, count, bound), exit)
+    else => @k.branch_unless("below", @k.less(count, bound), exit)
   }
 }
 
