@@ -33,6 +33,32 @@ pub type Kernel {
   pub readonly register_count: Size,
   pub readonly memory_size: Size,  // The cells of memory that each lane has.
 }
+  where meeting_points.size == code.size
+    and (every at, instruction in code {
+      instruction.is_sound(at, code.size, branches, register_count)
+    })
+    and every index, branch in branches { code.get(branch.at) == Instruction.branch(index) }
+
+// Whether it names only positions, branches and registers that the kernel has.
+fn Instruction.is_sound(
+  self,
+  at: Position,
+  end: Position,
+  branches: [Branch],
+  register_count: Size,
+) -> Bool {
+  match self {
+    :compute(operation) => operation.is_within(register_count)
+    :jump(to) => to <= end
+    :branch(index) => {
+      branches.get(index) is some(branch)
+        and branch.at == at
+        and branch.condition.number < register_count
+        and branch.if_true <= end
+        and branch.if_false <= end
+    }
+  }
+}
 
 // The builder has checked that the code names only its own positions, branches and registers.
 internal fn Kernel.assemble(
@@ -57,6 +83,23 @@ internal fn Kernel.assemble(
 // Returns where lanes that part at a branch run together again, which is its immediate
 // post-dominator. That's the end of the kernel if they meet no sooner, or if no side can end.
 pub fn Kernel.rejoin_point(self, branch: Branch) -> Position { @meeting_points[branch.at] }
+
+// Whether a lane can go from one position to the other in one step.
+internal fn Kernel.leads(self, from: Position, to: Position) -> Bool {
+  match @code.get(from) {
+    some(:branch(index)) => @branches[index].if_true == to or @branches[index].if_false == to
+    else => @only_successor(from) == to
+  }
+}
+
+// Returns where an instruction leads, unless it's a branch.
+internal fn Kernel.only_successor(self, at: Position) -> Position? {
+  match try @code.get(at) {
+    :compute(_) => at + 1
+    :jump(to) => to
+    :branch(_) => none
+  }
+}
 
 // Returns where a jump or a branch can go, other than to the next instruction.
 internal fn Kernel.target_at(self, at: Position) -> Position? {

@@ -36,6 +36,15 @@ pub fn Operation.registers(self) -> List<Register> {
   }
 }
 
+internal fn Operation.is_within(self, register_count: Size) -> Bool {
+  register_count > match self {
+    :set(a, _) | :input(a, _) => a.number
+    :unary(a, _, b) | :load(a, b) | :store(a, b) | :look_up(a, b) => max(a.number, b.number)
+    :binary(a, _, b, c) | :paint(a, b, c) => max(a.number, max(b.number, c.number))
+    :select(a, b, c, d) => max(max(a.number, b.number), max(c.number, d.number))
+  }
+}
+
 internal fn Operation.written(self) -> Register? {
   match self {
     :set(to, _) | :input(to, _) | :load(to, _) | :look_up(to, _) => to

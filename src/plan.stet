@@ -1,7 +1,10 @@
 // A kernel as the simulator runs it. Each trace becomes a few ops, which do the work of its
 // instructions on whole rows of lanes, and count the steps that those would have taken.
-import ./kernel { Position }
-import ./lane_file { Mask }
+part plan_check
+
+import ./flow { max_trace_size }
+import ./kernel { Kernel, Position }
+import ./lane_file { Mask, all_lanes }
 import ./operations { Operation }
 
 // A row of the lane file. The kernel's registers come first, and then the plan's own rows.
@@ -65,6 +68,30 @@ pub type Action =
   | jump(Link)
   | repeat(steps: Steps, escape_loop: Size)  // Ends a pass, and has the warp run many more at once.
 
+// Returns how many instructions the op counts.
+pub fn Action.steps(self) -> Steps {
+  match self {
+    :load(access) | :store(access) | :look_up(access) => access.steps
+    :jump(link) => link.steps
+    :repeat(steps, _) => steps
+    else => @exit()?.steps else 0
+  }
+}
+
+pub fn Action.exit(self) -> Exit? {
+  match self {
+    :branch(exit) | :branch_less(exit) | :branch_at_most(exit) | :branch_equal(exit) => exit
+    :branch_norm_less(exit) | :branch_norm_at_most(exit) => exit
+    :branch_norm_more(exit) | :branch_norm_at_least(exit) => exit
+    else => none
+  }
+}
+
+// Whether the mask might have to change before the op that follows this one.
+pub fn Action.can_pause(self) -> Bool {
+  self is :load(_) | :store(_) | :look_up(_) | :repeat(_, _) or @exit() is not none
+}
+
 // The ways to write a complex square, which don't all round alike.
 pub data Square {
   doubling: Doubling,
@@ -86,11 +113,15 @@ pub data Exit {
   ops: OpNumber,  // These write the registers that the leaving lanes will need, and then jump.
 }
 
-// The way from one trace to the next, or to the kernel's end.
-pub data Link { steps: Steps, to: Position, entry: Entry = Entry {} }
+// The way from one trace to the next, or to the kernel's end, which has no entry.
+pub data Link { steps: Steps, to: Position, entry: Entry? = none }
 
 // A trace's first op, and the most instructions that a lane can run before it leaves the trace.
-pub data Entry { op: OpNumber = 0, reach: Steps = 0 }
+pub data Entry { op: OpNumber, reach: Steps }
+
+// Where in the kernel the lanes that come to an op are, and how many instructions they can still
+// run in that trace. Only the plan's check and the proofs read these.
+pub data Landmark { at: Position = 0, reach: Steps = 0 }
 
 // A loop that replaces x + y i with its square plus c + d i, until its norm passes the radius.
 pub data EscapeLoop {
@@ -115,6 +146,7 @@ pub data Counter { count: Slot, step: F64, bound: Slot, branch: Size }
 pub data Plan {
   row_count: Size,
   ops: List<Op>,
+  landmarks: List<Landmark>,  // There's one for each op.
   escape_loops: List<EscapeLoop>,
   entries: List<Entry?>,   // There's one for each position that's a head.
   setup: List<Operation>,  // These fill the rows that are the same in every lane of every patch.

@@ -76,11 +76,12 @@ pub simd fn LaneFile.run_ops(
       }
       :jump(link) => {
         run.issued += link.steps
-        if link.to == rejoin or link.entry.reach > allowance - run.issued {
+        entry = link.entry else return (run.issued, :reached(link.to))
+        if link.to == rejoin or entry.reach > allowance - run.issued {
           return (run.issued, :reached(link.to))
         }
 
-        run.next = link.entry.op
+        run.next = entry.op
       }
       else => @calculate(op, active)
     }

@@ -11,7 +11,8 @@ import ./kernel { Kernel, Position }
 import ./lane_file
 import ./operations { Binary, Operation, Register, Unary }
 import ./plan {
-  Access, Action, Counter, Doubling, Entry, EscapeLoop, Exit, Link, Op, Plan, Slot, Square, Steps,
+  Access, Action, Counter, Doubling, Entry, EscapeLoop, Exit, Landmark, Link, Op, Plan, Slot,
+  Square, Steps,
 }
 
 // A value's place among those of the trace that's being planned.
@@ -58,6 +59,7 @@ type Planner {
   row_count: Size,
   setup: List<Operation> = [],
   ops: List<Op> = [],
+  landmarks: List<Landmark> = [],
   escape_loops: List<EscapeLoop> = [],
 
   // The rest are for one trace at a time.
@@ -71,10 +73,13 @@ type Planner {
 
 // With no ops, the warp runs every instruction by itself, and so writes every register.
 pub fn empty_plan(kernel: Kernel) -> Plan {
+  claim result.follows(kernel)
+
   count = kernel.register_count
   Plan {
     row_count: count + 2,
     ops: [],
+    landmarks: [],
     escape_loops: [],
     entries: List.filled(kernel.code.size + 1, none),
     setup: [],
@@ -85,6 +90,17 @@ pub fn empty_plan(kernel: Kernel) -> Plan {
 }
 
 pub fn plan_of(kernel: Kernel) -> Plan {
+  claim result.follows(kernel)
+
+  made = draft_plan(kernel)
+  if not made.follows(kernel) {
+    panic("the planner has changed where lanes go, or their steps")
+  }
+
+  made
+}
+
+fn draft_plan(kernel: Kernel) -> Plan {
   flow = Flow.of(kernel)
   var registers = List.filled(kernel.register_count, RegisterFacts {})
   for at in 0..kernel.code.size {
@@ -104,7 +120,7 @@ pub fn plan_of(kernel: Kernel) -> Plan {
   var entries = List<Entry?>.filled(kernel.code.size + 1, none)
   for trace in traces { entries[trace.head] = planner.plan_trace(trace) }
   for edit op in planner.ops {
-    if edit op.action is :jump(link) and entries[link.to] is some(entry) { link.entry = entry }
+    if edit op.action is :jump(link) { link.entry = entries[link.to] }
   }
 
   Plan {
@@ -112,6 +128,7 @@ pub fn plan_of(kernel: Kernel) -> Plan {
     columns: planner.columns(),
     rows: planner.rows(),
     ops: take planner.ops,
+    landmarks: take planner.landmarks,
     escape_loops: take planner.escape_loops,
     setup: take planner.setup,
     entries,
@@ -156,7 +173,7 @@ fn Planner.plan_trace(edit self, trace: Trace) -> Entry {
     @jump(next, steps)
   }
 
-  Entry { op: @place_ops(0), reach: Steps(trace.end - trace.head) }
+  Entry { op: @place_ops(0, next), reach: Steps(trace.end - trace.head) }
 }
 
 // Returns the steps that no op has counted yet, up to this position.
@@ -164,9 +181,17 @@ fn Planner.count_steps(edit self, end: Position) -> Steps {
   Steps(end - replace(edit @counted_to, end))
 }
 
-// Moves the trace's newest ops to the plan, and returns the number of the first.
-fn Planner.place_ops(edit self, from: Size) -> plan.OpNumber {
+// Moves the trace's newest ops, which lead to this head, to the plan. Returns the number of the
+// first.
+fn Planner.place_ops(edit self, from: Size, head: Position) -> plan.OpNumber {
   first = plan.OpNumber(@ops.size)
+  var reach = @trace_ops[from..].sum(op => Int(op.action.steps()))
+  for op in @trace_ops[from..] {
+    at = if reach == 0 { head } else { @trace.end - reach }
+    @landmarks.push(Landmark { at, reach: Steps(reach) })
+    reach -= op.action.steps()
+  }
+
   @ops.extend(@trace_ops[from..])
   @trace_ops.truncate(from)
   first
@@ -254,7 +279,7 @@ fn Planner.plan_branch(edit self, index: Size, at: Position) {
   for number, is_ready in was_ready { @values[number].is_ready = is_ready }
 
   flip = if leaves_if { 0 } else { lane_file.all_lanes }
-  exit = Exit { steps: @count_steps(at + 1), branch: index, flip, ops: @place_ops(start) }
+  exit = Exit { steps: @count_steps(at + 1), branch: index, flip, ops: @place_ops(start, target) }
   @trace_ops.push(Op.of(test.action(exit), 0, slots))
   @aimed_at = none  // Other lanes may run before the next op does.
 }

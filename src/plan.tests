@@ -1,0 +1,63 @@
+import ./builder { Builder }
+import ./planner { empty_plan, plan_of }
+
+// An escape-time loop, and then a load. It has an op of each kind that counts steps.
+fn sample() -> Kernel {
+  var k = Builder.new(memory_size: 1)
+  (x, y, c, four) = (k.register(), k.register(), k.input(:column), k.number(4.0))
+  k.begin_loop()
+  (xx, yy) = (k.multiply(x, x), k.multiply(y, y))
+  k.break_if("escaped", k.less(four, k.add(xx, yy)))
+  k.assign(y, k.add(k.multiply(k.add(x, x), y), c))
+  k.assign(x, k.add(k.subtract(xx, yy), c))
+  k.end_loop()
+  k.paint(k.load(c), x, y)
+  k.finish() catch mistake { panic("{mistake}") }
+}
+
+test "a plan follows its own kernel, and no other" {
+  kernel = sample()
+  expect plan_of(kernel).follows(kernel) and empty_plan(kernel).follows(kernel)
+  expect not plan_of(kernel).follows(Builder.new().finish())
+}
+
+type Slip =
+  | miscounted_jump
+  | misdirected_jump
+  | stale_entry
+  | swapped_sides
+  | miscounted_branch
+  | misplaced_fault
+  | short_reach
+  | short_pass
+  | early_exit
+  | wrong_rejoin
+
+test "a plan that miscounts or misdirects its lanes is refused" {
+  slip = each(Slip.all)
+  var plan = plan_of(sample())
+  for edit op in plan.ops {
+    match edit op.action {
+      :jump(link) if slip is :miscounted_jump => link.steps += 1
+      :jump(link) if slip is :misdirected_jump => link.to = 0
+      :jump(link) if slip is :stale_entry => link.entry = none
+      :branch_norm_more(exit) if slip is :swapped_sides => exit.flip = ~exit.flip
+      :branch_norm_more(exit) if slip is :miscounted_branch => exit.steps -= 1
+      :load(access) if slip is :misplaced_fault => access.at += 1
+      else => {}
+    }
+  }
+
+  match slip {
+    :short_reach => plan.entries[0] = Entry {
+      ..(plan.entries[0] else panic("0 is a head")),
+      reach: 1,
+    }
+    :short_pass => plan.escape_loops[0].steps_per_pass -= 1
+    :early_exit => plan.escape_loops[0].steps_to_exit -= 1
+    :wrong_rejoin => plan.escape_loops[0].rejoin += 1
+    else => {}
+  }
+
+  expect not plan.follows(sample())
+}
