@@ -20,6 +20,16 @@ pub fn Passes.new() -> Passes { Passes {} }
 
 pub fn Passes.departures(self) -> [Departure] { @log[..@departure_count] }
 
+// Returns the lanes that are still in the loop after this many departures.
+pub spec fn Passes.staying(self, active: Mask, departures: Int) -> Mask {
+  still_in(@log, active, departures)
+}
+
+// Whether the departures are in order, and only lanes that were still in the loop left it.
+pub spec fn Passes.is_log_of(self, active: Mask) -> Bool {
+  is_log(@log, active, @departure_count, @count)
+}
+
 // If everything starts within this, nothing overflows or is a NaN, since a lane stops when its norm
 // passes the radius. So the ways to write the test, or to double a factor, all agree.
 const largest_tame = 1e100
@@ -37,7 +47,7 @@ pub simd fn LaneFile.run_passes(
   edit passes: Passes,
 ) {
   claim @differs_only_in(active, old self)
-  claim passes.count <= most
+  claim passes.count <= most and passes.is_log_of(active)
 
   (passes.count, passes.departure_count) = (0, 0)
   allowed = if escape.counter is some(counter) { min(most, @room(counter, active)) } else { most }
@@ -93,6 +103,9 @@ inline fn LaneFile.orbit(
   edit passes: Passes,
   cross: fn(F64, F64) -> F64,
 ) {
+  claim @differs_only_in(active, old self)
+  claim passes.count <= allowed and passes.is_log_of(active)
+
   sign = if escape.square.subtracts_d { -1.0 } else { 1.0 }
   c = row_by(lane => @registers[escape.c][lane])
   d = row_by(lane => @registers[escape.d][lane] * sign)
@@ -101,6 +114,8 @@ inline fn LaneFile.orbit(
 
   var inside = active, count: Size = 0, logged: Size = 0
   while count < allowed {
+    invariant count <= allowed and is_log_so_far(passes.log, active, logged, count, inside)
+
     var staying: Mask = 0
     for eighth in 0..4 {
       var found: u8 = 0
@@ -116,9 +131,12 @@ inline fn LaneFile.orbit(
       staying |= u32(found) << (8 * eighth)
     }
 
+    // The others have failed the test again, but that would take a proof about floats.
+    staying &= inside
     if staying == 0 { break }
 
     // Whether a lane leaves can't be predicted, so the log is written either way, with no branch.
+    proof pass_is_logged(passes.log, active, logged, count, inside, staying)
     passes.log[logged] = Departure { lanes: inside ^ staying, passes: count }
     logged += Int(staying != inside)
     (inside, count) = (staying, count + 1)

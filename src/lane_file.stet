@@ -1,5 +1,5 @@
 // The registers, memory and colors of thirty-two lanes, and what an operation does to them.
-part escape_loop, lane_memory, plan_runner
+part escape_loop, lane_lemmas, lane_memory, plan_runner
 
 import cpu/simd512
 import ./kernel { Position }
@@ -297,12 +297,4 @@ inline fn eight_where(first: Lane, holds: fn(Lane) -> Bool) -> Mask {
   }
 
   u32(found) << first
-}
-
-proof fn one_lane_is_added(found: u8, first: Lane, k: Int) {
-  require first <= lane_count - 8, 0 <= k < 8
-  claim every lane in 0..lane_count {
-    has(u32(found | (u8(1) << k)) << first, lane)
-      == (has(u32(found) << first, lane) or lane == first + k)
-  }
 }

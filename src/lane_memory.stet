@@ -250,13 +250,3 @@ inline fn blend_group(edit row: Row, values: Row, lanes: Mask) {
     row[lane] = if (lanes & (u32(1) << lane)) != 0 { values[lane] } else { row[lane] }
   }
 }
-
-proof fn lowest_lane_is_next(active: Mask, left: Mask) {
-  require left != 0, (left & ~active) == 0
-  claim every lane in 0..lane_count {
-    has(active & ~(left & (left - 1)), lane)
-      == (has(active & ~left, lane) or lane == left.trailing_zeros())
-  }
-
-  claim not has(active & ~left, left.trailing_zeros())
-}

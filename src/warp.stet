@@ -253,6 +253,8 @@ inline fn Warp.run_escape_loop(
 
   (start, place) = (@issued, place_after(plan, escape.exit))
   for number in 0..@passes.departures().size {
+    invariant @active == @passes.staying(old @active, number)
+
     Departure { lanes, passes } = @passes.departures()[number]
     @count_steps(start + passes * escape.steps_per_pass + escape.steps_to_exit - @issued)
     @park_at_rejoin(escape.exit.branch, escape.rejoin, lanes, place, edit branches)
@@ -363,6 +365,7 @@ fn Warp.exhausted_lanes(self, step_limit: Size) -> Mask {
 fn Warp.stop(edit self, lanes: Mask, outcome: Outcome) {
   proved require (lanes & ~@active) == 0
   claim if lanes != 0 { @stopped.count_ones() > (old @stopped).count_ones() }
+  claim @has_moved(old self, lanes, none)
 
   proof counts_divide(@active, lanes)
   proof counts_add(@stopped, lanes)
@@ -382,7 +385,14 @@ inline fn Warp.split(
   if_false: Place,
   edit branches: [BranchTally],
 ) {
-  require (true_lanes & ~@active) == 0
+  proved require (true_lanes & ~@active) == 0
+  claim @has_same_lanes(old self)
+
+  // Each active lane goes to its own side, and no other lane moves.
+  claim every lane in 0..lane_count {
+    side = if has(true_lanes, lane) { if_true } else { if_false }
+    @place_of(lane) == if has(old @active, lane) { side } else { (old self).place_of(lane) }
+  }
 
   branch = kernel.branches[index]
   rejoin = kernel.rejoin_point(branch)
@@ -403,6 +413,11 @@ inline fn Warp.split(
 
 inline fn Warp.park(edit self, branch: Size, rejoin: Position, lanes: Mask, place: Place) {
   proved require (lanes & ~@active) == 0
+  claim @has_same_lanes(old self) and @has_moved(old self, lanes, place)
+  claim @active == (old @active & ~lanes)
+  claim @splits
+    == old @splits
+      + [Split { branch, rejoin, parked: lanes, parked_at: place, parked_since: @issued }]
 
   proof counts_divide(@active, lanes)
   @splits.push(Split { branch, rejoin, parked: lanes, parked_at: place, parked_since: @issued })
@@ -419,8 +434,9 @@ inline fn Warp.park_at_rejoin(
   place: Place,
   edit branches: [BranchTally],
 ) {
-  require (lanes & ~@active) == 0
-  claim identical(@file, old @file)
+  proved require (lanes & ~@active) == 0
+  claim @has_same_lanes(old self) and @has_moved(old self, lanes, place)
+  claim @active == (old @active & ~lanes)
 
   if @splits.last() is some(newest) and newest.branch == branch and newest.parked_at == place {
     earlier = @unpark(edit branches).parked
@@ -432,7 +448,9 @@ inline fn Warp.park_at_rejoin(
 
 // Makes the newest split's lanes active too, and blames its branch for the time that they waited.
 inline fn Warp.unpark(edit self, edit branches: [BranchTally]) -> Split {
-  claim @active == (old @active | result.parked)
+  claim @active == (old @active | result.parked) and (old @active & result.parked) == 0
+  claim old @splits == @splits + [result]
+  claim @has_same_lanes(old self) and @has_moved(old self, result.parked, @at)
 
   split = @splits.pop() else panic("a side belongs to a split")
 
@@ -454,7 +472,10 @@ inline fn Warp.unpark(edit self, edit branches: [BranchTally]) -> Split {
 // The running side of the newest split is over, since its lanes have arrived or have all stopped.
 // If the other side has yet to run, the two trade places.
 inline fn Warp.end_side(edit self, edit branches: [BranchTally]) {
-  claim @steps == old @steps and @stopped == old @stopped
+  proved require not @splits.is_empty()
+  proved require @active == 0 or @at == :instruction(@splits[@splits.size - 1].rejoin)
+  claim @has_same_lanes(old self)
+  claim every lane in 0..lane_count { @place_of(lane) == (old self).place_of(lane) }
   claim sides_left(@splits) < sides_left(old @splits)
 
   arrived = @active

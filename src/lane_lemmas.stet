@@ -1,0 +1,76 @@
+// The terms and lemmas that the lane file's proofs use. None of this is compiled.
+part of lane_file
+
+proof fn one_lane_is_added(found: u8, first: Lane, k: Int) {
+  require first <= lane_count - 8, 0 <= k < 8
+  claim every lane in 0..lane_count {
+    has(u32(found | (u8(1) << k)) << first, lane)
+      == (has(u32(found) << first, lane) or lane == first + k)
+  }
+}
+
+proof fn lowest_lane_is_next(active: Mask, left: Mask) {
+  require left != 0, (left & ~active) == 0
+  claim every lane in 0..lane_count {
+    has(active & ~(left & (left - 1)), lane)
+      == (has(active & ~left, lane) or lane == left.trailing_zeros())
+  }
+
+  claim not has(active & ~left, left.trailing_zeros())
+}
+
+spec fn still_in(log: [Departure], active: Mask, departures: Int) -> Mask {
+  claim (result & ~active) == 0
+
+  if not 0 < departures <= log.size { return active }
+  still_in(log, active, departures - 1) & ~log[departures - 1].lanes
+}
+
+spec fn is_log(log: [Departure], active: Mask, departures: Int, passes: Int) -> Bool {
+  departures <= log.size and every number in 0..departures {
+    (log[number].lanes & ~still_in(log, active, number)) == 0
+      and log[number].passes < passes
+      and (number == 0 or log[number - 1].passes < log[number].passes)
+  }
+}
+
+// Each departure has taken at least one lane, and some are still inside, so the log has room.
+spec fn is_log_so_far(
+  log: [Departure],
+  active: Mask,
+  logged: Int,
+  passes: Int,
+  inside: Mask,
+) -> Bool {
+  logged + max(inside.count_ones(), 1) <= lane_count
+    and inside == still_in(log, active, logged)
+    and is_log(log, active, logged, passes)
+}
+
+proof fn pass_is_logged(
+  log: [Departure],
+  active: Mask,
+  logged: Size,
+  passes: Size,
+  inside: Mask,
+  staying: Mask,
+) {
+  require log.size == lane_count, is_log_so_far(log, active, logged, passes, inside)
+  require staying != 0, (staying & ~inside) == 0
+
+  spec after = log.with_item_at(logged, Departure { lanes: inside ^ staying, passes })
+  claim is_log_so_far(after, active, logged + Int(staying != inside), passes + 1, staying)
+
+  part_is_smaller(staying, inside)
+  prove every number in 0..=logged {
+    still_in(after, active, number) == still_in(log, active, number)
+  }
+
+  prove still_in(after, active, logged + 1) == inside & ~(inside ^ staying)
+  prove inside & ~(inside ^ staying) == staying and ((inside ^ staying) & ~inside) == 0
+}
+
+proof fn part_is_smaller(some_lanes: Mask, whole: Mask) {
+  require (some_lanes & ~whole) == 0, some_lanes != 0
+  claim 1 <= some_lanes.count_ones() <= whole.count_ones() - Int(some_lanes != whole)
+}
