@@ -104,6 +104,9 @@ simd fn render_batch(
   first: Size,
   edit patches: [Patch],
 ) -> Batch {
+  proved require plan.follows(kernel)
+  claim terminates
+
   ((width, height), shape) = (size, options.patch_shape)
   across = width.ceil_div(shape.width)
   var left: Size = first % across * shape.width, top: Size = first / across * shape.height

@@ -2,7 +2,7 @@
 part escape_loop, lane_lemmas, lane_memory, plan_runner
 
 import cpu/simd512
-import ./kernel { Position }
+import ./kernel { Kernel, Position }
 import ./lane_model { LaneState, Viewpoint, binary_value, brightness, cell_named, unary_value }
 import ./operations { Binary, Input, Operation, Unary }
 import ./plan { Counter, EscapeLoop, Exit, Op, OpNumber, Plan, Square }

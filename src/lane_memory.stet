@@ -46,6 +46,8 @@ inline fn Aim.regroup(edit self, addresses: Row, active: Mask, memory_size: Size
 
 // This and the next go lane by lane if any address is bad, and return the lanes that have one.
 inline fn LaneFile.load_aimed(edit self, op: Op, offset: i32, aim: Aim, active: Mask) -> Mask {
+  claim @differs_only_in(active, old self) and (result & ~active) == 0
+
   if 0 <= aim.only_cell + offset < @memory.size {
     @write(op.to, @memory[aim.only_cell + offset], active)
     return 0
@@ -63,6 +65,8 @@ inline fn LaneFile.load_aimed(edit self, op: Op, offset: i32, aim: Aim, active: 
 }
 
 inline fn LaneFile.store_aimed(edit self, op: Op, offset: i32, aim: Aim, active: Mask) -> Mask {
+  claim @differs_only_in(active, old self) and (result & ~active) == 0
+
   if 0 <= aim.only_cell + offset < @memory.size {
     blend(edit @memory[aim.only_cell + offset], @registers[op.b], active)
     return 0

@@ -98,3 +98,9 @@ pub fn Plan.loop_follows(self, kernel: Kernel, escape: EscapeLoop) -> Bool {
     and escape.rejoin != escape.head
     and (escape.counter?.branch else 0) < kernel.branches.size
 }
+
+// Returns how many instructions lanes that are at this op can still run in its trace.
+pub spec fn Plan.reach_at(self, number: Int) -> Int { @landmarks.get(number)?.reach else 0 }
+
+// Returns where in the kernel the lanes that are at this op are.
+pub spec fn Plan.position_at(self, number: Int) -> Position { @landmarks.get(number)?.at else 0 }

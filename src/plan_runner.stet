@@ -9,9 +9,39 @@ pub type Halt =
   | parted(leaving: Mask, exit: Exit, next: OpNumber)
   | repeating(escape_loop: Size, next: OpNumber)
 
+// Whether the lanes can go on from where they halted, with only this many steps left.
+pub spec fn Halt.is_sound(
+  self,
+  kernel: Kernel,
+  plan: Plan,
+  rejoin: Position,
+  steps_left: Int,
+) -> Bool {
+  match self {
+    :reached(head) => head <= kernel.code.size and steps_left >= 0
+    :faulted(_, _, next) => next < plan.ops.size and plan.reach_at(next) <= steps_left
+    :parted(_, exit, next) => {
+      next < plan.ops.size
+        and plan.reach_at(next) <= steps_left
+        and kernel.branches.get(exit.branch) is some(branch)
+        and plan.exit_follows(kernel, exit, branch.at, plan.position_at(next))
+    }
+    :repeating(number, next) => {
+      next < plan.ops.size
+        and plan.reach_at(next) == 0
+        and steps_left >= 0
+        and plan.escape_loops.get(number) is some(escape)
+        and plan.loop_follows(kernel, escape)
+        and escape.head == plan.position_at(next)
+        and escape.head != rejoin
+    }
+  }
+}
+
 // Runs from an op until the mask has to change, and returns how many instructions that issued.
 pub simd fn LaneFile.run_ops(
   edit self,
+  kernel: ProofOnly<Kernel>,
   plan: Plan,
   first: OpNumber,
   active: Mask,
@@ -22,6 +52,10 @@ pub simd fn LaneFile.run_ops(
   edit branches: [BranchTally],
 ) -> (Size, Halt) {
   require @registers.size == plan.row_count
+  proved require plan.follows(kernel), first < plan.ops.size, plan.reach_at(first) <= allowance
+  claim terminates
+  claim result.1.is_sound(kernel, plan, rejoin, allowance - result.0)
+  claim result.0 > 0 or (plan.reach_at(first) == 0 and result.1 is :reached(_))
   claim @differs_only_in(active, old self)
   claim if result.1 is :faulted(lanes, _, _) | :parted(lanes, _, _) { (lanes & ~active) == 0 }
 
@@ -30,6 +64,14 @@ pub simd fn LaneFile.run_ops(
   var run = Run { next: first, active }
   aim.forget()
   loop {
+    invariant @differs_only_in(active, old self)
+    invariant run.next < plan.ops.size and 0 <= run.issued <= allowance - plan.reach_at(run.next)
+    invariant run.issued > 0 or plan.reach_at(first) == 0 or plan.reach_at(run.next) > 0
+
+    // Each op counts a step, or enters a trace that has some to count, or leads to the next op.
+    decreases (allowance - run.issued, Int(plan.reach_at(run.next) == 0), plan.ops.size - run.next)
+
+    prove plan.op_follows(kernel, run.next)
     op = plan.ops[run.next]
     run.next += 1
     match op.action {
@@ -81,6 +123,7 @@ pub simd fn LaneFile.run_ops(
           return (run.issued, :reached(link.to))
         }
 
+        prove plan.entry_follows(link.to)
         run.next = entry.op
       }
       else => @calculate(op, active)

@@ -89,11 +89,22 @@ pub simd fn Warp.run(
   edit branches: [BranchTally],
 ) {
   require branches.size == kernel.branches.size
-  claim @is_over()
-  tested claim @is_within(step_limit)
+  proved require plan.follows(kernel)
+  claim terminates
+  claim @is_over() and @is_within(step_limit)
 
   @start(plan, lanes, around)
   loop {
+    // Each pass runs an instruction, stops a lane, ends one side of a split, or leaves a trace.
+    invariant @has_steps_to_leave(kernel, plan, step_limit)
+    decreases (
+      32 * step_limit - @steps.sum(),
+      32 - @stopped.count_ones(),
+      sides_left(@splits),
+      Int(@at is :op(_)),
+    )
+
+    proof sum_bounds(@steps, steps => steps, 0, step_limit)
     rejoin = @splits.last()?.rejoin else kernel.code.size
     if @active != 0 and @at != :instruction(rejoin) {
       @advance(kernel, plan, around, rejoin, step_limit, edit branches)
@@ -106,6 +117,11 @@ pub simd fn Warp.run(
 }
 
 inline fn Warp.start(edit self, plan: Plan, lanes: Mask, around: Surroundings) {
+  claim @splits.is_empty()
+    and @at == :instruction(0)
+    and @active == lanes
+    and @steps == [0; lane_count]
+
   @file.start(plan, around)
   @splits.clear()
   if @stopped != 0 { @stops.fill(none) }
@@ -158,39 +174,106 @@ inline fn Warp.advance(
   step_limit: Size,
   edit branches: [BranchTally],
 ) {
-  tested claim if (old self).is_within(step_limit) { @is_within(step_limit) }
+  proved require plan.follows(kernel), @active != 0, @at != :instruction(rejoin)
+  proved require @has_steps_to_leave(kernel, plan, step_limit)
+  claim terminates
+  claim @has_steps_to_leave(kernel, plan, step_limit)
+  claim @has_progressed(old self)
   claim @file.differs_only_in(old @active, old @file)
 
   allowance = @allowance(step_limit)
+  prove is_place(kernel, plan, @at) and reach_of(plan, @at) <= allowance by {
+    prove has(@active, @active.trailing_zeros())
+    prove @place_of(@active.trailing_zeros()) == @at
+    prove every lane in 0..lane_count {
+      if has(@active, lane) { @place_of(lane) == @at }
+    }
+  }
+
+  prove if @at is :instruction(at) { plan.entry_follows(at) }
   (issued, pause) = match planned_place(plan, @at, allowance) {
-    :op(first) => @run_planned(plan, first, around, rejoin, allowance, edit branches)
+    :op(first) => @run_planned(kernel, plan, first, around, rejoin, allowance, edit branches)
     :instruction(at) => @run_singly(kernel, plan, at, around, allowance, rejoin, edit branches)
   }
 
   if issued > 0 { @count_steps(issued) }
+
+  // Some lane is active, so an instruction always adds to the steps.
+  prove @steps.sum() >= (old @steps).sum() + issued by { prove @active.count_ones() >= 1 }
+
+  @resume(kernel, plan, pause, proof_only(rejoin), step_limit, allowance - issued, edit branches)
+}
+
+// Changes the mask as the pause asks. Each active lane can still run `allowance` instructions.
+inline fn Warp.resume(
+  edit self,
+  kernel: Kernel,
+  plan: Plan,
+  pause: Pause,
+  rejoin: ProofOnly<Position>,
+  step_limit: Size,
+  allowance: Int,
+  edit branches: [BranchTally],
+) {
+  proved require plan.follows(kernel), pause.is_sound(kernel, plan, @active, rejoin, allowance)
+  proved require every lane in 0..lane_count {
+    if has(@active, lane) {
+      @steps[lane] + allowance <= step_limit
+    } else {
+      can_leave(kernel, plan, @place_of(lane), step_limit - @steps[lane])
+    }
+  }
+
+  claim terminates
+  claim @has_steps_to_leave(kernel, plan, step_limit)
+  claim @file.differs_only_in(old @active, old @file)
+  claim @steps.sum() >= (old @steps).sum()
+  claim if pause is :arrived(at) { identical(self, Warp { ..old self, at: :instruction(at) }) }
+  claim if pause is :out_of_steps(_) and (old self).exhausted_lanes(step_limit) != 0 {
+    @steps == old @steps and @stopped.count_ones() > (old @stopped).count_ones()
+  }
+
   match pause {
-    :arrived(at) => @at = :instruction(at)
+    :arrived(at) => @go_to(:instruction(at))
     :out_of_steps(at) => {
       @stop(@exhausted_lanes(step_limit), :runaway(at))
-      @at = :instruction(at)
+      @go_to(:instruction(at))
+      prove @has_steps_to_leave(kernel, plan, step_limit)
     }
     :faulted(lanes, at, next) => {
       @stop(lanes, :bad_address(at))
-      @at = next
+      @go_to(next)
+      prove @has_steps_to_leave(kernel, plan, step_limit)
     }
     :repeating(number, next) => {
-      @run_escape_loop(plan, plan.escape_loops[number], allowance - issued, edit branches)
-      @at = next
+      @run_escape_loop(kernel, plan, plan.escape_loops[number], allowance, edit branches)
+      @go_to(next)
+      prove @has_steps_to_leave(kernel, plan, step_limit)
     }
     :disagreed(branch, true_lanes, if_true, if_false) => {
       @split(kernel, branch, true_lanes, if_true, if_false, edit branches)
+      prove @has_steps_to_leave(kernel, plan, step_limit)
     }
   }
+}
+
+inline fn Warp.go_to(edit self, place: Place) {
+  claim identical(self, Warp { ..old self, at: place }) and @has_moved(old self, @active, place)
+
+  @at = place
 }
 
 // Returns how many instructions every active lane can still run. No lane has run more than the warp
 // has issued, so far from the limit that's a good enough count for them all.
 inline fn Warp.allowance(self, step_limit: Size) -> Int {
+  claim every lane in 0..lane_count {
+    if has(@active, lane) { @steps[lane] + result <= step_limit }
+  }
+
+  claim result >= max_trace_size
+    or @active == 0
+    or any lane in 0..lane_count { has(@active, lane) and @steps[lane] + result == step_limit }
+
   if step_limit - @issued >= max_trace_size { return step_limit - @issued }
   step_limit - @most_active_steps()
 }
@@ -206,6 +289,7 @@ inline fn planned_place(plan: Plan, place: Place, allowance: Int) -> Place {
 
 inline fn Warp.run_planned(
   edit self,
+  kernel: Kernel,
   plan: Plan,
   first: OpNumber,
   around: Surroundings,
@@ -213,17 +297,38 @@ inline fn Warp.run_planned(
   allowance: Int,
   edit branches: [BranchTally],
 ) -> (Size, Pause) {
-  (issued, halt) =
-    @file.run_ops(plan, first, @active, around.table, rejoin, allowance, edit @aim, edit branches)
+  proved require plan.follows(kernel), first < plan.ops.size, plan.reach_at(first) <= allowance
+  claim terminates
+  claim identical(self, Warp { ..old self, file: @file, aim: @aim })
+  claim @file.differs_only_in(@active, old @file)
+  claim result.1.is_sound(kernel, plan, @active, rejoin, allowance - result.0)
+  claim result.0 > 0 or (plan.reach_at(first) == 0 and result.1 is :arrived(_))
+
+  (issued, halt) = @file.run_ops(
+    proof_only(kernel),
+    plan,
+    first,
+    @active,
+    around.table,
+    rejoin,
+    allowance,
+    edit @aim,
+    edit branches,
+  )
   pause: Pause = match halt {
     :repeating(number, next) => :repeating(number, :op(next))
     :reached(head) => :arrived(head)
     :faulted(lanes, at, next) => :faulted(lanes, at, :op(next))
     :parted(leaving, exit, next) if exit.flip == 0 => {
-      :disagreed(exit.branch, leaving, place_after(plan, exit), :op(next))
+      :disagreed(exit.branch, leaving, place_after(proof_only(kernel), plan, exit), :op(next))
     }
     :parted(leaving, exit, next) => {
-      :disagreed(exit.branch, @active & ~leaving, :op(next), place_after(plan, exit))
+      :disagreed(
+        exit.branch,
+        @active & ~leaving,
+        :op(next),
+        place_after(proof_only(kernel), plan, exit),
+      )
     }
   }
 
@@ -231,7 +336,12 @@ inline fn Warp.run_planned(
 }
 
 // Lanes that have no registers to write as they leave a trace are at the next head already.
-inline fn place_after(plan: Plan, exit: Exit) -> Place {
+inline fn place_after(kernel: ProofOnly<Kernel>, plan: Plan, exit: Exit) -> Place {
+  proved require plan.follows(kernel), exit.ops < plan.ops.size, plan.reach_at(exit.ops) == 0
+  claim is_place(kernel, plan, result) and reach_of(plan, result) == 0
+  claim position_of(plan, result) == plan.position_at(exit.ops)
+
+  prove plan.op_follows(kernel, exit.ops)
   if plan.ops[exit.ops].action is :jump(link) { :instruction(link.to) } else { :op(exit.ops) }
 }
 
@@ -239,20 +349,28 @@ inline fn place_after(plan: Plan, exit: Exit) -> Place {
 // step at which it did.
 inline fn Warp.run_escape_loop(
   edit self,
+  kernel: Kernel,
   plan: Plan,
   escape: EscapeLoop,
   allowance: Size,
   edit branches: [BranchTally],
 ) {
+  proved require plan.follows(kernel), plan.loop_follows(kernel, escape)
+  claim terminates
   claim @file.differs_only_in(old @active, old @file)
+  claim @has_looped(old self, place_after(proof_only(kernel), plan, escape.exit), allowance)
 
   @file.run_passes(escape, @active, allowance / escape.steps_per_pass, edit @passes)
   branches[escape.exit.branch].issued += @passes.count
   branches[escape.exit.branch].splits += @passes.departures().size
   if escape.counter is some(counter) { branches[counter.branch].issued += @passes.count }
 
-  (start, place) = (@issued, place_after(plan, escape.exit))
+  (start, place) = (@issued, place_after(proof_only(kernel), plan, escape.exit))
+  prove @passes.count * escape.steps_per_pass <= allowance
+  spec passes_made = @passes
   for number in 0..@passes.departures().size {
+    invariant @passes == passes_made
+    invariant @issued - start <= allowance and @has_looped(old self, place, @issued - start)
     invariant @active == @passes.staying(old @active, number)
 
     Departure { lanes, passes } = @passes.departures()[number]
@@ -276,17 +394,17 @@ simd fn Warp.run_singly(
   rejoin: Position,
   edit branches: [BranchTally],
 ) -> (Size, Pause) {
+  proved require from <= kernel.code.size, allowance >= 0
+  claim terminates
   claim identical(self, Warp { ..old self, file: @file })
   claim @file.differs_only_in(@active, old @file)
-  claim if result.1 is :faulted(lanes, _, _) | :disagreed(_, lanes, _, _) {
-    (lanes & ~@active) == 0
-  }
-
-  claim result.0 <= max(allowance, 0)
+  claim result.1.is_sound(kernel, plan, @active, rejoin, allowance - result.0)
+  claim result.0 > 0 or from == rejoin or result.1 is :out_of_steps(_)
 
   simd512.enable()
   var at = from, issued: Size = 0
   while at != rejoin and (issued == 0 or plan.entries[at] is none) {
+    invariant at <= kernel.code.size and issued <= allowance and (issued > 0 or at == from)
     decreases allowance - issued
 
     if issued >= allowance { return (issued, :out_of_steps(at)) }
@@ -318,7 +436,17 @@ simd fn Warp.run_singly(
 }
 
 inline fn Warp.count_steps(edit self, issued: Size) {
-  claim @active == old @active and @stopped == old @stopped
+  claim identical(self, Warp {
+    ..old self,
+    issued: old @issued + issued,
+    idle_stopped: @idle_stopped,
+    steps: @steps,
+  })
+
+  claim every lane in 0..lane_count {
+    @steps[lane] == (old @steps)[lane] + if has(@active, lane) { issued } else { 0 }
+  }
+
   claim @steps.sum() == (old @steps).sum() + @active.count_ones() * issued
 
   @issued += issued
@@ -358,6 +486,11 @@ simd fn Warp.most_active_steps(self) -> Int {
 }
 
 fn Warp.exhausted_lanes(self, step_limit: Size) -> Mask {
+  claim (result & ~@active) == 0
+  claim every lane in 0..lane_count {
+    has(result, lane) == (has(@active, lane) and @steps[lane] >= step_limit)
+  }
+
   @active & masks.bitmask_x32(lane => @steps[lane] >= step_limit)
 }
 
@@ -366,6 +499,12 @@ fn Warp.stop(edit self, lanes: Mask, outcome: Outcome) {
   proved require (lanes & ~@active) == 0
   claim if lanes != 0 { @stopped.count_ones() > (old @stopped).count_ones() }
   claim @has_moved(old self, lanes, none)
+  claim identical(self, Warp {
+    ..old self,
+    active: old @active & ~lanes,
+    stopped: old @stopped | lanes,
+    stops: @stops,
+  })
 
   proof counts_divide(@active, lanes)
   proof counts_add(@stopped, lanes)

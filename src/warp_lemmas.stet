@@ -45,6 +45,97 @@ spec fn Warp.has_same_lanes(self, before: Warp) -> Bool {
   )
 }
 
+spec fn is_place(kernel: Kernel, plan: Plan, place: Place) -> Bool {
+  match place {
+    :instruction(at) => at <= kernel.code.size
+    :op(number) => number < plan.ops.size
+  }
+}
+
+spec fn position_of(plan: Plan, place: Place) -> Position {
+  match place {
+    :instruction(at) => at
+    :op(number) => plan.position_at(number)
+  }
+}
+
+// Returns how many instructions a lane may have to run from here, before it can be stopped.
+spec fn reach_of(plan: Plan, place: Place) -> Int {
+  if place is :op(number) { plan.reach_at(number) } else { 0 }
+}
+
+spec fn can_leave(kernel: Kernel, plan: Plan, place: Place?, steps_left: Int) -> Bool {
+  steps_left >= 0
+    and if place is some(at) {
+      is_place(kernel, plan, at) and reach_of(plan, at) <= steps_left
+    }
+}
+
+// Whether each lane is within the limit, and will still be when it leaves the trace that it's in.
+spec fn Warp.has_steps_to_leave(self, kernel: Kernel, plan: Plan, step_limit: Int) -> Bool {
+  every lane in 0..lane_count {
+    can_leave(kernel, plan, @place_of(lane), step_limit - @steps[lane])
+  }
+}
+
+// Whether some lane has run an instruction or been stopped, or the active ones have left a trace.
+spec fn Warp.has_progressed(self, before: Warp) -> Bool {
+  @steps.sum() > before.steps.sum()
+    or (@steps == before.steps
+      and (@stopped.count_ones() > before.stopped.count_ones()
+        or (@stopped == before.stopped
+          and @splits == before.splits
+          and before.at is :op(_)
+          and @at is :instruction(_))))
+}
+
+// Whether the active lanes can go on from the pause, with only this many steps left.
+spec fn Pause.is_sound(
+  self,
+  kernel: Kernel,
+  plan: Plan,
+  active: Mask,
+  rejoin: Position,
+  steps_left: Int,
+) -> Bool {
+  match self {
+    :arrived(at) => can_leave(kernel, plan, Place.instruction(at), steps_left)
+    :out_of_steps(at) => at <= kernel.code.size and steps_left == 0
+    :faulted(lanes, _, next) => (lanes & ~active) == 0 and can_leave(kernel, plan, next, steps_left)
+    :disagreed(index, true_lanes, if_true, if_false) => {
+      (true_lanes & ~active) == 0
+        and kernel.branches.get(index) is some(branch)
+        and can_leave(kernel, plan, if_true, steps_left)
+        and position_of(plan, if_true) == branch.if_true
+        and can_leave(kernel, plan, if_false, steps_left)
+        and position_of(plan, if_false) == branch.if_false
+    }
+    :repeating(number, next) => {
+      can_leave(kernel, plan, next, steps_left)
+        and reach_of(plan, next) == 0
+        and plan.escape_loops.get(number) is some(escape)
+        and plan.loop_follows(kernel, escape)
+        and escape.head == position_of(plan, next)
+        and escape.head != rejoin
+    }
+  }
+}
+
+// Whether the lanes that were active have run at most this many more steps, and are still active or
+// else at the loop's exit. No other lane has run or moved.
+spec fn Warp.has_looped(self, before: Warp, exit: Place, most_steps: Int) -> Bool {
+  @steps.sum() >= before.steps.sum()
+    and (@active & ~before.active) == 0
+    and every lane in 0..lane_count {
+      if has(before.active, lane) {
+        @steps[lane] <= before.steps[lane] + most_steps
+          and (has(@active, lane) or @place_of(lane) == exit)
+      } else {
+        @steps[lane] == before.steps[lane] and @place_of(lane) == before.place_of(lane)
+      }
+    }
+}
+
 // Counts the lanes whose numbers are below `end`.
 spec fn count_below(lanes: Mask, end: Int) -> Int {
   if 0 <= end < 32 { (lanes & ((u32(1) << end) - 1)).count_ones() } else { lanes.count_ones() }
