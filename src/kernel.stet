@@ -1,6 +1,8 @@
 // A finished program, in the form that the processor runs.
+part kernel_paths
+
 import ./operations { Operation, Register }
-import ./post_dominators
+import ./post_dominators { Successors, nowhere }
 
 // An instruction's place in a kernel's code. The code's size stands for the end of the kernel.
 pub type Position = Size
@@ -30,6 +32,7 @@ pub type Kernel {
   pub readonly code: List<Instruction>,
   pub readonly branches: List<Branch>,  // These are in the order of the code.
   meeting_points: List<Position>,       // Each instruction's immediate post-dominator.
+  graph: ProofOnly<List<Successors>>,
   pub readonly register_count: Size,
   pub readonly memory_size: Size,  // The cells of memory that each lane has.
 }
@@ -38,6 +41,11 @@ pub type Kernel {
       instruction.is_sound(at, code.size, branches, register_count)
     })
     and every index, branch in branches { code.get(branch.at) == Instruction.branch(index) }
+  claim @graph.size == @code.size
+  claim every at in 0..@code.size { is_node_for(@graph[at], @code[at], at, @branches) }
+  claim every at in 0..@code.size {
+    post_dominators.is_immediate(@graph, at, @meeting_points[at])
+  }
 
 // Whether it names only positions, branches and registers that the kernel has.
 fn Instruction.is_sound(
@@ -67,8 +75,13 @@ internal fn Kernel.assemble(
   register_count: Size,
   memory_size: Size,
 ) -> Kernel {
-  var graph = List<post_dominators.Successors>()
+  var graph = List<Successors>()
   for at, instruction in code {
+    invariant graph.size == at
+    invariant every earlier in 0..at {
+      is_node_for(graph[earlier], code[earlier], earlier, branches)
+    }
+
     graph.push(match instruction {
       :compute(_) => (at + 1, at + 1)
       :jump(to) => (to, to)
@@ -77,12 +90,16 @@ internal fn Kernel.assemble(
   }
 
   meeting_points = post_dominators.immediate(graph)
-  Kernel { code, branches, meeting_points, register_count, memory_size }
+  Kernel { code, branches, meeting_points, graph: proof_only(graph), register_count, memory_size }
 }
 
 // Returns where lanes that part at a branch run together again, which is its immediate
 // post-dominator. That's the end of the kernel if they meet no sooner, or if no side can end.
-pub fn Kernel.rejoin_point(self, branch: Branch) -> Position { @meeting_points[branch.at] }
+pub fn Kernel.rejoin_point(self, branch: Branch) -> Position {
+  claim @is_immediate_post_dominator(branch.at, result)
+
+  @meeting_points[branch.at]
+}
 
 // Whether a lane can go from one position to the other in one step.
 internal fn Kernel.leads(self, from: Position, to: Position) -> Bool {

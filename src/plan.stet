@@ -3,7 +3,11 @@
 part plan_check
 
 import ./flow { max_trace_size }
-import ./kernel { Kernel, Position }
+import ./kernel {
+  Kernel, Position, a_step_stays_before, a_straight_run_stays_before, goals_are_rejoin_points,
+  the_sides_meet_first,
+}
+import ./post_dominators { nowhere }
 import ./lane_file { Mask, all_lanes }
 import ./operations { Operation }
 

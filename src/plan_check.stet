@@ -104,3 +104,83 @@ pub spec fn Plan.reach_at(self, number: Int) -> Int { @landmarks.get(number)?.re
 
 // Returns where in the kernel the lanes that are at this op are.
 pub spec fn Plan.position_at(self, number: Int) -> Position { @landmarks.get(number)?.at else 0 }
+
+// Whether lanes can't be asked to rejoin at this op, since it's inside its trace or at the end of
+// it.
+pub spec fn Plan.is_midway(self, number: Int) -> Bool {
+  @reach_at(number) == 0 or not @is_head(@position_at(number))
+}
+
+// An op never counts the instruction at a head, unless the op starts there.
+proof fn an_op_stays_before(kernel: Kernel, plan: Plan, number: Size, rejoin: Position) {
+  require plan.follows(kernel), number < plan.ops.size, plan.is_head(rejoin)
+
+  spec from = plan.position_at(number)
+  spec last = from + plan.ops[number].action.steps() - 1
+
+  require from <= last, from != rejoin
+
+  claim last < kernel.code.size and last != rejoin and kernel.stays_before(from, last, rejoin)
+  claim if kernel.only_successor(last) is some(next) { kernel.stays_before(from, next, rejoin) }
+
+  prove plan.op_follows(kernel, number)
+  prove every at in from + 1..last + 1 { not plan.is_head(at) } by {
+    prove kernel.code[at - 1] is :compute(_)
+  }
+
+  a_straight_run_stays_before(kernel, from, last, rejoin)
+  if kernel.only_successor(last) is some(next) { a_step_stays_before(kernel, last, next, rejoin) }
+}
+
+// Lanes can go around an escape-time loop without passing its exit's goal, which comes first.
+pub proof fn a_loop_stays_before(kernel: Kernel, plan: Plan, escape: EscapeLoop, outer: Int) {
+  require plan.follows(kernel), plan.loop_follows(kernel, escape)
+  require outer == nowhere or (0 <= outer <= kernel.code.size and plan.is_head(outer))
+  require outer != escape.head, kernel.must_pass(escape.head, outer)
+
+  spec goal = kernel.goal_of(escape.exit.branch)
+  claim kernel.must_pass(escape.head, goal) and kernel.must_pass(escape.rejoin, goal)
+  claim kernel.must_pass(goal, outer)
+
+  spec exit = kernel.branches[escape.exit.branch].at
+  spec last = escape.head + escape.steps_per_pass - 1
+  prove every at in escape.head + 1..last + 1 { not plan.is_head(at) } by {
+    prove kernel.leads(at - 1, at)
+  }
+
+  prove plan.is_head(escape.rejoin)
+  a_straight_run_stays_before(kernel, escape.head, exit, outer)
+  the_sides_meet_first(kernel, escape.exit.branch, outer)
+  goals_are_rejoin_points(kernel, escape.exit.branch)
+  a_straight_run_stays_before(kernel, exit + 1, last, goal)
+  a_step_stays_before(kernel, last, escape.head, goal)
+}
+
+// So wherever an op can send its lanes, they haven't gone past the rejoin point.
+pub proof fn the_next_ops_stay_before(kernel: Kernel, plan: Plan, number: Size, rejoin: Position) {
+  require plan.follows(kernel), number < plan.ops.size, plan.is_head(rejoin)
+
+  spec from = plan.position_at(number)
+  spec action = plan.ops[number].action
+
+  require plan.reach_at(number) == 0 or from != rejoin
+
+  claim kernel.stays_before(
+    from,
+    if action is :jump(link) { link.to } else { plan.position_at(number + 1) },
+    rejoin,
+  )
+  claim if action.exit() is some(exit) {
+    kernel.branches.get(exit.branch) is some(branch)
+      and branch.at != rejoin
+      and kernel.stays_before(from, branch.at, rejoin)
+      and kernel.stays_before(from, plan.position_at(exit.ops), rejoin)
+  }
+
+  prove plan.op_follows(kernel, number)
+  if action.steps() > 0 { an_op_stays_before(kernel, plan, number, rejoin) }
+  if action.exit() is some(exit) and kernel.branches.get(exit.branch) is some(branch) {
+    a_step_stays_before(kernel, branch.at, branch.if_true, rejoin)
+    a_step_stays_before(kernel, branch.at, branch.if_false, rejoin)
+  }
+}

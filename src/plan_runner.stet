@@ -38,6 +38,28 @@ pub spec fn Halt.is_sound(
   }
 }
 
+// Whether the lanes got to the halt from this position without going past the rejoin point.
+pub spec fn Halt.is_before(
+  self,
+  kernel: Kernel,
+  plan: Plan,
+  from: Position,
+  rejoin: Position,
+) -> Bool {
+  match self {
+    :reached(head) => kernel.stays_before(from, head, rejoin)
+    :faulted(_, _, next) | :repeating(_, next) => {
+      plan.is_midway(next) and kernel.stays_before(from, plan.position_at(next), rejoin)
+    }
+    :parted(_, exit, next) => {
+      plan.is_midway(next)
+        and kernel.branches.get(exit.branch) is some(branch)
+        and branch.at != rejoin
+        and kernel.stays_before(from, branch.at, rejoin)
+    }
+  }
+}
+
 // Runs from an op until the mask has to change, and returns how many instructions that issued.
 pub simd fn LaneFile.run_ops(
   edit self,
@@ -53,7 +75,9 @@ pub simd fn LaneFile.run_ops(
 ) -> (Size, Halt) {
   require @registers.size == plan.row_count
   proved require plan.follows(kernel), first < plan.ops.size, plan.reach_at(first) <= allowance
+  proved require plan.is_head(rejoin), plan.is_midway(first) or plan.position_at(first) != rejoin
   claim terminates
+  claim result.1.is_before(kernel, plan, plan.position_at(first), rejoin)
   claim result.1.is_sound(kernel, plan, rejoin, allowance - result.0)
   claim result.0 > 0 or (plan.reach_at(first) == 0 and result.1 is :reached(_))
   claim @differs_only_in(active, old self)
@@ -66,6 +90,8 @@ pub simd fn LaneFile.run_ops(
   loop {
     invariant @differs_only_in(active, old self)
     invariant run.next < plan.ops.size and 0 <= run.issued <= allowance - plan.reach_at(run.next)
+    invariant plan.reach_at(run.next) == 0 or plan.position_at(run.next) != rejoin
+    invariant kernel.stays_before(plan.position_at(first), plan.position_at(run.next), rejoin)
     invariant run.issued > 0 or plan.reach_at(first) == 0 or plan.reach_at(run.next) > 0
 
     // Each op counts a step, or enters a trace that has some to count, or leads to the next op.
@@ -73,6 +99,7 @@ pub simd fn LaneFile.run_ops(
 
     prove plan.op_follows(kernel, run.next)
     op = plan.ops[run.next]
+    proof the_next_ops_stay_before(kernel, plan, run.next, rejoin)
     run.next += 1
     match op.action {
       :aim => aim.regroup(@registers[op.a], active, @memory.size)

@@ -34,6 +34,28 @@ pub proof fn a_node_passes_itself(graph: [Successors], node: Int) {
   claim must_pass(graph, node, node)
 }
 
+pub proof fn every_path_passes_the_end(graph: [Successors], node: Int) {
+  claim must_pass(graph, node, graph.size)
+
+  prove every length: Length { not can_end_without(graph, node, graph.size, length.steps) } by {
+    no_path_avoids_the_end(graph, node, length.steps)
+  }
+}
+
+proof fn no_path_avoids_the_end(graph: [Successors], node: Int, steps: Int) {
+  claim not can_end_without(graph, node, graph.size, steps)
+  decreases max(steps, 0)
+
+  if 0 <= node < graph.size and steps > 0 {
+    no_path_avoids_the_end(graph, graph[node].0, steps - 1)
+    no_path_avoids_the_end(graph, graph[node].1, steps - 1)
+  }
+}
+
+pub proof fn no_path_starts_nowhere(graph: [Successors], through: Int) {
+  claim must_pass(graph, nowhere, through)
+}
+
 // Whether the nodes are those that can reach the end, each before one of its successors.
 spec fn is_post_order(graph: [Successors], order: [Size]) -> Bool {
   order.size > 0

@@ -3,16 +3,20 @@
 // When the active lanes disagree at a branch, those for which it's true run first, and the others
 // are parked on a stack. At the branch's rejoin point the two groups trade places, and when the
 // second gets there too, they run on as one.
-part warp_lemmas
+part warp_lemmas, warp_rejoining
 
 import masks
 import cpu/simd512
 import ./flow { max_trace_size }
-import ./kernel { Branch, Kernel, Position }
+import ./kernel {
+  Branch, Kernel, Position, a_step_stays_before, goals_are_rejoin_points, lanes_finish_at_the_end,
+  the_sides_meet_first,
+}
+import ./post_dominators { nowhere }
 import ./lane_file {
   Aim, Color, Departure, Lane, LaneFile, Mask, Passes, Surroundings, all_lanes, has, lane_count,
 }
-import ./plan { EscapeLoop, Exit, OpNumber, Plan }
+import ./plan { EscapeLoop, Exit, OpNumber, Plan, a_loop_stays_before }
 import ./tally { BranchTally, Tally }
 
 // How a lane ended. A lane that never paints finishes black.
@@ -92,11 +96,13 @@ pub simd fn Warp.run(
   proved require plan.follows(kernel)
   claim terminates
   claim @is_over() and @is_within(step_limit)
+  claim @active == 0 or @at == :instruction(kernel.code.size)
 
   @start(plan, lanes, around)
+  proof lanes_finish_at_the_end(kernel, 0)
   loop {
     // Each pass runs an instruction, stops a lane, ends one side of a split, or leaves a trace.
-    invariant @has_steps_to_leave(kernel, plan, step_limit)
+    invariant @has_steps_to_leave(kernel, plan, step_limit) and @is_on_course(kernel, plan)
     decreases (
       32 * step_limit - @steps.sum(),
       32 - @stopped.count_ones(),
@@ -111,7 +117,7 @@ pub simd fn Warp.run(
     } else if @splits.is_empty() {
       return
     } else {
-      @end_side(edit branches)
+      @end_side(proof_only(kernel), proof_only(plan), edit branches)
     }
   }
 }
@@ -176,7 +182,9 @@ inline fn Warp.advance(
 ) {
   proved require plan.follows(kernel), @active != 0, @at != :instruction(rejoin)
   proved require @has_steps_to_leave(kernel, plan, step_limit)
+  proved require @is_on_course(kernel, plan), rejoin == next_rejoin(kernel, @splits)
   claim terminates
+  claim @is_on_course(kernel, plan)
   claim @has_steps_to_leave(kernel, plan, step_limit)
   claim @has_progressed(old self)
   claim @file.differs_only_in(old @active, old @file)
@@ -191,6 +199,7 @@ inline fn Warp.advance(
   }
 
   prove if @at is :instruction(at) { plan.entry_follows(at) }
+  proof the_goal_is_the_next_rejoin(kernel, plan, @splits)
   (issued, pause) = match planned_place(plan, @at, allowance) {
     :op(first) => @run_planned(kernel, plan, first, around, rejoin, allowance, edit branches)
     :instruction(at) => @run_singly(kernel, plan, at, around, allowance, rejoin, edit branches)
@@ -224,7 +233,10 @@ inline fn Warp.resume(
     }
   }
 
+  proved require @is_on_course(kernel, plan), @active != 0, rejoin == next_rejoin(kernel, @splits)
+  proved require pause.is_before(kernel, plan, position_of(plan, @at), rejoin)
   claim terminates
+  claim @is_on_course(kernel, plan)
   claim @has_steps_to_leave(kernel, plan, step_limit)
   claim @file.differs_only_in(old @active, old @file)
   claim @steps.sum() >= (old @steps).sum()
@@ -233,6 +245,7 @@ inline fn Warp.resume(
     @steps == old @steps and @stopped.count_ones() > (old @stopped).count_ones()
   }
 
+  proof the_goal_is_the_next_rejoin(kernel, plan, @splits)
   match pause {
     :arrived(at) => @go_to(:instruction(at))
     :out_of_steps(at) => {
@@ -246,12 +259,13 @@ inline fn Warp.resume(
       prove @has_steps_to_leave(kernel, plan, step_limit)
     }
     :repeating(number, next) => {
+      proof a_loop_stays_before(kernel, plan, plan.escape_loops[number], goal(kernel, @splits))
       @run_escape_loop(kernel, plan, plan.escape_loops[number], allowance, edit branches)
       @go_to(next)
       prove @has_steps_to_leave(kernel, plan, step_limit)
     }
     :disagreed(branch, true_lanes, if_true, if_false) => {
-      @split(kernel, branch, true_lanes, if_true, if_false, edit branches)
+      @split(kernel, proof_only(plan), branch, true_lanes, if_true, if_false, edit branches)
       prove @has_steps_to_leave(kernel, plan, step_limit)
     }
   }
@@ -298,7 +312,9 @@ inline fn Warp.run_planned(
   edit branches: [BranchTally],
 ) -> (Size, Pause) {
   proved require plan.follows(kernel), first < plan.ops.size, plan.reach_at(first) <= allowance
+  proved require plan.is_head(rejoin), plan.is_midway(first) or plan.position_at(first) != rejoin
   claim terminates
+  claim result.1.is_before(kernel, plan, plan.position_at(first), rejoin)
   claim identical(self, Warp { ..old self, file: @file, aim: @aim })
   claim @file.differs_only_in(@active, old @file)
   claim result.1.is_sound(kernel, plan, @active, rejoin, allowance - result.0)
@@ -356,7 +372,14 @@ inline fn Warp.run_escape_loop(
   edit branches: [BranchTally],
 ) {
   proved require plan.follows(kernel), plan.loop_follows(kernel, escape)
+  spec exit_goal = kernel.goal_of(escape.exit.branch)
+  proved require kernel.must_pass(escape.head, exit_goal),
+    kernel.must_pass(escape.rejoin, exit_goal)
+  proved require is_nested(kernel, plan, @splits),
+    kernel.must_pass(exit_goal, goal(kernel, @splits))
   claim terminates
+  claim is_nested(kernel, plan, @splits)
+  claim goal(kernel, @splits) == exit_goal or goal(kernel, @splits) == goal(kernel, old @splits)
   claim @file.differs_only_in(old @active, old @file)
   claim @has_looped(old self, place_after(proof_only(kernel), plan, escape.exit), allowance)
 
@@ -367,15 +390,27 @@ inline fn Warp.run_escape_loop(
 
   (start, place) = (@issued, place_after(proof_only(kernel), plan, escape.exit))
   prove @passes.count * escape.steps_per_pass <= allowance
+  proof goals_are_rejoin_points(kernel, escape.exit.branch)
   spec passes_made = @passes
   for number in 0..@passes.departures().size {
     invariant @passes == passes_made
+    invariant is_nested(kernel, plan, @splits)
+    invariant goal(kernel, @splits) == exit_goal
+      or goal(kernel, @splits) == goal(kernel, old @splits)
     invariant @issued - start <= allowance and @has_looped(old self, place, @issued - start)
     invariant @active == @passes.staying(old @active, number)
 
     Departure { lanes, passes } = @passes.departures()[number]
     @count_steps(start + passes * escape.steps_per_pass + escape.steps_to_exit - @issued)
-    @park_at_rejoin(escape.exit.branch, escape.rejoin, lanes, place, edit branches)
+    @park_at_rejoin(
+      proof_only(kernel),
+      proof_only(plan),
+      escape.exit.branch,
+      escape.rejoin,
+      lanes,
+      place,
+      edit branches,
+    )
   }
 
   @count_steps(start + @passes.count * escape.steps_per_pass - @issued)
@@ -396,6 +431,7 @@ simd fn Warp.run_singly(
 ) -> (Size, Pause) {
   proved require from <= kernel.code.size, allowance >= 0
   claim terminates
+  claim result.1.is_before(kernel, plan, from, rejoin)
   claim identical(self, Warp { ..old self, file: @file })
   claim @file.differs_only_in(@active, old @file)
   claim result.1.is_sound(kernel, plan, @active, rejoin, allowance - result.0)
@@ -405,10 +441,17 @@ simd fn Warp.run_singly(
   var at = from, issued: Size = 0
   while at != rejoin and (issued == 0 or plan.entries[at] is none) {
     invariant at <= kernel.code.size and issued <= allowance and (issued > 0 or at == from)
+    invariant kernel.stays_before(from, at, rejoin)
     decreases allowance - issued
 
     if issued >= allowance { return (issued, :out_of_steps(at)) }
     issued += 1
+    prove every next: Position {
+      if kernel.leads(at, next) { kernel.stays_before(from, next, rejoin) }
+    } by {
+      a_step_stays_before(kernel, at, next, rejoin)
+    }
+
     match kernel.code[at] {
       :compute(operation) => {
         faulted = @file.execute(operation, @active, around)
@@ -518,6 +561,7 @@ fn Warp.stop(edit self, lanes: Mask, outcome: Outcome) {
 inline fn Warp.split(
   edit self,
   kernel: Kernel,
+  plan: ProofOnly<Plan>,
   index: Size,
   true_lanes: Mask,
   if_true: Place,
@@ -525,6 +569,13 @@ inline fn Warp.split(
   edit branches: [BranchTally],
 ) {
   proved require (true_lanes & ~@active) == 0
+  proved require can_part(kernel, plan, @splits, index, if_true, if_false)
+  claim @is_on_course(kernel, plan)
+
+  // The lanes will rejoin at the branch's immediate post-dominator.
+  claim @splits.last() is some(newest)
+    and newest.branch == index
+    and kernel.is_immediate_post_dominator(kernel.branches[index].at, newest.rejoin)
   claim @has_same_lanes(old self)
 
   // Each active lane goes to its own side, and no other lane moves.
@@ -536,13 +587,22 @@ inline fn Warp.split(
   branch = kernel.branches[index]
   rejoin = kernel.rejoin_point(branch)
   branches[index].splits += 1
+  proof the_sides_meet_first(kernel, index, goal(kernel, @splits))
 
   // If the true side has no instructions, it would be over at once, so it's parked instead.
   if branch.if_true == rejoin {
-    @park_at_rejoin(index, rejoin, true_lanes, if_true, edit branches)
+    @park_at_rejoin(proof_only(kernel), plan, index, rejoin, true_lanes, if_true, edit branches)
     @at = if_false
   } else if branch.if_false == rejoin {
-    @park_at_rejoin(index, rejoin, @active & ~true_lanes, if_false, edit branches)
+    @park_at_rejoin(
+      proof_only(kernel),
+      plan,
+      index,
+      rejoin,
+      @active & ~true_lanes,
+      if_false,
+      edit branches,
+    )
     @at = if_true
   } else {
     @park(index, rejoin, @active & ~true_lanes, if_false)
@@ -567,12 +627,20 @@ inline fn Warp.park(edit self, branch: Size, rejoin: Position, lanes: Mask, plac
 // branch on earlier passes will wake at the same time, so they share one split.
 inline fn Warp.park_at_rejoin(
   edit self,
+  kernel: ProofOnly<Kernel>,
+  plan: ProofOnly<Plan>,
   branch: Size,
   rejoin: Position,
   lanes: Mask,
   place: Place,
   edit branches: [BranchTally],
 ) {
+  proved require is_nested(kernel, plan, @splits), branch < kernel.branches.size
+  proved require rejoin == kernel.rejoin_point(kernel.branches[branch])
+  proved require is_bound_for(kernel, plan, place, kernel.goal_of(branch))
+  proved require kernel.must_pass(kernel.goal_of(branch), goal(kernel, @splits))
+  claim is_nested(kernel, plan, @splits)
+  claim @splits.last() is some(newest) and newest.branch == branch and newest.rejoin == rejoin
   proved require (lanes & ~@active) == 0
   claim @has_same_lanes(old self) and @has_moved(old self, lanes, place)
   claim @active == (old @active & ~lanes)
@@ -610,13 +678,30 @@ inline fn Warp.unpark(edit self, edit branches: [BranchTally]) -> Split {
 
 // The running side of the newest split is over, since its lanes have arrived or have all stopped.
 // If the other side has yet to run, the two trade places.
-inline fn Warp.end_side(edit self, edit branches: [BranchTally]) {
+inline fn Warp.end_side(
+  edit self,
+  kernel: ProofOnly<Kernel>,
+  plan: ProofOnly<Plan>,
+  edit branches: [BranchTally],
+) {
+  proved require @is_on_course(kernel, plan)
   proved require not @splits.is_empty()
   proved require @active == 0 or @at == :instruction(@splits[@splits.size - 1].rejoin)
   claim @has_same_lanes(old self)
   claim every lane in 0..lane_count { @place_of(lane) == (old self).place_of(lane) }
+  claim @is_on_course(kernel, plan)
+
+  // The two sides only run as one when both are at the rejoin point.
+  spec newest = (old @splits)[(old @splits).size - 1]
+  claim if newest.parked_at == :instruction(newest.rejoin) {
+    @active == (old @active | newest.parked) and @splits.size == (old @splits).size - 1
+  } else {
+    @active == newest.parked and @splits.size == (old @splits).size
+  }
+
   claim sides_left(@splits) < sides_left(old @splits)
 
+  proof goals_are_rejoin_points(kernel, newest.branch)
   arrived = @active
   split = @unpark(edit branches)
   @at = split.parked_at
