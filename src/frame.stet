@@ -9,7 +9,7 @@ import ./packed_pixels { PackedPixels, Packing }
 import ./picture { Picture, Side }
 import ./plan { Plan }
 import ./planner
-import ./tally { BranchTally, Tally }
+import ./tally { BranchTally, Tally, idle_of }
 import ./warp { Outcome, Warp }
 
 // How a warp's thirty-two lanes are laid over the picture, in columns by rows.
@@ -51,6 +51,13 @@ pub type Frame {
   batch_size: Size,
   batches: List<PackedPixels>,  // Each has the pixels of that many patches.
 }
+  // Each step that was idle at a branch is blamed once on a branch, and once on a patch.
+  claim @branches.sum(branch => branch.tally.idle) == @total.idle_at_branches
+  claim idle_at_branches(@patches) == @total.idle_at_branches
+
+spec fn idle_at_branches(patches: [Patch]) -> Int {
+  patches.sum(patch => patch.tally.idle_at_branches)
+}
 
 // Patches are rendered in about this many batches, so that the cores finish at nearly the same
 // time.
@@ -61,6 +68,10 @@ const fewest_to_plan = 4
 
 // What one core found in a batch of patches, apart from the patches themselves.
 type Batch { pixels: PackedPixels, branches: List<BranchTally>, total: Tally }
+
+spec fn Batch.is_balanced(self, branch_count: Int) -> Bool {
+  @branches.size == branch_count and idle_of(@branches).sum() == @total.idle_at_branches
+}
 
 // Runs the kernel once for each pixel. A lane that's stopped doesn't fail the render, since the
 // rest of the picture helps to find out why. Its pixel's outcome says what happened.
@@ -83,16 +94,49 @@ pub fn render(kernel: Kernel, width: Side, height: Side, options: Options = Opti
     render_batch(kernel, plan, (width, height), options, bounds[number], edit part)
   })
 
-  var total = Tally {}, batches = List<PackedPixels>()
-  var branches =
-    kernel.branches.map(b => BranchReport { name: b.name, at: b.at, tally: BranchTally {} })
-  for batch in take rendered {
-    for index, edit branch in branches { branch.tally = branch.tally.plus(batch.branches[index]) }
-    total = total.plus(batch.total)
-    batches.push(take batch.pixels)
+  prove every number, batch in rendered {
+    batch.is_balanced(kernel.branches.size)
+      and batch.total.idle_at_branches
+        == idle_at_branches(patches[bounds[number]..bounds[number + 1]])
   }
 
+  var total = Tally {}, tallies = List.filled(kernel.branches.size, BranchTally {})
+  for number, batch in rendered {
+    invariant tallies.size == kernel.branches.size
+      and idle_of(tallies).sum() == total.idle_at_branches
+    invariant total.idle_at_branches == idle_at_branches(patches[..bounds[number]])
+
+    add_tallies(edit tallies, batch.branches)
+    total = total.plus(batch.total)
+  }
+
+  branches = List.filled_by(tallies.size, index => {
+    BranchReport {
+      name: kernel.branches[index].name,
+      at: kernel.branches[index].at,
+      tally: tallies[index],
+    }
+  })
+
+  prove branches.map(branch => branch.tally.idle) == idle_of(tallies)
+  var batches = List<PackedPixels>()
+  for batch in take rendered { batches.push(take batch.pixels) }
   Frame { width, height, patch_shape: shape, patches, branches, total, batch_size, batches }
+}
+
+fn add_tallies(edit totals: [BranchTally], more: [BranchTally]) {
+  require totals.size == more.size
+  claim every index in 0..totals.size {
+    totals[index].idle == (old totals)[index].idle + more[index].idle
+  }
+
+  claim idle_of(totals).sum() == idle_of(old totals).sum() + idle_of(more).sum()
+
+  for index in 0..totals.size {
+    invariant idle_of(totals).sum() == idle_of(old totals).sum() + idle_of(more)[..index].sum()
+
+    totals[index] = totals[index].plus(more[index])
+  }
 }
 
 // Renders patches in reading order, from the one with this number.
@@ -106,6 +150,8 @@ simd fn render_batch(
 ) -> Batch {
   proved require plan.follows(kernel)
   claim terminates
+  claim result.is_balanced(kernel.branches.size)
+  claim idle_at_branches(patches) == result.total.idle_at_branches
 
   ((width, height), shape) = (size, options.patch_shape)
   across = width.ceil_div(shape.width)
@@ -126,7 +172,10 @@ simd fn render_batch(
   }
 
   var warp = Warp.new(kernel, plan, around)
-  for edit patch in patches {
+  for number, edit patch in patches {
+    invariant batch.is_balanced(kernel.branches.size)
+    invariant idle_at_branches(patches[..number]) == batch.total.idle_at_branches
+
     around.columns = row_by(lane => F64(left) + right[lane])
     around.rows = row_by(lane => F64(top) + down[lane])
     lanes = lanes_where(

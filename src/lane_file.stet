@@ -6,7 +6,7 @@ import ./kernel { Kernel, Position }
 import ./lane_model { LaneState, Viewpoint, binary_value, brightness, cell_named, unary_value }
 import ./operations { Binary, Input, Operation, Unary }
 import ./plan { Counter, EscapeLoop, Exit, Op, OpNumber, Plan, Square, the_next_ops_stay_before }
-import ./tally { BranchTally }
+import ./tally { BranchTally, idle_of }
 
 pub const lane_count = 32
 

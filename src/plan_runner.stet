@@ -82,13 +82,14 @@ pub simd fn LaneFile.run_ops(
   claim result.0 > 0 or (plan.reach_at(first) == 0 and result.1 is :reached(_))
   claim @differs_only_in(active, old self)
   claim if result.1 is :faulted(lanes, _, _) | :parted(lanes, _, _) { (lanes & ~active) == 0 }
+  claim idle_of(branches) == idle_of(old branches)
 
   // If this were `inline` in the warp, it would get no version for AVX-512, and be much slower.
   simd512.enable()
   var run = Run { next: first, active }
   aim.forget()
   loop {
-    invariant @differs_only_in(active, old self)
+    invariant @differs_only_in(active, old self) and idle_of(branches) == idle_of(old branches)
     invariant run.next < plan.ops.size and 0 <= run.issued <= allowance - plan.reach_at(run.next)
     invariant plan.reach_at(run.next) == 0 or plan.position_at(run.next) != rejoin
     invariant kernel.stays_before(plan.position_at(first), plan.position_at(run.next), rejoin)

@@ -39,3 +39,5 @@ pub fn BranchTally.plus(self, other: BranchTally) -> BranchTally {
     idle: @idle + other.idle,
   }
 }
+
+pub spec fn idle_of(branches: [BranchTally]) -> [Size] { branches.map(branch => branch.idle) }

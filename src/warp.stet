@@ -3,7 +3,7 @@
 // When the active lanes disagree at a branch, those for which it's true run first, and the others
 // are parked on a stack. At the branch's rejoin point the two groups trade places, and when the
 // second gets there too, they run on as one.
-part warp_lemmas, warp_rejoining
+part warp_blame, warp_lemmas, warp_rejoining
 
 import masks
 import cpu/simd512
@@ -17,7 +17,7 @@ import ./lane_file {
   Aim, Color, Departure, Lane, LaneFile, Mask, Passes, Surroundings, all_lanes, has, lane_count,
 }
 import ./plan { EscapeLoop, Exit, OpNumber, Plan, a_loop_stays_before }
-import ./tally { BranchTally, Tally }
+import ./tally { BranchTally, Tally, idle_of }
 
 // How a lane ended. A lane that never paints finishes black.
 pub type Outcome =
@@ -50,8 +50,9 @@ pub type Warp {
   absent: Mask = all_lanes,                                 // The lanes that have no pixel.
   pub readonly stopped: Mask = 0,
   pub readonly issued: Size = 0,
-  idle_at_branches: Size = 0,
+  pub readonly idle_at_branches: Size = 0,
   idle_stopped: Size = 0,
+  history: ProofOnly<List<Stretch>> = proof_only([]),
 } where every lane in 0..lane_count { 0 <= steps[lane] <= issued }
   // Each lane is in just one place: active, parked in one split, stopped or absent.
   claim (@active & @stopped) == 0
@@ -71,6 +72,8 @@ pub type Warp {
       + @idle_stopped
       + @absent.count_ones() * @issued
     == 32 * @issued
+
+  claim @history.sum(stretch => stretch.length) == @issued
 
 // Returns a warp that can run this plan on one patch after another, in a picture of one size.
 pub simd fn Warp.new(kernel: Kernel, plan: Plan, around: Surroundings) -> Warp {
@@ -98,11 +101,20 @@ pub simd fn Warp.run(
   claim @is_over() and @is_within(step_limit)
   claim @active == 0 or @at == :instruction(kernel.code.size)
 
+  // Each branch is blamed for just the time that lanes were parked at it, and those times add up.
+  claim every index in 0..branches.size {
+    branches[index].idle == (old branches)[index].idle + @time_waited(index)
+  }
+
+  claim idle_of(branches).sum() == idle_of(old branches).sum() + @idle_at_branches
+
   @start(plan, lanes, around)
   proof lanes_finish_at_the_end(kernel, 0)
+  spec started = self
   loop {
     // Each pass runs an instruction, stops a lane, ends one side of a split, or leaves a trace.
     invariant @has_steps_to_leave(kernel, plan, step_limit) and @is_on_course(kernel, plan)
+    invariant @has_charged(started, idle_of(branches), idle_of(old branches))
     decreases (
       32 * step_limit - @steps.sum(),
       32 - @stopped.count_ones(),
@@ -127,9 +139,11 @@ inline fn Warp.start(edit self, plan: Plan, lanes: Mask, around: Surroundings) {
     and @at == :instruction(0)
     and @active == lanes
     and @steps == [0; lane_count]
+  claim @issued == 0 and @idle_at_branches == 0 and @history.is_empty()
 
   @file.start(plan, around)
   @splits.clear()
+  @history = proof_only([])
   if @stopped != 0 { @stops.fill(none) }
   (@at, @active, @absent, @stopped) = (:instruction(0), lanes, ~lanes, 0)
   (@steps, @issued, @idle_at_branches, @idle_stopped) = ([0; lane_count], 0, 0, 0)
@@ -147,6 +161,7 @@ pub spec fn Warp.is_within(self, step_limit: Int) -> Bool {
 
 pub fn Warp.tally(self) -> Tally {
   proved require @is_over()
+  claim result.issued == @issued and result.idle_at_branches == @idle_at_branches
 
   // So the rule on Tally holds by proof, and not only because it's tested as the record is made.
   prove @steps.sum() + @idle_at_branches + @idle_stopped + @absent.count_ones() * @issued
@@ -188,6 +203,7 @@ inline fn Warp.advance(
   claim @has_steps_to_leave(kernel, plan, step_limit)
   claim @has_progressed(old self)
   claim @file.differs_only_in(old @active, old @file)
+  claim @has_charged(old self, idle_of(branches), idle_of(old branches))
 
   allowance = @allowance(step_limit)
   prove is_place(kernel, plan, @at) and reach_of(plan, @at) <= allowance by {
@@ -244,6 +260,8 @@ inline fn Warp.resume(
   claim if pause is :out_of_steps(_) and (old self).exhausted_lanes(step_limit) != 0 {
     @steps == old @steps and @stopped.count_ones() > (old @stopped).count_ones()
   }
+
+  claim @has_charged(old self, idle_of(branches), idle_of(old branches))
 
   proof the_goal_is_the_next_rejoin(kernel, plan, @splits)
   match pause {
@@ -319,6 +337,7 @@ inline fn Warp.run_planned(
   claim @file.differs_only_in(@active, old @file)
   claim result.1.is_sound(kernel, plan, @active, rejoin, allowance - result.0)
   claim result.0 > 0 or (plan.reach_at(first) == 0 and result.1 is :arrived(_))
+  claim idle_of(branches) == idle_of(old branches)
 
   (issued, halt) = @file.run_ops(
     proof_only(kernel),
@@ -382,6 +401,7 @@ inline fn Warp.run_escape_loop(
   claim goal(kernel, @splits) == exit_goal or goal(kernel, @splits) == goal(kernel, old @splits)
   claim @file.differs_only_in(old @active, old @file)
   claim @has_looped(old self, place_after(proof_only(kernel), plan, escape.exit), allowance)
+  claim @has_charged(old self, idle_of(branches), idle_of(old branches))
 
   @file.run_passes(escape, @active, allowance / escape.steps_per_pass, edit @passes)
   branches[escape.exit.branch].issued += @passes.count
@@ -394,6 +414,7 @@ inline fn Warp.run_escape_loop(
   spec passes_made = @passes
   for number in 0..@passes.departures().size {
     invariant @passes == passes_made
+    invariant @has_charged(old self, idle_of(branches), idle_of(old branches))
     invariant is_nested(kernel, plan, @splits)
     invariant goal(kernel, @splits) == exit_goal
       or goal(kernel, @splits) == goal(kernel, old @splits)
@@ -436,12 +457,13 @@ simd fn Warp.run_singly(
   claim @file.differs_only_in(@active, old @file)
   claim result.1.is_sound(kernel, plan, @active, rejoin, allowance - result.0)
   claim result.0 > 0 or from == rejoin or result.1 is :out_of_steps(_)
+  claim idle_of(branches) == idle_of(old branches)
 
   simd512.enable()
   var at = from, issued: Size = 0
   while at != rejoin and (issued == 0 or plan.entries[at] is none) {
     invariant at <= kernel.code.size and issued <= allowance and (issued > 0 or at == from)
-    invariant kernel.stays_before(from, at, rejoin)
+    invariant kernel.stays_before(from, at, rejoin) and idle_of(branches) == idle_of(old branches)
     decreases allowance - issued
 
     if issued >= allowance { return (issued, :out_of_steps(at)) }
@@ -484,7 +506,10 @@ inline fn Warp.count_steps(edit self, issued: Size) {
     issued: old @issued + issued,
     idle_stopped: @idle_stopped,
     steps: @steps,
+    history: @history,
   })
+
+  claim @has_charged_nothing(old self)
 
   claim every lane in 0..lane_count {
     @steps[lane] == (old @steps)[lane] + if has(@active, lane) { issued } else { 0 }
@@ -492,6 +517,7 @@ inline fn Warp.count_steps(edit self, issued: Size) {
 
   claim @steps.sum() == (old @steps).sum() + @active.count_ones() * issued
 
+  @history = proof_only(@history + [Stretch { length: issued, splits: @splits }])
   @issued += issued
   @idle_stopped += @stopped.count_ones() * issued
   add_steps(edit @steps, @active, issued)
@@ -571,6 +597,8 @@ inline fn Warp.split(
   proved require (true_lanes & ~@active) == 0
   proved require can_part(kernel, plan, @splits, index, if_true, if_false)
   claim @is_on_course(kernel, plan)
+  claim @has_charged(old self, idle_of(branches), idle_of(old branches))
+  claim @has_blamed(old self, old @active & ~@active, index) and (@active & ~old @active) == 0
 
   // The lanes will rejoin at the branch's immediate post-dominator.
   claim @splits.last() is some(newest)
@@ -617,6 +645,8 @@ inline fn Warp.park(edit self, branch: Size, rejoin: Position, lanes: Mask, plac
   claim @splits
     == old @splits
       + [Split { branch, rejoin, parked: lanes, parked_at: place, parked_since: @issued }]
+  claim @has_charged_nothing(old self)
+  claim @has_blamed(old self, lanes, branch)
 
   proof counts_divide(@active, lanes)
   @splits.push(Split { branch, rejoin, parked: lanes, parked_at: place, parked_since: @issued })
@@ -644,6 +674,8 @@ inline fn Warp.park_at_rejoin(
   proved require (lanes & ~@active) == 0
   claim @has_same_lanes(old self) and @has_moved(old self, lanes, place)
   claim @active == (old @active & ~lanes)
+  claim @has_charged(old self, idle_of(branches), idle_of(old branches))
+  claim @has_blamed(old self, lanes, branch)
 
   if @splits.last() is some(newest) and newest.branch == branch and newest.parked_at == place {
     earlier = @unpark(edit branches).parked
@@ -658,6 +690,8 @@ inline fn Warp.unpark(edit self, edit branches: [BranchTally]) -> Split {
   claim @active == (old @active | result.parked) and (old @active & result.parked) == 0
   claim old @splits == @splits + [result]
   claim @has_same_lanes(old self) and @has_moved(old self, result.parked, @at)
+  claim @has_charged(old self, idle_of(branches), idle_of(old branches))
+  claim @has_blamed(old self, result.parked, none)
 
   split = @splits.pop() else panic("a side belongs to a split")
 
@@ -690,6 +724,7 @@ inline fn Warp.end_side(
   claim @has_same_lanes(old self)
   claim every lane in 0..lane_count { @place_of(lane) == (old self).place_of(lane) }
   claim @is_on_course(kernel, plan)
+  claim @has_charged(old self, idle_of(branches), idle_of(old branches))
 
   // The two sides only run as one when both are at the rejoin point.
   spec newest = (old @splits)[(old @splits).size - 1]
@@ -697,6 +732,12 @@ inline fn Warp.end_side(
     @active == (old @active | newest.parked) and @splits.size == (old @splits).size - 1
   } else {
     @active == newest.parked and @splits.size == (old @splits).size
+  }
+
+  claim every lane in 0..lane_count {
+    has(@active, lane)
+      or @waits_for(lane)
+        == if has(old @active, lane) { newest.branch } else { (old self).waits_for(lane) }
   }
 
   claim sides_left(@splits) < sides_left(old @splits)
