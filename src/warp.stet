@@ -75,6 +75,11 @@ pub type Warp {
 
   claim @history.sum(stretch => stretch.length) == @issued
 
+  // A lane has a stop just if it was stopped, and a stop is never a finish.
+  claim every lane in 0..lane_count {
+    (@stops[lane] is not none) == has(@stopped, lane) and @stops[lane] is not some(:finished(_))
+  }
+
 // Returns a warp that can run this plan on one patch after another, in a picture of one size.
 pub simd fn Warp.new(kernel: Kernel, plan: Plan, around: Surroundings) -> Warp {
   var file = LaneFile.new(plan.row_count, kernel.memory_size)
@@ -99,7 +104,12 @@ pub simd fn Warp.run(
   proved require plan.follows(kernel)
   claim terminates
   claim @is_over() and @is_within(step_limit)
-  claim @active == 0 or @at == :instruction(kernel.code.size)
+
+  // A lane has finished only if it got to the kernel's end, and run away only if it used every
+  // step.
+  claim every lane in 0..lane_count {
+    if has(lanes, lane) { @has_ended(lane, kernel.code.size, step_limit) }
+  }
 
   // Each branch is blamed for just the time that lanes were parked at it, and those times add up.
   claim every index in 0..branches.size {
@@ -114,6 +124,7 @@ pub simd fn Warp.run(
   loop {
     // Each pass runs an instruction, stops a lane, ends one side of a split, or leaves a trace.
     invariant @has_steps_to_leave(kernel, plan, step_limit) and @is_on_course(kernel, plan)
+    invariant @accounts_for(lanes, step_limit)
     invariant @has_charged(started, idle_of(branches), idle_of(old branches))
     decreases (
       32 * step_limit - @steps.sum(),
@@ -140,6 +151,7 @@ inline fn Warp.start(edit self, plan: Plan, lanes: Mask, around: Surroundings) {
     and @active == lanes
     and @steps == [0; lane_count]
   claim @issued == 0 and @idle_at_branches == 0 and @history.is_empty()
+  claim @stopped == 0
 
   @file.start(plan, around)
   @splits.clear()
@@ -151,6 +163,14 @@ inline fn Warp.start(edit self, plan: Plan, lanes: Mask, around: Surroundings) {
 
 pub fn Warp.outcome(self, lane: Lane) -> Outcome {
   @stops[lane] else :finished(@file.colors.of(lane))
+}
+
+pub spec fn Warp.has_ended(self, lane: Lane, end: Position, step_limit: Int) -> Bool {
+  match @outcome(lane) {
+    :finished(_) => @place_of(lane) == Place.instruction(end)
+    :runaway(_) => @steps[lane] == step_limit
+    :bad_address(_) => has(@stopped, lane)
+  }
 }
 
 pub spec fn Warp.is_over(self) -> Bool { @splits.is_empty() }
@@ -198,6 +218,7 @@ inline fn Warp.advance(
   proved require plan.follows(kernel), @active != 0, @at != :instruction(rejoin)
   proved require @has_steps_to_leave(kernel, plan, step_limit)
   proved require @is_on_course(kernel, plan), rejoin == next_rejoin(kernel, @splits)
+  claim @has_lost_no_lane(old self, step_limit)
   claim terminates
   claim @is_on_course(kernel, plan)
   claim @has_steps_to_leave(kernel, plan, step_limit)
@@ -251,6 +272,8 @@ inline fn Warp.resume(
 
   proved require @is_on_course(kernel, plan), @active != 0, rejoin == next_rejoin(kernel, @splits)
   proved require pause.is_before(kernel, plan, position_of(plan, @at), rejoin)
+  proved require allowance >= 0
+  claim @has_lost_no_lane(old self, step_limit)
   claim terminates
   claim @is_on_course(kernel, plan)
   claim @has_steps_to_leave(kernel, plan, step_limit)
@@ -402,6 +425,7 @@ inline fn Warp.run_escape_loop(
   claim @file.differs_only_in(old @active, old @file)
   claim @has_looped(old self, place_after(proof_only(kernel), plan, escape.exit), allowance)
   claim @has_charged(old self, idle_of(branches), idle_of(old branches))
+  claim @stops == old @stops
 
   @file.run_passes(escape, @active, allowance / escape.steps_per_pass, edit @passes)
   branches[escape.exit.branch].issued += @passes.count
@@ -413,7 +437,7 @@ inline fn Warp.run_escape_loop(
   proof goals_are_rejoin_points(kernel, escape.exit.branch)
   spec passes_made = @passes
   for number in 0..@passes.departures().size {
-    invariant @passes == passes_made
+    invariant @passes == passes_made and @stops == old @stops
     invariant @has_charged(old self, idle_of(branches), idle_of(old branches))
     invariant is_nested(kernel, plan, @splits)
     invariant goal(kernel, @splits) == exit_goal
@@ -565,7 +589,11 @@ fn Warp.exhausted_lanes(self, step_limit: Size) -> Mask {
 
 // Takes active lanes out of the warp for good. No split holds them, so they never come back.
 fn Warp.stop(edit self, lanes: Mask, outcome: Outcome) {
-  proved require (lanes & ~@active) == 0
+  proved require (lanes & ~@active) == 0, outcome is not :finished(_)
+  claim every lane in 0..lane_count {
+    @stops[lane] == if has(lanes, lane) { outcome } else { (old @stops)[lane] }
+  }
+
   claim if lanes != 0 { @stopped.count_ones() > (old @stopped).count_ones() }
   claim @has_moved(old self, lanes, none)
   claim identical(self, Warp {

@@ -136,6 +136,28 @@ spec fn Warp.has_looped(self, before: Warp, exit: Place, most_steps: Int) -> Boo
     }
 }
 
+// Whether each of these lanes is somewhere or was stopped, and each runaway has used all its steps.
+spec fn Warp.accounts_for(self, lanes: Mask, step_limit: Int) -> Bool {
+  every lane in 0..lane_count {
+    (if has(lanes, lane) { @place_of(lane) is not none or @stops[lane] is not none })
+      and if @stops[lane] is some(:runaway(_)) { @steps[lane] == step_limit }
+  }
+}
+
+// Whether each lane that was active is somewhere or was stopped, and the others are as they were.
+spec fn Warp.has_lost_no_lane(self, before: Warp, step_limit: Int) -> Bool {
+  every lane in 0..lane_count {
+    if has(before.active, lane) {
+      (@place_of(lane) is not none or @stops[lane] is not none)
+        and if @stops[lane] is some(:runaway(_)) { @steps[lane] == step_limit }
+    } else {
+      @place_of(lane) == before.place_of(lane)
+        and @stops[lane] == before.stops[lane]
+        and @steps[lane] == before.steps[lane]
+    }
+  }
+}
+
 // Counts the lanes whose numbers are below `end`.
 spec fn count_below(lanes: Mask, end: Int) -> Int {
   if 0 <= end < 32 { (lanes & ((u32(1) << end) - 1)).count_ones() } else { lanes.count_ones() }
