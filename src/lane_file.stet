@@ -58,8 +58,16 @@ pub inline fn Colors.of(self, lane: Lane) -> Color {
 }
 
 pub inline fn Colors.are_all_the_same(self) -> Bool {
+  claim if result {
+    every lane in 0..lane_count { @of(lane) == @of(0) }
+  }
+
   var differences: u8 = 0
   for lane in 0..lane_count {
+    invariant if differences == 0 {
+      every done in 0..lane { @of(done) == @of(0) }
+    }
+
     differences |= (@reds[lane] ^ @reds[0])
       | (@greens[lane] ^ @greens[0])
       | (@blues[lane] ^ @blues[0])

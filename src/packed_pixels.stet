@@ -3,13 +3,17 @@
 // A plane is one byte from each lane of a patch. A patch has three planes for its colors, unless
 // they're all the same. Its idle steps and its stops are numbers, and have only as many planes as
 // the largest of them needs. So a patch whose lanes all did the same takes no planes at all.
+part packing_lemmas
+
 import ./lane_file { Color, Colors, Lane, Mask, Plane, has, lane_count }
 import ./warp { Outcome, Warp }
 
 // One number for each lane, none of which is negative.
 pub type Numbers = [Int; lane_count]
 
-// A patch has at most 3 + 8 + 8 planes, so this many patches' planes can be counted in a u16.
+const max_planes = 3 + 8 + 8
+
+// This many patches' planes can be counted in a u16.
 pub const max_patches = 2048
 
 pub type PackedPixels {
@@ -37,18 +41,28 @@ pub fn Packing.has_stops(self) -> Bool { @stop_planes > 0 }
 
 // Adds the pixels of a warp that has ended, which are those of the given lanes.
 pub simd fn PackedPixels.add(edit self, warp: Warp, lanes: Mask) -> Packing {
+  claim @holds(result, warp, lanes)
+  claim @extends(old self) and @planes.size <= (old @planes).size + max_planes
+
   var packing = Packing { first: u16(@planes.size) }
 
   var idle = [0; lane_count], most = 0
   for lane in 0..lane_count {
+    invariant 0 <= most <= warp.issued
+    invariant every done in 0..lane {
+      idle[done] == idle_steps(warp, lanes, done) and 0 <= idle[done] <= most
+    }
+
     idle[lane] = if has(lanes, lane) { warp.issued - warp.steps[lane] } else { 0 }
     most = max(most, idle[lane])
   }
 
   @most_idle = max(@most_idle, most)
   packing.idle_planes = @add_numbers(idle, most)
+  spec with_idle = @planes
   if warp.stopped != 0 { packing.stop_planes = @add_stops(warp) }
 
+  spec with_stops = @planes
   colors = warp.file.colors
   if colors.are_all_the_same() {
     packing.only_color = colors.of(0)
@@ -56,13 +70,29 @@ pub simd fn PackedPixels.add(edit self, warp: Warp, lanes: Mask) -> Packing {
     @planes.extend([colors.reds, colors.greens, colors.blues])
   }
 
+  prove @planes[packing.first..][..packing.idle_planes] == with_idle[packing.first..]
+  prove @planes[with_idle.size..][..packing.stop_planes] == with_stops[with_idle.size..]
   packing
 }
 
 // Returns how many planes the numbers took.
 inline fn PackedPixels.add_numbers(edit self, numbers: Numbers, most: Int) -> u8 {
+  proved require every lane in 0..lane_count { 0 <= numbers[lane] <= most }
+  claim result <= 8
+    and @planes.size == (old @planes).size + result
+    and (old @planes).is_prefix_of(@planes)
+  claim every lane in 0..lane_count { spells(@planes[(old @planes).size..], lane, numbers[lane]) }
+
   count = u64(most).bit_width().ceil_div(8)
+  prove count <= 8 and (count == 8 or most >> (8 * count) == 0)
   for byte in 0..count {
+    invariant @planes.size == (old @planes).size + byte and (old @planes).is_prefix_of(@planes)
+    invariant every done in 0..byte {
+      every lane in 0..lane_count {
+        @planes[(old @planes).size + done][lane] == u8.wrap(numbers[lane] >> (8 * done))
+      }
+    }
+
     var plane = [u8(0); lane_count]
     for lane in 0..lane_count { plane[lane] = u8.wrap(numbers[lane] >> (8 * byte)) }
     @planes.push(plane)
@@ -73,8 +103,21 @@ inline fn PackedPixels.add_numbers(edit self, numbers: Numbers, most: Int) -> u8
 
 // A lane's stop is 0 if it finished. Otherwise it has the position, and is odd for a runaway.
 fn PackedPixels.add_stops(edit self, warp: Warp) -> u8 {
+  claim result <= 8
+    and @planes.size == (old @planes).size + result
+    and (old @planes).is_prefix_of(@planes)
+  claim every lane in 0..lane_count {
+    spells(@planes[(old @planes).size..], lane, stop_number(warp.outcome(lane)))
+  }
+
   var stops = [0; lane_count], most = 0
   for lane in 0..lane_count {
+    invariant every done in 0..lane {
+      stops[done] == stop_number(warp.outcome(done)) and 0 <= stops[done] <= most
+    }
+
+    invariant every later in lane..lane_count { stops[later] == 0 }
+
     match warp.outcome(lane) {
       :finished(_) => {}
       :runaway(at) => (stops[lane], @runaways) = (2 * at + 1, @runaways + 1)
@@ -88,9 +131,17 @@ fn PackedPixels.add_stops(edit self, warp: Warp) -> u8 {
 }
 
 // Gives back the room that was left for more patches.
-pub fn PackedPixels.finish(edit self) { @planes.shrink_to_fit() }
+pub fn PackedPixels.finish(edit self) {
+  claim identical(self, old self)
+
+  @planes.shrink_to_fit()
+}
 
 pub fn PackedPixels.outcome(self, packing: Packing, lane: Lane) -> Outcome {
+  claim every warp: Warp, lanes: Mask {
+    if @holds(packing, warp, lanes) { result == warp.outcome(lane) }
+  }
+
   stop = number_in(@planes_of_stops(packing), lane)
   if stop == 0 {
     return :finished(packing.only_color else @colors(packing).of(lane))
@@ -100,6 +151,12 @@ pub fn PackedPixels.outcome(self, packing: Packing, lane: Lane) -> Outcome {
 }
 
 pub fn PackedPixels.idle(self, packing: Packing, lane: Lane) -> Int {
+  claim every warp: Warp, lanes: Mask {
+    if @holds(packing, warp, lanes) and has(lanes, lane) {
+      result == warp.issued - warp.steps[lane]
+    }
+  }
+
   number_in(@planes_of_idle(packing), lane)
 }
 
@@ -129,7 +186,24 @@ fn PackedPixels.planes_of_stops(self, packing: Packing) -> [Plane] {
 }
 
 fn number_in(planes: [Plane], lane: Lane) -> Int {
+  claim every whole: Int {
+    if spells(planes, lane, whole) { result == whole }
+  }
+
   var number = 0
-  for plane in reverse planes { number = (number << 8) | Int(plane[lane]) }
+  for byte, plane in reverse planes {
+    invariant every whole: Int {
+      if spells(planes, lane, whole) { number == bytes_from(whole, byte) }
+    }
+
+    prove every whole: Int {
+      if spells(planes, lane, whole) { (number << 8) | Int(plane[lane]) == bytes_from(whole, byte) }
+    } by {
+      one_more_byte(whole, byte)
+    }
+
+    number = (number << 8) | Int(plane[lane])
+  }
+
   number
 }

@@ -162,6 +162,9 @@ inline fn Warp.start(edit self, plan: Plan, lanes: Mask, around: Surroundings) {
 }
 
 pub fn Warp.outcome(self, lane: Lane) -> Outcome {
+  claim (result is :finished(_)) == not has(@stopped, lane)
+  claim if result is :finished(color) { color == @file.colors.of(lane) }
+
   @stops[lane] else :finished(@file.colors.of(lane))
 }
 
