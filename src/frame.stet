@@ -1,11 +1,13 @@
 // Renders a picture, with one warp for each patch of it, and keeps the pixels and the counts.
-part frame_views
+part frame_lemmas, frame_views
 
 import parallel
 import unicode
 import ./kernel { Kernel }
-import ./lane_file { Color, Colors, Lane, Surroundings, channel, lane_count, lanes_where, row_by }
-import ./packed_pixels { PackedPixels, Packing }
+import ./lane_file {
+  Color, Colors, Lane, Mask, has, Surroundings, channel, lane_count, lanes_where, row_by,
+}
+import ./packed_pixels { PackedPixels, Packing, later_patches_change_nothing }
 import ./picture { Picture, Side }
 import ./plan { Plan }
 import ./planner
@@ -34,7 +36,11 @@ pub type Patch {
   pub readonly top: Size = 0,
   pub readonly tally: Tally = Tally {},
   packing: Packing = Packing.new(),
+  drawn_by: ProofOnly<EndedWarp?> = proof_only(none),
 }
+
+// A warp as it was when its patch was done, and the lanes that had pixels.
+spec data EndedWarp { warp: Warp, lanes: Mask }
 
 // A pixel's active and idle steps add up to the instructions that its patch issued.
 pub data Pixel { outcome: Outcome, active: Int, idle: Int }
@@ -54,6 +60,14 @@ pub type Frame {
   // Each step that was idle at a branch is blamed once on a branch, and once on a patch.
   claim @branches.sum(branch => branch.tally.idle) == @total.idle_at_branches
   claim idle_at_branches(@patches) == @total.idle_at_branches
+
+  // Each patch is in its place, and its batch has the pixels of the warp that drew it.
+  claim @batch_size > 0 and @patches.size == patch_count((@width, @height), @patch_shape)
+  claim every number, patch in @patches {
+    @batches.get(number / @batch_size) is some(pixels)
+      and patch.is_drawn(number, (@width, @height), @patch_shape)
+      and patch.is_kept_in(pixels)
+  }
 
 spec fn idle_at_branches(patches: [Patch]) -> Int {
   patches.sum(patch => patch.tally.idle_at_branches)
@@ -76,6 +90,10 @@ spec fn Batch.is_balanced(self, branch_count: Int) -> Bool {
 // Runs the kernel once for each pixel. A lane that's stopped doesn't fail the render, since the
 // rest of the picture helps to find out why. Its pixel's outcome says what happened.
 pub fn render(kernel: Kernel, width: Side, height: Side, options: Options = Options {}) -> Frame {
+  claim result.width == width
+    and result.height == height
+    and result.patch_shape == options.patch_shape
+
   shape = options.patch_shape
   var patches = List.filled(width.ceil_div(shape.width) * height.ceil_div(shape.height), Patch {})
   batch_size = min(patches.size.ceil_div(batch_count), packed_pixels.max_patches)
@@ -100,6 +118,26 @@ pub fn render(kernel: Kernel, width: Side, height: Side, options: Options = Opti
         == idle_at_branches(patches[bounds[number]..bounds[number + 1]])
   }
 
+  prove every number, batch in rendered {
+    are_drawn(
+      patches[bounds[number]..bounds[number + 1]],
+      bounds[number],
+      (width, height),
+      shape,
+      batch.pixels,
+    )
+  }
+
+  prove every number, patch in patches {
+    rendered.get(number / batch_size) is some(batch)
+      and patch.is_drawn(number, (width, height), shape)
+      and patch.is_kept_in(batch.pixels)
+  } by {
+    spec part = number / batch_size
+    prove part < rendered.size and bounds[part] <= number < bounds[part + 1]
+    prove identical(patches[bounds[part]..bounds[part + 1]][number - bounds[part]], patch)
+  }
+
   var total = Tally {}, tallies = List.filled(kernel.branches.size, BranchTally {})
   for number, batch in rendered {
     invariant tallies.size == kernel.branches.size
@@ -120,7 +158,14 @@ pub fn render(kernel: Kernel, width: Side, height: Side, options: Options = Opti
 
   prove branches.map(branch => branch.tally.idle) == idle_of(tallies)
   var batches = List<PackedPixels>()
-  for batch in take rendered { batches.push(take batch.pixels) }
+  spec all_pixels = rendered.map(batch => batch.pixels)
+  for number, batch in take rendered {
+    invariant identical(batches, all_pixels[..number])
+
+    batches.push(take batch.pixels)
+  }
+
+  prove identical(batches, all_pixels)
   Frame { width, height, patch_shape: shape, patches, branches, total, batch_size, batches }
 }
 
@@ -148,10 +193,12 @@ simd fn render_batch(
   first: Size,
   edit patches: [Patch],
 ) -> Batch {
-  proved require plan.follows(kernel)
+  proved require plan.follows(kernel),
+    first + patches.size <= patch_count(size, options.patch_shape)
   claim terminates
   claim result.is_balanced(kernel.branches.size)
   claim idle_at_branches(patches) == result.total.idle_at_branches
+  claim are_drawn(patches, first, size, options.patch_shape, result.pixels)
 
   ((width, height), shape) = (size, options.patch_shape)
   across = width.ceil_div(shape.width)
@@ -175,15 +222,36 @@ simd fn render_batch(
   for number, edit patch in patches {
     invariant batch.is_balanced(kernel.branches.size)
     invariant idle_at_branches(patches[..number]) == batch.total.idle_at_branches
+    invariant are_drawn(patches[..number], first, size, shape, batch.pixels)
+    invariant is_corner(left, top, first + number, size, shape)
+    invariant around.width == F64(width) and around.height == F64(height)
 
+    proof the_next_corner(left, top, first + number, size, shape)
     around.columns = row_by(lane => F64(left) + right[lane])
     around.rows = row_by(lane => F64(top) + down[lane])
     lanes = lanes_where(
       lane => (around.columns[lane] < around.width) & (around.rows[lane] < around.height)
     )
 
+    prove every lane in 0..lane_count {
+      has(lanes, lane) == is_on_picture(left, top, lane, size, shape)
+    } by {
+      whole_numbers_are_exact(left, lane % shape.width, width)
+      whole_numbers_are_exact(top, lane / shape.width, height)
+    }
+
+    spec earlier = batch.pixels
     warp.run(kernel, plan, lanes, around, options.step_limit, edit batch.branches)
-    patch = Patch { left, top, tally: warp.tally(), packing: batch.pixels.add(warp, lanes) }
+    packing = batch.pixels.add(warp, lanes)
+    proof earlier_patches_are_kept(patches[..number], first, size, shape, earlier, batch.pixels)
+    patch = Patch {
+      left,
+      top,
+      tally: warp.tally(),
+      packing,
+      drawn_by: proof_only(EndedWarp { warp, lanes }),
+    }
+
     batch.total = batch.total.plus(patch.tally)
 
     left += shape.width
@@ -197,16 +265,33 @@ simd fn render_batch(
 // Returns the patch that a pixel is in.
 pub fn Frame.patch_at(self, column: Int, row: Int) -> read Patch {
   require 0 <= column < @width, 0 <= row < @height
+  claim never panics
+  claim result.left <= column < result.left + @patch_shape.width
+  claim result.top <= row < result.top + @patch_shape.height
+  claim identical(result, @patches[@patch_number(column, row)])
 
+  proof a_pixel_has_one_lane(column, row, (@width, @height), @patch_shape)
   @patches[@patch_number(column, row)]
 }
 
 pub fn Frame.pixel(self, column: Int, row: Int) -> Pixel {
   require 0 <= column < @width, 0 <= row < @height
+  claim never panics
 
+  // It's what the lane that was given this column and row ended with.
+  spec its_lane = row % @patch_shape.height * @patch_shape.width + column % @patch_shape.width
+  claim @patch_at(column, row).drawn_by is some(ended)
+    and 0 <= its_lane < lane_count
+    and has(ended.lanes, its_lane)
+    and result.outcome == ended.warp.outcome(its_lane)
+    and result.active == ended.warp.steps[its_lane]
+    and result.active + result.idle == ended.warp.issued
+
+  proof a_pixel_has_one_lane(column, row, (@width, @height), @patch_shape)
   number = @patch_number(column, row)
   patch = @patches[number]
   pixels = @pixels_of(number)
+  prove patch.is_kept_in(pixels)
   lane: Lane = (row - patch.top) * @patch_shape.width + (column - patch.left)
   idle = pixels.idle(patch.packing, lane)
   Pixel { outcome: pixels.outcome(patch.packing, lane), active: patch.tally.issued - idle, idle }

@@ -41,6 +41,7 @@ simd fn Frame.draw_strip(self, row: Size, edit strip: [Color], subject: Subject)
     match subject {
       :image => {
         if patch.packing.only_color == Color {} and not patch.packing.has_stops() { continue }
+        prove patch.is_kept_in(@pixels_of(number))
         interleave(shown_colors(@pixels_of(number), patch.packing), edit by_lane)
       }
       :idle_by_pixel(most) => {
@@ -83,10 +84,25 @@ simd fn interleave(colors: Colors, edit by_lane: [Color]) {
 }
 
 inline fn shown_colors(pixels: PackedPixels, packing: Packing) -> Colors {
+  proved require pixels.has_patch(packing)
+  claim every warp: Warp, lanes: Mask {
+    if pixels.holds(packing, warp, lanes) {
+      every lane in 0..lane_count {
+        result.of(lane) == match warp.outcome(lane) {
+          :finished(color) => color
+          :runaway(_) => runaway_color
+          :bad_address(_) => bad_address_color
+        }
+      }
+    }
+  }
+
   if packing.has_stops() { colors_with_stops(pixels, packing) } else { pixels.colors(packing) }
 }
 
 fn colors_with_stops(pixels: PackedPixels, packing: Packing) -> Colors {
+  proved require pixels.has_patch(packing)
+
   Colors.by(lane => match pixels.outcome(packing, lane) {
     :finished(color) => color
     :runaway(_) => runaway_color

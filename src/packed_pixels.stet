@@ -138,6 +138,8 @@ pub fn PackedPixels.finish(edit self) {
 }
 
 pub fn PackedPixels.outcome(self, packing: Packing, lane: Lane) -> Outcome {
+  proved require @has_patch(packing)
+  claim never panics
   claim every warp: Warp, lanes: Mask {
     if @holds(packing, warp, lanes) { result == warp.outcome(lane) }
   }
@@ -151,6 +153,8 @@ pub fn PackedPixels.outcome(self, packing: Packing, lane: Lane) -> Outcome {
 }
 
 pub fn PackedPixels.idle(self, packing: Packing, lane: Lane) -> Int {
+  proved require @has_patch(packing)
+  claim never panics
   claim every warp: Warp, lanes: Mask {
     if @holds(packing, warp, lanes) and has(lanes, lane) {
       result == warp.issued - warp.steps[lane]
@@ -186,6 +190,8 @@ fn PackedPixels.planes_of_stops(self, packing: Packing) -> [Plane] {
 }
 
 fn number_in(planes: [Plane], lane: Lane) -> Int {
+  proved require any whole: Int { spells(planes, lane, whole) }
+  claim never panics
   claim every whole: Int {
     if spells(planes, lane, whole) { result == whole }
   }

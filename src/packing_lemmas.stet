@@ -19,6 +19,10 @@ pub spec fn PackedPixels.holds(self, packing: Packing, warp: Warp, lanes: Mask) 
     }
 }
 
+pub spec fn PackedPixels.has_patch(self, packing: Packing) -> Bool {
+  any warp: Warp, lanes: Mask { @holds(packing, warp, lanes) }
+}
+
 // Whether these planes start with all of the earlier ones.
 pub spec fn PackedPixels.extends(self, earlier: PackedPixels) -> Bool {
   earlier.planes.is_prefix_of(@planes)

@@ -1,0 +1,99 @@
+// How patches lie over a picture, for the frame's proofs. None of this is compiled.
+part of frame
+
+spec fn patch_count(size: (Side, Side), shape: PatchShape) -> Int {
+  size.0.ceil_div(shape.width) * size.1.ceil_div(shape.height)
+}
+
+// Whether this is the top left pixel of the patch that has this number, in reading order.
+spec fn is_corner(left: Int, top: Int, number: Int, size: (Side, Side), shape: PatchShape) -> Bool {
+  across = size.0.ceil_div(shape.width)
+  left == number % across * shape.width and top == number / across * shape.height
+}
+
+spec fn is_on_picture(
+  left: Int,
+  top: Int,
+  lane: Lane,
+  size: (Side, Side),
+  shape: PatchShape,
+) -> Bool {
+  left + lane % shape.width < size.0 and top + lane / shape.width < size.1
+}
+
+// Whether the patch is in its place, and its warp ran just the lanes that are on the picture.
+spec fn Patch.is_drawn(self, number: Int, size: (Side, Side), shape: PatchShape) -> Bool {
+  is_corner(@left, @top, number, size, shape)
+    and @drawn_by is some(ended)
+    and @tally.issued == ended.warp.issued
+    and every lane in 0..lane_count {
+      has(ended.lanes, lane) == is_on_picture(@left, @top, lane, size, shape)
+    }
+}
+
+spec fn Patch.is_kept_in(self, pixels: PackedPixels) -> Bool {
+  @drawn_by is some(ended) and pixels.holds(@packing, ended.warp, ended.lanes)
+}
+
+spec fn are_drawn(
+  patches: [Patch],
+  first: Int,
+  size: (Side, Side),
+  shape: PatchShape,
+  pixels: PackedPixels,
+) -> Bool {
+  every number, patch in patches {
+    patch.is_drawn(first + number, size, shape) and patch.is_kept_in(pixels)
+  }
+}
+
+proof fn earlier_patches_are_kept(
+  patches: [Patch],
+  first: Int,
+  size: (Side, Side),
+  shape: PatchShape,
+  earlier: PackedPixels,
+  later: PackedPixels,
+) {
+  require are_drawn(patches, first, size, shape, earlier), later.extends(earlier)
+  claim are_drawn(patches, first, size, shape, later)
+
+  prove every patch in patches { patch.is_kept_in(later) } by {
+    if patch.drawn_by is some(ended) {
+      later_patches_change_nothing(earlier, later, patch.packing, ended.warp, ended.lanes)
+    }
+  }
+}
+
+proof fn the_next_corner(left: Int, top: Int, number: Int, size: (Side, Side), shape: PatchShape) {
+  require 0 <= number < patch_count(size, shape), is_corner(left, top, number, size, shape)
+  claim 0 <= left < size.0 and 0 <= top < size.1
+  claim if left + shape.width < size.0 {
+    is_corner(left + shape.width, top, number + 1, size, shape)
+  } else {
+    is_corner(0, top + shape.height, number + 1, size, shape)
+  } by {
+    cases shape
+  }
+}
+
+proof fn a_pixel_has_one_lane(column: Int, row: Int, size: (Side, Side), shape: PatchShape) {
+  require 0 <= column < size.0, 0 <= row < size.1
+
+  spec across = size.0.ceil_div(shape.width)
+  spec number = row / shape.height * across + column / shape.width
+  spec lane = row % shape.height * shape.width + column % shape.width
+  claim 0 <= number < patch_count(size, shape)
+  claim number % across == column / shape.width and number / across == row / shape.height
+  claim 0 <= lane < lane_count
+      and lane % shape.width == column % shape.width
+      and lane / shape.width == row % shape.height by {
+    cases shape
+  }
+}
+
+proof fn whole_numbers_are_exact(corner: Int, offset: Int, side: Side) {
+  require 0 <= corner < 1 << 31, 0 <= offset < lane_count
+  claim F64(corner) + F64(offset) == F64(corner + offset)
+  claim (F64(corner) + F64(offset) < F64(side)) == (corner + offset < side)
+}
