@@ -7,6 +7,7 @@ import ./kernel { Kernel }
 import ./lane_file {
   Color, Colors, Lane, Mask, has, Surroundings, channel, lane_count, lanes_where, row_by,
 }
+import ./lane_model { Viewpoint }
 import ./packed_pixels { PackedPixels, Packing, later_patches_change_nothing }
 import ./picture { Picture, Side }
 import ./plan { Plan }
@@ -94,6 +95,16 @@ pub fn render(kernel: Kernel, width: Side, height: Side, options: Options = Opti
     and result.height == height
     and result.patch_shape == options.patch_shape
 
+  // Each lane kept to the step limit. If there was no plan, it ended exactly as it would have
+  // alone.
+  claim have_ended(
+    result.patches,
+    kernel,
+    (width, height),
+    options,
+    result.patches.size < fewest_to_plan,
+  )
+
   shape = options.patch_shape
   var patches = List.filled(width.ceil_div(shape.width) * height.ceil_div(shape.height), Patch {})
   batch_size = min(patches.size.ceil_div(batch_count), packed_pixels.max_patches)
@@ -132,6 +143,24 @@ pub fn render(kernel: Kernel, width: Side, height: Side, options: Options = Opti
     rendered.get(number / batch_size) is some(batch)
       and patch.is_drawn(number, (width, height), shape)
       and patch.is_kept_in(batch.pixels)
+  } by {
+    spec part = number / batch_size
+    prove part < rendered.size and bounds[part] <= number < bounds[part + 1]
+    prove identical(patches[bounds[part]..bounds[part + 1]][number - bounds[part]], patch)
+  }
+
+  prove every number in 0..rendered.size {
+    have_ended(
+      patches[bounds[number]..bounds[number + 1]],
+      kernel,
+      (width, height),
+      options,
+      plan.is_empty_for(kernel),
+    )
+  }
+
+  prove every number, patch in patches {
+    patch.has_ended(kernel, (width, height), options, plan.is_empty_for(kernel))
   } by {
     spec part = number / batch_size
     prove part < rendered.size and bounds[part] <= number < bounds[part + 1]
@@ -196,6 +225,7 @@ simd fn render_batch(
   proved require plan.follows(kernel),
     first + patches.size <= patch_count(size, options.patch_shape)
   claim terminates
+  claim have_ended(patches, kernel, size, options, plan.is_empty_for(kernel))
   claim result.is_balanced(kernel.branches.size)
   claim idle_at_branches(patches) == result.total.idle_at_branches
   claim are_drawn(patches, first, size, options.patch_shape, result.pixels)
@@ -223,6 +253,8 @@ simd fn render_batch(
     invariant batch.is_balanced(kernel.branches.size)
     invariant idle_at_branches(patches[..number]) == batch.total.idle_at_branches
     invariant are_drawn(patches[..number], first, size, shape, batch.pixels)
+    invariant have_ended(patches[..number], kernel, size, options, plan.is_empty_for(kernel))
+    invariant warp.file.fits(kernel, plan) and identical(around.table, options.table)
     invariant is_corner(left, top, first + number, size, shape)
     invariant around.width == F64(width) and around.height == F64(height)
 
@@ -235,6 +267,13 @@ simd fn render_batch(
 
     prove every lane in 0..lane_count {
       has(lanes, lane) == is_on_picture(left, top, lane, size, shape)
+    } by {
+      whole_numbers_are_exact(left, lane % shape.width, width)
+      whole_numbers_are_exact(top, lane / shape.width, height)
+    }
+
+    prove every lane in 0..lane_count {
+      identical(around.seen_by(lane), view_of(left, top, lane, size, options))
     } by {
       whole_numbers_are_exact(left, lane % shape.width, width)
       whole_numbers_are_exact(top, lane / shape.width, height)

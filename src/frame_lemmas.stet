@@ -47,6 +47,55 @@ spec fn are_drawn(
   }
 }
 
+// Returns what the lane that draws one of a patch's pixels should be told.
+spec fn view_of(
+  left: Size,
+  top: Size,
+  lane: Lane,
+  size: (Side, Side),
+  options: Options,
+) -> Viewpoint {
+  Viewpoint {
+    column: F64(left + lane % options.patch_shape.width),
+    row: F64(top + lane / options.patch_shape.width),
+    width: F64(size.0),
+    height: F64(size.1),
+    table: options.table,
+  }
+}
+
+// Whether each lane that had a pixel came to a proper end, which if asked is the one it would
+// alone.
+spec fn Patch.has_ended(
+  self,
+  kernel: Kernel,
+  size: (Side, Side),
+  options: Options,
+  as_alone: Bool,
+) -> Bool {
+  @drawn_by is some(ended)
+    and ended.warp.is_within(options.step_limit)
+    and every lane in 0..lane_count {
+      if has(ended.lanes, lane) {
+        view = view_of(@left, @top, lane, size, options)
+        ended.warp.has_ended(lane, kernel.code.size, options.step_limit)
+          and if as_alone {
+            ended.warp.has_ended_as_alone(lane, kernel, view, options.step_limit)
+          }
+      }
+    }
+}
+
+spec fn have_ended(
+  patches: [Patch],
+  kernel: Kernel,
+  size: (Side, Side),
+  options: Options,
+  as_alone: Bool,
+) -> Bool {
+  every patch in patches { patch.has_ended(kernel, size, options, as_alone) }
+}
+
 proof fn earlier_patches_are_kept(
   patches: [Patch],
   first: Int,
@@ -94,6 +143,6 @@ proof fn a_pixel_has_one_lane(column: Int, row: Int, size: (Side, Side), shape: 
 
 proof fn whole_numbers_are_exact(corner: Int, offset: Int, side: Side) {
   require 0 <= corner < 1 << 31, 0 <= offset < lane_count
-  claim F64(corner) + F64(offset) == F64(corner + offset)
+  claim identical(F64(corner) + F64(offset), F64(corner + offset))
   claim (F64(corner) + F64(offset) < F64(side)) == (corner + offset < side)
 }

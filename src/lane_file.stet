@@ -3,7 +3,9 @@ part escape_loop, lane_lemmas, lane_memory, plan_runner
 
 import cpu/simd512
 import ./kernel { Kernel, Position }
-import ./lane_model { LaneState, Viewpoint, binary_value, brightness, cell_named, unary_value }
+import ./lane_model {
+  LaneState, Viewpoint, binary_value, brightness, cell_named, new_lane, unary_value,
+}
 import ./operations { Binary, Input, Operation, Unary }
 import ./plan { Counter, EscapeLoop, Exit, Op, OpNumber, Plan, Square, the_next_ops_stay_before }
 import ./tally { BranchTally, idle_of }
@@ -95,6 +97,10 @@ pub type LaneFile {
   pub readonly colors: Colors,
 }
 
+pub spec fn LaneFile.fits(self, kernel: Kernel, plan: Plan) -> Bool {
+  @registers.size == plan.row_count and @memory.size == kernel.memory_size
+}
+
 // Returns one lane's share of the file.
 pub spec fn LaneFile.state_of(self, lane: Lane) -> LaneState {
   LaneState {
@@ -134,8 +140,28 @@ pub fn LaneFile.new(register_count: Size, memory_size: Size) -> LaneFile {
 
 // Readies the file for a patch, by giving each lane its place and forgetting the last one's work.
 pub inline fn LaneFile.start(edit self, plan: Plan, around: Surroundings) {
+  claim @registers.size == (old @registers).size and @memory.size == (old @memory).size
+  claim every kernel: Kernel {
+    if plan.is_empty_for(kernel) and @fits(kernel, plan) {
+      every lane in 0..lane_count {
+        identical(@state_of(lane), new_lane(kernel, around.seen_by(lane)).state)
+      }
+    }
+  }
+
   (@registers[plan.columns], @registers[plan.rows]) = (around.columns, around.rows)
-  for slot in plan.cleared { @registers[slot] = zeros }
+  spec placed = @registers
+  for done, slot in plan.cleared {
+    invariant @registers.size == placed.size and every row in 0..placed.size {
+      identical(
+        @registers[row],
+        if plan.cleared[..done].any(each => each == row) { zeros } else { placed[row] },
+      )
+    }
+
+    @registers[slot] = zeros
+  }
+
   @memory.fill(zeros)
   @colors = Colors.all(Color {})
 }

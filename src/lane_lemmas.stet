@@ -74,3 +74,10 @@ proof fn part_is_smaller(some_lanes: Mask, whole: Mask) {
   require (some_lanes & ~whole) == 0, some_lanes != 0
   claim 1 <= some_lanes.count_ones() <= whole.count_ones() - Int(some_lanes != whole)
 }
+
+pub proof fn masked_lanes_keep_their_state(now: LaneFile, before: LaneFile, mask: Mask) {
+  require now.differs_only_in(mask, before)
+  claim every lane in 0..lane_count {
+    has(mask, lane) or identical(now.state_of(lane), before.state_of(lane))
+  }
+}

@@ -1,8 +1,9 @@
 // What an operation does in one lane that runs alone, with no mask. The claims about thirty-two
 // lanes are stated in these terms. None of this is compiled, and it calls none of the processor's
 // code.
-part op_model
+part kernel_model, op_model
 
+import ./kernel { Kernel }
 import ./lane_file { Color }
 import ./operations { Binary, Input, Operation, Unary }
 import ./plan { Action, Op, Square }

@@ -159,6 +159,17 @@ pub data Plan {
   rows: Slot,
 } where every op in ops { op.is_within(row_count) }
 
+// Whether the plan leaves every instruction to the warp, and starts every register at 0.
+pub spec fn Plan.is_empty_for(self, kernel: Kernel) -> Bool {
+  count = kernel.register_count
+  @ops.is_empty()
+    and @row_count == count + 2
+    and @columns == count
+    and @rows == count + 1
+    and @cleared.size == count
+    and every number, slot in @cleared { slot == number }
+}
+
 pub fn Op.is_within(self, row_count: Size) -> Bool {
   @to < row_count and @a < row_count and @b < row_count and @c < row_count and @d < row_count
 }

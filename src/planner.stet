@@ -73,7 +73,7 @@ type Planner {
 
 // With no ops, the warp runs every instruction by itself, and so writes every register.
 pub fn empty_plan(kernel: Kernel) -> Plan {
-  claim result.follows(kernel)
+  claim result.follows(kernel) and result.is_empty_for(kernel)
 
   count = kernel.register_count
   Plan {

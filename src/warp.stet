@@ -3,7 +3,7 @@
 // When the active lanes disagree at a branch, those for which it's true run first, and the others
 // are parked on a stack. At the branch's rejoin point the two groups trade places, and when the
 // second gets there too, they run on as one.
-part warp_blame, warp_lemmas, warp_rejoining
+part warp_alone, warp_blame, warp_lemmas, warp_rejoining
 
 import masks
 import cpu/simd512
@@ -15,7 +15,9 @@ import ./kernel {
 import ./post_dominators { nowhere }
 import ./lane_file {
   Aim, Color, Departure, Lane, LaneFile, Mask, Passes, Surroundings, all_lanes, has, lane_count,
+  masked_lanes_keep_their_state,
 }
+import ./lane_model { LaneState, LoneLane, Viewpoint, new_lane, steps_add_up }
 import ./plan { EscapeLoop, Exit, OpNumber, Plan, a_loop_stays_before }
 import ./tally { BranchTally, Tally, idle_of }
 
@@ -82,6 +84,8 @@ pub type Warp {
 
 // Returns a warp that can run this plan on one patch after another, in a picture of one size.
 pub simd fn Warp.new(kernel: Kernel, plan: Plan, around: Surroundings) -> Warp {
+  claim result.file.fits(kernel, plan)
+
   var file = LaneFile.new(plan.row_count, kernel.memory_size)
   for operation in plan.setup { _ = file.execute(operation, all_lanes, around) }
   Warp { file }
@@ -101,8 +105,9 @@ pub simd fn Warp.run(
   edit branches: [BranchTally],
 ) {
   require branches.size == kernel.branches.size
-  proved require plan.follows(kernel)
+  proved require plan.follows(kernel), @file.fits(kernel, plan)
   claim terminates
+  claim @file.fits(kernel, plan)
   claim @is_over() and @is_within(step_limit)
 
   // A lane has finished only if it got to the kernel's end, and run away only if it used every
@@ -118,13 +123,23 @@ pub simd fn Warp.run(
 
   claim idle_of(branches).sum() == idle_of(old branches).sum() + @idle_at_branches
 
-  @start(plan, lanes, around)
+  // With no ops to run, each lane ends exactly as it would alone.
+  claim if plan.is_empty_for(kernel) {
+    every lane in 0..lane_count {
+      if has(lanes, lane) {
+        @has_ended_as_alone(lane, kernel, around.seen_by(lane), step_limit)
+      }
+    }
+  }
+
+  @start(proof_only(kernel), plan, lanes, around)
   proof lanes_finish_at_the_end(kernel, 0)
   spec started = self
   loop {
     // Each pass runs an instruction, stops a lane, ends one side of a split, or leaves a trace.
     invariant @has_steps_to_leave(kernel, plan, step_limit) and @is_on_course(kernel, plan)
-    invariant @accounts_for(lanes, step_limit)
+    invariant @accounts_for(lanes, kernel, step_limit) and @file.fits(kernel, plan)
+    invariant if plan.is_empty_for(kernel) { @is_as_alone(lanes, kernel, around) }
     invariant @has_charged(started, idle_of(branches), idle_of(old branches))
     decreases (
       32 * step_limit - @steps.sum(),
@@ -136,7 +151,11 @@ pub simd fn Warp.run(
     proof sum_bounds(@steps, steps => steps, 0, step_limit)
     rejoin = @splits.last()?.rejoin else kernel.code.size
     if @active != 0 and @at != :instruction(rejoin) {
+      spec before = self
       @advance(kernel, plan, around, rejoin, step_limit, edit branches)
+      prove if plan.is_empty_for(kernel) { @is_as_alone(lanes, kernel, around) } by {
+        runs_add_up(before, self, lanes, kernel, around)
+      }
     } else if @splits.is_empty() {
       return
     } else {
@@ -145,7 +164,16 @@ pub simd fn Warp.run(
   }
 }
 
-inline fn Warp.start(edit self, plan: Plan, lanes: Mask, around: Surroundings) {
+inline fn Warp.start(
+  edit self,
+  kernel: ProofOnly<Kernel>,
+  plan: Plan,
+  lanes: Mask,
+  around: Surroundings,
+) {
+  proved require @file.fits(kernel, plan)
+  claim @file.fits(kernel, plan)
+  claim if plan.is_empty_for(kernel) { @is_as_alone(lanes, kernel, around) }
   claim @splits.is_empty()
     and @at == :instruction(0)
     and @active == lanes
@@ -171,7 +199,7 @@ pub fn Warp.outcome(self, lane: Lane) -> Outcome {
 pub spec fn Warp.has_ended(self, lane: Lane, end: Position, step_limit: Int) -> Bool {
   match @outcome(lane) {
     :finished(_) => @place_of(lane) == Place.instruction(end)
-    :runaway(_) => @steps[lane] == step_limit
+    :runaway(at) => @steps[lane] == step_limit and at < end
     :bad_address(_) => has(@stopped, lane)
   }
 }
@@ -221,13 +249,14 @@ inline fn Warp.advance(
   proved require plan.follows(kernel), @active != 0, @at != :instruction(rejoin)
   proved require @has_steps_to_leave(kernel, plan, step_limit)
   proved require @is_on_course(kernel, plan), rejoin == next_rejoin(kernel, @splits)
-  claim @has_lost_no_lane(old self, step_limit)
+  claim @has_lost_no_lane(old self, kernel, step_limit)
   claim terminates
   claim @is_on_course(kernel, plan)
   claim @has_steps_to_leave(kernel, plan, step_limit)
   claim @has_progressed(old self)
   claim @file.differs_only_in(old @active, old @file)
   claim @has_charged(old self, idle_of(branches), idle_of(old branches))
+  claim if plan.ops.is_empty() { @has_run_as_alone(old self, kernel, around) }
 
   allowance = @allowance(step_limit)
   prove is_place(kernel, plan, @at) and reach_of(plan, @at) <= allowance by {
@@ -251,6 +280,29 @@ inline fn Warp.advance(
   prove @steps.sum() >= (old @steps).sum() + issued by { prove @active.count_ones() >= 1 }
 
   @resume(kernel, plan, pause, proof_only(rejoin), step_limit, allowance - issued, edit branches)
+  prove if plan.ops.is_empty() { @has_run_as_alone(old self, kernel, around) } by {
+    prove old @at is :instruction(_)
+    prove pause.is_as_alone(
+      kernel,
+      around,
+      old @active,
+      position_of(plan, old @at),
+      old @file,
+      @file,
+      issued,
+    )
+    prove @has_lost_no_lane(old self, kernel, step_limit)
+    a_stretch_is_as_alone(
+      old self,
+      self,
+      kernel,
+      around,
+      pause,
+      position_of(plan, old @at),
+      issued,
+      step_limit,
+    )
+  }
 }
 
 // Changes the mask as the pause asks. Each active lane can still run `allowance` instructions.
@@ -276,7 +328,7 @@ inline fn Warp.resume(
   proved require @is_on_course(kernel, plan), @active != 0, rejoin == next_rejoin(kernel, @splits)
   proved require pause.is_before(kernel, plan, position_of(plan, @at), rejoin)
   proved require allowance >= 0
-  claim @has_lost_no_lane(old self, step_limit)
+  claim @has_lost_no_lane(old self, kernel, step_limit)
   claim terminates
   claim @is_on_course(kernel, plan)
   claim @has_steps_to_leave(kernel, plan, step_limit)
@@ -287,9 +339,18 @@ inline fn Warp.resume(
     @steps == old @steps and @stopped.count_ones() > (old @stopped).count_ones()
   }
 
+  claim if pause is not :repeating(_, _) {
+    identical(@file, old @file) and @steps == old @steps and every lane in 0..lane_count {
+      if has(old @active, lane) {
+        identical(@as_lone(lane), pause.as_lone(lane, @file.state_of(lane)))
+      }
+    }
+  }
+
   claim @has_charged(old self, idle_of(branches), idle_of(old branches))
 
   proof the_goal_is_the_next_rejoin(kernel, plan, @splits)
+  proof lanes_finish_at_the_end(kernel, goal(kernel, @splits))
   match pause {
     :arrived(at) => @go_to(:instruction(at))
     :out_of_steps(at) => {
@@ -485,11 +546,13 @@ simd fn Warp.run_singly(
   claim result.1.is_sound(kernel, plan, @active, rejoin, allowance - result.0)
   claim result.0 > 0 or from == rejoin or result.1 is :out_of_steps(_)
   claim idle_of(branches) == idle_of(old branches)
+  claim result.1.is_as_alone(kernel, around, @active, from, old @file, @file, result.0)
 
   simd512.enable()
   var at = from, issued: Size = 0
   while at != rejoin and (issued == 0 or plan.entries[at] is none) {
     invariant at <= kernel.code.size and issued <= allowance and (issued > 0 or at == from)
+    invariant Pause.arrived(at).is_as_alone(kernel, around, @active, from, old @file, @file, issued)
     invariant kernel.stays_before(from, at, rejoin) and idle_of(branches) == idle_of(old branches)
     decreases allowance - issued
 

@@ -100,7 +100,7 @@ spec fn Pause.is_sound(
 ) -> Bool {
   match self {
     :arrived(at) => can_leave(kernel, plan, Place.instruction(at), steps_left)
-    :out_of_steps(at) => at <= kernel.code.size and steps_left == 0
+    :out_of_steps(at) => at <= kernel.code.size and at != rejoin and steps_left == 0
     :faulted(lanes, _, next) => (lanes & ~active) == 0 and can_leave(kernel, plan, next, steps_left)
     :disagreed(index, true_lanes, if_true, if_false) => {
       (true_lanes & ~active) == 0
@@ -137,19 +137,23 @@ spec fn Warp.has_looped(self, before: Warp, exit: Place, most_steps: Int) -> Boo
 }
 
 // Whether each of these lanes is somewhere or was stopped, and each runaway has used all its steps.
-spec fn Warp.accounts_for(self, lanes: Mask, step_limit: Int) -> Bool {
+spec fn Warp.accounts_for(self, lanes: Mask, kernel: Kernel, step_limit: Int) -> Bool {
   every lane in 0..lane_count {
     (if has(lanes, lane) { @place_of(lane) is not none or @stops[lane] is not none })
-      and if @stops[lane] is some(:runaway(_)) { @steps[lane] == step_limit }
+      and if @stops[lane] is some(:runaway(at)) {
+        @steps[lane] == step_limit and at < kernel.code.size
+      }
   }
 }
 
 // Whether each lane that was active is somewhere or was stopped, and the others are as they were.
-spec fn Warp.has_lost_no_lane(self, before: Warp, step_limit: Int) -> Bool {
+spec fn Warp.has_lost_no_lane(self, before: Warp, kernel: Kernel, step_limit: Int) -> Bool {
   every lane in 0..lane_count {
     if has(before.active, lane) {
       (@place_of(lane) is not none or @stops[lane] is not none)
-        and if @stops[lane] is some(:runaway(_)) { @steps[lane] == step_limit }
+        and if @stops[lane] is some(:runaway(at)) {
+          @steps[lane] == step_limit and at < kernel.code.size
+        }
     } else {
       @place_of(lane) == before.place_of(lane)
         and @stops[lane] == before.stops[lane]
