@@ -7,7 +7,9 @@ import ./lane_model {
   LaneState, Viewpoint, binary_value, brightness, cell_named, new_lane, unary_value,
 }
 import ./operations { Binary, Input, Operation, Unary }
-import ./plan { Counter, EscapeLoop, Exit, Op, OpNumber, Plan, Square, the_next_ops_stay_before }
+import ./plan {
+  Counter, EscapeLoop, Exit, Op, OpNumber, Plan, Slot, Square, the_next_ops_stay_before,
+}
 import ./tally { BranchTally, idle_of }
 
 pub const lane_count = 32
@@ -225,6 +227,8 @@ inline fn LaneFile.write(edit self, to: Size, values: Row, active: Mask) {
     }
   }
 
+  claim @keeps_rows_but(to, old self)
+
   blend(edit @registers[to], values, active)
 }
 
@@ -241,6 +245,8 @@ inline fn LaneFile.paint(edit self, red: Size, green: Size, blue: Size, active: 
       identical(@state_of(lane), (old self).state_of(lane).painted(red, green, blue))
     }
   }
+
+  claim identical(@registers, old @registers)
 
   paint_plane(edit @colors.reds, @registers[red], active)
   paint_plane(edit @colors.greens, @registers[green], active)

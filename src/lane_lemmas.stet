@@ -81,3 +81,99 @@ pub proof fn masked_lanes_keep_their_state(now: LaneFile, before: LaneFile, mask
     has(mask, lane) or identical(now.state_of(lane), before.state_of(lane))
   }
 }
+
+// Whole numbers of this size add up exactly.
+proof fn a_group_names_one_cell(cell: Int, lanes: Mask, addresses: Row, offset: i32, count: Size) {
+  require is_group(cell, lanes, addresses), 0 <= cell + offset < count
+  claim every lane in 0..lane_count {
+    if has(lanes, lane) {
+      cell_named(addresses[lane] + F64(offset), count) == cell + offset
+    }
+  } by {
+    prove addresses[lane] + F64(offset) == F64(cell) + F64(offset)
+    prove F64(cell) + F64(offset) == F64(cell + offset)
+    prove (addresses[lane] + F64(offset)).to_int() == cell + offset
+  }
+}
+
+proof fn scattering_stores(
+  now: LaneFile,
+  before: LaneFile,
+  address: Size,
+  from: Size,
+  offset: i32,
+  addresses: Row,
+  active: Mask,
+  bad: Mask,
+) {
+  require address < before.registers.size, from < before.registers.size
+  require identical(now.registers, before.registers), now.colors == before.colors
+  require every lane in 0..lane_count {
+    identical(addresses[lane], before.registers[address][lane] + F64(offset))
+  }
+
+  require has_scattered(now.memory, before.memory, addresses, active, before.registers[from], bad)
+  claim now.differs_only_in(active, before)
+    and now.has_stored(before, address, from, offset, active, bad)
+}
+
+spec fn LaneFile.keeps_rows_but(self, written: Int, before: LaneFile) -> Bool {
+  @registers.size == before.registers.size and every row in 0..@registers.size {
+    row == written or identical(@registers[row], before.registers[row])
+  }
+}
+
+spec fn LaneFile.keeps_rows(self, before: LaneFile, op: Op) -> Bool {
+  @registers.size == before.registers.size and every row: Slot {
+    row >= @registers.size or op.may_write(row) or identical(@registers[row], before.registers[row])
+  }
+}
+
+proof fn a_group_is_scattered(
+  now: [Row],
+  midway: [Row],
+  before: [Row],
+  addresses: Row,
+  done: Mask,
+  values: Row,
+  cell: Int,
+  group: Mask,
+) {
+  require has_scattered(midway, before, addresses, done, values, 0),
+    0 <= cell < midway.size,
+    now.size == midway.size
+  require every row in 0..now.size { row == cell or identical(now[row], midway[row]) }
+  require every lane in 0..lane_count {
+    if has(group, lane) {
+      cell_named(addresses[lane], now.size) == cell and identical(now[cell][lane], values[lane])
+    } else {
+      identical(now[cell][lane], midway[cell][lane])
+    }
+  }
+
+  claim has_scattered(now, before, addresses, done | group, values, 0)
+
+  prove every lane in 0..lane_count {
+    has(done | group, lane) == (has(done, lane) or has(group, lane))
+  }
+}
+
+// Lanes that have stored their values already just store them again.
+proof fn scattering_again(
+  now: [Row],
+  midway: [Row],
+  before: [Row],
+  addresses: Row,
+  done: Mask,
+  active: Mask,
+  values: Row,
+  bad: Mask,
+) {
+  require (done & ~active) == 0, has_scattered(midway, before, addresses, done, values, 0)
+  require has_scattered(now, midway, addresses, active, values, bad)
+  claim has_scattered(now, before, addresses, active, values, bad)
+
+  prove every lane in 0..lane_count {
+    if has(done, lane) { has(active, lane) }
+  }
+}

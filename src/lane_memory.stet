@@ -19,12 +19,50 @@ const no_cell = -(1 << 32)
 
 pub fn Aim.new() -> Aim { Aim {} }
 
+// Whether each active lane is in a group, and each group's cell is the address of all its lanes. An
+// aim that's been forgotten says nothing.
+spec fn Aim.describes(self, addresses: Row, active: Mask) -> Bool {
+  opaque
+
+  (@only_cell == no_cell or is_group(@only_cell, active, addresses))
+    and (every group in 0..@count { is_group(@cells[group], @lanes[group], addresses) })
+    and (@count == 0 or every lane in 0..lane_count {
+      if has(active, lane) {
+        any group in 0..@count { has(@lanes[group], lane) }
+      }
+    })
+}
+
+spec fn is_group(cell: Int, lanes: Mask, addresses: Row) -> Bool {
+  0 <= cell <= 1 << 48 and every lane in 0..lane_count {
+    if has(lanes, lane) { addresses[lane] == F64(cell) }
+  }
+}
+
+spec fn LaneFile.is_aimed(self, aim: Aim, slot: Int, active: Mask) -> Bool {
+  if @registers.get(slot) is some(addresses) { aim.describes(addresses, active) }
+}
+
 inline fn Aim.forget(edit self) { (@only_cell, @count) = (no_cell, 0) }
 
 inline fn Aim.regroup(edit self, addresses: Row, active: Mask, memory_size: Size) {
+  proved require memory_size <= 1 << 48
+  claim @describes(addresses, active)
+
   @forget()
   var left = active, count: Size = 0
   while left != 0 {
+    invariant @only_cell == no_cell
+      and @count == 0
+      and count <= max_groups
+      and (left & ~active) == 0
+    invariant every group in 0..count { is_group(@cells[group], @lanes[group], addresses) }
+    invariant every lane in 0..lane_count {
+      if has(active & ~left, lane) {
+        any group in 0..count { has(@lanes[group], lane) }
+      }
+    }
+
     decreases max_groups - count
 
     address = addresses[left.trailing_zeros()]
@@ -38,6 +76,7 @@ inline fn Aim.regroup(edit self, addresses: Row, active: Mask, memory_size: Size
     }
 
     (@cells[count], @lanes[count]) = (cell, lanes)
+    prove @lanes[count] == lanes and is_group(cell, lanes, addresses)
     (left, count) = (left & ~lanes, count + 1)
   }
 
@@ -46,15 +85,35 @@ inline fn Aim.regroup(edit self, addresses: Row, active: Mask, memory_size: Size
 
 // This and the next go lane by lane if any address is bad, and return the lanes that have one.
 inline fn LaneFile.load_aimed(edit self, op: Op, offset: i32, aim: Aim, active: Mask) -> Mask {
+  require op.is_within(@registers.size)
+  proved require @is_aimed(aim, op.a, active)
   claim @differs_only_in(active, old self) and (result & ~active) == 0
+  claim @has_loaded(old self, op.to, op.a, offset, active, result)
+  claim @keeps_rows_but(op.to, old self)
 
+  spec addresses = @registers[op.a]
   if 0 <= aim.only_cell + offset < @memory.size {
+    proof a_group_names_one_cell(aim.only_cell, active, addresses, offset, @memory.size)
     @write(op.to, @memory[aim.only_cell + offset], active)
     return 0
   }
 
   var values = zeros, moved: Size = 0
   while moved < aim.count and @memory.get(aim.cells[moved] + offset) is some(row) {
+    invariant moved <= aim.count and every lane in 0..lane_count {
+      if any group in 0..moved { has(aim.lanes[group], lane) } {
+        cell_named(addresses[lane] + F64(offset), @memory.size) is some(cell)
+          and identical(values[lane], @memory[cell][lane])
+      }
+    }
+
+    proof a_group_names_one_cell(
+      aim.cells[moved],
+      aim.lanes[moved],
+      addresses,
+      offset,
+      @memory.size,
+    )
     blend_group(edit values, row, aim.lanes[moved])
     moved += 1
   }
@@ -65,30 +124,81 @@ inline fn LaneFile.load_aimed(edit self, op: Op, offset: i32, aim: Aim, active: 
 }
 
 inline fn LaneFile.store_aimed(edit self, op: Op, offset: i32, aim: Aim, active: Mask) -> Mask {
+  require op.is_within(@registers.size)
+  proved require @is_aimed(aim, op.a, active)
   claim @differs_only_in(active, old self) and (result & ~active) == 0
+  claim @has_stored(old self, op.a, op.b, offset, active, result)
+  claim identical(@registers, old @registers)
 
+  spec addresses = plus(@registers[op.a], offset)
+  spec values = @registers[op.b]
   if 0 <= aim.only_cell + offset < @memory.size {
+    proof a_group_names_one_cell(aim.only_cell, active, @registers[op.a], offset, @memory.size)
     blend(edit @memory[aim.only_cell + offset], @registers[op.b], active)
+    prove has_scattered(@memory, old @memory, addresses, active, values, 0)
+    proof scattering_stores(self, old self, op.a, op.b, offset, addresses, active, 0)
     return 0
   }
 
   var moved: Size = 0
+  spec var done: Mask = 0
   while moved < aim.count and 0 <= aim.cells[moved] + offset < @memory.size {
+    invariant moved <= aim.count and (done & ~active) == 0
+    invariant has_scattered(@memory, old @memory, addresses, done, values, 0)
+    invariant every group in 0..moved { (active & aim.lanes[group] & ~done) == 0 }
+
+    proof a_group_names_one_cell(
+      aim.cells[moved],
+      aim.lanes[moved],
+      @registers[op.a],
+      offset,
+      @memory.size,
+    )
+    spec before = @memory
     blend_group(
       edit @memory[aim.cells[moved] + offset],
       @registers[op.b],
       active & aim.lanes[moved],
     )
+    proof a_group_is_scattered(
+      @memory,
+      before,
+      old @memory,
+      addresses,
+      done,
+      values,
+      aim.cells[moved] + offset,
+      active & aim.lanes[moved],
+    )
+    spec done |= active & aim.lanes[moved]
     moved += 1
   }
 
-  if moved == 0 or moved < aim.count { @store(op.a, op.b, active, offset) } else { 0 }
+  prove if 0 < moved == aim.count { done == active } by {
+    prove every lane in 0..lane_count {
+      if has(active, lane) { has(done, lane) }
+    }
+  }
+
+  spec midway = @memory
+  var faulted: Mask = 0
+  if moved == 0 or moved < aim.count {
+    faulted = @store(op.a, op.b, active, offset)
+    prove identical(plus(@registers[op.a], offset), addresses)
+      and identical(@registers[op.b], values)
+    proof scattering_again(@memory, midway, old @memory, addresses, done, active, values, faulted)
+  }
+
+  prove has_scattered(@memory, old @memory, addresses, active, values, faulted)
+  proof scattering_stores(self, old self, op.a, op.b, offset, addresses, active, faulted)
+  faulted
 }
 
 // This and the next two return the lanes whose address is bad.
 simd fn LaneFile.load(edit self, to: Size, address: Size, active: Mask, offset: i32 = 0) -> Mask {
   claim @differs_only_in(active, old self) and (result & ~active) == 0
   claim @has_loaded(old self, to, address, offset, active, result)
+  claim @keeps_rows_but(to, old self)
 
   addresses = plus(@registers[address], offset)
   gather(edit @registers[to], addresses, active, @memory.size, (lane, cell) => @memory[cell][lane])
@@ -103,6 +213,17 @@ simd fn LaneFile.store(
 ) -> Mask {
   claim @differs_only_in(active, old self) and (result & ~active) == 0
   claim @has_stored(old self, address, from, offset, active, result)
+  claim identical(@registers, old @registers) and @colors == old @colors
+  claim address < @registers.size
+    and from < @registers.size
+    and has_scattered(
+      @memory,
+      old @memory,
+      plus(@registers[address], offset),
+      active,
+      @registers[from],
+      result,
+    )
 
   scatter(edit @memory, plus(@registers[address], offset), active, @registers[from])
 }
@@ -116,6 +237,8 @@ simd fn LaneFile.look_up(edit self, to: Size, address: Size, active: Mask, table
         and has(result, lane) == (cell_named(before.register(address), table.size) is none)
     }
   }
+
+  claim @keeps_rows_but(to, old self)
 
   addresses = copy @registers[address]
   gather(edit @registers[to], addresses, active, table.size, (_, cell) => table[cell])
@@ -160,7 +283,11 @@ spec fn LaneFile.has_stored(
   }
 }
 
-inline fn plus(addresses: Row, offset: i32) -> Row { row_by(lane => addresses[lane] + F64(offset)) }
+inline fn plus(addresses: Row, offset: i32) -> Row {
+  claim every lane in 0..lane_count { identical(result[lane], addresses[lane] + F64(offset)) }
+
+  row_by(lane => addresses[lane] + F64(offset))
+}
 
 // Gives each active lane the value of its cell, and returns the lanes whose address names none.
 inline fn gather(
@@ -250,6 +377,10 @@ inline fn cell_at(address: F64, size: Size) -> Size? {
 
 // This is `blend` for a mask that's used only once, and spelled so that it's quick to unpack.
 inline fn blend_group(edit row: Row, values: Row, lanes: Mask) {
+  claim every lane in 0..lane_count {
+    identical(row[lane], if has(lanes, lane) { values[lane] } else { (old row)[lane] })
+  }
+
   for lane in 0..lane_count {
     row[lane] = if (lanes & (u32(1) << lane)) != 0 { values[lane] } else { row[lane] }
   }

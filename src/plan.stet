@@ -125,7 +125,12 @@ pub data Entry { op: OpNumber, reach: Steps }
 
 // Where in the kernel the lanes that come to an op are, and how many instructions they can still
 // run in that trace. Only the plan's check and the proofs read these.
-pub data Landmark { at: Position = 0, reach: Steps = 0 }
+pub data Landmark {
+  at: Position = 0,
+  reach: Steps = 0,
+  // The row whose addresses the lanes have been grouped by, if it's unchanged.
+  aimed: Slot? = none,
+}
 
 // A loop that replaces x + y i with its square plus c + d i, until its norm passes the radius.
 pub data EscapeLoop {
@@ -182,6 +187,20 @@ pub fn Op.of(action: Action, to: Slot, reads: [Slot]) -> Op {
 // Returns the rows that a computing op writes, which may be the same one twice.
 pub fn Op.written(self) -> [Slot; 2] {
   [@to, if @action is :square(_) { @b } else { @to }]
+}
+
+pub fn Op.may_write(self, slot: Slot) -> Bool {
+  match @action {
+    :square(_) => slot == @a or slot == @b
+    :paint | :aim | :store(_) | :and_less | :and_norm_less => false
+    else => slot == @to
+  }
+}
+
+// Returns the row that the lanes are grouped by after this op. A branch may change the lanes.
+pub fn Op.aim_after(self, aimed: Slot?) -> Slot? {
+  if @action is :aim { return @a }
+  if @action.exit() is none and aimed is some(slot) and not @may_write(slot) { slot } else { none }
 }
 
 pub fn Op.reads(self, slot: Slot) -> Bool { @a == slot or @b == slot or @c == slot or @d == slot }

@@ -28,6 +28,7 @@ type Slip =
   | swapped_sides
   | miscounted_branch
   | misplaced_fault
+  | missing_aim
   | short_reach
   | short_pass
   | early_exit
@@ -37,6 +38,7 @@ test "a plan that miscounts or misdirects its lanes is refused" {
   slip = each(Slip.all)
   var plan = plan_of(sample())
   for edit op in plan.ops {
+    if slip is :missing_aim and op.action is :aim { op.action = :paint }
     match edit op.action {
       :jump(link) if slip is :miscounted_jump => link.steps += 1
       :jump(link) if slip is :misdirected_jump => link.to = 0

@@ -1,7 +1,8 @@
 // Checks that a plan takes lanes the way that its kernel would, and counts each instruction once.
 //
 // Nothing is proved about how the planner gets there. Every plan has to pass this check, and the
-// proofs about the warp start from it. It doesn't look at what the ops compute.
+// proofs about the warp start from it. It doesn't look at what the ops compute, except that
+// a load or a store has to use the addresses that the lanes were last grouped by.
 part of plan
 
 pub fn Plan.follows(self, kernel: Kernel) -> Bool {
@@ -23,7 +24,7 @@ pub fn Plan.is_head(self, at: Position) -> Bool {
 pub fn Plan.entry_follows(self, at: Position) -> Bool {
   some(some(entry)) = @entries.get(at) else return true
   some(landmark) = @landmarks.get(entry.op) else return false
-  landmark.at == at and landmark.reach == entry.reach and entry.reach > 0
+  landmark.at == at and landmark.reach == entry.reach and entry.reach > 0 and landmark.aimed is none
 }
 
 pub fn Plan.op_follows(self, kernel: Kernel, number: Size) -> Bool {
@@ -41,7 +42,8 @@ pub fn Plan.op_follows(self, kernel: Kernel, number: Size) -> Bool {
   }
 
   some(next) = @landmarks.get(number + 1) else return false
-  if here.reach != steps + next.reach { return false }
+  if here.reach != steps + next.reach or next.aimed != op.aim_after(here.aimed) { return false }
+  if op.action is :load(_) | :store(_) and here.aimed != op.a { return false }
   if steps == 0 { return next.at == here.at and not op.action.can_pause() }
   if next.reach > 0 and @is_head(next.at) { return false }
 
@@ -76,6 +78,7 @@ pub fn Plan.exit_follows(
     (kernel.branches.get(exit.branch), @landmarks.get(exit.ops)) else return false
   branch.at == at
     and leaving.reach == 0
+    and leaving.aimed is none
     and if exit.flip == 0 {
       leaving.at == branch.if_true and staying_at == branch.if_false
     } else {

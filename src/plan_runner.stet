@@ -88,11 +88,13 @@ pub simd fn LaneFile.run_ops(
   simd512.enable()
   var run = Run { next: first, active }
   aim.forget()
+  prove every addresses: Row { aim.describes(addresses, active) }
   loop {
     invariant @differs_only_in(active, old self) and idle_of(branches) == idle_of(old branches)
     invariant run.next < plan.ops.size and 0 <= run.issued <= allowance - plan.reach_at(run.next)
     invariant plan.reach_at(run.next) == 0 or plan.position_at(run.next) != rejoin
     invariant kernel.stays_before(plan.position_at(first), plan.position_at(run.next), rejoin)
+    invariant if plan.landmarks[run.next].aimed is some(slot) { @is_aimed(aim, slot, active) }
     invariant run.issued > 0 or plan.reach_at(first) == 0 or plan.reach_at(run.next) > 0
 
     // Each op counts a step, or enters a trace that has some to count, or leads to the next op.
@@ -198,6 +200,8 @@ inline fn LaneFile.calculate(edit self, op: Op, active: Mask) {
     cases op.action
   }
 
+  claim @keeps_rows(old self, op)
+
   match op.action {
     :same => @unary(op, :same, active)
     :negate => @unary(op, :negate, active)
@@ -279,6 +283,8 @@ inline fn LaneFile.square(edit self, op: Op, square: Square, active: Mask) {
       identical(@state_of(lane), (old self).state_of(lane).after_calculation(op))
     }
   }
+
+  claim @keeps_rows(old self, op)
 
   (x, y) = (copy @registers[op.a], copy @registers[op.b])
   var cross = match square.doubling {

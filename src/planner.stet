@@ -186,9 +186,11 @@ fn Planner.count_steps(edit self, end: Position) -> Steps {
 fn Planner.place_ops(edit self, from: Size, head: Position) -> plan.OpNumber {
   first = plan.OpNumber(@ops.size)
   var reach = @trace_ops[from..].sum(op => Int(op.action.steps()))
+  var aimed: Slot? = none
   for op in @trace_ops[from..] {
     at = if reach == 0 { head } else { @trace.end - reach }
-    @landmarks.push(Landmark { at, reach: Steps(reach) })
+    @landmarks.push(Landmark { at, reach: Steps(reach), aimed })
+    aimed = op.aim_after(aimed)
     reach -= op.action.steps()
   }
 
