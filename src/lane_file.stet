@@ -1,14 +1,15 @@
 // The registers, memory and colors of thirty-two lanes, and what an operation does to them.
-part escape_loop, lane_lemmas, lane_memory, plan_runner
+part escape_loop, lane_lemmas, lane_memory, ops_alone, plan_runner
 
 import cpu/simd512
 import ./kernel { Kernel, Position }
 import ./lane_model {
-  LaneState, Viewpoint, binary_value, brightness, cell_named, new_lane, unary_value,
+  LaneState, OpCount, PlannedLane, Viewpoint, Whereabouts, binary_value, brightness, cell_named,
+  new_lane, unary_value,
 }
 import ./operations { Binary, Input, Operation, Unary }
 import ./plan {
-  Counter, EscapeLoop, Exit, Op, OpNumber, Plan, Slot, Square, the_next_ops_stay_before,
+  Access, Counter, EscapeLoop, Exit, Op, OpNumber, Plan, Slot, Square, the_next_ops_stay_before,
 }
 import ./tally { BranchTally, idle_of }
 

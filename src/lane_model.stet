@@ -6,7 +6,7 @@ part kernel_model, op_model
 import ./kernel { Kernel }
 import ./lane_file { Color }
 import ./operations { Binary, Input, Operation, Unary }
-import ./plan { Action, Op, Square }
+import ./plan { Action, Op, Plan, Square }
 
 pub spec data LaneState { registers: [F64], memory: [F64], color: Color }
 

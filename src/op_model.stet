@@ -1,6 +1,88 @@
 // What a plan's op does in one lane that runs alone. None of this is compiled.
 part of lane_model
 
+pub spec type Whereabouts = op(Int) | head(Int) | bad_address(at: Int)
+
+pub spec data PlannedLane {
+  at: Whereabouts,
+  state: LaneState,
+  steps: Int = 0,
+  is_eligible: Bool = true,  // If it isn't, the next branch's condition is false.
+}
+
+pub spec data OpCount { value: Int }
+
+pub spec fn PlannedLane.after_ops(self, plan: Plan, table: [F64], count: Int) -> PlannedLane {
+  decreases max(count, 0)
+
+  if count <= 0 { self } else { @after_ops(plan, table, count - 1).moved_on(plan, table) }
+}
+
+// Returns the lane after it has run one op, or has entered a trace.
+pub spec fn PlannedLane.moved_on(self, plan: Plan, table: [F64]) -> PlannedLane {
+  match @at {
+    :op(number) if plan.ops.get(number) is some(op) => @after_op(op, number, table)
+    :head(head) if plan.entries.get(head) is some(some(entry)) => PlannedLane {
+      ..self,
+      at: :op(entry.op),
+    }
+    else => self
+  }
+}
+
+pub spec fn PlannedLane.after_op(self, op: Op, number: Int, table: [F64]) -> PlannedLane {
+  next = PlannedLane { ..self, at: :op(number + 1), steps: @steps + op.action.steps() }
+  if op.action.exit() is some(exit) {
+    leaves = (@is_eligible and @state.passes(op)) == (exit.flip == 0)
+    return PlannedLane {
+      ..next,
+      at: if leaves { :op(exit.ops) } else { next.at },
+      is_eligible: true,
+    }
+  }
+
+  address = @state.register(op.a)
+  match op.action {
+    :and_less | :and_norm_less => PlannedLane { ..next, is_eligible: @state.passes(op) }
+    :jump(link) => PlannedLane { ..next, at: :head(link.to) }
+    :load(access) => {
+      moved = address + F64(access.offset)
+      next.accessed(
+        @state.loaded(op.to, @state.memory, moved),
+        moved,
+        @state.memory.size,
+        access.at,
+      )
+    }
+    :store(access) => {
+      moved = address + F64(access.offset)
+      next.accessed(
+        @state.stored(moved, @state.register(op.b)),
+        moved,
+        @state.memory.size,
+        access.at,
+      )
+    }
+    :look_up(access) =>
+      next.accessed(@state.loaded(op.to, table, address), address, table.size, access.at)
+    else => PlannedLane { ..next, state: @state.after_calculation(op) }
+  }
+}
+
+spec fn PlannedLane.accessed(
+  self,
+  state: LaneState,
+  address: F64,
+  cell_count: Int,
+  at: Int,
+) -> PlannedLane {
+  PlannedLane {
+    ..self,
+    state,
+    at: if cell_named(address, cell_count) is none { :bad_address(at) } else { @at },
+  }
+}
+
 // Returns the lane's state after an op that only computes or paints. Other ops leave it as it was.
 pub spec fn LaneState.after_calculation(self, op: Op) -> LaneState {
   (a, b, c, d) = (@register(op.a), @register(op.b), @register(op.c), @register(op.d))

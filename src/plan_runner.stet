@@ -84,12 +84,18 @@ pub simd fn LaneFile.run_ops(
   claim if result.1 is :faulted(lanes, _, _) | :parted(lanes, _, _) { (lanes & ~active) == 0 }
   claim idle_of(branches) == idle_of(old branches)
 
+  // Each active lane gets what it would if it ran the plan's ops alone.
+  spec start = Start { plan, table, first, active, file: old self }
+  claim start.leads_to(result.1, result.0, self)
+
   // If this were `inline` in the warp, it would get no version for AVX-512, and be much slower.
   simd512.enable()
   var run = Run { next: first, active }
   aim.forget()
   prove every addresses: Row { aim.describes(addresses, active) }
+  proof no_ops_lead_to_the_start(start, run)
   loop {
+    invariant start.has_led_to(run, self) and run.active == active
     invariant @differs_only_in(active, old self) and idle_of(branches) == idle_of(old branches)
     invariant run.next < plan.ops.size and 0 <= run.issued <= allowance - plan.reach_at(run.next)
     invariant plan.reach_at(run.next) == 0 or plan.position_at(run.next) != rejoin
@@ -101,93 +107,161 @@ pub simd fn LaneFile.run_ops(
     decreases (allowance - run.issued, Int(plan.reach_at(run.next) == 0), plan.ops.size - run.next)
 
     prove plan.op_follows(kernel, run.next)
-    op = plan.ops[run.next]
+    prove if plan.ops[run.next].action is :jump(link) and link.entry is not none {
+      plan.entry_follows(link.to)
+    }
+
     proof the_next_ops_stay_before(kernel, plan, run.next, rejoin)
-    run.next += 1
-    match op.action {
-      :aim => aim.regroup(@registers[op.a], active, @memory.size)
-      :load(access) => {
-        run.issued += access.steps
-        faulted = @load_aimed(op, access.offset, aim, active)
-        if faulted != 0 {
-          return (run.issued, :faulted(faulted, access.at, OpNumber(run.next)))
-        }
-      }
-      :store(access) => {
-        run.issued += access.steps
-        faulted = @store_aimed(op, access.offset, aim, active)
-        if faulted != 0 {
-          return (run.issued, :faulted(faulted, access.at, OpNumber(run.next)))
-        }
-      }
-      :look_up(access) => {
-        run.issued += access.steps
-        faulted = @look_up(op.to, op.a, active, table)
-        if faulted != 0 {
-          return (run.issued, :faulted(faulted, access.at, OpNumber(run.next)))
-        }
-      }
-      :and_less | :and_norm_less => run.eligible = @passing_lanes(op)
-      :branch(exit)
-          | :branch_less(exit)
-          | :branch_at_most(exit)
-          | :branch_equal(exit)
-          | :branch_norm_less(exit)
-          | :branch_norm_at_most(exit)
-          | :branch_norm_more(exit)
-          | :branch_norm_at_least(exit) => {
-        if not run.branch(exit, @passing_lanes(op), edit branches) { return run.parted(exit) }
-      }
-      :repeat(steps, number) => {
-        run.issued += steps
+    spec (earlier, earlier_file) = (run, self)
+    halt = @run_op(plan, table, rejoin, allowance, edit run, edit aim, edit branches)
+    proof one_more_op(start, earlier, earlier_file, run, self, halt)
+    if halt is some(found) { return (run.issued, found) }
+  }
+}
 
-        // If other lanes are to be met at the top of the loop, these mustn't go around again.
-        if plan.escape_loops[number].head != rejoin {
-          return (run.issued, :repeating(number, OpNumber(run.next)))
-        }
-      }
-      :jump(link) => {
-        run.issued += link.steps
-        entry = link.entry else return (run.issued, :reached(link.to))
-        if link.to == rejoin or entry.reach > allowance - run.issued {
-          return (run.issued, :reached(link.to))
-        }
+// Runs the next op, and returns why the lanes can't go on together, if they can't.
+inline fn LaneFile.run_op(
+  edit self,
+  plan: Plan,
+  table: [F64],
+  rejoin: Position,
+  allowance: Int,
+  edit run: Run,
+  edit aim: Aim,
+  edit branches: [BranchTally],
+) -> Halt? {
+  require @registers.size == plan.row_count
+  proved require run.next < plan.ops.size, plan.landmarks.size == plan.ops.size
+  spec number = old run.next
+  spec this_op = plan.ops[number]
+  spec aimed = plan.landmarks[number].aimed
+  proved require if aimed is some(slot) { @is_aimed(aim, slot, run.active) }
+  proved require if this_op.action is :load(_) | :store(_) { aimed == this_op.a }
+  proved require if this_op.action.exit() is some(exit) { exit.flip == 0 or exit.flip == all_lanes }
+  claim run.has_run(this_op, table, result, self, old run, old self)
+  claim @differs_only_in(run.active, old self) and idle_of(branches) == idle_of(old branches)
+  claim if this_op.aim_after(aimed) is some(slot) { @is_aimed(aim, slot, run.active) }
+  claim run.active == old run.active and run.issued == old run.issued + this_op.action.steps()
+  claim run.has_gone_on(plan, number, result, rejoin, allowance)
 
-        prove plan.entry_follows(link.to)
-        run.next = entry.op
-      }
-      else => @calculate(op, active)
+  (op, active) = (plan.ops[run.next], run.active)
+  run.next += 1
+  match op.action {
+    :aim => aim.regroup(@registers[op.a], active, @memory.size)
+    :load(access) => return run.accessed(access, @load_aimed(op, access.offset, aim, active))
+    :store(access) => return run.accessed(access, @store_aimed(op, access.offset, aim, active))
+    :look_up(access) => return run.accessed(access, @look_up(op.to, op.a, active, table))
+    :and_less | :and_norm_less => run.eligible = @passing_lanes(op)
+    :branch(exit)
+      | :branch_less(exit)
+      | :branch_at_most(exit)
+      | :branch_equal(exit)
+      | :branch_norm_less(exit)
+      | :branch_norm_at_most(exit)
+      | :branch_norm_more(exit)
+      | :branch_norm_at_least(exit) => return run.branch(exit, @passing_lanes(op), edit branches)
+    :repeat(steps, escape) => {
+      run.issued += steps
+
+      // If other lanes are to be met at the top of the loop, these mustn't go around again.
+      if plan.escape_loops[escape].head != rejoin { return :repeating(escape, OpNumber(run.next)) }
+    }
+    :jump(link) => {
+      run.issued += link.steps
+      entry = link.entry else return :reached(link.to)
+      if link.to == rejoin or entry.reach > allowance - run.issued { return :reached(link.to) }
+      run.next = entry.op
+    }
+    else => @calculate(op, active)
+  }
+
+  none
+}
+
+// How far the ops have got under one mask.
+type Run { next: Size, active: Mask, issued: Int = 0, eligible: Mask = all_lanes }
+
+// Whether the lanes have gone to where this op can send them.
+spec fn Run.has_gone_on(
+  self,
+  plan: Plan,
+  number: Int,
+  halt: Halt?,
+  rejoin: Position,
+  allowance: Int,
+) -> Bool {
+  plan.ops.get(number) is some(op) and match halt {
+    some(:reached(head)) => op.action is :jump(link) and head == link.to
+    some(:faulted(lanes, _, next)) => {
+      op.action is :load(_) | :store(_) | :look_up(_)
+        and next == number + 1
+        and (lanes & ~@active) == 0
+    }
+    some(:parted(lanes, exit, next)) =>
+      op.action.exit() == exit and next == number + 1 and (lanes & ~@active) == 0
+    some(:repeating(escape, next)) => {
+      op.action is :repeat(_, which)
+        and which == escape
+        and next == number + 1
+        and plan.escape_loops.get(escape)?.head != rejoin
+    }
+    none => if op.action is :jump(link) {
+      link.entry is some(entry)
+        and @next == entry.op
+        and link.to != rejoin
+        and entry.reach <= allowance - @issued
+    } else {
+      @next == number + 1 or (op.action.exit() is some(exit) and @next == exit.ops)
     }
   }
 }
 
-// How far the ops have got under one mask.
-type Run {
-  next: Size,
-  active: Mask,
-  issued: Int = 0,
-  leaving: Mask = 0,
-  eligible: Mask = all_lanes,
+inline fn Run.accessed(edit self, access: Access, faulted: Mask) -> Halt? {
+  @issued += access.steps
+  if faulted == 0 { none } else { :faulted(faulted, access.at, OpNumber(@next)) }
 }
 
-// Returns whether the lanes agree. If they do, they go on or take the exit together.
+// If the lanes agree, they go on or take the exit together.
 inline fn Run.branch(
   edit self,
   exit: Exit,
   true_lanes: Mask,
   edit branches: [BranchTally],
-) -> Bool {
+) -> Halt? {
+  proved require exit.flip == 0 or exit.flip == all_lanes
+  claim identical(self, Run {
+    ..old self,
+    next: @next,
+    issued: old @issued + exit.steps,
+    eligible: all_lanes,
+  })
+
+  claim idle_of(branches) == idle_of(old branches)
+  claim result is none
+    or (result is some(:parted(lanes, taken, next))
+      and taken == exit
+      and next == old @next
+      and (lanes & ~@active) == 0)
+  claim @next == old @next or @next == exit.ops
+  claim every lane in 0..lane_count {
+    leaves = (has(true_lanes, lane) and has(old @eligible, lane)) == (exit.flip == 0)
+    if has(@active, lane) {
+      if result is some(:parted(lanes, _, _)) {
+        has(lanes, lane) == leaves
+      } else {
+        @next == if leaves { exit.ops } else { old @next }
+      }
+    }
+  }
+
   @issued += exit.steps
   branches[exit.branch].issued += 1
-  @leaving = @active & ((true_lanes & @eligible) ^ exit.flip)
+  leaving = @active & ((true_lanes & @eligible) ^ exit.flip)
   @eligible = all_lanes
-  if @leaving == 0 { return true }
-  if @leaving == @active { @next = exit.ops }
-  @leaving == @active
-}
-
-inline fn Run.parted(self, exit: Exit) -> (Size, Halt) {
-  (@issued, :parted(@leaving, exit, OpNumber(@next)))
+  if leaving == 0 { return none }
+  if leaving != @active { return :parted(leaving, exit, OpNumber(@next)) }
+  @next = exit.ops
+  none
 }
 
 inline fn LaneFile.calculate(edit self, op: Op, active: Mask) {

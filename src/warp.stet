@@ -14,8 +14,8 @@ import ./kernel {
 }
 import ./post_dominators { nowhere }
 import ./lane_file {
-  Aim, Color, Departure, Lane, LaneFile, Mask, Passes, Surroundings, all_lanes, has, lane_count,
-  masked_lanes_keep_their_state,
+  Aim, Color, Departure, Halt, Lane, LaneFile, Mask, Passes, Surroundings, all_lanes, has,
+  lane_count, masked_lanes_keep_their_state,
 }
 import ./lane_model { LaneState, LoneLane, Viewpoint, new_lane, steps_add_up }
 import ./plan { EscapeLoop, Exit, OpNumber, Plan, a_loop_stays_before }
@@ -437,24 +437,36 @@ inline fn Warp.run_planned(
     edit @aim,
     edit branches,
   )
-  pause: Pause = match halt {
+  (issued, pause_for(proof_only(kernel), plan, halt, @active))
+}
+
+inline fn pause_for(kernel: ProofOnly<Kernel>, plan: Plan, halt: Halt, active: Mask) -> Pause {
+  proved require plan.follows(kernel)
+  proved require if halt is :parted(_, exit, _) {
+    exit.ops < plan.ops.size and plan.reach_at(exit.ops) == 0
+  }
+
+  // The lanes that left the trace are those that are sent to its exit.
+  claim if halt is :parted(leaving, exit, next) {
+    result is :disagreed(_, true_lanes, if_true, if_false) and every lane in 0..lane_count {
+      side = if has(true_lanes, lane) { if_true } else { if_false }
+      if has(active, lane) {
+        side == if has(leaving, lane) { place_after(kernel, plan, exit) } else { :op(next) }
+      }
+    }
+  }
+
+  match halt {
     :repeating(number, next) => :repeating(number, :op(next))
     :reached(head) => :arrived(head)
     :faulted(lanes, at, next) => :faulted(lanes, at, :op(next))
     :parted(leaving, exit, next) if exit.flip == 0 => {
-      :disagreed(exit.branch, leaving, place_after(proof_only(kernel), plan, exit), :op(next))
+      :disagreed(exit.branch, leaving, place_after(kernel, plan, exit), :op(next))
     }
     :parted(leaving, exit, next) => {
-      :disagreed(
-        exit.branch,
-        @active & ~leaving,
-        :op(next),
-        place_after(proof_only(kernel), plan, exit),
-      )
+      :disagreed(exit.branch, active & ~leaving, :op(next), place_after(kernel, plan, exit))
     }
   }
-
-  (issued, pause)
 }
 
 // Lanes that have no registers to write as they leave a trace are at the next head already.
