@@ -46,6 +46,8 @@ pub simd fn LaneFile.run_passes(
   most: Size,
   edit passes: Passes,
 ) {
+  proved require escape.is_within(@registers.size), active != 0
+  claim never panics
   claim @differs_only_in(active, old self)
   claim passes.count <= most and passes.is_log_of(active)
 
@@ -103,6 +105,8 @@ inline fn LaneFile.orbit(
   edit passes: Passes,
   cross: fn(F64, F64) -> F64,
 ) {
+  proved require escape.is_within(@registers.size)
+  claim never panics
   claim @differs_only_in(active, old self)
   claim passes.count <= allowed and passes.is_log_of(active)
 

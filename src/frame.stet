@@ -12,7 +12,7 @@ import ./packed_pixels { PackedPixels, Packing, later_patches_change_nothing }
 import ./picture { Picture, Side }
 import ./plan { Plan }
 import ./planner
-import ./tally { BranchTally, Tally, idle_of }
+import ./tally { BranchTally, Tally, idle_of, too_many_steps }
 import ./warp { Outcome, Warp }
 
 // How a warp's thirty-two lanes are laid over the picture, in columns by rows.
@@ -224,6 +224,8 @@ simd fn render_batch(
 ) -> Batch {
   proved require plan.follows(kernel),
     first + patches.size <= patch_count(size, options.patch_shape)
+  proved require patches.size <= packed_pixels.max_patches
+  claim never panics except [too_many_steps]
   claim terminates
   claim have_ended(patches, kernel, size, options, plan.is_empty_for(kernel))
   claim result.is_balanced(kernel.branches.size)
@@ -255,6 +257,7 @@ simd fn render_batch(
     invariant are_drawn(patches[..number], first, size, shape, batch.pixels)
     invariant have_ended(patches[..number], kernel, size, options, plan.is_empty_for(kernel))
     invariant warp.file.fits(kernel, plan) and identical(around.table, options.table)
+    invariant batch.pixels.has_at_most(number)
     invariant is_corner(left, top, first + number, size, shape)
     invariant around.width == F64(width) and around.height == F64(height)
 
@@ -332,6 +335,9 @@ pub fn Frame.pixel(self, column: Int, row: Int) -> Pixel {
   pixels = @pixels_of(number)
   prove patch.is_kept_in(pixels)
   lane: Lane = (row - patch.top) * @patch_shape.width + (column - patch.left)
+  prove patch.is_drawn(number, (@width, @height), @patch_shape)
+  prove lane == its_lane
+    and is_on_picture(patch.left, patch.top, lane, (@width, @height), @patch_shape)
   idle = pixels.idle(patch.packing, lane)
   Pixel { outcome: pixels.outcome(patch.packing, lane), active: patch.tally.issued - idle, idle }
 }

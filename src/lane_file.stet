@@ -11,7 +11,7 @@ import ./operations { Binary, Input, Operation, Unary }
 import ./plan {
   Access, Counter, EscapeLoop, Exit, Op, OpNumber, Plan, Slot, Square, the_next_ops_stay_before,
 }
-import ./tally { BranchTally, idle_of }
+import ./tally { BranchTally, as_count, idle_of, too_many_steps }
 
 pub const lane_count = 32
 
@@ -143,6 +143,8 @@ pub fn LaneFile.new(register_count: Size, memory_size: Size) -> LaneFile {
 
 // Readies the file for a patch, by giving each lane its place and forgetting the last one's work.
 pub inline fn LaneFile.start(edit self, plan: Plan, around: Surroundings) {
+  proved require @registers.size == plan.row_count
+  claim never panics
   claim @registers.size == (old @registers).size and @memory.size == (old @memory).size
   claim every kernel: Kernel {
     if plan.is_empty_for(kernel) and @fits(kernel, plan) {
@@ -177,6 +179,8 @@ pub inline fn LaneFile.execute(
   active: Mask,
   around: Surroundings,
 ) -> Mask {
+  proved require operation.is_within(@registers.size)
+  claim never panics
   claim @differs_only_in(active, old self)
   claim (result & ~active) == 0
 

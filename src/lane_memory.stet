@@ -87,6 +87,7 @@ inline fn Aim.regroup(edit self, addresses: Row, active: Mask, memory_size: Size
 inline fn LaneFile.load_aimed(edit self, op: Op, offset: i32, aim: Aim, active: Mask) -> Mask {
   require op.is_within(@registers.size)
   proved require @is_aimed(aim, op.a, active)
+  claim never panics
   claim @differs_only_in(active, old self) and (result & ~active) == 0
   claim @has_loaded(old self, op.to, op.a, offset, active, result)
   claim @keeps_rows_but(op.to, old self)
@@ -126,6 +127,7 @@ inline fn LaneFile.load_aimed(edit self, op: Op, offset: i32, aim: Aim, active: 
 inline fn LaneFile.store_aimed(edit self, op: Op, offset: i32, aim: Aim, active: Mask) -> Mask {
   require op.is_within(@registers.size)
   proved require @is_aimed(aim, op.a, active)
+  claim never panics
   claim @differs_only_in(active, old self) and (result & ~active) == 0
   claim @has_stored(old self, op.a, op.b, offset, active, result)
   claim identical(@registers, old @registers)
@@ -196,6 +198,8 @@ inline fn LaneFile.store_aimed(edit self, op: Op, offset: i32, aim: Aim, active:
 
 // This and the next two return the lanes whose address is bad.
 simd fn LaneFile.load(edit self, to: Size, address: Size, active: Mask, offset: i32 = 0) -> Mask {
+  proved require to < @registers.size, address < @registers.size
+  claim never panics
   claim @differs_only_in(active, old self) and (result & ~active) == 0
   claim @has_loaded(old self, to, address, offset, active, result)
   claim @keeps_rows_but(to, old self)
@@ -211,6 +215,8 @@ simd fn LaneFile.store(
   active: Mask,
   offset: i32 = 0,
 ) -> Mask {
+  proved require from < @registers.size, address < @registers.size
+  claim never panics
   claim @differs_only_in(active, old self) and (result & ~active) == 0
   claim @has_stored(old self, address, from, offset, active, result)
   claim identical(@registers, old @registers) and @colors == old @colors
@@ -229,6 +235,8 @@ simd fn LaneFile.store(
 }
 
 simd fn LaneFile.look_up(edit self, to: Size, address: Size, active: Mask, table: [F64]) -> Mask {
+  proved require to < @registers.size, address < @registers.size
+  claim never panics
   claim @differs_only_in(active, old self) and (result & ~active) == 0
   claim every lane in 0..lane_count {
     if has(active, lane) {

@@ -41,8 +41,14 @@ pub fn Packing.has_stops(self) -> Bool { @stop_planes > 0 }
 
 // Adds the pixels of a warp that has ended, which are those of the given lanes.
 pub simd fn PackedPixels.add(edit self, warp: Warp, lanes: Mask) -> Packing {
+  proved require any count in 0..max_patches { @has_at_most(count) }
+  claim never panics
+  claim every count in 0..max_patches {
+    if (old self).has_at_most(count) { @has_at_most(count + 1) }
+  }
+
   claim @holds(result, warp, lanes)
-  claim @extends(old self) and @planes.size <= (old @planes).size + max_planes
+  claim @extends(old self)
 
   var packing = Packing { first: u16(@planes.size) }
 
@@ -82,6 +88,7 @@ inline fn PackedPixels.add_numbers(edit self, numbers: Numbers, most: Int) -> u8
     and @planes.size == (old @planes).size + result
     and (old @planes).is_prefix_of(@planes)
   claim every lane in 0..lane_count { spells(@planes[(old @planes).size..], lane, numbers[lane]) }
+  claim identical(self, PackedPixels { ..old self, planes: @planes })
 
   count = u64(most).bit_width().ceil_div(8)
   prove count <= 8 and (count == 8 or most >> (8 * count) == 0)
@@ -103,6 +110,9 @@ inline fn PackedPixels.add_numbers(edit self, numbers: Numbers, most: Int) -> u8
 
 // A lane's stop is 0 if it finished. Otherwise it has the position, and is odd for a runaway.
 fn PackedPixels.add_stops(edit self, warp: Warp) -> u8 {
+  proved require @runaways + @bad_addresses <= lane_count * max_patches
+  claim never panics
+  claim @runaways + @bad_addresses <= old @runaways + old @bad_addresses + lane_count
   claim result <= 8
     and @planes.size == (old @planes).size + result
     and (old @planes).is_prefix_of(@planes)

@@ -23,6 +23,12 @@ pub spec fn PackedPixels.has_patch(self, packing: Packing) -> Bool {
   any warp: Warp, lanes: Mask { @holds(packing, warp, lanes) }
 }
 
+// Whether there's no more here than this many patches could have added.
+pub spec fn PackedPixels.has_at_most(self, patch_count: Int) -> Bool {
+  @planes.size <= max_planes * patch_count
+    and @runaways + @bad_addresses <= lane_count * patch_count
+}
+
 // Whether these planes start with all of the earlier ones.
 pub spec fn PackedPixels.extends(self, earlier: PackedPixels) -> Bool {
   earlier.planes.is_prefix_of(@planes)

@@ -162,7 +162,14 @@ pub data Plan {
   cleared: List<Slot>,     // The registers that a lane might read before it writes them.
   columns: Slot,           // This row and the next are given each lane's column and row.
   rows: Slot,
-} where every op in ops { op.is_within(row_count) }
+}
+  where (every op in ops { op.is_within(row_count) })
+    and (every escape in escape_loops { escape.is_within(row_count) })
+    and (every operation in setup { operation.is_within(row_count) })
+    and (every slot in cleared { slot < row_count })
+    and columns < row_count
+    and rows < row_count
+    and ops.size <= u32.max_value()
 
 // Whether the plan leaves every instruction to the warp, and starts every register at 0.
 pub spec fn Plan.is_empty_for(self, kernel: Kernel) -> Bool {
@@ -177,6 +184,19 @@ pub spec fn Plan.is_empty_for(self, kernel: Kernel) -> Bool {
 
 pub fn Op.is_within(self, row_count: Size) -> Bool {
   @to < row_count and @a < row_count and @b < row_count and @c < row_count and @d < row_count
+}
+
+pub fn EscapeLoop.is_within(self, row_count: Size) -> Bool {
+  @x < row_count
+    and @y < row_count
+    and @c < row_count
+    and @d < row_count
+    and @radius < row_count
+    and if @counter is some(counter) {
+      counter.count < row_count and counter.bound < row_count
+    } else {
+      true
+    }
 }
 
 pub fn Op.of(action: Action, to: Slot, reads: [Slot]) -> Op {

@@ -8,7 +8,8 @@ part of plan
 pub fn Plan.follows(self, kernel: Kernel) -> Bool {
   claim never panics
 
-  @entries.size == kernel.code.size + 1
+  @row_count >= kernel.register_count
+    and @entries.size == kernel.code.size + 1
     and @entries[kernel.code.size] is none
     and @landmarks.size == @ops.size
     and (every at in 0..kernel.code.size { @entry_follows(at) })

@@ -76,6 +76,8 @@ pub simd fn LaneFile.run_ops(
   require @registers.size == plan.row_count
   proved require plan.follows(kernel), first < plan.ops.size, plan.reach_at(first) <= allowance
   proved require plan.is_head(rejoin), plan.is_midway(first) or plan.position_at(first) != rejoin
+  proved require branches.size == kernel.branches.size, allowance <= Size.largest()
+  claim never panics except [too_many_steps]
   claim terminates
   claim result.1.is_before(kernel, plan, plan.position_at(first), rejoin)
   claim result.1.is_sound(kernel, plan, rejoin, allowance - result.0)
@@ -138,6 +140,10 @@ inline fn LaneFile.run_op(
   proved require if aimed is some(slot) { @is_aimed(aim, slot, run.active) }
   proved require if this_op.action is :load(_) | :store(_) { aimed == this_op.a }
   proved require if this_op.action.exit() is some(exit) { exit.flip == 0 or exit.flip == all_lanes }
+  proved require 0 <= run.issued <= allowance <= Size.largest()
+  proved require if this_op.action.exit() is some(exit) { exit.branch < branches.size }
+  proved require if this_op.action is :repeat(_, escape) { escape < plan.escape_loops.size }
+  claim never panics except [too_many_steps]
   claim run.has_run(this_op, table, result, self, old run, old self)
   claim @differs_only_in(run.active, old self) and idle_of(branches) == idle_of(old branches)
   claim if this_op.aim_after(aimed) is some(slot) { @is_aimed(aim, slot, run.active) }
@@ -255,7 +261,7 @@ inline fn Run.branch(
   }
 
   @issued += exit.steps
-  branches[exit.branch].issued += 1
+  branches[exit.branch].issued = as_count(branches[exit.branch].issued + 1)
   leaving = @active & ((true_lanes & @eligible) ^ exit.flip)
   @eligible = all_lanes
   if leaving == 0 { return none }
@@ -265,6 +271,8 @@ inline fn Run.branch(
 }
 
 inline fn LaneFile.calculate(edit self, op: Op, active: Mask) {
+  proved require op.is_within(@registers.size)
+  claim never panics
   claim @differs_only_in(active, old self)
   claim every lane in 0..lane_count {
     if has(active, lane) {
@@ -380,5 +388,6 @@ inline fn LaneFile.square(edit self, op: Op, square: Square, active: Mask) {
 }
 
 inline fn LaneFile.test(self, op: Op, holds: fn(F64, F64, F64) -> Bool) -> Mask {
-  lanes_where(lane => holds(@registers[op.a][lane], @registers[op.b][lane], @registers[op.c][lane]))
+  (a, b, c) = (@registers[op.a], @registers[op.b], @registers[op.c])
+  lanes_where(lane => holds(a[lane], b[lane], c[lane]))
 }

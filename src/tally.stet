@@ -1,6 +1,16 @@
 // Counts of where the processor's effort went. A lane step is one lane's part in one instruction.
 import ./lane_file { lane_count }
 
+// Counts stop at 2^56, which would take the quickest render some days to reach.
+pub inline fn as_count(steps: Int) -> Size {
+  proved require steps >= 0
+  claim result == steps
+
+  Size.of(steps) else too_many_steps()
+}
+
+pub fn too_many_steps() -> never { panic("a count of steps has passed 2^56") }
+
 // Each of the five numbers is counted separately, so the rule below is a real check on them.
 pub data Tally {
   issued: Size = 0,            // Instructions, each of which takes thirty-two lane steps.
@@ -18,11 +28,11 @@ pub fn Tally.idle(self) -> Int {
 
 pub fn Tally.plus(self, other: Tally) -> Tally {
   Tally {
-    issued: @issued + other.issued,
-    active: @active + other.active,
-    idle_at_branches: @idle_at_branches + other.idle_at_branches,
-    idle_stopped: @idle_stopped + other.idle_stopped,
-    idle_off_picture: @idle_off_picture + other.idle_off_picture,
+    issued: as_count(@issued + other.issued),
+    active: as_count(@active + other.active),
+    idle_at_branches: as_count(@idle_at_branches + other.idle_at_branches),
+    idle_stopped: as_count(@idle_stopped + other.idle_stopped),
+    idle_off_picture: as_count(@idle_off_picture + other.idle_off_picture),
   }
 }
 
@@ -34,9 +44,9 @@ pub data BranchTally {
 
 pub fn BranchTally.plus(self, other: BranchTally) -> BranchTally {
   BranchTally {
-    issued: @issued + other.issued,
-    splits: @splits + other.splits,
-    idle: @idle + other.idle,
+    issued: as_count(@issued + other.issued),
+    splits: as_count(@splits + other.splits),
+    idle: as_count(@idle + other.idle),
   }
 }
 

@@ -19,7 +19,7 @@ import ./lane_file {
 }
 import ./lane_model { LaneState, LoneLane, Viewpoint, new_lane, steps_add_up }
 import ./plan { EscapeLoop, Exit, OpNumber, Plan, a_loop_stays_before }
-import ./tally { BranchTally, Tally, idle_of }
+import ./tally { BranchTally, Tally, as_count, idle_of, too_many_steps }
 
 // How a lane ended. A lane that never paints finishes black.
 pub type Outcome =
@@ -76,6 +76,7 @@ pub type Warp {
     == 32 * @issued
 
   claim @history.sum(stretch => stretch.length) == @issued
+  claim every split in @splits { split.parked_since <= @issued }
 
   // A lane has a stop just if it was stopped, and a stop is never a finish.
   claim every lane in 0..lane_count {
@@ -84,6 +85,7 @@ pub type Warp {
 
 // Returns a warp that can run this plan on one patch after another, in a picture of one size.
 pub simd fn Warp.new(kernel: Kernel, plan: Plan, around: Surroundings) -> Warp {
+  claim never panics
   claim result.file.fits(kernel, plan)
 
   var file = LaneFile.new(plan.row_count, kernel.memory_size)
@@ -106,6 +108,7 @@ pub simd fn Warp.run(
 ) {
   require branches.size == kernel.branches.size
   proved require plan.follows(kernel), @file.fits(kernel, plan)
+  claim never panics except [too_many_steps]
   claim terminates
   claim @file.fits(kernel, plan)
   claim @is_over() and @is_within(step_limit)
@@ -212,6 +215,7 @@ pub spec fn Warp.is_within(self, step_limit: Int) -> Bool {
 
 pub fn Warp.tally(self) -> Tally {
   proved require @is_over()
+  claim never panics except [too_many_steps]
   claim result.issued == @issued and result.idle_at_branches == @idle_at_branches
 
   // So the rule on Tally holds by proof, and not only because it's tested as the record is made.
@@ -220,10 +224,10 @@ pub fn Warp.tally(self) -> Tally {
 
   Tally {
     issued: @issued,
-    active: @steps.sum(),
+    active: as_count(@steps.sum()),
     idle_at_branches: @idle_at_branches,
     idle_stopped: @idle_stopped,
-    idle_off_picture: @absent.count_ones() * @issued,
+    idle_off_picture: as_count(@absent.count_ones() * @issued),
   }
 }
 
@@ -249,6 +253,8 @@ inline fn Warp.advance(
   proved require plan.follows(kernel), @active != 0, @at != :instruction(rejoin)
   proved require @has_steps_to_leave(kernel, plan, step_limit)
   proved require @is_on_course(kernel, plan), rejoin == next_rejoin(kernel, @splits)
+  proved require @file.fits(kernel, plan), branches.size == kernel.branches.size
+  claim never panics except [too_many_steps]
   claim @has_lost_no_lane(old self, kernel, step_limit)
   claim terminates
   claim @is_on_course(kernel, plan)
@@ -328,6 +334,8 @@ inline fn Warp.resume(
   proved require @is_on_course(kernel, plan), @active != 0, rejoin == next_rejoin(kernel, @splits)
   proved require pause.is_before(kernel, plan, position_of(plan, @at), rejoin)
   proved require allowance >= 0
+  proved require @file.fits(kernel, plan), branches.size == kernel.branches.size
+  claim never panics except [too_many_steps]
   claim @has_lost_no_lane(old self, kernel, step_limit)
   claim terminates
   claim @is_on_course(kernel, plan)
@@ -351,27 +359,37 @@ inline fn Warp.resume(
 
   proof the_goal_is_the_next_rejoin(kernel, plan, @splits)
   proof lanes_finish_at_the_end(kernel, goal(kernel, @splits))
+  prove every lane in 0..lane_count {
+    if has(@active, lane) { not has(@stopped, lane) and @stops[lane] is none }
+  }
+
   match pause {
     :arrived(at) => @go_to(:instruction(at))
     :out_of_steps(at) => {
+      // The lanes aren't at the end, since they'd have had to pass their rejoin point.
+      prove at < kernel.code.size by { prove kernel.must_pass(at, goal(kernel, @splits)) }
       @stop(@exhausted_lanes(step_limit), :runaway(at))
       @go_to(:instruction(at))
       prove @has_steps_to_leave(kernel, plan, step_limit)
+      prove @has_lost_no_lane(old self, kernel, step_limit)
     }
     :faulted(lanes, at, next) => {
       @stop(lanes, :bad_address(at))
       @go_to(next)
       prove @has_steps_to_leave(kernel, plan, step_limit)
+      prove @has_lost_no_lane(old self, kernel, step_limit)
     }
     :repeating(number, next) => {
       proof a_loop_stays_before(kernel, plan, plan.escape_loops[number], goal(kernel, @splits))
       @run_escape_loop(kernel, plan, plan.escape_loops[number], allowance, edit branches)
       @go_to(next)
       prove @has_steps_to_leave(kernel, plan, step_limit)
+      prove @has_lost_no_lane(old self, kernel, step_limit)
     }
     :disagreed(branch, true_lanes, if_true, if_false) => {
       @split(kernel, proof_only(plan), branch, true_lanes, if_true, if_false, edit branches)
       prove @has_steps_to_leave(kernel, plan, step_limit)
+      prove @has_lost_no_lane(old self, kernel, step_limit)
     }
   }
 }
@@ -418,6 +436,9 @@ inline fn Warp.run_planned(
 ) -> (Size, Pause) {
   proved require plan.follows(kernel), first < plan.ops.size, plan.reach_at(first) <= allowance
   proved require plan.is_head(rejoin), plan.is_midway(first) or plan.position_at(first) != rejoin
+  proved require @file.fits(kernel, plan), branches.size == kernel.branches.size
+  proved require allowance <= Size.largest()
+  claim never panics except [too_many_steps]
   claim terminates
   claim result.1.is_before(kernel, plan, plan.position_at(first), rejoin)
   claim identical(self, Warp { ..old self, file: @file, aim: @aim })
@@ -495,6 +516,9 @@ inline fn Warp.run_escape_loop(
     kernel.must_pass(escape.rejoin, exit_goal)
   proved require is_nested(kernel, plan, @splits),
     kernel.must_pass(exit_goal, goal(kernel, @splits))
+  proved require @file.fits(kernel, plan), branches.size == kernel.branches.size
+  proved require @active != 0, escape.is_within(plan.row_count)
+  claim never panics except [too_many_steps]
   claim terminates
   claim is_nested(kernel, plan, @splits)
   claim goal(kernel, @splits) == exit_goal or goal(kernel, @splits) == goal(kernel, old @splits)
@@ -504,9 +528,13 @@ inline fn Warp.run_escape_loop(
   claim @stops == old @stops
 
   @file.run_passes(escape, @active, allowance / escape.steps_per_pass, edit @passes)
-  branches[escape.exit.branch].issued += @passes.count
-  branches[escape.exit.branch].splits += @passes.departures().size
-  if escape.counter is some(counter) { branches[counter.branch].issued += @passes.count }
+  branches[escape.exit.branch].issued =
+    as_count(branches[escape.exit.branch].issued + @passes.count)
+  branches[escape.exit.branch].splits =
+    as_count(branches[escape.exit.branch].splits + @passes.departures().size)
+  if escape.counter is some(counter) {
+    branches[counter.branch].issued = as_count(branches[counter.branch].issued + @passes.count)
+  }
 
   (start, place) = (@issued, place_after(proof_only(kernel), plan, escape.exit))
   prove @passes.count * escape.steps_per_pass <= allowance
@@ -519,6 +547,13 @@ inline fn Warp.run_escape_loop(
     invariant goal(kernel, @splits) == exit_goal
       or goal(kernel, @splits) == goal(kernel, old @splits)
     invariant @issued - start <= allowance and @has_looped(old self, place, @issued - start)
+    invariant @issued - start
+      == if number == 0 {
+        0
+      } else {
+        @passes.departures()[number - 1].passes * escape.steps_per_pass + escape.steps_to_exit
+      }
+
     invariant @active == @passes.staying(old @active, number)
 
     Departure { lanes, passes } = @passes.departures()[number]
@@ -551,6 +586,10 @@ simd fn Warp.run_singly(
   edit branches: [BranchTally],
 ) -> (Size, Pause) {
   proved require from <= kernel.code.size, allowance >= 0
+  proved require @file.fits(kernel, plan), branches.size == kernel.branches.size
+  proved require plan.follows(kernel), allowance <= Size.largest()
+  proved require kernel.must_pass(from, rejoin) or kernel.must_pass(from, nowhere)
+  claim never panics except [too_many_steps]
   claim terminates
   claim result.1.is_before(kernel, plan, from, rejoin)
   claim identical(self, Warp { ..old self, file: @file })
@@ -570,6 +609,8 @@ simd fn Warp.run_singly(
 
     if issued >= allowance { return (issued, :out_of_steps(at)) }
     issued += 1
+    proof lanes_finish_at_the_end(kernel, rejoin)
+    proof lanes_finish_at_the_end(kernel, nowhere)
     prove every next: Position {
       if kernel.leads(at, next) { kernel.stays_before(from, next, rejoin) }
     } by {
@@ -585,7 +626,7 @@ simd fn Warp.run_singly(
       :jump(to) => at = to
       :branch(index) => {
         Branch { condition, if_true, if_false, .. } = kernel.branches[index]
-        branches[index].issued += 1
+        branches[index].issued = as_count(branches[index].issued + 1)
         true_lanes = @file.true_lanes(condition.number) & @active
         if true_lanes != 0 and true_lanes != @active {
           return (
@@ -603,6 +644,7 @@ simd fn Warp.run_singly(
 }
 
 inline fn Warp.count_steps(edit self, issued: Size) {
+  claim never panics except [too_many_steps]
   claim identical(self, Warp {
     ..old self,
     issued: old @issued + issued,
@@ -620,8 +662,8 @@ inline fn Warp.count_steps(edit self, issued: Size) {
   claim @steps.sum() == (old @steps).sum() + @active.count_ones() * issued
 
   @history = proof_only(@history + [Stretch { length: issued, splits: @splits }])
-  @issued += issued
-  @idle_stopped += @stopped.count_ones() * issued
+  @issued = as_count(@issued + issued)
+  @idle_stopped = as_count(@idle_stopped + @stopped.count_ones() * issued)
   add_steps(edit @steps, @active, issued)
 }
 
@@ -702,6 +744,8 @@ inline fn Warp.split(
 ) {
   proved require (true_lanes & ~@active) == 0
   proved require can_part(kernel, plan, @splits, index, if_true, if_false)
+  proved require branches.size == kernel.branches.size
+  claim never panics except [too_many_steps]
   claim @is_on_course(kernel, plan)
   claim @has_charged(old self, idle_of(branches), idle_of(old branches))
   claim @has_blamed(old self, old @active & ~@active, index) and (@active & ~old @active) == 0
@@ -720,7 +764,7 @@ inline fn Warp.split(
 
   branch = kernel.branches[index]
   rejoin = kernel.rejoin_point(branch)
-  branches[index].splits += 1
+  branches[index].splits = as_count(branches[index].splits + 1)
   proof the_sides_meet_first(kernel, index, goal(kernel, @splits))
 
   // If the true side has no instructions, it would be over at once, so it's parked instead.
@@ -775,6 +819,8 @@ inline fn Warp.park_at_rejoin(
   proved require rejoin == kernel.rejoin_point(kernel.branches[branch])
   proved require is_bound_for(kernel, plan, place, kernel.goal_of(branch))
   proved require kernel.must_pass(kernel.goal_of(branch), goal(kernel, @splits))
+  proved require branches.size == kernel.branches.size
+  claim never panics except [too_many_steps]
   claim is_nested(kernel, plan, @splits)
   claim @splits.last() is some(newest) and newest.branch == branch and newest.rejoin == rejoin
   proved require (lanes & ~@active) == 0
@@ -793,6 +839,8 @@ inline fn Warp.park_at_rejoin(
 
 // Makes the newest split's lanes active too, and blames its branch for the time that they waited.
 inline fn Warp.unpark(edit self, edit branches: [BranchTally]) -> Split {
+  proved require @splits.last() is some(newest) and newest.branch < branches.size
+  claim never panics except [too_many_steps]
   claim @active == (old @active | result.parked) and (old @active & result.parked) == 0
   claim old @splits == @splits + [result]
   claim @has_same_lanes(old self) and @has_moved(old self, result.parked, @at)
@@ -808,8 +856,8 @@ inline fn Warp.unpark(edit self, edit branches: [BranchTally]) -> Split {
   prove (split.parked & (@active | @stopped)) == 0
 
   idle = split.parked.count_ones() * (@issued - split.parked_since)
-  @idle_at_branches += idle
-  branches[split.branch].idle += idle
+  @idle_at_branches = as_count(@idle_at_branches + idle)
+  branches[split.branch].idle = as_count(branches[split.branch].idle + idle)
 
   proof counts_add(@active, split.parked)
   @active |= split.parked
@@ -827,6 +875,8 @@ inline fn Warp.end_side(
   proved require @is_on_course(kernel, plan)
   proved require not @splits.is_empty()
   proved require @active == 0 or @at == :instruction(@splits[@splits.size - 1].rejoin)
+  proved require branches.size == kernel.branches.size
+  claim never panics except [too_many_steps]
   claim @has_same_lanes(old self)
   claim every lane in 0..lane_count { @place_of(lane) == (old self).place_of(lane) }
   claim @is_on_course(kernel, plan)
