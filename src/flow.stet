@@ -24,7 +24,17 @@ fn RegisterSet.add(edit self, bit: u8) { @words[bit / 64] |= u64(1) << (bit % 64
 fn RegisterSet.remove(edit self, bit: u8) { @words[bit / 64] &= ~(u64(1) << (bit % 64)) }
 
 fn RegisterSet.add_all(edit self, other: RegisterSet) {
+  claim @room() < other.room() or self == other
+
   for at, edit word in @words { word |= other.words[at] }
+  prove every at in 0..max_followed / 64 { @words[at] >= other.words[at] }
+}
+
+// This gets smaller whenever a register is added.
+spec fn RegisterSet.room(self) -> Int {
+  claim result >= 0
+
+  4 * u64.max_value() - @words[0] - @words[1] - @words[2] - @words[3]
 }
 
 // A register is local if each trace that reads it has written it first.
@@ -109,6 +119,8 @@ fn find_scopes(kernel: Kernel, traces: [Trace]) -> List<Scope> {
 
 // Works backward from each read. A trace is looked at again only when one that follows it changes.
 fn Flow.find_live_registers(edit self, kernel: Kernel) {
+  claim terminates
+
   var predecessors = List.filled(@traces.size + 1, List<Size>())
   for number, trace in @traces {
     for at in trace.head..trace.end {
@@ -121,8 +133,13 @@ fn Flow.find_live_registers(edit self, kernel: Kernel) {
   var waiting = List<Size>.filled_by(@traces.size, number => number)
   var is_waiting = List.filled(@traces.size, true)
   while waiting.pop() is some(number) {
+    decreases (@live.sum(set => set.room()), waiting.size)
+
     is_waiting[number] = false
-    live = @live_at_head(kernel, number)
+    var live = @live_at_head(kernel, number)
+
+    // It has them already, but this makes it plain that sets only grow.
+    live.add_all(@live[number])
     if live == @live[number] { continue }
 
     @live[number] = live

@@ -9,6 +9,7 @@ part planner_loops, planner_ops, planner_squares
 import ./flow { Flow, Trace }
 import ./kernel { Kernel, Position }
 import ./lane_file
+import ./lane_model { binary_value, unary_value, value_of }
 import ./operations { Binary, Operation, Register, Unary }
 import ./plan {
   Access, Action, Counter, Doubling, Entry, EscapeLoop, Exit, Landmark, Link, Op, Plan, Slot,
@@ -30,6 +31,15 @@ fn Formula.each_operand(self, visit: fn(ValueNumber)) {
     :unary(_, a) => visit(a)
     :binary(_, a, b) => for operand in [a, b] { visit(operand) }
     :select(a, b, c) => for operand in [a, b, c] { visit(operand) }
+  }
+}
+
+fn Formula.reads_only_before(self, value: ValueNumber) -> Bool {
+  match self {
+    :given => true
+    :unary(_, a) => a < value
+    :binary(_, a, b) => a < value and b < value
+    :select(a, b, c) => a < value and b < value and c < value
   }
 }
 
@@ -70,9 +80,11 @@ type Planner {
   trace_ops: List<Op> = [],
   aimed_at: ValueNumber? = none,
 }
+  claim every number, value in @values { value.formula.reads_only_before(number) }
 
 // With no ops, the warp runs every instruction by itself, and so writes every register.
 pub fn empty_plan(kernel: Kernel) -> Plan {
+  claim terminates
   claim result.follows(kernel) and result.is_empty_for(kernel)
 
   count = kernel.register_count
@@ -90,6 +102,7 @@ pub fn empty_plan(kernel: Kernel) -> Plan {
 }
 
 pub fn plan_of(kernel: Kernel) -> Plan {
+  claim terminates
   claim result.follows(kernel)
 
   made = draft_plan(kernel)
@@ -335,6 +348,8 @@ fn Planner.exit_of(self, index: Size) -> (Register, Position, Bool) {
 }
 
 fn Planner.add_value(edit self, value: Value) -> ValueNumber {
+  require value.formula.reads_only_before(@values.size)
+
   @values.push(value)
   @values.size - 1
 }

@@ -5,8 +5,10 @@
 part of planner
 
 // Returns the row that holds a value, and first adds the ops that put it there, if none have yet.
-// allow(may-not-terminate): Operands come before their value, so it's no deeper than a trace is long.
+// allow(deep-input): Operands come before their value, so it's no deeper than a trace is long.
 fn Planner.ready(edit self, value: ValueNumber) -> Slot {
+  decreases (value + 1, 0)
+
   home = @values[value].home
   if not @values[value].is_ready {
     op = @op_for(value, home)
@@ -19,10 +21,12 @@ fn Planner.ready(edit self, value: ValueNumber) -> Slot {
 
 // Returns an op that writes the value to a row, after it has made that op's operands ready.
 fn Planner.op_for(edit self, value: ValueNumber, to: Slot) -> Op {
+  decreases (value, 3)
+
   if @norm_parts(value) is some((x, y)) { return @op_on(:norm, to, [x, y]) }
 
   match @formula_left(value) {
-    :given => @op_on(:same, to, [value])
+    :given => Op.of(:same, to, [@values[value].home])
     :unary(:abs, a) if @formula_left(a) is :binary(:subtract, x, y) => @op_on(:distance, to, [x, y])
     :unary(op, a) => @op_on(unary_action(op), to, [a])
     :binary(op, a, b) => @binary_op(op, a, b, to)
@@ -34,6 +38,8 @@ fn Planner.op_for(edit self, value: ValueNumber, to: Slot) -> Op {
 }
 
 fn Planner.binary_op(edit self, op: Binary, a: ValueNumber, b: ValueNumber, to: Slot) -> Op {
+  decreases (max(a, b) + 1, 2)
+
   if a != b {
     if @formula_left(a) is :binary(inner, x, y) and with_first_inside(op, inner) is some(action) {
       return @op_on(action, to, [x, y, b])
@@ -64,6 +70,8 @@ fn with_second_inside(outer: Binary, inner: Binary) -> Action? {
 
 // Returns x and y, if what's left to do for the value is x * x + y * y.
 fn Planner.norm_parts(self, value: ValueNumber) -> (ValueNumber, ValueNumber)? {
+  claim if result is some((x, y)) { x < value and y < value }
+
   :binary(:add, a, b) = @formula_left(value) else return none
   (try @square_root(a), try @square_root(b))
 }
@@ -133,10 +141,14 @@ fn Test.action(self, exit: Exit) -> Action {
 
 // Returns what's left to do for a value.
 fn Planner.formula_left(self, value: ValueNumber) -> Formula {
+  claim result.reads_only_before(value)
+
   if @values[value].is_ready { :given } else { @values[value].formula }
 }
 
 fn Planner.op_on(edit self, action: Action, to: Slot, operands: [ValueNumber]) -> Op {
+  decreases (operands.max().map(last => last + 1) else 0, 1)
+
   var slots = [Slot(0); 4]
   for at, operand in operands { slots[at] = @ready(operand) }
   Op.of(action, to, slots[..operands.size])
@@ -163,4 +175,25 @@ table binary_action(op: Binary) -> Action {
   :less     => :less
   :at_most  => :at_most
   :equal    => :equal
+}
+
+// An op that takes the place of one instruction, or of two, gives exactly their result.
+pub proof fn ops_round_as_instructions_do(
+  first: Unary,
+  outer: Binary,
+  inner: Binary,
+  x: F64,
+  y: F64,
+  z: F64,
+) {
+  spec part = binary_value(inner, x, y)
+  claim identical(value_of(unary_action(first), x, x, x, x), unary_value(first, x))
+  claim identical(value_of(binary_action(inner), x, y, x, x), part)
+  claim if with_first_inside(outer, inner) is some(action) {
+    identical(value_of(action, x, y, z, x), binary_value(outer, part, z))
+  }
+
+  claim if with_second_inside(outer, inner) is some(action) {
+    identical(value_of(action, x, y, z, x), binary_value(outer, z, part))
+  }
 }
