@@ -2,6 +2,7 @@ import random
 import ./builder { Builder }
 import ./operations
 import ./planner { empty_plan, plan_of }
+import ../tests/altered_kernels { altered }
 import ../tests/dense_kernels { dense_kernel }
 import ../tests/escape_kernels { escape_kernel }
 import ../tests/lockstep
@@ -292,4 +293,71 @@ test "lanes wait at the top of an escape-time loop, if that's where they rejoin"
 
 test "lanes that were to meet at the top of a loop don't run off the kernel's end" {
   expect_same_as_alone(escape_kernel(9766), 206)
+}
+
+test "a kernel that just misses one of the planner's patterns keeps every bit" (seed: u32) {
+  kernel = if seed % 2 == 0 { escape_kernel(seed) } else { dense_kernel(seed) }
+  expect_same_as_alone(altered(kernel, seed), 40 + seed % 400)
+}
+
+// Each of these makes it wrong to run many passes at once, and is too rare for the generators.
+type Oddity = one_nan | fractional_count | huge_count | bound_is_x | both_tests_in_one
+
+test "an odd escape-time loop is run as the kernel says" {
+  oddity = each(Oddity.all)
+  var k = Builder.new(memory_size: 2)
+  (zero, column, one, four) = (k.register(), k.input(:column), k.number(1.0), k.number(4.0))
+  c = match oddity {
+    :one_nan => k.divide(k.divide(column, four), column)
+    :huge_count => k.add(k.divide(column, k.number(400.0)), k.number(0.26))
+    :bound_is_x => k.number(-1.9)
+    else => k.number(0.25)
+  }
+
+  (start, end) = match oddity {
+    :fractional_count => (F64(each(1..20)) / 100.0, 30.0)
+    :huge_count => (9007199254740990.0, 1e17)
+    :bound_is_x => (F64(each(-12..-4)), 0.0)
+    else => (0.0, 30.0)
+  }
+
+  (x, y, d) =
+    (k.number(if oddity is :bound_is_x { 1.9 } else { 0.0 }), k.number(0.0), k.number(0.0))
+  (count, bound) = (k.number(start), k.number(end))
+  k.begin_loop()
+  (xx, yy) = (k.multiply(x, x), k.multiply(y, y))
+  has_passes = k.less(count, if oddity is :bound_is_x { x } else { bound })
+  if oddity is :both_tests_in_one {
+    k.break_unless("going on", k.multiply(k.less(x, k.number(0.45)), k.less(k.add(xx, yy), four)))
+  } else {
+    k.break_if("escaped", k.less(four, k.add(xx, yy)))
+  }
+
+  k.break_unless("passes left", has_passes)
+  k.assign(y, k.add(k.multiply(k.add(x, x), y), d))
+  k.assign(x, k.add(k.subtract(xx, yy), c))
+  k.assign(count, k.add(count, one))
+  k.end_loop()
+  k.store(zero, x)
+  k.store(one, count)
+  expect_same_as_alone(k.finish(), 600)
+}
+
+test "an address that's moved by 0 keeps its sign" {
+  var k = Builder.new(memory_size: 1)
+  address = k.multiply(k.input(:column), k.number(-0.0))
+  _ = k.load(address)
+  k.store(address, k.binary(each(:add, :subtract), address, k.number(0.0)))
+  expect_same_as_alone(k.finish(), 100)
+}
+
+test "registers past those that are followed still get from one trace to the next" {
+  var k = Builder.new(memory_size: 1)
+  (column, sum, later) = (k.input(:column), k.register(), k.label())
+  parts = List.filled_by(300, n => k.add(column, k.number(F64(n))))
+  k.jump(later)
+  k.place(later)
+  for part in parts { k.emit(:binary(sum, :add, sum, part)) }
+  k.store(k.register(), sum)
+  expect_same_as_alone(k.finish(), 1000)
 }
