@@ -27,7 +27,6 @@ fn RegisterSet.add_all(edit self, other: RegisterSet) {
   claim @room() < other.room() or self == other
 
   for at, edit word in @words { word |= other.words[at] }
-  prove every at in 0..max_followed / 64 { @words[at] >= other.words[at] }
 }
 
 // This gets smaller whenever a register is added.

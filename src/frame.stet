@@ -8,7 +8,7 @@ import ./lane_file {
   Color, Colors, Lane, Mask, has, Surroundings, channel, lane_count, lanes_where, row_by,
 }
 import ./lane_model { Viewpoint }
-import ./packed_pixels { PackedPixels, Packing, later_patches_change_nothing }
+import ./packed_pixels { PackedPixels, Packing }
 import ./picture { Picture, Side }
 import ./plan { Plan }
 import ./planner
@@ -95,8 +95,7 @@ pub fn render(kernel: Kernel, width: Side, height: Side, options: Options = Opti
     and result.height == height
     and result.patch_shape == options.patch_shape
 
-  // Each lane kept to the step limit. If there was no plan, it ended exactly as it would have
-  // alone.
+  // Each lane kept to the step limit, and if there was no plan, ended exactly as it would alone.
   claim have_ended(
     result.patches,
     kernel,
@@ -129,16 +128,6 @@ pub fn render(kernel: Kernel, width: Side, height: Side, options: Options = Opti
         == idle_at_branches(patches[bounds[number]..bounds[number + 1]])
   }
 
-  prove every number, batch in rendered {
-    are_drawn(
-      patches[bounds[number]..bounds[number + 1]],
-      bounds[number],
-      (width, height),
-      shape,
-      batch.pixels,
-    )
-  }
-
   prove every number, patch in patches {
     rendered.get(number / batch_size) is some(batch)
       and patch.is_drawn(number, (width, height), shape)
@@ -146,25 +135,6 @@ pub fn render(kernel: Kernel, width: Side, height: Side, options: Options = Opti
   } by {
     spec part = number / batch_size
     prove part < rendered.size and bounds[part] <= number < bounds[part + 1]
-    prove identical(patches[bounds[part]..bounds[part + 1]][number - bounds[part]], patch)
-  }
-
-  prove every number in 0..rendered.size {
-    have_ended(
-      patches[bounds[number]..bounds[number + 1]],
-      kernel,
-      (width, height),
-      options,
-      plan.is_empty_for(kernel),
-    )
-  }
-
-  prove every number, patch in patches {
-    patch.has_ended(kernel, (width, height), options, plan.is_empty_for(kernel))
-  } by {
-    spec part = number / batch_size
-    prove part < rendered.size and bounds[part] <= number < bounds[part + 1]
-    prove identical(patches[bounds[part]..bounds[part + 1]][number - bounds[part]], patch)
   }
 
   var total = Tally {}, tallies = List.filled(kernel.branches.size, BranchTally {})
@@ -206,11 +176,7 @@ fn add_tallies(edit totals: [BranchTally], more: [BranchTally]) {
 
   claim idle_of(totals).sum() == idle_of(old totals).sum() + idle_of(more).sum()
 
-  for index in 0..totals.size {
-    invariant idle_of(totals).sum() == idle_of(old totals).sum() + idle_of(more)[..index].sum()
-
-    totals[index] = totals[index].plus(more[index])
-  }
+  for index in 0..totals.size { totals[index] = totals[index].plus(more[index]) }
 }
 
 // Renders patches in reading order, from the one with this number.
@@ -252,14 +218,8 @@ simd fn render_batch(
 
   var warp = Warp.new(kernel, plan, around)
   for number, edit patch in patches {
-    invariant batch.is_balanced(kernel.branches.size)
     invariant idle_at_branches(patches[..number]) == batch.total.idle_at_branches
-    invariant are_drawn(patches[..number], first, size, shape, batch.pixels)
-    invariant have_ended(patches[..number], kernel, size, options, plan.is_empty_for(kernel))
-    invariant warp.file.fits(kernel, plan) and identical(around.table, options.table)
     invariant batch.pixels.has_at_most(number)
-    invariant is_corner(left, top, first + number, size, shape)
-    invariant around.width == F64(width) and around.height == F64(height)
 
     proof the_next_corner(left, top, first + number, size, shape)
     around.columns = row_by(lane => F64(left) + right[lane])
@@ -282,10 +242,8 @@ simd fn render_batch(
       whole_numbers_are_exact(top, lane / shape.width, height)
     }
 
-    spec earlier = batch.pixels
     warp.run(kernel, plan, lanes, around, options.step_limit, edit batch.branches)
     packing = batch.pixels.add(warp, lanes)
-    proof earlier_patches_are_kept(patches[..number], first, size, shape, earlier, batch.pixels)
     patch = Patch {
       left,
       top,

@@ -96,24 +96,6 @@ spec fn have_ended(
   every patch in patches { patch.has_ended(kernel, size, options, as_alone) }
 }
 
-proof fn earlier_patches_are_kept(
-  patches: [Patch],
-  first: Int,
-  size: (Side, Side),
-  shape: PatchShape,
-  earlier: PackedPixels,
-  later: PackedPixels,
-) {
-  require are_drawn(patches, first, size, shape, earlier), later.extends(earlier)
-  claim are_drawn(patches, first, size, shape, later)
-
-  prove every patch in patches { patch.is_kept_in(later) } by {
-    if patch.drawn_by is some(ended) {
-      later_patches_change_nothing(earlier, later, patch.packing, ended.warp, ended.lanes)
-    }
-  }
-}
-
 proof fn the_next_corner(left: Int, top: Int, number: Int, size: (Side, Side), shape: PatchShape) {
   require 0 <= number < patch_count(size, shape), is_corner(left, top, number, size, shape)
   claim 0 <= left < size.0 and 0 <= top < size.1
@@ -121,8 +103,6 @@ proof fn the_next_corner(left: Int, top: Int, number: Int, size: (Side, Side), s
     is_corner(left + shape.width, top, number + 1, size, shape)
   } else {
     is_corner(0, top + shape.height, number + 1, size, shape)
-  } by {
-    cases shape
   }
 }
 
@@ -135,10 +115,8 @@ proof fn a_pixel_has_one_lane(column: Int, row: Int, size: (Side, Side), shape: 
   claim 0 <= number < patch_count(size, shape)
   claim number % across == column / shape.width and number / across == row / shape.height
   claim 0 <= lane < lane_count
-      and lane % shape.width == column % shape.width
-      and lane / shape.width == row % shape.height by {
-    cases shape
-  }
+    and lane % shape.width == column % shape.width
+    and lane / shape.width == row % shape.height
 }
 
 proof fn whole_numbers_are_exact(corner: Int, offset: Int, side: Side) {

@@ -77,11 +77,6 @@ internal fn Kernel.assemble(
 ) -> Kernel {
   var graph = List<Successors>()
   for at, instruction in code {
-    invariant graph.size == at
-    invariant every earlier in 0..at {
-      is_node_for(graph[earlier], code[earlier], earlier, branches)
-    }
-
     graph.push(match instruction {
       :compute(_) => (at + 1, at + 1)
       :jump(to) => (to, to)

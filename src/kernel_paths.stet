@@ -45,10 +45,6 @@ internal proof fn a_step_stays_before(kernel: Kernel, from: Position, to: Positi
   if kernel.must_pass(from, rejoin) {
     post_dominators.next_nodes_must_pass(kernel.graph, from, rejoin)
   }
-
-  if kernel.must_pass(from, nowhere) {
-    post_dominators.next_nodes_must_pass(kernel.graph, from, nowhere)
-  }
 }
 
 internal proof fn a_straight_run_stays_before(
@@ -82,7 +78,6 @@ internal proof fn the_sides_meet_first(kernel: Kernel, index: Size, outer: Int) 
   claim kernel.must_pass(goal, outer)
 
   post_dominators.next_nodes_must_pass(kernel.graph, branch.at, goal)
-  post_dominators.no_path_starts_nowhere(kernel.graph, outer)
 }
 
 // No lane that was bound for a branch's goal comes to its rejoin point, unless they're the same.
@@ -94,9 +89,6 @@ internal proof fn goals_are_rejoin_points(kernel: Kernel, index: Size) {
   claim rejoin <= kernel.code.size and (goal == rejoin or goal == nowhere)
   claim kernel.must_pass(rejoin, goal) == (goal == rejoin)
   claim kernel.must_pass(goal, goal)
-
-  post_dominators.the_end_passes_only_itself(kernel.graph, nowhere)
-  post_dominators.a_node_passes_itself(kernel.graph, goal)
 }
 
 internal proof fn lanes_finish_at_the_end(kernel: Kernel, through: Int) {
@@ -104,5 +96,4 @@ internal proof fn lanes_finish_at_the_end(kernel: Kernel, through: Int) {
   claim kernel.must_pass(kernel.code.size, through) == (through == kernel.code.size)
 
   post_dominators.every_path_passes_the_end(kernel.graph, 0)
-  post_dominators.the_end_passes_only_itself(kernel.graph, through)
 }

@@ -69,10 +69,6 @@ pub inline fn Colors.are_all_the_same(self) -> Bool {
 
   var differences: u8 = 0
   for lane in 0..lane_count {
-    invariant if differences == 0 {
-      every done in 0..lane { @of(done) == @of(0) }
-    }
-
     differences |= (@reds[lane] ^ @reds[0])
       | (@greens[lane] ^ @greens[0])
       | (@blues[lane] ^ @blues[0])
@@ -191,8 +187,6 @@ pub inline fn LaneFile.execute(
         and has(result, lane)
           == (old self).state_of(lane).has_bad_address(operation, around.seen_by(lane))
     }
-  } by {
-    cases operation
   }
 
   match operation {

@@ -66,7 +66,6 @@ proof fn pass_is_logged(
     still_in(after, active, number) == still_in(log, active, number)
   }
 
-  prove still_in(after, active, logged + 1) == inside & ~(inside ^ staying)
   prove inside & ~(inside ^ staying) == staying and ((inside ^ staying) & ~inside) == 0
 }
 
@@ -92,7 +91,6 @@ proof fn a_group_names_one_cell(cell: Int, lanes: Mask, addresses: Row, offset: 
   } by {
     prove addresses[lane] + F64(offset) == F64(cell) + F64(offset)
     prove F64(cell) + F64(offset) == F64(cell + offset)
-    prove (addresses[lane] + F64(offset)).to_int() == cell + offset
   }
 }
 
@@ -152,28 +150,4 @@ proof fn a_group_is_scattered(
   }
 
   claim has_scattered(now, before, addresses, done | group, values, 0)
-
-  prove every lane in 0..lane_count {
-    has(done | group, lane) == (has(done, lane) or has(group, lane))
-  }
-}
-
-// Lanes that have stored their values already just store them again.
-proof fn scattering_again(
-  now: [Row],
-  midway: [Row],
-  before: [Row],
-  addresses: Row,
-  done: Mask,
-  active: Mask,
-  values: Row,
-  bad: Mask,
-) {
-  require (done & ~active) == 0, has_scattered(midway, before, addresses, done, values, 0)
-  require has_scattered(now, midway, addresses, active, values, bad)
-  claim has_scattered(now, before, addresses, active, values, bad)
-
-  prove every lane in 0..lane_count {
-    if has(done, lane) { has(active, lane) }
-  }
 }

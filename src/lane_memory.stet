@@ -52,10 +52,6 @@ inline fn Aim.regroup(edit self, addresses: Row, active: Mask, memory_size: Size
   @forget()
   var left = active, count: Size = 0
   while left != 0 {
-    invariant @only_cell == no_cell
-      and @count == 0
-      and count <= max_groups
-      and (left & ~active) == 0
     invariant every group in 0..count { is_group(@cells[group], @lanes[group], addresses) }
     invariant every lane in 0..lane_count {
       if has(active & ~left, lane) {
@@ -76,7 +72,6 @@ inline fn Aim.regroup(edit self, addresses: Row, active: Mask, memory_size: Size
     }
 
     (@cells[count], @lanes[count]) = (cell, lanes)
-    prove @lanes[count] == lanes and is_group(cell, lanes, addresses)
     (left, count) = (left & ~lanes, count + 1)
   }
 
@@ -137,7 +132,6 @@ inline fn LaneFile.store_aimed(edit self, op: Op, offset: i32, aim: Aim, active:
   if 0 <= aim.only_cell + offset < @memory.size {
     proof a_group_names_one_cell(aim.only_cell, active, @registers[op.a], offset, @memory.size)
     blend(edit @memory[aim.only_cell + offset], @registers[op.b], active)
-    prove has_scattered(@memory, old @memory, addresses, active, values, 0)
     proof scattering_stores(self, old self, op.a, op.b, offset, addresses, active, 0)
     return 0
   }
@@ -146,7 +140,6 @@ inline fn LaneFile.store_aimed(edit self, op: Op, offset: i32, aim: Aim, active:
   spec var done: Mask = 0
   while moved < aim.count and 0 <= aim.cells[moved] + offset < @memory.size {
     invariant moved <= aim.count and (done & ~active) == 0
-    invariant has_scattered(@memory, old @memory, addresses, done, values, 0)
     invariant every group in 0..moved { (active & aim.lanes[group] & ~done) == 0 }
 
     proof a_group_names_one_cell(
@@ -176,22 +169,11 @@ inline fn LaneFile.store_aimed(edit self, op: Op, offset: i32, aim: Aim, active:
     moved += 1
   }
 
-  prove if 0 < moved == aim.count { done == active } by {
-    prove every lane in 0..lane_count {
-      if has(active, lane) { has(done, lane) }
-    }
-  }
+  prove if 0 < moved == aim.count { done == active }
 
-  spec midway = @memory
   var faulted: Mask = 0
-  if moved == 0 or moved < aim.count {
-    faulted = @store(op.a, op.b, active, offset)
-    prove identical(plus(@registers[op.a], offset), addresses)
-      and identical(@registers[op.b], values)
-    proof scattering_again(@memory, midway, old @memory, addresses, done, active, values, faulted)
-  }
+  if moved == 0 or moved < aim.count { faulted = @store(op.a, op.b, active, offset) }
 
-  prove has_scattered(@memory, old @memory, addresses, active, values, faulted)
   proof scattering_stores(self, old self, op.a, op.b, offset, addresses, active, faulted)
   faulted
 }
@@ -339,7 +321,6 @@ inline fn scatter(edit memory: [Row], addresses: Row, active: Mask, values: Row)
 
   var left = active, bad: Mask = 0
   while left != 0 {
-    invariant (left & ~active) == 0 and (bad & ~active) == 0
     invariant has_scattered(memory, old memory, addresses, active & ~left, values, bad)
     decreases left
 

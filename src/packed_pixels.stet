@@ -54,21 +54,14 @@ pub simd fn PackedPixels.add(edit self, warp: Warp, lanes: Mask) -> Packing {
 
   var idle = [0; lane_count], most = 0
   for lane in 0..lane_count {
-    invariant 0 <= most <= warp.issued
-    invariant every done in 0..lane {
-      idle[done] == idle_steps(warp, lanes, done) and 0 <= idle[done] <= most
-    }
-
     idle[lane] = if has(lanes, lane) { warp.issued - warp.steps[lane] } else { 0 }
     most = max(most, idle[lane])
   }
 
   @most_idle = max(@most_idle, most)
   packing.idle_planes = @add_numbers(idle, most)
-  spec with_idle = @planes
   if warp.stopped != 0 { packing.stop_planes = @add_stops(warp) }
 
-  spec with_stops = @planes
   colors = warp.file.colors
   if colors.are_all_the_same() {
     packing.only_color = colors.of(0)
@@ -76,8 +69,6 @@ pub simd fn PackedPixels.add(edit self, warp: Warp, lanes: Mask) -> Packing {
     @planes.extend([colors.reds, colors.greens, colors.blues])
   }
 
-  prove @planes[packing.first..][..packing.idle_planes] == with_idle[packing.first..]
-  prove @planes[with_idle.size..][..packing.stop_planes] == with_stops[with_idle.size..]
   packing
 }
 
@@ -91,7 +82,6 @@ inline fn PackedPixels.add_numbers(edit self, numbers: Numbers, most: Int) -> u8
   claim identical(self, PackedPixels { ..old self, planes: @planes })
 
   count = u64(most).bit_width().ceil_div(8)
-  prove count <= 8 and (count == 8 or most >> (8 * count) == 0)
   for byte in 0..count {
     invariant @planes.size == (old @planes).size + byte and (old @planes).is_prefix_of(@planes)
     invariant every done in 0..byte {
@@ -122,12 +112,6 @@ fn PackedPixels.add_stops(edit self, warp: Warp) -> u8 {
 
   var stops = [0; lane_count], most = 0
   for lane in 0..lane_count {
-    invariant every done in 0..lane {
-      stops[done] == stop_number(warp.outcome(done)) and 0 <= stops[done] <= most
-    }
-
-    invariant every later in lane..lane_count { stops[later] == 0 }
-
     match warp.outcome(lane) {
       :finished(_) => {}
       :runaway(at) => (stops[lane], @runaways) = (2 * at + 1, @runaways + 1)
@@ -210,12 +194,6 @@ fn number_in(planes: [Plane], lane: Lane) -> Int {
   for byte, plane in reverse planes {
     invariant every whole: Int {
       if spells(planes, lane, whole) { number == bytes_from(whole, byte) }
-    }
-
-    prove every whole: Int {
-      if spells(planes, lane, whole) { (number << 8) | Int(plane[lane]) == bytes_from(whole, byte) }
-    } by {
-      one_more_byte(whole, byte)
     }
 
     number = (number << 8) | Int(plane[lane])

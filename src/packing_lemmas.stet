@@ -34,22 +34,6 @@ pub spec fn PackedPixels.extends(self, earlier: PackedPixels) -> Bool {
   earlier.planes.is_prefix_of(@planes)
 }
 
-pub proof fn later_patches_change_nothing(
-  earlier: PackedPixels,
-  later: PackedPixels,
-  packing: Packing,
-  warp: Warp,
-  lanes: Mask,
-) {
-  require later.extends(earlier), earlier.holds(packing, warp, lanes)
-  claim later.holds(packing, warp, lanes)
-
-  spec stops_at = Int(packing.first) + packing.idle_planes
-  spec colors_at = stops_at + packing.stop_planes
-  prove later.planes[packing.first..stops_at] == earlier.planes[packing.first..stops_at]
-  prove later.planes[stops_at..colors_at] == earlier.planes[stops_at..colors_at]
-}
-
 spec fn idle_steps(warp: Warp, lanes: Mask, lane: Lane) -> Int {
   if has(lanes, lane) { warp.issued - warp.steps[lane] } else { 0 }
 }
@@ -72,12 +56,4 @@ spec fn spells(planes: [Plane], lane: Lane, number: Int) -> Bool {
 
 spec fn bytes_from(number: Int, byte: Int) -> Int {
   if 0 <= byte < 8 { number >> (8 * byte) } else { 0 }
-}
-
-proof fn one_more_byte(number: Int, byte: Int) {
-  require 0 <= number <= Int.max_value(), 0 <= byte < 8
-  claim (bytes_from(number, byte + 1) << 8) | Int(u8.wrap(number >> (8 * byte)))
-      == bytes_from(number, byte) by {
-    cases byte
-  }
 }

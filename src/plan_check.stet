@@ -127,11 +127,6 @@ proof fn an_op_stays_before(kernel: Kernel, plan: Plan, number: Size, rejoin: Po
   claim last < kernel.code.size and last != rejoin and kernel.stays_before(from, last, rejoin)
   claim if kernel.only_successor(last) is some(next) { kernel.stays_before(from, next, rejoin) }
 
-  prove plan.op_follows(kernel, number)
-  prove every at in from + 1..last + 1 { not plan.is_head(at) } by {
-    prove kernel.code[at - 1] is :compute(_)
-  }
-
   a_straight_run_stays_before(kernel, from, last, rejoin)
   if kernel.only_successor(last) is some(next) { a_step_stays_before(kernel, last, next, rejoin) }
 }
@@ -148,16 +143,10 @@ pub proof fn a_loop_stays_before(kernel: Kernel, plan: Plan, escape: EscapeLoop,
 
   spec exit = kernel.branches[escape.exit.branch].at
   spec last = escape.head + escape.steps_per_pass - 1
-  prove every at in escape.head + 1..last + 1 { not plan.is_head(at) } by {
-    prove kernel.leads(at - 1, at)
-  }
 
-  prove plan.is_head(escape.rejoin)
   a_straight_run_stays_before(kernel, escape.head, exit, outer)
   the_sides_meet_first(kernel, escape.exit.branch, outer)
-  goals_are_rejoin_points(kernel, escape.exit.branch)
   a_straight_run_stays_before(kernel, exit + 1, last, goal)
-  a_step_stays_before(kernel, last, escape.head, goal)
 }
 
 // So wherever an op can send its lanes, they haven't gone past the rejoin point.
@@ -181,9 +170,9 @@ pub proof fn the_next_ops_stay_before(kernel: Kernel, plan: Plan, number: Size, 
       and kernel.stays_before(from, plan.position_at(exit.ops), rejoin)
   }
 
-  prove plan.op_follows(kernel, number)
   if action.steps() > 0 { an_op_stays_before(kernel, plan, number, rejoin) }
   if action.exit() is some(exit) and kernel.branches.get(exit.branch) is some(branch) {
+    // The lanes that leave take one side, and those that stay take the other.
     a_step_stays_before(kernel, branch.at, branch.if_true, rejoin)
     a_step_stays_before(kernel, branch.at, branch.if_false, rejoin)
   }

@@ -94,13 +94,12 @@ pub simd fn LaneFile.run_ops(
   simd512.enable()
   var run = Run { next: first, active }
   aim.forget()
-  prove every addresses: Row { aim.describes(addresses, active) }
   proof no_ops_lead_to_the_start(start, run)
   loop {
+    // The lanes are as they would be alone, and the next op doesn't count the rejoin point's step.
     invariant start.has_led_to(run, self) and run.active == active
-    invariant @differs_only_in(active, old self) and idle_of(branches) == idle_of(old branches)
-    invariant run.next < plan.ops.size and 0 <= run.issued <= allowance - plan.reach_at(run.next)
     invariant plan.reach_at(run.next) == 0 or plan.position_at(run.next) != rejoin
+    invariant run.next < plan.ops.size and 0 <= run.issued <= allowance - plan.reach_at(run.next)
     invariant kernel.stays_before(plan.position_at(first), plan.position_at(run.next), rejoin)
     invariant if plan.landmarks[run.next].aimed is some(slot) { @is_aimed(aim, slot, active) }
     invariant run.issued > 0 or plan.reach_at(first) == 0 or plan.reach_at(run.next) > 0
@@ -278,8 +277,6 @@ inline fn LaneFile.calculate(edit self, op: Op, active: Mask) {
     if has(active, lane) {
       identical(@state_of(lane), (old self).state_of(lane).after_calculation(op))
     }
-  } by {
-    cases op.action
   }
 
   claim @keeps_rows(old self, op)

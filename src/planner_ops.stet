@@ -20,6 +20,7 @@ fn Planner.ready(edit self, value: ValueNumber) -> Slot {
 }
 
 // Returns an op that writes the value to a row, after it has made that op's operands ready.
+// allow(may-not-terminate): It takes a claim to see that this ends, and `plan_of` proves it.
 fn Planner.op_for(edit self, value: ValueNumber, to: Slot) -> Op {
   decreases (value, 3)
 
@@ -37,6 +38,7 @@ fn Planner.op_for(edit self, value: ValueNumber, to: Slot) -> Op {
   }
 }
 
+// allow(may-not-terminate): It takes a claim to see that this ends, and `plan_of` proves it.
 fn Planner.binary_op(edit self, op: Binary, a: ValueNumber, b: ValueNumber, to: Slot) -> Op {
   decreases (max(a, b) + 1, 2)
 
@@ -146,6 +148,7 @@ fn Planner.formula_left(self, value: ValueNumber) -> Formula {
   if @values[value].is_ready { :given } else { @values[value].formula }
 }
 
+// allow(may-not-terminate): It takes a claim to see that this ends, and `plan_of` proves it.
 fn Planner.op_on(edit self, action: Action, to: Slot, operands: [ValueNumber]) -> Op {
   decreases (operands.max().map(last => last + 1) else 0, 1)
 

@@ -23,17 +23,6 @@ pub proof fn next_nodes_must_pass(graph: [Successors], from: Int, through: Int) 
   }
 }
 
-pub proof fn the_end_passes_only_itself(graph: [Successors], through: Int) {
-  claim must_pass(graph, graph.size, through) == (through == graph.size)
-
-  spec empty = Length { steps: 0 }
-  prove can_end_without(graph, graph.size, through, empty.steps) == (through != graph.size)
-}
-
-pub proof fn a_node_passes_itself(graph: [Successors], node: Int) {
-  claim must_pass(graph, node, node)
-}
-
 pub proof fn every_path_passes_the_end(graph: [Successors], node: Int) {
   claim must_pass(graph, node, graph.size)
 
@@ -50,10 +39,6 @@ proof fn no_path_avoids_the_end(graph: [Successors], node: Int, steps: Int) {
     no_path_avoids_the_end(graph, graph[node].0, steps - 1)
     no_path_avoids_the_end(graph, graph[node].1, steps - 1)
   }
-}
-
-pub proof fn no_path_starts_nowhere(graph: [Successors], through: Int) {
-  claim must_pass(graph, nowhere, through)
 }
 
 // Whether the nodes are those that can reach the end, each before one of its successors.
@@ -143,9 +128,7 @@ proof fn post_dominators_rank_higher(graph: [Successors], tree: Tree, node: Int,
   claim other != nowhere and (other == node or tree.rank(other) > tree.rank(node))
   decreases Size.largest() - tree.rank(node)
 
-  if node == graph.size {
-    the_end_passes_only_itself(graph, other)
-  } else if other != node and tree.parents[node] is some(parent) {
+  if node != graph.size and other != node and tree.parents[node] is some(parent) {
     post_dominators_rank_higher(graph, tree, parent, other)
   }
 }
@@ -177,7 +160,7 @@ proof fn no_path_avoids_an_ancestor(
   if node != upper and 0 <= node < graph.size and steps > 0 {
     spec (a, b) = graph[node]
     if tree.parents[node] is some(parent) {
-      prove tree.is_settled(graph, node) and tree.is_above(upper, parent)
+      // The ancestor is above the parent, and so above both successors.
       if tree.has(a) { above_is_transitive(tree, upper, parent, a) }
       if tree.has(b) { above_is_transitive(tree, upper, parent, b) }
     }

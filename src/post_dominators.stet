@@ -72,7 +72,6 @@ pub fn immediate(graph: [Successors]) -> List<Size> {
       invariant has_changed
         or every later in rank..order.size - 1 { tree.is_settled(graph, order[later]) }
 
-      prove any later in rank + 1..order.size { is_edge(graph, node, order[later]) }
       parent = tree.meeting_point(proof_only(graph), graph[node])
       prove is_not_past(graph, node, parent) by {
         prove every other in nowhere..graph.size + 1 {
@@ -131,7 +130,7 @@ fn Tree.meeting_point(self, graph: ProofOnly<[Successors]>, successors: Successo
       a = parent
     } else {
       parent = @parent(b)
-      proof climbing_is_safe(graph, self, b, a, parent)
+      proof climbing_is_safe(graph, self, b, a, parent)  // As above, with the two swapped.
       proof above_is_transitive(self, parent, b, successors.1)
       b = parent
     }
@@ -152,24 +151,12 @@ fn post_order_from_end(graph: [Successors]) -> List<Size> {
   end = graph.size
   var unvisited_predecessors = List.filled(end + 1, List<Size>())
   for node, (a, b) in graph {
-    invariant unvisited_predecessors.size == end + 1
-    invariant every to in 0..end + 1 {
-      every from in unvisited_predecessors[to] { is_edge(graph, from, to) }
-    }
-
-    invariant every from in 0..node {
-      every to in [graph[from].0, graph[from].1] {
-        to <= end and unvisited_predecessors[to].has(from)
-      }
-    }
-
     unvisited_predecessors[a].push(node)
     if b != a { unvisited_predecessors[b].push(node) }
   }
 
   var is_seen = List.filled(end, false), path: List<Size> = [end], order = List<Size>()
   while path.last() is some(node) {
-    invariant unvisited_predecessors.size == end + 1 and is_seen.size == end
     invariant every to in 0..end + 1 {
       every from in unvisited_predecessors[to] { is_edge(graph, from, to) }
     }
@@ -191,10 +178,6 @@ fn post_order_from_end(graph: [Successors]) -> List<Size> {
     invariant every i in 1..path.size { is_edge(graph, path[i], path[i - 1]) }
     invariant every j in 0..path.size {
       not order.has(path[j]) and every i in 0..j { path[i] != path[j] }
-    }
-
-    invariant every j in 0..order.size {
-      every i in 0..j { order[i] != order[j] }
     }
 
     invariant every i in 0..order.size {

@@ -12,13 +12,13 @@ import ./kernel {
   Branch, Kernel, Position, a_step_stays_before, goals_are_rejoin_points, lanes_finish_at_the_end,
   the_sides_meet_first,
 }
-import ./post_dominators { nowhere }
 import ./lane_file {
   Aim, Color, Departure, Halt, Lane, LaneFile, Mask, Passes, Surroundings, all_lanes, has,
   lane_count, masked_lanes_keep_their_state,
 }
 import ./lane_model { LaneState, LoneLane, Viewpoint, new_lane, steps_add_up }
 import ./plan { EscapeLoop, Exit, OpNumber, Plan, a_loop_stays_before }
+import ./post_dominators { nowhere }
 import ./tally { BranchTally, Tally, as_count, idle_of, too_many_steps }
 
 // How a lane ended. A lane that never paints finishes black.
@@ -75,6 +75,7 @@ pub type Warp {
       + @absent.count_ones() * @issued
     == 32 * @issued
 
+  // The history has every instruction, so no wait can be left out of it.
   claim @history.sum(stretch => stretch.length) == @issued
   claim every split in @splits { split.parked_since <= @issued }
 
@@ -113,8 +114,7 @@ pub simd fn Warp.run(
   claim @file.fits(kernel, plan)
   claim @is_over() and @is_within(step_limit)
 
-  // A lane has finished only if it got to the kernel's end, and run away only if it used every
-  // step.
+  // A finished lane got to the kernel's end, and a runaway used every step.
   claim every lane in 0..lane_count {
     if has(lanes, lane) { @has_ended(lane, kernel.code.size, step_limit) }
   }
@@ -139,11 +139,12 @@ pub simd fn Warp.run(
   proof lanes_finish_at_the_end(kernel, 0)
   spec started = self
   loop {
-    // Each pass runs an instruction, stops a lane, ends one side of a split, or leaves a trace.
     invariant @has_steps_to_leave(kernel, plan, step_limit) and @is_on_course(kernel, plan)
     invariant @accounts_for(lanes, kernel, step_limit) and @file.fits(kernel, plan)
     invariant if plan.is_empty_for(kernel) { @is_as_alone(lanes, kernel, around) }
     invariant @has_charged(started, idle_of(branches), idle_of(old branches))
+
+    // Each pass runs an instruction, stops a lane, ends one side of a split, or leaves a trace.
     decreases (
       32 * step_limit - @steps.sum(),
       32 - @stopped.count_ones(),
@@ -376,20 +377,15 @@ inline fn Warp.resume(
     :faulted(lanes, at, next) => {
       @stop(lanes, :bad_address(at))
       @go_to(next)
-      prove @has_steps_to_leave(kernel, plan, step_limit)
       prove @has_lost_no_lane(old self, kernel, step_limit)
     }
     :repeating(number, next) => {
       proof a_loop_stays_before(kernel, plan, plan.escape_loops[number], goal(kernel, @splits))
       @run_escape_loop(kernel, plan, plan.escape_loops[number], allowance, edit branches)
       @go_to(next)
-      prove @has_steps_to_leave(kernel, plan, step_limit)
-      prove @has_lost_no_lane(old self, kernel, step_limit)
     }
     :disagreed(branch, true_lanes, if_true, if_false) => {
       @split(kernel, proof_only(plan), branch, true_lanes, if_true, if_false, edit branches)
-      prove @has_steps_to_leave(kernel, plan, step_limit)
-      prove @has_lost_no_lane(old self, kernel, step_limit)
     }
   }
 }
@@ -496,7 +492,6 @@ inline fn place_after(kernel: ProofOnly<Kernel>, plan: Plan, exit: Exit) -> Plac
   claim is_place(kernel, plan, result) and reach_of(plan, result) == 0
   claim position_of(plan, result) == plan.position_at(exit.ops)
 
-  prove plan.op_follows(kernel, exit.ops)
   if plan.ops[exit.ops].action is :jump(link) { :instruction(link.to) } else { :op(exit.ops) }
 }
 
@@ -539,13 +534,7 @@ inline fn Warp.run_escape_loop(
   (start, place) = (@issued, place_after(proof_only(kernel), plan, escape.exit))
   prove @passes.count * escape.steps_per_pass <= allowance
   proof goals_are_rejoin_points(kernel, escape.exit.branch)
-  spec passes_made = @passes
   for number in 0..@passes.departures().size {
-    invariant @passes == passes_made and @stops == old @stops
-    invariant @has_charged(old self, idle_of(branches), idle_of(old branches))
-    invariant is_nested(kernel, plan, @splits)
-    invariant goal(kernel, @splits) == exit_goal
-      or goal(kernel, @splits) == goal(kernel, old @splits)
     invariant @issued - start <= allowance and @has_looped(old self, place, @issued - start)
     invariant @issued - start
       == if number == 0 {

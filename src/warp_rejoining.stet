@@ -88,6 +88,4 @@ proof fn the_goal_is_the_next_rejoin(kernel: Kernel, plan: Plan, splits: [Split]
   spec rejoin = next_rejoin(kernel, splits)
   claim rejoin <= kernel.code.size and (plan.ops.is_empty() or plan.is_head(rejoin))
   claim goal(kernel, splits) == rejoin or goal(kernel, splits) == nowhere
-
-  if splits.last() is some(newest) { goals_are_rejoin_points(kernel, newest.branch) }
 }

@@ -52,8 +52,6 @@ fn findings(kernel: Kernel, plan: Plan, seed: u32) -> List<Findings> {
 
   var warp = Warp.new(kernel, plan, around)
   for lanes in [all_lanes, u32.wrap(rng.next())] {
-    invariant warp.file.fits(kernel, plan)
-
     var branches = List.filled(kernel.branches.size, BranchTally {})
     warp.run(kernel, plan, lanes, around, 40 + rng.below(500), edit branches)
     found.push(Findings {

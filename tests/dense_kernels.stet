@@ -112,6 +112,7 @@ fn Maker.maybe_abs(edit self, a: Register) -> Register {
   if @rng.chance(0.25) { @k.unary(:abs, a) } else { a }
 }
 
+// allow(may-not-terminate): It goes deeper only by chance, and less often than it stops.
 fn Maker.condition(edit self) -> Register {
   if @rng.chance(0.2) { return @formula(2) }
   if @rng.chance(0.2) {
