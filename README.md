@@ -119,24 +119,57 @@ tiny and odd inputs.
 
 ## What's proved, and what's tested
 
-Proved, for every kernel:
-- No instruction changes a masked lane's registers, memory or color, whether it's run by itself or as
-  part of a plan.
-- In each patch, active and idle lane steps total thirty-two for each instruction issued. The same
-  rule is checked at run time on each patch and on the picture's total. That a plan counts the right
-  instructions is only tested.
+### Proved, for every kernel
 
-Only tested:
-- No patch runs forever, and no lane's count of steps passes the limit.
-- Each pixel, with its memory and steps, is what its lane would make alone. The tests compare with a
-  one-lane interpreter on generated kernels that jump anywhere, run away and fault, on dense formulas
-  and escape-time loops, and with a tree walker on nested ifs and loops. They compare every register
-  when there's no plan. A plan doesn't write a register that nothing will read.
-- Post-dominators agree with their definition, on every graph of three nodes and on generated ones.
-- Idle steps are blamed on the right branch, patch and pixel, as a step-by-step replay finds them.
+- **Masks.** No instruction changes a masked lane's registers, memory or color, whether it's run by
+  itself or as part of a plan.
+- **Steps.** In each patch, active and idle lane steps total thirty-two for each instruction issued.
+- **Ending.** Planning ends, and so does every batch of patches. No lane passes the step limit. A lane
+  is called finished only if it got to the kernel's end, and a runaway only if it used every step
+  without getting there.
+- **Rejoining.** `rejoin_point` is the immediate post-dominator, as it's defined by paths. A split
+  sends each active lane to the side that it chose, and moves no other. No lane goes past the rejoin
+  point of a split that it's in, and the two sides merge only there.
+- **Blame.** In each patch, a branch is blamed for just the steps that lanes spend parked at it. A
+  frame's branches add up to its `idle_at_branches`, and so do its patches.
+- **Pixels.** `pixel` gives the outcome and the steps of the lane that drew that column and row, so a
+  stopped pixel is never read as a finished one. The colors that a patch hands to `image` show each
+  stopped lane as stopped.
+- **Panics.** Running and packing a batch of patches can't panic, unless a count passes 2^56. Nor can
+  `pixel` or `patch_at`, for a pixel that's in the picture.
+
+"Each pixel is as if its lane had run alone" is proved only in part:
+- With no plan, it's proved whole: each lane has the outcome, steps, registers and memory that the
+  model of one lane gives it (src/kernel_model.stet). Only a picture of under four patches has no plan.
+- With a plan, an active lane gets from a run of ops, or of single instructions, what it would get by
+  running those alone (src/op_model.stet, src/lane_model.stet).
+- **That the ops compute what the kernel does is only tested,** apart from the tables that choose one
+  op for one or two instructions. So is all that the fast path of an escape-time loop computes,
+  including the pass on which each lane leaves, and so how long it waits.
+
+### Checked at run time
+
+- Each plan is checked against its kernel as it's made (src/plan_check.stet): its ops have to take
+  lanes where the kernel would, and count each instruction once. The proofs about planned runs start
+  from that. A plan that failed would panic, and that none does is only tested.
+- A finished kernel is checked to name only its own positions, branches and registers.
+- The rule of thirty-two is checked on the picture's total.
+- Indexes and sums are checked in the builder, the planner, the code that hands out batches and adds
+  them up, the pictures and the report. So it isn't proved that a whole render never panics, or that
+  `finish` ends.
+
+Asking for a pixel outside the picture does panic. A frame takes about 2 to 8 bytes for each pixel, or
+a few more where lanes were stopped, and nothing refuses one that's too large for the machine's memory.
+
+### Only tested
+
+- The planner's rewrites and the fast path. test/plans.stet runs half a million generated kernels with
+  a plan and without one, and compares every outcome, count and bit of memory. Most of them just miss
+  one of the planner's patterns. Other tests compare with a one-lane interpreter, and with a tree
+  walker on nested ifs and loops. A plan doesn't write a register that nothing will read, so registers
+  are compared only when there's no plan.
+- How often each branch was issued and split, how a patch's other idle steps divide between stopped
+  lanes and those off the picture, and that the true side runs first. A step-by-step replay finds all
+  the counts again.
 - The pictures and their PNG files are those of plain versions.
-- The builder's refusals, the samples, the report, and speed at full size.
-
-Indexes and counters are checked at run time, so it isn't proved that a render never panics. Asking
-for a pixel outside the picture does panic. A frame takes about 2 to 8 bytes for each pixel, or a few
-more where lanes were stopped, and nothing refuses one that's too large for the machine's memory.
+- The builder's code and its refusals, the samples, the report, and speed at full size.
