@@ -1,6 +1,6 @@
 // Checks what only a built program shows: real sizes, real vector instructions and several cores.
 import divergent { Builder, Color, Frame, Kernel, Options }
-import ../samples { View }
+import ../samples { View, point_in_view }
 
 const side = 512
 
@@ -81,6 +81,24 @@ fn check_runaways() {
   )
 }
 
+// Each lane keeps its orbit, in a memory that has room for far more passes than it makes.
+fn check_large_memory() {
+  var k = Builder.new(memory_size: 1 << 20)
+  (c_x, c_y) = point_in_view(edit k, View { x: -0.7, span: 2.7 })
+  (x, y, passes) = (k.register(), k.register(), k.register())
+  (one, four, limit) = (k.number(1.0), k.number(4.0), k.number(100.0))
+  k.begin_loop()
+  (xx, yy) = (k.multiply(x, x), k.multiply(y, y))
+  k.break_if("escaped", k.less(four, k.add(xx, yy)))
+  k.break_unless("passes left", k.less(passes, limit))
+  k.store(passes, x)
+  k.assign(y, k.add(k.multiply(k.add(x, x), y), c_y))
+  k.assign(x, k.add(k.subtract(xx, yy), c_x))
+  k.assign(passes, k.add(passes, one))
+  k.end_loop()
+  _ = timed_render("orbits in a large memory", k.finish())
+}
+
 // Nothing recurses, so a kernel's depth is limited only by memory.
 fn check_deep_kernel() {
   depth = 100_000
@@ -108,5 +126,6 @@ fn main() {
   check_julia()
   check_tree()
   check_runaways()
+  check_large_memory()
   check_deep_kernel()
 }
