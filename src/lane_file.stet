@@ -12,6 +12,7 @@ import ./plan {
   Access, Counter, EscapeLoop, Exit, Op, OpNumber, Plan, Slot, Square, the_next_ops_stay_before,
 }
 import ./tally { BranchTally, as_count, idle_of, too_many_steps }
+import ./trail { Trail }
 
 pub const lane_count = 32
 
@@ -94,7 +95,9 @@ pub type LaneFile {
   pub readonly registers: List<Row>,
   pub readonly memory: List<Row>,
   pub readonly colors: Colors,
+  stored_cells: Trail,
 }
+  claim is_zero_off_trail(@memory, @stored_cells)
 
 pub spec fn LaneFile.fits(self, kernel: Kernel, plan: Plan) -> Bool {
   @registers.size == plan.row_count and @memory.size == kernel.memory_size
@@ -134,6 +137,7 @@ pub fn LaneFile.new(register_count: Size, memory_size: Size) -> LaneFile {
     registers: List.filled(register_count, zeros),
     memory: List.filled(memory_size, zeros),
     colors: Colors.all(Color {}),
+    stored_cells: Trail.for_rows(memory_size),
   }
 }
 
@@ -142,6 +146,9 @@ pub inline fn LaneFile.start(edit self, plan: Plan, around: Surroundings) {
   proved require @registers.size == plan.row_count
   claim never panics
   claim @registers.size == (old @registers).size and @memory.size == (old @memory).size
+
+  // No pixel can see what an earlier one stored.
+  claim every row in @memory { is_zero(row) }
   claim every kernel: Kernel {
     if plan.is_empty_for(kernel) and @fits(kernel, plan) {
       every lane in 0..lane_count {
@@ -163,7 +170,7 @@ pub inline fn LaneFile.start(edit self, plan: Plan, around: Surroundings) {
     @registers[slot] = zeros
   }
 
-  @memory.fill(zeros)
+  clear_memory(edit @memory, edit @stored_cells)
   @colors = Colors.all(Color {})
 }
 

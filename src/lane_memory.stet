@@ -131,6 +131,7 @@ inline fn LaneFile.store_aimed(edit self, op: Op, offset: i32, aim: Aim, active:
   spec values = @registers[op.b]
   if 0 <= aim.only_cell + offset < @memory.size {
     proof a_group_names_one_cell(aim.only_cell, active, @registers[op.a], offset, @memory.size)
+    @stored_cells.note(aim.only_cell + offset)
     blend(edit @memory[aim.only_cell + offset], @registers[op.b], active)
     proof scattering_stores(self, old self, op.a, op.b, offset, addresses, active, 0)
     return 0
@@ -150,6 +151,7 @@ inline fn LaneFile.store_aimed(edit self, op: Op, offset: i32, aim: Aim, active:
       @memory.size,
     )
     spec before = @memory
+    @stored_cells.note(aim.cells[moved] + offset)
     blend_group(
       edit @memory[aim.cells[moved] + offset],
       @registers[op.b],
@@ -213,7 +215,13 @@ simd fn LaneFile.store(
       result,
     )
 
-  scatter(edit @memory, plus(@registers[address], offset), active, @registers[from])
+  scatter(
+    edit @memory,
+    edit @stored_cells,
+    plus(@registers[address], offset),
+    active,
+    @registers[from],
+  )
 }
 
 simd fn LaneFile.look_up(edit self, to: Size, address: Size, active: Mask, table: [F64]) -> Mask {
@@ -315,19 +323,31 @@ inline fn gather(
 }
 
 // Writes each active lane's value to its cell, and returns the lanes whose address names none.
-inline fn scatter(edit memory: [Row], addresses: Row, active: Mask, values: Row) -> Mask {
+inline fn scatter(
+  edit memory: [Row],
+  edit stored_cells: Trail,
+  addresses: Row,
+  active: Mask,
+  values: Row,
+) -> Mask {
+  proved require is_zero_off_trail(memory, stored_cells)
+  claim is_zero_off_trail(memory, stored_cells)
   claim (result & ~active) == 0
   claim has_scattered(memory, old memory, addresses, active, values, result)
 
   var left = active, bad: Mask = 0
   while left != 0 {
     invariant has_scattered(memory, old memory, addresses, active & ~left, values, bad)
+    invariant is_zero_off_trail(memory, stored_cells)
     decreases left
 
     lane = left.trailing_zeros()
     proof lowest_lane_is_next(active, left)
     match cell_at(addresses[lane], memory.size) {
-      some(cell) => memory[cell][lane] = values[lane]
+      some(cell) => {
+        stored_cells.note(cell)
+        memory[cell][lane] = values[lane]
+      }
       none => bad |= u32(1) << lane
     }
 
@@ -354,6 +374,30 @@ spec fn has_scattered(
       )
     }
   }
+}
+
+// A patch may use only a few cells of a large memory, so this goes by the stores that it made.
+inline fn clear_memory(edit memory: [Row], edit stored_cells: Trail) {
+  proved require is_zero_off_trail(memory, stored_cells)
+  claim every row in memory { is_zero(row) }
+
+  if stored_cells.is_full() {
+    memory.fill(zeros)
+  } else {
+    for cell in stored_cells.marks { memory[cell] = zeros }
+  }
+
+  stored_cells.clear()
+}
+
+// Whether the trail has only cells that exist, and every cell that it leaves out is still 0.
+spec fn is_zero_off_trail(memory: [Row], trail: Trail) -> Bool {
+  (every cell in trail.marks { cell < memory.size })
+    and every cell in 0..memory.size { trail.covers(cell) or is_zero(memory[cell]) }
+}
+
+spec fn is_zero(row: Row) -> Bool {
+  every lane in 0..lane_count { identical(row[lane], 0.0) }
 }
 
 // An address with a fraction is refused and not rounded, since it's most likely a slip.
