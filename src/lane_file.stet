@@ -96,6 +96,7 @@ pub type LaneFile {
   pub readonly memory: List<Row>,
   pub readonly colors: Colors,
   stored_cells: Trail,
+  entered_traces: Trail,
 }
   claim is_zero_off_trail(@memory, @stored_cells)
 
@@ -132,12 +133,14 @@ spec fn rows_differ_only_in(mask: Mask, now: [Row], before: [Row]) -> Bool {
 
 const zeros: Row = [0.0; lane_count]
 
-pub fn LaneFile.new(register_count: Size, memory_size: Size) -> LaneFile {
+// Of the registers, `cleared_count` have to start each patch at 0.
+pub fn LaneFile.new(register_count: Size, memory_size: Size, cleared_count: Size = 0) -> LaneFile {
   LaneFile {
     registers: List.filled(register_count, zeros),
     memory: List.filled(memory_size, zeros),
     colors: Colors.all(Color {}),
     stored_cells: Trail.for_rows(memory_size),
+    entered_traces: Trail.for_rows(cleared_count),
   }
 }
 
@@ -158,20 +161,63 @@ pub inline fn LaneFile.start(edit self, plan: Plan, around: Surroundings) {
   }
 
   (@registers[plan.columns], @registers[plan.rows]) = (around.columns, around.rows)
-  spec placed = @registers
-  for done, slot in plan.cleared {
-    invariant @registers.size == placed.size and every row in 0..placed.size {
+  clear_registers(edit @registers, edit @entered_traces, plan)
+  clear_memory(edit @memory, edit @stored_cells)
+  @colors = Colors.all(Color {})
+}
+
+// A patch may run only a little of a long kernel, so this goes by the traces that it entered.
+inline fn clear_registers(edit registers: [Row], edit entered_traces: Trail, plan: Plan) {
+  proved require registers.size == plan.row_count
+
+  if plan.ops.is_empty() or not is_worth_following(entered_traces, plan) {
+    clear_rows(edit registers, plan.cleared)
+  } else {
+    for head in entered_traces.marks {
+      if plan.cleared_after.get(head) is some(slots) { clear_rows(edit registers, slots) }
+    }
+  }
+
+  entered_traces.clear()
+}
+
+// A loop enters its traces many times, so following it can be more work than clearing everything.
+fn is_worth_following(entered_traces: Trail, plan: Plan) -> Bool {
+  if entered_traces.is_full() { return false }
+
+  var spared = plan.cleared.size
+  for head in entered_traces.marks {
+    spared -= plan.cleared_after.get(head)?.size else 0
+    if spared <= 0 { return false }
+  }
+
+  true
+}
+
+inline fn clear_rows(edit rows: [Row], slots: [Slot]) {
+  proved require every slot in slots { slot < rows.size }
+  claim every row in 0..rows.size {
+    identical(rows[row], if slots.any(slot => slot == row) { zeros } else { (old rows)[row] })
+  }
+
+  for done, slot in slots {
+    invariant every row in 0..rows.size {
       identical(
-        @registers[row],
-        if plan.cleared[..done].any(each => each == row) { zeros } else { placed[row] },
+        rows[row],
+        if slots[..done].any(each => each == row) { zeros } else { (old rows)[row] },
       )
     }
 
-    @registers[slot] = zeros
+    rows[slot] = zeros
   }
+}
 
-  clear_memory(edit @memory, edit @stored_cells)
-  @colors = Colors.all(Color {})
+// Lanes are about to run from this position. If it's a head, the next patch will clear the
+// registers that its trace writes.
+pub inline fn LaneFile.note_entry(edit self, at: Position) {
+  claim identical(self, LaneFile { ..old self, entered_traces: @entered_traces })
+
+  @entered_traces.note(at)
 }
 
 // Runs the operation in the active lanes. Returns those that gave it a bad address, which it leaves

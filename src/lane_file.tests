@@ -65,6 +65,7 @@ test "an active lane does what it would alone, and a masked one does nothing" (s
     memory: odd_rows(edit rng, 3),
     colors: Colors.all(Color { red: 1, green: 2, blue: 3 }),
     stored_cells: Trail.for_rows(3),
+    entered_traces: Trail.for_rows(3),
   }
 
   columns = row_by(lane => F64(lane))

@@ -157,16 +157,20 @@ pub data Plan {
   ops: List<Op>,
   landmarks: List<Landmark>,  // There's one for each op.
   escape_loops: List<EscapeLoop>,
-  entries: List<Entry?>,   // There's one for each position that's a head.
+  entries: List<Entry?>,  // There's one for each position that's a head.
   setup: List<Operation>,  // These fill the rows that are the same in every lane of every patch.
-  cleared: List<Slot>,     // The registers that a lane might read before it writes them.
-  columns: Slot,           // This row and the next are given each lane's column and row.
+  cleared: List<Slot>,  // The registers that a lane might read before it writes them.
+  cleared_after: List<List<Slot>>,  // At each head, those that its trace writes.
+  columns: Slot,  // This row and the next are given each lane's column and row.
   rows: Slot,
 }
   where (every op in ops { op.is_within(row_count) })
     and (every escape in escape_loops { escape.is_within(row_count) })
     and (every operation in setup { operation.is_within(row_count) })
     and (every slot in cleared { slot < row_count })
+    and (every slots in cleared_after {
+      every slot in slots { slot < row_count }
+    })
     and columns < row_count
     and rows < row_count
     and ops.size <= u32.max_value()

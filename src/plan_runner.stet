@@ -175,6 +175,7 @@ inline fn LaneFile.run_op(
       run.issued += link.steps
       entry = link.entry else return :reached(link.to)
       if link.to == rejoin or entry.reach > allowance - run.issued { return :reached(link.to) }
+      @note_entry(link.to)
       run.next = entry.op
     }
     else => @calculate(op, active)

@@ -96,6 +96,7 @@ pub fn empty_plan(kernel: Kernel) -> Plan {
     entries: List.filled(kernel.code.size + 1, none),
     setup: [],
     cleared: List.filled_by(count, number => Slot(number)),
+    cleared_after: [],
     columns: Slot(count),
     rows: Slot(count + 1),
   }
@@ -123,11 +124,12 @@ fn draft_plan(kernel: Kernel) -> Plan {
   var cleared = List<Slot>()
   for number, edit facts in registers {
     facts.is_fixed = facts.writes == 0
-    if facts.writes > 0 and flow.is_live(Register.numbered(number), 0) {
+    if facts.writes > 0 and must_start_at_zero(flow, Register.numbered(number)) {
       cleared.push(Slot(number))
     }
   }
 
+  cleared_after = cleared_by_trace(kernel, flow)
   traces = copy flow.traces
   var planner = Planner { kernel, flow, registers, row_count: kernel.register_count + 3 }
   var entries = List<Entry?>.filled(kernel.code.size + 1, none)
@@ -146,7 +148,23 @@ fn draft_plan(kernel: Kernel) -> Plan {
     setup: take planner.setup,
     entries,
     cleared,
+    cleared_after,
   }
+}
+
+fn must_start_at_zero(flow: Flow, register: Register) -> Bool { flow.is_live(register, 0) }
+
+fn cleared_by_trace(kernel: Kernel, flow: Flow) -> List<List<Slot>> {
+  var by_head = List.filled(kernel.code.size, List<Slot>())
+  for trace in flow.traces {
+    for at in trace.head..trace.end {
+      if kernel.written_at(at) is some(register) and must_start_at_zero(flow, register) {
+        by_head[trace.head].push_unique(Slot(register.number))
+      }
+    }
+  }
+
+  by_head
 }
 
 fn Planner.columns(self) -> Slot { Slot(@kernel.register_count) }

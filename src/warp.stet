@@ -89,7 +89,7 @@ pub simd fn Warp.new(kernel: Kernel, plan: Plan, around: Surroundings) -> Warp {
   claim never panics
   claim result.file.fits(kernel, plan)
 
-  var file = LaneFile.new(plan.row_count, kernel.memory_size)
+  var file = LaneFile.new(plan.row_count, kernel.memory_size, plan.cleared.size)
   for operation in plan.setup { _ = file.execute(operation, all_lanes, around) }
   Warp { file }
 }
@@ -265,6 +265,7 @@ inline fn Warp.advance(
   claim @has_charged(old self, idle_of(branches), idle_of(old branches))
   claim if plan.ops.is_empty() { @has_run_as_alone(old self, kernel, around) }
 
+  if @at is :instruction(at) { @file.note_entry(at) }
   allowance = @allowance(step_limit)
   prove is_place(kernel, plan, @at) and reach_of(plan, @at) <= allowance by {
     prove has(@active, @active.trailing_zeros())

@@ -263,6 +263,40 @@ test "a warp keeps nothing from the patch before" (seed: u32) {
   }
 }
 
+// Each column runs its own trace, which adds to a total and a cell that have to start at 0. With
+// the lower limit, lanes run the kernel's own instructions.
+test "a warp keeps nothing from the patch before, if that used little of a large kernel" {
+  var k = Builder.new(memory_size: 400)
+  (column, one) = (k.input(:column), k.number(1.0))
+  for n in 0..400 {
+    k.begin_if("its turn", k.binary(:equal, column, k.number(F64(n))))
+    (total, later) = (k.register(), k.label())
+    k.jump(later)
+    k.place(later)
+    k.emit(:binary(total, :add, total, one))
+    k.store(column, k.add(total, k.load(column)))
+    k.halt()
+    k.end_if()
+  }
+
+  (kernel, step_limit) = (k.finish(), each(10, 1000))
+  plan = plan_of(kernel)
+  var (warp, branches) = run_plan(kernel, plan, all_lanes, step_limit)
+  around = Surroundings {
+    columns: [0.0; lane_count],
+    rows: [1.0; lane_count],
+    width: 32.0,
+    height: 3.0,
+    table,
+  }
+
+  for _ in 0..3 {
+    warp.run(kernel, plan, all_lanes, around, step_limit, edit branches)
+    expect warp.file.memory.map(row => row[0]) == alone(kernel, 0, step_limit).lane.memory
+    expect warp.file.memory[0] == [1.0; lane_count] and warp.file.memory[1] == [0.0; lane_count]
+  }
+}
+
 // Odd lanes take the second exit on their first pass. It leads back to the top of the loop, so that
 // is where the even lanes have to wait for them.
 test "lanes wait at the top of an escape-time loop, if that's where they rejoin" {

@@ -50,6 +50,7 @@ pub fn altered(kernel: Kernel, seed: u32) -> Kernel {
     editor.change()
   }
 
+  if editor.rng.chance(0.1) { editor.add_unused_totals() }
   editor.finish(kernel.memory_size)
 }
 
@@ -123,6 +124,17 @@ fn Editor.varying(edit self, to: Register) -> List<Line> {
     :compute(:binary(column, :multiply, column, scale)),
     :compute(:binary(to, :add, to, column)),
   ]
+}
+
+// Adds code that no lane runs, with so many registers that a patch clears only those that the last
+// one may have written. There may also be more of them than the planner follows.
+fn Editor.add_unused_totals(edit self) {
+  at = if @rng.chance(0.5) { 0 } else { @rng.below(@lines.size) }
+  @lines[at].push(:branch(@k.register(), false, at + 1))
+  for _ in 0..65 + @rng.below(300) {
+    total = @k.register()
+    @lines[at].push(:compute(:unary(total, :cos, total)))
+  }
 }
 
 fn Editor.new_operation(edit self) -> Operation {
