@@ -74,9 +74,15 @@ spec fn idle_at_branches(patches: [Patch]) -> Int {
   patches.sum(patch => patch.tally.idle_at_branches)
 }
 
-// Patches are rendered in about this many batches, so that the cores finish at nearly the same
-// time.
-const batch_count = 256
+// More batches let the cores finish at nearly the same time. But each one sets up a warp of its
+// own, so a large warp gets fewer, which have about this many rows between them.
+const rows_to_set_up = 1 << 22
+
+fn batch_count(kernel: Kernel, plan: Plan) -> Int {
+  claim 16 <= result <= 256
+
+  (rows_to_set_up / max(plan.row_count + kernel.memory_size, 1)).clamp(16, 256)
+}
 
 // Planning an instruction takes about as long as running it in this many patches.
 const fewest_to_plan = 4
@@ -106,17 +112,17 @@ pub fn render(kernel: Kernel, width: Side, height: Side, options: Options = Opti
 
   shape = options.patch_shape
   var patches = List.filled(width.ceil_div(shape.width) * height.ceil_div(shape.height), Patch {})
-  batch_size = min(patches.size.ceil_div(batch_count), packed_pixels.max_patches)
-  bounds = List.filled_by(
-    patches.size.ceil_div(batch_size) + 1,
-    number => min(number * batch_size, patches.size),
-  )
-
   plan = if patches.size < fewest_to_plan {
     planner.empty_plan(kernel)
   } else {
     planner.plan_of(kernel)
   }
+
+  batch_size = min(patches.size.ceil_div(batch_count(kernel, plan)), packed_pixels.max_patches)
+  bounds = List.filled_by(
+    patches.size.ceil_div(batch_size) + 1,
+    number => min(number * batch_size, patches.size),
+  )
 
   rendered = parallel.map_parts(edit patches, bounds, (number, edit part) => {
     render_batch(kernel, plan, (width, height), options, bounds[number], edit part)
