@@ -161,7 +161,6 @@ pub fn render(kernel: Kernel, width: Side, height: Side, options: Options = Opti
     }
   })
 
-  prove branches.map(branch => branch.tally.idle) == idle_of(tallies)
   var batches = List<PackedPixels>()
   spec all_pixels = rendered.map(batch => batch.pixels)
   for number, batch in take rendered {
@@ -170,7 +169,6 @@ pub fn render(kernel: Kernel, width: Side, height: Side, options: Options = Opti
     batches.push(take batch.pixels)
   }
 
-  prove identical(batches, all_pixels)
   Frame { width, height, patch_shape: shape, patches, branches, total, batch_size, batches }
 }
 

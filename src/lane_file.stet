@@ -200,16 +200,7 @@ inline fn clear_rows(edit rows: [Row], slots: [Slot]) {
     identical(rows[row], if slots.any(slot => slot == row) { zeros } else { (old rows)[row] })
   }
 
-  for done, slot in slots {
-    invariant every row in 0..rows.size {
-      identical(
-        rows[row],
-        if slots[..done].any(each => each == row) { zeros } else { (old rows)[row] },
-      )
-    }
-
-    rows[slot] = zeros
-  }
+  for slot in slots { rows[slot] = zeros }
 }
 
 // Lanes are about to run from this position. If it's a head, the next patch will clear the

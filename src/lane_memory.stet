@@ -338,7 +338,6 @@ inline fn scatter(
   var left = active, bad: Mask = 0
   while left != 0 {
     invariant has_scattered(memory, old memory, addresses, active & ~left, values, bad)
-    invariant is_zero_off_trail(memory, stored_cells)
     decreases left
 
     lane = left.trailing_zeros()

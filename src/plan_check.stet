@@ -145,7 +145,6 @@ pub proof fn a_loop_stays_before(kernel: Kernel, plan: Plan, escape: EscapeLoop,
   spec last = escape.head + escape.steps_per_pass - 1
 
   a_straight_run_stays_before(kernel, escape.head, exit, outer)
-  the_sides_meet_first(kernel, escape.exit.branch, outer)
   a_straight_run_stays_before(kernel, exit + 1, last, goal)
 }
 

@@ -116,6 +116,7 @@ fn Tree.meeting_point(self, graph: ProofOnly<[Successors]>, successors: Successo
   if @parents[b] is none { return a }
 
   while a != b {
+    // Each has only climbed from its successor, and past no post-dominator that they share.
     invariant @has(a) and @has(b) and @is_above(a, successors.0) and @is_above(b, successors.1)
     invariant every other in nowhere..graph.size + 1 {
       if must_pass(graph, successors.0, other) and must_pass(graph, successors.1, other) {

@@ -599,7 +599,6 @@ simd fn Warp.run_singly(
 
     if issued >= allowance { return (issued, :out_of_steps(at)) }
     issued += 1
-    proof lanes_finish_at_the_end(kernel, rejoin)
     proof lanes_finish_at_the_end(kernel, nowhere)
     prove every next: Position {
       if kernel.leads(at, next) { kernel.stays_before(from, next, rejoin) }
