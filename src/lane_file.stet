@@ -104,6 +104,10 @@ pub spec fn LaneFile.fits(self, kernel: Kernel, plan: Plan) -> Bool {
   @registers.size == plan.row_count and @memory.size == kernel.memory_size
 }
 
+pub spec fn LaneFile.has_blank_memory(self) -> Bool {
+  every row in @memory { is_zero(row) }
+}
+
 // Returns one lane's share of the file.
 pub spec fn LaneFile.state_of(self, lane: Lane) -> LaneState {
   LaneState {
@@ -149,9 +153,7 @@ pub inline fn LaneFile.start(edit self, plan: Plan, around: Surroundings) {
   proved require @registers.size == plan.row_count
   claim never panics
   claim @registers.size == (old @registers).size and @memory.size == (old @memory).size
-
-  // No pixel can see what an earlier one stored.
-  claim every row in @memory { is_zero(row) }
+  claim @has_blank_memory()
   claim every kernel: Kernel {
     if plan.is_empty_for(kernel) and @fits(kernel, plan) {
       every lane in 0..lane_count {

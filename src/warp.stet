@@ -185,6 +185,9 @@ inline fn Warp.start(
   claim @issued == 0 and @idle_at_branches == 0 and @history.is_empty()
   claim @stopped == 0
 
+  // No pixel can see what an earlier one stored.
+  claim @file.has_blank_memory()
+
   @file.start(plan, around)
   @splits.clear()
   @history = proof_only([])
