@@ -6,6 +6,21 @@
   each lane has its own, and what they share is a table that they can only read.
 - **Is "the builder" who designs the instruction set the package's author, or its caller?** It's
   taken to be the author, so the instruction set is fixed.
+- **Should lanes rejoin inside a loop that has no way out?** They don't, since no path from there
+  reaches the end. So if an artist forgets a loop's break, an `if` inside it parts the lanes for good
+  and is blamed for their idle steps. At 512 by 512, one such kernel took 46 s to be stopped, and 4 s
+  with a break that's never taken. `finish` could refuse such a loop, or treat it as having an exit.
+- **Should a register or a label from another builder always be refused?** If this builder has one
+  with the same number, it's silently taken for that one, and the picture is wrong. Telling them apart
+  needs an id for each builder, from the caller or from a permission that the package doesn't ask for.
+- **Should a render that's too large for the machine be refused?** A picture of a million pixels on a
+  side, or a lane memory of 2^40 cells, stops the caller's program as out of memory. Refusing it would
+  need a limit, which SPEC.md doesn't give, and `render` could then fail.
+- **How large a kernel has to build quickly?** `finish` can take time that grows with the square of the
+  branches. A jump table whose cases fall through took 0.07 s for 3,000 cases, 7 s for 30,000 and 76 s
+  for 100,000. Mending that means proving another post-dominator algorithm.
+- **Should maps of idle steps have a scale that the caller can fix?** Each is scaled to its own
+  brightest place, so a change that halves the idle steps everywhere leaves the map as it was.
 
 ## Rules that must always hold
 1. Each pixel comes out exactly as it would if its lane had run alone, however branches and loops
@@ -15,7 +30,8 @@
 4. Lanes that part at a branch rejoin at its immediate post-dominator, no sooner and no later.
 5. Each idle step is blamed once, on the branch that caused it and on the patch where it happened.
 6. Every render ends, and a pixel that was stopped is never passed off as a finished one.
-7. A fractal of a hundred million lane steps renders in seconds.
+7. A fractal of a hundred million lane steps renders in seconds, however much memory, or code
+   that no lane runs, its kernel has to spare.
 
 ## Other rules
 - At a split, the lanes whose condition is true run first.

@@ -112,6 +112,8 @@ work that way. It cuts the kernel into traces (src/flow.stet), and plans each as
 keep the same mask and stack (src/planner.stet). A loop that only squares a complex number, tests its
 size and counts its passes runs many passes at once (src/escape_loop.stet), and is about twice as
 quick as it would be otherwise. Lanes that are near the step limit run the kernel's own instructions.
+Between patches, a large memory or a long kernel is cleared only where the last patch went
+(src/trail.stet), so room that lanes don't use costs little time.
 
 bench/frames.stet times 24 frames of 1920 by 1080, with their reports and PNG files. That's 92 billion
 lane steps, and took 1.5 to 2.3 s and 32 MB on four shared cores with AVX-512. bench/unusual.stet times
@@ -123,6 +125,7 @@ tiny and odd inputs.
 
 - **Masks.** No instruction changes a masked lane's registers, memory or color, whether it's run by
   itself or as part of a plan.
+- **Memory.** Each pixel's memory starts at 0, whatever earlier pixels stored.
 - **Steps.** In each patch, active and idle lane steps total thirty-two for each instruction issued.
 - **Ending.** Planning ends, and so does every batch of patches. No lane passes the step limit. A lane
   is called finished only if it got to the kernel's end, and a runaway only if it used every step
@@ -131,12 +134,13 @@ tiny and odd inputs.
   sends each active lane to the side that it chose, and moves no other. No lane goes past the rejoin
   point of a split that it's in, and the two sides merge only there.
 - **Blame.** In each patch, a branch is blamed for just the steps that lanes spend parked at it. A
-  frame's branches add up to its `idle_at_branches`, and so do its patches.
+  frame's branches add up to its `idle_at_branches`, and so do its patches. That each row of
+  `branches` is that branch's own total for the picture is only tested.
 - **Pixels.** `pixel` gives the outcome and the steps of the lane that drew that column and row, so a
   stopped pixel is never read as a finished one. The colors that a patch hands to `image` show each
   stopped lane as stopped.
-- **Panics.** Running and packing a batch of patches can't panic, unless a count passes 2^56. Nor can
-  `pixel` or `patch_at`, for a pixel that's in the picture.
+- **Panics.** Running and packing a batch of patches can't panic, unless a count passes 2^56 or the
+  machine's memory runs out. Nor can `pixel` or `patch_at`, for a pixel that's in the picture.
 
 "Each pixel is as if its lane had run alone" is proved only in part:
 - With no plan, it's proved whole: each lane has the outcome, steps, registers and memory that the
@@ -145,7 +149,8 @@ tiny and odd inputs.
   running those alone (src/op_model.stet, src/lane_model.stet).
 - **That the ops compute what the kernel does is only tested,** apart from the tables that choose one
   op for one or two instructions. So is all that the fast path of an escape-time loop computes,
-  including the pass on which each lane leaves, and so how long it waits.
+  including the pass on which each lane leaves, and so how long it waits. So is that a plan's
+  registers start at 0 for each pixel.
 
 ### Checked at run time
 
@@ -159,7 +164,8 @@ tiny and odd inputs.
   `finish` ends.
 
 Asking for a pixel outside the picture does panic. A frame takes about 2 to 8 bytes for each pixel, or
-a few more where lanes were stopped, and nothing refuses one that's too large for the machine's memory.
+a few more where lanes were stopped. While it renders, each core needs about 256 bytes for each of the
+kernel's registers and cells. Nothing refuses a render that's too large for the machine's memory.
 
 ### Only tested
 
@@ -169,7 +175,8 @@ a few more where lanes were stopped, and nothing refuses one that's too large fo
   walker on nested ifs and loops. A plan doesn't write a register that nothing will read, so registers
   are compared only when there's no plan.
 - How often each branch was issued and split, how a patch's other idle steps divide between stopped
-  lanes and those off the picture, and that the true side runs first. A step-by-step replay finds all
-  the counts again.
+  lanes and those off the picture, that the rest of `total` is the sum of the patches, and that the
+  true side runs first. A step-by-step replay finds all the counts again.
 - The pictures and their PNG files are those of plain versions.
-- The builder's code and its refusals, the samples, the report, and speed at full size.
+- The builder's code and its refusals, the samples, the report, and speed at full size, even with a
+  million cells, or hundreds of thousands of instructions, that lanes don't use.
