@@ -105,6 +105,19 @@ bad address is cyan.
 | `image()`, `idle_by_pixel()`, `idle_by_patch()` | Pictures, with `colors` and `png()` |
 | `report()` | The tables above, and the patches that idled most |
 
+## What to watch for
+
+- **Two maps can't be compared by color.** Each is scaled to its own brightest place, so a change that
+  halves the idle steps everywhere leaves the map as it was. Compare the counts instead.
+- **Keep each register and label with the builder that made it.** One from another builder is refused
+  only if this builder has none with its number. Otherwise it's silently taken for that one, and the
+  picture is wrong.
+- **Nothing refuses a render that's too large for the machine.** It stops your program as out of
+  memory. A frame takes about 2 to 8 bytes for each pixel, or a few more where lanes were stopped.
+  While it renders, each core needs about 256 bytes for each of the kernel's registers and cells.
+- **`finish` may take seconds, or longer, on tens of thousands of branches.** A jump table whose cases
+  fall through took 7 s for 30,000 cases, and 76 s for 100,000.
+
 ## How it runs
 
 The counts are those of a processor that issues one instruction at a time, but the simulator doesn't
@@ -163,9 +176,7 @@ tiny and odd inputs.
   them up, the pictures and the report. So it isn't proved that a whole render never panics, or that
   `finish` ends.
 
-Asking for a pixel outside the picture does panic. A frame takes about 2 to 8 bytes for each pixel, or
-a few more where lanes were stopped. While it renders, each core needs about 256 bytes for each of the
-kernel's registers and cells. Nothing refuses a render that's too large for the machine's memory.
+Asking for a pixel outside the picture does panic.
 
 ### Only tested
 
