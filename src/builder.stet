@@ -13,6 +13,7 @@ pub type BuildError =
   | foreign_register(at: Position)
   | unmatched_call(at: Position)  // An else, an end or a break doesn't fit the open blocks.
   | unended_block(at: Position)   // The if or the loop that begins here has no end.
+  | no_way_out(at: Position)  // A path from the start comes to this loop, and none leaves it.
 
 BuildError is Shown {
   fn text(self) -> Text {
@@ -23,6 +24,7 @@ BuildError is Shown {
       :foreign_register(at) => "instruction {at} has a register from another builder"
       :unmatched_call(at) => "the else, end or break at instruction {at} has no block to match"
       :unended_block(at) => "the if or loop that begins at instruction {at} is never ended"
+      :no_way_out(at) => "the loop at instruction {at} has no way out"
     }
   }
 }
