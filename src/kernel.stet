@@ -3,6 +3,7 @@ part kernel_paths
 
 import ./operations { Operation, Register }
 import ./post_dominators { Successors, nowhere }
+import ./way_out
 
 // An instruction's place in a kernel's code. The code's size stands for the end of the kernel.
 pub type Position = Size
@@ -46,6 +47,9 @@ pub type Kernel {
   claim every at in 0..@code.size {
     post_dominators.is_immediate(@graph, at, @meeting_points[at])
   }
+
+  // Lanes that parted where there's no path to the end would never rejoin.
+  claim way_out.can_always_end(@graph)
 
 // Whether it names only positions, branches and registers that the kernel has.
 fn Instruction.is_sound(

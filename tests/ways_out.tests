@@ -2,6 +2,7 @@
 import divergent {
   BranchTally, BuildError, Builder, Color, Frame, Kernel, Options, Register, Tally,
 }
+import random
 
 // Returns a builder whose first instruction reads the column, and the register that has it.
 fn begin() -> (Builder, Register) {
@@ -147,4 +148,78 @@ test "a halt is a way out" {
     pixel = frame.pixel(other, 0)
     expect pixel.outcome == :finished(Color {}) and pixel.active == 3
   }
+}
+
+// The plain version follows the rule's words, on a kernel that's only its jumps and branches.
+type Line = paint | halt | jump(to: Int) | branch(to: Int)
+
+// Returns every position that a path from this one can come to, including itself.
+fn places_after(lines: [Line], from: Int) -> Set<Int> {
+  var seen = Set<Int>(), waiting: List<Int> = [from]
+  while waiting.pop() is some(at) {
+    if seen.has(at) { continue }
+    seen.add(at)
+    match lines.get(at) {
+      some(:paint) => waiting.push(at + 1)
+      some(:halt) => waiting.push(lines.size)
+      some(:jump(to)) => waiting.push(to)
+      some(:branch(to)) => waiting.extend([at + 1, to])
+      none => {}
+    }
+  }
+
+  seen
+}
+
+fn plain_mistake(lines: [Line]) -> BuildError? {
+  after = List.filled_by(lines.size + 1, at => places_after(lines, at))
+  if after[0].all(at => after[at].has(lines.size)) { return none }
+  lowest = after[0].keys().filter(at => after[at].all(later => after[later].has(at))).min()
+  :no_way_out(lowest else panic("a path that can't end comes to a loop"))
+}
+
+fn mistake_in(lines: [Line]) -> BuildError? {
+  var k = Builder.new()
+  (labels, flag) = (List.filled_by(lines.size + 1, _ => k.label()), k.register())
+  for at, line in lines {
+    k.place(labels[at])
+    match line {
+      :paint => k.paint(flag, flag, flag)
+      :halt => k.halt()
+      :jump(to) => k.jump(labels[to])
+      :branch(to) if at % 2 == 0 => k.branch_if("if", flag, labels[to])
+      :branch(to) => k.branch_unless("unless", flag, labels[to])
+    }
+  }
+
+  k.place(labels[lines.size])
+  _ = k.finish() catch mistake { return mistake }
+  none
+}
+
+test "every kernel of up to four instructions is refused just as the rule says" {
+  size = each(0..=4)
+  var choices: List<Line> = [:paint, :halt]
+  for to in 0..=size { choices.extend([:jump(to), :branch(to)]) }
+  for number in 0..choices.size.pow(size) {
+    lines = List.filled_by(size, at => choices[number / choices.size.pow(at) % choices.size])
+    expect mistake_in(lines) == plain_mistake(lines)
+  }
+}
+
+test "a tangled kernel is refused just as the rule says" (seed: u32) {
+  var rng = random.new(seed), lines = List<Line>()
+  size = rng.below(40)
+  for at in 0..size {
+    // Short hops make many small loops, of which some lead to others.
+    to = if rng.chance(0.6) { (at + rng.below(7) - 3).clamp(0, size) } else { rng.below(size + 1) }
+    lines.push(match rng.below(20) {
+      0 => :halt
+      1..=4 => :jump(to)
+      5..=14 => :branch(to)
+      else => :paint
+    })
+  }
+
+  expect mistake_in(lines) == plain_mistake(lines)
 }
