@@ -13,7 +13,7 @@ pub type BuildError =
   | foreign_register(at: Position)
   | unmatched_call(at: Position)  // An else, an end or a break doesn't fit the open blocks.
   | unended_block(at: Position)   // The if or the loop that begins here has no end.
-  | no_way_out(at: Position)  // A path from the start comes to this loop, and none leaves it.
+  | no_way_out(at: Position)      // A path from the start comes to this loop, and none leaves it.
 
 BuildError is Shown {
   fn text(self) -> Text {

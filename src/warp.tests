@@ -70,11 +70,11 @@ test "a lane may use exactly its limit, and those that need more don't hold it b
   expect run_row(countdown(), step_limit: 9).outcome(2) == :runaway(5)
 }
 
-test "a kernel with no way out is stopped" {
+test "a loop whose way out is never taken is stopped" {
   var k = Builder.new()
-  top = k.label()
-  k.place(top)
-  k.jump(top)
+  k.begin_loop()
+  k.break_if("never", k.register())
+  k.end_loop()
   expect run_row(k.finish()).outcome(each(0, 31)) == :runaway(0)
 }
 

@@ -73,6 +73,7 @@ fn check_tree() {
 fn check_runaways() {
   var k = Builder.new()
   k.begin_loop()
+  k.break_if("never", k.register())
   k.end_loop()
   frame = timed_render("runaways", k.finish(), Options { step_limit: 10_000 })
   check(

@@ -1,6 +1,7 @@
 // Makes a few small changes to a kernel. The planner looks for patterns, and a kernel that misses
 // one by a single operand shows whether it asks for all that its shortcut needs.
 import random
+import ./drawn_jumps { Jumps, accepted_kernel }
 import ../src/builder { Builder }
 import ../src/kernel { Kernel }
 import ../src/operations { Binary, Operation, Register, Unary }
@@ -51,7 +52,11 @@ pub fn altered(kernel: Kernel, seed: u32) -> Kernel {
   }
 
   if editor.rng.chance(0.1) { editor.add_unused_totals() }
-  editor.finish(kernel.memory_size)
+  accepted_kernel(jumps => {
+    var writer = copy editor
+    writer.write(jumps, kernel.memory_size)
+    writer.k
+  })
 }
 
 fn line_at(kernel: Kernel, at: Size) -> Line {
@@ -176,14 +181,14 @@ fn Editor.operand(edit self) -> Register {
   registers[@rng.below(registers.size)]
 }
 
-fn Editor.finish(edit self, first_extra_cell: Size) -> Kernel {
+fn Editor.write(edit self, jumps: Jumps, first_extra_cell: Size) {
   labels = List.filled_by(@lines.size + 1, _ => @k.label())
   for at, lines in copy @lines {
     @k.place(labels[at])
     for line in lines {
       match line {
         :compute(operation) => @k.emit(operation)
-        :jump(to) => @k.jump(labels[to])
+        :jump(to) => jumps.add(edit @k, labels[to])
         :branch(condition, true, to) => @k.branch_if("if", condition, labels[to])
         :branch(condition, false, to) => @k.branch_unless("unless", condition, labels[to])
       }
@@ -194,6 +199,4 @@ fn Editor.finish(edit self, first_extra_cell: Size) -> Kernel {
   for cell in first_extra_cell..first_extra_cell + @rng.below(extra_cells + 1) {
     @k.store(@k.number(F64(cell)), @operand())
   }
-
-  @k.finish() catch mistake { panic("{mistake}") }
 }

@@ -1,6 +1,7 @@
 // Generates kernels that give a planner the most chances to go wrong. They reuse a few registers,
 // trade their values, nest formulas, share parts of them, and read results after a branch.
 import random
+import ./drawn_jumps { Jumps, accepted_kernel }
 import ../src/builder { Builder }
 import ../src/kernel { Kernel }
 import ../src/operations { Binary, Input, Register, Unary }
@@ -13,6 +14,7 @@ const numbers: List<F64> = [0.0, -0.0, 1.0, 1.0, -1.0, 2.0, 2.0, 3.0, 0.5, 0.3, 
 type Maker {
   k: Builder,
   rng: random.Rng,
+  jumps: Jumps,
   variables: List<Register>,
   results: List<Register> = [],  // A lane may read one of these before it's been worked out.
   pointer: Register,
@@ -22,9 +24,11 @@ pub fn dense_kernel(seed: u32) -> Kernel {
   var k = Builder.new(memory_size: stack_cells + variable_count + 2)
   variables = List.filled_by(variable_count, _ => k.register())
   pointer = k.register()
-  var maker = Maker { k, rng: random.new(seed), variables, pointer }
-  maker.write()
-  maker.k.finish() catch mistake { panic("{mistake}") }
+  accepted_kernel(jumps => {
+    var maker = Maker { k, rng: random.new(seed), jumps, variables, pointer }
+    maker.write()
+    maker.k
+  })
 }
 
 fn Maker.write(edit self) {
@@ -48,7 +52,7 @@ fn Maker.write(edit self) {
       match @rng.below(20) {
         0..=2 => @k.branch_if("if", @condition(), target)
         3..=4 => @k.branch_unless("unless", @condition(), target)
-        5 => @k.jump(target)
+        5 => @jumps.add(edit @k, target)
         else => @statement()
       }
     }

@@ -1,5 +1,6 @@
 // Generates kernels that jump anywhere, so that loops overlap, have several entrances or never end.
 import random
+import ./drawn_jumps { Jumps, accepted_kernel }
 import ../src/builder { Builder }
 import ../src/kernel { Kernel }
 import ../src/operations { Binary, Register, Unary }
@@ -14,6 +15,14 @@ fn draw(edit k: Builder, state: Register, salt: F64) -> Register {
 }
 
 pub fn tangled_kernel(edit rng: random.Rng) -> Kernel {
+  start = rng
+  accepted_kernel(jumps => {
+    rng = start
+    write(edit rng, jumps)
+  })
+}
+
+fn write(edit rng: random.Rng, jumps: Jumps) -> Builder {
   var k = Builder.new(memory_size: 4)
   state = k.add(k.input(:column), k.divide(k.input(:row), k.input(:height)))
   pool = [k.input(:column), k.input(:width), k.register()]
@@ -40,7 +49,7 @@ pub fn tangled_kernel(edit rng: random.Rng) -> Kernel {
     target = labels[rng.below(labels.size)]
     match rng.below(16) {
       0 => k.halt()
-      1 => k.jump(target)
+      1 => jumps.add(edit k, target)
       2..=7 => k.branch_if("if", condition, target)
       8..=13 => k.branch_unless("unless", condition, target)
       else => {}
@@ -48,5 +57,5 @@ pub fn tangled_kernel(edit rng: random.Rng) -> Kernel {
   }
 
   k.paint(k.unary(:abs, state), k.unary(:sin, pool[0]), k.load(k.number(F64(rng.below(4)))))
-  k.finish() catch mistake { panic("{mistake}") }
+  k
 }
