@@ -1,10 +1,7 @@
 # Notes
 
 ## Open questions
-- **Should lanes rejoin inside a loop that has no way out?** They don't, since no path from there
-  reaches the end. So if an artist forgets a loop's break, an `if` inside it parts the lanes for good
-  and is blamed for their idle steps. At 512 by 512, one such kernel took 46 s to be stopped, and 4 s
-  with a break that's never taken. `finish` could refuse such a loop, or treat it as having an exit.
+None.
 
 ## Rules that must always hold
 1. Each pixel comes out exactly as it would if its lane had run alone, however branches and loops
@@ -16,6 +13,9 @@
 6. Every render ends, and a pixel that was stopped is never passed off as a finished one.
 7. A fractal of a hundred million lane steps renders in seconds, however much memory, or code
    that no lane runs, its kernel has to spare.
+8. In a kernel that `finish` accepts, there's a path to the end from everywhere that a lane can get to.
+9. A kernel with no other mistake is accepted if it has such a path from everywhere that its start
+   leads to.
 
 ## Other rules
 - Each lane has its own memory, and lanes share only the table that they read.
@@ -26,7 +26,10 @@
 - No branch is blamed for a lane that's been stopped, or whose pixel is past the picture's edge. A
   patch's idle steps include both.
 - Post-dominators count only paths that reach the end. A branch with no such path rejoins at the end,
-  and a loop with no way out is accepted, and stopped by the step limit.
+  and can only be in code that the start doesn't lead to.
+- `:no_way_out(at)` names the lowest position that the start leads to, and that can be reached again
+  from everywhere that it leads. Every other mistake is reported before it.
+- The time to check for a way out grows in step with the kernel's length.
 - Jumps and branches take a step each. `begin_else` and `end_loop` add a jump, and `end_if`,
   `begin_loop` and `place` add nothing.
 - A lane may use exactly `step_limit` steps. An instruction with a bad address counts as an active

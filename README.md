@@ -91,6 +91,11 @@ before a loop. A call that computes returns a new register.
 `finish()` returns the kernel, or fails with the first mistake, such as a loop that isn't ended.
 `kernel.rejoin_point(branch)` gives the immediate post-dominator of one of `kernel.branches`.
 
+A loop needs a way out, such as a break or a `halt`, and so does one that's made of labels. If a path
+from the start comes to an instruction from which no path reaches the end, `finish` fails with
+`:no_way_out(at)`, where `at` is the first position in the loop that can't be left. A path may take
+either side of any branch, so a loop whose way out is never taken is accepted, and its lanes run away.
+
 `render` also takes `Options { step_limit, patch_shape, table }`. A lane that needs more than
 `step_limit` instructions, which is 100,000 by default, is stopped as a runaway. So is one whose
 address isn't a cell's number, and the other lanes carry on. In the image, a runaway is magenta and a

@@ -240,7 +240,9 @@ pub fn Builder.finish(self) -> Kernel fails BuildError {
     }
   }
 
-  Kernel.assemble(code, branches, @register_count, @memory_size)
+  Kernel.assemble(code, branches, @register_count, @memory_size) catch refusal {
+    fail :no_way_out(refusal.at)
+  }
 }
 
 fn Builder.target(self, label: Label, at: Position) -> Position fails BuildError {

@@ -72,13 +72,29 @@ fn Instruction.is_sound(
   }
 }
 
+internal data NoWayOut { at: Position }
+
 // The builder has checked that the code names only its own positions, branches and registers.
 internal fn Kernel.assemble(
   take code: List<Instruction>,
   take branches: List<Branch>,
   register_count: Size,
   memory_size: Size,
-) -> Kernel {
+) -> Kernel fails NoWayOut {
+  claim fails == not way_out.can_always_end(graph_of(code, branches))
+
+  // This comes first because the post-dominators can take far longer to find.
+  graph = graph_of(code, branches)
+  if way_out.first_closed_loop(graph) is some(at) { fail NoWayOut { at } }
+
+  meeting_points = post_dominators.immediate(graph)
+  Kernel { code, branches, meeting_points, graph: proof_only(graph), register_count, memory_size }
+}
+
+fn graph_of(code: [Instruction], branches: [Branch]) -> List<Successors> {
+  claim result.size == code.size
+  claim every at in 0..code.size { is_node_for(result[at], code[at], at, branches) }
+
   var graph = List<Successors>()
   for at, instruction in code {
     graph.push(match instruction {
@@ -88,8 +104,7 @@ internal fn Kernel.assemble(
     })
   }
 
-  meeting_points = post_dominators.immediate(graph)
-  Kernel { code, branches, meeting_points, graph: proof_only(graph), register_count, memory_size }
+  graph
 }
 
 // Returns where lanes that part at a branch run together again, which is its immediate

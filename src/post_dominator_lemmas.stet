@@ -56,6 +56,44 @@ spec fn is_post_order(graph: [Successors], order: [Size]) -> Bool {
     }
 }
 
+proof fn just_the_listed_can_end(graph: [Successors], order: [Size], node: Size) {
+  require is_post_order(graph, order)
+  claim order.has(node) == not must_pass(graph, node, nowhere)
+
+  if order.find(node) is some(rank) {
+    a_listed_node_can_end(graph, order, rank)
+  } else {
+    prove every length: Length { not can_end_without(graph, node, nowhere, length.steps) } by {
+      no_other_node_can_end(graph, order, node, length.steps)
+    }
+  }
+}
+
+proof fn a_listed_node_can_end(graph: [Successors], order: [Size], rank: Int) {
+  require is_post_order(graph, order), 0 <= rank < order.size
+  claim every later in rank..order.size { not must_pass(graph, order[later], nowhere) }
+  decreases order.size - rank
+
+  if rank == order.size - 1 {
+    spec length = Length { steps: 0 }
+    prove can_end_without(graph, graph.size, nowhere, length.steps)
+  } else {
+    a_listed_node_can_end(graph, order, rank + 1)
+    if must_pass(graph, order[rank], nowhere) { next_nodes_must_pass(graph, order[rank], nowhere) }
+  }
+}
+
+proof fn no_other_node_can_end(graph: [Successors], order: [Size], node: Size, steps: Int) {
+  require is_post_order(graph, order), not order.has(node)
+  claim not can_end_without(graph, node, nowhere, steps)
+  decreases max(steps, 0)
+
+  if node < graph.size and steps > 0 {
+    no_other_node_can_end(graph, order, graph[node].0, steps - 1)
+    no_other_node_can_end(graph, order, graph[node].1, steps - 1)
+  }
+}
+
 spec fn Tree.has(self, node: Int) -> Bool { @parents.get(node) is some(some(_)) }
 
 spec fn Tree.rank(self, node: Int) -> Size { @ranks.get(node) else 0 }

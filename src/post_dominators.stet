@@ -96,6 +96,26 @@ pub fn immediate(graph: [Successors]) -> List<Size> {
   tree.parents[..end].map(parent => parent else end)
 }
 
+// Returns whether each node has a path to the end.
+pub fn can_end(graph: [Successors]) -> List<Bool> {
+  claim result.size == graph.size + 1
+  claim every node in 0..graph.size { result[node] == not must_pass(graph, node, nowhere) }
+
+  order = post_order_from_end(graph)
+  var is_listed = List.filled(graph.size + 1, false)
+  for rank, node in order {
+    invariant every other in 0..graph.size { is_listed[other] == order[..rank].has(other) }
+
+    is_listed[node] = true
+  }
+
+  prove every node in 0..graph.size { order.has(node) == not must_pass(graph, node, nowhere) } by {
+    just_the_listed_can_end(graph, order, node)
+  }
+
+  is_listed
+}
+
 // The best guess so far at each node's immediate post-dominator, which always has a higher rank.
 type Tree { parents: List<Size?>, ranks: List<Size> }
 
