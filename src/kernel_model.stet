@@ -54,3 +54,22 @@ pub proof fn steps_add_up(lane: LoneLane, kernel: Kernel, view: Viewpoint, first
 
   if more > 0 { steps_add_up(lane, kernel, view, first, more - 1) }
 }
+
+// Wherever a lane gets to, some path leads from there to the end.
+pub proof fn no_lane_is_trapped(kernel: Kernel, view: Viewpoint, steps: Int) {
+  claim if new_lane(kernel, view).after_steps(kernel, view, steps) is some(lane) {
+    0 <= lane.at <= kernel.code.size
+      and kernel.start_leads_to(lane.at)
+      and not kernel.must_pass(lane.at, nowhere)
+  }
+
+  decreases max(steps, 0)
+
+  if steps <= 0 {
+    every_step_keeps_a_way_out(kernel, 0, 0)
+  } else if new_lane(kernel, view).after_steps(kernel, view, steps - 1) is some(before)
+      and before.after_step(kernel, view) is some(after) {
+    no_lane_is_trapped(kernel, view, steps - 1)
+    if not after.has_faulted { every_step_keeps_a_way_out(kernel, before.at, after.at) }
+  }
+}

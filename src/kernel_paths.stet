@@ -25,6 +25,8 @@ internal spec fn Kernel.must_pass(self, from: Int, through: Int) -> Bool {
   post_dominators.must_pass(@graph, from, through)
 }
 
+internal spec fn Kernel.start_leads_to(self, at: Int) -> Bool { way_out.start_leads_to(@graph, at) }
+
 // Returns what the lanes that part at a branch can't finish without passing. That's its rejoin
 // point, or `nowhere` if they can never finish.
 internal spec fn Kernel.goal_of(self, index: Int) -> Int {
@@ -96,4 +98,17 @@ internal proof fn lanes_finish_at_the_end(kernel: Kernel, through: Int) {
   claim kernel.must_pass(kernel.code.size, through) == (through == kernel.code.size)
 
   post_dominators.every_path_passes_the_end(kernel.graph, 0)
+}
+
+internal proof fn every_step_keeps_a_way_out(kernel: Kernel, from: Position, to: Position) {
+  require to == 0 or (kernel.start_leads_to(from) and kernel.leads(from, to))
+  claim kernel.start_leads_to(to) and not kernel.must_pass(to, nowhere)
+
+  if to == 0 {
+    way_out.paths_begin_at_the_start(kernel.graph)
+  } else {
+    way_out.paths_go_on(kernel.graph, from)
+  }
+
+  lanes_finish_at_the_end(kernel, nowhere)
 }

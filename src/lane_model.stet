@@ -3,10 +3,11 @@
 // code.
 part kernel_model, op_model
 
-import ./kernel { Kernel }
+import ./kernel { Kernel, every_step_keeps_a_way_out }
 import ./lane_file { Color }
 import ./operations { Binary, Input, Operation, Unary }
 import ./plan { Action, Op, Plan, Square }
+import ./post_dominators { nowhere }
 
 pub spec data LaneState { registers: [F64], memory: [F64], color: Color }
 
