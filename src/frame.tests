@@ -1,5 +1,6 @@
 import random
 import ./builder { Builder }
+import ../tests/lone_patches
 import ../tests/tangled_kernels { table, tangled_kernel }
 
 // In a picture that's 10 by 4, column 0 runs away, column 1 has a bad address, and the rest are
@@ -108,6 +109,33 @@ test "a batch can begin and end anywhere in a row of patches" {
   expect frame.batch_size == 3
   expect frame.image()
     == Picture.filled_by(197, 90, (x, y) => { Color { red: u8(x), green: u8(y), blue: 255 } })
+}
+
+test "a branch keeps its counts from one patch of a batch to the next" {
+  var k = Builder.new()
+  (column, row) = (k.input(:column), k.input(:row))
+  k.begin_if("below", row)
+  k.paint(column, column, column)
+  k.end_if()
+
+  frame = render(k.finish(), 8000, 4)
+  expect frame.batch_size > 1
+  expect frame.branches[0].tally == BranchTally { issued: 1000, splits: 1000, idle: 8000 }
+  expect frame.total == Tally { issued: 4000, active: 120_000, idle_at_branches: 8000 }
+}
+
+test "the counts are the sums of the patches', when a batch has several" (seed: u32) {
+  var rng = random.new(seed)
+  kernel = tangled_kernel(edit rng)
+  patch_shape = PatchShape.all[rng.below(PatchShape.all.size)]
+  options = Options { step_limit: rng.below(150), patch_shape, table }
+  (width, height) = (23 * patch_shape.width + rng.below(9), 23 * patch_shape.height + rng.below(9))
+  frame = render(kernel, width, height, options)
+
+  expected = lone_patches.count(kernel, width, height, options)
+  expect frame.batch_size > 2
+  expect frame.total == expected.total
+  expect frame.branches.map(branch => branch.tally) == expected.branches
 }
 
 test "long waits and distant stops are kept whole" {

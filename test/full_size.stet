@@ -1,6 +1,7 @@
 // Checks what only a built program shows: real sizes, real vector instructions and several cores.
 import divergent { Builder, Color, Frame, Kernel, Options }
 import ../samples { View, point_in_view }
+import ../tests/lone_patches
 
 const side = 512
 
@@ -70,6 +71,19 @@ fn check_tree() {
   check(squares.total.active == rows.total.active, "nor do its steps")
 }
 
+fn check_counts(kernel: Kernel, width: Int, height: Int, options: Options = Options {}) {
+  frame = divergent.render(kernel, width, height, options)
+  expected = lone_patches.count(kernel, width, height, options)
+  splits = frame.branches.sum(branch => branch.tally.splits)
+  Console.print("{width} by {height}: {splits.with_commas()} splits")
+
+  check(frame.total == expected.total, "the total is the sum over the patches")
+  check(
+    frame.branches.map(branch => branch.tally) == expected.branches,
+    "each branch's counts are its own sums over the patches",
+  )
+}
+
 fn check_runaways() {
   var k = Builder.new()
   k.begin_loop()
@@ -126,6 +140,10 @@ fn main() {
   _ = timed_render("mandelbrot", samples.mandelbrot())
   check_julia()
   check_tree()
+  check_counts(samples.mandelbrot(), 1920, 1080)
+
+  // This one has stopped lanes, and lanes that are off the picture.
+  check_counts(samples.tree(), 1001, 999, Options { step_limit: 500 })
   check_runaways()
   check_large_memory()
   check_deep_kernel()

@@ -1,0 +1,44 @@
+// The plain version of a picture's counts. It has no batches and no plan: each patch gets a new
+// warp and new counts, so nothing is carried from one to the next.
+import ../src/frame { Options }
+import ../src/kernel { Kernel }
+import ../src/lane_file { Surroundings, lanes_where, row_by }
+import ../src/planner { empty_plan }
+import ../src/tally { BranchTally, Tally }
+import ../src/warp { Warp }
+
+pub data Counts { total: Tally, branches: List<BranchTally> }
+
+pub fn count(kernel: Kernel, width: Int, height: Int, options: Options) -> Counts {
+  (plan, shape) = (empty_plan(kernel), options.patch_shape)
+  var patches = List<Counts>()
+  for top in 0..height by shape.height {
+    for left in 0..width by shape.width {
+      columns = row_by(lane => F64(left + lane % shape.width))
+      rows = row_by(lane => F64(top + lane / shape.width))
+      lanes = lanes_where(lane => columns[lane] < F64(width) and rows[lane] < F64(height))
+      around =
+        Surroundings { columns, rows, width: F64(width), height: F64(height), table: options.table }
+
+      var warp = Warp.new(kernel, plan, around)
+      var branches = List.filled(kernel.branches.size, BranchTally {})
+      warp.run(kernel, plan, lanes, around, options.step_limit, edit branches)
+      patches.push(Counts { total: warp.tally(), branches })
+    }
+  }
+
+  Counts {
+    total: Tally {
+      issued: patches.sum(patch => patch.total.issued),
+      active: patches.sum(patch => patch.total.active),
+      idle_at_branches: patches.sum(patch => patch.total.idle_at_branches),
+      idle_stopped: patches.sum(patch => patch.total.idle_stopped),
+      idle_off_picture: patches.sum(patch => patch.total.idle_off_picture),
+    },
+    branches: List.filled_by(kernel.branches.size, index => BranchTally {
+      issued: patches.sum(patch => patch.branches[index].issued),
+      splits: patches.sum(patch => patch.branches[index].splits),
+      idle: patches.sum(patch => patch.branches[index].idle),
+    }),
+  }
+}
