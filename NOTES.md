@@ -16,6 +16,7 @@ None.
 8. In a kernel that `finish` accepts, there's a path to the end from everywhere that a lane can get to.
 9. A kernel with no other mistake is accepted if it has such a path from everywhere that its start
    leads to.
+10. Each branch's counts, and the total, are the sums over all the patches, at any size of picture.
 
 ## Other rules
 - Each lane has its own memory, and lanes share only the table that they read.

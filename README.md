@@ -152,8 +152,11 @@ tiny and odd inputs.
   sends each active lane to the side that it chose, and moves no other. No lane goes past the rejoin
   point of a split that it's in, and the two sides merge only there.
 - **Blame.** In each patch, a branch is blamed for just the steps that lanes spend parked at it. A
-  frame's branches add up to its `idle_at_branches`, and so do its patches. That each row of
-  `branches` is that branch's own total for the picture is only tested.
+  frame's branches add up to its `idle_at_branches`.
+- **Totals.** At any size of picture, each part of `total` is the sum over the patches. Each row of
+  `branches` has its own branch's name and position, and the sums of what each patch's run added to
+  that branch's `issued`, `splits` and `idle`. That a run adds the right `issued` and `splits` is only
+  tested.
 - **Pixels.** `pixel` gives the outcome and the steps of the lane that drew that column and row, so a
   stopped pixel is never read as a finished one. The colors that a patch hands to `image` show each
   stopped lane as stopped.
@@ -190,9 +193,10 @@ Asking for a pixel outside the picture does panic.
   one of the planner's patterns. Other tests compare with a one-lane interpreter, and with a tree
   walker on nested ifs and loops. A plan doesn't write a register that nothing will read, so registers
   are compared only when there's no plan.
-- How often each branch was issued and split, how a patch's other idle steps divide between stopped
-  lanes and those off the picture, that the rest of `total` is the sum of the patches, and that the
-  true side runs first. A step-by-step replay finds all the counts again.
+- How often a patch issued each branch and split at it, how its other idle steps divide between
+  stopped lanes and those off the picture, and that the true side runs first. A step-by-step replay
+  finds all the counts of small pictures again. Those of larger ones, up to 1920 by 1080, are compared
+  with running each patch by itself.
 - The pictures and their PNG files are those of plain versions.
 - The builder's code and its refusals, the samples, the report, and speed at full size, even with a
   million cells, or hundreds of thousands of instructions, that lanes don't use.

@@ -12,7 +12,7 @@ import ./packed_pixels { PackedPixels, Packing }
 import ./picture { Picture, Side }
 import ./plan { Plan }
 import ./planner
-import ./tally { BranchTally, Tally, idle_of, too_many_steps }
+import ./tally { BranchShare, BranchTally, Tally, idle_of, too_many_steps }
 import ./warp { Outcome, Warp }
 
 // How a warp's thirty-two lanes are laid over the picture, in columns by rows.
@@ -58,9 +58,12 @@ pub type Frame {
   batch_size: Size,
   batches: List<PackedPixels>,  // Each has the pixels of that many patches.
 }
-  // Each step that was idle at a branch is blamed once on a branch, and once on a patch.
+  // Each step that was idle at a branch is blamed on just one.
   claim @branches.sum(branch => branch.tally.idle) == @total.idle_at_branches
-  claim idle_at_branches(@patches) == @total.idle_at_branches
+
+  // The total, and each branch's counts, are the sums over all the patches.
+  claim is_total_of(@total, @patches)
+  claim every index, branch in @branches { is_branch_total_of(branch.tally, index, @patches) }
 
   // Each patch is in its place, and its batch has the pixels of the warp that drew it.
   claim @batch_size > 0 and @patches.size == patch_count((@width, @height), @patch_shape)
@@ -69,10 +72,6 @@ pub type Frame {
       and patch.is_drawn(number, (@width, @height), @patch_shape)
       and patch.is_kept_in(pixels)
   }
-
-spec fn idle_at_branches(patches: [Patch]) -> Int {
-  patches.sum(patch => patch.tally.idle_at_branches)
-}
 
 // More batches let the cores finish at nearly the same time. But each one sets up a warp of its
 // own, so a large warp gets fewer, which have about this many rows between them.
@@ -100,6 +99,11 @@ pub fn render(kernel: Kernel, width: Side, height: Side, options: Options = Opti
   claim result.width == width
     and result.height == height
     and result.patch_shape == options.patch_shape
+
+  // Each of the kernel's branches has its own row.
+  claim result.branches.size == kernel.branches.size and every index, row in result.branches {
+    row.name == kernel.branches[index].name and row.at == kernel.branches[index].at
+  }
 
   // Each lane kept to the step limit, and if there was no plan, ended exactly as it would alone.
   claim have_ended(
@@ -130,8 +134,7 @@ pub fn render(kernel: Kernel, width: Side, height: Side, options: Options = Opti
 
   prove every number, batch in rendered {
     batch.is_balanced(kernel.branches.size)
-      and batch.total.idle_at_branches
-        == idle_at_branches(patches[bounds[number]..bounds[number + 1]])
+      and are_totals_of(batch.total, batch.branches, patches[bounds[number]..bounds[number + 1]])
   }
 
   prove every number, patch in patches {
@@ -147,7 +150,7 @@ pub fn render(kernel: Kernel, width: Side, height: Side, options: Options = Opti
   for number, batch in rendered {
     invariant tallies.size == kernel.branches.size
       and idle_of(tallies).sum() == total.idle_at_branches
-    invariant total.idle_at_branches == idle_at_branches(patches[..bounds[number]])
+    invariant are_totals_of(total, tallies, patches[..bounds[number]])
 
     add_tallies(edit tallies, batch.branches)
     total = total.plus(batch.total)
@@ -175,7 +178,9 @@ pub fn render(kernel: Kernel, width: Side, height: Side, options: Options = Opti
 fn add_tallies(edit totals: [BranchTally], more: [BranchTally]) {
   require totals.size == more.size
   claim every index in 0..totals.size {
-    totals[index].idle == (old totals)[index].idle + more[index].idle
+    totals[index].issued == (old totals)[index].issued + more[index].issued
+      and totals[index].splits == (old totals)[index].splits + more[index].splits
+      and totals[index].idle == (old totals)[index].idle + more[index].idle
   }
 
   claim idle_of(totals).sum() == idle_of(old totals).sum() + idle_of(more).sum()
@@ -199,7 +204,7 @@ simd fn render_batch(
   claim terminates
   claim have_ended(patches, kernel, size, options, plan.is_empty_for(kernel))
   claim result.is_balanced(kernel.branches.size)
-  claim idle_at_branches(patches) == result.total.idle_at_branches
+  claim are_totals_of(result.total, result.branches, patches)
   claim are_drawn(patches, first, size, options.patch_shape, result.pixels)
 
   ((width, height), shape) = (size, options.patch_shape)
@@ -222,9 +227,12 @@ simd fn render_batch(
 
   var warp = Warp.new(kernel, plan, around)
   for number, edit patch in patches {
-    invariant idle_at_branches(patches[..number]) == batch.total.idle_at_branches
+    invariant are_totals_of(batch.total, batch.branches, patches[..number])
+    invariant have_ended(patches[..number], kernel, size, options, plan.is_empty_for(kernel))
+    invariant are_drawn(patches[..number], first, size, shape, batch.pixels)
     invariant batch.pixels.has_at_most(number)
 
+    spec before = batch
     proof the_next_corner(left, top, first + number, size, shape)
     around.columns = row_by(lane => F64(left) + right[lane])
     around.rows = row_by(lane => F64(top) + down[lane])
@@ -257,6 +265,7 @@ simd fn render_batch(
     }
 
     batch.total = batch.total.plus(patch.tally)
+    proof totals_take_in_a_patch(before, batch, patches[..number], patch)
 
     left += shape.width
     if left >= width { (left, top) = (0, top + shape.height) }

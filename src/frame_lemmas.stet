@@ -1,4 +1,4 @@
-// How patches lie over a picture, for the frame's proofs. None of this is compiled.
+// How patches lie over a picture and add up, for the frame's proofs. None of this is compiled.
 part of frame
 
 spec fn patch_count(size: (Side, Side), shape: PatchShape) -> Int {
@@ -94,6 +94,42 @@ spec fn have_ended(
   as_alone: Bool,
 ) -> Bool {
   every patch in patches { patch.has_ended(kernel, size, options, as_alone) }
+}
+
+spec fn is_total_of(total: Tally, patches: [Patch]) -> Bool {
+  total.issued == patches.sum(patch => patch.tally.issued)
+    and total.active == patches.sum(patch => patch.tally.active)
+    and total.idle_at_branches == patches.sum(patch => patch.tally.idle_at_branches)
+    and total.idle_stopped == patches.sum(patch => patch.tally.idle_stopped)
+    and total.idle_off_picture == patches.sum(patch => patch.tally.idle_off_picture)
+}
+
+spec fn Patch.share_of(self, branch: Int) -> BranchShare {
+  if @drawn_by is some(ended) { ended.warp.share_of(branch) } else { BranchShare {} }
+}
+
+// Whether the tally is all that these patches' warps counted for this branch.
+spec fn is_branch_total_of(total: BranchTally, branch: Int, patches: [Patch]) -> Bool {
+  total.issued == patches.sum(patch => patch.share_of(branch).issued)
+    and total.splits == patches.sum(patch => patch.share_of(branch).splits)
+    and total.idle == patches.sum(patch => patch.share_of(branch).idle)
+}
+
+spec fn are_totals_of(total: Tally, branches: [BranchTally], patches: [Patch]) -> Bool {
+  opaque
+
+  is_total_of(total, patches)
+    and every index, branch in branches { is_branch_total_of(branch, index, patches) }
+}
+
+proof fn totals_take_in_a_patch(before: Batch, after: Batch, earlier: [Patch], patch: Patch) {
+  require are_totals_of(before.total, before.branches, earlier)
+  require after.total == before.total.plus(patch.tally), after.branches.size == before.branches.size
+  require every index, branch in after.branches {
+    branch.since(before.branches[index]) == patch.share_of(index)
+  }
+
+  claim are_totals_of(after.total, after.branches, earlier + [patch])
 }
 
 proof fn the_next_corner(left: Int, top: Int, number: Int, size: (Side, Side), shape: PatchShape) {

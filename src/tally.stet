@@ -51,3 +51,14 @@ pub fn BranchTally.plus(self, other: BranchTally) -> BranchTally {
 }
 
 pub spec fn idle_of(branches: [BranchTally]) -> [Size] { branches.map(branch => branch.idle) }
+
+// What one patch added to a branch's tally.
+internal spec data BranchShare { issued: Int = 0, splits: Int = 0, idle: Int = 0 }
+
+internal spec fn BranchTally.since(self, before: BranchTally) -> BranchShare {
+  BranchShare {
+    issued: @issued - before.issued,
+    splits: @splits - before.splits,
+    idle: @idle - before.idle,
+  }
+}

@@ -19,7 +19,7 @@ import ./lane_file {
 import ./lane_model { LaneState, LoneLane, Viewpoint, new_lane, steps_add_up }
 import ./plan { EscapeLoop, Exit, OpNumber, Plan, a_loop_stays_before }
 import ./post_dominators { nowhere }
-import ./tally { BranchTally, Tally, as_count, idle_of, too_many_steps }
+import ./tally { BranchShare, BranchTally, Tally, as_count, idle_of, too_many_steps }
 
 // How a lane ended. A lane that never paints finishes black.
 pub type Outcome =
@@ -55,6 +55,7 @@ pub type Warp {
   pub readonly idle_at_branches: Size = 0,
   idle_stopped: Size = 0,
   history: ProofOnly<List<Stretch>> = proof_only([]),
+  shares: ProofOnly<List<BranchShare>> = proof_only([]),  // What the last run added to each branch.
 } where every lane in 0..lane_count { 0 <= steps[lane] <= issued }
   // Each lane is in just one place: active, parked in one split, stopped or absent.
   claim (@active & @stopped) == 0
@@ -119,6 +120,11 @@ pub simd fn Warp.run(
     if has(lanes, lane) { @has_ended(lane, kernel.code.size, step_limit) }
   }
 
+  // The warp remembers what it added, so that a caller can prove that none of it is lost.
+  claim every index in 0..branches.size {
+    branches[index].since((old branches)[index]) == @share_of(index)
+  }
+
   // Each branch is blamed for just the time that lanes were parked at it, and those times add up.
   claim every index in 0..branches.size {
     branches[index].idle == (old branches)[index].idle + @time_waited(index)
@@ -135,6 +141,7 @@ pub simd fn Warp.run(
     }
   }
 
+  spec counts_before = branches
   @start(proof_only(kernel), plan, lanes, around)
   proof lanes_finish_at_the_end(kernel, 0)
   spec started = self
@@ -161,6 +168,9 @@ pub simd fn Warp.run(
         runs_add_up(before, self, lanes, kernel, around)
       }
     } else if @splits.is_empty() {
+      @shares = proof_only(
+        range_list(0, branches.size).map(index => branches[index].since(counts_before[index]))
+      )
       return
     } else {
       @end_side(proof_only(kernel), proof_only(plan), edit branches)
@@ -209,6 +219,10 @@ pub spec fn Warp.has_ended(self, lane: Lane, end: Position, step_limit: Int) -> 
     :runaway(at) => @steps[lane] == step_limit and at < end
     :bad_address(_) => has(@stopped, lane)
   }
+}
+
+internal spec fn Warp.share_of(self, branch: Int) -> BranchShare {
+  @shares.get(branch) else BranchShare {}
 }
 
 pub spec fn Warp.is_over(self) -> Bool { @splits.is_empty() }

@@ -17,8 +17,13 @@ pub fn count(kernel: Kernel, width: Int, height: Int, options: Options) -> Count
       columns = row_by(lane => F64(left + lane % shape.width))
       rows = row_by(lane => F64(top + lane / shape.width))
       lanes = lanes_where(lane => columns[lane] < F64(width) and rows[lane] < F64(height))
-      around =
-        Surroundings { columns, rows, width: F64(width), height: F64(height), table: options.table }
+      around = Surroundings {
+        columns,
+        rows,
+        width: F64(width),
+        height: F64(height),
+        table: options.table,
+      }
 
       var warp = Warp.new(kernel, plan, around)
       var branches = List.filled(kernel.branches.size, BranchTally {})
