@@ -148,6 +148,9 @@ tiny and odd inputs.
 - **Ending.** Planning ends, and so does every batch of patches. No lane passes the step limit. A lane
   is called finished only if it got to the kernel's end, and a runaway only if it used every step
   without getting there.
+- **Ways out.** In a kernel that `finish` accepts, there's a path to the end from everywhere that the
+  start leads to, and so from everywhere that the model of one lane gets to. The check refuses no code
+  that has such paths. Turning the builder's calls into that code is only tested.
 - **Rejoining.** `rejoin_point` is the immediate post-dominator, as it's defined by paths. A split
   sends each active lane to the side that it chose, and moves no other. No lane goes past the rejoin
   point of a split that it's in, and the two sides merge only there.
@@ -197,6 +200,8 @@ Asking for a pixel outside the picture does panic.
   stopped lanes and those off the picture, and that the true side runs first. A step-by-step replay
   finds all the counts of small pictures again. Those of larger ones, up to 1920 by 1080, are compared
   with running each patch by itself.
+- Which position `:no_way_out` names, against a plain version, on every kernel of up to four
+  instructions and on drawn ones. test/long_kernels.stet times the check on a million branches.
 - The pictures and their PNG files are those of plain versions.
 - The builder's code and its refusals, the samples, the report, and speed at full size, even with a
   million cells, or hundreds of thousands of instructions, that lanes don't use.
