@@ -227,6 +227,7 @@ simd fn render_batch(
 
   var warp = Warp.new(kernel, plan, around)
   for number, edit patch in patches {
+    // A patch loses nothing that the earlier ones counted or drew.
     invariant are_totals_of(batch.total, batch.branches, patches[..number])
     invariant have_ended(patches[..number], kernel, size, options, plan.is_empty_for(kernel))
     invariant are_drawn(patches[..number], first, size, shape, batch.pixels)

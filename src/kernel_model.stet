@@ -70,6 +70,8 @@ pub proof fn no_lane_is_trapped(kernel: Kernel, view: Viewpoint, steps: Int) {
   } else if new_lane(kernel, view).after_steps(kernel, view, steps - 1) is some(before)
       and before.after_step(kernel, view) is some(after) {
     no_lane_is_trapped(kernel, view, steps - 1)
+
+    // A lane with a bad address stays where it was, and any other follows the code.
     if not after.has_faulted { every_step_keeps_a_way_out(kernel, before.at, after.at) }
   }
 }

@@ -104,11 +104,5 @@ internal proof fn every_step_keeps_a_way_out(kernel: Kernel, from: Position, to:
   require to == 0 or (kernel.start_leads_to(from) and kernel.leads(from, to))
   claim kernel.start_leads_to(to) and not kernel.must_pass(to, nowhere)
 
-  if to == 0 {
-    way_out.paths_begin_at_the_start(kernel.graph)
-  } else {
-    way_out.paths_go_on(kernel.graph, from)
-  }
-
-  lanes_finish_at_the_end(kernel, nowhere)
+  if to != 0 { way_out.paths_go_on(kernel.graph, from) }
 }

@@ -74,10 +74,7 @@ proof fn a_listed_node_can_end(graph: [Successors], order: [Size], rank: Int) {
   claim every later in rank..order.size { not must_pass(graph, order[later], nowhere) }
   decreases order.size - rank
 
-  if rank == order.size - 1 {
-    spec length = Length { steps: 0 }
-    prove can_end_without(graph, graph.size, nowhere, length.steps)
-  } else {
+  if rank < order.size - 1 {
     a_listed_node_can_end(graph, order, rank + 1)
     if must_pass(graph, order[rank], nowhere) { next_nodes_must_pass(graph, order[rank], nowhere) }
   }

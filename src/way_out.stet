@@ -45,14 +45,11 @@ fn reached_from_start(graph: [Successors]) -> List<Bool> {
   claim every node in 0..graph.size { result[node] == start_leads_to(graph, node) }
 
   var is_reached = List.filled(graph.size + 1, false), waiting: List<Size> = [0]
-  proof paths_begin_at_the_start(graph)
   while waiting.pop() is some(node) {
-    invariant every other in waiting { start_leads_to(graph, other) }
     invariant every other in 0..graph.size {
       if is_reached[other] { start_leads_to(graph, other) }
     }
 
-    invariant is_reached[0] or waiting.has(0)
     invariant every from in 0..graph.size {
       every to in [graph[from].0, graph[from].1] {
         if is_reached[from] { is_reached.get(to) == true or waiting.has(to) }
@@ -92,13 +89,6 @@ fn lowest_in_closed_loop(graph: [Successors], is_reached: [Bool]) -> Size {
   }
 
   panic("a path that can't end comes to a closed loop")
-}
-
-pub proof fn paths_begin_at_the_start(graph: [Successors]) {
-  claim start_leads_to(graph, 0)
-
-  spec route = Route { sides: [] }
-  prove destination(graph, route.sides) == 0
 }
 
 pub proof fn paths_go_on(graph: [Successors], from: Int) {
