@@ -17,6 +17,13 @@ None.
 9. A kernel with no other mistake is accepted if it has such a path from everywhere that its start
    leads to.
 10. Each branch's counts, and the total, are the sums over all the patches, at any size of picture.
+11. Each issued instruction is counted once, where it happened. The instructions add up to the total,
+    and so do the sections' own counts with the outside. A watched section's patches add up to its
+    whole counts.
+12. An instruction's active steps are the times that the picture's pixels would run it, each alone.
+13. Marking or watching sections changes no pixel, and no count by pixel, patch or branch.
+14. Many sections, deep nesting and code that no lane runs stay cheap in time and memory. Counting by
+    instruction may add a quarter to a render's time, and with a watch it may double it.
 
 ## Other rules
 - Each lane has its own memory, and lanes share only the table that they read.
@@ -41,7 +48,22 @@ None.
 - `paint` clamps its levels, and takes a NaN as 0. The last paint wins, and an unpainted pixel is black.
 - A register or a label from another builder is refused only if this builder has none with its number.
   The package needs no permissions.
-- Each map of idle steps is scaled to its own brightest place, so two maps can't be compared by color.
+- A map is scaled to its own brightest place, unless it's given the count that's white. That count is
+  at least 1, and larger counts are white too.
+- An instruction is in the sections that were open when it was added. So the jump of a `begin_else` or
+  an `end_loop` is in those that are open at that call.
+- Sections whose names are the same, byte for byte, are one section. Any text is a name, even "" or
+  "(no section)".
+- A runaway is counted at the instruction that it had no step left for, which may never be issued.
+- Ending a section when none is open is reported in its turn. A section that's left open ranks just
+  after an unended if or loop, and the position is that of the innermost `begin_section` with no end.
+- The report's sections go by own issued, most first. Ties keep the order in which they were first
+  begun, and "(no section)" loses them. That row's whole issued is its own.
+- A section's idle steps, in the report and on its map, are all three kinds. Its stopped pixels are its
+  runaways and its bad addresses.
+- A watched section that's empty, or that no lane runs, has counts of 0 and black maps. They're absent
+  only if nothing is watched, or the kernel has no section of that name.
+- The demo refuses to watch a section that the sample lacks. It exits with 2, and saves nothing.
 - A picture's sides are from 1 to 2^31 - 1 pixels, as a PNG's are.
 - Nothing refuses a render that's too large for the machine.
 - `finish` may take seconds, or longer, on tens of thousands of branches.
