@@ -9,6 +9,7 @@ import ./src/kernel
 import ./src/lane_file
 import ./src/operations
 import ./src/picture
+import ./src/profile
 import ./src/tally
 import ./src/warp
 
@@ -39,6 +40,8 @@ pub type Color = lane_file.Color
 pub type Tally = tally.Tally
 pub type BranchReport = frame.BranchReport
 pub type BranchTally = tally.BranchTally
+pub type Profile = profile.Profile
+pub type Counts = profile.Counts
 
 // Runs the kernel once for each pixel, and returns the picture with its counts of idle lanes. A
 // lane that runs away or has a bad address is stopped, and its pixel's outcome says so.

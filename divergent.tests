@@ -1,6 +1,7 @@
 import random
 import ./tests/lockstep
 import ./tests/lone_lane { World }
+import ./tests/lone_patches { sum_of }
 import ./tests/tangled_kernels { table, tangled_kernel }
 
 test "each lane is told where its pixel is, whatever the patches' shape" {
@@ -62,6 +63,7 @@ test "a picture's pixels and counts are those of lanes that run alone" (seed: u3
   drawn = render(program, width, height, Options { step_limit, patch_shape: shape, table })
 
   var seen = Set<(Int, Int)>(), tallies = List<Tally>(), by_branch = List<List<BranchTally>>()
+  var by_instruction = List<List<Counts>>(), times_run = List.filled(program.code.size, 0)
   for patch in drawn.patches {
     var runs = List<lone_lane.Run?>()
     for row in patch.top..patch.top + shape.height {
@@ -76,6 +78,7 @@ test "a picture's pixels and counts are those of lanes that run alone" (seed: u3
         expect drawn.pixel(column, row) == Pixel { outcome: run.outcome, active, idle }
         expect not seen.has((column, row))
         seen.add((column, row))
+        for at in run.path { times_run[at] += 1 }
         runs.push(run)
       }
     }
@@ -84,6 +87,7 @@ test "a picture's pixels and counts are those of lanes that run alone" (seed: u3
     expect patch.tally == patch_tally
     tallies.push(patch_tally)
     by_branch.push(branch_tallies)
+    by_instruction.push(lockstep.count_instructions(program, runs))
   }
 
   expect seen.size == width * height
@@ -101,5 +105,12 @@ test "a picture's pixels and counts are those of lanes that run alone" (seed: u3
       splits: by_branch.sum(each => each[index].splits),
       idle: by_branch.sum(each => each[index].idle),
     }
+  }
+
+  instructions = drawn.profile().instructions
+  expect instructions.map(counts => Int(counts.tally.active)) == times_run
+  expect sum_of(instructions).tally == drawn.total
+  for at, counts in instructions {
+    expect counts == sum_of(by_instruction.map(each => each[at]))
   }
 }

@@ -8,10 +8,12 @@ import ./lane_file {
   Color, Colors, Lane, Mask, has, Surroundings, channel, lane_count, lanes_where, row_by,
 }
 import ./lane_model { Viewpoint }
+import ./ledger { Entries, Ledger }
 import ./packed_pixels { PackedPixels, Packing }
 import ./picture { Picture, Side }
 import ./plan { Plan }
 import ./planner
+import ./profile { Profile }
 import ./tally { BranchShare, BranchTally, Tally, idle_of, too_many_steps }
 import ./warp { Outcome, Warp }
 
@@ -57,6 +59,8 @@ pub type Frame {
   pub readonly total: Tally,
   batch_size: Size,
   batches: List<PackedPixels>,  // Each has the pixels of that many patches.
+  ledgers: List<Entries>,       // There's one for each batch.
+  code_size: Size,
 }
   // Each step that was idle at a branch is blamed on just one.
   claim @branches.sum(branch => branch.tally.idle) == @total.idle_at_branches
@@ -87,7 +91,12 @@ fn batch_count(kernel: Kernel, plan: Plan) -> Int {
 const fewest_to_plan = 4
 
 // What one core found in a batch of patches, apart from the patches themselves.
-type Batch { pixels: PackedPixels, branches: List<BranchTally>, total: Tally }
+type Batch {
+  pixels: PackedPixels,
+  branches: List<BranchTally>,
+  total: Tally,
+  entries: Entries = Entries {},
+}
 
 spec fn Batch.is_balanced(self, branch_count: Int) -> Bool {
   @branches.size == branch_count and idle_of(@branches).sum() == @total.idle_at_branches
@@ -164,15 +173,27 @@ pub fn render(kernel: Kernel, width: Side, height: Side, options: Options = Opti
     }
   })
 
-  var batches = List<PackedPixels>()
+  var batches = List<PackedPixels>(), ledgers = List<Entries>()
   spec all_pixels = rendered.map(batch => batch.pixels)
   for number, batch in take rendered {
     invariant identical(batches, all_pixels[..number])
 
     batches.push(take batch.pixels)
+    ledgers.push(take batch.entries)
   }
 
-  Frame { width, height, patch_shape: shape, patches, branches, total, batch_size, batches }
+  Frame {
+    width,
+    height,
+    patch_shape: shape,
+    patches,
+    branches,
+    total,
+    batch_size,
+    batches,
+    ledgers,
+    code_size: kernel.code.size,
+  }
 }
 
 fn add_tallies(edit totals: [BranchTally], more: [BranchTally]) {
@@ -225,7 +246,7 @@ simd fn render_batch(
     table: options.table,
   }
 
-  var warp = Warp.new(kernel, plan, around)
+  var warp = Warp.new(kernel, plan, around), ledger = Ledger.new(kernel.code.size)
   for number, edit patch in patches {
     // A patch loses nothing that the earlier ones counted or drew.
     invariant are_totals_of(batch.total, batch.branches, patches[..number])
@@ -255,7 +276,7 @@ simd fn render_batch(
       whole_numbers_are_exact(top, lane / shape.width, height)
     }
 
-    warp.run(kernel, plan, lanes, around, options.step_limit, edit batch.branches)
+    warp.run(kernel, plan, lanes, around, options.step_limit, edit batch.branches, edit ledger)
     packing = batch.pixels.add(warp, lanes)
     patch = Patch {
       left,
@@ -273,8 +294,13 @@ simd fn render_batch(
   }
 
   batch.pixels.finish()
+  batch.entries = ledger.close()
   batch
 }
+
+// Works out where in the kernel the effort went. That goes through all of the kernel's code, so
+// keep the result if you'll need it again.
+pub fn Frame.profile(self) -> Profile { Profile.of(@ledgers, @code_size) }
 
 // Returns the patch that a pixel is in.
 pub fn Frame.patch_at(self, column: Int, row: Int) -> read Patch {

@@ -136,6 +136,7 @@ test "the counts are the sums of the patches', when a batch has several" (seed: 
   expect frame.batch_size > 2
   expect frame.total == expected.total
   expect frame.branches.map(branch => branch.tally) == expected.branches
+  expect frame.profile().instructions == expected.instructions
 }
 
 test "long waits and distant stops are kept whole" {

@@ -7,6 +7,7 @@ import ./lane_model {
   LaneState, OpCount, PlannedLane, Viewpoint, Whereabouts, binary_value, brightness, cell_named,
   new_lane, unary_value,
 }
+import ./ledger { Ledger }
 import ./operations { Binary, Input, Operation, Unary }
 import ./plan {
   Access, Counter, EscapeLoop, Exit, Op, OpNumber, Plan, Slot, Square, the_next_ops_stay_before,

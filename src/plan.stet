@@ -124,7 +124,7 @@ pub data Link { steps: Steps, to: Position, entry: Entry? = none }
 pub data Entry { op: OpNumber, reach: Steps }
 
 // Where in the kernel the lanes that come to an op are, and how many instructions they can still
-// run in that trace. Only the plan's check and the proofs read these.
+// run in that trace.
 pub data Landmark {
   at: Position = 0,
   reach: Steps = 0,

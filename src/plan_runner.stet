@@ -72,6 +72,7 @@ pub simd fn LaneFile.run_ops(
   allowance: Int,
   edit aim: Aim,
   edit branches: [BranchTally],
+  edit ledger: Ledger,
 ) -> (Size, Halt) {
   require @registers.size == plan.row_count
   proved require plan.follows(kernel), first < plan.ops.size, plan.reach_at(first) <= allowance
@@ -114,7 +115,7 @@ pub simd fn LaneFile.run_ops(
 
     proof the_next_ops_stay_before(kernel, plan, run.next, rejoin)
     spec (earlier, earlier_file) = (run, self)
-    halt = @run_op(plan, table, rejoin, allowance, edit run, edit aim, edit branches)
+    halt = @run_op(plan, table, rejoin, allowance, edit run, edit aim, edit branches, edit ledger)
     proof one_more_op(start, earlier, earlier_file, run, self, halt)
     if halt is some(found) { return (run.issued, found) }
   }
@@ -130,6 +131,7 @@ inline fn LaneFile.run_op(
   edit run: Run,
   edit aim: Aim,
   edit branches: [BranchTally],
+  edit ledger: Ledger,
 ) -> Halt? {
   require @registers.size == plan.row_count
   proved require run.next < plan.ops.size, plan.landmarks.size == plan.ops.size
@@ -173,6 +175,7 @@ inline fn LaneFile.run_op(
     }
     :jump(link) => {
       run.issued += link.steps
+      ledger.note_jump(run.issued, link.to)
       entry = link.entry else return :reached(link.to)
       if link.to == rejoin or entry.reach > allowance - run.issued { return :reached(link.to) }
       @note_entry(link.to)

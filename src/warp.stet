@@ -17,6 +17,7 @@ import ./lane_file {
   lane_count, masked_lanes_keep_their_state,
 }
 import ./lane_model { LaneState, LoneLane, Viewpoint, new_lane, steps_add_up }
+import ./ledger { Cost, Ledger }
 import ./plan { EscapeLoop, Exit, OpNumber, Plan, a_loop_stays_before }
 import ./post_dominators { nowhere }
 import ./tally { BranchShare, BranchTally, Tally, as_count, idle_of, too_many_steps }
@@ -95,7 +96,8 @@ pub simd fn Warp.new(kernel: Kernel, plan: Plan, around: Surroundings) -> Warp {
   Warp { file }
 }
 
-// Runs the given lanes until each has finished or been stopped, and adds to the branches' counts.
+// Runs the given lanes until each has finished or been stopped, and adds to the branches' counts
+// and the ledger.
 //
 // The step limit is on each lane's own steps. A limit on the warp's would let a slow lane cut its
 // neighbors short, and their pixels would differ from what they'd make alone.
@@ -107,6 +109,7 @@ pub simd fn Warp.run(
   around: Surroundings,
   step_limit: Size,
   edit branches: [BranchTally],
+  edit ledger: Ledger,
 ) {
   require branches.size == kernel.branches.size
   proved require plan.follows(kernel), @file.fits(kernel, plan)
@@ -163,7 +166,7 @@ pub simd fn Warp.run(
     rejoin = @splits.last()?.rejoin else kernel.code.size
     if @active != 0 and @at != :instruction(rejoin) {
       spec before = self
-      @advance(kernel, plan, around, rejoin, step_limit, edit branches)
+      @advance(kernel, plan, around, rejoin, step_limit, edit branches, edit ledger)
       prove if plan.is_empty_for(kernel) { @is_as_alone(lanes, kernel, around) } by {
         runs_add_up(before, self, lanes, kernel, around)
       }
@@ -267,6 +270,7 @@ inline fn Warp.advance(
   rejoin: Position,
   step_limit: Size,
   edit branches: [BranchTally],
+  edit ledger: Ledger,
 ) {
   proved require plan.follows(kernel), @active != 0, @at != :instruction(rejoin)
   proved require @has_steps_to_leave(kernel, plan, step_limit)
@@ -295,16 +299,28 @@ inline fn Warp.advance(
   prove if @at is :instruction(at) { plan.entry_follows(at) }
   proof the_goal_is_the_next_rejoin(kernel, plan, @splits)
   (issued, pause) = match planned_place(plan, @at, allowance) {
-    :op(first) => @run_planned(kernel, plan, first, around, rejoin, allowance, edit branches)
-    :instruction(at) => @run_singly(kernel, plan, at, around, allowance, rejoin, edit branches)
+    :op(first) =>
+      @run_planned(kernel, plan, first, around, rejoin, allowance, edit branches, edit ledger)
+    :instruction(at) =>
+      @run_singly(kernel, plan, at, around, allowance, rejoin, edit branches, edit ledger)
   }
 
+  ledger.end_run(issued)
   if issued > 0 { @count_steps(issued) }
 
   // Some lane is active, so an instruction always adds to the steps.
   prove @steps.sum() >= (old @steps).sum() + issued by { prove @active.count_ones() >= 1 }
 
-  @resume(kernel, plan, pause, proof_only(rejoin), step_limit, allowance - issued, edit branches)
+  @resume(
+    kernel,
+    plan,
+    pause,
+    proof_only(rejoin),
+    step_limit,
+    allowance - issued,
+    edit branches,
+    edit ledger,
+  )
   prove if plan.ops.is_empty() { @has_run_as_alone(old self, kernel, around) } by {
     prove old @at is :instruction(_)
     prove pause.is_as_alone(
@@ -340,6 +356,7 @@ inline fn Warp.resume(
   step_limit: Size,
   allowance: Int,
   edit branches: [BranchTally],
+  edit ledger: Ledger,
 ) {
   proved require plan.follows(kernel), pause.is_sound(kernel, plan, @active, rejoin, allowance)
   proved require every lane in 0..lane_count {
@@ -387,19 +404,29 @@ inline fn Warp.resume(
     :out_of_steps(at) => {
       // The lanes aren't at the end, since they'd have had to pass their rejoin point.
       prove at < kernel.code.size by { prove kernel.must_pass(at, goal(kernel, @splits)) }
-      @stop(@exhausted_lanes(step_limit), :runaway(at))
+      lanes = @exhausted_lanes(step_limit)
+      ledger.note_runaways(at, lanes)
+      @stop(lanes, :runaway(at))
       @go_to(:instruction(at))
       prove @has_steps_to_leave(kernel, plan, step_limit)
       prove @has_lost_no_lane(old self, kernel, step_limit)
     }
     :faulted(lanes, at, next) => {
+      ledger.note_bad_addresses(at, lanes)
       @stop(lanes, :bad_address(at))
       @go_to(next)
       prove @has_lost_no_lane(old self, kernel, step_limit)
     }
     :repeating(number, next) => {
       proof a_loop_stays_before(kernel, plan, plan.escape_loops[number], goal(kernel, @splits))
-      @run_escape_loop(kernel, plan, plan.escape_loops[number], allowance, edit branches)
+      @run_escape_loop(
+        kernel,
+        plan,
+        plan.escape_loops[number],
+        allowance,
+        edit branches,
+        edit ledger,
+      )
       @go_to(next)
     }
     :disagreed(branch, true_lanes, if_true, if_false) => {
@@ -447,6 +474,7 @@ inline fn Warp.run_planned(
   rejoin: Position,
   allowance: Int,
   edit branches: [BranchTally],
+  edit ledger: Ledger,
 ) -> (Size, Pause) {
   proved require plan.follows(kernel), first < plan.ops.size, plan.reach_at(first) <= allowance
   proved require plan.is_head(rejoin), plan.is_midway(first) or plan.position_at(first) != rejoin
@@ -461,6 +489,7 @@ inline fn Warp.run_planned(
   claim result.0 > 0 or (plan.reach_at(first) == 0 and result.1 is :arrived(_))
   claim idle_of(branches) == idle_of(old branches)
 
+  ledger.begin_stretch(plan.landmarks[first].at, @step_cost())
   (issued, halt) = @file.run_ops(
     proof_only(kernel),
     plan,
@@ -471,6 +500,7 @@ inline fn Warp.run_planned(
     allowance,
     edit @aim,
     edit branches,
+    edit ledger,
   )
   (issued, pause_for(proof_only(kernel), plan, halt, @active))
 }
@@ -522,6 +552,7 @@ inline fn Warp.run_escape_loop(
   escape: EscapeLoop,
   allowance: Size,
   edit branches: [BranchTally],
+  edit ledger: Ledger,
 ) {
   proved require plan.follows(kernel), plan.loop_follows(kernel, escape)
   spec exit_goal = kernel.goal_of(escape.exit.branch)
@@ -549,6 +580,7 @@ inline fn Warp.run_escape_loop(
     branches[counter.branch].issued = as_count(branches[counter.branch].issued + @passes.count)
   }
 
+  @charge_passes(escape, edit ledger)
   (start, place) = (@issued, place_after(proof_only(kernel), plan, escape.exit))
   prove @passes.count * escape.steps_per_pass <= allowance
   proof goals_are_rejoin_points(kernel, escape.exit.branch)
@@ -579,6 +611,20 @@ inline fn Warp.run_escape_loop(
   @count_steps(start + @passes.count * escape.steps_per_pass - @issued)
 }
 
+// A lane that escaped missed the later passes, and what comes after the exit in its last one.
+inline fn Warp.charge_passes(self, escape: EscapeLoop, edit ledger: Ledger) {
+  var before_exit = @step_cost().times(@passes.count), escaped = 0
+  for departure in @passes.departures() {
+    before_exit.active -= departure.lanes.count_ones() * (@passes.count - departure.passes - 1)
+    escaped += departure.lanes.count_ones()
+  }
+
+  after_exit = Cost { ..before_exit, active: before_exit.active - escaped }
+  middle = escape.head + escape.steps_to_exit
+  ledger.charge(escape.head, middle, before_exit)
+  ledger.charge(middle, escape.head + escape.steps_per_pass, after_exit)
+}
+
 // Runs the kernel's own instructions one by one, up to the next head, as lanes must when they're
 // near the step limit. Returns how many were issued, which is at most `allowance`, and why it went
 // no further.
@@ -591,6 +637,7 @@ simd fn Warp.run_singly(
   allowance: Int,
   rejoin: Position,
   edit branches: [BranchTally],
+  edit ledger: Ledger,
 ) -> (Size, Pause) {
   proved require from <= kernel.code.size, allowance >= 0
   proved require @file.fits(kernel, plan), branches.size == kernel.branches.size
@@ -607,6 +654,7 @@ simd fn Warp.run_singly(
   claim result.1.is_as_alone(kernel, around, @active, from, old @file, @file, result.0)
 
   simd512.enable()
+  ledger.begin_stretch(from, @step_cost())
   var at = from, issued: Size = 0
   while at != rejoin and (issued == 0 or plan.entries[at] is none) {
     invariant at <= kernel.code.size and issued <= allowance and (issued > 0 or at == from)
@@ -644,9 +692,21 @@ simd fn Warp.run_singly(
         at = if true_lanes != 0 { if_true } else { if_false }
       }
     }
+
+    ledger.note_jump(issued, at)
   }
 
   (issued, :arrived(at))
+}
+
+// Returns the cost of issuing one instruction under the mask as it is.
+inline fn Warp.step_cost(self) -> Cost {
+  Cost {
+    issued: 1,
+    active: @active.count_ones(),
+    stopped: @stopped.count_ones(),
+    absent: @absent.count_ones(),
+  }
 }
 
 inline fn Warp.count_steps(edit self, issued: Size) {

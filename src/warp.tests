@@ -2,6 +2,7 @@ import random
 import ./builder { Builder }
 import ./operations
 import ./planner { empty_plan, plan_of }
+import ./profile { count_instructions }
 import ../tests/altered_kernels { altered }
 import ../tests/dense_kernels { dense_kernel }
 import ../tests/escape_kernels { escape_kernel }
@@ -17,7 +18,7 @@ fn run_and_count(
   kernel: Kernel,
   lanes: Mask = all_lanes,
   step_limit: Size = 1000,
-) -> (Warp, List<BranchTally>) {
+) -> (Warp, List<BranchTally>, Ledger) {
   run_plan(kernel, plan_of(kernel), lanes, step_limit)
 }
 
@@ -26,14 +27,14 @@ fn run_plan(
   plan: Plan,
   lanes: Mask,
   step_limit: Size,
-) -> (Warp, List<BranchTally>) {
+) -> (Warp, List<BranchTally>, Ledger) {
   var columns = [0.0; lane_count]
   for lane in 0..lane_count { columns[lane] = F64(lane) }
   around = Surroundings { columns, rows: [1.0; lane_count], width: 32.0, height: 3.0, table }
   var branches = List.filled(kernel.branches.size, BranchTally {})
-  var warp = Warp.new(kernel, plan, around)
-  warp.run(kernel, plan, lanes, around, step_limit, edit branches)
-  (warp, branches)
+  var warp = Warp.new(kernel, plan, around), ledger = Ledger.new(kernel.code.size)
+  warp.run(kernel, plan, lanes, around, step_limit, edit branches, edit ledger)
+  (warp, branches, ledger)
 }
 
 fn alone(kernel: Kernel, lane: Lane, step_limit: Size) -> lone_lane.Run {
@@ -128,7 +129,7 @@ test "the generated kernels mix every outcome in one warp" {
 }
 
 test "lanes that leave a loop early wait for the last, and the exit takes the blame" {
-  (warp, branches) = run_and_count(countdown())
+  (warp, branches, _) = run_and_count(countdown())
 
   // Lane n waits while lane 31 makes 31 - n more passes. Those add up to 496 passes of 3 steps.
   expect warp.tally() == Tally { issued: 97, active: 32 * 97 - 1488, idle_at_branches: 1488 }
@@ -147,7 +148,7 @@ test "an inner branch is blamed only for the lanes that came to it" {
   k.place(outer_end)
   k.assign(column, column)
 
-  (warp, branches) = run_and_count(k.finish())
+  (warp, branches, _) = run_and_count(k.finish())
   expect warp.tally().issued == 10
   expect branches.map(branch => branch.idle) == [24 * 5, 6 * 1]
 }
@@ -169,14 +170,18 @@ test "the counts are those of a replay that asks every lane at every step" (seed
     if (lanes >> lane) % 2 == 1 { alone(kernel, lane, step_limit) } else { none }
   })
 
-  (warp, branches) = run_and_count(kernel, lanes, step_limit)
+  (warp, branches, ledger) = run_and_count(kernel, lanes, step_limit)
   expect (warp.tally(), branches) == lockstep.count(kernel, runs)
+  expect count_instructions([ledger.close()], kernel.code.size)
+    == lockstep.count_instructions(kernel, runs)
 }
 
 fn expect_same_as_alone(kernel: Kernel, step_limit: Size) {
   runs = List<lone_lane.Run?>.filled_by(lane_count, lane => alone(kernel, lane, step_limit))
-  (warp, branches) = run_and_count(kernel, all_lanes, step_limit)
+  (warp, branches, ledger) = run_and_count(kernel, all_lanes, step_limit)
   expect (warp.tally(), branches) == lockstep.count(kernel, runs)
+  expect count_instructions([ledger.close()], kernel.code.size)
+    == lockstep.count_instructions(kernel, runs)
   for lane in 0..lane_count {
     expected = runs[lane] else panic("every lane was run")
     expect warp.outcome(lane) == expected.outcome and warp.steps[lane] == expected.path.size
@@ -243,8 +248,7 @@ test "a trace can be cut anywhere, and share any number of registers" {
 test "a warp keeps nothing from the patch before" (seed: u32) {
   kernel = dense_kernel(seed)
   plan = plan_of(kernel)
-  var warp = run_plan(kernel, plan, all_lanes, 200).0
-  var branches = List.filled(kernel.branches.size, BranchTally {})
+  var (warp, branches, ledger) = run_plan(kernel, plan, all_lanes, 200)
   around = Surroundings {
     columns: [7.0; lane_count],
     rows: [1.0; lane_count],
@@ -253,7 +257,7 @@ test "a warp keeps nothing from the patch before" (seed: u32) {
     table,
   }
 
-  warp.run(kernel, plan, all_lanes, around, 200, edit branches)
+  warp.run(kernel, plan, all_lanes, around, 200, edit branches, edit ledger)
 
   expected = alone(kernel, 7, 200)
   for lane in 0..lane_count {
@@ -281,7 +285,7 @@ test "a warp keeps nothing from the patch before, if that used little of a large
 
   (kernel, step_limit) = (k.finish(), each(10, 1000))
   plan = plan_of(kernel)
-  var (warp, branches) = run_plan(kernel, plan, all_lanes, step_limit)
+  var (warp, branches, ledger) = run_plan(kernel, plan, all_lanes, step_limit)
   around = Surroundings {
     columns: [0.0; lane_count],
     rows: [1.0; lane_count],
@@ -291,7 +295,7 @@ test "a warp keeps nothing from the patch before, if that used little of a large
   }
 
   for _ in 0..3 {
-    warp.run(kernel, plan, all_lanes, around, step_limit, edit branches)
+    warp.run(kernel, plan, all_lanes, around, step_limit, edit branches, edit ledger)
     expect warp.file.memory.map(row => row[0]) == alone(kernel, 0, step_limit).lane.memory
     expect warp.file.memory[0] == [1.0; lane_count] and warp.file.memory[1] == [0.0; lane_count]
   }

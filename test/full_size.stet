@@ -82,6 +82,10 @@ fn check_counts(kernel: Kernel, width: Int, height: Int, options: Options = Opti
     frame.branches.map(branch => branch.tally) == expected.branches,
     "each branch's counts are its own sums over the patches",
   )
+
+  instructions = frame.profile().instructions
+  check(instructions == expected.instructions, "so are each instruction's")
+  check(lone_patches.sum_of(instructions).tally == frame.total, "and those add up to the total")
 }
 
 fn check_runaways() {

@@ -7,8 +7,10 @@ import parallel
 import random
 import ../src/kernel { Kernel }
 import ../src/lane_file { Surroundings, all_lanes, lane_count, row_by }
+import ../src/ledger { Ledger }
 import ../src/plan { Plan }
 import ../src/planner { empty_plan, plan_of }
+import ../src/profile { Counts, count_instructions }
 import ../src/tally { BranchTally, Tally }
 import ../src/warp { Outcome, Warp }
 import ../tests/altered_kernels { altered }
@@ -24,6 +26,7 @@ type Findings {
   memory: List<u64>,
   tally: Tally,
   branches: List<BranchTally>,
+  instructions: List<Counts>,
 }
 
 fn kernel_for(seed: u32) -> Kernel {
@@ -53,13 +56,15 @@ fn findings(kernel: Kernel, plan: Plan, seed: u32) -> List<Findings> {
   var warp = Warp.new(kernel, plan, around)
   for lanes in [all_lanes, u32.wrap(rng.next())] {
     var branches = List.filled(kernel.branches.size, BranchTally {})
-    warp.run(kernel, plan, lanes, around, 40 + rng.below(500), edit branches)
+    var ledger = Ledger.new(kernel.code.size)
+    warp.run(kernel, plan, lanes, around, 40 + rng.below(500), edit branches, edit ledger)
     found.push(Findings {
       outcomes: List.filled_by(lane_count, lane => warp.outcome(lane)),
       steps: warp.steps,
       memory: warp.file.memory.flat_map(row => row.map(value => value.bits())),
       tally: warp.tally(),
       branches,
+      instructions: count_instructions([ledger.close()], kernel.code.size),
     })
 
     around.columns = row_by(lane => F64(lane_count - 1 - lane))

@@ -1,6 +1,7 @@
 // The plain version of the counts. It replays the paths that lanes take alone, by recursion in
 // place of a stack, and at each instruction it asks every lane what it's doing.
 import ../src/kernel { Kernel }
+import ../src/profile { Counts }
 import ../src/tally { BranchTally, Tally }
 import ./lone_lane { Run }
 
@@ -12,11 +13,29 @@ type Replay {
   statuses: List<Status>,
   steps_done: List<Int>,
   history: List<Status> = [],  // Each lane's status at each instruction.
+  positions: List<Int> = [],   // Where each of those instructions is.
   branches: List<BranchTally>,
 }
 
 // There's a run for each of the thirty-two lanes, or none for a lane with no pixel.
 pub fn count(kernel: Kernel, runs: [Run?]) -> (Tally, List<BranchTally>) {
+  replay = replay_of(kernel, runs)
+  (tally_of(replay.history), replay.branches)
+}
+
+pub fn count_instructions(kernel: Kernel, runs: [Run?]) -> List<Counts> {
+  replay = replay_of(kernel, runs)
+  var histories = List.filled(kernel.code.size, List<Status>())
+  for step, at in replay.positions { histories[at].extend(replay.history[32 * step..][..32]) }
+
+  List.filled_by(kernel.code.size, at => Counts {
+    tally: tally_of(histories[at]),
+    runaways: runs.count(run => run?.outcome == :runaway(at)),
+    bad_addresses: runs.count(run => run?.outcome == :bad_address(at)),
+  })
+}
+
+fn replay_of(kernel: Kernel, runs: [Run?]) -> Replay {
   var replay = Replay {
     kernel,
     runs,
@@ -30,15 +49,17 @@ pub fn count(kernel: Kernel, runs: [Run?]) -> (Tally, List<BranchTally>) {
     if status is :waiting(branch) { replay.branches[branch].idle += 1 }
   }
 
-  tally = Tally {
-    issued: replay.history.size / 32,
-    active: replay.history.count(status => status is :running),
-    idle_at_branches: replay.history.count(status => status is :waiting(_)),
-    idle_stopped: replay.history.count(status => status is :stopped),
-    idle_off_picture: replay.history.count(status => status is :absent),
-  }
+  replay
+}
 
-  (tally, replay.branches)
+fn tally_of(history: [Status]) -> Tally {
+  Tally {
+    issued: history.size / 32,
+    active: history.count(status => status is :running),
+    idle_at_branches: history.count(status => status is :waiting(_)),
+    idle_stopped: history.count(status => status is :stopped),
+    idle_off_picture: history.count(status => status is :absent),
+  }
 }
 
 fn Replay.running(self) -> List<Int> {
@@ -64,6 +85,7 @@ fn Replay.play(edit self, from: Int, until: Int) {
     if lanes.is_empty() { return }
 
     @history.extend(@statuses)
+    @positions.push(at)
     for lane in lanes {
       if @run(lane).path[@steps_done[lane]] != at { panic("lane {lane} isn't at {at}") }
       @steps_done[lane] += 1

@@ -3,15 +3,19 @@
 import ../src/frame { Options }
 import ../src/kernel { Kernel }
 import ../src/lane_file { Surroundings, lanes_where, row_by }
+import ../src/ledger { Ledger }
 import ../src/planner { empty_plan }
+import ../src/profile
 import ../src/tally { BranchTally, Tally }
 import ../src/warp { Warp }
 
-pub data Counts { total: Tally, branches: List<BranchTally> }
+pub data Counts { total: Tally, branches: List<BranchTally>, instructions: List<profile.Counts> }
+
+type PatchCounts { total: Tally, branches: List<BranchTally> }
 
 pub fn count(kernel: Kernel, width: Int, height: Int, options: Options) -> Counts {
   (plan, shape) = (empty_plan(kernel), options.patch_shape)
-  var patches = List<Counts>()
+  var patches = List<PatchCounts>(), instructions = List.filled(kernel.code.size, profile.Counts {})
   for top in 0..height by shape.height {
     for left in 0..width by shape.width {
       columns = row_by(lane => F64(left + lane % shape.width))
@@ -27,8 +31,12 @@ pub fn count(kernel: Kernel, width: Int, height: Int, options: Options) -> Count
 
       var warp = Warp.new(kernel, plan, around)
       var branches = List.filled(kernel.branches.size, BranchTally {})
-      warp.run(kernel, plan, lanes, around, options.step_limit, edit branches)
-      patches.push(Counts { total: warp.tally(), branches })
+      var ledger = Ledger.new(kernel.code.size)
+      warp.run(kernel, plan, lanes, around, options.step_limit, edit branches, edit ledger)
+      patches.push(PatchCounts { total: warp.tally(), branches })
+      for at, counts in profile.count_instructions([ledger.close()], kernel.code.size) {
+        instructions[at] = sum_of([instructions[at], counts])
+      }
     }
   }
 
@@ -45,5 +53,20 @@ pub fn count(kernel: Kernel, width: Int, height: Int, options: Options) -> Count
       splits: patches.sum(patch => patch.branches[index].splits),
       idle: patches.sum(patch => patch.branches[index].idle),
     }),
+    instructions,
+  }
+}
+
+pub fn sum_of(parts: [profile.Counts]) -> profile.Counts {
+  profile.Counts {
+    tally: Tally {
+      issued: parts.sum(part => part.tally.issued),
+      active: parts.sum(part => part.tally.active),
+      idle_at_branches: parts.sum(part => part.tally.idle_at_branches),
+      idle_stopped: parts.sum(part => part.tally.idle_stopped),
+      idle_off_picture: parts.sum(part => part.tally.idle_off_picture),
+    },
+    runaways: parts.sum(part => part.runaways),
+    bad_addresses: parts.sum(part => part.bad_addresses),
   }
 }
