@@ -78,13 +78,15 @@ pub type Frame {
   }
 
 // More batches let the cores finish at nearly the same time. But each one sets up a warp of its
-// own, so a large warp gets fewer, which have about this many rows between them.
+// own, so a large warp gets fewer, which have about this many rows between them. A branch's
+// counts and moves take about as much room as a row.
 const rows_to_set_up = 1 << 22
 
 fn batch_count(kernel: Kernel, plan: Plan) -> Int {
   claim 16 <= result <= 256
 
-  (rows_to_set_up / max(plan.row_count + kernel.memory_size, 1)).clamp(16, 256)
+  rows = plan.row_count + kernel.memory_size + kernel.branches.size
+  (rows_to_set_up / max(rows, 1)).clamp(16, 256)
 }
 
 // Planning an instruction takes about as long as running it in this many patches.

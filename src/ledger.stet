@@ -1,100 +1,146 @@
 // Notes where in the kernel a batch of patches issued its instructions.
 //
-// Lanes run straight from one jump to the next, and each instruction on the way costs the same. So
-// the ledger only adds that cost where such a run starts, and takes it off again where it ends. An
-// instruction's counts are the sum of the changes up to it. Code that no lane runs has no changes.
+// Under one mask, each instruction costs the same. So the ledger only notes where lanes start, jump
+// and pause. An instruction's cost is that of the one before, plus what moved to it, less what
+// moved away. Code that no lane runs takes no room.
+import hint
 import ./kernel { Position }
 import ./lane_file { Mask, lane_count }
 import ./tally { Tally, as_count }
 
-// A tally, or the difference between two. The lane steps that it leaves out are idle at branches.
-pub data Cost { issued: Int = 0, active: Int = 0, stopped: Int = 0, absent: Int = 0 }
+// A tally, or the difference between two, as one vector. It has the instructions issued, and the
+// steps of active, stopped and absent lanes. The other lane steps are idle at branches.
+pub type Cost = [Int; 4]
 
-pub inline fn Cost.plus(self, other: Cost) -> Cost {
-  Cost {
-    issued: @issued + other.issued,
-    active: @active + other.active,
-    stopped: @stopped + other.stopped,
-    absent: @absent + other.absent,
-  }
+pub const no_cost: Cost = [0; 4]
+
+pub inline fn cost_of(issued: Int, active: Int, stopped: Int, absent: Int) -> Cost {
+  [issued, active, stopped, absent]
 }
 
-pub inline fn Cost.times(self, factor: Int) -> Cost {
-  Cost {
-    issued: @issued * factor,
-    active: @active * factor,
-    stopped: @stopped * factor,
-    absent: @absent * factor,
-  }
+pub fn tally_of(cost: Cost) -> Tally {
+  [issued, active, idle_stopped, idle_off_picture] = cost
+  idle_at_branches = lane_count * issued - active - idle_stopped - idle_off_picture
+  Tally { issued, active, idle_at_branches, idle_stopped, idle_off_picture }
 }
 
-pub fn Cost.tally(self) -> Tally {
-  Tally {
-    issued: @issued,
-    active: @active,
-    idle_at_branches: lane_count * @issued - @active - @stopped - @absent,
-    idle_stopped: @stopped,
-    idle_off_picture: @absent,
-  }
+pub inline fn add_cost(edit total: Cost, cost: Cost, times: Int = 1) {
+  for part in 0..4 { total[part] += cost[part] * times }
 }
 
-// How much more the instruction at this position cost than the one before it.
-pub data Change { at: Position, cost: Cost }
+// The sums can't wrap. With `+=` each would be tested, and this wouldn't be one vector add.
+inline fn add_at_once(edit total: Cost, cost: Cost) {
+  var sum = total
+  for part in 0..4 { sum[part] +%= cost[part] }
+  total = sum
+}
+
+// Lanes that had come to one position went on from another. Those that aren't running are taken to
+// be at the kernel's end. The cost is that of one instruction, for each time that this happened.
+pub data Move { from: Position = 0, to: Position = 0, cost: Cost = no_cost, key: Int = 0 }
 
 pub data Stops { runaways: Size = 0, bad_addresses: Size = 0 }
 
 // What's kept of a ledger when its batch is done.
-pub data Entries { changes: List<Change> = [], stops: Map<Position, Stops> = Map() }
+pub data Entries { moves: List<Move> = [], stops: Map<Position, Stops> = Map() }
 
 pub type Ledger {
-  changes: List<Change> = [],
+  end: Position,
+  moves: List<Move> = [],
   stops: Map<Position, Stops> = Map(),
-  hints: List<u32>,  // Where to look for each position's change. What's found there is checked.
+
+  // Where to look for a move, by its key's low bits. A wrong hint only gets the move listed again.
+  hints: List<u32>,
 
   // The rest are for the stretch that's being run, in which the mask stays the same.
-  cost: Cost = Cost {},     // The cost of each of its instructions.
-  run_start: Position = 0,  // Where the lanes last jumped to, or else began.
-  issued_before: Size = 0,  // How many it had issued by then.
-}
+  cost: Cost = no_cost,  // The cost of each of its instructions.
+  origin: Int = 0,       // The lanes' position, less the instructions that it has issued.
+  // Its latest jump back, which is kept here for as long as a loop repeats it.
+  lap: Move = Move {},
+} where hints.size > 0
+
+// An instruction can jump to just one place, so a jump's key is the position that it's from. That
+// leaves the negative keys for these.
+inline fn start_key(at: Position) -> Int { -1 - 2 * at }
+
+inline fn pause_key(at: Position) -> Int { -2 - 2 * at }
+
+fn key_count(code_size: Size) -> Int { 3 * (code_size + 1) }
+
+const no_hint = u32.max_value()
+
+// A longer kernel's ledger gets more hints only when two moves need the same one.
+const most_hints_at_first = 1024
 
 pub fn Ledger.new(code_size: Size) -> Ledger {
-  Ledger { hints: List.filled(code_size + 1, u32(0)) }
+  count = min(1 << u64(key_count(code_size)).bit_width(), most_hints_at_first)
+  Ledger { end: code_size, hints: List.filled(count, no_hint) }
 }
 
 pub inline fn Ledger.begin_stretch(edit self, at: Position, cost: Cost) {
-  (@cost, @run_start, @issued_before) = (cost, at, 0)
+  (@cost, @origin) = (cost, at)
+  @add(start_key(at), @end, at, cost)
 }
 
 // The lanes go on from this position, now that the stretch has issued this many instructions.
-pub inline fn Ledger.note_jump(edit self, issued: Size, to: Position) {
-  if to == @run_end(issued) { return }
+pub inline fn Ledger.note_jump(edit self, issued: Int, to: Position) {
+  from = @origin + issued
+  if from == to { return }
 
-  @end_run(issued)
-  (@run_start, @issued_before) = (to, issued)
+  @origin = to - issued
+  if from < to {
+    @add(from, from, to, @cost)
+  } else if from == @lap.from and to == @lap.to {
+    add_at_once(edit @lap.cost, @cost)
+  } else {
+    @end_laps()
+    @lap = Move { from, to, cost: @cost, key: from }
+  }
 }
 
-// The lanes have run straight on, until the stretch had issued this many instructions.
-pub inline fn Ledger.end_run(edit self, issued: Size) {
-  @charge(@run_start, @run_end(issued), @cost)
+pub inline fn Ledger.end_stretch(edit self, issued: Size) {
+  @end_laps()
+  at = @origin + issued
+  @add(pause_key(at), at, @end, @cost)
 }
 
-inline fn Ledger.run_end(self, issued: Size) -> Position { @run_start + (issued - @issued_before) }
+inline fn Ledger.end_laps(edit self) {
+  if @lap.from == @lap.to { return }
+
+  Move { from, to, cost, key } = replace(edit @lap, Move {})
+  @add(key, from, to, cost)
+}
 
 // Adds the cost to each instruction from one position up to the other.
-pub inline fn Ledger.charge(edit self, from: Position, end: Position, cost: Cost) {
-  if from == end { return }
-
-  @change(from, cost)
-  @change(end, cost.times(-1))
+pub inline fn Ledger.charge(edit self, from: Position, until: Position, cost: Cost) {
+  @begin_stretch(from, cost)
+  @end_stretch(until - from)
 }
 
-inline fn Ledger.change(edit self, at: Position, cost: Cost) {
-  if edit @changes.get(@hints[at]) is some(change) and change.at == at {
-    change.cost = change.cost.plus(cost)
+inline fn Ledger.add(edit self, key: Int, from: Int, to: Position, cost: Cost) {
+  number = @hints[key & (@hints.size - 1)]
+  if edit @moves.get(number) is some(move) and move.from == from and move.to == to {
+    add_at_once(edit move.cost, cost)
   } else {
-    @hints[at] = u32.wrap(@changes.size)
-    @changes.push(Change { at, cost })
+    hint.cold_path()
+    @list(Move { from, to, cost, key })
   }
+}
+
+fn Ledger.list(edit self, move: Move) {
+  if @hints[move.key & (@hints.size - 1)] != no_hint and @hints.size < key_count(@end) {
+    @hints = List.filled(4 * @hints.size, no_hint)
+    for number, earlier in @moves { leave_hint(edit @hints, earlier.key, number) }
+  }
+
+  leave_hint(edit @hints, move.key, @moves.size)
+  @moves.push(move)
+}
+
+inline fn leave_hint(edit hints: [u32], key: Int, number: Size) {
+  require hints.size > 0
+
+  hints[key & (hints.size - 1)] = u32.of(number) else no_hint
 }
 
 pub fn Ledger.note_runaways(edit self, at: Position, lanes: Mask) {
@@ -107,4 +153,4 @@ pub fn Ledger.note_bad_addresses(edit self, at: Position, lanes: Mask) {
   stops.bad_addresses = as_count(stops.bad_addresses + lanes.count_ones())
 }
 
-pub fn Ledger.close(take self) -> Entries { Entries { changes: take @changes, stops: take @stops } }
+pub fn Ledger.close(take self) -> Entries { Entries { moves: take @moves, stops: take @stops } }

@@ -1,5 +1,5 @@
 // Works out from a frame's ledgers where in the kernel its effort went.
-import ./ledger { Cost, Entries }
+import ./ledger { Entries, add_cost, no_cost, tally_of }
 import ./tally { Tally }
 
 // The steps of some instructions, and how many pixels' outcomes name one of them.
@@ -14,15 +14,18 @@ internal fn Profile.of(ledgers: [Entries], code_size: Size) -> Profile {
 }
 
 pub fn count_instructions(ledgers: [Entries], code_size: Size) -> List<Counts> {
-  var changes = List.filled(code_size + 1, Cost {})
+  var changes = List.filled(code_size + 1, no_cost)
   for entries in ledgers {
-    for change in entries.changes { changes[change.at] = changes[change.at].plus(change.cost) }
+    for move in entries.moves {
+      add_cost(edit changes[move.from], move.cost, -1)
+      add_cost(edit changes[move.to], move.cost)
+    }
   }
 
-  var instructions = List<Counts>(), cost = Cost {}
+  var instructions = List<Counts>(), cost = no_cost
   for change in changes[..code_size] {
-    cost = cost.plus(change)
-    instructions.push(Counts { tally: cost.tally() })
+    add_cost(edit cost, change)
+    instructions.push(Counts { tally: tally_of(cost) })
   }
 
   for entries in ledgers {

@@ -17,7 +17,7 @@ import ./lane_file {
   lane_count, masked_lanes_keep_their_state,
 }
 import ./lane_model { LaneState, LoneLane, Viewpoint, new_lane, steps_add_up }
-import ./ledger { Cost, Ledger }
+import ./ledger { Cost, Ledger, cost_of }
 import ./plan { EscapeLoop, Exit, OpNumber, Plan, a_loop_stays_before }
 import ./post_dominators { nowhere }
 import ./tally { BranchShare, BranchTally, Tally, as_count, idle_of, too_many_steps }
@@ -305,7 +305,7 @@ inline fn Warp.advance(
       @run_singly(kernel, plan, at, around, allowance, rejoin, edit branches, edit ledger)
   }
 
-  ledger.end_run(issued)
+  ledger.end_stretch(issued)
   if issued > 0 { @count_steps(issued) }
 
   // Some lane is active, so an instruction always adds to the steps.
@@ -489,7 +489,7 @@ inline fn Warp.run_planned(
   claim result.0 > 0 or (plan.reach_at(first) == 0 and result.1 is :arrived(_))
   claim idle_of(branches) == idle_of(old branches)
 
-  ledger.begin_stretch(plan.landmarks[first].at, @step_cost())
+  ledger.begin_stretch(plan.landmarks[first].at, @cost(1, @active.count_ones()))
   (issued, halt) = @file.run_ops(
     proof_only(kernel),
     plan,
@@ -580,7 +580,7 @@ inline fn Warp.run_escape_loop(
     branches[counter.branch].issued = as_count(branches[counter.branch].issued + @passes.count)
   }
 
-  @charge_passes(escape, edit ledger)
+  if @passes.count > 0 { @charge_passes(escape, edit ledger) }
   (start, place) = (@issued, place_after(proof_only(kernel), plan, escape.exit))
   prove @passes.count * escape.steps_per_pass <= allowance
   proof goals_are_rejoin_points(kernel, escape.exit.branch)
@@ -613,16 +613,16 @@ inline fn Warp.run_escape_loop(
 
 // A lane that escaped missed the later passes, and what comes after the exit in its last one.
 inline fn Warp.charge_passes(self, escape: EscapeLoop, edit ledger: Ledger) {
-  var before_exit = @step_cost().times(@passes.count), escaped = 0
+  count = @passes.count
+  var completed = @active.count_ones() * count, escaped = 0
   for departure in @passes.departures() {
-    before_exit.active -= departure.lanes.count_ones() * (@passes.count - departure.passes - 1)
+    completed -= departure.lanes.count_ones() * (count - departure.passes)
     escaped += departure.lanes.count_ones()
   }
 
-  after_exit = Cost { ..before_exit, active: before_exit.active - escaped }
   middle = escape.head + escape.steps_to_exit
-  ledger.charge(escape.head, middle, before_exit)
-  ledger.charge(middle, escape.head + escape.steps_per_pass, after_exit)
+  ledger.charge(escape.head, middle, @cost(count, completed + escaped))
+  ledger.charge(middle, escape.head + escape.steps_per_pass, @cost(count, completed))
 }
 
 // Runs the kernel's own instructions one by one, up to the next head, as lanes must when they're
@@ -654,7 +654,10 @@ simd fn Warp.run_singly(
   claim result.1.is_as_alone(kernel, around, @active, from, old @file, @file, result.0)
 
   simd512.enable()
-  ledger.begin_stretch(from, @step_cost())
+  ledger.begin_stretch(from, @cost(1, @active.count_ones()))
+
+  // If the loop read this from the warp, it would work out the vectors' masks for each instruction.
+  active = @active
   var at = from, issued: Size = 0
   while at != rejoin and (issued == 0 or plan.entries[at] is none) {
     invariant at <= kernel.code.size and issued <= allowance and (issued > 0 or at == from)
@@ -673,40 +676,38 @@ simd fn Warp.run_singly(
 
     match kernel.code[at] {
       :compute(operation) => {
-        faulted = @file.execute(operation, @active, around)
+        faulted = @file.execute(operation, active, around)
         if faulted != 0 { return (issued, :faulted(faulted, at, :instruction(at + 1))) }
         at += 1
       }
-      :jump(to) => at = to
+      :jump(to) => {
+        at = to
+        ledger.note_jump(issued, at)
+      }
       :branch(index) => {
         Branch { condition, if_true, if_false, .. } = kernel.branches[index]
         branches[index].issued = as_count(branches[index].issued + 1)
-        true_lanes = @file.true_lanes(condition.number) & @active
-        if true_lanes != 0 and true_lanes != @active {
+        true_lanes = @file.true_lanes(condition.number) & active
+        if true_lanes != 0 and true_lanes != active {
           return (
             issued,
             :disagreed(index, true_lanes, :instruction(if_true), :instruction(if_false)),
           )
         }
 
-        at = if true_lanes != 0 { if_true } else { if_false }
+        side = if true_lanes != 0 { if_true } else { if_false }
+        if side != at + 1 { ledger.note_jump(issued, side) }
+        at = side
       }
     }
-
-    ledger.note_jump(issued, at)
   }
 
   (issued, :arrived(at))
 }
 
-// Returns the cost of issuing one instruction under the mask as it is.
-inline fn Warp.step_cost(self) -> Cost {
-  Cost {
-    issued: 1,
-    active: @active.count_ones(),
-    stopped: @stopped.count_ones(),
-    absent: @absent.count_ones(),
-  }
+// Returns the cost of issuing an instruction this many times, if no more lanes are stopped.
+inline fn Warp.cost(self, times: Size, active_steps: Int) -> Cost {
+  cost_of(times, active_steps, @stopped.count_ones() * times, @absent.count_ones() * times)
 }
 
 inline fn Warp.count_steps(edit self, issued: Size) {
