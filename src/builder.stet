@@ -2,6 +2,7 @@
 // for its result. Mistakes are reported by `finish`, so that the other calls can be nested freely.
 import ./kernel { Branch, Instruction, Kernel, Position }
 import ./operations { Binary, Input, Operation, Register, Unary }
+import ./outline { Outliner }
 
 // A place to jump to. Like a register, it only has meaning for the builder that made it.
 pub type Label { number: Size }
@@ -13,7 +14,9 @@ pub type BuildError =
   | foreign_register(at: Position)
   | unmatched_call(at: Position)  // An else, an end or a break doesn't fit the open blocks.
   | unended_block(at: Position)   // The if or the loop that begins here has no end.
-  | no_way_out(at: Position)      // A path from the start comes to this loop, and none leaves it.
+  | no_section_to_end(at: Position)
+  | unended_section(at: Position)  // The innermost section that has no end begins here.
+  | no_way_out(at: Position)       // A path from the start comes to this loop, and none leaves it.
 
 BuildError is Shown {
   fn text(self) -> Text {
@@ -24,6 +27,8 @@ BuildError is Shown {
       :foreign_register(at) => "instruction {at} has a register from another builder"
       :unmatched_call(at) => "the else, end or break at instruction {at} has no block to match"
       :unended_block(at) => "the if or loop that begins at instruction {at} is never ended"
+      :no_section_to_end(at) => "there is no section to end at instruction {at}"
+      :unended_section(at) => "the section that begins at instruction {at} is never ended"
       :no_way_out(at) => "the loop at instruction {at} has no way out"
     }
   }
@@ -46,6 +51,7 @@ pub type Builder {
   places: List<Position?> = [],  // Where each label is.
   register_count: Size = 0,
   open_blocks: List<Block> = [],
+  sections: Outliner = Outliner.new(),
   first_mistake: BuildError? = none,
 }
 
@@ -220,10 +226,19 @@ fn Builder.break_when(edit self, name: Str, condition: Register, breaks_if: Bool
   }
 }
 
+// The instructions from here to the matching `end_section` are counted under this name. Sections
+// nest in each other, but needn't line up with ifs or loops.
+pub fn Builder.begin_section(edit self, name: Str) { @sections.begin(name, @drafts.size) }
+
+pub fn Builder.end_section(edit self) {
+  if not @sections.end(@drafts.size) { @note(:no_section_to_end(@drafts.size)) }
+}
+
 // Returns the kernel, or fails with the first mistake that was made in building it.
 pub fn Builder.finish(self) -> Kernel fails BuildError {
   if @first_mistake is some(mistake) { fail mistake }
   if @open_blocks.last() is some(block) { fail :unended_block(block.begins_at) }
+  if @sections.unended() is some(at) { fail :unended_section(at) }
 
   var code = List<Instruction>(), branches = List<Branch>()
   for at, draft in @drafts {
@@ -240,7 +255,8 @@ pub fn Builder.finish(self) -> Kernel fails BuildError {
     }
   }
 
-  Kernel.assemble(code, branches, @register_count, @memory_size) catch refusal {
+  outline = @sections.finish(code.size)
+  Kernel.assemble(code, branches, outline, @register_count, @memory_size) catch refusal {
     fail :no_way_out(refusal.at)
   }
 }

@@ -138,3 +138,57 @@ test "a block has to be ended" {
 }
 
 expect "{BuildError.unplaced_label(3)}" == "instruction 3 goes to a label that was never placed"
+
+test "sections add no instruction, and those with the same name are one" {
+  var k = Builder.new()
+  for name in ["b", "a", "b", "B", ""] {
+    k.begin_section(name)
+    k.end_section()
+  }
+
+  kernel = k.finish()
+  expect kernel.code.is_empty() and kernel.section_names() == ["b", "a", "B", ""]
+}
+
+fn mistake_in(k: Builder) -> Text? {
+  _ = k.finish() catch mistake { return "{mistake}" }
+  none
+}
+
+test "ending a section when none is open is a mistake, which is reported in its turn" {
+  var k = Builder.new()
+  _ = k.input(:column)
+  var other = copy k
+  k.end_section()
+  expect mistake_in(k) == "there is no section to end at instruction 1"
+  k.end_if()
+  k.begin_section("a")
+  expect k.finish() fails :no_section_to_end(1)
+
+  other.end_if()
+  other.end_section()
+  expect other.finish() fails :unmatched_call(1)
+}
+
+test "the innermost section that's left open is named, before a loop with no way out" {
+  var k = Builder.new()
+  column = k.input(:column)
+  k.begin_section("a")
+  k.paint(column, column, column)
+  k.begin_section(each("b", "a"))
+  k.begin_loop()
+  k.end_loop()
+  expect mistake_in(k) == "the section that begins at instruction 2 is never ended"
+}
+
+test "an unended section ranks after an unended block, and before an unplaced label" {
+  var k = Builder.new()
+  k.jump(k.label())
+  k.begin_if("if", k.register())
+  k.begin_section("a")
+  expect k.finish() fails :unended_block(1)
+  k.end_if()
+  expect k.finish() fails :unended_section(2)
+  k.end_section()
+  expect k.finish() fails :unplaced_label(0)
+}

@@ -2,6 +2,7 @@
 part kernel_paths
 
 import ./operations { Operation, Register }
+import ./outline { Outline }
 import ./post_dominators { Successors, nowhere }
 import ./way_out
 
@@ -31,13 +32,15 @@ internal fn Branch.jumps_if_true(self) -> Bool { @if_false == @at + 1 }
 // Every lane starts at the first instruction, and has finished when it reaches the end.
 pub type Kernel {
   pub readonly code: List<Instruction>,
-  pub readonly branches: List<Branch>,  // These are in the order of the code.
-  meeting_points: List<Position>,       // Each instruction's immediate post-dominator.
+  pub readonly branches: List<Branch>,         // These are in the order of the code.
+  internal readonly outline: Frozen<Outline>,  // The frames that it draws share this.
+  meeting_points: List<Position>,              // Each instruction's immediate post-dominator.
   graph: ProofOnly<List<Successors>>,
   pub readonly register_count: Size,
   pub readonly memory_size: Size,  // The cells of memory that each lane has.
 }
   where meeting_points.size == code.size
+    and outline.innermost.size == code.size
     and (every at, instruction in code {
       instruction.is_sound(at, code.size, branches, register_count)
     })
@@ -78,6 +81,7 @@ internal data NoWayOut { at: Position }
 internal fn Kernel.assemble(
   take code: List<Instruction>,
   take branches: List<Branch>,
+  take outline: Outline,
   register_count: Size,
   memory_size: Size,
 ) -> Kernel fails NoWayOut {
@@ -88,7 +92,15 @@ internal fn Kernel.assemble(
   if way_out.first_closed_loop(graph) is some(at) { fail NoWayOut { at } }
 
   meeting_points = post_dominators.immediate(graph)
-  Kernel { code, branches, meeting_points, graph: proof_only(graph), register_count, memory_size }
+  Kernel {
+    code,
+    branches,
+    outline: Frozen.of(outline),
+    meeting_points,
+    graph: proof_only(graph),
+    register_count,
+    memory_size,
+  }
 }
 
 fn graph_of(code: [Instruction], branches: [Branch]) -> List<Successors> {
@@ -114,6 +126,9 @@ pub fn Kernel.rejoin_point(self, branch: Branch) -> Position {
 
   @meeting_points[branch.at]
 }
+
+// These are in the order in which the sections were first begun.
+pub fn Kernel.section_names(self) -> [Text] { @outline.names }
 
 // Whether a lane can go from one position to the other in one step.
 internal fn Kernel.leads(self, from: Position, to: Position) -> Bool {
