@@ -42,6 +42,7 @@ pub type BranchReport = frame.BranchReport
 pub type BranchTally = tally.BranchTally
 pub type Profile = profile.Profile
 pub type Counts = profile.Counts
+pub type SectionReport = profile.SectionReport
 
 // Runs the kernel once for each pixel, and returns the picture with its counts of idle lanes. A
 // lane that runs away or has a bad address is stopped, and its pixel's outcome says so.

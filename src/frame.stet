@@ -9,6 +9,7 @@ import ./lane_file {
 }
 import ./lane_model { Viewpoint }
 import ./ledger { Entries, Ledger }
+import ./outline { Outline }
 import ./packed_pixels { PackedPixels, Packing }
 import ./picture { Picture, Side }
 import ./plan { Plan }
@@ -60,7 +61,7 @@ pub type Frame {
   batch_size: Size,
   batches: List<PackedPixels>,  // Each has the pixels of that many patches.
   ledgers: List<Entries>,       // There's one for each batch.
-  code_size: Size,
+  outline: Frozen<Outline>,
 }
   // Each step that was idle at a branch is blamed on just one.
   claim @branches.sum(branch => branch.tally.idle) == @total.idle_at_branches
@@ -194,7 +195,7 @@ pub fn render(kernel: Kernel, width: Side, height: Side, options: Options = Opti
     batch_size,
     batches,
     ledgers,
-    code_size: kernel.code.size,
+    outline: kernel.outline,
   }
 }
 
@@ -302,7 +303,7 @@ simd fn render_batch(
 
 // Works out where in the kernel the effort went. That goes through all of the kernel's code, so
 // keep the result if you'll need it again.
-pub fn Frame.profile(self) -> Profile { Profile.of(@ledgers, @code_size) }
+pub fn Frame.profile(self) -> Profile { Profile.of(@ledgers, @outline) }
 
 // Returns the patch that a pixel is in.
 pub fn Frame.patch_at(self, column: Int, row: Int) -> read Patch {

@@ -1,16 +1,25 @@
+import random
 import ./builder { Builder }
-import ./frame { Frame, Options, render }
+import ./frame { Frame, Options, PatchShape, render }
 import ./kernel { Kernel }
+import ../tests/escape_kernels { escape_kernel }
+import ../tests/lone_patches { sum_of }
+import ../tests/marked_kernels { marked }
+import ../tests/tangled_kernels { table, tangled_kernel }
 
 // Positions 2 to 4 are its loop, which column n goes around n times, and 5 is its paint.
 fn countdown() -> Kernel {
   var k = Builder.new()
   (left, one) = (k.input(:column), k.number(1.0))
+  k.begin_section("loop")
   k.begin_loop()
   k.break_unless("more", left)
   k.emit(:binary(left, :subtract, left, one))
   k.end_loop()
+  k.end_section()
+  k.begin_section("color")
   k.paint(one, one, one)
+  k.end_section()
   k.finish()
 }
 
@@ -28,6 +37,11 @@ fn steps(issued: Size, active: Size, at_branches: Size, stopped: Size, off_pictu
   }
 }
 
+// A section with no other in it.
+fn flat(name: Str, counts: Counts) -> SectionReport {
+  SectionReport { name, own: counts, whole: counts }
+}
+
 test "each instruction has the steps of the times that it was issued" {
   (once, in_loop) = (steps(1, 4, 0, 0, 28), steps(3, 6, 6, 0, 84))
   expect render_row(countdown(), 4).profile().instructions
@@ -38,9 +52,106 @@ test "a runaway is counted at the instruction that it had no step left for" {
   profile = render_row(countdown(), 4, Options { step_limit: 7 }).profile()
   expect profile.instructions[4] == Counts { tally: steps(1, 3, 1, 0, 28), runaways: 2 }
   expect profile.instructions[5] == Counts { tally: steps(1, 2, 0, 2, 28) }
+  expect profile.sections == [
+    flat("loop", Counts { tally: steps(5, 15, 5, 0, 140), runaways: 2 }),
+    flat("color", Counts { tally: steps(1, 2, 0, 2, 28) }),
+  ]
 
   unstarted = render_row(countdown(), 200, Options { step_limit: 0 }).profile()
   expect unstarted.instructions[0] == Counts { runaways: 200 }
 }
 
 expect render(Builder.new().finish(), 40, 40).profile().instructions.is_empty()
+
+test "each section has its instructions' counts, and the outside has the rest" {
+  profile = render_row(countdown(), 4).profile()
+  expect profile.outside == Counts { tally: steps(2, 8, 0, 0, 56) }
+  expect profile.sections == [
+    flat("loop", Counts { tally: steps(10, 22, 18, 0, 280) }),
+    flat("color", Counts { tally: steps(1, 4, 0, 0, 28) }),
+  ]
+}
+
+fn nested_paints() -> Kernel {
+  var k = Builder.new()
+  column = k.input(:column)
+  for name in ["a", "b", "a"] {
+    k.begin_section(name)
+    k.paint(column, column, column)
+  }
+
+  for _ in 0..3 { k.end_section() }
+  k.begin_section("b")
+  for _ in 0..2 { k.paint(column, column, column) }
+  k.end_section()
+  k.begin_section("c")
+  k.end_section()
+  k.finish()
+}
+
+test "a section can be nested in itself, begun again or empty" {
+  sections = render_row(nested_paints(), 32).profile().sections
+  expect sections.map(each => (each.name, each.own.tally.issued, each.whole.tally.issued))
+    == [("a", 2, 3), ("b", 3, 4), ("c", 0, 0)]
+}
+
+test "a section needn't line up with an if, and has its instructions' bad addresses" {
+  var k = Builder.new(memory_size: 30)
+  column = k.input(:column)
+  k.begin_if("column", column)
+  k.begin_section("x")
+  _ = k.load(column)
+  k.begin_else()
+  k.paint(column, column, column)
+  k.end_if()
+  k.paint(column, column, column)
+  k.end_section()
+
+  profile = render_row(k.finish(), 32).profile()
+  expect profile.instructions[2] == Counts { tally: steps(1, 31, 1, 0, 0), bad_addresses: 2 }
+  expect profile.instructions[4] == Counts { tally: steps(1, 1, 29, 2, 0) }
+  expect profile.sections == [flat("x", Counts { tally: steps(4, 91, 31, 6, 0), bad_addresses: 2 })]
+}
+
+// A kernel with no sections, and how to render it. Some of the pictures are too small for a plan.
+data Job { kernel: Kernel, width: Int, height: Int, options: Options }
+
+fn drawn_job(edit rng: random.Rng) -> Job {
+  kernel = if rng.chance(0.5) {
+    tangled_kernel(edit rng)
+  } else {
+    escape_kernel(u32.wrap(rng.next()))
+  }
+
+  patch_shape = PatchShape.all[rng.below(PatchShape.all.size)]
+  options = Options { step_limit: rng.below(400), patch_shape, table }
+  Job { kernel, width: 1 + rng.below(35), height: 1 + rng.below(9), options }
+}
+
+fn expect_same_frames(a: Frame, b: Frame) {
+  expect a.total == b.total and a.branches == b.branches
+  expect a.patches.map(patch => patch.tally) == b.patches.map(patch => patch.tally)
+  expect a.profile().instructions == b.profile().instructions
+  for row in 0..a.height {
+    for column in 0..a.width { expect a.pixel(column, row) == b.pixel(column, row) }
+  }
+}
+
+test "sections are counted by what was open at each instruction, and change nothing else" (
+  seed: u32,
+) {
+  var rng = random.new(seed)
+  Job { kernel, width, height, options } = drawn_job(edit rng)
+  marks = marked(kernel, edit rng)
+  drawn = render(marks.kernel, width, height, options)
+  expect_same_frames(drawn, render(kernel, width, height, options))
+
+  Profile { instructions, sections, outside } = drawn.profile()
+  expect sum_of(sections.map(section => section.own) + [outside]).tally == drawn.total
+  expect outside == sum_of(marks.pick(instructions, open => open.is_empty()))
+  expect sections == marks.first_begun.map(name => SectionReport {
+    name,
+    own: sum_of(marks.pick(instructions, open => open.last() == name)),
+    whole: sum_of(marks.pick(instructions, open => open.has(name))),
+  })
+}

@@ -36,6 +36,16 @@ pub fn Tally.plus(self, other: Tally) -> Tally {
   }
 }
 
+internal fn Tally.minus(self, part: Tally) -> Tally {
+  Tally {
+    issued: @issued - part.issued,
+    active: @active - part.active,
+    idle_at_branches: @idle_at_branches - part.idle_at_branches,
+    idle_stopped: @idle_stopped - part.idle_stopped,
+    idle_off_picture: @idle_off_picture - part.idle_off_picture,
+  }
+}
+
 pub data BranchTally {
   issued: Size = 0,  // How often the branch was issued.
   splits: Size = 0,  // How often the active lanes disagreed at it.
