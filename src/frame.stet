@@ -14,7 +14,7 @@ import ./packed_pixels { PackedPixels, Packing }
 import ./picture { Picture, Side }
 import ./plan { Plan }
 import ./planner
-import ./profile { Profile }
+import ./profile { Profile, SectionReport }
 import ./tally { BranchShare, BranchTally, Tally, idle_of, too_many_steps }
 import ./warp { Outcome, Warp }
 

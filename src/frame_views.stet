@@ -131,15 +131,18 @@ pub fn Frame.count_pixels(self, matches: fn(Outcome) -> Bool) -> Int {
 }
 
 // Returns tables of where the lane steps went, with the branches and patches that idled most first.
+// If the kernel has sections, those that issued most come first in theirs.
 pub fn Frame.report(self, patch_rows: Size = 5) -> Text {
-  var sections =
-    [@totals_table(), @branch_table(), @patch_table(patch_rows)].map(text => text.trim_end())
+  var parts: List<Text> = [@totals_table(), @branch_table()]
+  if not @outline.names.is_empty() { parts.push(@section_table()) }
+  parts.push(@patch_table(patch_rows))
+
   runaways = @batches.sum(batch => batch.runaways)
   faults = @batches.sum(batch => batch.bad_addresses)
   stopped =
     "Stopped pixels: {runaways.with_commas()} runaway, {faults.with_commas()} with a bad address"
-  if runaways + faults > 0 { sections.push(stopped) }
-  sections.join("\n\n")
+  if runaways + faults > 0 { parts.push(stopped) }
+  parts.map(text => text.trim_end()).join("\n\n")
 }
 
 fn Frame.totals_table(self) -> Text {
@@ -165,6 +168,32 @@ fn Frame.branch_table(self) -> Text {
   })
 
   table_text(["Branch", "at", "issued", "splits", "idle steps", "of all idle"], rows)
+}
+
+fn Frame.section_table(self) -> Text {
+  Profile { sections, outside, .. } = @profile()
+
+  // The sort is stable, so the outside loses ties.
+  var listed = sections
+  listed.push(SectionReport { name: "(no section)", own: outside, whole: outside })
+  listed.sort_by_int(section => -section.own.tally.issued)
+  rows = listed.map(section => {
+    (own, whole) = (section.own.tally, section.whole.tally)
+    cells([
+      section.name,
+      own.issued.with_commas(),
+      percent(own.issued, @total.issued),
+      whole.issued.with_commas(),
+      percent(whole.issued, @total.issued),
+      own.idle().with_commas(),
+      section.own.stopped_pixels().with_commas(),
+    ])
+  })
+
+  table_text(
+    ["Section", "own issued", "share", "whole issued", "share", "idle steps", "stopped pixels"],
+    rows,
+  )
 }
 
 fn Frame.patch_table(self, row_count: Size) -> Text {

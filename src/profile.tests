@@ -113,6 +113,56 @@ test "a section needn't line up with an if, and has its instructions' bad addres
   expect profile.sections == [flat("x", Counts { tally: steps(4, 91, 31, 6, 0), bad_addresses: 2 })]
 }
 
+fn section_table(drawn: Frame) -> Text { drawn.report().split_text("\n\n").list()[2] }
+
+test "the report has the sections after the branches, with those that issued most first" {
+  expect section_table(render_row(countdown(), 4)) == """
+    Section       own issued  share  whole issued  share  idle steps  stopped pixels
+    loop                  10  76.9%            10  76.9%         298               0
+    (no section)           2  15.4%             2  15.4%          56               0
+    color                  1   7.7%             1   7.7%          28               0
+    """
+}
+
+test "the report's rows go by own issued, and show whole issued too" {
+  expect section_table(render_row(nested_paints(), 32)) == """
+    Section       own issued  share  whole issued  share  idle steps  stopped pixels
+    b                      3  50.0%             4  66.7%           0               0
+    a                      2  33.3%             3  50.0%           0               0
+    (no section)           1  16.7%             1  16.7%           0               0
+    c                      0   0.0%             0   0.0%           0               0
+    """
+}
+
+test "ties keep the frame's order, the outside loses them, and idle steps and stops are a row's own" {
+  var k = Builder.new(memory_size: 1)
+  column = k.input(:column)
+  k.begin_section("z")
+  k.paint(column, column, column)
+  k.begin_section("a")
+  for _ in 0..2 { _ = k.load(column) }
+  for _ in 0..2 { k.end_section() }
+
+  // Column 0 runs away, and the other two have a bad address.
+  expect section_table(render_row(k.finish(), 3, Options { step_limit: 3 })) == """
+    Section       own issued  share  whole issued  share  idle steps  stopped pixels
+    z                      1  33.3%             2  66.7%          29               0
+    a                      1  33.3%             1  33.3%          29               3
+    (no section)           1  33.3%             1  33.3%          29               0
+    """
+}
+
+test "the outside has a row, even if nothing was issued" {
+  var k = Builder.new()
+  k.begin_section("empty")
+  k.end_section()
+  expect section_table(render_row(k.finish(), 1)) == """
+    Section       own issued  share  whole issued  share  idle steps  stopped pixels
+    empty                  0      -             0      -           0               0
+    (no section)           0      -             0      -           0               0
+    """
+}
+
 // A kernel with no sections, and how to render it. Some of the pictures are too small for a plan.
 data Job { kernel: Kernel, width: Int, height: Int, options: Options }
 
