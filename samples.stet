@@ -1,4 +1,5 @@
 // Sample kernels, each of which leaves lanes idle in its own way. They use only the public builder.
+// Each has three sections, which are "setup", "loop" and "color".
 
 pub module
 
@@ -22,6 +23,7 @@ pub fn point_in_view(edit k: Builder, view: View) -> (Register, Register) {
 // cardioid skip the loop, and wait for all of it. A pass takes 14 steps.
 pub fn mandelbrot(view: View = View { x: -0.7, span: 2.7 }, max_passes: u32 = 1000) -> Kernel {
   var k = Builder.new()
+  k.begin_section("setup")
   (x, y) = point_in_view(edit k, view)
 
   quarter = k.number(0.25)
@@ -29,6 +31,8 @@ pub fn mandelbrot(view: View = View { x: -0.7, span: 2.7 }, max_passes: u32 = 10
   q = k.add(k.multiply(shifted, shifted), y_squared)
   is_outside = k.less(k.multiply(quarter, y_squared), k.multiply(q, k.add(q, shifted)))
   k.begin_if("outside the cardioid", is_outside)
+  k.end_section()
+
   paint_escape_time(edit k, (k.register(), k.register()), (x, y), max_passes)
   k.end_if()
   finished(k)
@@ -42,8 +46,12 @@ pub fn julia(
   max_passes: u32 = 1000,
 ) -> Kernel {
   var k = Builder.new()
+  k.begin_section("setup")
   start = point_in_view(edit k, view)
-  paint_escape_time(edit k, start, (k.number(c_x), k.number(c_y)), max_passes)
+  c = (k.number(c_x), k.number(c_y))
+  k.end_section()
+
+  paint_escape_time(edit k, start, c, max_passes)
   finished(k)
 }
 
@@ -55,9 +63,12 @@ fn paint_escape_time(
   max_passes: u32,
 ) {
   (x, y) = z
+  k.begin_section("setup")
   (passes, limit) = (k.number(0.0), k.number(F64(max_passes)))
   (one, radius_squared) = (k.number(1.0), k.number(256.0))
+  k.end_section()
 
+  k.begin_section("loop")
   k.begin_loop()
   (x_squared, y_squared) = (k.multiply(x, x), k.multiply(y, y))
   length_squared = k.add(x_squared, y_squared)
@@ -68,7 +79,9 @@ fn paint_escape_time(
   k.emit(:binary(x, :add, k.subtract(x_squared, y_squared), c.0))
   k.emit(:binary(passes, :add, passes, one))
   k.end_loop()
+  k.end_section()
 
+  k.begin_section("color")
   k.begin_if("needs a color", has_escaped)
 
   // How far z overshot gives a fraction of a pass, which smooths away the bands.
@@ -77,6 +90,7 @@ fn paint_escape_time(
   angle = k.multiply(k.unary(:log2, k.binary(:max, smooth, one)), k.number(1.2))
   k.paint(wave(edit k, angle, 0.6), wave(edit k, angle, 1.2), wave(edit k, angle, 1.9))
   k.end_if()
+  k.end_section()
 }
 
 // Returns a level that swings between 0 and 1 as the angle grows.
@@ -90,6 +104,7 @@ fn wave(edit k: Builder, angle: Register, phase: F64) -> Register {
 // loop.
 pub fn tree(view: View = View { x: -0.04, y: 2.1, span: 6.8 }, levels: u8 = 13) -> Kernel {
   var k = Builder.new(memory_size: cells_per_square * (Int(levels) + 1))
+  k.begin_section("setup")
   (zero, one, half) = (k.number(0.0), k.number(1.0), k.number(0.5))
   stack = Stack { size: k.register(), one }
   (point_x, point_y) = point_in_view(edit k, view)
@@ -100,7 +115,9 @@ pub fn tree(view: View = View { x: -0.04, y: 2.1, span: 6.8 }, levels: u8 = 13) 
   (circle_y, radius_squared) = (k.number(1.5), k.number(4.3 * 4.3))
   (left_slope, right_slope) = (k.number(0.75), k.number(-4.0 / 3.0))
   (apex_x, apex_y) = (k.number(0.64), k.number(1.48))
+  k.end_section()
 
+  k.begin_section("loop")
   k.begin_loop()
   k.break_unless("squares left", stack.size)
   (level, y, x) = (stack.pop(edit k), stack.pop(edit k), stack.pop(edit k))
@@ -121,13 +138,16 @@ pub fn tree(view: View = View { x: -0.04, y: 2.1, span: 6.8 }, levels: u8 = 13) 
 
   k.end_if()
   k.end_loop()
+  k.end_section()
 
+  k.begin_section("color")
   k.begin_if("on the tree", k.less(found, none_found))
   height = k.divide(found, none_found)
   k.paint(ramp(edit k, height, 0.4, 0.3), ramp(edit k, height, 0.22, 0.8), k.number(0.12))
   k.begin_else()
   k.paint(k.number(0.96), k.number(0.95), k.number(0.88))
   k.end_if()
+  k.end_section()
   finished(k)
 }
 

@@ -1,4 +1,4 @@
-import ./divergent { Color, Options, render }
+import ./divergent { Color, Counts, Options, render }
 
 const black = Color {}
 
@@ -82,4 +82,14 @@ test "the tree's search finds the same squares as growing all of them" {
 
 test "a tree with no levels is all sky" {
   expect render(tree(levels: 0), 1, 1).pixel(0, 0).outcome is :finished(Color { green: 242, .. })
+}
+
+test "all of a sample's effort is in its setup, its loop and its color" {
+  kernel = each(mandelbrot(max_passes: 30), julia(max_passes: 30), tree(levels: 4))
+  profile = render(kernel, 16, 16).profile()
+  expect profile.sections.map(section => section.name) == ["setup", "loop", "color"]
+  expect profile.sections.all(
+    section => section.own.tally.issued > 0 and section.own == section.whole
+  )
+  expect profile.outside == Counts {}
 }

@@ -1,5 +1,5 @@
 // Checks what only a built program shows: real sizes, real vector instructions and several cores.
-import divergent { Builder, Color, Frame, Kernel, Options }
+import divergent { Builder, Color, Frame, Kernel, Options, Tally }
 import ../samples { View, point_in_view }
 import ../tests/lone_patches
 
@@ -27,6 +27,27 @@ fn timed_render(name: Str, kernel: Kernel, options: Options = Options {}) -> Fra
   )
 
   frame
+}
+
+fn check_mandelbrot() {
+  frame = timed_render("mandelbrot", samples.mandelbrot())
+  profile = frame.profile()
+  for at in 34..=47 {
+    expected = match at {
+      34..=38 => Tally { issued: 724_862, active: 14_014_394, idle_at_branches: 9_181_190 }
+      39..=40 => Tally { issued: 718_560, active: 13_806_560, idle_at_branches: 9_187_360 }
+      else => Tally { issued: 717_918, active: 13_794_606, idle_at_branches: 9_178_770 }
+    }
+
+    check(profile.instructions[at].tally == expected, "the loop's instructions have their counts")
+  }
+
+  section = profile.sections[1]
+  check(
+    section.name == "loop" and section.own == lone_patches.sum_of(profile.instructions[34..48]),
+    "the loop is positions 34 to 47",
+  )
+  check(frame.report().contains("\nloop          10,086,856  95.6%"), "the report has its share")
 }
 
 // Works out the Julia sample's color directly, and the passes that it takes.
@@ -141,7 +162,7 @@ fn check_deep_kernel() {
 }
 
 fn main() {
-  _ = timed_render("mandelbrot", samples.mandelbrot())
+  check_mandelbrot()
   check_julia()
   check_tree()
   check_counts(samples.mandelbrot(), 1920, 1080)
