@@ -33,6 +33,7 @@ pub type PatchShape = frame.PatchShape
 
 pub type Frame = frame.Frame
 pub type Picture = picture.Picture
+pub type WhiteCount = frame.WhiteCount
 pub type Patch = frame.Patch
 pub type Pixel = frame.Pixel
 pub type Outcome = warp.Outcome

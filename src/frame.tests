@@ -35,6 +35,7 @@ test "the maps are brightest where lanes idled most" {
 }
 
 expect heat(1.0 / 9.0) == Color { red: 255 }
+expect WhiteCount.of(0) is none and WhiteCount.of(1) == 1
 
 test "the report has the worst first, and says that pixels were stopped" {
   expect troubled_frame().report(patch_rows: 1) == """
@@ -59,6 +60,7 @@ test "the report has the worst first, and says that pixels were stopped" {
 test "a frame in which nothing ran can be shown" {
   frame = render(Builder.new().finish(), 1, 1)
   expect frame.idle_by_pixel().colors == [black] and frame.idle_by_patch().colors == [black]
+  expect frame.effort_by_patch().colors == [black]
   expect frame.report().ends_with("0, 0               0             -")
 }
 
@@ -71,13 +73,17 @@ fn Frame.plain_image(self) -> Picture {
   })
 }
 
-fn Frame.plain_heat_map(self, idle_at: fn(Int, Int) -> Int) -> Picture {
+fn Frame.plain_heat_map(self, count_at: fn(Int, Int) -> Int, white_count: Int? = none) -> Picture {
   var most = 1
   for row in 0..@height {
-    for column in 0..@width { most = max(most, idle_at(column, row)) }
+    for column in 0..@width { most = max(most, count_at(column, row)) }
   }
 
-  Picture.filled_by(@width, @height, (column, row) => heat(F64(idle_at(column, row)) / F64(most)))
+  most = white_count else most
+  Picture.filled_by(@width, @height, (column, row) => {
+    count = count_at(column, row)
+    if count > most { white } else { heat(F64(count) / F64(most)) }
+  })
 }
 
 test "the views are those of the plain versions" (seed: u32) {
@@ -89,6 +95,8 @@ test "the views are those of the plain versions" (seed: u32) {
   expect frame.image() == frame.plain_image()
   expect frame.idle_by_pixel() == frame.plain_heat_map((x, y) => frame.pixel(x, y).idle)
   expect frame.idle_by_patch() == frame.plain_heat_map((x, y) => frame.patch_at(x, y).tally.idle())
+  expect frame.effort_by_patch()
+    == frame.plain_heat_map((x, y) => frame.patch_at(x, y).tally.issued)
   expect frame.batches.sum(batch => batch.runaways)
     == frame.count_pixels(outcome => outcome is :runaway(_))
   expect frame.batches.sum(batch => batch.bad_addresses)
@@ -98,6 +106,13 @@ test "the views are those of the plain versions" (seed: u32) {
   numbers = List<Size>.filled_by(frame.patches.size, at => at)
   by_idle = numbers.sorted_by(at => -frame.patches[at].tally.idle())
   expect frame.idlest_patches(count) == by_idle.first_items(count)
+
+  given = 1 + rng.below(300)
+  expect frame.idle_by_pixel(given) == frame.plain_heat_map((x, y) => frame.pixel(x, y).idle, given)
+  expect frame.idle_by_patch(given)
+    == frame.plain_heat_map((x, y) => frame.patch_at(x, y).tally.idle(), given)
+  expect frame.effort_by_patch(given)
+    == frame.plain_heat_map((x, y) => frame.patch_at(x, y).tally.issued, given)
 }
 
 test "a batch can begin and end anywhere in a row of patches" {

@@ -1,4 +1,4 @@
-// Shows a frame to a person: its image, maps of its idle lanes, and a report.
+// Shows a frame to a person: its image, maps of its effort and its idle lanes, and a report.
 part of frame
 
 const runaway_color = Color { red: 255, blue: 255 }
@@ -8,23 +8,43 @@ const bad_address_color = Color { green: 255, blue: 255 }
 // cyan.
 pub fn Frame.image(self) -> Picture { @picture(:image) }
 
-// Shows each pixel's idle steps, from black for none, through red and yellow, to white for the
-// most.
-pub fn Frame.idle_by_pixel(self) -> Picture {
+// The count that a map shows as white, as it does any that's larger. Maps that are given the same
+// one can be compared. A map that's given none takes that of its own brightest place.
+pub type WhiteCount = Int where it >= 1
+
+// Shows each pixel's idle steps, from black for none, through red and yellow, to white.
+pub fn Frame.idle_by_pixel(self, white: WhiteCount? = none) -> Picture {
   var most = 1
   for batch in @batches { most = max(most, batch.most_idle) }
-  @picture(:idle_by_pixel(F64(most)))
+  @picture(:idle_by_pixel(F64(white else most)))
 }
 
 // Shows each patch's idle steps in the same way.
-pub fn Frame.idle_by_patch(self) -> Picture {
-  var most = 1
-  for patch in @patches { most = max(most, patch.tally.idle()) }
-  @picture(:idle_by_patch(F64(most)))
+pub fn Frame.idle_by_patch(self, white: WhiteCount? = none) -> Picture { @patch_map(:idle, white) }
+
+// Shows the instructions that each patch issued.
+pub fn Frame.effort_by_patch(self, white: WhiteCount? = none) -> Picture {
+  @patch_map(:effort, white)
 }
 
-// What a picture of a frame shows. A map has the idle steps that make it white.
-type Subject = image | idle_by_pixel(most: F64) | idle_by_patch(most: F64)
+// What a map by patch counts.
+type Measure = idle | effort
+
+inline fn Frame.measure(self, measure: Measure, patch_number: Size) -> Int {
+  match measure {
+    :idle => @patches[patch_number].tally.idle()
+    :effort => @patches[patch_number].tally.issued
+  }
+}
+
+fn Frame.patch_map(self, measure: Measure, white: WhiteCount?) -> Picture {
+  var most = 1
+  for number in 0..@patches.size { most = max(most, @measure(measure, number)) }
+  @picture(:by_patch(measure, F64(white else most)))
+}
+
+// What a picture of a frame shows.
+type Subject = image | idle_by_pixel(white: F64) | by_patch(measure: Measure, white: F64)
 
 fn Frame.picture(self, subject: Subject) -> Picture {
   Picture.drawn_in_strips(@width, @height, @patch_shape.height, (number, edit strip) => {
@@ -44,13 +64,17 @@ simd fn Frame.draw_strip(self, row: Size, edit strip: [Color], subject: Subject)
         prove patch.is_kept_in(@pixels_of(number))
         interleave(shown_colors(@pixels_of(number), patch.packing), edit by_lane)
       }
-      :idle_by_pixel(most) => {
+      :idle_by_pixel(white) => {
         if not patch.packing.has_idle_lanes() { continue }
-        interleave(heat_of_each(@pixels_of(number).idle_of_each(patch.packing), most), edit by_lane)
+        interleave(
+          heat_of_each(@pixels_of(number).idle_of_each(patch.packing), white),
+          edit by_lane,
+        )
       }
-      :idle_by_patch(most) => {
-        if patch.tally.idle() == 0 { continue }
-        interleave(Colors.all(heat(F64(patch.tally.idle()) / most)), edit by_lane)
+      :by_patch(measure, white) => {
+        count = @measure(measure, number)
+        if count == 0 { continue }
+        interleave(Colors.all(heat(F64(count) / white)), edit by_lane)
       }
     }
 
@@ -110,8 +134,8 @@ fn colors_with_stops(pixels: PackedPixels, packing: Packing) -> Colors {
   })
 }
 
-inline fn heat_of_each(idle: [Int; lane_count], most: F64) -> Colors {
-  Colors.by(lane => heat(F64(idle[lane]) / most))
+inline fn heat_of_each(idle: [Int; lane_count], white: F64) -> Colors {
+  Colors.by(lane => heat(F64(idle[lane]) / white))
 }
 
 // The square root keeps a few very idle places from leaving all the others black.

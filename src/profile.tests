@@ -2,6 +2,7 @@ import random
 import ./builder { Builder }
 import ./frame { Frame, Options, PatchShape, render }
 import ./kernel { Kernel }
+import ./lane_file { Color }
 import ../tests/escape_kernels { escape_kernel }
 import ../tests/lone_patches { sum_of }
 import ../tests/marked_kernels { marked }
@@ -161,6 +162,22 @@ test "the outside has a row, even if nothing was issued" {
     empty                  0      -             0      -           0               0
     (no section)           0      -             0      -           0               0
     """
+}
+
+const white = Color { red: 255, green: 255, blue: 255 }
+
+// The colors of a map of two patches.
+fn halves(left: Color, right: Color) -> List<Color> {
+  List.filled(32, left) + List.filled(32, right)
+}
+
+test "the map of effort shows what each patch issued, on its own scale or on one that it's given" {
+  drawn = render_row(countdown(), 64)
+  expect drawn.patches.map(patch => patch.tally.issued) == [97, 193]
+  expect drawn.effort_by_patch().colors == halves(Color { ..white, blue: 32 }, white)
+  expect drawn.effort_by_patch(white: 873).colors
+    == halves(Color { red: 255 }, Color { red: 255, green: 105 })
+  expect drawn.effort_by_patch(white: each(1, 97)).colors == halves(white, white)
 }
 
 // A kernel with no sections, and how to render it. Some of the pictures are too small for a plan.
