@@ -8,7 +8,7 @@ import ./lane_file {
   Color, Colors, Lane, Mask, has, Surroundings, channel, lane_count, lanes_where, row_by,
 }
 import ./lane_model { Viewpoint }
-import ./ledger { Entries, Ledger }
+import ./ledger { Cost, Entries, Ledger, tally_of }
 import ./outline { Outline }
 import ./packed_pixels { PackedPixels, Packing }
 import ./picture { Picture, Side }
@@ -17,6 +17,7 @@ import ./planner
 import ./profile { Profile, SectionReport }
 import ./tally { BranchShare, BranchTally, Tally, idle_of, too_many_steps }
 import ./warp { Outcome, Warp }
+import ./watch { Watch }
 
 // How a warp's thirty-two lanes are laid over the picture, in columns by rows.
 pub table PatchShape | width: Int | height: Int {
@@ -32,6 +33,7 @@ pub data Options {
   step_limit: Size = 100_000,  // A lane that needs more instructions than this is a runaway.
   patch_shape: PatchShape = :shape_8x4,
   table: List<F64> = [],  // What `look_up` reads.
+  watch: Text? = none,    // The name of a section to count in each patch.
 }
 
 // The pixels that one warp drew. A patch at the right or bottom edge may reach past the picture.
@@ -58,6 +60,10 @@ pub type Frame {
   pub readonly patches: List<Patch>,          // These are in reading order.
   pub readonly branches: List<BranchReport>,  // These are in the order of the kernel's code.
   pub readonly total: Tally,
+
+  // The watched section's whole counts in each of the patches. This is none if no section was
+  // watched, or the kernel has none of that name.
+  pub readonly watched: List<Tally>?,
   batch_size: Size,
   batches: List<PackedPixels>,  // Each has the pixels of that many patches.
   ledgers: List<Entries>,       // There's one for each batch.
@@ -99,6 +105,7 @@ type Batch {
   branches: List<BranchTally>,
   total: Tally,
   entries: Entries = Entries {},
+  watched: List<Cost> = [],  // If a section is watched, there's one for each patch.
 }
 
 spec fn Batch.is_balanced(self, branch_count: Int) -> Bool {
@@ -134,6 +141,7 @@ pub fn render(kernel: Kernel, width: Side, height: Side, options: Options = Opti
     planner.plan_of(kernel)
   }
 
+  watch = Watch.of(kernel.outline, options.watch)
   batch_size = min(patches.size.ceil_div(batch_count(kernel, plan)), packed_pixels.max_patches)
   bounds = List.filled_by(
     patches.size.ceil_div(batch_size) + 1,
@@ -141,7 +149,7 @@ pub fn render(kernel: Kernel, width: Side, height: Side, options: Options = Opti
   )
 
   rendered = parallel.map_parts(edit patches, bounds, (number, edit part) => {
-    render_batch(kernel, plan, (width, height), options, bounds[number], edit part)
+    render_batch(kernel, plan, watch, (width, height), options, bounds[number], edit part)
   })
 
   prove every number, batch in rendered {
@@ -176,6 +184,7 @@ pub fn render(kernel: Kernel, width: Side, height: Side, options: Options = Opti
     }
   })
 
+  watched: List<Tally>? = if watch.is_on() { watched_in(rendered, patches.size) } else { none }
   var batches = List<PackedPixels>(), ledgers = List<Entries>()
   spec all_pixels = rendered.map(batch => batch.pixels)
   for number, batch in take rendered {
@@ -192,11 +201,22 @@ pub fn render(kernel: Kernel, width: Side, height: Side, options: Options = Opti
     patches,
     branches,
     total,
+    watched,
     batch_size,
     batches,
     ledgers,
     outline: kernel.outline,
   }
+}
+
+fn watched_in(batches: [Batch], count: Size) -> List<Tally> {
+  var tallies = List<Tally>()
+  tallies.reserve(count)
+  for batch in batches {
+    for cost in batch.watched { tallies.push(tally_of(cost)) }
+  }
+
+  tallies
 }
 
 fn add_tallies(edit totals: [BranchTally], more: [BranchTally]) {
@@ -216,6 +236,7 @@ fn add_tallies(edit totals: [BranchTally], more: [BranchTally]) {
 simd fn render_batch(
   kernel: Kernel,
   plan: Plan,
+  watch: Watch,
   size: (Side, Side),
   options: Options,
   first: Size,
@@ -249,7 +270,7 @@ simd fn render_batch(
     table: options.table,
   }
 
-  var warp = Warp.new(kernel, plan, around), ledger = Ledger.new(kernel.code.size)
+  var warp = Warp.new(kernel, plan, around), ledger = Ledger.new(kernel.code.size, watch)
   for number, edit patch in patches {
     // A patch loses nothing that the earlier ones counted or drew.
     invariant are_totals_of(batch.total, batch.branches, patches[..number])
@@ -289,6 +310,7 @@ simd fn render_batch(
       drawn_by: proof_only(EndedWarp { warp, lanes }),
     }
 
+    if watch.is_on() { batch.watched.push(ledger.take_watched()) }
     batch.total = batch.total.plus(patch.tally)
     proof totals_take_in_a_patch(before, batch, patches[..number], patch)
 

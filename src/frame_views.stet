@@ -27,14 +27,31 @@ pub fn Frame.effort_by_patch(self, white: WhiteCount? = none) -> Picture {
   @patch_map(:effort, white)
 }
 
+// Shows the instructions of the watched section that each patch issued.
+pub fn Frame.watched_effort(self, white: WhiteCount? = none) -> Picture? {
+  if @watched is none { none } else { @patch_map(:watched_effort, white) }
+}
+
+// Shows each patch's idle steps in those instructions.
+pub fn Frame.watched_idle(self, white: WhiteCount? = none) -> Picture? {
+  if @watched is none { none } else { @patch_map(:watched_idle, white) }
+}
+
 // What a map by patch counts.
-type Measure = idle | effort
+type Measure = idle | effort | watched_idle | watched_effort
 
 inline fn Frame.measure(self, measure: Measure, patch_number: Size) -> Int {
   match measure {
     :idle => @patches[patch_number].tally.idle()
     :effort => @patches[patch_number].tally.issued
+    :watched_idle => @watched_tally(patch_number).idle()
+    :watched_effort => @watched_tally(patch_number).issued
   }
+}
+
+inline fn Frame.watched_tally(self, patch_number: Size) -> Tally {
+  tallies = @watched else panic("only a frame with a watch has its maps")
+  tallies[patch_number]
 }
 
 fn Frame.patch_map(self, measure: Measure, white: WhiteCount?) -> Picture {

@@ -7,6 +7,7 @@ import hint
 import ./kernel { Position }
 import ./lane_file { Mask, lane_count }
 import ./tally { Tally, as_count }
+import ./watch { Watch }
 
 // A tally, or the difference between two, as one vector. It has the instructions issued, and the
 // steps of active, stopped and absent lanes. The other lane steps are idle at branches.
@@ -46,6 +47,8 @@ pub data Entries { moves: List<Move> = [], stops: Map<Position, Stops> = Map() }
 
 pub type Ledger {
   end: Position,
+  watch: read Watch,
+  watched: Cost = no_cost,  // What the watched section has cost since this was last taken.
   moves: List<Move> = [],
   stops: Map<Position, Stops> = Map(),
 
@@ -53,9 +56,10 @@ pub type Ledger {
   hints: List<u32>,
 
   // The rest are for the stretch that's being run, in which the mask stays the same.
-  cost: Cost = no_cost,  // The cost of each of its instructions.
-  origin: Int = 0,       // The lanes' position, less the instructions that it has issued.
+  cost: Cost = no_cost,     // The cost of each of its instructions.
+  origin: Int = 0,          // The lanes' position, less the instructions that it has issued.
   // Its latest jump back, which is kept here for as long as a loop repeats it.
+  watched_origin: Int = 0,  // The same, counting only the watched instructions.
   lap: Move = Move {},
 } where hints.size > 0
 
@@ -72,13 +76,13 @@ const no_hint = u32.max_value()
 // A longer kernel's ledger gets more hints only when two moves need the same one.
 const most_hints_at_first = 1024
 
-pub fn Ledger.new(code_size: Size) -> Ledger {
+pub fn Ledger.new(code_size: Size, watch: Watch) -> Ledger {
   count = min(1 << u64(key_count(code_size)).bit_width(), most_hints_at_first)
-  Ledger { end: code_size, hints: List.filled(count, no_hint) }
+  Ledger { end: code_size, watch, hints: List.filled(count, no_hint) }
 }
 
 pub inline fn Ledger.begin_stretch(edit self, at: Position, cost: Cost) {
-  (@cost, @origin) = (cost, at)
+  (@cost, @origin, @watched_origin) = (cost, at, @watch.before(at))
   @add(start_key(at), @end, at, cost)
 }
 
@@ -88,6 +92,8 @@ pub inline fn Ledger.note_jump(edit self, issued: Int, to: Position) {
   if from == to { return }
 
   @origin = to - issued
+  if @watch.is_on() { @watched_origin += @watch.before(to) - @watch.before(from) }
+
   if from < to {
     @add(from, from, to, @cost)
   } else if from == @lap.from and to == @lap.to {
@@ -102,7 +108,12 @@ pub inline fn Ledger.end_stretch(edit self, issued: Size) {
   @end_laps()
   at = @origin + issued
   @add(pause_key(at), at, @end, @cost)
+  if @watch.is_on() {
+    add_cost(edit @watched, @cost, @watch.before(at) - @watched_origin)
+  }
 }
+
+pub inline fn Ledger.take_watched(edit self) -> Cost { replace(edit @watched, no_cost) }
 
 inline fn Ledger.end_laps(edit self) {
   if @lap.from == @lap.to { return }

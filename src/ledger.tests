@@ -1,6 +1,8 @@
+import ./watch { no_watch }
+
 test "a ledger's size goes by the places that lanes jump from, and not by how often they do" {
   gap = each(7, most_hints_at_first, 16 * most_hints_at_first)
-  var ledger = Ledger.new(10 * gap)
+  var ledger = Ledger.new(10 * gap, no_watch)
   for _ in 0..100 {
     ledger.begin_stretch(0, cost_of(1, 32, 0, 0))
     for jumps in 1..=10 { ledger.note_jump(jumps, jumps * gap) }
@@ -13,7 +15,7 @@ test "a ledger's size goes by the places that lanes jump from, and not by how of
 }
 
 test "code that no lane runs takes no room" {
-  var ledger = Ledger.new(1_000_000_000)
+  var ledger = Ledger.new(1_000_000_000, no_watch)
   ledger.charge(0, 5, cost_of(1, 32, 0, 0))
   expect ledger.hints.size == most_hints_at_first and ledger.moves.size == 2
 }

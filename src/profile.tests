@@ -4,8 +4,10 @@ import ./frame { Frame, Options, PatchShape, render }
 import ./kernel { Kernel }
 import ./lane_file { Color }
 import ../tests/escape_kernels { escape_kernel }
+import ../tests/lockstep
+import ../tests/lone_lane { World }
 import ../tests/lone_patches { sum_of }
-import ../tests/marked_kernels { marked }
+import ../tests/marked_kernels { marked, names }
 import ../tests/tangled_kernels { table, tangled_kernel }
 
 // Positions 2 to 4 are its loop, which column n goes around n times, and 5 is its paint.
@@ -180,6 +182,43 @@ test "the map of effort shows what each patch issued, on its own scale or on one
   expect drawn.effort_by_patch(white: each(1, 97)).colors == halves(white, white)
 }
 
+test "a watched section has its counts in each patch, and two maps" {
+  drawn = render_row(countdown(), 64, Options { watch: "loop" })
+  expect drawn.watched == [steps(94, 1520, 1488, 0, 0), steps(190, 4592, 1488, 0, 0)]
+  expect drawn.effort_by_patch().colors == halves(Color { ..white, blue: 32 }, white)
+  expect drawn.watched_effort()?.colors == halves(Color { ..white, blue: 28 }, white)
+  expect drawn.watched_idle()?.colors == halves(white, white)
+
+  red = Color { red: 255 }
+  expect drawn.watched_effort(white: 9 * 94)?.colors == halves(red, Color { ..red, green: 108 })
+  expect drawn.watched_idle(white: 9 * 1488)?.colors == halves(red, red)
+}
+
+test "a section that costs every patch the same, and never idles, has plain maps" {
+  drawn = render_row(countdown(), 64, Options { watch: "color" })
+  expect drawn.watched_effort()?.colors == halves(white, white)
+  expect drawn.watched_idle()?.colors == halves(Color {}, Color {})
+
+  // Lanes that are off the picture are idle too.
+  expect render_row(countdown(), 1, Options { watch: "color" }).watched_idle()?.colors == [white]
+}
+
+test "watched counts and maps are absent if there's no such section, and 0 if it's empty" {
+  watch: Text? = each(none, "colour", "", "(no section)")
+  drawn = render_row(countdown(), 64, Options { watch })
+  expect drawn.watched is none and drawn.watched_effort() is none and drawn.watched_idle() is none
+
+  empty = render_row(nested_paints(), 64, Options { watch: "c" })
+  expect empty.watched == [Tally {}, Tally {}]
+  expect empty.watched_effort()?.colors == halves(Color {}, Color {})
+}
+
+test "each patch keeps its own watched counts, when a batch has several" {
+  drawn = render(countdown(), 70, 200, Options { patch_shape: :shape_32x1, watch: "loop" })
+  row = [steps(94, 1520, 1488, 0, 0), steps(190, 4592, 1488, 0, 0), steps(208, 1203, 45, 0, 5408)]
+  expect drawn.watched == List.filled_by(600, number => row[number % 3])
+}
+
 // A kernel with no sections, and how to render it. Some of the pictures are too small for a plan.
 data Job { kernel: Kernel, width: Int, height: Int, options: Options }
 
@@ -221,4 +260,35 @@ test "sections are counted by what was open at each instruction, and change noth
     own: sum_of(marks.pick(instructions, open => open.last() == name)),
     whole: sum_of(marks.pick(instructions, open => open.has(name))),
   })
+}
+
+// Counts one patch's instructions by a replay of the paths that its lanes take alone.
+fn Job.replay(self, left: Int, top: Int) -> List<Counts> {
+  across = @options.patch_shape.width
+  runs = List<lone_lane.Run?>.filled_by(32, lane => {
+    (column, row) = (left + lane % across, top + lane / across)
+    if column >= @width or row >= @height { return none }
+    world = World { column, row, width: @width, height: @height, table }
+    lone_lane.run(@kernel, world, @options.step_limit)
+  })
+
+  lockstep.count_instructions(@kernel, runs)
+}
+
+test "a watch has each patch's own counts, which add up, and changes nothing else" (seed: u32) {
+  var rng = random.new(seed)
+  job = drawn_job(edit rng)
+  (marks, name) = (marked(job.kernel, edit rng), names[rng.below(names.size)])
+  drawn = render(marks.kernel, job.width, job.height, Options { ..job.options, watch: name })
+  expect_same_frames(drawn, render(job.kernel, job.width, job.height, job.options))
+
+  expect (drawn.watched is not none) == marks.first_begun.has(name)
+  watched = drawn.watched else return
+  expect watched == drawn.patches.map(patch => {
+    sum_of(marks.pick(job.replay(patch.left, patch.top), open => open.has(name))).tally
+  })
+
+  sections = drawn.profile().sections
+  expect sections.first_where(section => section.name == name)?.whole.tally
+    == sum_of(watched.map(tally => Counts { tally })).tally
 }

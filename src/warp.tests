@@ -2,7 +2,8 @@ import random
 import ./builder { Builder }
 import ./operations
 import ./planner { empty_plan, plan_of }
-import ./profile { count_instructions }
+import ./profile { Counts, count_instructions }
+import ./watch { no_watch }
 import ../tests/altered_kernels { altered }
 import ../tests/dense_kernels { dense_kernel }
 import ../tests/escape_kernels { escape_kernel }
@@ -18,7 +19,7 @@ fn run_and_count(
   kernel: Kernel,
   lanes: Mask = all_lanes,
   step_limit: Size = 1000,
-) -> (Warp, List<BranchTally>, Ledger) {
+) -> (Warp, List<BranchTally>, List<Counts>) {
   run_plan(kernel, plan_of(kernel), lanes, step_limit)
 }
 
@@ -27,14 +28,14 @@ fn run_plan(
   plan: Plan,
   lanes: Mask,
   step_limit: Size,
-) -> (Warp, List<BranchTally>, Ledger) {
+) -> (Warp, List<BranchTally>, List<Counts>) {
   var columns = [0.0; lane_count]
   for lane in 0..lane_count { columns[lane] = F64(lane) }
   around = Surroundings { columns, rows: [1.0; lane_count], width: 32.0, height: 3.0, table }
   var branches = List.filled(kernel.branches.size, BranchTally {})
-  var warp = Warp.new(kernel, plan, around), ledger = Ledger.new(kernel.code.size)
+  var warp = Warp.new(kernel, plan, around), ledger = Ledger.new(kernel.code.size, no_watch)
   warp.run(kernel, plan, lanes, around, step_limit, edit branches, edit ledger)
-  (warp, branches, ledger)
+  (warp, branches, count_instructions([ledger.close()], kernel.code.size))
 }
 
 fn alone(kernel: Kernel, lane: Lane, step_limit: Size) -> lone_lane.Run {
@@ -170,18 +171,16 @@ test "the counts are those of a replay that asks every lane at every step" (seed
     if (lanes >> lane) % 2 == 1 { alone(kernel, lane, step_limit) } else { none }
   })
 
-  (warp, branches, ledger) = run_and_count(kernel, lanes, step_limit)
+  (warp, branches, instructions) = run_and_count(kernel, lanes, step_limit)
   expect (warp.tally(), branches) == lockstep.count(kernel, runs)
-  expect count_instructions([ledger.close()], kernel.code.size)
-    == lockstep.count_instructions(kernel, runs)
+  expect instructions == lockstep.count_instructions(kernel, runs)
 }
 
 fn expect_same_as_alone(kernel: Kernel, step_limit: Size) {
   runs = List<lone_lane.Run?>.filled_by(lane_count, lane => alone(kernel, lane, step_limit))
-  (warp, branches, ledger) = run_and_count(kernel, all_lanes, step_limit)
+  (warp, branches, instructions) = run_and_count(kernel, all_lanes, step_limit)
   expect (warp.tally(), branches) == lockstep.count(kernel, runs)
-  expect count_instructions([ledger.close()], kernel.code.size)
-    == lockstep.count_instructions(kernel, runs)
+  expect instructions == lockstep.count_instructions(kernel, runs)
   for lane in 0..lane_count {
     expected = runs[lane] else panic("every lane was run")
     expect warp.outcome(lane) == expected.outcome and warp.steps[lane] == expected.path.size
@@ -248,7 +247,8 @@ test "a trace can be cut anywhere, and share any number of registers" {
 test "a warp keeps nothing from the patch before" (seed: u32) {
   kernel = dense_kernel(seed)
   plan = plan_of(kernel)
-  var (warp, branches, ledger) = run_plan(kernel, plan, all_lanes, 200)
+  var (warp, branches, _) = run_plan(kernel, plan, all_lanes, 200)
+  var ledger = Ledger.new(kernel.code.size, no_watch)
   around = Surroundings {
     columns: [7.0; lane_count],
     rows: [1.0; lane_count],
@@ -285,7 +285,8 @@ test "a warp keeps nothing from the patch before, if that used little of a large
 
   (kernel, step_limit) = (k.finish(), each(10, 1000))
   plan = plan_of(kernel)
-  var (warp, branches, ledger) = run_plan(kernel, plan, all_lanes, step_limit)
+  var (warp, branches, _) = run_plan(kernel, plan, all_lanes, step_limit)
+  var ledger = Ledger.new(kernel.code.size, no_watch)
   around = Surroundings {
     columns: [0.0; lane_count],
     rows: [1.0; lane_count],

@@ -13,6 +13,7 @@ import ../src/planner { empty_plan, plan_of }
 import ../src/profile { Counts, count_instructions }
 import ../src/tally { BranchTally, Tally }
 import ../src/warp { Outcome, Warp }
+import ../src/watch { no_watch }
 import ../tests/altered_kernels { altered }
 import ../tests/dense_kernels { dense_kernel }
 import ../tests/escape_kernels { escape_kernel }
@@ -56,7 +57,7 @@ fn findings(kernel: Kernel, plan: Plan, seed: u32) -> List<Findings> {
   var warp = Warp.new(kernel, plan, around)
   for lanes in [all_lanes, u32.wrap(rng.next())] {
     var branches = List.filled(kernel.branches.size, BranchTally {})
-    var ledger = Ledger.new(kernel.code.size)
+    var ledger = Ledger.new(kernel.code.size, no_watch)
     warp.run(kernel, plan, lanes, around, 40 + rng.below(500), edit branches, edit ledger)
     found.push(Findings {
       outcomes: List.filled_by(lane_count, lane => warp.outcome(lane)),

@@ -8,6 +8,7 @@ import ../src/planner { empty_plan }
 import ../src/profile
 import ../src/tally { BranchTally, Tally }
 import ../src/warp { Warp }
+import ../src/watch { no_watch }
 
 pub data Counts { total: Tally, branches: List<BranchTally>, instructions: List<profile.Counts> }
 
@@ -31,7 +32,7 @@ pub fn count(kernel: Kernel, width: Int, height: Int, options: Options) -> Count
 
       var warp = Warp.new(kernel, plan, around)
       var branches = List.filled(kernel.branches.size, BranchTally {})
-      var ledger = Ledger.new(kernel.code.size)
+      var ledger = Ledger.new(kernel.code.size, no_watch)
       warp.run(kernel, plan, lanes, around, options.step_limit, edit branches, edit ledger)
       patches.push(PatchCounts { total: warp.tally(), branches })
       for at, counts in profile.count_instructions([ledger.close()], kernel.code.size) {
