@@ -48,6 +48,7 @@ pub data Entries { moves: List<Move> = [], stops: Map<Position, Stops> = Map() }
 pub type Ledger {
   end: Position,
   watch: read Watch,
+  is_watching: Bool,        // This saves each jump a load.
   watched: Cost = no_cost,  // What the watched section has cost since this was last taken.
   moves: List<Move> = [],
   stops: Map<Position, Stops> = Map(),
@@ -69,7 +70,8 @@ inline fn start_key(at: Position) -> Int { -1 - 2 * at }
 
 inline fn pause_key(at: Position) -> Int { -2 - 2 * at }
 
-fn key_count(code_size: Size) -> Int { 3 * (code_size + 1) }
+// With this many hints, which is a power of two, each key has its own.
+fn most_hints(code_size: Size) -> Int { 1 << u64(3 * (code_size + 1)).bit_width() }
 
 const no_hint = u32.max_value()
 
@@ -77,8 +79,16 @@ const no_hint = u32.max_value()
 const most_hints_at_first = 1024
 
 pub fn Ledger.new(code_size: Size, watch: Watch) -> Ledger {
-  count = min(1 << u64(key_count(code_size)).bit_width(), most_hints_at_first)
-  Ledger { end: code_size, watch, hints: List.filled(count, no_hint) }
+  count = min(most_hints(code_size), most_hints_at_first)
+  var moves = List<Move>()
+  moves.reserve(count / 8)
+  Ledger {
+    end: code_size,
+    watch,
+    is_watching: watch.is_on(),
+    moves,
+    hints: List.filled(count, no_hint),
+  }
 }
 
 pub inline fn Ledger.begin_stretch(edit self, at: Position, cost: Cost) {
@@ -92,7 +102,7 @@ pub inline fn Ledger.note_jump(edit self, issued: Int, to: Position) {
   if from == to { return }
 
   @origin = to - issued
-  if @watch.is_on() { @watched_origin += @watch.before(to) - @watch.before(from) }
+  if @is_watching { @watched_origin += @watch.before(to) - @watch.before(from) }
 
   if from < to {
     @add(from, from, to, @cost)
@@ -108,7 +118,7 @@ pub inline fn Ledger.end_stretch(edit self, issued: Size) {
   @end_laps()
   at = @origin + issued
   @add(pause_key(at), at, @end, @cost)
-  if @watch.is_on() {
+  if @is_watching {
     add_cost(edit @watched, @cost, @watch.before(at) - @watched_origin)
   }
 }
@@ -139,8 +149,8 @@ inline fn Ledger.add(edit self, key: Int, from: Int, to: Position, cost: Cost) {
 }
 
 fn Ledger.list(edit self, move: Move) {
-  if @hints[move.key & (@hints.size - 1)] != no_hint and @hints.size < key_count(@end) {
-    @hints = List.filled(4 * @hints.size, no_hint)
+  if @hints[move.key & (@hints.size - 1)] != no_hint and @hints.size < most_hints(@end) {
+    @hints = List.filled(min(16 * @hints.size, most_hints(@end)), no_hint)
     for number, earlier in @moves { leave_hint(edit @hints, earlier.key, number) }
   }
 
