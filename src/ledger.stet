@@ -38,7 +38,7 @@ inline fn add_at_once(edit total: Cost, cost: Cost) {
 
 // Lanes that had come to one position went on from another. Those that aren't running are taken to
 // be at the kernel's end. The cost is that of one instruction, for each time that this happened.
-pub data Move { from: Position = 0, to: Position = 0, cost: Cost = no_cost, key: Int = 0 }
+pub data Move { from: Position = 0, to: Position = 0, cost: Cost = no_cost }
 
 pub data Stops { runaways: Size = 0, bad_addresses: Size = 0 }
 
@@ -55,6 +55,7 @@ pub type Ledger {
 
   // Where to look for a move, by its key's low bits. A wrong hint only gets the move listed again.
   hints: List<u32>,
+  keys: List<Int> = [],  // There's one for each move.
 
   // The rest are for the stretch that's being run, in which the mask stays the same.
   cost: Cost = no_cost,     // The cost of each of its instructions.
@@ -110,7 +111,7 @@ pub inline fn Ledger.note_jump(edit self, issued: Int, to: Position) {
     add_at_once(edit @lap.cost, @cost)
   } else {
     @end_laps()
-    @lap = Move { from, to, cost: @cost, key: from }
+    @lap = Move { from, to, cost: @cost }
   }
 }
 
@@ -128,8 +129,8 @@ pub inline fn Ledger.take_watched(edit self) -> Cost { replace(edit @watched, no
 inline fn Ledger.end_laps(edit self) {
   if @lap.from == @lap.to { return }
 
-  Move { from, to, cost, key } = replace(edit @lap, Move {})
-  @add(key, from, to, cost)
+  Move { from, to, cost } = replace(edit @lap, Move {})
+  @add(from, from, to, cost)
 }
 
 // Adds the cost to each instruction from one position up to the other.
@@ -144,18 +145,19 @@ inline fn Ledger.add(edit self, key: Int, from: Int, to: Position, cost: Cost) {
     add_at_once(edit move.cost, cost)
   } else {
     hint.cold_path()
-    @list(Move { from, to, cost, key })
+    @list(key, Move { from, to, cost })
   }
 }
 
-fn Ledger.list(edit self, move: Move) {
-  if @hints[move.key & (@hints.size - 1)] != no_hint and @hints.size < most_hints(@end) {
+fn Ledger.list(edit self, key: Int, move: Move) {
+  if @hints[key & (@hints.size - 1)] != no_hint and @hints.size < most_hints(@end) {
     @hints = List.filled(min(16 * @hints.size, most_hints(@end)), no_hint)
-    for number, earlier in @moves { leave_hint(edit @hints, earlier.key, number) }
+    for number, earlier in @keys { leave_hint(edit @hints, earlier, number) }
   }
 
-  leave_hint(edit @hints, move.key, @moves.size)
+  leave_hint(edit @hints, key, @moves.size)
   @moves.push(move)
+  @keys.push(key)
 }
 
 inline fn leave_hint(edit hints: [u32], key: Int, number: Size) {
