@@ -1,16 +1,17 @@
-// Renders a sample kernel, prints where its lanes idled, and saves the image and two maps of that.
+// Renders a sample kernel, prints where its effort went, and saves the image and maps of that.
 import cli
 import divergent { Options, PatchShape, Side }
 import io
 import ../samples
 
-// Renders a fractal on a simulated graphics processor, and shows where its lanes were idle.
+// Renders a fractal on a simulated graphics processor, and shows where its lanes worked and idled.
 data Arguments {
   sample: Sample,                  // the fractal to draw
   folder: cli.File,                // where to save the pictures
   size: Side = 512,                // the picture's width and height
   patch: PatchShape = :shape_8x4,  // the columns and rows that run together
   step_limit: Size = 100_000,      // the steps after which a lane is stopped
+  watch: Text?,                    // a section to map: setup, loop or color
 }
 
 type Sample = mandelbrot | julia | tree
@@ -25,7 +26,16 @@ fn main() -> u8 {
     :tree => samples.tree()
   }
 
-  options = Options { patch_shape: arguments.patch, step_limit: arguments.step_limit }
+  if arguments.watch is some(name) and not kernel.section_names().has(name) {
+    return cli.report(cli.invalid("demo", "the sample has no section named {name}"))
+  }
+
+  options = Options {
+    patch_shape: arguments.patch,
+    step_limit: arguments.step_limit,
+    watch: arguments.watch,
+  }
+
   frame = divergent.render(kernel, arguments.size, arguments.size, options)
 
   folder = arguments.folder.path()
@@ -33,6 +43,9 @@ fn main() -> u8 {
   io.save("{folder}/image.png", frame.image().png())
   io.save("{folder}/idle-by-pixel.png", frame.idle_by_pixel().png())
   io.save("{folder}/idle-by-patch.png", frame.idle_by_patch().png())
+  io.save("{folder}/effort-by-patch.png", frame.effort_by_patch().png())
+  if frame.watched_effort() is some(map) { io.save("{folder}/watched-effort.png", map.png()) }
+  if frame.watched_idle() is some(map) { io.save("{folder}/watched-idle.png", map.png()) }
   Console.print(frame.report())
   0
 }

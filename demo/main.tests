@@ -1,13 +1,37 @@
 import server/scenarios { read_file_bytes, run_command }
 
-test "the demo prints a report and saves three pictures" with scenarios {
+test "the demo prints a report and saves four pictures" with scenarios {
   scenarios.run(main, autostart: false, () => {
     ran = run_command("{each(Sample.all).name} pictures --size 6 --step-limit 100")
     expect ran.exit_code == 0 and ran.stderr == ""
     expect ran.stdout.starts_with("Lane steps") and ran.stdout.contains("Stopped pixels")
-    for name in ["image", "idle-by-pixel", "idle-by-patch"] {
+    for name in ["image", "idle-by-pixel", "idle-by-patch", "effort-by-patch"] {
       expect read_file_bytes("pictures/{name}.png") is some(file) and file[1..4] == "PNG".bytes
     }
+
+    expect read_file_bytes("pictures/watched-effort.png") is none
+    expect read_file_bytes("pictures/watched-idle.png") is none
+  })
+}
+
+test "the demo saves a watched section's two maps" with scenarios {
+  scenarios.run(main, autostart: false, () => {
+    expect run_command("julia pictures --size 10 --step-limit 200 --watch loop").exit_code == 0
+
+    frame = divergent.render(samples.julia(), 10, 10, Options { step_limit: 200, watch: "loop" })
+    effort = frame.watched_effort() else panic("the sample has a loop")
+    idle = frame.watched_idle() else panic("the sample has a loop")
+    expect read_file_bytes("pictures/effort-by-patch.png") == frame.effort_by_patch().png()
+    expect read_file_bytes("pictures/watched-effort.png") == effort.png()
+    expect read_file_bytes("pictures/watched-idle.png") == idle.png() and idle != effort
+  })
+}
+
+test "a section that the sample lacks is refused, and nothing is saved" with scenarios {
+  scenarios.run(main, autostart: false, () => {
+    ran = run_command("julia pictures --size 6 --watch colour")
+    expect ran.exit_code == 2 and ran.stdout == "" and ran.stderr.contains("colour")
+    expect read_file_bytes("pictures/image.png") is none
   })
 }
 
