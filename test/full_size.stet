@@ -1,5 +1,5 @@
 // Checks what only a built program shows: real sizes, real vector instructions and several cores.
-import divergent { Builder, Color, Frame, Kernel, Options, Tally }
+import divergent { Builder, Color, Counts, Frame, Kernel, Options, Tally }
 import ../samples { View, point_in_view }
 import ../tests/lone_patches
 
@@ -109,6 +109,21 @@ fn check_counts(kernel: Kernel, width: Int, height: Int, options: Options = Opti
   check(lone_patches.sum_of(instructions).tally == frame.total, "and those add up to the total")
 }
 
+fn check_watch(kernel: Kernel, width: Int, height: Int, options: Options = Options {}) {
+  plain = divergent.render(kernel, width, height, options)
+  for section in plain.profile().sections {
+    frame = divergent.render(kernel, width, height, Options { ..options, watch: section.name })
+    watched = frame.watched else panic("the kernel has this section")
+    sum = lone_patches.sum_of(watched.map(tally => Counts { tally }))
+    check(
+      sum.tally == section.whole.tally,
+      "a watched section's patches add up to its whole counts",
+    )
+    check(frame.image() == plain.image(), "a watch changes no pixel")
+    check(frame.report() == plain.report() and frame.profile() == plain.profile(), "nor any count")
+  }
+}
+
 fn check_runaways() {
   var k = Builder.new()
   k.begin_loop()
@@ -169,6 +184,8 @@ fn main() {
 
   // This one has stopped lanes, and lanes that are off the picture.
   check_counts(samples.tree(), 1001, 999, Options { step_limit: 500 })
+  check_watch(samples.mandelbrot(), 1920, 1080)
+  check_watch(samples.tree(), 1001, 999, Options { step_limit: 500 })
   check_runaways()
   check_large_memory()
   check_deep_kernel()
