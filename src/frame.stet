@@ -8,7 +8,8 @@ import ./lane_file {
   Color, Colors, Lane, Mask, has, Surroundings, channel, lane_count, lanes_where, row_by,
 }
 import ./lane_model { Viewpoint }
-import ./ledger { Cost, Entries, Ledger, tally_of }
+import ./ledger { Entries, Ledger }
+import ./moves { Cost, tally_of }
 import ./outline { Outline }
 import ./packed_pixels { PackedPixels, Packing }
 import ./picture { Picture, Side }

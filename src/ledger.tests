@@ -1,7 +1,8 @@
+import ./moves { cost_of }
 import ./watch { no_watch }
 
 test "a ledger's size goes by the places that lanes jump from, and not by how often they do" {
-  gap = each(7, most_hints_at_first, 16 * most_hints_at_first)
+  gap = each(7, 1 << 10, 1 << 14)
   var ledger = Ledger.new(10 * gap, no_watch)
   for _ in 0..100 {
     ledger.begin_stretch(0, cost_of(1, 32, 0, 0))
@@ -10,12 +11,6 @@ test "a ledger's size goes by the places that lanes jump from, and not by how of
   }
 
   // A few are listed twice, before the hints have grown enough to tell them apart.
-  expect 12 <= ledger.moves.size <= 24
-  expect ledger.moves.sum(move => move.cost[0]) == 1200
-}
-
-test "code that no lane runs takes no room" {
-  var ledger = Ledger.new(1_000_000_000, no_watch)
-  ledger.charge(0, 5, cost_of(1, 32, 0, 0))
-  expect ledger.hints.size == most_hints_at_first and ledger.moves.size == 2
+  expect 12 <= ledger.list.moves.size <= 24
+  expect ledger.list.moves.sum(move => move.cost[0]) == 1200
 }

@@ -1,5 +1,6 @@
 // Works out from a frame's ledgers where in the kernel its effort went.
-import ./ledger { Entries, add_cost, no_cost, tally_of }
+import ./ledger { Entries }
+import ./moves { add_cost, no_cost, tally_of }
 import ./outline { Outline }
 import ./tally { Tally }
 

@@ -17,7 +17,8 @@ import ./lane_file {
   lane_count, masked_lanes_keep_their_state,
 }
 import ./lane_model { LaneState, LoneLane, Viewpoint, new_lane, steps_add_up }
-import ./ledger { Cost, Ledger, cost_of }
+import ./ledger { Ledger }
+import ./moves { Cost, cost_of }
 import ./plan { EscapeLoop, Exit, OpNumber, Plan, a_loop_stays_before }
 import ./post_dominators { nowhere }
 import ./tally { BranchShare, BranchTally, Tally, as_count, idle_of, too_many_steps }
@@ -580,10 +581,10 @@ inline fn Warp.run_escape_loop(
     branches[counter.branch].issued = as_count(branches[counter.branch].issued + @passes.count)
   }
 
-  if @passes.count > 0 { @charge_passes(escape, edit ledger) }
   (start, place) = (@issued, place_after(proof_only(kernel), plan, escape.exit))
   prove @passes.count * escape.steps_per_pass <= allowance
   proof goals_are_rejoin_points(kernel, escape.exit.branch)
+  var escaped = 0, their_passes = 0
   for number in 0..@passes.departures().size {
     invariant @issued - start <= allowance and @has_looped(old self, place, @issued - start)
     invariant @issued - start
@@ -596,6 +597,8 @@ inline fn Warp.run_escape_loop(
     invariant @active == @passes.staying(old @active, number)
 
     Departure { lanes, passes } = @passes.departures()[number]
+    escaped += lanes.count_ones()
+    their_passes += lanes.count_ones() * passes
     @count_steps(start + passes * escape.steps_per_pass + escape.steps_to_exit - @issued)
     @park_at_rejoin(
       proof_only(kernel),
@@ -609,20 +612,27 @@ inline fn Warp.run_escape_loop(
   }
 
   @count_steps(start + @passes.count * escape.steps_per_pass - @issued)
+  if @passes.count > 0 {
+    @charge_passes(
+      escape,
+      their_passes + @active.count_ones() * @passes.count,
+      escaped,
+      edit ledger,
+    )
+  }
 }
 
-// A lane that escaped missed the later passes, and what comes after the exit in its last one.
-inline fn Warp.charge_passes(self, escape: EscapeLoop, edit ledger: Ledger) {
-  count = @passes.count
-  var completed = @active.count_ones() * count, escaped = 0
-  for departure in @passes.departures() {
-    completed -= departure.lanes.count_ones() * (count - departure.passes)
-    escaped += departure.lanes.count_ones()
-  }
-
+// The lanes made this many whole passes between them. Each that escaped began one more.
+inline fn Warp.charge_passes(
+  self,
+  escape: EscapeLoop,
+  whole_passes: Int,
+  escaped: Int,
+  edit ledger: Ledger,
+) {
   middle = escape.head + escape.steps_to_exit
-  ledger.charge(escape.head, middle, @cost(count, completed + escaped))
-  ledger.charge(middle, escape.head + escape.steps_per_pass, @cost(count, completed))
+  ledger.charge(escape.head, middle, @cost(@passes.count, whole_passes + escaped))
+  ledger.charge(middle, escape.head + escape.steps_per_pass, @cost(@passes.count, whole_passes))
 }
 
 // Runs the kernel's own instructions one by one, up to the next head, as lanes must when they're
