@@ -245,7 +245,7 @@ simd fn render_batch(
 ) -> Batch {
   proved require plan.follows(kernel),
     first + patches.size <= patch_count(size, options.patch_shape)
-  proved require patches.size <= packed_pixels.max_patches
+  proved require patches.size <= packed_pixels.max_patches, watch.fits(kernel.code.size)
   claim never panics except [too_many_steps]
   claim terminates
   claim have_ended(patches, kernel, size, options, plan.is_empty_for(kernel))
@@ -278,6 +278,7 @@ simd fn render_batch(
     invariant have_ended(patches[..number], kernel, size, options, plan.is_empty_for(kernel))
     invariant are_drawn(patches[..number], first, size, shape, batch.pixels)
     invariant batch.pixels.has_at_most(number)
+    invariant ledger.is_ready(kernel.code.size)
 
     spec before = batch
     proof the_next_corner(left, top, first + number, size, shape)

@@ -15,6 +15,17 @@ pub data Outline {
   extents: List<Extent> = [],
 }
 
+pub spec fn Outline.extents_of(self, section: Int) -> [Extent] {
+  @extents.filter(extent => extent.section == section)
+}
+
+// Counts the extents' instructions that come before a position.
+pub spec fn count_before(extents: [Extent], at: Int) -> Int {
+  opaque
+
+  extents.sum(extent => min(at, extent.end) - min(at, extent.from))
+}
+
 // Makes an outline, as a builder's calls come in.
 pub type Outliner {
   outline: Outline = Outline {},

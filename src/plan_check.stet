@@ -46,7 +46,7 @@ pub fn Plan.op_follows(self, kernel: Kernel, number: Size) -> Bool {
   if here.reach != steps + next.reach or next.aimed != op.aim_after(here.aimed) { return false }
   if op.action is :load(_) | :store(_) and here.aimed != op.a { return false }
   if steps == 0 { return next.at == here.at and not op.action.can_pause() }
-  if next.reach > 0 and @is_head(next.at) { return false }
+  if next.reach > 0 and (next.at != end or @is_head(next.at)) { return false }
 
   if op.action.exit() is some(exit) { return @exit_follows(kernel, exit, end - 1, next.at) }
   next.at == kernel.only_successor(end - 1) and match op.action {

@@ -78,6 +78,8 @@ pub simd fn LaneFile.run_ops(
   proved require plan.follows(kernel), first < plan.ops.size, plan.reach_at(first) <= allowance
   proved require plan.is_head(rejoin), plan.is_midway(first) or plan.position_at(first) != rejoin
   proved require branches.size == kernel.branches.size, allowance <= Size.largest()
+  proved require ledger.is_following(kernel.code.size), ledger.is_at(plan.position_at(first), 0)
+  claim ledger.has_run(result.0) and ledger.is_same_stretch(old ledger)
   claim never panics except [too_many_steps]
   claim terminates
   claim result.1.is_before(kernel, plan, plan.position_at(first), rejoin)
@@ -104,6 +106,11 @@ pub simd fn LaneFile.run_ops(
     invariant kernel.stays_before(plan.position_at(first), plan.position_at(run.next), rejoin)
     invariant if plan.landmarks[run.next].aimed is some(slot) { @is_aimed(aim, slot, active) }
     invariant run.issued > 0 or plan.reach_at(first) == 0 or plan.reach_at(run.next) > 0
+
+    // The ledger knows where the lanes are, unless they're about to jump.
+    invariant ledger.is_same_stretch(old ledger)
+      and ledger.can_go_to(plan.position_at(run.next), run.issued)
+    invariant plan.reach_at(run.next) == 0 or ledger.is_at(plan.position_at(run.next), run.issued)
 
     // Each op counts a step, or enters a trace that has some to count, or leads to the next op.
     decreases (allowance - run.issued, Int(plan.reach_at(run.next) == 0), plan.ops.size - run.next)
@@ -144,6 +151,18 @@ inline fn LaneFile.run_op(
   proved require 0 <= run.issued <= allowance <= Size.largest()
   proved require if this_op.action.exit() is some(exit) { exit.branch < branches.size }
   proved require if this_op.action is :repeat(_, escape) { escape < plan.escape_loops.size }
+  proved require if this_op.action is :jump(link) {
+    ledger.is_following(plan.entries.size - 1)
+      and link.to < plan.entries.size
+      and ledger.can_go_to(link.to, run.issued + link.steps)
+  }
+
+  claim if this_op.action is :jump(link) {
+    ledger.is_at(link.to, run.issued) and ledger.is_same_stretch(old ledger)
+  } else {
+    identical(ledger, old ledger)
+  }
+
   claim never panics except [too_many_steps]
   claim run.has_run(this_op, table, result, self, old run, old self)
   claim @differs_only_in(run.active, old self) and idle_of(branches) == idle_of(old branches)

@@ -17,8 +17,8 @@ import ./lane_file {
   lane_count, masked_lanes_keep_their_state,
 }
 import ./lane_model { LaneState, LoneLane, Viewpoint, new_lane, steps_add_up }
-import ./ledger { Ledger }
-import ./moves { Cost, cost_of }
+import ./ledger { Ledger, Sums }
+import ./moves { Cost, cost_of, part_of }
 import ./plan { EscapeLoop, Exit, OpNumber, Plan, a_loop_stays_before }
 import ./post_dominators { nowhere }
 import ./tally { BranchShare, BranchTally, Tally, as_count, idle_of, too_many_steps }
@@ -114,6 +114,7 @@ pub simd fn Warp.run(
 ) {
   require branches.size == kernel.branches.size
   proved require plan.follows(kernel), @file.fits(kernel, plan)
+  proved require ledger.is_ready(kernel.code.size)
   claim never panics except [too_many_steps]
   claim terminates
   claim @file.fits(kernel, plan)
@@ -136,6 +137,9 @@ pub simd fn Warp.run(
 
   claim idle_of(branches).sum() == idle_of(old branches).sum() + @idle_at_branches
 
+  // The ledger is given the cost of each instruction, once.
+  claim has_booked(ledger, old ledger, @spent(), Sums {})
+
   // With no ops to run, each lane ends exactly as it would alone.
   claim if plan.is_empty_for(kernel) {
     every lane in 0..lane_count {
@@ -153,6 +157,7 @@ pub simd fn Warp.run(
     invariant @has_steps_to_leave(kernel, plan, step_limit) and @is_on_course(kernel, plan)
     invariant @accounts_for(lanes, kernel, step_limit) and @file.fits(kernel, plan)
     invariant if plan.is_empty_for(kernel) { @is_as_alone(lanes, kernel, around) }
+    invariant has_booked(ledger, old ledger, @spent(), Sums {})
     invariant @has_charged(started, idle_of(branches), idle_of(old branches))
 
     // Each pass runs an instruction, stops a lane, ends one side of a split, or leaves a trace.
@@ -197,7 +202,7 @@ inline fn Warp.start(
     and @active == lanes
     and @steps == [0; lane_count]
   claim @issued == 0 and @idle_at_branches == 0 and @history.is_empty()
-  claim @stopped == 0
+  claim @stopped == 0 and @spent() == Sums {}
 
   // No pixel can see what an earlier one stored.
   claim @file.has_blank_memory()
@@ -239,6 +244,7 @@ pub fn Warp.tally(self) -> Tally {
   proved require @is_over()
   claim never panics except [too_many_steps]
   claim result.issued == @issued and result.idle_at_branches == @idle_at_branches
+  claim every part in 0..4 { part_of(result, part) == @spent().of(part) }
 
   // So the rule on Tally holds by proof, and not only because it's tested as the record is made.
   prove @steps.sum() + @idle_at_branches + @idle_stopped + @absent.count_ones() * @issued
@@ -277,6 +283,7 @@ inline fn Warp.advance(
   proved require @has_steps_to_leave(kernel, plan, step_limit)
   proved require @is_on_course(kernel, plan), rejoin == next_rejoin(kernel, @splits)
   proved require @file.fits(kernel, plan), branches.size == kernel.branches.size
+  proved require ledger.is_ready(kernel.code.size)
   claim never panics except [too_many_steps]
   claim @has_lost_no_lane(old self, kernel, step_limit)
   claim terminates
@@ -284,6 +291,7 @@ inline fn Warp.advance(
   claim @has_steps_to_leave(kernel, plan, step_limit)
   claim @has_progressed(old self)
   claim @file.differs_only_in(old @active, old @file)
+  claim has_booked(ledger, old ledger, @spent(), (old self).spent())
   claim @has_charged(old self, idle_of(branches), idle_of(old branches))
   claim if plan.ops.is_empty() { @has_run_as_alone(old self, kernel, around) }
 
@@ -372,6 +380,7 @@ inline fn Warp.resume(
   proved require pause.is_before(kernel, plan, position_of(plan, @at), rejoin)
   proved require allowance >= 0
   proved require @file.fits(kernel, plan), branches.size == kernel.branches.size
+  proved require ledger.is_ready(kernel.code.size)
   claim never panics except [too_many_steps]
   claim @has_lost_no_lane(old self, kernel, step_limit)
   claim terminates
@@ -392,6 +401,7 @@ inline fn Warp.resume(
     }
   }
 
+  claim has_booked(ledger, old ledger, @spent(), (old self).spent())
   claim @has_charged(old self, idle_of(branches), idle_of(old branches))
 
   proof the_goal_is_the_next_rejoin(kernel, plan, @splits)
@@ -481,8 +491,10 @@ inline fn Warp.run_planned(
   proved require plan.is_head(rejoin), plan.is_midway(first) or plan.position_at(first) != rejoin
   proved require @file.fits(kernel, plan), branches.size == kernel.branches.size
   proved require allowance <= Size.largest()
+  proved require ledger.is_ready(kernel.code.size)
   claim never panics except [too_many_steps]
   claim terminates
+  claim @has_begun_stretch(ledger, old ledger) and ledger.has_run(result.0)
   claim result.1.is_before(kernel, plan, plan.position_at(first), rejoin)
   claim identical(self, Warp { ..old self, file: @file, aim: @aim })
   claim @file.differs_only_in(@active, old @file)
@@ -563,8 +575,10 @@ inline fn Warp.run_escape_loop(
     kernel.must_pass(exit_goal, goal(kernel, @splits))
   proved require @file.fits(kernel, plan), branches.size == kernel.branches.size
   proved require @active != 0, escape.is_within(plan.row_count)
+  proved require ledger.is_ready(kernel.code.size)
   claim never panics except [too_many_steps]
   claim terminates
+  claim has_booked(ledger, old ledger, @spent(), (old self).spent())
   claim is_nested(kernel, plan, @splits)
   claim goal(kernel, @splits) == exit_goal or goal(kernel, @splits) == goal(kernel, old @splits)
   claim @file.differs_only_in(old @active, old @file)
@@ -595,8 +609,18 @@ inline fn Warp.run_escape_loop(
       }
 
     invariant @active == @passes.staying(old @active, number)
+    invariant escaped + @active.count_ones() == (old @active).count_ones()
+    invariant escaped >= 0 and 0 <= their_passes <= escaped * (@passes.count - 1)
+    invariant @stopped == old @stopped and @absent == old @absent
+    invariant @idle_stopped == old @idle_stopped + @stopped.count_ones() * (@issued - start)
+    invariant @steps.sum()
+      == (old @steps).sum()
+        + @active.count_ones() * (@issued - start)
+        + their_passes * escape.steps_per_pass
+        + escaped * escape.steps_to_exit
 
     Departure { lanes, passes } = @passes.departures()[number]
+    proof counts_divide(@active, lanes)
     escaped += lanes.count_ones()
     their_passes += lanes.count_ones() * passes
     @count_steps(start + passes * escape.steps_per_pass + escape.steps_to_exit - @issued)
@@ -630,6 +654,25 @@ inline fn Warp.charge_passes(
   escaped: Int,
   edit ledger: Ledger,
 ) {
+  proved require ledger.is_ready(ledger.end), escape.head + escape.steps_per_pass <= ledger.end
+  proved require 0 < escape.steps_to_exit < escape.steps_per_pass
+  proved require @passes.count * escape.steps_per_pass <= Size.largest()
+  proved require whole_passes >= 0, escaped >= 0, whole_passes + escaped <= 32 * @passes.count
+  claim never panics except [too_many_steps]
+
+  spec issued = @passes.count * escape.steps_per_pass
+  claim has_booked(
+    ledger,
+    old ledger,
+    Sums {
+      issued,
+      active: whole_passes * escape.steps_per_pass + escaped * escape.steps_to_exit,
+      stopped: @stopped.count_ones() * issued,
+      absent: @absent.count_ones() * issued,
+    },
+    Sums {},
+  )
+
   middle = escape.head + escape.steps_to_exit
   ledger.charge(escape.head, middle, @cost(@passes.count, whole_passes + escaped))
   ledger.charge(middle, escape.head + escape.steps_per_pass, @cost(@passes.count, whole_passes))
@@ -653,8 +696,10 @@ simd fn Warp.run_singly(
   proved require @file.fits(kernel, plan), branches.size == kernel.branches.size
   proved require plan.follows(kernel), allowance <= Size.largest()
   proved require kernel.must_pass(from, rejoin) or kernel.must_pass(from, nowhere)
+  proved require ledger.is_ready(kernel.code.size)
   claim never panics except [too_many_steps]
   claim terminates
+  claim @has_begun_stretch(ledger, old ledger) and ledger.has_run(result.0)
   claim result.1.is_before(kernel, plan, from, rejoin)
   claim identical(self, Warp { ..old self, file: @file })
   claim @file.differs_only_in(@active, old @file)
@@ -673,6 +718,7 @@ simd fn Warp.run_singly(
     invariant at <= kernel.code.size and issued <= allowance and (issued > 0 or at == from)
     invariant Pause.arrived(at).is_as_alone(kernel, around, @active, from, old @file, @file, issued)
     invariant kernel.stays_before(from, at, rejoin) and idle_of(branches) == idle_of(old branches)
+    invariant @has_begun_stretch(ledger, old ledger) and ledger.is_at(at, issued)
     decreases allowance - issued
 
     if issued >= allowance { return (issued, :out_of_steps(at)) }
@@ -682,6 +728,10 @@ simd fn Warp.run_singly(
       if kernel.leads(at, next) { kernel.stays_before(from, next, rejoin) }
     } by {
       a_step_stays_before(kernel, at, next, rejoin)
+    }
+
+    prove at < kernel.code.size by {
+      prove kernel.must_pass(at, rejoin) or kernel.must_pass(at, nowhere)
     }
 
     match kernel.code[at] {
@@ -737,6 +787,7 @@ inline fn Warp.count_steps(edit self, issued: Size) {
   }
 
   claim @steps.sum() == (old @steps).sum() + @active.count_ones() * issued
+  claim @idle_stopped == old @idle_stopped + @stopped.count_ones() * issued
 
   @history = proof_only(@history + [Stretch { length: issued, splits: @splits }])
   @issued = as_count(@issued + issued)

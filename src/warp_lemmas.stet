@@ -32,7 +32,7 @@ spec fn Warp.has_moved(self, before: Warp, lanes: Mask, place: Place?) -> Bool {
 // Whether no lane has run or been stopped.
 spec fn Warp.has_same_lanes(self, before: Warp) -> Bool {
   identical(
-    (@file, @passes, @stops, @steps, @stopped, @absent, @issued),
+    (@file, @passes, @stops, @steps, @stopped, @absent, @issued, @idle_stopped),
     (
       before.file,
       before.passes,
@@ -41,6 +41,7 @@ spec fn Warp.has_same_lanes(self, before: Warp) -> Bool {
       before.stopped,
       before.absent,
       before.issued,
+      before.idle_stopped,
     ),
   )
 }
@@ -185,4 +186,31 @@ spec fn sides_left(splits: [Split]) -> Int {
   claim result >= 0
 
   splits.sum(split => if split.parked_at == :instruction(split.rejoin) { 1 } else { 2 })
+}
+
+// Returns what the patch has cost so far.
+pub spec fn Warp.spent(self) -> Sums {
+  Sums {
+    issued: @issued,
+    active: @steps.sum(),
+    stopped: @idle_stopped,
+    absent: @absent.count_ones() * @issued,
+  }
+}
+
+// Whether the ledger has been given just what was spent in between.
+pub spec fn has_booked(ledger: Ledger, before: Ledger, spent: Sums, spent_before: Sums) -> Bool {
+  (now, earlier) = (ledger.booked, before.booked)
+  ledger.is_ready(before.end)
+    and ledger.is_same_job(before)
+    and now.issued - earlier.issued == spent.issued - spent_before.issued
+    and now.active - earlier.active == spent.active - spent_before.active
+    and now.stopped - earlier.stopped == spent.stopped - spent_before.stopped
+    and now.absent - earlier.absent == spent.absent - spent_before.absent
+}
+
+spec fn Warp.has_begun_stretch(self, ledger: Ledger, before: Ledger) -> Bool {
+  ledger.is_same_job(before)
+    and ledger.booked == before.booked
+    and ledger.cost == [1, @active.count_ones(), @stopped.count_ones(), @absent.count_ones()]
 }

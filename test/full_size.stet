@@ -109,10 +109,10 @@ fn check_counts(kernel: Kernel, width: Int, height: Int, options: Options = Opti
   check(lone_patches.sum_of(instructions).tally == frame.total, "and those add up to the total")
 }
 
-fn check_watch(kernel: Kernel, width: Int, height: Int, options: Options = Options {}) {
-  plain = divergent.render(kernel, width, height, options)
+fn check_watch(kernel: Kernel, width: Int, height: Int, step_limit: Size = 100_000) {
+  plain = divergent.render(kernel, width, height, Options { step_limit })
   for section in plain.profile().sections {
-    frame = divergent.render(kernel, width, height, Options { ..options, watch: section.name })
+    frame = divergent.render(kernel, width, height, Options { step_limit, watch: section.name })
     watched = frame.watched else panic("the kernel has this section")
     sum = lone_patches.sum_of(watched.map(tally => Counts { tally }))
     check(
@@ -185,7 +185,7 @@ fn main() {
   // This one has stopped lanes, and lanes that are off the picture.
   check_counts(samples.tree(), 1001, 999, Options { step_limit: 500 })
   check_watch(samples.mandelbrot(), 1920, 1080)
-  check_watch(samples.tree(), 1001, 999, Options { step_limit: 500 })
+  check_watch(samples.tree(), 1001, 999, step_limit: 500)
   check_runaways()
   check_large_memory()
   check_deep_kernel()
