@@ -8,14 +8,14 @@ import ./lane_file {
   Color, Colors, Lane, Mask, has, Surroundings, channel, lane_count, lanes_where, row_by,
 }
 import ./lane_model { Viewpoint }
-import ./ledger { Entries, Ledger }
-import ./moves { Cost, tally_of }
-import ./outline { Outline }
+import ./ledger { Entries, Ledger, Sums }
+import ./moves { Cost, Move, Part, no_cost, part_of, tally_of, total_in, total_of }
+import ./outline { Extent, Outline, SectionNumber }
 import ./packed_pixels { PackedPixels, Packing }
 import ./picture { Picture, Side }
 import ./plan { Plan }
 import ./planner
-import ./profile { Profile, SectionReport }
+import ./profile { Profile, SectionReport, four_parts_are_enough, moves_in }
 import ./tally { BranchShare, BranchTally, Tally, idle_of, too_many_steps }
 import ./warp { Outcome, Warp }
 import ./watch { Watch }
@@ -69,6 +69,7 @@ pub type Frame {
   batches: List<PackedPixels>,  // Each has the pixels of that many patches.
   ledgers: List<Entries>,       // There's one for each batch.
   outline: Frozen<Outline>,
+  watched_section: ProofOnly<SectionNumber?>,
 }
   // Each step that was idle at a branch is blamed on just one.
   claim @branches.sum(branch => branch.tally.idle) == @total.idle_at_branches
@@ -76,6 +77,16 @@ pub type Frame {
   // The total, and each branch's counts, are the sums over all the patches.
   claim is_total_of(@total, @patches)
   claim every index, branch in @branches { is_branch_total_of(branch.tally, index, @patches) }
+
+  // The ledgers have all that the patches cost, and give the watched section what those did.
+  claim is_booked(@total, moves_in(@ledgers))
+  claim (@watched is none) == (@watched_section is none)
+  claim if @watched is some(tallies) and @watched_section is some(section) {
+    section < @outline.names.size and every part in 0..4 {
+      tallies.sum(tally => part_of(tally, part))
+        == total_in(moves_in(@ledgers), @outline.extents_of(section), part)
+    }
+  }
 
   // Each patch is in its place, and its batch has the pixels of the warp that drew it.
   claim @batch_size > 0 and @patches.size == patch_count((@width, @height), @patch_shape)
@@ -125,6 +136,11 @@ pub fn render(kernel: Kernel, width: Side, height: Side, options: Options = Opti
     row.name == kernel.branches[index].name and row.at == kernel.branches[index].at
   }
 
+  // The section that's watched is the one with that name, if there is one.
+  claim identical(result.outline, kernel.outline)
+  claim result.watched_section
+    == if options.watch is some(name) { kernel.outline.names.find(name) } else { none }
+
   // Each lane kept to the step limit, and if there was no plan, ended exactly as it would alone.
   claim have_ended(
     result.patches,
@@ -172,6 +188,9 @@ pub fn render(kernel: Kernel, width: Side, height: Side, options: Options = Opti
     invariant tallies.size == kernel.branches.size
       and idle_of(tallies).sum() == total.idle_at_branches
     invariant are_totals_of(total, tallies, patches[..bounds[number]])
+    invariant every part in 0..4 {
+      part_of(total, part) == rendered[..number].sum(each => part_of(each.total, part))
+    }
 
     add_tallies(edit tallies, batch.branches)
     total = total.plus(batch.total)
@@ -186,10 +205,15 @@ pub fn render(kernel: Kernel, width: Side, height: Side, options: Options = Opti
   })
 
   watched: List<Tally>? = if watch.is_on() { watched_in(rendered, patches.size) } else { none }
+  spec all_entries = rendered.map(batch => batch.entries)
+  prove every batch in rendered { batch.is_booked(watch) }
+  proof batches_are_booked(rendered, watch)
+
   var batches = List<PackedPixels>(), ledgers = List<Entries>()
   spec all_pixels = rendered.map(batch => batch.pixels)
   for number, batch in take rendered {
     invariant identical(batches, all_pixels[..number])
+    invariant identical(ledgers, all_entries[..number])
 
     batches.push(take batch.pixels)
     ledgers.push(take batch.entries)
@@ -207,14 +231,33 @@ pub fn render(kernel: Kernel, width: Side, height: Side, options: Options = Opti
     batches,
     ledgers,
     outline: kernel.outline,
+    watched_section: proof_only(watch.section),
   }
 }
 
 fn watched_in(batches: [Batch], count: Size) -> List<Tally> {
+  claim every part in 0..4 {
+    result.sum(tally => part_of(tally, part)) == batches.sum(batch => batch.watched_total(part))
+  }
+
   var tallies = List<Tally>()
   tallies.reserve(count)
-  for batch in batches {
-    for cost in batch.watched { tallies.push(tally_of(cost)) }
+  for number, batch in batches {
+    invariant every part in 0..4 {
+      tallies.sum(tally => part_of(tally, part))
+        == batches[..number].sum(each => each.watched_total(part))
+    }
+
+    spec earlier = tallies
+    for at, cost in batch.watched {
+      invariant every part in 0..4 {
+        tallies.sum(tally => part_of(tally, part))
+          == earlier.sum(tally => part_of(tally, part))
+            + batch.watched[..at].sum(each => each[part])
+      }
+
+      tallies.push(tally_of(cost))
+    }
   }
 
   tallies
@@ -250,6 +293,7 @@ simd fn render_batch(
   claim terminates
   claim have_ended(patches, kernel, size, options, plan.is_empty_for(kernel))
   claim result.is_balanced(kernel.branches.size)
+  claim result.is_booked(watch)
   claim are_totals_of(result.total, result.branches, patches)
   claim are_drawn(patches, first, size, options.patch_shape, result.pixels)
 
@@ -278,7 +322,11 @@ simd fn render_batch(
     invariant have_ended(patches[..number], kernel, size, options, plan.is_empty_for(kernel))
     invariant are_drawn(patches[..number], first, size, shape, batch.pixels)
     invariant batch.pixels.has_at_most(number)
-    invariant ledger.is_ready(kernel.code.size)
+    invariant ledger.is_ready(kernel.code.size) and identical(ledger.watch, watch)
+    invariant ledger.booked == sums_of(batch.total)
+    invariant if watch.is_on() {
+      ledger.watched == no_cost and identical(ledger.taken, batch.watched)
+    }
 
     spec before = batch
     proof the_next_corner(left, top, first + number, size, shape)
@@ -327,7 +375,35 @@ simd fn render_batch(
 
 // Works out where in the kernel the effort went. That goes through all of the kernel's code, so
 // keep the result if you'll need it again.
-pub fn Frame.profile(self) -> Profile { Profile.of(@ledgers, @outline) }
+pub fn Frame.profile(self) -> Profile {
+  // The instructions add up to the total, and so do the sections' own counts with the outside.
+  claim @total.is_sum_of(result.instructions.map(counts => counts.tally))
+  claim @total.is_sum_of(result.sections.map(section => section.own.tally) + [result.outside.tally])
+
+  // A watched section's patches add up to its whole counts.
+  claim if @watched is some(tallies) {
+    @watched_section is some(number)
+      and result.sections.get(number) is some(section)
+      and section.name == @outline.names[number]
+      and section.whole.tally.is_sum_of(tallies)
+  }
+
+  found = Profile.of(@ledgers, @outline)
+  proof four_parts_are_enough(@total, found.instructions.map(counts => counts.tally))
+  proof four_parts_are_enough(
+    @total,
+    found.sections.map(section => section.own.tally) + [found.outside.tally],
+  )
+  prove if @watched is some(tallies) and @watched_section is some(number) {
+    found.sections[number].whole.tally.is_sum_of(tallies)
+  } by {
+    if @watched is some(tallies) and @watched_section is some(number) {
+      four_parts_are_enough(found.sections[number].whole.tally, tallies)
+    }
+  }
+
+  found
+}
 
 // Returns the patch that a pixel is in.
 pub fn Frame.patch_at(self, column: Int, row: Int) -> read Patch {

@@ -132,6 +132,54 @@ proof fn totals_take_in_a_patch(before: Batch, after: Batch, earlier: [Patch], p
   claim are_totals_of(after.total, after.branches, earlier + [patch])
 }
 
+spec fn sums_of(tally: Tally) -> Sums {
+  Sums {
+    issued: tally.issued,
+    active: tally.active,
+    stopped: tally.idle_stopped,
+    absent: tally.idle_off_picture,
+  }
+}
+
+spec fn is_booked(total: Tally, moves: [Move]) -> Bool {
+  every part in 0..4 { part_of(total, part) == total_of(moves, part) }
+}
+
+spec fn Batch.watched_total(self, part: Part) -> Int { @watched.sum(cost => cost[part]) }
+
+// Whether its moves have all that its patches cost, and give the watched section what those did.
+spec fn Batch.is_booked(self, watch: Watch) -> Bool {
+  opaque
+
+  is_booked(@total, @entries.moves)
+    and if watch.is_on() {
+      every part in 0..4 {
+        @watched_total(part) == total_in(@entries.moves, watch.extents, part)
+      }
+    }
+}
+
+proof fn batches_are_booked(batches: [Batch], watch: Watch) {
+  require every batch in batches { batch.is_booked(watch) }
+
+  spec moves = moves_in(batches.map(batch => batch.entries))
+  claim every part in 0..4 {
+    batches.sum(batch => part_of(batch.total, part)) == total_of(moves, part)
+  }
+
+  claim if watch.is_on() {
+    every part in 0..4 {
+      batches.sum(batch => batch.watched_total(part)) == total_in(moves, watch.extents, part)
+    }
+  }
+
+  if batches.last() is some(last) {
+    spec earlier = batches[..batches.size - 1]
+    batches_are_booked(earlier, watch)
+    prove moves == moves_in(earlier.map(batch => batch.entries)) + last.entries.moves
+  }
+}
+
 proof fn the_next_corner(left: Int, top: Int, number: Int, size: (Side, Side), shape: PatchShape) {
   require 0 <= number < patch_count(size, shape), is_corner(left, top, number, size, shape)
   claim 0 <= left < size.0 and 0 <= top < size.1

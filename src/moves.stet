@@ -68,6 +68,16 @@ pub spec fn Move.total_in(self, extents: [Extent], part: Part) -> Int {
   @cost[part] * (count_before(extents, @from) - count_before(extents, @to))
 }
 
+// Returns the same for one instruction.
+pub spec fn Move.cost_at(self, at: Int, part: Part) -> Int {
+  (if @to <= at { @cost[part] } else { 0 }) - (if @from <= at { @cost[part] } else { 0 })
+}
+
+// Returns the same for those before a position.
+pub spec fn Move.cost_before(self, end: Int, part: Part) -> Int {
+  @cost[part] * (min(end, @from) - min(end, @to))
+}
+
 pub spec fn total_of(moves: [Move], part: Part) -> Int { moves.sum(move => move.total(part)) }
 
 pub spec fn total_in(moves: [Move], extents: [Extent], part: Part) -> Int {

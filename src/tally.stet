@@ -36,6 +36,14 @@ pub fn Tally.plus(self, other: Tally) -> Tally {
   }
 }
 
+internal spec fn Tally.is_sum_of(self, parts: [Tally]) -> Bool {
+  @issued == parts.sum(part => part.issued)
+    and @active == parts.sum(part => part.active)
+    and @idle_at_branches == parts.sum(part => part.idle_at_branches)
+    and @idle_stopped == parts.sum(part => part.idle_stopped)
+    and @idle_off_picture == parts.sum(part => part.idle_off_picture)
+}
+
 internal fn Tally.minus(self, part: Tally) -> Tally {
   Tally {
     issued: @issued - part.issued,
