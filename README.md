@@ -1,19 +1,20 @@
 # divergent
 
 A simulated graphics processor that runs thirty-two lanes under one program counter, and shows which
-branches and pixels of a fractal leave lanes idle.
+branches and pixels of a fractal leave lanes idle, and where the effort goes.
 
 You build a kernel by calls, and it runs once for each pixel, a patch of thirty-two pixels at a time.
 When lanes disagree at a branch, each side runs under a mask while the other lanes idle, and a stack
-rejoins them at the branch's immediate post-dominator. You get the image, and the idle steps by
-branch, by patch and by pixel.
+rejoins them at the branch's immediate post-dominator. You get the image, the idle steps by branch, by
+patch and by pixel, and the effort by instruction, by section and by patch.
 
 ## Try the demo
 
     stet build demo/main.stet -o tmp/demo
     tmp/demo mandelbrot tmp/pictures
 
-That saves image.png, idle-by-pixel.png and idle-by-patch.png, and prints a report that begins:
+That saves image.png, idle-by-pixel.png, idle-by-patch.png and effort-by-patch.png, and prints a
+report that begins:
 
     Lane steps                    count   share
     active                  209,029,944   61.9%
@@ -27,6 +28,15 @@ That saves image.png, idle-by-pixel.png and idle-by-patch.png, and prints a repo
     outside the cardioid  29    8,192     160  32,985,020        25.6%
     needs a color         48    6,944     382     108,472         0.1%
     passes left           40  718,560       0           0         0.0%
+
+    Section       own issued  share  whole issued  share   idle steps  stopped pixels
+    loop          10,086,856  95.6%    10,086,856  95.6%  128,532,060               0
+    setup            273,536   2.6%       273,536   2.6%        9,680               0
+    color            194,096   1.8%       194,096   1.8%      171,932               0
+    (no section)           0   0.0%             0   0.0%            0               0
+
+Add `--watch color`, or `setup` or `loop`, to save that section's watched-effort.png and
+watched-idle.png too. Any other name is refused.
 
 The other samples are `julia` and `tree`. Add `--patch shape-32x1` to see what rows cost in place of
 squares. Each sample is 512 pixels on a side and over 300 million lane steps, and took under a tenth
@@ -49,6 +59,7 @@ fn main() {
   (x, y, passes) = (k.number(0.0), k.number(0.0), k.number(0.0))
   (one, four, limit) = (k.number(1.0), k.number(4.0), k.number(100.0))
 
+  k.begin_section("loop")
   k.begin_loop()
   (xx, yy) = (k.multiply(x, x), k.multiply(y, y))
   k.break_if("escaped", k.less(four, k.add(xx, yy)))
@@ -57,6 +68,7 @@ fn main() {
   k.assign(x, k.add(k.subtract(xx, yy), c_x))
   k.assign(passes, k.add(passes, one))
   k.end_loop()
+  k.end_section()
 
   k.begin_if("outside", k.less(passes, limit))
   glow = k.divide(passes, k.number(50.0))
@@ -87,6 +99,7 @@ before a loop. A call that computes returns a new register.
 | `begin_if`, `begin_else`, `end_if` | Takes one side. A branch's name appears in the report |
 | `begin_loop`, `break_if`, `break_unless`, `end_loop` | Repeats until it breaks out |
 | `label`, `place`, `jump`, `branch_if`, `branch_unless`, `halt` | Goes anywhere, even into a loop |
+| `begin_section(name)`, `end_section()` | Nothing. The instructions between them are counted under that name |
 
 `finish()` returns the kernel, or fails with the first mistake, such as a loop that isn't ended.
 `kernel.rejoin_point(branch)` gives the immediate post-dominator of one of `kernel.branches`.
@@ -96,7 +109,7 @@ from the start comes to an instruction from which no path reaches the end, `fini
 `:no_way_out(at)`, where `at` is the first position in the loop that can't be left. A path may take
 either side of any branch, so a loop whose way out is never taken is accepted, and its lanes run away.
 
-`render` also takes `Options { step_limit, patch_shape, table }`. A lane that needs more than
+`render` also takes `Options { step_limit, patch_shape, table, watch }`. A lane that needs more than
 `step_limit` instructions, which is 100,000 by default, is stopped as a runaway. So is one whose
 address isn't a cell's number, and the other lanes carry on. In the image, a runaway is magenta and a
 bad address is cyan.
@@ -107,18 +120,43 @@ bad address is cyan.
 | `count_pixels(test)` | How many outcomes pass a test |
 | `branches` | For each branch, how often it was issued, how often it split the lanes, and the idle steps that it caused |
 | `patches`, `patch_at(column, row)`, `total` | Instructions issued, active steps, and idle steps by cause |
-| `image()`, `idle_by_pixel()`, `idle_by_patch()` | Pictures, with `colors` and `png()` |
+| `profile()` | The counts of each of the `instructions` and `sections`, and those `outside` every section |
+| `watched` | The watched section's counts in each of `patches`, or none |
+| `image()` | A picture, with `colors` and `png()` |
+| `idle_by_pixel()`, `idle_by_patch()`, `effort_by_patch()` | Maps of idle steps, and of instructions issued, as pictures |
+| `watched_effort()`, `watched_idle()` | The watched section's maps by patch, or none |
 | `report()` | The tables above, and the patches that idled most |
+
+## See where the effort goes
+
+`frame.profile().instructions` has a `Counts` for each position in the kernel. Its `tally` has the same
+five counts as `total`, over the times that the instruction was issued. Its `runaways` and
+`bad_addresses` are the pixels whose outcomes name that position.
+
+Sections nest in each other, but needn't line up with ifs or loops, and jumps may enter or leave them.
+Those with the same name are one section. `finish` fails if one is left open, or if `end_section` had
+none to end. The profile's `sections` are in the order in which they were first begun, as
+`kernel.section_names()` are. Each has its `own` counts, over the instructions whose innermost section
+it is, and its `whole` counts, over all that are in it.
+
+To see where in the picture one section costs most, render with `Options { watch: "loop" }`.
+`frame.watched` then has its whole counts in each patch. If the kernel has no section of that name,
+that and its two maps are none.
+
+Any map can be given the count that it shows as white, as in `effort_by_patch(white: 5000)`. That's at
+least 1, and larger counts are white too.
 
 ## What to watch for
 
-- **Two maps can't be compared by color.** Each is scaled to its own brightest place, so a change that
-  halves the idle steps everywhere leaves the map as it was. Compare the counts instead.
+- **Two maps can be compared by color only if they're given the same `white`.** Otherwise each is scaled
+  to its own brightest place, so a change that halves the steps everywhere leaves the map as it was.
+- **`profile()` goes through the whole kernel on each call,** so keep its result.
 - **Keep each register and label with the builder that made it.** One from another builder is refused
   only if this builder has none with its number. Otherwise it's silently taken for that one, and the
   picture is wrong.
 - **Nothing refuses a render that's too large for the machine.** It stops your program as out of
   memory. A frame takes about 2 to 8 bytes for each pixel, or a few more where lanes were stopped.
+  It also keeps about 12 to 24 KB for each place where lanes jump or pause all over a large picture.
   While it renders, each core needs about 256 bytes for each of the kernel's registers and cells.
 - **`finish` may take seconds, or longer, on tens of thousands of branches.** A jump table whose cases
   fall through took 7 s for 30,000 cases, and 76 s for 100,000.
@@ -132,6 +170,10 @@ size and counts its passes runs many passes at once (src/escape_loop.stet), and 
 quick as it would be otherwise. Lanes that are near the step limit run the kernel's own instructions.
 Between patches, a large memory or a long kernel is cleared only where the last patch went
 (src/trail.stet), so room that lanes don't use costs little time.
+
+To count by instruction, a batch of patches only notes where its lanes start, jump and pause
+(src/ledger.stet), and `profile()` adds that up. It makes the samples 2% to 8% slower to render, and a
+kernel that does nothing but jump about a quarter slower. A watch adds a little to that.
 
 bench/frames.stet times 24 frames of 1920 by 1080, with their reports and PNG files. That's 92 billion
 lane steps, and took 1.5 to 2.3 s and 32 MB on four shared cores with AVX-512. bench/unusual.stet times
@@ -160,6 +202,9 @@ tiny and odd inputs.
   `branches` has its own branch's name and position, and the sums of what each patch's run added to
   that branch's `issued`, `splits` and `idle`. That a run adds the right `issued` and `splits` is only
   tested.
+- **Effort.** In all five counts, the instructions add up to `total`, and so do the sections' own counts
+  with the outside. A watched section's patches add up to its whole counts. That each count goes to
+  the right instruction, section and patch is only tested.
 - **Pixels.** `pixel` gives the outcome and the steps of the lane that drew that column and row, so a
   stopped pixel is never read as a finished one. The colors that a patch hands to `image` show each
   stopped lane as stopped.
@@ -183,11 +228,12 @@ tiny and odd inputs.
   from that. A plan that failed would panic, and that none does is only tested.
 - A finished kernel is checked to name only its own positions, branches and registers.
 - The rule of thirty-two is checked on the picture's total.
+- No count of an instruction or a section is negative, and no instruction is in a watched section twice.
 - Indexes and sums are checked in the builder, the planner, the code that hands out batches and adds
-  them up, the pictures and the report. So it isn't proved that a whole render never panics, or that
-  `finish` ends.
+  them up, the profile, the pictures and the report. So it isn't proved that a whole render never
+  panics, or that `finish` ends.
 
-Asking for a pixel outside the picture does panic.
+Asking for a pixel outside the picture does panic, and so does a `white` of less than 1.
 
 ### Only tested
 
@@ -200,6 +246,13 @@ Asking for a pixel outside the picture does panic.
   stopped lanes and those off the picture, and that the true side runs first. A step-by-step replay
   finds all the counts of small pictures again. Those of larger ones, up to 1920 by 1080, are compared
   with running each patch by itself.
+- Each instruction's seven counts, against that replay, and its active steps against the paths that
+  the pixels take alone. test/plans.stet compares them too.
+- Each section's counts, and a watch's in each patch, against a list of what was open at each
+  instruction, in generated kernels whose sections begin and end anywhere. The same tests check that
+  marking and watching change no pixel and no other count.
+- That 100,000 nested sections take under 5 s (test/many_sections.stet). They took 0.2 s and 140 MB.
+  That memory, and the time that counting adds to a render, were measured by hand.
 - Which position `:no_way_out` names, against a plain version, on every kernel of up to four
   instructions and on drawn ones. test/long_kernels.stet times the check on a million branches.
 - The pictures and their PNG files are those of plain versions.

@@ -1,5 +1,5 @@
 // A simulated graphics processor that runs thirty-two lanes under one program counter, and shows
-// which branches and pixels of a picture leave lanes idle.
+// which branches and pixels of a picture leave lanes idle, and where the effort goes.
 
 pub module
 
