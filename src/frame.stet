@@ -346,8 +346,7 @@ simd fn render_batch(
     prove every lane in 0..lane_count {
       identical(around.seen_by(lane), view_of(left, top, lane, size, options))
     } by {
-      whole_numbers_are_exact(left, lane % shape.width, width)
-      whole_numbers_are_exact(top, lane / shape.width, height)
+      a_lane_sees_its_pixel(around, left, top, lane, size, options)
     }
 
     warp.run(kernel, plan, lanes, around, options.step_limit, edit batch.branches, edit ledger)

@@ -208,3 +208,25 @@ proof fn whole_numbers_are_exact(corner: Int, offset: Int, side: Side) {
   claim identical(F64(corner) + F64(offset), F64(corner + offset))
   claim (F64(corner) + F64(offset) < F64(side)) == (corner + offset < side)
 }
+
+proof fn a_lane_sees_its_pixel(
+  around: Surroundings,
+  left: Size,
+  top: Size,
+  lane: Lane,
+  size: (Side, Side),
+  options: Options,
+) {
+  spec across = options.patch_shape.width
+
+  require left < size.0, top < size.1
+  require identical(around.columns[lane], F64(left) + F64(lane % across))
+  require identical(around.rows[lane], F64(top) + F64(lane / across))
+  require identical(around.width, F64(size.0)), identical(around.height, F64(size.1))
+  require identical(around.table, options.table)
+
+  claim identical(around.seen_by(lane), view_of(left, top, lane, size, options))
+
+  whole_numbers_are_exact(left, lane % across, size.0)
+  whole_numbers_are_exact(top, lane / across, size.1)
+}
