@@ -322,6 +322,8 @@ simd fn render_batch(
     invariant have_ended(patches[..number], kernel, size, options, plan.is_empty_for(kernel))
     invariant are_drawn(patches[..number], first, size, shape, batch.pixels)
     invariant batch.pixels.has_at_most(number)
+
+    // The ledger has been given just what they cost.
     invariant ledger.is_ready(kernel.code.size) and identical(ledger.watch, watch)
     invariant ledger.booked == sums_of(batch.total)
     invariant if watch.is_on() {

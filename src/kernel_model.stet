@@ -66,6 +66,7 @@ pub proof fn no_lane_is_trapped(kernel: Kernel, view: Viewpoint, steps: Int) {
   decreases max(steps, 0)
 
   if steps <= 0 {
+    // The start itself has a path to the end.
     every_step_keeps_a_way_out(kernel, 0, 0)
   } else if new_lane(kernel, view).after_steps(kernel, view, steps - 1) is some(before)
       and before.after_step(kernel, view) is some(after) {

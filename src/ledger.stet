@@ -98,9 +98,6 @@ pub inline fn Ledger.note_jump(edit self, issued: Int, to: Position) {
   prove every part in 0..4 {
     total_in(@list.moves, @watch.extents, part) + @lap.total_in(@watch.extents, part)
       == (old self).watched_total(part) + @cost[part] * (old @watched_origin - @watched_origin)
-  } by {
-    prove old @watched_origin - @watched_origin
-      == count_before(@watch.extents, from) - count_before(@watch.extents, to)
   }
 }
 

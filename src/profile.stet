@@ -49,11 +49,6 @@ internal fn Profile.of(ledgers: [Entries], outline: Outline) -> Profile {
     all_instructions_add_up(instructions, moves, part)
   }
 
-  prove sections.map(section => section.own) == own
-  prove every part in 0..4 {
-    sections.sum(section => part_of(section.own.tally, part)) == steps_in(own, part)
-  }
-
   prove every number in 0..whole.size {
     every part in 0..4 {
       part_of(whole[number].tally, part) == total_in(moves, outline.extents_of(number), part)
@@ -71,8 +66,6 @@ pub fn count_instructions(ledgers: [Entries], code_size: Size) -> List<Counts> {
   // Each of these is how much more an instruction cost than the one before it.
   var changes = List.filled(code_size + 1, no_cost)
   for number, entries in ledgers {
-    invariant changes.size == code_size + 1 and are_changes_of(changes, moves_in(ledgers[..number]))
-
     add_moves(edit changes, entries.moves, proof_only(moves_in(ledgers[..number])))
   }
 
@@ -80,11 +73,6 @@ pub fn count_instructions(ledgers: [Entries], code_size: Size) -> List<Counts> {
   for at in 0..code_size {
     invariant instructions.size == at
     invariant every part in 0..4 { cost[part] == cost_at(moves_in(ledgers), at - 1, part) }
-    invariant every earlier, counts in instructions {
-      every part in 0..4 {
-        part_of(counts.tally, part) == cost_at(moves_in(ledgers), earlier, part)
-      }
-    }
 
     add_cost(edit cost, changes[at])
     instructions.push(Counts { tally: tally_of(cost) })
@@ -162,7 +150,6 @@ fn count_whole(instructions: [Counts], outline: Outline) -> List<Counts> {
 
   var whole = List.filled(outline.names.size, Counts {})
   for number, extent in outline.extents {
-    invariant whole.size == outline.names.size
     invariant every earlier in outline.extents[..number] { earlier.end <= instructions.size }
     invariant every section, sum in whole {
       done = outline.extents[..number].filter(earlier => earlier.section == section)

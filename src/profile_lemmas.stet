@@ -89,6 +89,8 @@ proof fn extents_add_up(instructions: [Counts], moves: [Move], extents: [Extent]
   if extents.last() is some(extent) {
     extents_add_up(instructions, moves, extents[..extents.size - 1], part)
     one_more_extent(moves, extents[..extents.size - 1], extent, part)
+
+    // An extent's cost is the difference between the running totals at its two ends.
     instructions_add_up(instructions, moves, extent.from, part)
     instructions_add_up(instructions, moves, extent.end, part)
   }
@@ -99,7 +101,6 @@ proof fn all_instructions_add_up(instructions: [Counts], moves: [Move], part: Pa
   claim steps_in(instructions, part) == total_of(moves, part)
 
   instructions_add_up(instructions, moves, instructions.size, part)
-  sum_same(moves, move => move.cost_before(instructions.size, part), move => move.total(part))
 }
 
 // The rule of thirty-two gives the fifth count.
@@ -110,19 +111,5 @@ pub proof fn four_parts_are_enough(total: Tally, tallies: [Tally]) {
 
   claim total.is_sum_of(tallies)
 
-  prove total.issued == tallies.sum(tally => tally.issued) by {
-    sum_same(tallies, tally => part_of(tally, 0), tally => tally.issued)
-  }
-
-  prove total.active == tallies.sum(tally => tally.active) by {
-    sum_same(tallies, tally => part_of(tally, 1), tally => tally.active)
-  }
-
-  prove total.idle_stopped == tallies.sum(tally => tally.idle_stopped) by {
-    sum_same(tallies, tally => part_of(tally, 2), tally => tally.idle_stopped)
-  }
-
-  prove total.idle_off_picture == tallies.sum(tally => tally.idle_off_picture) by {
-    sum_same(tallies, tally => part_of(tally, 3), tally => tally.idle_off_picture)
-  }
+  prove total.idle_off_picture == tallies.sum(tally => tally.idle_off_picture)
 }

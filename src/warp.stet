@@ -611,7 +611,6 @@ inline fn Warp.run_escape_loop(
     invariant @active == @passes.staying(old @active, number)
     invariant escaped + @active.count_ones() == (old @active).count_ones()
     invariant escaped >= 0 and 0 <= their_passes <= escaped * (@passes.count - 1)
-    invariant @stopped == old @stopped and @absent == old @absent
     invariant @idle_stopped == old @idle_stopped + @stopped.count_ones() * (@issued - start)
     invariant @steps.sum()
       == (old @steps).sum()

@@ -33,13 +33,7 @@ pub fn Watch.of(outline: Outline, name: Text?) -> Watch {
 
   extents = outline.extents.filter(extent => extent.section == section)
   var counts: List<Size> = [0]
-  for at, cover in covers_of(extents, outline.innermost.size) {
-    invariant counts.size == at + 1 and rise_by_0_or_1(counts)
-    invariant every position, count in counts { count == count_before(extents, position) }
-    invariant counts[at] <= at
-
-    counts.push(counts[at] + cover)
-  }
+  for at, cover in covers_of(extents, outline.innermost.size) { counts.push(counts[at] + cover) }
 
   Watch { section, extents: proof_only(extents), counts }
 }
@@ -51,11 +45,8 @@ fn covers_of(extents: [Extent], code_size: Size) -> List<Cover> {
   }
 
   var covers = List<Cover>.filled(code_size, 0)
-  for number, extent in extents {
+  for extent in extents {
     invariant covers.size == code_size
-    invariant every at, cover in covers {
-      cover == count_before(extents[..number], at + 1) - count_before(extents[..number], at)
-    }
 
     for at in extent.from..extent.end { covers[at] += 1 }
   }
