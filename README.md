@@ -172,8 +172,8 @@ Between patches, a large memory or a long kernel is cleared only where the last 
 (src/trail.stet), so room that lanes don't use costs little time.
 
 To count by instruction, a batch of patches only notes where its lanes start, jump and pause
-(src/ledger.stet), and `profile()` adds that up. It makes the samples 2% to 8% slower to render, and a
-kernel that does nothing but jump about a quarter slower. A watch adds a little to that.
+(src/ledger.stet), and `profile()` adds that up. It makes the samples 3% to 10% slower to render, and a
+kernel that does nothing but jump nearly a quarter slower. A watch adds a little to that.
 
 bench/frames.stet times 24 frames of 1920 by 1080, with their reports and PNG files. That's 92 billion
 lane steps, and took 1.5 to 2.3 s and 32 MB on four shared cores with AVX-512. bench/unusual.stet times

@@ -1,5 +1,4 @@
 // Adds up the cost of each way that lanes went from one position to another.
-import hint
 import ./kernel { Position }
 import ./lane_file { lane_count }
 import ./outline { Extent, count_before }
@@ -141,7 +140,6 @@ pub inline fn MoveList.add(edit self, key: Int, from: Int, to: Position, cost: C
   if edit @moves.get(number) is some(move) and move.from == from and move.to == to {
     add_at_once(edit move.cost, cost)
   } else {
-    hint.cold_path()
     @list(key, Move { from, to, cost })
   }
 }
