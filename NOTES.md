@@ -6,7 +6,7 @@ None.
 ## Rules that must always hold
 1. Each pixel comes out exactly as it would if its lane had run alone, however branches and loops
    are nested, and even if a lane beside it runs away or faults.
-2. A masked lane never changes a register or memory.
+2. A masked lane never changes a register or memory, and never uses up a random number.
 3. Active and idle lane steps total thirty-two for each instruction issued.
 4. Lanes that part at a branch rejoin at its immediate post-dominator, no sooner and no later.
 5. Each idle step is blamed once, on the branch that caused it and on the patch where it happened.
@@ -24,6 +24,10 @@ None.
 13. Marking or watching sections changes no pixel, and no count by pixel, patch or branch.
 14. Many sections, deep nesting and code that no lane runs stay cheap in time and memory. Counting by
     instruction may add a quarter to a render's time, and with a watch it may double it.
+15. A random number is at least 0 and less than 1.
+16. The same kernel, size and options always give the same frame.
+17. A kernel that has no `random` gives the same frame whatever the seed, and isn't slowed by random
+    numbers.
 
 ## Other rules
 - Each lane has its own memory, and lanes share only the table that they read.
@@ -45,6 +49,10 @@ None.
 - An address with a fraction is a bad address, and isn't rounded. Memory starts at 0 for each pixel.
 - Arithmetic never stops a lane: it follows IEEE 754. A NaN is true as a condition, and `:min` and
   `:max` ignore it.
+- A random number depends only on the seed, the pixel's column and row, and how many that pixel has
+  drawn. A draw counts even if nothing reads it.
+- Random numbers are spread evenly over 2^52 values, with no pattern between pixels, draws or seeds.
+- A seed is any `Int`, and all 64 of its bits count.
 - `paint` clamps its levels, and takes a NaN as 0. The last paint wins, and an unpainted pixel is black.
 - A register or a label from another builder is refused only if this builder has none with its number.
   The package needs no permissions.
