@@ -60,7 +60,7 @@ test "a picture's pixels and counts are those of lanes that run alone" (seed: u3
   program = tangled_kernel(edit rng)
   (width, height, step_limit) = (1 + rng.below(18), 1 + rng.below(9), rng.below(150))
   shape = PatchShape.all[rng.below(PatchShape.all.size)]
-  drawn = render(program, width, height, Options { step_limit, patch_shape: shape, table })
+  drawn = render(program, width, height, Options { step_limit, patch_shape: shape, table, seed })
 
   var seen = Set<(Int, Int)>(), tallies = List<Tally>(), by_branch = List<List<BranchTally>>()
   var by_instruction = List<List<Counts>>(), times_run = List.filled(program.code.size, 0)
@@ -73,7 +73,7 @@ test "a picture's pixels and counts are those of lanes that run alone" (seed: u3
           continue
         }
 
-        run = lone_lane.run(program, World { column, row, width, height, table }, step_limit)
+        run = lone_lane.run(program, World { column, row, width, height, table, seed }, step_limit)
         (active, idle) = (run.path.size, patch.tally.issued - run.path.size)
         expect drawn.pixel(column, row) == Pixel { outcome: run.outcome, active, idle }
         expect not seen.has((column, row))

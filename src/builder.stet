@@ -80,6 +80,9 @@ pub fn Builder.number(edit self, value: F64) -> Register { @emit_to_new(to => :s
 
 pub fn Builder.input(edit self, input: Input) -> Register { @emit_to_new(to => :input(to, input)) }
 
+// Draws a fresh number each time that it's run, which is at least 0 and less than 1.
+pub fn Builder.random(edit self) -> Register { @emit_to_new(to => :random(to)) }
+
 pub fn Builder.unary(edit self, op: Unary, a: Register) -> Register {
   @emit_to_new(to => :unary(to, op, a))
 }

@@ -35,6 +35,7 @@ pub data Options {
   patch_shape: PatchShape = :shape_8x4,
   table: List<F64> = [],  // What `look_up` reads.
   watch: Text? = none,    // The name of a section to count in each patch.
+  seed: Int = 0,          // Chooses the numbers that `random` draws.
 }
 
 // The pixels that one warp drew. A patch at the right or bottom edge may reach past the picture.
@@ -313,6 +314,7 @@ simd fn render_batch(
     width: F64(width),
     height: F64(height),
     table: options.table,
+    seed: options.seed,
   }
 
   var warp = Warp.new(kernel, plan, around), ledger = Ledger.new(kernel.code.size, watch)

@@ -61,6 +61,7 @@ spec fn view_of(
     width: F64(size.0),
     height: F64(size.1),
     table: options.table,
+    seed: options.seed,
   }
 }
 
@@ -223,7 +224,7 @@ proof fn a_lane_sees_its_pixel(
   require identical(around.columns[lane], F64(left) + F64(lane % across))
   require identical(around.rows[lane], F64(top) + F64(lane / across))
   require identical(around.width, F64(size.0)), identical(around.height, F64(size.1))
-  require identical(around.table, options.table)
+  require identical(around.table, options.table), around.seed == options.seed
 
   claim identical(around.seen_by(lane), view_of(left, top, lane, size, options))
 

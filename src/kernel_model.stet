@@ -39,6 +39,7 @@ pub spec fn new_lane(kernel: Kernel, view: Viewpoint) -> LoneLane {
     registers: range_list(0, kernel.register_count).map(_ => 0.0) + [view.column, view.row],
     memory: range_list(0, kernel.memory_size).map(_ => 0.0),
     color: Color {},
+    stream: view.first_stream(),
   }
 
   LoneLane { at: 0, state }

@@ -8,6 +8,7 @@ import ./lane_model {
   new_lane, unary_value,
 }
 import ./ledger { Ledger }
+import ./noise { Stream }
 import ./operations { Binary, Input, Operation, Unary }
 import ./plan {
   Access, Counter, EscapeLoop, Exit, Op, OpNumber, Plan, Slot, Square, the_next_ops_stay_before,
@@ -80,7 +81,7 @@ pub inline fn Colors.are_all_the_same(self) -> Bool {
 }
 
 // What the lanes can read and can't change.
-pub data Surroundings { columns: Row, rows: Row, width: F64, height: F64, table: [F64] }
+pub data Surroundings { columns: Row, rows: Row, width: F64, height: F64, table: [F64], seed: Int }
 
 pub spec fn Surroundings.seen_by(self, lane: Lane) -> Viewpoint {
   Viewpoint {
@@ -89,6 +90,7 @@ pub spec fn Surroundings.seen_by(self, lane: Lane) -> Viewpoint {
     width: @width,
     height: @height,
     table: @table,
+    seed: @seed,
   }
 }
 
@@ -96,6 +98,7 @@ pub type LaneFile {
   pub readonly registers: List<Row>,
   pub readonly memory: List<Row>,
   pub readonly colors: Colors,
+  streams: [Stream; lane_count] = [0; lane_count],
   stored_cells: Trail,
   entered_traces: Trail,
 }
@@ -115,16 +118,18 @@ pub spec fn LaneFile.state_of(self, lane: Lane) -> LaneState {
     registers: @registers.map(row => row[lane]),
     memory: @memory.map(row => row[lane]),
     color: @colors.of(lane),
+    stream: @streams[lane],
   }
 }
 
-// Whether every lane outside the mask has the registers, the memory and the color that it had
-// before.
+// Whether every lane outside the mask has the registers, the memory, the color and the random
+// numbers to come that it had before.
 pub spec fn LaneFile.differs_only_in(self, mask: Mask, before: LaneFile) -> Bool {
   rows_differ_only_in(mask, @registers, before.registers)
     and rows_differ_only_in(mask, @memory, before.memory)
     and every lane in 0..lane_count {
-      has(mask, lane) or @colors.of(lane) == before.colors.of(lane)
+      has(mask, lane)
+        or (@colors.of(lane) == before.colors.of(lane) and @streams[lane] == before.streams[lane])
     }
 }
 
@@ -167,6 +172,13 @@ pub inline fn LaneFile.start(edit self, plan: Plan, around: Surroundings) {
   clear_registers(edit @registers, edit @entered_traces, plan)
   clear_memory(edit @memory, edit @stored_cells)
   @colors = Colors.all(Color {})
+  if plan.may_draw { start_streams(edit @streams, around) }
+}
+
+inline fn start_streams(edit streams: [Stream; lane_count], around: Surroundings) {
+  for lane in 0..lane_count {
+    streams[lane] = noise.first_stream(around.seed, around.columns[lane], around.rows[lane])
+  }
 }
 
 // A patch may run only a little of a long kernel, so this goes by the traces that it entered.
@@ -239,6 +251,7 @@ pub inline fn LaneFile.execute(
   match operation {
     :set(to, value) => @write(to.number, [value; lane_count], active)
     :input(to, input) => @write(to.number, around.row(input), active)
+    :random(to) => @draw(to.number, active)
     :unary(to, op, a) => @write(to.number, unary_row(op, @registers[a.number]), active)
     :binary(to, op, a, b) => {
       @write(to.number, binary_row(op, @registers[a.number], @registers[b.number]), active)
@@ -282,6 +295,19 @@ inline fn blend(edit row: Row, values: Row, active: Mask) {
   for lane in 0..lane_count {
     row[lane] = if has(active, lane) { values[lane] } else { row[lane] }
   }
+}
+
+// Gives each active lane its next random number.
+inline fn LaneFile.draw(edit self, to: Size, active: Mask) {
+  for lane in 0..lane_count {
+    @streams[lane] = if has(active, lane) {
+      noise.next_stream(@streams[lane])
+    } else {
+      @streams[lane]
+    }
+  }
+
+  @write(to, row_by(lane => noise.number_at(@streams[lane])), active)
 }
 
 inline fn LaneFile.paint(edit self, red: Size, green: Size, blue: Size, active: Mask) {

@@ -1,3 +1,4 @@
+import arrays
 import random
 import ./operations { Register }
 import ../tests/lone_lane { LoneLane, World }
@@ -31,6 +32,7 @@ fn every_operation(edit rng: random.Rng) -> List<Operation> {
   [a, b, c, d] = List.filled_by(4, _ => Register.numbered(rng.below(3))) else panic("there are 4")
   others: List<Operation> = [
     :set(a, 2.5),
+    :random(a),
     :select(a, b, c, d),
     :load(a, b),
     :store(a, b),
@@ -60,25 +62,27 @@ fn exact_contents(lane: LoneLane) -> (List<u64>, Color) {
 test "an active lane does what it would alone, and a masked one does nothing" (seed: u32) {
   var rng = random.new(seed)
   active = [0, u32.max_value(), u32.wrap(rng.next()), u32.wrap(rng.next())][rng.below(4)]
+  columns = row_by(lane => F64(lane))
   before = LaneFile {
     registers: odd_rows(edit rng, 3),
     memory: odd_rows(edit rng, 3),
     colors: Colors.all(Color { red: 1, green: 2, blue: 3 }),
+    streams: arrays.map(columns, column => noise.first_stream(seed, column, 5.0)),
     stored_cells: Trail.for_rows(3),
     entered_traces: Trail.for_rows(3),
   }
 
-  columns = row_by(lane => F64(lane))
-  around = Surroundings { columns, rows: [5.0; lane_count], width: 40.0, height: 6.0, table }
+  around = Surroundings { columns, rows: [5.0; lane_count], width: 40.0, height: 6.0, table, seed }
   for operation in every_operation(edit rng) {
     var after = copy before
     faulted = after.execute(operation, active, around)
     for lane in 0..lane_count {
       var alone = before.lane(lane)
-      world = World { column: lane, row: 5, width: 40, height: 6, table }
+      world = World { column: lane, row: 5, width: 40, height: 6, table, seed }
       is_active = (active >> lane) % 2 == 1
       faults = is_active and not alone.apply(operation, world)
       expect exact_contents(after.lane(lane)) == exact_contents(alone)
+      expect (after.streams[lane] != before.streams[lane]) == (alone.draws > 0)
       expect ((faulted >> lane) % 2 == 1) == faults
     }
   }

@@ -1,7 +1,7 @@
 // What an operation does in one lane that runs alone, with no mask. The claims about thirty-two
 // lanes are stated in these terms. None of this is compiled, and it calls none of the processor's
 // code.
-part kernel_model, op_model
+part kernel_model, noise_model, op_model
 
 import ./kernel { Kernel, every_step_keeps_a_way_out }
 import ./lane_file { Color }
@@ -9,16 +9,17 @@ import ./operations { Binary, Input, Operation, Unary }
 import ./plan { Action, Op, Plan, Square }
 import ./post_dominators { nowhere }
 
-pub spec data LaneState { registers: [F64], memory: [F64], color: Color }
+pub spec data LaneState { registers: [F64], memory: [F64], color: Color, stream: u64 }
 
 // What one lane can read and can't change.
-pub spec data Viewpoint { column: F64, row: F64, width: F64, height: F64, table: [F64] }
+pub spec data Viewpoint { column: F64, row: F64, width: F64, height: F64, table: [F64], seed: Int }
 
 // Returns the lane's state after the operation. A bad address leaves it as it was.
 pub spec fn LaneState.after(self, operation: Operation, view: Viewpoint) -> LaneState {
   match operation {
     :set(to, value) => @with_register(to.number, value)
     :input(to, input) => @with_register(to.number, view.value_of(input))
+    :random(to) => @drawn(to.number)
     :unary(to, op, a) => @with_register(to.number, unary_value(op, @register(a.number)))
     :binary(to, op, a, b) => {
       @with_register(to.number, binary_value(op, @register(a.number), @register(b.number)))

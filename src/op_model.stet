@@ -83,10 +83,11 @@ spec fn PlannedLane.accessed(
   }
 }
 
-// Returns the lane's state after an op that only computes or paints. Other ops leave it as it was.
+// Returns the lane's state after an op that computes, draws or paints. Others leave it as it was.
 pub spec fn LaneState.after_calculation(self, op: Op) -> LaneState {
   (a, b, c, d) = (@register(op.a), @register(op.b), @register(op.c), @register(op.d))
   match op.action {
+    :random => @drawn(op.to)
     :paint => @painted(op.a, op.b, op.c)
     :square(square) => {
       @with_register(op.a, a * a - b * b + c).with_register(op.b, imaginary_part(square, a, b, d))

@@ -18,6 +18,7 @@ pub type Binary = add | subtract | multiply | divide | min | max | less | at_mos
 pub type Operation =
   | set(to: Register, value: F64)
   | input(to: Register, input: Input)
+  | random(to: Register)  // Draws a fresh number, which is at least 0 and less than 1.
   | unary(to: Register, op: Unary, a: Register)
   | binary(to: Register, op: Binary, a: Register, b: Register)
   | select(to: Register, condition: Register, if_true: Register, if_false: Register)
@@ -29,7 +30,7 @@ pub type Operation =
 // Lists every register that the operation reads or writes.
 pub fn Operation.registers(self) -> List<Register> {
   match self {
-    :set(a, _) | :input(a, _) => [a]
+    :set(a, _) | :input(a, _) | :random(a) => [a]
     :unary(a, _, b) | :load(a, b) | :store(a, b) | :look_up(a, b) => [a, b]
     :binary(a, _, b, c) | :paint(a, b, c) => [a, b, c]
     :select(a, b, c, d) => [a, b, c, d]
@@ -38,7 +39,7 @@ pub fn Operation.registers(self) -> List<Register> {
 
 internal fn Operation.is_within(self, register_count: Size) -> Bool {
   register_count > match self {
-    :set(a, _) | :input(a, _) => a.number
+    :set(a, _) | :input(a, _) | :random(a) => a.number
     :unary(a, _, b) | :load(a, b) | :store(a, b) | :look_up(a, b) => max(a.number, b.number)
     :binary(a, _, b, c) | :paint(a, b, c) => max(a.number, max(b.number, c.number))
     :select(a, b, c, d) => max(max(a.number, b.number), max(c.number, d.number))
@@ -47,7 +48,7 @@ internal fn Operation.is_within(self, register_count: Size) -> Bool {
 
 internal fn Operation.written(self) -> Register? {
   match self {
-    :set(to, _) | :input(to, _) | :load(to, _) | :look_up(to, _) => to
+    :set(to, _) | :input(to, _) | :random(to) | :load(to, _) | :look_up(to, _) => to
     :unary(to, _, _) | :binary(to, _, _, _) | :select(to, _, _, _) => to
     :store(_, _) | :paint(_, _, _) => none
   }
@@ -55,7 +56,7 @@ internal fn Operation.written(self) -> Register? {
 
 internal fn Operation.each_read(self, visit: fn(Register)) {
   match self {
-    :set(_, _) | :input(_, _) => {}
+    :set(_, _) | :input(_, _) | :random(_) => {}
     :unary(_, _, a) | :load(_, a) | :look_up(_, a) => visit(a)
     :binary(_, _, a, b) | :store(a, b) => for register in [a, b] { visit(register) }
     :select(_, a, b, c) | :paint(a, b, c) => for register in [a, b, c] { visit(register) }

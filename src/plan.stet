@@ -54,6 +54,7 @@ pub type Action =
   | distance          // |a - b|
   | norm              // a * a + b * b
   | square(Square)    // Replaces a + b i with its square, plus c + d i.
+  | random
   | paint
   | aim  // Groups the lanes by the addresses in a, for the loads and stores that follow.
   | load(Access)
@@ -163,6 +164,7 @@ pub data Plan {
   cleared_after: List<List<Slot>>,  // At each head, those that its trace writes.
   columns: Slot,  // This row and the next are given each lane's column and row.
   rows: Slot,
+  may_draw: Bool,  // If no lane can draw a random number, a patch needn't start their streams.
 }
   where (every op in ops { op.is_within(row_count) })
     and (every escape in escape_loops { escape.is_within(row_count) })
@@ -175,10 +177,12 @@ pub data Plan {
     and rows < row_count
     and ops.size <= u32.max_value()
 
-// Whether the plan leaves every instruction to the warp, and starts every register at 0.
+// Whether the plan leaves every instruction to the warp, starts every register at 0, and starts
+// the lanes' streams.
 pub spec fn Plan.is_empty_for(self, kernel: Kernel) -> Bool {
   count = kernel.register_count
   @ops.is_empty()
+    and @may_draw
     and @row_count == count + 2
     and @columns == count
     and @rows == count + 1

@@ -334,6 +334,7 @@ inline fn LaneFile.calculate(edit self, op: Op, active: Mask) {
     :distance => @compute(op, active, (a, b, _, _) => (a - b).abs())
     :norm => @compute(op, active, (a, b, _, _) => a * a + b * b)
     :square(square) => @square(op, square, active)
+    :random => @draw(op.to, active)
     :paint => @paint(op.a, op.b, op.c, active)
     else => {}
   }

@@ -99,6 +99,7 @@ pub fn empty_plan(kernel: Kernel) -> Plan {
     cleared_after: [],
     columns: Slot(count),
     rows: Slot(count + 1),
+    may_draw: true,
   }
 }
 
@@ -149,6 +150,7 @@ fn draft_plan(kernel: Kernel) -> Plan {
     entries,
     cleared,
     cleared_after,
+    may_draw: kernel.code.any(instruction => instruction is :compute(:random(_))),
   }
 }
 
@@ -236,14 +238,15 @@ fn Planner.plan_operation(edit self, operation: Operation, at: Position) {
     :input(to, :row) => @contents[to.number] = @given(@rows())
     :input(to, input) => @fix(to, slot => :input(slot, input))
     :set(to, number) => @fix(to, slot => :set(slot, number), number)
+    :random(to) => @fetch(to, :random, [])
     :unary(to, :same, a) => @contents[to.number] = @read(a)
     :unary(to, op, a) => @define(to, :unary(op, @read(a)))
     :binary(to, op, a, b) => @plan_binary(to, op, @read(a), @read(b))
     :select(to, condition, a, b) => @define(to, :select(@read(condition), @read(a), @read(b)))
-    :look_up(to, address) => @fetch(to, :look_up(@access(at, 0)), @read(address))
+    :look_up(to, address) => @fetch(to, :look_up(@access(at, 0)), [@read(address)])
     :load(to, address) => {
       cell = @aim_at(@read(address))
-      @fetch(to, :load(@access(at, cell.offset)), cell.address)
+      @fetch(to, :load(@access(at, cell.offset)), [cell.address])
     }
     :store(address, from) => {
       cell = @aim_at(@read(address))
@@ -287,9 +290,11 @@ fn Planner.access(edit self, at: Position, offset: i32) -> Access {
   Access { steps: @count_steps(at + 1), at, offset }
 }
 
-fn Planner.fetch(edit self, to: Register, action: Action, address: ValueNumber) {
+// Adds an op that has to run just here, even if nothing reads its result, since it may stop a lane
+// or use up a random number.
+fn Planner.fetch(edit self, to: Register, action: Action, operands: [ValueNumber]) {
   home = @home_for(to)
-  op = @op_on(action, home, [address])
+  op = @op_on(action, home, operands)
   @trace_ops.push(op)
   @contents[to.number] = @given(home)
 }

@@ -63,6 +63,7 @@ fn sort_loop_ops(ops: [Op]) -> LoopOps? {
         replace(edit sorted.test, op)
       :square(_) => replace(edit sorted.square, op)
       :and_less | :and_norm_less | :paint | :aim | :load(_) | :store(_) | :look_up(_) => return none
+      :random => return none  // A pass that skipped its draw would change all the later ones.
       else => {
         sorted.others.push(op)
         none

@@ -268,7 +268,7 @@ fn Job.replay(self, left: Int, top: Int) -> List<Counts> {
   runs = List<lone_lane.Run?>.filled_by(32, lane => {
     (column, row) = (left + lane % across, top + lane / across)
     if column >= @width or row >= @height { return none }
-    world = World { column, row, width: @width, height: @height, table }
+    world = World { column, row, width: @width, height: @height, table, seed: 0 }
     lone_lane.run(@kernel, world, @options.step_limit)
   })
 

@@ -11,6 +11,8 @@ import ../tests/lockstep
 import ../tests/lone_lane { World }
 import ../tests/tangled_kernels { table, tangled_kernel }
 
+const render_seed = -7
+
 fn run_row(kernel: Kernel, lanes: Mask = all_lanes, step_limit: Size = 1000) -> Warp {
   run_and_count(kernel, lanes, step_limit).0
 }
@@ -31,7 +33,15 @@ fn run_plan(
 ) -> (Warp, List<BranchTally>, List<Counts>) {
   var columns = [0.0; lane_count]
   for lane in 0..lane_count { columns[lane] = F64(lane) }
-  around = Surroundings { columns, rows: [1.0; lane_count], width: 32.0, height: 3.0, table }
+  around = Surroundings {
+    columns,
+    rows: [1.0; lane_count],
+    width: 32.0,
+    height: 3.0,
+    table,
+    seed: render_seed,
+  }
+
   var branches = List.filled(kernel.branches.size, BranchTally {})
   var warp = Warp.new(kernel, plan, around), ledger = Ledger.new(kernel.code.size, no_watch)
   warp.run(kernel, plan, lanes, around, step_limit, edit branches, edit ledger)
@@ -39,7 +49,11 @@ fn run_plan(
 }
 
 fn alone(kernel: Kernel, lane: Lane, step_limit: Size) -> lone_lane.Run {
-  lone_lane.run(kernel, World { column: lane, row: 1, width: 32, height: 3, table }, step_limit)
+  lone_lane.run(
+    kernel,
+    World { column: lane, row: 1, width: 32, height: 3, table, seed: render_seed },
+    step_limit,
+  )
 }
 
 // Lane n goes around n times, so it runs 4 + 3 * n instructions.
@@ -255,6 +269,7 @@ test "a warp keeps nothing from the patch before" (seed: u32) {
     width: 32.0,
     height: 3.0,
     table,
+    seed: render_seed,
   }
 
   warp.run(kernel, plan, all_lanes, around, 200, edit branches, edit ledger)
@@ -293,6 +308,7 @@ test "a warp keeps nothing from the patch before, if that used little of a large
     width: 32.0,
     height: 3.0,
     table,
+    seed: render_seed,
   }
 
   for _ in 0..3 {

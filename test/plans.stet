@@ -52,6 +52,7 @@ fn findings(kernel: Kernel, plan: Plan, seed: u32) -> List<Findings> {
     width: 32.0,
     height: 3.0,
     table,
+    seed,
   }
 
   var warp = Warp.new(kernel, plan, around)

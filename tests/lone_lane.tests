@@ -5,9 +5,14 @@ import ../src/lane_file { Color }
 import ../src/operations { Binary, Operation, Unary }
 import ../src/warp { Outcome }
 
-pub data World { column: Int, row: Int, width: Int, height: Int, table: List<F64> }
+pub data World { column: Int, row: Int, width: Int, height: Int, table: List<F64>, seed: Int }
 
-pub data LoneLane { registers: List<F64>, memory: List<F64>, color: Color = Color {} }
+pub data LoneLane {
+  registers: List<F64>,
+  memory: List<F64>,
+  color: Color = Color {},
+  draws: u64 = 0,
+}
 
 pub data Run {
   outcome: Outcome,
@@ -55,6 +60,10 @@ pub fn LoneLane.apply(edit self, operation: Operation, world: World) -> Bool {
     :input(to, :row) => @registers[to.number] = F64(world.row)
     :input(to, :width) => @registers[to.number] = F64(world.width)
     :input(to, :height) => @registers[to.number] = F64(world.height)
+    :random(to) => {
+      @draws += 1
+      @registers[to.number] = random_number(world, @draws)
+    }
     :unary(to, op, a) => @registers[to.number] = unary(op, @registers[a.number])
     :binary(to, op, a, b) => {
       @registers[to.number] = binary(op, @registers[a.number], @registers[b.number])
@@ -83,6 +92,25 @@ pub fn LoneLane.apply(edit self, operation: Operation, world: World) -> Bool {
   }
 
   true
+}
+
+// Works out a pixel's nth number afresh, with no stream to keep.
+fn random_number(world: World, nth: u64) -> F64 {
+  var word: u64 = 0
+  parts = [
+    u64.wrap(world.seed),
+    F64(world.row).bits(),
+    F64(world.column).bits(),
+    nth *% 0x9e37_79b9_7f4a_7c15,
+  ]
+  for part in parts {
+    word = word +% part
+    word = (word ^ (word >> 30)) *% 0xbf58_476d_1ce4_e5b9
+    word = (word ^ (word >> 27)) *% 0x94d0_49bb_1331_11eb
+    word ^= word >> 31
+  }
+
+  F64(word / 4096) / F64(1 << 52)
 }
 
 fn find_cell(cells: [F64], address: F64) -> Int? {

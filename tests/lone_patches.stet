@@ -28,6 +28,7 @@ pub fn count(kernel: Kernel, width: Int, height: Int, options: Options) -> Count
         width: F64(width),
         height: F64(height),
         table: options.table,
+        seed: options.seed,
       }
 
       var warp = Warp.new(kernel, plan, around)
