@@ -398,6 +398,20 @@ test "an odd escape-time loop is run as the kernel says" {
   expect_same_as_alone(k.finish(), 600)
 }
 
+test "an escape-time loop draws on every pass, even if nothing reads the numbers" {
+  var k = Builder.new(memory_size: 1)
+  (x, y, c, four) = (k.register(), k.register(), k.random(), k.number(4.0))
+  k.begin_loop()
+  (xx, yy) = (k.multiply(x, x), k.multiply(y, y))
+  k.break_if("escaped", k.less(four, k.add(xx, yy)))
+  _ = k.random()
+  k.assign(y, k.add(k.multiply(k.add(x, x), y), c))
+  k.assign(x, k.add(k.subtract(xx, yy), c))
+  k.end_loop()
+  k.store(k.register(), k.random())
+  expect_same_as_alone(k.finish(), 600)
+}
+
 test "an address that's moved by 0 keeps its sign" {
   var k = Builder.new(memory_size: 1)
   address = k.multiply(k.input(:column), k.number(-0.0))

@@ -144,12 +144,13 @@ fn Editor.add_unused_totals(edit self) {
 
 fn Editor.new_operation(edit self) -> Operation {
   to = @operand()
-  match @rng.below(8) {
+  match @rng.below(9) {
     0 => :paint(@operand(), @operand(), to)
     1 => :store(@k.register(), to)
     2..=3 => :unary(to, [Unary.same, :same, :abs, :negate][@rng.below(4)], @operand())
     4 => :binary(to, @binary(), @operand(), @operand())
     5 => :select(to, @operand(), to, @k.register())
+    6 => :random(if @rng.chance(0.5) { to } else { @k.register() })
     else => :binary(to, @binary(), to, @operand())
   }
 }

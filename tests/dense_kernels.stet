@@ -67,7 +67,7 @@ fn Maker.write(edit self) {
 
 fn Maker.statement(edit self) {
   (a, b, c) = (@variable(), @variable(), @variable())
-  match @rng.below(12) {
+  match @rng.below(13) {
     0..=2 => @k.assign(a, @formula(3))
     3 => @k.emit(:binary(a, @arithmetic(), @formula(2), @operand()))
     4 => {
@@ -83,6 +83,7 @@ fn Maker.statement(edit self) {
       if @rng.chance(0.5) { @k.emit(:load(a, @pointer)) } else { @results.push(@k.load(@pointer)) }
     }
     9 => @k.paint(@formula(1), a, @k.look_up(@k.unary(:floor, @k.unary(:abs, b))))
+    10 => if @rng.chance(0.5) { @k.emit(:random(a)) } else { @results.push(@k.random()) }
     else => @square(a, b)
   }
 }

@@ -31,17 +31,18 @@ fn write(edit rng: random.Rng, jumps: Jumps) -> Builder {
   for label in labels {
     k.place(label)
     (a, b, c) = (pool[rng.below(3)], pool[rng.below(3)], pool[rng.below(3)])
-    drawn = draw(edit k, state, rng.float())
+    drawn = if rng.chance(0.2) { k.random() } else { draw(edit k, state, rng.float()) }
 
     // Now and then, some lanes get an address that's one too high.
     address = k.unary(:floor, k.multiply(drawn, k.number(if rng.chance(0.1) { 4.1 } else { 3.9 })))
-    match rng.below(7) {
+    match rng.below(8) {
       0 => k.emit(:binary(a, Binary.all[rng.below(Binary.all.size)], b, drawn))
       1 => k.emit(:unary(a, Unary.all[rng.below(Unary.all.size)], b))
       2 => k.emit(:select(a, k.less(drawn, b), c, drawn))
       3 => k.emit(:load(a, address))
       4 => k.store(address, drawn)
       5 => k.emit(:look_up(a, address))
+      6 => k.emit(:random(a))
       else => k.paint(a, drawn, b)
     }
 
