@@ -1,4 +1,5 @@
 // Checks what only a built program shows: real sizes, real vector instructions and several cores.
+import crc
 import divergent { Builder, Color, Counts, Frame, Kernel, Options, Tally }
 import ../samples { View, point_in_view }
 import ../tests/lone_patches
@@ -48,6 +49,17 @@ fn check_mandelbrot() {
     "the loop is positions 34 to 47",
   )
   check(frame.report().contains("\nloop          10,086,856  95.6%"), "the report has its share")
+}
+
+// The checksums were taken before there were seeds.
+fn check_unused_seed() {
+  frame = timed_render("mandelbrot with a seed", samples.mandelbrot(), Options { seed: 5 })
+  check(
+    frame.total.issued == 10_554_488,
+    "a seed adds no instruction to a kernel that doesn't draw",
+  )
+  check(crc.crc32(0, frame.image().png()) == 3_783_222_169, "it leaves the image as it was")
+  check(crc.crc32(0, frame.report()) == 3_149_270_367, "it leaves the report as it was")
 }
 
 // Works out the Julia sample's color directly, and the passes that it takes.
@@ -178,6 +190,7 @@ fn check_deep_kernel() {
 
 fn main() {
   check_mandelbrot()
+  check_unused_seed()
   check_julia()
   check_tree()
   check_counts(samples.mandelbrot(), 1920, 1080)
