@@ -37,7 +37,8 @@ pub type Kernel {
   meeting_points: List<Position>,              // Each instruction's immediate post-dominator.
   graph: ProofOnly<List<Successors>>,
   pub readonly register_count: Size,
-  pub readonly memory_size: Size,  // The cells of memory that each lane has.
+  pub readonly memory_size: Size,    // The cells of memory that each lane has.
+  internal readonly may_draw: Bool,  // Whether it has an instruction that draws a random number.
 }
   where meeting_points.size == code.size
     and outline.innermost.size == code.size
@@ -45,6 +46,7 @@ pub type Kernel {
       instruction.is_sound(at, code.size, branches, register_count)
     })
     and every index, branch in branches { code.get(branch.at) == Instruction.branch(index) }
+  claim @may_draw == @code.any(instruction => instruction is :compute(:random(_)))
   claim @graph.size == @code.size
   claim every at in 0..@code.size { is_node_for(@graph[at], @code[at], at, @branches) }
   claim every at in 0..@code.size {
@@ -92,6 +94,7 @@ internal fn Kernel.assemble(
   if way_out.first_closed_loop(graph) is some(at) { fail NoWayOut { at } }
 
   meeting_points = post_dominators.immediate(graph)
+  may_draw = code.any(instruction => instruction is :compute(:random(_)))
   Kernel {
     code,
     branches,
@@ -100,6 +103,7 @@ internal fn Kernel.assemble(
     graph: proof_only(graph),
     register_count,
     memory_size,
+    may_draw,
   }
 }
 

@@ -33,13 +33,13 @@ pub spec fn LoneLane.after_step(self, kernel: Kernel, view: Viewpoint) -> LoneLa
 }
 
 // Returns a lane that has yet to run. It has two more rows than the kernel has registers, as a warp
-// does, and no instruction can name those.
+// does, and no instruction can name those. It needs a stream only if the kernel can draw from one.
 pub spec fn new_lane(kernel: Kernel, view: Viewpoint) -> LoneLane {
   state = LaneState {
     registers: range_list(0, kernel.register_count).map(_ => 0.0) + [view.column, view.row],
     memory: range_list(0, kernel.memory_size).map(_ => 0.0),
     color: Color {},
-    stream: view.first_stream(),
+    stream: if kernel.may_draw { view.first_stream() } else { 0 },
   }
 
   LoneLane { at: 0, state }

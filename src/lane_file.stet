@@ -172,7 +172,7 @@ pub inline fn LaneFile.start(edit self, plan: Plan, around: Surroundings) {
   clear_registers(edit @registers, edit @entered_traces, plan)
   clear_memory(edit @memory, edit @stored_cells)
   @colors = Colors.all(Color {})
-  if plan.may_draw { start_streams(edit @streams, around) }
+  if plan.may_draw { start_streams(edit @streams, around) } else { @streams.fill(0) }
 }
 
 inline fn start_streams(edit streams: [Stream; lane_count], around: Surroundings) {

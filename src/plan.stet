@@ -178,11 +178,11 @@ pub data Plan {
     and ops.size <= u32.max_value()
 
 // Whether the plan leaves every instruction to the warp, starts every register at 0, and starts
-// the lanes' streams.
+// the lanes' streams if the kernel needs them.
 pub spec fn Plan.is_empty_for(self, kernel: Kernel) -> Bool {
   count = kernel.register_count
   @ops.is_empty()
-    and @may_draw
+    and @may_draw == kernel.may_draw
     and @row_count == count + 2
     and @columns == count
     and @rows == count + 1

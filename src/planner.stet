@@ -99,7 +99,7 @@ pub fn empty_plan(kernel: Kernel) -> Plan {
     cleared_after: [],
     columns: Slot(count),
     rows: Slot(count + 1),
-    may_draw: true,
+    may_draw: kernel.may_draw,
   }
 }
 
@@ -150,7 +150,7 @@ fn draft_plan(kernel: Kernel) -> Plan {
     entries,
     cleared,
     cleared_after,
-    may_draw: kernel.code.any(instruction => instruction is :compute(:random(_))),
+    may_draw: kernel.may_draw,
   }
 }
 
