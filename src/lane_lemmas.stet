@@ -106,6 +106,7 @@ proof fn scattering_stores(
 ) {
   require address < before.registers.size, from < before.registers.size
   require identical(now.registers, before.registers), now.colors == before.colors
+  require now.streams == before.streams
   require every lane in 0..lane_count {
     identical(addresses[lane], before.registers[address][lane] + F64(offset))
   }
