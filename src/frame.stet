@@ -205,6 +205,11 @@ pub fn render(kernel: Kernel, width: Side, height: Side, options: Options = Opti
     }
   })
 
+  // Without this step, the frame's claim about its branches takes a long search.
+  prove every index, branch in branches { is_branch_total_of(branch.tally, index, patches) } by {
+    prove are_totals_of(total, tallies, patches) and branch.tally == tallies[index]
+  }
+
   watched: List<Tally>? = if watch.is_on() { watched_in(rendered, patches.size) } else { none }
   spec all_entries = rendered.map(batch => batch.entries)
   prove every batch in rendered { batch.is_booked(watch) }

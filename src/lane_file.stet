@@ -299,6 +299,19 @@ inline fn blend(edit row: Row, values: Row, active: Mask) {
 
 // Gives each active lane its next random number.
 inline fn LaneFile.draw(edit self, to: Size, active: Mask) {
+  require to < @registers.size
+  claim @differs_only_in(active, old self) and @keeps_rows_but(to, old self)
+  claim every lane in 0..lane_count {
+    if has(active, lane) {
+      identical(@state_of(lane), (old self).state_of(lane).drawn(to))
+    }
+  }
+
+  // Whatever the model says, no lane is given a number that's out of range, or a NaN.
+  claim every lane in 0..lane_count {
+    if has(active, lane) { 0.0 <= @registers[to][lane] < 1.0 }
+  }
+
   for lane in 0..lane_count {
     @streams[lane] = if has(active, lane) {
       noise.next_stream(@streams[lane])

@@ -203,7 +203,9 @@ simd fn LaneFile.store(
   claim never panics
   claim @differs_only_in(active, old self) and (result & ~active) == 0
   claim @has_stored(old self, address, from, offset, active, result)
-  claim identical(@registers, old @registers) and @colors == old @colors and @streams == old @streams
+  claim identical(@registers, old @registers)
+    and @colors == old @colors
+    and @streams == old @streams
   claim address < @registers.size
     and from < @registers.size
     and has_scattered(
