@@ -89,6 +89,7 @@ before a loop. A call that computes returns a new register.
 | Builder call | What the lane does |
 |-|-|
 | `number(v)`, `input(i)` | Gets a constant, or its pixel's `:column` or `:row`, or the picture's `:width` or `:height` |
+| `random()` | Draws a fresh number, which is at least 0 and less than 1. `emit(:random(x))` writes one to `x` |
 | `add`, `subtract`, `multiply`, `divide`, `less` | Works on two registers. `binary(op, a, b)` also has `:min`, `:max`, `:at_most` and `:equal` |
 | `unary(op, a)` | `:negate`, `:abs`, `:floor`, `:sqrt`, `:log2`, `:sin`, `:cos` or `:same` |
 | `select(condition, a, b)` | Chooses a value without a branch |
@@ -109,8 +110,8 @@ from the start comes to an instruction from which no path reaches the end, `fini
 `:no_way_out(at)`, where `at` is the first position in the loop that can't be left. A path may take
 either side of any branch, so a loop whose way out is never taken is accepted, and its lanes run away.
 
-`render` also takes `Options { step_limit, patch_shape, table, watch }`. A lane that needs more than
-`step_limit` instructions, which is 100,000 by default, is stopped as a runaway. So is one whose
+`render` also takes `Options { step_limit, patch_shape, table, watch, seed }`. A lane that needs more
+than `step_limit` instructions, which is 100,000 by default, is stopped as a runaway. So is one whose
 address isn't a cell's number, and the other lanes carry on. In the image, a runaway is magenta and a
 bad address is cyan.
 
@@ -126,6 +127,37 @@ bad address is cyan.
 | `idle_by_pixel()`, `idle_by_patch()`, `effort_by_patch()` | Maps of idle steps, and of instructions issued, as pictures |
 | `watched_effort()`, `watched_idle()` | The watched section's maps by patch, or none |
 | `report()` | The tables above, and the patches that idled most |
+
+## Jitter a pixel's position
+
+Add a `random()` to the column and another to the row, and you have a point anywhere in the pixel. This
+smooths the edge of a disk around the picture's corner, by counting how many of sixteen points are in it.
+
+```stet
+var k = Builder.new()
+(column, row) = (k.input(:column), k.input(:row))
+(hits, left, samples) = (k.register(), k.number(16.0), k.number(16.0))
+(one, radius_squared) = (k.number(1.0), k.number(50.0 * 50.0))
+
+k.begin_loop()
+k.break_unless("samples left", left)
+(x, y) = (k.add(column, k.random()), k.add(row, k.random()))
+k.assign(hits, k.add(hits, k.less(k.add(k.multiply(x, x), k.multiply(y, y)), radius_squared)))
+k.assign(left, k.subtract(left, one))
+k.end_loop()
+
+level = k.divide(hits, samples)
+k.paint(level, level, level)
+frame = divergent.render(k.finish(), 64, 64, divergent.Options { seed: 7 })
+```
+
+`point_in_view` gives the pixel's center. To jitter that, add a draw less a half, times the size of a
+pixel, to each of its coordinates.
+
+The `seed` is any `Int`, and is 0 by default. Change it for each frame of an animation, and keep it to
+make a picture again. A number depends only on the seed, the pixel's column and row, and how many that
+pixel has drawn, so the patches' shape doesn't matter. The generator is SplitMix64, which is spread
+evenly over 2^52 values here, and isn't fit for secrets.
 
 ## See where the effort goes
 
@@ -151,6 +183,8 @@ least 1, and larger counts are white too.
 - **Two maps can be compared by color only if they're given the same `white`.** Otherwise each is scaled
   to its own brightest place, so a change that halves the steps everywhere leaves the map as it was.
 - **`profile()` goes through the whole kernel on each call,** so keep its result.
+- **A `random` inside an escape-time loop takes it off the fast path** (see below). One such render took
+  over four times as long. Jitter before the loop cost nothing that could be measured.
 - **Keep each register and label with the builder that made it.** One from another builder is refused
   only if this builder has none with its number. Otherwise it's silently taken for that one, and the
   picture is wrong.
@@ -183,8 +217,10 @@ tiny and odd inputs.
 
 ### Proved, for every kernel
 
-- **Masks.** No instruction changes a masked lane's registers, memory or color, whether it's run by
-  itself or as part of a plan.
+- **Masks.** No instruction changes a masked lane's registers, memory or color, or uses up one of its
+  random numbers, whether it's run by itself or as part of a plan.
+- **Random numbers.** Each draw gives a number that's at least 0 and less than 1, whatever the seed.
+  That a plan hands it on to the right register is only tested, as for any other result.
 - **Memory.** Each pixel's memory starts at 0, whatever earlier pixels stored.
 - **Steps.** In each patch, active and idle lane steps total thirty-two for each instruction issued.
 - **Ending.** Planning ends, and so does every batch of patches. No lane passes the step limit. A lane
@@ -214,12 +250,13 @@ tiny and odd inputs.
 "Each pixel is as if its lane had run alone" is proved only in part:
 - With no plan, it's proved whole: each lane has the outcome, steps, registers and memory that the
   model of one lane gives it (src/kernel_model.stet). Only a picture of under four patches has no plan.
+  In that model, the seed changes nothing for a kernel that has no `random`.
 - With a plan, an active lane gets from a run of ops, or of single instructions, what it would get by
   running those alone (src/op_model.stet, src/lane_model.stet).
 - **That the ops compute what the kernel does is only tested,** apart from the tables that choose one
   op for one or two instructions. So is all that the fast path of an escape-time loop computes,
   including the pass on which each lane leaves, and so how long it waits. So is that a plan's
-  registers start at 0 for each pixel.
+  registers start at 0 for each pixel, and that it draws the pixel's own random numbers, in order.
 
 ### Checked at run time
 
@@ -255,6 +292,9 @@ Asking for a pixel outside the picture does panic, and so does a `white` of less
   That memory, and the time that counting adds to a render, were measured by hand.
 - Which position `:no_way_out` names, against a plain version, on every kernel of up to four
   instructions and on drawn ones. test/long_kernels.stet times the check on a million branches.
+- That random numbers are even, and show no pattern between pixels, draws or seeds
+  (test/random_numbers.stet). That a seed gives the same frame again, and that an unused one changes no
+  frame. That a kernel with no `random` is as fast as before was measured by hand.
 - The pictures and their PNG files are those of plain versions.
 - The builder's code and its refusals, the samples, the report, and speed at full size, even with a
   million cells, or hundreds of thousands of instructions, that lanes don't use.

@@ -62,3 +62,40 @@ test "a draw can write an existing register, and uses up a number even if nothin
   expect image == render(fresh.finish(), 16, 16).image()
     and image != render(grain(), 16, 16).image()
 }
+
+// This is README.md's example.
+fn smooth_disk() -> Kernel {
+  var k = Builder.new()
+  (column, row) = (k.input(:column), k.input(:row))
+  (hits, left, samples) = (k.register(), k.number(16.0), k.number(16.0))
+  (one, radius_squared) = (k.number(1.0), k.number(50.0 * 50.0))
+
+  k.begin_loop()
+  k.break_unless("samples left", left)
+  (x, y) = (k.add(column, k.random()), k.add(row, k.random()))
+  k.assign(hits, k.add(hits, k.less(k.add(k.multiply(x, x), k.multiply(y, y)), radius_squared)))
+  k.assign(left, k.subtract(left, one))
+  k.end_loop()
+
+  level = k.divide(hits, samples)
+  k.paint(level, level, level)
+  k.finish()
+}
+
+test "jitter blends the pixels on an edge, and no others" {
+  colors = render(smooth_disk(), 64, 64, Options { seed: 7 }).image().colors
+  var on_edge = 0, blended = 0
+  for at, color in colors {
+    (column, row) = (at % 64, at / 64)
+    if (column + 1).pow(2) + (row + 1).pow(2) <= 50 * 50 {
+      expect color.red == 255
+    } else if column.pow(2) + row.pow(2) >= 50 * 50 {
+      expect color.red == 0
+    } else {
+      on_edge += 1
+      blended += Int(0 < color.red < 255)
+    }
+  }
+
+  expect 2 * blended > on_edge
+}
