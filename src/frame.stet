@@ -175,6 +175,16 @@ pub fn render(kernel: Kernel, width: Side, height: Side, options: Options = Opti
       and are_totals_of(batch.total, batch.branches, patches[bounds[number]..bounds[number + 1]])
   }
 
+  // Each patch ended as its batch says. Without this step, that takes a long search.
+  spec has_no_plan = patches.size < fewest_to_plan
+  prove every number, patch in patches {
+    patch.has_ended(kernel, (width, height), options, has_no_plan)
+  } by {
+    spec part = number / batch_size
+    prove part < rendered.size and bounds[part] <= number < bounds[part + 1]
+    prove identical(patch, patches[bounds[part]..bounds[part + 1]][number - bounds[part]])
+  }
+
   prove every number, patch in patches {
     rendered.get(number / batch_size) is some(batch)
       and patch.is_drawn(number, (width, height), shape)
@@ -327,6 +337,8 @@ simd fn render_batch(
     // A patch loses nothing that the earlier ones counted or drew.
     invariant are_totals_of(batch.total, batch.branches, patches[..number])
     invariant have_ended(patches[..number], kernel, size, options, plan.is_empty_for(kernel))
+
+    // Each earlier patch is in its place, and the batch has its pixels.
     invariant are_drawn(patches[..number], first, size, shape, batch.pixels)
     invariant batch.pixels.has_at_most(number)
 
