@@ -1,4 +1,3 @@
-import arrays
 import random
 import ./operations { Register }
 import ../tests/lone_lane { LoneLane, World }
@@ -63,11 +62,13 @@ test "an active lane does what it would alone, and a masked one does nothing" (s
   var rng = random.new(seed)
   active = [0, u32.max_value(), u32.wrap(rng.next()), u32.wrap(rng.next())][rng.below(4)]
   columns = row_by(lane => F64(lane))
+  var streams: [Stream; lane_count] = [0; lane_count]
+  for lane, column in columns { streams[lane] = noise.first_stream(seed, column, 5.0) }
   before = LaneFile {
     registers: odd_rows(edit rng, 3),
     memory: odd_rows(edit rng, 3),
     colors: Colors.all(Color { red: 1, green: 2, blue: 3 }),
-    streams: arrays.map(columns, column => noise.first_stream(seed, column, 5.0)),
+    streams,
     stored_cells: Trail.for_rows(3),
     entered_traces: Trail.for_rows(3),
   }
