@@ -215,54 +215,63 @@ tiny and odd inputs.
 
 ## What's proved, and what's tested
 
-### Proved, for every kernel
+A picture of four patches or more is run from a *plan*, which is a faster rewrite of its kernel (see
+"How it runs"). A smaller one runs the kernel's own instructions.
+
+### Each pixel is as if its lane had run alone
+
+**That's proved only for a picture of under four patches.** There, each lane ends with the outcome,
+steps, registers and memory that a model of one lane gives it (src/kernel_model.stet). In that model,
+the seed changes nothing for a kernel that has no `random`.
+
+**For any larger picture, it's only tested that the plan computes what the kernel does.** That covers:
+- each result and color, which side of a branch a lane takes, and whether it's stopped for a bad address
+- that each pixel starts black, with its own column and row and its registers at 0, and draws its own
+  random numbers in order
+- all that the fast path of an escape-time loop computes, including the pass on which each lane leaves,
+  and so how long it waits.
+
+Two parts of that are proved. Outside the fast path, a lane gets from the plan's ops what it would by
+running them alone (src/op_model.stet). And the tables that choose one op for one or two instructions
+keep their exact result.
+
+### Proved, for every kernel and size of picture
+
+These hold whatever a plan computes, once it has passed the check that's described below.
 
 - **Masks.** No instruction changes a masked lane's registers, memory or color, or uses up one of its
-  random numbers, whether it's run by itself or as part of a plan.
+  random numbers.
 - **Random numbers.** Each draw gives a number that's at least 0 and less than 1, whatever the seed.
-  That a plan hands it on to the right register is only tested, as for any other result.
 - **Memory.** Each pixel's memory starts at 0, whatever earlier pixels stored.
 - **Steps.** In each patch, active and idle lane steps total thirty-two for each instruction issued.
-- **Ending.** Planning ends, and so does every batch of patches. No lane passes the step limit. A lane
+- **Ending.** Making a plan ends, and so does running each patch. No lane passes the step limit. A lane
   is called finished only if it got to the kernel's end, and a runaway only if it used every step
   without getting there.
 - **Ways out.** In a kernel that `finish` accepts, there's a path to the end from everywhere that the
-  start leads to, and so from everywhere that the model of one lane gets to. The check refuses no code
-  that has such paths. Turning the builder's calls into that code is only tested.
-- **Rejoining.** `rejoin_point` is the immediate post-dominator, as it's defined by paths. A split
-  sends each active lane to the side that it chose, and moves no other. No lane goes past the rejoin
-  point of a split that it's in, and the two sides merge only there.
-- **Blame.** In each patch, a branch is blamed for just the steps that lanes spend parked at it. A
+  start leads to. No code that has such paths is refused as `:no_way_out`. Turning the builder's calls
+  into that code is only tested.
+- **Rejoining.** `rejoin_point` is the branch's immediate post-dominator. A split sends each active lane
+  to the side that it chose, and moves no other. No lane goes past the rejoin point of a split that
+  it's in, and the two sides merge only there.
+- **Blame.** A branch is blamed for just the steps that lanes spend waiting because they split there. A
   frame's branches add up to its `idle_at_branches`.
-- **Totals.** At any size of picture, each part of `total` is the sum over the patches. Each row of
-  `branches` has its own branch's name and position, and the sums of what each patch's run added to
-  that branch's `issued`, `splits` and `idle`. That a run adds the right `issued` and `splits` is only
-  tested.
+- **Totals.** Each count in `total` and in `branches` is the sum over all the patches, and each branch's
+  row has its own name and position. That a patch counts a branch's `issued` and `splits` correctly is
+  only tested.
 - **Effort.** In all five counts, the instructions add up to `total`, and so do the sections' own counts
   with the outside. A watched section's patches add up to its whole counts. That each count goes to
   the right instruction, section and patch is only tested.
-- **Pixels.** `pixel` gives the outcome and the steps of the lane that drew that column and row, so a
-  stopped pixel is never read as a finished one. The colors that a patch hands to `image` show each
-  stopped lane as stopped.
-- **Panics.** Running and packing a batch of patches can't panic, unless a count passes 2^56 or the
+- **Pixels.** `pixel` gives the outcome and the steps of the lane that drew that column and row, so it
+  never gives a stopped pixel as a finished one. For `image`, only the choice of magenta or cyan for a
+  stopped lane is proved. That it's drawn in the picture is only tested.
+- **Panics.** Running patches and storing their pixels can't panic, unless a count passes 2^56 or the
   machine's memory runs out. Nor can `pixel` or `patch_at`, for a pixel that's in the picture.
-
-"Each pixel is as if its lane had run alone" is proved only in part:
-- With no plan, it's proved whole: each lane has the outcome, steps, registers and memory that the
-  model of one lane gives it (src/kernel_model.stet). Only a picture of under four patches has no plan.
-  In that model, the seed changes nothing for a kernel that has no `random`.
-- With a plan, an active lane gets from a run of ops, or of single instructions, what it would get by
-  running those alone (src/op_model.stet, src/lane_model.stet).
-- **That the ops compute what the kernel does is only tested,** apart from the tables that choose one
-  op for one or two instructions. So is all that the fast path of an escape-time loop computes,
-  including the pass on which each lane leaves, and so how long it waits. So is that a plan's
-  registers start at 0 for each pixel, and that it draws the pixel's own random numbers, in order.
 
 ### Checked at run time
 
-- Each plan is checked against its kernel as it's made (src/plan_check.stet): its ops have to take
-  lanes where the kernel would, and count each instruction once. The proofs about planned runs start
-  from that. A plan that failed would panic, and that none does is only tested.
+- Each plan is checked against its kernel as it's made (src/plan_check.stet). It has to keep to the
+  kernel's paths, and count each instruction once. The check doesn't look at what the plan computes,
+  even for a branch's condition. A plan that failed would panic, and that none does is only tested.
 - A finished kernel is checked to name only its own positions, branches and registers.
 - The rule of thirty-two is checked on the picture's total.
 - No count of an instruction or a section is negative, and no instruction is in a watched section twice.
