@@ -28,6 +28,7 @@ None.
 16. The same kernel, size and options always give the same frame.
 17. A kernel that has no `random` gives the same frame whatever the seed, and isn't slowed by random
     numbers.
+18. The sine and cosine of every finite angle are numbers from -1 to 1.
 
 ## Other rules
 - Each lane has its own memory, and lanes share only the table that they read.

@@ -84,7 +84,9 @@ fn main() {
 
 Every register holds a 64-bit float and starts at 0. A comparison gives 1 or 0, and any value but 0
 is true. Each instruction takes one step, whatever it does, and that includes `number`, so call it
-before a loop. A call that computes returns a new register.
+before a loop. A call that computes returns a new register. Angles are in radians. Every finite one has
+its sine and cosine, which past 2^53 are within one unit in the last place, and an infinity or a NaN
+gives NaN.
 
 | Builder call | What the lane does |
 |-|-|
@@ -304,6 +306,8 @@ Asking for a pixel outside the picture does panic, and so does a `white` of less
 - That random numbers are even, and show no pattern between pixels, draws or seeds
   (test/random_numbers.stet). That a seed gives the same frame again, and that an unused one changes no
   frame. That a kernel with no `random` is as fast as before was measured by hand.
+- That sines and cosines are right, and from -1 to 1, on drawn angles of every size and against a few
+  exact values (tests/angles.tests). The proofs take them from Stet's library.
 - The pictures and their PNG files are those of plain versions.
 - The builder's code and its refusals, the samples, the report, and speed at full size, even with a
   million cells, or hundreds of thousands of instructions, that lanes don't use.

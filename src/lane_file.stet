@@ -367,9 +367,24 @@ inline fn unary_row(op: Unary, a: Row) -> Row {
     :floor => row_by(lane => a[lane].floor())
     :sqrt => row_by(lane => a[lane].sqrt())
     :log2 => row_by(lane => a[lane].log2())
-    :sin => row_by(lane => a[lane].sin())
-    :cos => row_by(lane => a[lane].cos())
+    :sin => of_angles(a, angle => angle.sin(), angle => angle.sin_full_range())
+    :cos => of_angles(a, angle => angle.cos(), angle => angle.cos_full_range())
   }
+}
+
+// Past 2^53, `sin` and `cos` give NaN. Their full-range versions can't be vectorized, and may round
+// a smaller angle differently, so they're kept for the lanes that need them.
+inline fn is_wide(angle: F64) -> Bool { angle.abs() > F64(1 << 53) }
+
+inline fn of_angles(angles: Row, usual: fn(F64) -> F64, full_range: fn(F64) -> F64) -> Row {
+  var values = row_by(lane => usual(angles[lane]))
+  if lanes_where(lane => is_wide(angles[lane])) != 0 {
+    for lane in 0..lane_count {
+      if is_wide(angles[lane]) { values[lane] = full_range(angles[lane]) }
+    }
+  }
+
+  values
 }
 
 inline fn binary_row(op: Binary, a: Row, b: Row) -> Row {

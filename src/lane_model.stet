@@ -105,8 +105,8 @@ pub spec fn unary_value(op: Unary, a: F64) -> F64 {
     :floor => a.floor()
     :sqrt => a.sqrt()
     :log2 => a.log2()
-    :sin => a.sin()
-    :cos => a.cos()
+    :sin => if a.abs() > 9007199254740992.0 { a.sin_full_range() } else { a.sin() }
+    :cos => if a.abs() > 9007199254740992.0 { a.cos_full_range() } else { a.cos() }
   }
 }
 

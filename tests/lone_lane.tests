@@ -135,8 +135,8 @@ fn unary(op: Unary, a: F64) -> F64 {
     :floor => a.floor()
     :sqrt => a.sqrt()
     :log2 => a.log2()
-    :sin => a.sin()
-    :cos => a.cos()
+    :sin => if a.sin().is_nan() { a.sin_full_range() } else { a.sin() }
+    :cos => if a.cos().is_nan() { a.cos_full_range() } else { a.cos() }
   }
 }
 
