@@ -1,4 +1,4 @@
-import server/scenarios { read_file_bytes, run_command }
+import server/scenarios { read_file, read_file_bytes, run_command, write_file }
 
 test "the demo prints a report and saves four pictures" with scenarios {
   scenarios.run(main, autostart: false, () => {
@@ -38,5 +38,34 @@ test "a section that the sample lacks is refused, and nothing is saved" with sce
 test "a picture with no pixels is refused" with scenarios {
   scenarios.run(main, autostart: false, () => {
     expect run_command("julia pictures --size 0").exit_code == 2
+  })
+}
+
+const watched_maps: List<Text> = ["watched-effort.png", "watched-idle.png"]
+
+// Returns what the folder has under each name that the demo saves, and then in notes.txt.
+fn files_in(folder: Str) -> List<List<u8>?> {
+  pictures = ["image.png", "idle-by-pixel.png", "idle-by-patch.png", "effort-by-patch.png"]
+  names = pictures.map(name => Text(name)) + watched_maps + ["notes.txt"]
+  names.map(name => read_file_bytes("{folder}/{name}"))
+}
+
+test "a run with no watch removes an earlier run's watched maps, and nothing else" with scenarios {
+  scenarios.run(main, autostart: false, () => {
+    small = "--size 6 --step-limit 100"
+    for folder in ["shared", "alone"] { write_file("{folder}/notes.txt", "mine") }
+    expect run_command("julia shared {small} --watch loop").exit_code == 0
+    of_julia = files_in("shared")
+    expect of_julia.all(file => file is not none)
+
+    expect run_command("tree shared {small} --watch nothing").exit_code == 2
+    expect files_in("shared") == of_julia
+
+    expect run_command("tree alone {small}").exit_code == 0
+    for _ in 0..2 {
+      expect run_command("tree shared {small}").exit_code == 0
+      expect files_in("shared").count(file => file is not none) == 5
+      expect files_in("shared") == files_in("alone") and read_file("shared/notes.txt") == "mine"
+    }
   })
 }
