@@ -1,4 +1,6 @@
-import server/scenarios { read_file, read_file_bytes, run_command, write_file }
+import server/scenarios {
+  count_files_containing, read_file, read_file_bytes, run_command, write_file,
+}
 
 test "the demo prints a report and saves four pictures" with scenarios {
   scenarios.run(main, autostart: false, () => {
@@ -66,6 +68,40 @@ test "a run with no watch removes an earlier run's watched maps, and nothing els
       expect run_command("tree shared {small}").exit_code == 0
       expect files_in("shared").count(file => file is not none) == 5
       expect files_in("shared") == files_in("alone") and read_file("shared/notes.txt") == "mine"
+    }
+  })
+}
+
+type Run { sample: Sample, watch: Watched? }
+type Watched = setup | color | unknown
+type Runs = List<Run> where it.size <= 3
+
+fn Run.into(self, folder: Str) -> Int {
+  watch = if @watch is some(section) { " --watch {section.name}" } else { "" }
+  run_command("{@sample.name} {folder} --size 3 --step-limit 60{watch}").exit_code
+}
+
+fn count_pictures() -> Int { count_files_containing("IHDR") }
+
+test "whatever ran before, a folder has just what its last good run saves" (runs: Runs)
+    with scenarios {
+  scenarios.run(main, autostart: false, () => {
+    var last_good = "none", elsewhere = 0
+    for number, run in runs {
+      exit_code = run.into("shared")
+      expect exit_code == if run.watch == :unknown { 2 } else { 0 }
+      if exit_code == 0 {
+        last_good = "alone-{number}"
+        before = count_pictures()
+        expect run.into(last_good) == 0
+
+        // Counting finds a picture that's left over under any name.
+        saved = count_pictures() - before
+        expect before == elsewhere + saved
+        elsewhere += saved
+      }
+
+      expect files_in("shared") == files_in(last_good)
     }
   })
 }
