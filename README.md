@@ -36,7 +36,9 @@ report that begins:
     (no section)           0   0.0%             0   0.0%            0               0
 
 Add `--watch color`, or `setup` or `loop`, to save that section's watched-effort.png and
-watched-idle.png too. Any other name is refused.
+watched-idle.png too. Any other name is refused. A run with no watch removes those two files from its
+folder, if they're there, and leaves alone every other file that it doesn't save. A run that's refused
+changes nothing.
 
 The other samples are `julia` and `tree`. Add `--patch shape-32x1` to see what rows cost in place of
 squares. Each sample is 512 pixels on a side and over 300 million lane steps, and took under a tenth

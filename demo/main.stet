@@ -40,12 +40,21 @@ fn main() -> u8 {
 
   folder = arguments.folder.path()
   io.make_folders(folder)
+  effort_file: Path = "{folder}/watched-effort.png"
+  idle_file: Path = "{folder}/watched-idle.png"
+
+  // An earlier run's maps would pass for this picture's.
+  if arguments.watch is none {
+    io.remove(effort_file)
+    io.remove(idle_file)
+  }
+
   io.save("{folder}/image.png", frame.image().png())
   io.save("{folder}/idle-by-pixel.png", frame.idle_by_pixel().png())
   io.save("{folder}/idle-by-patch.png", frame.idle_by_patch().png())
   io.save("{folder}/effort-by-patch.png", frame.effort_by_patch().png())
-  if frame.watched_effort() is some(map) { io.save("{folder}/watched-effort.png", map.png()) }
-  if frame.watched_idle() is some(map) { io.save("{folder}/watched-idle.png", map.png()) }
+  if frame.watched_effort() is some(map) { io.save(effort_file, map.png()) }
+  if frame.watched_idle() is some(map) { io.save(idle_file, map.png()) }
   Console.print(frame.report())
   0
 }
