@@ -1,5 +1,10 @@
 import random
+import ./builder { Builder }
 import ./operations { Register }
+import ./planner { plan_of }
+import ./profile { count_instructions }
+import ./warp { Warp }
+import ./watch { no_watch }
 import ../tests/lone_lane { LoneLane, World }
 
 // These include good addresses, addresses that are nearly good, and values that compare oddly.
@@ -94,6 +99,52 @@ test "any value but zero is true, even a NaN" {
   file.registers[0][..4].copy_from([-0.0, -1.0, F64.nan(), 0.0])
   file.registers[0][31] = 0.1
   expect file.true_lanes(0) == 0x8000_0006
+}
+
+// Has blocks of every length, which some lanes or none enter on each of a loop's passes. Their
+// registers are all read before they're written, so each has to start a patch at 0.
+fn guarded_totals(edit rng: random.Rng) -> Kernel {
+  var k = Builder.new()
+  (column, one, left) = (k.input(:column), k.number(1.0), k.number(F64(1 + rng.below(3))))
+  k.begin_loop()
+  k.break_unless("passes left", left)
+  for _ in 0..1 + rng.below(6) {
+    k.begin_if("effect", k.less(column, k.number([0.0, 0.0, 5.0, 40.0][rng.below(4)])))
+    if rng.chance(0.3) { k.begin_else() }
+    for _ in 0..[1, 20, 200][rng.below(3)] + rng.below(3) {
+      total = k.register()
+      k.emit(:binary(total, :add, total, one))
+    }
+
+    k.end_if()
+  }
+
+  k.assign(left, k.subtract(left, one))
+  k.end_loop()
+  k.finish()
+}
+
+test "the next patch clears every total that this one wrote, and no row that only other code writes" (
+  seed: u32,
+) {
+  var rng = random.new(seed)
+  kernel = guarded_totals(edit rng)
+  plan = plan_of(kernel)
+  columns = row_by(lane => F64(lane))
+  around = Surroundings { columns, rows: zeros, width: 32.0, height: 1.0, table, seed }
+  var warp = Warp.new(kernel, plan, around), ledger = Ledger.new(kernel.code.size, no_watch)
+  var branches = List.filled(kernel.branches.size, BranchTally {})
+  warp.run(kernel, plan, all_lanes, around, 10_000, edit branches, edit ledger)
+
+  var written = Set<Size>()
+  for at, counts in count_instructions([ledger.close()], kernel.code.size) {
+    if counts.tally.issued > 0 and kernel.written_at(at) is some(to) { written.add(to.number) }
+  }
+
+  var file = copy warp.file
+  file.registers.fill([7.0; lane_count])
+  file.start(plan, around)
+  for slot in plan.cleared { expect (file.registers[slot] == zeros) == written.has(slot) }
 }
 
 test channel {
