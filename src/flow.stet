@@ -2,6 +2,7 @@
 //
 // A trace is a run of instructions that lanes enter only at the first, which is its head. They can
 // leave early at a branch. Lanes only rejoin at a head, so within a trace none is ever added.
+// Its branches divide it into legs. A lane that enters a leg runs all of it, unless it's stopped.
 import ./kernel { Kernel, Position }
 import ./operations { Register }
 

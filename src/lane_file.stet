@@ -14,7 +14,7 @@ import ./plan {
   Access, Counter, EscapeLoop, Exit, Op, OpNumber, Plan, Slot, Square, the_next_ops_stay_before,
 }
 import ./tally { BranchTally, as_count, idle_of, too_many_steps }
-import ./trail { Trail }
+import ./trail { Trail, Visits }
 
 pub const lane_count = 32
 
@@ -100,7 +100,7 @@ pub type LaneFile {
   pub readonly colors: Colors,
   streams: [Stream; lane_count] = [0; lane_count],
   stored_cells: Trail,
-  entered_traces: Trail,
+  entered_legs: Visits,
 }
   claim is_zero_off_trail(@memory, @stored_cells)
 
@@ -143,14 +143,18 @@ spec fn rows_differ_only_in(mask: Mask, now: [Row], before: [Row]) -> Bool {
 
 const zeros: Row = [0.0; lane_count]
 
-// Of the registers, `cleared_count` have to start each patch at 0.
-pub fn LaneFile.new(register_count: Size, memory_size: Size, cleared_count: Size = 0) -> LaneFile {
+// `cleared_after` is that of the plan that the file will run.
+pub fn LaneFile.new(
+  register_count: Size,
+  memory_size: Size,
+  cleared_after: [List<Slot>] = [],
+) -> LaneFile {
   LaneFile {
     registers: List.filled(register_count, zeros),
     memory: List.filled(memory_size, zeros),
     colors: Colors.all(Color {}),
     stored_cells: Trail.for_rows(memory_size),
-    entered_traces: Trail.for_rows(cleared_count),
+    entered_legs: Visits.new(cleared_after.map(slots => not slots.is_empty())),
   }
 }
 
@@ -169,7 +173,7 @@ pub inline fn LaneFile.start(edit self, plan: Plan, around: Surroundings) {
   }
 
   (@registers[plan.columns], @registers[plan.rows]) = (around.columns, around.rows)
-  clear_registers(edit @registers, edit @entered_traces, plan)
+  clear_registers(edit @registers, edit @entered_legs, plan)
   clear_memory(edit @memory, edit @stored_cells)
   @colors = Colors.all(Color {})
   if plan.may_draw { start_streams(edit @streams, around) } else { @streams.fill(0) }
@@ -181,28 +185,28 @@ inline fn start_streams(edit streams: [Stream; lane_count], around: Surroundings
   }
 }
 
-// A patch may run only a little of a long kernel, so this goes by the traces that it entered.
-inline fn clear_registers(edit registers: [Row], edit entered_traces: Trail, plan: Plan) {
+// A patch may run only a little of a long kernel, so this goes by the legs that it entered.
+inline fn clear_registers(edit registers: [Row], edit entered_legs: Visits, plan: Plan) {
   proved require registers.size == plan.row_count
 
-  if plan.ops.is_empty() or not is_worth_following(entered_traces, plan) {
+  if plan.ops.is_empty() or not is_worth_following(entered_legs, plan) {
     clear_rows(edit registers, plan.cleared)
   } else {
-    for head in entered_traces.marks {
-      if plan.cleared_after.get(head) is some(slots) { clear_rows(edit registers, slots) }
+    for at in entered_legs.marks {
+      if plan.cleared_after.get(at) is some(slots) { clear_rows(edit registers, slots) }
     }
   }
 
-  entered_traces.clear()
+  entered_legs.clear()
 }
 
-// A loop enters its traces many times, so following it can be more work than clearing everything.
-fn is_worth_following(entered_traces: Trail, plan: Plan) -> Bool {
-  if entered_traces.is_full() { return false }
+// Many legs may write the same registers, so following them can be more work than clearing all.
+fn is_worth_following(entered_legs: Visits, plan: Plan) -> Bool {
+  if not entered_legs.is_on() { return false }
 
   var spared = plan.cleared.size
-  for head in entered_traces.marks {
-    spared -= plan.cleared_after.get(head)?.size else 0
+  for at in entered_legs.marks {
+    spared -= plan.cleared_after.get(at)?.size else 0
     if spared <= 0 { return false }
   }
 
@@ -218,12 +222,12 @@ inline fn clear_rows(edit rows: [Row], slots: [Slot]) {
   for slot in slots { rows[slot] = zeros }
 }
 
-// Lanes are about to run from this position. If it's a head, the next patch will clear the
-// registers that its trace writes.
+// Lanes are about to run from this position. If a leg starts there, the next patch will clear the
+// registers that the leg writes.
 pub inline fn LaneFile.note_entry(edit self, at: Position) {
-  claim identical(self, LaneFile { ..old self, entered_traces: @entered_traces })
+  claim identical(self, LaneFile { ..old self, entered_legs: @entered_legs })
 
-  @entered_traces.note(at)
+  @entered_legs.note(at)
 }
 
 // Runs the operation in the active lanes. Returns those that gave it a bad address, which it leaves

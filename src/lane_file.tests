@@ -75,7 +75,7 @@ test "an active lane does what it would alone, and a masked one does nothing" (s
     colors: Colors.all(Color { red: 1, green: 2, blue: 3 }),
     streams,
     stored_cells: Trail.for_rows(3),
-    entered_traces: Trail.for_rows(3),
+    entered_legs: Visits.new([]),
   }
 
   around = Surroundings { columns, rows: [5.0; lane_count], width: 40.0, height: 6.0, table, seed }
@@ -124,9 +124,7 @@ fn guarded_totals(edit rng: random.Rng) -> Kernel {
   k.finish()
 }
 
-test "the next patch clears every total that this one wrote, and no row that only other code writes" (
-  seed: u32,
-) {
+test "of many totals, the next patch clears just those that this one wrote" (seed: u32) {
   var rng = random.new(seed)
   kernel = guarded_totals(edit rng)
   plan = plan_of(kernel)
@@ -144,7 +142,10 @@ test "the next patch clears every total that this one wrote, and no row that onl
   var file = copy warp.file
   file.registers.fill([7.0; lane_count])
   file.start(plan, around)
-  for slot in plan.cleared { expect (file.registers[slot] == zeros) == written.has(slot) }
+  are_all_cleared = plan.cleared.size <= 8
+  for slot in plan.cleared {
+    expect (file.registers[slot] == zeros) == (written.has(slot) or are_all_cleared)
+  }
 }
 
 test channel {

@@ -161,7 +161,7 @@ pub data Plan {
   entries: List<Entry?>,  // There's one for each position that's a head.
   setup: List<Operation>,  // These fill the rows that are the same in every lane of every patch.
   cleared: List<Slot>,  // The registers that a lane might read before it writes them.
-  cleared_after: List<List<Slot>>,  // At each head, those that its trace writes.
+  cleared_after: List<List<Slot>>,  // If there are many, those that each leg writes, at its start.
   columns: Slot,  // This row and the next are given each lane's column and row.
   rows: Slot,
   may_draw: Bool,  // If no lane can draw a random number, a patch needn't start their streams.

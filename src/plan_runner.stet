@@ -179,13 +179,18 @@ inline fn LaneFile.run_op(
     :look_up(access) => return run.accessed(access, @look_up(op.to, op.a, active, table))
     :and_less | :and_norm_less => run.eligible = @passing_lanes(op)
     :branch(exit)
-      | :branch_less(exit)
-      | :branch_at_most(exit)
-      | :branch_equal(exit)
-      | :branch_norm_less(exit)
-      | :branch_norm_at_most(exit)
-      | :branch_norm_more(exit)
-      | :branch_norm_at_least(exit) => return run.branch(exit, @passing_lanes(op), edit branches)
+        | :branch_less(exit)
+        | :branch_at_most(exit)
+        | :branch_equal(exit)
+        | :branch_norm_less(exit)
+        | :branch_norm_at_most(exit)
+        | :branch_norm_more(exit)
+        | :branch_norm_at_least(exit) => {
+      if run.branch(exit, @passing_lanes(op), edit branches) is some(halt) { return halt }
+      if @entered_legs.is_on() and plan.landmarks.get(run.next) is some(landmark) {
+        @note_entry(landmark.at)
+      }
+    }
     :repeat(steps, escape) => {
       run.issued += steps
 

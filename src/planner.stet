@@ -115,6 +115,9 @@ pub fn plan_of(kernel: Kernel) -> Plan {
   made
 }
 
+// It's quicker for each patch to clear this many registers than to note the legs that it enters.
+const few_to_clear = 8
+
 fn draft_plan(kernel: Kernel) -> Plan {
   flow = Flow.of(kernel)
   var registers = List.filled(kernel.register_count, RegisterFacts {})
@@ -130,7 +133,9 @@ fn draft_plan(kernel: Kernel) -> Plan {
     }
   }
 
-  cleared_after = cleared_by_trace(kernel, flow)
+  var cleared_after = List<List<Slot>>()
+  if cleared.size > few_to_clear { cleared_after = cleared_by_leg(kernel, flow) }
+
   traces = copy flow.traces
   var planner = Planner { kernel, flow, registers, row_count: kernel.register_count + 3 }
   var entries = List<Entry?>.filled(kernel.code.size + 1, none)
@@ -156,17 +161,19 @@ fn draft_plan(kernel: Kernel) -> Plan {
 
 fn must_start_at_zero(flow: Flow, register: Register) -> Bool { flow.is_live(register, 0) }
 
-fn cleared_by_trace(kernel: Kernel, flow: Flow) -> List<List<Slot>> {
-  var by_head = List.filled(kernel.code.size, List<Slot>())
+fn cleared_by_leg(kernel: Kernel, flow: Flow) -> List<List<Slot>> {
+  var by_start = List.filled(kernel.code.size, List<Slot>())
   for trace in flow.traces {
+    var start = trace.head
     for at in trace.head..trace.end {
+      if kernel.code[at] is :branch(_) { start = at + 1 }
       if kernel.written_at(at) is some(register) and must_start_at_zero(flow, register) {
-        by_head[trace.head].push_unique(Slot(register.number))
+        by_start[start].push_unique(Slot(register.number))
       }
     }
   }
 
-  by_head
+  by_start
 }
 
 fn Planner.columns(self) -> Slot { Slot(@kernel.register_count) }

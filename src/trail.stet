@@ -28,3 +28,27 @@ pub inline fn Trail.note(edit self, place: Size) {
 }
 
 pub fn Trail.clear(edit self) { @marks.clear() }
+
+// A trail of positions in a kernel. It notes each just once, however often a loop comes back to it,
+// so it's never full.
+pub type Visits { pub readonly marks: List<Size> = [], is_awaited: List<Bool> }
+
+// Only the positions for which this is true are noted.
+pub fn Visits.new(take is_awaited: List<Bool>) -> Visits { Visits { is_awaited } }
+
+pub inline fn Visits.is_on(self) -> Bool { not @is_awaited.is_empty() }
+
+pub inline fn Visits.note(edit self, at: Size) {
+  if edit @is_awaited.get(at) is some(is_awaited) and is_awaited {
+    is_awaited = false
+    @marks.push(at)
+  }
+}
+
+pub inline fn Visits.clear(edit self) {
+  for at in @marks {
+    if edit @is_awaited.get(at) is some(is_awaited) { is_awaited = true }
+  }
+
+  @marks.clear()
+}

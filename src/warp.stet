@@ -92,7 +92,7 @@ pub simd fn Warp.new(kernel: Kernel, plan: Plan, around: Surroundings) -> Warp {
   claim never panics
   claim result.file.fits(kernel, plan)
 
-  var file = LaneFile.new(plan.row_count, kernel.memory_size, plan.cleared.size)
+  var file = LaneFile.new(plan.row_count, kernel.memory_size, plan.cleared_after)
   for operation in plan.setup { _ = file.execute(operation, all_lanes, around) }
   Warp { file }
 }
@@ -295,7 +295,6 @@ inline fn Warp.advance(
   claim @has_charged(old self, idle_of(branches), idle_of(old branches))
   claim if plan.ops.is_empty() { @has_run_as_alone(old self, kernel, around) }
 
-  if @at is :instruction(at) { @file.note_entry(at) }
   allowance = @allowance(step_limit)
   prove is_place(kernel, plan, @at) and reach_of(plan, @at) <= allowance by {
     prove has(@active, @active.trailing_zeros())
@@ -502,6 +501,7 @@ inline fn Warp.run_planned(
   claim result.0 > 0 or (plan.reach_at(first) == 0 and result.1 is :arrived(_))
   claim idle_of(branches) == idle_of(old branches)
 
+  @file.note_entry(plan.landmarks[first].at)
   ledger.begin_stretch(plan.landmarks[first].at, @cost(1, @active.count_ones()))
   (issued, halt) = @file.run_ops(
     proof_only(kernel),
@@ -733,6 +733,7 @@ simd fn Warp.run_singly(
       prove kernel.must_pass(at, rejoin) or kernel.must_pass(at, nowhere)
     }
 
+    @file.note_entry(at)
     match kernel.code[at] {
       :compute(operation) => {
         faulted = @file.execute(operation, active, around)
