@@ -63,3 +63,22 @@ test "a plan that miscounts or misdirects its lanes is refused" {
 
   expect not plan.follows(sample())
 }
+
+// A Julia set, with an effect that's switched off before its constants.
+test "a skipped block with many registers doesn't take a later loop off the fast path" {
+  var k = Builder.new()
+  (x, y) = (k.input(:column), k.input(:row))
+  k.begin_if("effect", k.register())
+  for total in List.filled_by(300, _ => k.register()) { k.emit(:binary(total, :add, total, x)) }
+  k.end_if()
+
+  (c, four) = (k.number(0.3), k.number(4.0))
+  k.begin_loop()
+  (xx, yy) = (k.multiply(x, x), k.multiply(y, y))
+  k.break_if("escaped", k.less(four, k.add(xx, yy)))
+  k.assign(y, k.add(k.multiply(k.add(x, x), y), c))
+  k.assign(x, k.add(k.subtract(xx, yy), c))
+  k.end_loop()
+  k.paint(x, y, y)
+  expect plan_of(k.finish()).escape_loops.size == 1
+}
