@@ -67,3 +67,46 @@ test "registers that are too many to follow are taken to be live" {
   expect flow.traces.all(trace => trace.end - trace.head <= max_trace_size)
   expect not flow.is_live(numbers[max_followed - 1], 0) and flow.is_live(numbers[max_followed], 0)
 }
+
+// Adds ifs and loops, which read the registers that every path to them has written, and totals that
+// nothing has. Returns the registers that aren't totals.
+fn add_blocks(
+  edit k: Builder,
+  edit rng: random.Rng,
+  outer: [Register],
+  depth: Size,
+) -> List<Register> {
+  var known = copy outer, inner = List<Register>()
+  for _ in 0..1 + rng.below(4) {
+    condition = known[rng.below(known.size)]
+    known.push(k.unary(:abs, condition))
+    if depth == 0 { continue }
+
+    match rng.below(4) {
+      0 => for total in List.filled_by(150, _ => k.register()) { k.assign(total, total) }
+      1 => {
+        k.begin_loop()
+        k.break_if("leave", condition)
+        inner.append(add_blocks(edit k, edit rng, known, depth - 1))
+        k.end_loop()
+      }
+      else => {
+        k.begin_if("enter", condition)
+        if rng.chance(0.3) { k.begin_else() }
+        inner.append(add_blocks(edit k, edit rng, known, depth - 1))
+        k.end_if()
+      }
+    }
+  }
+
+  inner + known[outer.size..]
+}
+
+test "no other code makes a register live at the start, if it's written before it's read" (
+  seed: u32,
+) {
+  var k = Builder.new(), rng = random.new(seed)
+  written_first = add_blocks(edit k, edit rng, [k.input(:column)], 3)
+  flow = Flow.of(k.finish())
+  expect written_first.all(register => not flow.is_live(register, 0))
+}
