@@ -4,6 +4,7 @@
 // leave early at a branch. Lanes only rejoin at a head, so within a trace none is ever added.
 // Its branches divide it into legs. A lane that enters a leg runs all of it, unless it's stopped.
 import ./kernel { Kernel, Position }
+import ./live_spans { Span }
 import ./operations { Register }
 
 // A trace is also cut at these sizes, which keeps the work of planning it in proportion.
@@ -12,8 +13,8 @@ const max_exits = 8
 
 pub data Trace { head: Position, end: Position }
 
-// This many of the registers that traces share are followed. Any others are taken to be always
-// live, which is slower to run and just as right.
+// This many of the registers that traces share are followed. Any others are taken to be live all
+// through their spans, which is a little slower to run and just as right.
 const max_followed = 256
 
 type RegisterSet { words: [u64; max_followed / 64] = [0; max_followed / 64] }
@@ -38,24 +39,28 @@ spec fn RegisterSet.room(self) -> Int {
 }
 
 // A register is local if each trace that reads it has written it first.
-type Scope = local | followed(bit: u8) | always_live
+type Scope = local | followed(bit: u8) | unfollowed
 
 pub type Flow {
   pub readonly traces: List<Trace>,  // These are in the order of the code.
   trace_numbers: List<Size>,         // The trace that each instruction is in, and then the end's.
   scopes: List<Scope>,
+  spans: List<Span>,        // If any register is unfollowed, there's one for each.
   live: List<RegisterSet>,  // The followed registers that are live at each head, and at the end.
 }
 
-pub fn Flow.of(kernel: Kernel) -> Flow {
+pub fn Flow.of(kernel: Kernel, to_follow: Size = max_followed) -> Flow {
+  require to_follow <= max_followed
+
   traces = cut_into_traces(kernel)
   var trace_numbers = List<Size>()
   for number, trace in traces { trace_numbers.grow_to(trace.end, number) }
   trace_numbers.push(traces.size)
 
-  scopes = find_scopes(kernel, traces)
+  scopes = find_scopes(kernel, traces, to_follow)
+  spans = if scopes.has(:unfollowed) { live_spans.of_registers(kernel) } else { List<Span>() }
   live = List.filled(traces.size + 1, RegisterSet {})
-  var flow = Flow { traces, trace_numbers, scopes, live }
+  var flow = Flow { traces, trace_numbers, scopes, spans, live }
   flow.find_live_registers(kernel)
   flow
 }
@@ -65,7 +70,7 @@ pub fn Flow.is_live(self, register: Register, head: Position) -> Bool {
   match @scopes[register.number] {
     :local => false
     :followed(bit) => @live[@trace_numbers[head]].has(bit)
-    :always_live => head < @trace_numbers.size - 1
+    :unfollowed => @spans[register.number].after < head < @spans[register.number].before
   }
 }
 
@@ -93,17 +98,17 @@ fn cut_into_traces(kernel: Kernel) -> List<Trace> {
   traces
 }
 
-fn find_scopes(kernel: Kernel, traces: [Trace]) -> List<Scope> {
+fn find_scopes(kernel: Kernel, traces: [Trace], to_follow: Size) -> List<Scope> {
   var scopes = List.filled(kernel.register_count, Scope.local), followed = 0
   var last_writer = List.filled(kernel.register_count, -1)
   for number, trace in traces {
     for at in trace.head..trace.end {
       kernel.each_read(at, register => {
         if last_writer[register.number] != number and scopes[register.number] is :local {
-          scopes[register.number] = if followed < max_followed {
+          scopes[register.number] = if followed < to_follow {
             :followed(u8(followed))
           } else {
-            :always_live
+            :unfollowed
           }
 
           followed += 1

@@ -1,5 +1,7 @@
 import random
 import ./builder { Builder }
+import ../tests/altered_kernels { altered }
+import ../tests/dense_kernels { dense_kernel }
 import ../tests/tangled_kernels { tangled_kernel }
 
 fn successors(kernel: Kernel, at: Position) -> List<Position> {
@@ -58,14 +60,44 @@ test "lanes enter a trace, and rejoin, only at its head" (seed: u32) {
   }
 }
 
-test "registers that are too many to follow are taken to be live" {
+test "a register that isn't followed is live at every head from which some path reads it first" (
+  seed: u32,
+) {
+  var rng = random.new(seed)
+  kernel = if seed % 2 == 0 { tangled_kernel(edit rng) } else { altered(dense_kernel(seed), seed) }
+  flow = Flow.of(kernel, to_follow: 0)
+  for _ in 0..20 {
+    register = Register.numbered(rng.below(kernel.register_count))
+    for trace in flow.traces {
+      expect flow.is_live(register, trace.head) or not is_read_first(kernel, register, trace.head)
+    }
+  }
+}
+
+test "a register that isn't followed is live before its write, if lanes can jump past that" {
+  var k = Builder.new()
+  (top, bottom, flag) = (k.label(), k.label(), k.register())
+  k.branch_if("skip", flag, bottom)
+  number = k.number(1.0)
+  k.place(top)
+  k.paint(number, number, number)
+  k.place(bottom)
+  k.branch_if("again", flag, top)
+  expect Flow.of(k.finish(), to_follow: 0).is_live(number, 0)
+}
+
+test "registers that are too many to follow are taken to be live from their writes on" {
   var k = Builder.new()
   numbers = List.filled_by(max_followed + 2 * max_trace_size, n => k.number(F64(n)))
   for number in numbers { k.paint(number, number, number) }
 
   flow = Flow.of(k.finish())
   expect flow.traces.all(trace => trace.end - trace.head <= max_trace_size)
-  expect not flow.is_live(numbers[max_followed - 1], 0) and flow.is_live(numbers[max_followed], 0)
+  last_head = flow.traces[flow.traces.size - 1].head
+  expect not flow.is_live(numbers[max_followed - 1], 0)
+    and not flow.is_live(numbers[max_followed], 0)
+  expect not flow.is_live(numbers[max_followed - 1], last_head)
+  expect flow.is_live(numbers[max_followed], last_head)
 }
 
 // Adds ifs and loops, which read the registers that every path to them has written, and totals that

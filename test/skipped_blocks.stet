@@ -3,6 +3,7 @@
 // Each kernel is timed against one that has a single instruction in each such block, and so takes
 // the same lane steps.
 import divergent { Builder, Color, Frame, Kernel, Register, Tally }
+import ../samples { View, point_in_view }
 
 const times_allowed = 4
 
@@ -28,6 +29,26 @@ fn add_skipped_blocks(edit k: Builder, count: Size, length: Size, x: Register) {
 fn only_blocks(count: Size, length: Size) -> Kernel {
   var k = Builder.new()
   add_skipped_blocks(edit k, count, length, k.input(:column))
+  k.finish()
+}
+
+// The blocks come between a Julia set's start and its loop.
+fn fractal_after_blocks(count: Size, length: Size) -> Kernel {
+  var k = Builder.new()
+  (x, y) = point_in_view(edit k, View { span: 3.2 })
+  add_skipped_blocks(edit k, count, length, x)
+
+  (c_x, c_y, four) = (k.number(-0.8), k.number(0.156), k.number(4.0))
+  (left, one) = (k.number(1000.0), k.number(1.0))
+  k.begin_loop()
+  (xx, yy) = (k.multiply(x, x), k.multiply(y, y))
+  k.break_if("escaped", k.less(four, k.add(xx, yy)))
+  k.break_unless("passes left", left)
+  k.assign(y, k.add(k.multiply(k.add(x, x), y), c_y))
+  k.assign(x, k.add(k.subtract(xx, yy), c_x))
+  k.assign(left, k.subtract(left, one))
+  k.end_loop()
+  k.paint(x, y, one)
   k.finish()
 }
 
@@ -90,6 +111,7 @@ fn main() -> u8 {
   results = [
     blocks_are_cheap(400, 127, Tally { issued: 25_984_800, active: 831_513_600 }),
     blocks_are_cheap(20, 100, Tally { issued: 1_360_800, active: 43_545_600 }),
+    is_as_quick("a fractal", fractal_after_blocks(20, 1), fractal_after_blocks(20, 100)),
     entered_blocks_start_at_zero(),
   ]
 
