@@ -233,6 +233,6 @@ pub fn Op.aim_after(self, aimed: Slot?) -> Slot? {
 
 pub fn Op.reads(self, slot: Slot) -> Bool { @a == slot or @b == slot or @c == slot or @d == slot }
 
-pub fn Op.reading(self, slot: Slot, in_place_of: Slot) -> Op {
-  Op.of(@action, @to, [@a, @b, @c, @d].map(each => if each == in_place_of { slot } else { each }))
+pub fn Op.reading(self, row_for: fn(Slot) -> Slot) -> Op {
+  Op { ..self, a: row_for(@a), b: row_for(@b), c: row_for(@c), d: row_for(@d) }
 }

@@ -4,7 +4,7 @@
 // something needs it. What's the same for every pixel is moved to the plan's setup. A register is
 // written when lanes leave the trace, if it's live where they're going. So a value that's only used
 // after a loop is worked out once, and not on each pass.
-part planner_loops, planner_ops, planner_squares
+part planner_exits, planner_loops, planner_ops, planner_squares
 
 import ./flow { Flow, Trace }
 import ./kernel { Kernel, Position }
@@ -66,6 +66,8 @@ type Planner {
   kernel: read Kernel,
   flow: Flow,
   registers: List<RegisterFacts>,
+  last_writes: List<Position?>,  // Each register's, up to the end of this trace.
+  overwrites: List<Overwrite?>,  // One for each register, which is none outside `write_at_once`.
   row_count: Size,
   setup: List<Operation> = [],
   ops: List<Op> = [],
@@ -137,7 +139,15 @@ fn draft_plan(kernel: Kernel) -> Plan {
   if cleared.size > few_to_clear { cleared_after = cleared_by_leg(kernel, flow) }
 
   traces = copy flow.traces
-  var planner = Planner { kernel, flow, registers, row_count: kernel.register_count + 3 }
+  var planner = Planner {
+    kernel,
+    flow,
+    registers,
+    last_writes: List.filled(kernel.register_count, none),
+    overwrites: List.filled(kernel.register_count, none),
+    row_count: kernel.register_count + 3,
+  }
+
   var entries = List<Entry?>.filled(kernel.code.size + 1, none)
   for trace in traces { entries[trace.head] = planner.plan_trace(trace) }
   for edit op in planner.ops {
@@ -193,6 +203,9 @@ fn Planner.plan_trace(edit self, trace: Trace) -> Entry {
   @values.clear()
   @contents.clear()
   @aimed_at = none
+  for at in trace.head..trace.end {
+    if @kernel.written_at(at) is some(register) { @last_writes[register.number] = at }
+  }
 
   var next = trace.end
   for at in trace.head..trace.end {
@@ -329,49 +342,6 @@ fn Planner.plan_branch(edit self, index: Size, at: Position) {
   @aimed_at = none  // Other lanes may run before the next op does.
 }
 
-// Writes the registers whose last values are needed on both sides of a branch, before the lanes
-// part. That's one op in place of two, and often leaves the exit with nothing to do.
-fn Planner.write_shared_registers(edit self, target: Position, at: Position) {
-  next = if @kernel.code[@trace.end - 1] is :jump(to) { to } else { @trace.end }
-  if next == @trace.head { return }  // A loop's own exits are seldom taken.
-
-  for entry in @contents.entry_list() {
-    (register, slot) = (Register.numbered(entry.key), Slot(entry.key))
-    if @values[entry.value].home == slot or @is_written_in(register, at, @trace.end) { continue }
-    if not (@flow.is_live(register, target) and @flow.is_live(register, next)) { continue }
-    if @still_needs(slot, apart_from: entry.key) { continue }
-
-    op = @op_for(entry.value, slot)
-    @trace_ops.push(op)
-    @contents[entry.key] = @given(slot)
-  }
-}
-
-fn Planner.is_written_in(self, register: Register, from: Position, end: Position) -> Bool {
-  for at in from..end {
-    if @kernel.written_at(at) == register { return true }
-  }
-
-  false
-}
-
-// Whether an op that's still to come might read this row for some other register's sake.
-fn Planner.still_needs(self, slot: Slot, apart_from: Size) -> Bool {
-  var is_needed = List.filled(@values.size, false)
-  for register, value in @contents {
-    is_needed[value] = is_needed[value] or register != apart_from
-  }
-
-  for number, value in reverse @values {
-    if not is_needed[number] { continue }
-    if value.home == slot { return true }
-    if value.cell is some(cell) { is_needed[cell.address] = true }
-    value.formula.each_operand(operand => { is_needed[operand] = true })
-  }
-
-  false
-}
-
 fn Planner.exit_of(self, index: Size) -> (Register, Position, Bool) {
   branch = @kernel.branches[index]
   (branch.condition, branch.target(), branch.jumps_if_true())
@@ -454,50 +424,4 @@ fn Planner.fixed_row(self, value: ValueNumber) -> Register? {
 
 fn Planner.jump(edit self, head: Position, steps: Steps) {
   @trace_ops.push(Op.of(:jump(Link { steps, to: head }), 0, []))
-}
-
-fn Planner.write_live_registers(edit self, head: Position) {
-  var writes = List<Write>()
-  for entry in @contents.entry_list() {
-    if not @flow.is_live(Register.numbered(entry.key), head) { continue }
-    if @values[entry.value].home == entry.key {
-      _ = @ready(entry.value)
-    } else {
-      writes.push(Write { to: Slot(entry.key), value: entry.value })
-    }
-  }
-
-  var ops = List<Op>()
-  for write in writes {
-    if @square_op(write, writes) is some(op)
-        and not ops.any(other => op.written().any(slot => other.written().has(slot))) {
-      ops.push(op)
-    }
-  }
-
-  for write in writes {
-    if not ops.any(op => op.written().has(write.to)) { ops.push(@op_for(write.value, write.to)) }
-  }
-
-  @write_at_once(ops)
-}
-
-// Adds ops in an order in which each reads the registers as they were before any of them.
-fn Planner.write_at_once(edit self, take ops: List<Op>) {
-  while not ops.is_empty() {
-    unblocked = ops.find_where(
-      op => not ops.any(other => other.to != op.to and op.written().any(slot => other.reads(slot)))
-    )
-    op = ops.remove(unblocked else 0)
-
-    // If they all wait for each other, the rest are given a copy of what this one overwrites.
-    for slot in op.written() {
-      if not ops.any(other => other.reads(slot)) { continue }
-      saved = @new_row()
-      @trace_ops.push(Op.of(:same, saved, [slot]))
-      for edit other in ops { other = other.reading(saved, in_place_of: slot) }
-    }
-
-    @trace_ops.push(op)
-  }
 }
