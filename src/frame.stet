@@ -156,7 +156,7 @@ pub fn render(kernel: Kernel, width: Side, height: Side, options: Options = Opti
   plan = if patches.size < fewest_to_plan {
     planner.empty_plan(kernel)
   } else {
-    planner.plan_of(kernel)
+    planner.plan_of(kernel, width, height)
   }
 
   watch = Watch.of(kernel.outline, options.watch)
@@ -332,7 +332,7 @@ simd fn render_batch(
     seed: options.seed,
   }
 
-  var warp = Warp.new(kernel, plan, around), ledger = Ledger.new(kernel.code.size, watch)
+  var warp = Warp.new(kernel, plan), ledger = Ledger.new(kernel.code.size, watch)
   for number, edit patch in patches {
     // A patch loses nothing that the earlier ones counted or drew.
     invariant are_totals_of(batch.total, batch.branches, patches[..number])

@@ -158,6 +158,12 @@ pub fn LaneFile.new(
   }
 }
 
+pub inline fn LaneFile.set_constants(edit self, plan: Plan) {
+  proved require @registers.size == plan.row_count
+
+  for constant in plan.constants { @registers[constant.slot] = [constant.number; lane_count] }
+}
+
 // Readies the file for a patch, by giving each lane its place and forgetting the last one's work.
 pub inline fn LaneFile.start(edit self, plan: Plan, around: Surroundings) {
   proved require @registers.size == plan.row_count
@@ -358,6 +364,38 @@ inline fn Surroundings.row(self, input: Input) -> Row {
     :row => @rows
     :width => [@width; lane_count]
     :height => [@height; lane_count]
+  }
+}
+
+// This and the next work out a constant, which would take far longer in every lane of a row.
+pub fn unary_number(op: Unary, a: F64) -> F64 {
+  claim identical(result, unary_value(op, a))
+
+  match op {
+    :same => a
+    :negate => -a
+    :abs => a.abs()
+    :floor => a.floor()
+    :sqrt => a.sqrt()
+    :log2 => a.log2()
+    :sin => if is_wide(a) { a.sin_full_range() } else { a.sin() }
+    :cos => if is_wide(a) { a.cos_full_range() } else { a.cos() }
+  }
+}
+
+pub fn binary_number(op: Binary, a: F64, b: F64) -> F64 {
+  claim identical(result, binary_value(op, a, b))
+
+  match op {
+    :add => a + b
+    :subtract => a - b
+    :multiply => a * b
+    :divide => a / b
+    :min => a.min_ignoring_nan(b)
+    :max => a.max_ignoring_nan(b)
+    :less => F64(Int(a < b))
+    :at_most => F64(Int(a <= b))
+    :equal => F64(Int(a == b))
   }
 }
 

@@ -127,10 +127,10 @@ fn guarded_totals(edit rng: random.Rng) -> Kernel {
 test "of many totals, the next patch clears just those that this one wrote" (seed: u32) {
   var rng = random.new(seed)
   kernel = guarded_totals(edit rng)
-  plan = plan_of(kernel)
+  plan = plan_of(kernel, 32, 1)
   columns = row_by(lane => F64(lane))
   around = Surroundings { columns, rows: zeros, width: 32.0, height: 1.0, table, seed }
-  var warp = Warp.new(kernel, plan, around), ledger = Ledger.new(kernel.code.size, no_watch)
+  var warp = Warp.new(kernel, plan), ledger = Ledger.new(kernel.code.size, no_watch)
   var branches = List.filled(kernel.branches.size, BranchTally {})
   warp.run(kernel, plan, all_lanes, around, 10_000, edit branches, edit ledger)
 

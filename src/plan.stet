@@ -9,7 +9,6 @@ import ./kernel {
 }
 import ./post_dominators { nowhere }
 import ./lane_file { Mask, all_lanes }
-import ./operations { Operation }
 
 // A row of the lane file. The kernel's registers come first, and then the plan's own rows.
 pub type Slot = u32
@@ -153,22 +152,25 @@ pub data EscapeLoop {
 // A register that goes up or down by 1 on each pass, and the branch that compares it with a bound.
 pub data Counter { count: Slot, step: F64, bound: Slot, branch: Size }
 
+// A row that's the same in every lane of every patch.
+pub data Constant { slot: Slot, number: F64 }
+
 pub data Plan {
   row_count: Size,
   ops: List<Op>,
   landmarks: List<Landmark>,  // There's one for each op.
   escape_loops: List<EscapeLoop>,
   entries: List<Entry?>,  // There's one for each position that's a head.
-  setup: List<Operation>,  // These fill the rows that are the same in every lane of every patch.
-  cleared: List<Slot>,  // The registers that a lane might read before it writes them.
+  constants: List<Constant>,
+  cleared: List<Slot>,              // The registers that a lane might read before it writes them.
   cleared_after: List<List<Slot>>,  // If there are many, those that each leg writes, at its start.
-  columns: Slot,  // This row and the next are given each lane's column and row.
+  columns: Slot,                    // This row and the next are given each lane's column and row.
   rows: Slot,
   may_draw: Bool,  // If no lane can draw a random number, a patch needn't start their streams.
 }
   where (every op in ops { op.is_within(row_count) })
     and (every escape in escape_loops { escape.is_within(row_count) })
-    and (every operation in setup { operation.is_within(row_count) })
+    and (every constant in constants { constant.slot < row_count })
     and (every slot in cleared { slot < row_count })
     and (every slots in cleared_after {
       every slot in slots { slot < row_count }

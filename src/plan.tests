@@ -17,8 +17,8 @@ fn sample() -> Kernel {
 
 test "a plan follows its own kernel, and no other" {
   kernel = sample()
-  expect plan_of(kernel).follows(kernel) and empty_plan(kernel).follows(kernel)
-  expect not plan_of(kernel).follows(Builder.new().finish())
+  expect plan_of(kernel, 32, 3).follows(kernel) and empty_plan(kernel).follows(kernel)
+  expect not plan_of(kernel, 32, 3).follows(Builder.new().finish())
 }
 
 type Slip =
@@ -36,7 +36,7 @@ type Slip =
 
 test "a plan that miscounts or misdirects its lanes is refused" {
   slip = each(Slip.all)
-  var plan = plan_of(sample())
+  var plan = plan_of(sample(), 32, 3)
   for edit op in plan.ops {
     if slip is :missing_aim and op.action is :aim { op.action = :paint }
     match edit op.action {
@@ -80,5 +80,5 @@ test "a skipped block with many registers doesn't take a later loop off the fast
   k.assign(x, k.add(k.subtract(xx, yy), c))
   k.end_loop()
   k.paint(x, y, y)
-  expect plan_of(k.finish()).escape_loops.size == 1
+  expect plan_of(k.finish(), 32, 3).escape_loops.size == 1
 }

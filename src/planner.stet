@@ -1,19 +1,19 @@
 // Turns a kernel into a plan.
 //
 // Within a trace, an instruction that only computes becomes a value, and gets an op only when
-// something needs it. What's the same for every pixel is moved to the plan's setup. A register is
+// something needs it. What's the same for every pixel is worked out here, just once. A register is
 // written when lanes leave the trace, if it's live where they're going. So a value that's only used
 // after a loop is worked out once, and not on each pass.
 part planner_exits, planner_loops, planner_ops, planner_squares
 
 import ./flow { Flow, Trace }
 import ./kernel { Kernel, Position }
-import ./lane_file
+import ./lane_file { binary_number, unary_number }
 import ./lane_model { binary_value, unary_value, value_of }
 import ./operations { Binary, Operation, Register, Unary }
 import ./plan {
-  Access, Action, Counter, Doubling, Entry, EscapeLoop, Exit, Landmark, Link, Op, Plan, Slot,
-  Square, Steps,
+  Access, Action, Constant, Counter, Doubling, Entry, EscapeLoop, Exit, Landmark, Link, Op, Plan,
+  Slot, Square, Steps,
 }
 
 // A value's place among those of the trace that's being planned.
@@ -47,8 +47,7 @@ type Value {
   formula: Formula,
   home: Slot,  // The row that holds it, once it's ready.
   is_ready: Bool,
-  is_fixed: Bool = false,  // Whether it's the same for every pixel.
-  number: F64? = none,     // What it is, if it comes from a `set`.
+  number: F64? = none,  // What it is, if it's the same for every pixel.
   cell: Cell? = none,
 }
 
@@ -60,16 +59,18 @@ type Cell { address: ValueNumber, offset: i32 }
 const max_offset_change = Int(i32.max_value()) / flow.max_trace_size
 
 // What's known of a register throughout the kernel.
-type RegisterFacts { writes: Size = 0, is_fixed: Bool = false, number: F64? = none }
+type RegisterFacts { writes: Size = 0, number: F64? = none }
 
 type Planner {
   kernel: read Kernel,
+  width: Size,
+  height: Size,
   flow: Flow,
   registers: List<RegisterFacts>,
   last_writes: List<Position?>,  // Each register's, up to the end of this trace.
   overwrites: List<Overwrite?>,  // One for each register, which is none outside `write_at_once`.
   row_count: Size,
-  setup: List<Operation> = [],
+  constants: List<Constant> = [],
   ops: List<Op> = [],
   landmarks: List<Landmark> = [],
   escape_loops: List<EscapeLoop> = [],
@@ -96,7 +97,7 @@ pub fn empty_plan(kernel: Kernel) -> Plan {
     landmarks: [],
     escape_loops: [],
     entries: List.filled(kernel.code.size + 1, none),
-    setup: [],
+    constants: [],
     cleared: List.filled_by(count, number => Slot(number)),
     cleared_after: [],
     columns: Slot(count),
@@ -105,11 +106,12 @@ pub fn empty_plan(kernel: Kernel) -> Plan {
   }
 }
 
-pub fn plan_of(kernel: Kernel) -> Plan {
+// The plan is only for a picture of this size.
+pub fn plan_of(kernel: Kernel, width: Size, height: Size) -> Plan {
   claim terminates
   claim result.follows(kernel)
 
-  made = draft_plan(kernel)
+  made = draft_plan(kernel, width, height)
   if not made.follows(kernel) {
     panic("the planner has changed where lanes go, or their steps")
   }
@@ -120,7 +122,7 @@ pub fn plan_of(kernel: Kernel) -> Plan {
 // It's quicker for each patch to clear this many registers than to note the legs that it enters.
 const few_to_clear = 8
 
-fn draft_plan(kernel: Kernel) -> Plan {
+fn draft_plan(kernel: Kernel, width: Size, height: Size) -> Plan {
   flow = Flow.of(kernel)
   var registers = List.filled(kernel.register_count, RegisterFacts {})
   for at in 0..kernel.code.size {
@@ -129,7 +131,7 @@ fn draft_plan(kernel: Kernel) -> Plan {
 
   var cleared = List<Slot>()
   for number, edit facts in registers {
-    facts.is_fixed = facts.writes == 0
+    if facts.writes == 0 { facts.number = 0.0 }
     if facts.writes > 0 and must_start_at_zero(flow, Register.numbered(number)) {
       cleared.push(Slot(number))
     }
@@ -141,6 +143,8 @@ fn draft_plan(kernel: Kernel) -> Plan {
   traces = copy flow.traces
   var planner = Planner {
     kernel,
+    width,
+    height,
     flow,
     registers,
     last_writes: List.filled(kernel.register_count, none),
@@ -161,7 +165,7 @@ fn draft_plan(kernel: Kernel) -> Plan {
     ops: take planner.ops,
     landmarks: take planner.landmarks,
     escape_loops: take planner.escape_loops,
-    setup: take planner.setup,
+    constants: take planner.constants,
     entries,
     cleared,
     cleared_after,
@@ -256,8 +260,9 @@ fn Planner.plan_operation(edit self, operation: Operation, at: Position) {
   match operation {
     :input(to, :column) => @contents[to.number] = @given(@columns())
     :input(to, :row) => @contents[to.number] = @given(@rows())
-    :input(to, input) => @fix(to, slot => :input(slot, input))
-    :set(to, number) => @fix(to, slot => :set(slot, number), number)
+    :input(to, :width) => @fix(to, F64(@width))
+    :input(to, :height) => @fix(to, F64(@height))
+    :set(to, number) => @fix(to, number)
     :random(to) => @fetch(to, :random, [])
     :unary(to, :same, a) => @contents[to.number] = @read(a)
     :unary(to, op, a) => @define(to, :unary(op, @read(a)))
@@ -284,7 +289,7 @@ fn Planner.plan_binary(edit self, to: Register, op: Binary, a: ValueNumber, b: V
   }
 
   some(cell) = moved else return @define(to, :binary(op, a, b))
-  @define(to, :binary(:add, cell.address, @constant(F64(cell.offset))))
+  @define(to, :binary(:add, cell.address, @constant(@new_row(), F64(cell.offset))))
   @values[@read(to)].cell = cell
 }
 
@@ -354,26 +359,19 @@ fn Planner.add_value(edit self, value: Value) -> ValueNumber {
   @values.size - 1
 }
 
-fn Planner.given(
-  edit self,
-  home: Slot,
-  is_fixed: Bool = false,
-  number: F64? = none,
-) -> ValueNumber {
-  @add_value(Value { formula: :given, home, is_ready: true, is_fixed, number })
+fn Planner.given(edit self, home: Slot, number: F64? = none) -> ValueNumber {
+  @add_value(Value { formula: :given, home, is_ready: true, number })
 }
 
-fn Planner.constant(edit self, number: F64) -> ValueNumber {
-  home = @new_row()
-  @setup.push(:set(Register.numbered(home), number))
-  @given(home, true, number)
+fn Planner.constant(edit self, home: Slot, number: F64) -> ValueNumber {
+  @constants.push(Constant { slot: home, number })
+  @given(home, number)
 }
 
 fn Planner.read(edit self, register: Register) -> ValueNumber {
   if @contents.get(register.number) is some(value) { return value }
 
-  RegisterFacts { is_fixed, number, .. } = @registers[register.number]
-  value = @given(Slot(register.number), is_fixed, number)
+  value = @given(Slot(register.number), @registers[register.number].number)
   @contents[register.number] = value
   value
 }
@@ -388,38 +386,25 @@ fn Planner.is_written_once(self, register: Register, dead_at: Position) -> Bool 
   @registers[register.number].writes == 1 and not @flow.is_live(register, dead_at)
 }
 
-// Has the setup work out a value. If the register never holds another when it's read, it's fixed.
-fn Planner.fix(
-  edit self,
-  to: Register,
-  operation_for: fn(Register) -> Operation,
-  number: F64? = none,
-) {
+// Gives the register a constant. If it never holds another when it's read, later traces know that.
+fn Planner.fix(edit self, to: Register, number: F64) {
   is_fixed = @is_written_once(to, 0)
+  if is_fixed { @registers[to.number].number = number }
   home = if is_fixed { Slot(to.number) } else { @new_row() }
-  if is_fixed {
-    @registers[to.number] = RegisterFacts { writes: 1, is_fixed, number }
-  }
-
-  @setup.push(operation_for(Register.numbered(home)))
-  @contents[to.number] = @given(home, true, number)
+  @contents[to.number] = @constant(home, number)
 }
 
 fn Planner.define(edit self, to: Register, formula: Formula) {
   match formula {
-    :unary(op, a) if @fixed_row(a) is some(x) => @fix(to, slot => :unary(slot, op, x))
-    :binary(op, a, b) if @fixed_row(a) is some(x) and @fixed_row(b) is some(y) => {
-      @fix(to, slot => :binary(slot, op, x, y))
+    :unary(op, a) if @values[a].number is some(x) => @fix(to, unary_number(op, x))
+    :binary(op, a, b) if @values[a].number is some(x) and @values[b].number is some(y) => {
+      @fix(to, binary_number(op, x, y))
     }
     else => {
       home = @home_for(to)
       @contents[to.number] = @add_value(Value { formula, home, is_ready: false })
     }
   }
-}
-
-fn Planner.fixed_row(self, value: ValueNumber) -> Register? {
-  if @values[value].is_fixed { Register.numbered(@values[value].home) } else { none }
 }
 
 fn Planner.jump(edit self, head: Position, steps: Steps) {

@@ -16,7 +16,7 @@ fn Planner.escape_loop(self, trace: Trace) -> EscapeLoop? {
 
   // What's added or compared must never change.
   changing = ops.others.map(op => op.to) + [x, y]
-  if changing.has(c) or changing.has(d) or not (try @value_in(test.c)).is_fixed { return none }
+  if changing.has(c) or changing.has(d) or @value_in(test.c)?.number is none { return none }
 
   var counter: Counter? = none
   if ops.test is some(count_test) { counter = try @counter(count_test, ops.others, changing) }

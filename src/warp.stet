@@ -87,13 +87,13 @@ pub type Warp {
     (@stops[lane] is not none) == has(@stopped, lane) and @stops[lane] is not some(:finished(_))
   }
 
-// Returns a warp that can run this plan on one patch after another, in a picture of one size.
-pub simd fn Warp.new(kernel: Kernel, plan: Plan, around: Surroundings) -> Warp {
+// Returns a warp that can run this plan on one patch after another.
+pub simd fn Warp.new(kernel: Kernel, plan: Plan) -> Warp {
   claim never panics
   claim result.file.fits(kernel, plan)
 
   var file = LaneFile.new(plan.row_count, kernel.memory_size, plan.cleared_after)
-  for operation in plan.setup { _ = file.execute(operation, all_lanes, around) }
+  file.set_constants(plan)
   Warp { file }
 }
 

@@ -22,7 +22,7 @@ fn run_and_count(
   lanes: Mask = all_lanes,
   step_limit: Size = 1000,
 ) -> (Warp, List<BranchTally>, List<Counts>) {
-  run_plan(kernel, plan_of(kernel), lanes, step_limit)
+  run_plan(kernel, plan_of(kernel, 32, 3), lanes, step_limit)
 }
 
 fn run_plan(
@@ -43,7 +43,7 @@ fn run_plan(
   }
 
   var branches = List.filled(kernel.branches.size, BranchTally {})
-  var warp = Warp.new(kernel, plan, around), ledger = Ledger.new(kernel.code.size, no_watch)
+  var warp = Warp.new(kernel, plan), ledger = Ledger.new(kernel.code.size, no_watch)
   warp.run(kernel, plan, lanes, around, step_limit, edit branches, edit ledger)
   (warp, branches, count_instructions([ledger.close()], kernel.code.size))
 }
@@ -213,7 +213,7 @@ test "an escape-time loop keeps every bit and every count" (seed: u32) {
 
 test "most of the generated loops are run many passes at a time" {
   kernels = List.filled_by(40, seed => escape_kernel(u32(seed)))
-  expect kernels.count(kernel => not plan_of(kernel).escape_loops.is_empty()) >= 28
+  expect kernels.count(kernel => not plan_of(kernel, 32, 3).escape_loops.is_empty()) >= 28
 }
 
 // Makes three passes from x + y i, adding c + d i, and stores y and the count.
@@ -260,7 +260,7 @@ test "a trace can be cut anywhere, and share any number of registers" {
 
 test "a warp keeps nothing from the patch before" (seed: u32) {
   kernel = dense_kernel(seed)
-  plan = plan_of(kernel)
+  plan = plan_of(kernel, 32, 3)
   var (warp, branches, _) = run_plan(kernel, plan, all_lanes, 200)
   var ledger = Ledger.new(kernel.code.size, no_watch)
   around = Surroundings {
@@ -299,7 +299,7 @@ test "a warp keeps nothing from the patch before, if that used little of a large
   }
 
   (kernel, step_limit) = (k.finish(), each(10, 1000))
-  plan = plan_of(kernel)
+  plan = plan_of(kernel, 32, 3)
   var (warp, branches, _) = run_plan(kernel, plan, all_lanes, step_limit)
   var ledger = Ledger.new(kernel.code.size, no_watch)
   around = Surroundings {
@@ -342,7 +342,7 @@ test "lanes wait at the top of an escape-time loop, if that's where they rejoin"
   k.store(k.register(), count)
 
   kernel = k.finish()
-  expect plan_of(kernel).escape_loops.size == 1
+  expect plan_of(kernel, 32, 3).escape_loops.size == 1
   expect_same_as_alone(kernel, 500)
 }
 

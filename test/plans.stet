@@ -55,7 +55,7 @@ fn findings(kernel: Kernel, plan: Plan, seed: u32) -> List<Findings> {
     seed,
   }
 
-  var warp = Warp.new(kernel, plan, around)
+  var warp = Warp.new(kernel, plan)
   for lanes in [all_lanes, u32.wrap(rng.next())] {
     var branches = List.filled(kernel.branches.size, BranchTally {})
     var ledger = Ledger.new(kernel.code.size, no_watch)
@@ -77,7 +77,7 @@ fn findings(kernel: Kernel, plan: Plan, seed: u32) -> List<Findings> {
 
 fn plan_is_wrong(seed: u32) -> Bool {
   kernel = kernel_for(seed)
-  findings(kernel, plan_of(kernel), seed) != findings(kernel, empty_plan(kernel), seed)
+  findings(kernel, plan_of(kernel, 32, 3), seed) != findings(kernel, empty_plan(kernel), seed)
 }
 
 fn main() -> u8 {

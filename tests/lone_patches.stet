@@ -31,7 +31,7 @@ pub fn count(kernel: Kernel, width: Int, height: Int, options: Options) -> Count
         seed: options.seed,
       }
 
-      var warp = Warp.new(kernel, plan, around)
+      var warp = Warp.new(kernel, plan)
       var branches = List.filled(kernel.branches.size, BranchTally {})
       var ledger = Ledger.new(kernel.code.size, no_watch)
       warp.run(kernel, plan, lanes, around, options.step_limit, edit branches, edit ledger)
