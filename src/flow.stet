@@ -26,16 +26,7 @@ fn RegisterSet.add(edit self, bit: u8) { @words[bit / 64] |= u64(1) << (bit % 64
 fn RegisterSet.remove(edit self, bit: u8) { @words[bit / 64] &= ~(u64(1) << (bit % 64)) }
 
 fn RegisterSet.add_all(edit self, other: RegisterSet) {
-  claim @room() < other.room() or self == other
-
   for at, edit word in @words { word |= other.words[at] }
-}
-
-// This gets smaller whenever a register is added.
-spec fn RegisterSet.room(self) -> Int {
-  claim result >= 0
-
-  4 * u64.max_value() - @words[0] - @words[1] - @words[2] - @words[3]
 }
 
 // A register is local if each trace that reads it has written it first.
@@ -58,10 +49,10 @@ pub fn Flow.of(kernel: Kernel, to_follow: Size = max_followed) -> Flow {
   trace_numbers.push(traces.size)
 
   scopes = find_scopes(kernel, traces, to_follow)
-  spans = if scopes.has(:unfollowed) { live_spans.of_registers(kernel) } else { List<Span>() }
   live = List.filled(traces.size + 1, RegisterSet {})
-  var flow = Flow { traces, trace_numbers, scopes, spans, live }
-  flow.find_live_registers(kernel)
+  var flow = Flow { traces, trace_numbers, scopes, spans: [], live }
+  if not flow.find_live_registers(kernel) { flow.scopes = find_scopes(kernel, flow.traces, 0) }
+  if flow.scopes.has(:unfollowed) { flow.spans = live_spans.of_registers(kernel) }
   flow
 }
 
@@ -122,8 +113,12 @@ fn find_scopes(kernel: Kernel, traces: [Trace], to_follow: Size) -> List<Scope> 
   scopes
 }
 
+// Looking at this many instructions takes about a tenth of a second at the most.
+const usual_work = 1 << 22
+
 // Works backward from each read. A trace is looked at again only when one that follows it changes.
-fn Flow.find_live_registers(edit self, kernel: Kernel) {
+// That can happen for each register in turn, so in a long kernel it may give up, and return false.
+fn Flow.find_live_registers(edit self, kernel: Kernel) -> Bool {
   claim terminates
 
   var predecessors = List.filled(@traces.size + 1, List<Size>())
@@ -137,14 +132,15 @@ fn Flow.find_live_registers(edit self, kernel: Kernel) {
 
   var waiting = List<Size>.filled_by(@traces.size, number => number)
   var is_waiting = List.filled(@traces.size, true)
+  var work_left = usual_work + 4 * kernel.code.size
   while waiting.pop() is some(number) {
-    decreases (@live.sum(set => set.room()), waiting.size)
+    decreases work_left
+
+    work_left -= max(@traces[number].end - @traces[number].head, 1) + predecessors[number].size
+    if work_left < 0 { return false }
 
     is_waiting[number] = false
-    var live = @live_at_head(kernel, number)
-
-    // It has them already, but this makes it plain that sets only grow.
-    live.add_all(@live[number])
+    live = @live_at_head(kernel, number)
     if live == @live[number] { continue }
 
     @live[number] = live
@@ -153,6 +149,8 @@ fn Flow.find_live_registers(edit self, kernel: Kernel) {
       is_waiting[earlier] = true
     }
   }
+
+  true
 }
 
 fn Flow.live_at_head(self, kernel: Kernel, number: Size) -> RegisterSet {

@@ -142,3 +142,24 @@ test "no other code makes a register live at the start, if it's written before i
   flow = Flow.of(k.finish())
   expect written_first.all(register => not flow.is_live(register, 0))
 }
+
+// Each of the loop's tops reads a register of its own, which then has to be carried all the way
+// round.
+test "if following the registers would take too long, they're all taken to be live in their spans" {
+  var k = Builder.new()
+  (tops, read_at_tops) =
+    (List.filled_by(250, _ => k.label()), List.filled_by(250, _ => k.register()))
+  for number, top in tops {
+    k.place(top)
+    k.paint(read_at_tops[number], read_at_tops[number], read_at_tops[number])
+  }
+
+  one = k.number(1.0)
+  for _ in 0..20_000 { k.paint(one, one, one) }
+  for top in tops { k.branch_if("again", one, top) }
+
+  flow = Flow.of(k.finish())
+  expect not flow.scopes.any(scope => scope is :followed(_))
+  expect read_at_tops.all(register => flow.traces.all(trace => flow.is_live(register, trace.head)))
+  expect not flow.is_live(one, 0) and flow.is_live(one, flow.traces[flow.traces.size - 1].head)
+}
