@@ -419,14 +419,17 @@ inline fn unary_row(op: Unary, a: Row) -> Row {
 inline fn is_wide(angle: F64) -> Bool { angle.abs() > F64(1 << 53) }
 
 inline fn of_angles(angles: Row, usual: fn(F64) -> F64, full_range: fn(F64) -> F64) -> Row {
-  var values = row_by(lane => usual(angles[lane]))
-  if lanes_where(lane => is_wide(angles[lane])) != 0 {
-    for lane in 0..lane_count {
-      if is_wide(angles[lane]) { values[lane] = full_range(angles[lane]) }
-    }
+  claim every lane in 0..lane_count {
+    angle = angles[lane]
+    identical(result[lane], if is_wide(angle) { full_range(angle) } else { usual(angle) })
   }
 
-  values
+  values = row_by(lane => usual(angles[lane]))
+  prove every lane in 0..lane_count { identical(values[lane], usual(angles[lane])) }
+  wide = lanes_where(lane => is_wide(angles[lane]))
+  prove every lane in 0..lane_count { has(wide, lane) == is_wide(angles[lane]) }
+  if wide == 0 { return values }
+  row_by(lane => if is_wide(angles[lane]) { full_range(angles[lane]) } else { values[lane] })
 }
 
 inline fn binary_row(op: Binary, a: Row, b: Row) -> Row {

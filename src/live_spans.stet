@@ -36,6 +36,8 @@ type Region { end: Position, last_source: Position }
 type Sources { first: Position, last: Position }
 
 fn find_regions(kernel: Kernel) -> List<Region> {
+  claim terminates
+
   size = kernel.code.size
   var sources = List.filled(size + 1, Sources { first: size, last: 0 })
   for at in 0..size {
@@ -44,10 +46,14 @@ fn find_regions(kernel: Kernel) -> List<Region> {
   }
 
   // A region takes in the later ones whole, so each is passed over just once.
-  var regions = List.filled(size, Region { end: 0, last_source: 0 })
+  var regions = List.filled(size, Region { end: size, last_source: 0 })
   for start in reverse 0..size {
+    invariant every at, region in regions { region.end > at }
+
     var end = start + 1, last_source: Position = 0
     while end < size and sources[end].first >= start {
+      decreases size - end
+
       last_source = max(last_source, max(sources[end].last, regions[end].last_source))
       end = regions[end].end
     }
