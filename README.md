@@ -195,7 +195,11 @@ least 1, and larger counts are white too.
 - **Nothing refuses a render that's too large for the machine.** It stops your program as out of
   memory. A frame takes about 2 to 8 bytes for each pixel, or a few more where lanes were stopped.
   It also keeps about 12 to 24 KB for each place where lanes jump or pause all over a large picture.
-  While it renders, each core needs about 256 bytes for each of the kernel's registers and cells.
+  While it renders, each core needs about 256 bytes for each of the kernel's instructions, registers
+  and cells. It's often less, by half if each instruction has a register of its own. The builder, the
+  kernel and its plan also take about 200 bytes for each instruction, or up to 800 with many branches.
+  So a million instructions on two registers come to 1.2 GB on four cores. bench/memory.stet has
+  those, and took 1.1 GB.
 - **`finish` may take seconds, or longer, on tens of thousands of branches.** A jump table whose cases
   fall through took 7 s for 30,000 cases, and 76 s for 100,000.
 

@@ -69,6 +69,7 @@ type Planner {
   registers: List<RegisterFacts>,
   last_writes: List<Position?>,  // Each register's, up to the end of this trace.
   overwrites: List<Overwrite?>,  // One for each register, which is none outside `write_at_once`.
+  copy_rows: List<Slot> = [],    // Every `write_at_once` keeps its copies in these.
   row_count: Size,
   constants: List<Constant> = [],
   ops: List<Op> = [],

@@ -101,13 +101,14 @@ fn Planner.write_at_once(edit self, ops: [Op]) {
     if waits[number] == 0 { unblocked.push(number) }
   }
 
+  var copies: Size = 0
   for _ in 0..ops.size {
     number = unblocked.pop() else waits.find_where(count => count > 0) else panic("one is left")
     op = ops[number].reading(slot => @overwrite_of(slot)?.old_row else slot)
 
     // If they all wait for each other, the rest are given a copy of what this one overwrites.
     if replace(edit waits[number], -1) > 0 {
-      for slot in op.written() { @save_old_value(slot) }
+      for slot in op.written() { @save_old_value(slot, edit copies) }
     }
 
     @trace_ops.push(op)
@@ -131,9 +132,15 @@ fn Planner.each_held_up(self, op: Op, number: Size, visit: fn(Size)) {
   }
 }
 
-fn Planner.save_old_value(edit self, slot: Slot) {
+fn Planner.save_old_value(edit self, slot: Slot, edit copies: Size) {
   if @overwrite_of(slot) is some(overwrite) and overwrite.old_row == slot {
-    old_row = @new_row()
+    if copies == @copy_rows.size {
+      row = @new_row()
+      @copy_rows.push(row)
+    }
+
+    old_row = @copy_rows[copies]
+    copies += 1
     @trace_ops.push(Op.of(:same, old_row, [slot]))
     @overwrites[slot] = Overwrite { ..overwrite, old_row }
   }

@@ -4,7 +4,9 @@ import ../src/kernel { Kernel }
 import ../src/planner { plan_of }
 
 // This is what README.md says that each core needs. Change the two together.
-fn estimated_bytes(kernel: Kernel) -> Int { 256 * (kernel.register_count + kernel.memory_size) }
+fn estimated_bytes(kernel: Kernel) -> Int {
+  256 * (kernel.register_count + kernel.memory_size + kernel.code.size)
+}
 
 fn bytes_in_rows(kernel: Kernel) -> Int {
   32 * 8 * (plan_of(kernel, 32, 32).row_count + kernel.memory_size)
