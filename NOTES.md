@@ -29,6 +29,10 @@ None.
 17. A kernel that has no `random` gives the same frame whatever the seed, and isn't slowed by random
     numbers.
 18. The sine and cosine of every finite angle are numbers from -1 to 1.
+19. Code that no lane runs costs a render little time, in one block or in many. A block's length adds
+    little to each patch's time, and a million such instructions add under 3 s, whatever they are.
+20. README.md's estimate of a render's memory counts the kernel's length, and a long kernel doesn't
+    take twice as much as it says.
 
 ## Other rules
 - Each lane has its own memory, and lanes share only the table that they read.
@@ -50,6 +54,8 @@ None.
 - An address with a fraction is a bad address, and isn't rounded. Memory starts at 0 for each pixel.
 - Arithmetic never stops a lane: it follows IEEE 754. A NaN is true as a condition, and `:min` and
   `:max` ignore it.
+- An angle of up to 2^53 gets the sine and cosine of Stet's `sin` and `cos`, bit for bit, whatever the
+  lanes beside it have.
 - A random number depends only on the seed, the pixel's column and row, and how many that pixel has
   drawn. A draw counts even if nothing reads it.
 - Random numbers are spread evenly over 2^52 values, with no pattern between pixels, draws or seeds.

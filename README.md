@@ -210,8 +210,11 @@ work that way. It cuts the kernel into traces (src/flow.stet), and plans each as
 keep the same mask and stack (src/planner.stet). A loop that only squares a complex number, tests its
 size and counts its passes runs many passes at once (src/escape_loop.stet), and is about twice as
 quick as it would be otherwise. Lanes that are near the step limit run the kernel's own instructions.
+
 Between patches, a large memory or a long kernel is cleared only where the last patch went
-(src/trail.stet), so room that lanes don't use costs little time.
+(src/trail.stet), so the length of a block that no lane enters adds next to nothing to a patch's time.
+It's still planned, and given room, once for each render. On four cores that took 2 to 4 ms for a
+thousand instructions, a tenth of a second for fifty thousand, and at most 1.3 s for a million.
 
 To count by instruction, a batch of patches only notes where its lanes start, jump and pause
 (src/ledger.stet), and `profile()` adds that up. It makes the samples 3% to 10% slower to render, and a
@@ -241,7 +244,7 @@ the seed changes nothing for a kernel that has no `random`.
 
 Two parts of that are proved. Outside the fast path, a lane gets from the plan's ops what it would by
 running them alone (src/op_model.stet). And the tables that choose one op for one or two instructions
-keep their exact result.
+keep their exact result, as does the arithmetic that the planner does on constants.
 
 ### Proved, for every kernel and size of picture
 
@@ -315,5 +318,10 @@ Asking for a pixel outside the picture does panic, and so does a `white` of less
 - That sines and cosines are right, and from -1 to 1, on drawn angles of every size and against a few
   exact values (tests/angles.tests). The proofs take them from Stet's library.
 - The pictures and their PNG files are those of plain versions.
+- That long blocks which every lane skips make a large render at most four times as slow as short ones
+  do (test/skipped_blocks.stet), and that a patch clears only what its lanes wrote. That a million
+  instructions which no lane runs take under 3 s, in 22 shapes (test/unrun_code.stet).
+- That what a core is given stays under twice the estimate of memory (tests/memory.tests). Whole
+  programs were measured by hand.
 - The builder's code and its refusals, the samples, the report, and speed at full size, even with a
   million cells, or hundreds of thousands of instructions, that lanes don't use.
