@@ -214,7 +214,7 @@ quick as it would be otherwise. Lanes that are near the step limit run the kerne
 Between patches, a large memory or a long kernel is cleared only where the last patch went
 (src/trail.stet), so the length of a block that no lane enters adds next to nothing to a patch's time.
 It's still planned, and given room, once for each render. On four cores that took 2 to 4 ms for a
-thousand instructions, a tenth of a second for fifty thousand, and at most 1.3 s for a million.
+thousand instructions, a tenth of a second for fifty thousand, and at most 1.4 s for a million.
 
 To count by instruction, a batch of patches only notes where its lanes start, jump and pause
 (src/ledger.stet), and `profile()` adds that up. It makes the samples 3% to 10% slower to render, and a
