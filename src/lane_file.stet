@@ -427,7 +427,6 @@ inline fn of_angles(angles: Row, usual: fn(F64) -> F64, full_range: fn(F64) -> F
   values = row_by(lane => usual(angles[lane]))
   prove every lane in 0..lane_count { identical(values[lane], usual(angles[lane])) }
   wide = lanes_where(lane => is_wide(angles[lane]))
-  prove every lane in 0..lane_count { has(wide, lane) == is_wide(angles[lane]) }
   if wide == 0 { return values }
   row_by(lane => if is_wide(angles[lane]) { full_range(angles[lane]) } else { values[lane] })
 }

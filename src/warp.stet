@@ -298,10 +298,6 @@ inline fn Warp.advance(
   allowance = @allowance(step_limit)
   prove is_place(kernel, plan, @at) and reach_of(plan, @at) <= allowance by {
     prove has(@active, @active.trailing_zeros())
-    prove @place_of(@active.trailing_zeros()) == @at
-    prove every lane in 0..lane_count {
-      if has(@active, lane) { @place_of(lane) == @at }
-    }
   }
 
   prove if @at is :instruction(at) { plan.entry_follows(at) }
@@ -330,7 +326,6 @@ inline fn Warp.advance(
     edit ledger,
   )
   prove if plan.ops.is_empty() { @has_run_as_alone(old self, kernel, around) } by {
-    prove old @at is :instruction(_)
     prove pause.is_as_alone(
       kernel,
       around,
