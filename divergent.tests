@@ -114,3 +114,76 @@ test "a picture's pixels and counts are those of lanes that run alone" (seed: u3
     expect counts == sum_of(by_instruction.map(each => each[at]))
   }
 }
+
+fn is_all(drawn: Frame, color: Color) -> Bool { drawn.image().colors.all(each => each == color) }
+
+test "a kernel can be rendered again at another size" {
+  var k = Builder.new()
+  (width, height, scale) = (k.input(:width), k.input(:height), k.number(255.0))
+  k.paint(k.divide(width, scale), k.divide(height, scale), k.divide(width, height))
+
+  program = k.finish()
+  expect is_all(render(program, 40, 200), Color { red: 40, green: 200, blue: 51 })
+  expect is_all(render(program, 200, 40), Color { red: 200, green: 40, blue: 255 })
+  expect is_all(render(program, 2, 4), Color { red: 2, green: 4, blue: 128 })
+  expect is_all(render(program, 40, 200), Color { red: 40, green: 200, blue: 51 })
+}
+
+// The wider picture is run from a plan, which works out the NaN only once.
+test "a NaN is true, is ignored by a minimum, and is painted as 0" {
+  var k = Builder.new()
+  (zero, half) = (k.number(0.0), k.number(0.5))
+  nan = k.divide(zero, zero)
+  k.begin_if("a NaN", nan)
+  k.paint(k.binary(:min, nan, half), nan, k.divide(half, zero))
+  k.end_if()
+
+  (width, total) =
+    each((8, Tally { issued: 7, active: 224 }), (32, Tally { issued: 28, active: 896 }))
+
+  drawn = render(k.finish(), width, 4)
+  expect is_all(drawn, Color { red: 128, blue: 255 }) and drawn.total == total
+}
+
+// Each of these counts is just under or just over the most that every patch clears in full.
+test "no patch sees the registers or the cells that the one before it wrote" {
+  (register_count, cell_count) = (each(8, 9), each(64, 65))
+  var k = Builder.new(memory_size: cell_count)
+  totals = List.filled_by(register_count, _ => k.register())
+  (column, step, last) = (k.input(:column), k.number(1.0 / 255.0), k.number(F64(cell_count - 1)))
+  k.begin_if("left half", k.less(column, k.number(4.0)))
+  for total in totals { k.emit(:binary(total, :add, total, step)) }
+  k.store(last, k.add(k.load(last), step))
+  k.end_if()
+
+  var sum = totals[0]
+  for total in totals[1..] { sum = k.add(sum, total) }
+  k.paint(sum, k.load(last), k.number(0.0))
+
+  row = List.filled(4, Color { red: u8(register_count), green: 1 }) + List.filled(4, Color {})
+  expect render(k.finish(), 8, 4096).image().colors.chunks(8).all(colors => colors == row)
+}
+
+test "a pixel that paints and then faults is stopped, in a section named like the outside" {
+  var k = Builder.new(memory_size: 1)
+  (column, one) = (k.input(:column), k.number(1.0))
+  k.begin_section("(no section)")
+  k.paint(one, one, one)
+  _ = k.load(k.unary(:negate, column))
+  k.end_section()
+
+  drawn = render(k.finish(), 2, 1, Options { watch: "(no section)" })
+  (white, cyan) = (Color { red: 255, green: 255, blue: 255 }, Color { green: 255, blue: 255 })
+  expect drawn.pixel(1, 0).outcome == :bad_address(4) and drawn.image().colors == [white, cyan]
+  expect drawn.total == Tally { issued: 5, active: 10, idle_off_picture: 150 }
+  expect drawn.watched == [Tally { issued: 3, active: 6, idle_off_picture: 90 }]
+  expect drawn.report(patch_rows: 0).split_text("\n\n").list()[1..4].join("\n\n") == """
+    Branch  at  issued  splits  idle steps  of all idle
+
+    Section       own issued  share  whole issued  share  idle steps  stopped pixels
+    (no section)           3  60.0%             3  60.0%          90               1
+    (no section)           2  40.0%             2  40.0%          60               0
+
+    Patch at  idle steps  of its steps
+    """
+}

@@ -29,6 +29,19 @@ test "the demo saves a watched section's two maps" with scenarios {
   })
 }
 
+test "the patches' shape changes the report, and not the image" with scenarios {
+  scenarios.run(main, autostart: false, () => {
+    small = "--size 12 --step-limit 200"
+    squares = run_command("mandelbrot squares {small}")
+    rows = run_command("mandelbrot rows {small} --patch shape-32x1")
+
+    options = Options { step_limit: 200, patch_shape: :shape_32x1 }
+    expect rows.stdout == "{divergent.render(samples.mandelbrot(), 12, 12, options).report()}\n"
+    expect squares.exit_code == 0 and squares.stdout != rows.stdout
+    expect read_file_bytes("rows/image.png") == read_file_bytes("squares/image.png")
+  })
+}
+
 test "a section that the sample lacks is refused, and nothing is saved" with scenarios {
   scenarios.run(main, autostart: false, () => {
     ran = run_command("julia pictures --size 6 --watch colour")

@@ -155,6 +155,37 @@ fn mistake_in(k: Builder) -> Text? {
   none
 }
 
+test "each mistake is put in words, with its position" {
+  var other = Builder.new(), k = Builder.new()
+  _ = other.register()
+  column = k.input(:column)
+  words = match each(0..5) {
+    0 => {
+      label = k.label()
+      for _ in 0..2 { k.place(label) }
+      "a label is placed for a second time at instruction 1"
+    }
+    1 => {
+      k.jump(other.label())
+      "the label at instruction 1 is from another builder"
+    }
+    2 => {
+      k.assign(column, other.register())
+      "instruction 1 has a register from another builder"
+    }
+    3 => {
+      k.end_if()
+      "the else, end or break at instruction 1 has no block to match"
+    }
+    else => {
+      k.begin_loop()
+      "the if or loop that begins at instruction 1 is never ended"
+    }
+  }
+
+  expect mistake_in(k) == words
+}
+
 test "ending a section when none is open is a mistake, which is reported in its turn" {
   var k = Builder.new()
   _ = k.input(:column)

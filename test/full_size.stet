@@ -51,6 +51,19 @@ fn check_mandelbrot() {
   check(frame.report().contains("\nloop          10,086,856  95.6%"), "the report has its share")
 }
 
+fn check_mandelbrot_in_rows() {
+  kernel = samples.mandelbrot()
+  rows = timed_render("mandelbrot in rows", kernel, Options { patch_shape: :shape_32x1 })
+  check(
+    rows.image().png() == divergent.render(kernel, side, side).image().png(),
+    "the patches' shape leaves the image as it was",
+  )
+  check(
+    rows.total == Tally { issued: 14_653_320, active: 209_029_944, idle_at_branches: 259_876_296 },
+    "rows have their counts",
+  )
+}
+
 // The checksums were taken before there were seeds.
 fn check_unused_seed() {
   frame = timed_render("mandelbrot with a seed", samples.mandelbrot(), Options { seed: 5 })
@@ -190,6 +203,7 @@ fn check_deep_kernel() {
 
 fn main() {
   check_mandelbrot()
+  check_mandelbrot_in_rows()
   check_unused_seed()
   check_julia()
   check_tree()
