@@ -6,10 +6,10 @@ pub module
 import ./src/builder
 import ./src/frame
 import ./src/kernel
-import ./src/lane_file
 import ./src/operations
 import ./src/picture
 import ./src/profile
+import ./src/rgb
 import ./src/tally
 import ./src/warp
 
@@ -37,7 +37,7 @@ pub type WhiteCount = frame.WhiteCount
 pub type Patch = frame.Patch
 pub type Pixel = frame.Pixel
 pub type Outcome = warp.Outcome
-pub type Color = lane_file.Color
+pub type Color = rgb.Color
 pub type Tally = tally.Tally
 pub type BranchReport = frame.BranchReport
 pub type BranchTally = tally.BranchTally

@@ -4,10 +4,9 @@ part frame_lemmas, frame_views
 import parallel
 import unicode
 import ./kernel { Kernel }
-import ./lane_file {
-  Color, Colors, Lane, Mask, has, Surroundings, channel, lane_count, lanes_where, row_by,
-}
+import ./lane_file { Surroundings }
 import ./lane_model { Viewpoint }
+import ./lane_vectors { Lane, Mask, has, lane_count, lanes_where, row_by }
 import ./ledger { Entries, Ledger, Sums }
 import ./moves { Cost, Move, Part, no_cost, part_of, tally_of, total_in, total_of }
 import ./outline { Extent, Outline, SectionNumber }
@@ -16,6 +15,7 @@ import ./picture { Picture, Side }
 import ./plan { Plan }
 import ./planner
 import ./profile { Profile, SectionReport, four_parts_are_enough, moves_in }
+import ./rgb { Color, Colors, channel }
 import ./tally { BranchShare, BranchTally, Tally, idle_of, too_many_steps }
 import ./warp { Outcome, Warp }
 import ./watch { Watch }

@@ -2,83 +2,21 @@
 part escape_loop, lane_lemmas, lane_memory, ops_alone, plan_runner
 
 import cpu/simd512
+import ./arithmetic { binary_row, select_row, unary_row }
 import ./kernel { Kernel, Position }
 import ./lane_model {
-  LaneState, OpCount, PlannedLane, Viewpoint, Whereabouts, binary_value, brightness, cell_named,
-  new_lane, unary_value,
+  LaneState, OpCount, PlannedLane, Viewpoint, Whereabouts, brightness, cell_named, new_lane,
 }
+import ./lane_vectors { Lane, Mask, Row, all_lanes, has, lane_count, lanes_where, row_by, zeros }
 import ./ledger { Ledger }
 import ./noise { Stream }
 import ./operations { Binary, Input, Operation, Unary }
 import ./plan {
   Access, Counter, EscapeLoop, Exit, Op, OpNumber, Plan, Slot, Square, the_next_ops_stay_before,
 }
+import ./rgb { Color, Colors, Plane, channel }
 import ./tally { BranchTally, as_count, idle_of, too_many_steps }
 import ./trail { Trail, Visits }
-
-pub const lane_count = 32
-
-pub type Lane = Int where 0 <= it < lane_count
-
-// A set of lanes, in which bit k stands for lane k.
-pub type Mask = u32
-
-pub const all_lanes: Mask = 0xffff_ffff
-
-pub inline fn has(mask: Mask, lane: Lane) -> Bool {
-  claim result == ((Int(mask) >> lane) % 2 == 1)
-
-  // Written with `!= 0`, this would cost each masked write a blend of its own.
-  (u64(mask) & (u64(1) << lane)) > 0
-}
-
-// One value for each lane. They lie side by side so that an operation becomes vector instructions.
-pub type Row = [F64; lane_count]
-
-pub data Color { red: u8 = 0, green: u8 = 0, blue: u8 = 0 }
-
-// One byte for each lane.
-pub type Plane = [u8; lane_count]
-
-// One color for each lane.
-pub data Colors { reds: Plane, greens: Plane, blues: Plane }
-
-pub inline fn Colors.all(color: Color) -> Colors {
-  Colors {
-    reds: [color.red; lane_count],
-    greens: [color.green; lane_count],
-    blues: [color.blue; lane_count],
-  }
-}
-
-pub inline fn Colors.by(color_of: fn(Lane) -> Color) -> Colors {
-  var colors = Colors.all(Color {})
-  for lane in 0..lane_count {
-    Color { red, green, blue } = color_of(lane)
-    (colors.reds[lane], colors.greens[lane], colors.blues[lane]) = (red, green, blue)
-  }
-
-  colors
-}
-
-pub inline fn Colors.of(self, lane: Lane) -> Color {
-  Color { red: @reds[lane], green: @greens[lane], blue: @blues[lane] }
-}
-
-pub inline fn Colors.are_all_the_same(self) -> Bool {
-  claim if result {
-    every lane in 0..lane_count { @of(lane) == @of(0) }
-  }
-
-  var differences: u8 = 0
-  for lane in 0..lane_count {
-    differences |= (@reds[lane] ^ @reds[0])
-      | (@greens[lane] ^ @greens[0])
-      | (@blues[lane] ^ @blues[0])
-  }
-
-  differences == 0
-}
 
 // What the lanes can read and can't change.
 pub data Surroundings { columns: Row, rows: Row, width: F64, height: F64, table: [F64], seed: Int }
@@ -140,8 +78,6 @@ spec fn rows_differ_only_in(mask: Mask, now: [Row], before: [Row]) -> Bool {
     }
   }
 }
-
-const zeros: Row = [0.0; lane_count]
 
 // `cleared_after` is that of the plan that the file will run.
 pub fn LaneFile.new(
@@ -355,9 +291,6 @@ inline fn paint_plane(edit plane: Plane, levels: Row, active: Mask) {
   }
 }
 
-// A level that's out of range is clamped, as on a real display, and a NaN is dark.
-pub inline fn channel(level: F64) -> u8 { u8((level * 255.0 + 0.5).to_int_clamped(0, 255)) }
-
 inline fn Surroundings.row(self, input: Input) -> Row {
   match input {
     :column => @columns
@@ -365,120 +298,4 @@ inline fn Surroundings.row(self, input: Input) -> Row {
     :width => [@width; lane_count]
     :height => [@height; lane_count]
   }
-}
-
-// This and the next work out a constant, which would take far longer in every lane of a row.
-pub fn unary_number(op: Unary, a: F64) -> F64 {
-  claim identical(result, unary_value(op, a))
-
-  match op {
-    :same => a
-    :negate => -a
-    :abs => a.abs()
-    :floor => a.floor()
-    :sqrt => a.sqrt()
-    :log2 => a.log2()
-    :sin => if is_wide(a) { a.sin_full_range() } else { a.sin() }
-    :cos => if is_wide(a) { a.cos_full_range() } else { a.cos() }
-  }
-}
-
-pub fn binary_number(op: Binary, a: F64, b: F64) -> F64 {
-  claim identical(result, binary_value(op, a, b))
-
-  match op {
-    :add => a + b
-    :subtract => a - b
-    :multiply => a * b
-    :divide => a / b
-    :min => a.min_ignoring_nan(b)
-    :max => a.max_ignoring_nan(b)
-    :less => F64(Int(a < b))
-    :at_most => F64(Int(a <= b))
-    :equal => F64(Int(a == b))
-  }
-}
-
-inline fn unary_row(op: Unary, a: Row) -> Row {
-  claim every lane in 0..lane_count { identical(result[lane], unary_value(op, a[lane])) }
-
-  match op {
-    :same => a
-    :negate => row_by(lane => -a[lane])
-    :abs => row_by(lane => a[lane].abs())
-    :floor => row_by(lane => a[lane].floor())
-    :sqrt => row_by(lane => a[lane].sqrt())
-    :log2 => row_by(lane => a[lane].log2())
-    :sin => of_angles(a, angle => angle.sin(), angle => angle.sin_full_range())
-    :cos => of_angles(a, angle => angle.cos(), angle => angle.cos_full_range())
-  }
-}
-
-// Past 2^53, `sin` and `cos` give NaN. Their full-range versions can't be vectorized, and may round
-// a smaller angle differently, so they're kept for the lanes that need them.
-inline fn is_wide(angle: F64) -> Bool { angle.abs() > F64(1 << 53) }
-
-inline fn of_angles(angles: Row, usual: fn(F64) -> F64, full_range: fn(F64) -> F64) -> Row {
-  claim every lane in 0..lane_count {
-    angle = angles[lane]
-    identical(result[lane], if is_wide(angle) { full_range(angle) } else { usual(angle) })
-  }
-
-  values = row_by(lane => usual(angles[lane]))
-  prove every lane in 0..lane_count { identical(values[lane], usual(angles[lane])) }
-  wide = lanes_where(lane => is_wide(angles[lane]))
-  if wide == 0 { return values }
-  row_by(lane => if is_wide(angles[lane]) { full_range(angles[lane]) } else { values[lane] })
-}
-
-inline fn binary_row(op: Binary, a: Row, b: Row) -> Row {
-  claim every lane in 0..lane_count { identical(result[lane], binary_value(op, a[lane], b[lane])) }
-
-  match op {
-    :add => row_by(lane => a[lane] + b[lane])
-    :subtract => row_by(lane => a[lane] - b[lane])
-    :multiply => row_by(lane => a[lane] * b[lane])
-    :divide => row_by(lane => a[lane] / b[lane])
-    :min => row_by(lane => a[lane].min_ignoring_nan(b[lane]))
-    :max => row_by(lane => a[lane].max_ignoring_nan(b[lane]))
-    :less => row_by(lane => if a[lane] < b[lane] { 1.0 } else { 0.0 })
-    :at_most => row_by(lane => if a[lane] <= b[lane] { 1.0 } else { 0.0 })
-    :equal => row_by(lane => if a[lane] == b[lane] { 1.0 } else { 0.0 })
-  }
-}
-
-inline fn select_row(condition: Row, if_true: Row, if_false: Row) -> Row {
-  row_by(lane => if condition[lane] != 0.0 { if_true[lane] } else { if_false[lane] })
-}
-
-pub inline fn row_by(value_of: fn(Lane) -> F64) -> Row {
-  var row = zeros
-  for lane in 0..lane_count { row[lane] = value_of(lane) }
-  row
-}
-
-pub inline fn lanes_where(holds: fn(Lane) -> Bool) -> Mask {
-  claim every lane in 0..lane_count { has(result, lane) == holds(lane) }
-
-  eight_where(0, holds) | eight_where(8, holds) | eight_where(16, holds) | eight_where(24, holds)
-}
-
-// Eight floats fill the widest vector, and comparing them gives these bits in one instruction.
-inline fn eight_where(first: Lane, holds: fn(Lane) -> Bool) -> Mask {
-  require first <= lane_count - 8
-  claim every lane in 0..lane_count {
-    has(result, lane) == (first <= lane < first + 8 and holds(lane))
-  }
-
-  var found: u8 = 0
-  for k in 0..8 {
-    invariant every lane in 0..lane_count {
-      has(u32(found) << first, lane) == (first <= lane < first + k and holds(lane))
-    }
-
-    proof one_lane_is_added(found, first, k)
-    found |= if holds(first + k) { u8(1) << k } else { 0 }
-  }
-
-  u32(found) << first
 }

@@ -147,11 +147,3 @@ test "of many totals, the next patch clears just those that this one wrote" (see
     expect (file.registers[slot] == zeros) == (written.has(slot) or are_all_cleared)
   }
 }
-
-test channel {
-  -1.0      => 0
-  F64.nan() => 0
-  0.5       => 128
-  1.0       => 255
-  1e300     => 255
-}

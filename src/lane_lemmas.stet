@@ -1,14 +1,6 @@
 // The terms and lemmas that the lane file's proofs use. None of this is compiled.
 part of lane_file
 
-proof fn one_lane_is_added(found: u8, first: Lane, k: Int) {
-  require first <= lane_count - 8, 0 <= k < 8
-  claim every lane in 0..lane_count {
-    has(u32(found | (u8(1) << k)) << first, lane)
-      == (has(u32(found) << first, lane) or lane == first + k)
-  }
-}
-
 proof fn lowest_lane_is_next(active: Mask, left: Mask) {
   require left != 0, (left & ~active) == 0
   claim every lane in 0..lane_count {

@@ -4,10 +4,10 @@
 part kernel_model, noise_model, op_model
 
 import ./kernel { Kernel, every_step_keeps_a_way_out }
-import ./lane_file { Color }
 import ./operations { Binary, Input, Operation, Unary }
 import ./plan { Action, Op, Plan, Square }
 import ./post_dominators { nowhere }
+import ./rgb { Color }
 
 pub spec data LaneState { registers: [F64], memory: [F64], color: Color, stream: u64 }
 

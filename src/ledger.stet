@@ -6,7 +6,7 @@
 part ledger_lemmas
 
 import ./kernel { Position }
-import ./lane_file { Mask }
+import ./lane_vectors { Mask }
 import ./moves {
   Cost, Move, MoveList, Part, add_at_once, add_cost, is_within, no_cost, pause_key, start_key,
   total_in, total_of,

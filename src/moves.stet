@@ -1,6 +1,6 @@
 // Adds up the cost of each way that lanes went from one position to another.
 import ./kernel { Position }
-import ./lane_file { lane_count }
+import ./lane_vectors { lane_count }
 import ./outline { Extent, count_before }
 import ./tally { Tally }
 import ./watch { Watch }

@@ -5,7 +5,8 @@
 // the largest of them needs. So a patch whose lanes all did the same takes no planes at all.
 part packing_lemmas
 
-import ./lane_file { Color, Colors, Lane, Mask, Plane, has, lane_count }
+import ./lane_vectors { Lane, Mask, has, lane_count }
+import ./rgb { Color, Colors, Plane }
 import ./warp { Outcome, Warp }
 
 // One number for each lane, none of which is negative.

@@ -3,7 +3,7 @@ part png
 
 import crc
 import parallel
-import ./lane_file { Color }
+import ./rgb { Color }
 
 // The upper limit is the largest that a PNG file can record.
 pub type Side = Int where 1 <= it < 1 << 31

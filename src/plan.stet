@@ -7,8 +7,8 @@ import ./kernel {
   Kernel, Position, a_step_stays_before, a_straight_run_stays_before, goals_are_rejoin_points,
   the_sides_meet_first,
 }
+import ./lane_vectors { Mask, all_lanes }
 import ./post_dominators { nowhere }
-import ./lane_file { Mask, all_lanes }
 
 // A row of the lane file. The kernel's registers come first, and then the plan's own rows.
 pub type Slot = u32

@@ -6,10 +6,11 @@
 // after a loop is worked out once, and not on each pass.
 part planner_exits, planner_loops, planner_ops, planner_squares
 
+import ./arithmetic { binary_number, unary_number }
 import ./flow { Flow, Trace }
 import ./kernel { Kernel, Position }
-import ./lane_file { binary_number, unary_number }
 import ./lane_model { binary_value, unary_value, value_of }
+import ./lane_vectors { all_lanes }
 import ./operations { Binary, Operation, Register, Unary }
 import ./plan {
   Access, Action, Constant, Counter, Doubling, Entry, EscapeLoop, Exit, Landmark, Link, Op, Plan,
@@ -342,7 +343,7 @@ fn Planner.plan_branch(edit self, index: Size, at: Position) {
   @jump(target, 0)
   for number, is_ready in was_ready { @values[number].is_ready = is_ready }
 
-  flip = if leaves_if { 0 } else { lane_file.all_lanes }
+  flip = if leaves_if { 0 } else { all_lanes }
   exit = Exit { steps: @count_steps(at + 1), branch: index, flip, ops: @place_ops(start, target) }
   @trace_ops.push(Op.of(test.action(exit), 0, slots))
   @aimed_at = none  // Other lanes may run before the next op does.

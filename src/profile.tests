@@ -2,7 +2,7 @@ import random
 import ./builder { Builder }
 import ./frame { Frame, Options, PatchShape, render }
 import ./kernel { Kernel }
-import ./lane_file { Color }
+import ./rgb { Color }
 import ../tests/escape_kernels { escape_kernel }
 import ../tests/lockstep
 import ../tests/lone_lane { World }

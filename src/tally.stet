@@ -1,5 +1,5 @@
 // Counts of where the processor's effort went. A lane step is one lane's part in one instruction.
-import ./lane_file { lane_count }
+import ./lane_vectors { lane_count }
 
 // Counts stop at 2^56, which would take the quickest render some days to reach.
 pub inline fn as_count(steps: Int) -> Size {

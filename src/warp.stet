@@ -13,14 +13,15 @@ import ./kernel {
   the_sides_meet_first,
 }
 import ./lane_file {
-  Aim, Color, Departure, Halt, Lane, LaneFile, Mask, Passes, Surroundings, all_lanes, has,
-  lane_count, masked_lanes_keep_their_state,
+  Aim, Departure, Halt, LaneFile, Passes, Surroundings, masked_lanes_keep_their_state,
 }
 import ./lane_model { LaneState, LoneLane, Viewpoint, new_lane, steps_add_up }
+import ./lane_vectors { Lane, Mask, all_lanes, has, lane_count }
 import ./ledger { Ledger, Sums }
 import ./moves { Cost, cost_of, part_of }
 import ./plan { EscapeLoop, Exit, OpNumber, Plan, a_loop_stays_before }
 import ./post_dominators { nowhere }
+import ./rgb { Color }
 import ./tally { BranchShare, BranchTally, Tally, as_count, idle_of, too_many_steps }
 
 // How a lane ended. A lane that never paints finishes black.

@@ -6,7 +6,8 @@
 import parallel
 import random
 import ../src/kernel { Kernel }
-import ../src/lane_file { Surroundings, all_lanes, lane_count, row_by }
+import ../src/lane_file { Surroundings }
+import ../src/lane_vectors { all_lanes, lane_count, row_by }
 import ../src/ledger { Ledger }
 import ../src/plan { Plan }
 import ../src/planner { empty_plan, plan_of }

@@ -1,7 +1,8 @@
 // Tests the sine and cosine, from the smallest angle to the largest, against what's known of them.
 import random
 import ../divergent { Builder, Color, Tally, Unary, render }
-import ../src/lane_file { LaneFile, Row, Surroundings, all_lanes, lane_count, row_by }
+import ../src/lane_file { LaneFile, Surroundings }
+import ../src/lane_vectors { Row, all_lanes, lane_count, row_by }
 
 const two_to_the_53 = 9007199254740992.0
 

@@ -1,8 +1,8 @@
 // The plain version of a lane, which runs by itself and has no mask. It shares no code with the
 // processor, so that one slip can't change both.
 import ../src/kernel { Kernel }
-import ../src/lane_file { Color }
 import ../src/operations { Binary, Operation, Unary }
+import ../src/rgb { Color }
 import ../src/warp { Outcome }
 
 pub data World { column: Int, row: Int, width: Int, height: Int, table: List<F64>, seed: Int }

@@ -2,7 +2,8 @@
 // warp and new counts, so nothing is carried from one to the next.
 import ../src/frame { Options }
 import ../src/kernel { Kernel }
-import ../src/lane_file { Surroundings, lanes_where, row_by }
+import ../src/lane_file { Surroundings }
+import ../src/lane_vectors { lanes_where, row_by }
 import ../src/ledger { Ledger }
 import ../src/planner { empty_plan }
 import ../src/profile
