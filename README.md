@@ -212,7 +212,7 @@ size and counts its passes runs many passes at once (src/escape_loop.stet), and 
 quick as it would be otherwise. Lanes that are near the step limit run the kernel's own instructions.
 
 Between patches, a large memory or a long kernel is cleared only where the last patch went
-(src/trail.stet), so the length of a block that no lane enters adds next to nothing to a patch's time.
+(src/clearing.stet), so the length of a block that no lane enters adds next to nothing to a patch's time.
 It's still planned, and given room, once for each render. On four cores that took 2 to 4 ms for a
 thousand instructions, a tenth of a second for fifty thousand, and at most 1.4 s for a million.
 

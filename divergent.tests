@@ -1,4 +1,5 @@
 import random
+import ./src/clearing { few_cells, few_registers }
 import ./tests/lockstep
 import ./tests/lone_lane { World }
 import ./tests/lone_patches { sum_of }
@@ -145,9 +146,8 @@ test "a NaN is true, is ignored by a minimum, and is painted as 0" {
   expect is_all(drawn, Color { red: 128, blue: 255 }) and drawn.total == total
 }
 
-// Each of these counts is just under or just over the most that every patch clears in full.
 test "no patch sees the registers or the cells that the one before it wrote" {
-  (register_count, cell_count) = (each(8, 9), each(64, 65))
+  (register_count, cell_count) = (few_registers + each(0, 1), few_cells + each(0, 1))
   var k = Builder.new(memory_size: cell_count)
   totals = List.filled_by(register_count, _ => k.register())
   (column, step, last) = (k.input(:column), k.number(1.0 / 255.0), k.number(F64(cell_count - 1)))

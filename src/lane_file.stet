@@ -3,6 +3,9 @@ part escape_loop, lane_lemmas, lane_memory, ops_alone, plan_runner
 
 import cpu/simd512
 import ./arithmetic { binary_row, select_row, unary_row }
+import ./clearing {
+  Clearing, EnteredLegs, Trail, clear_memory, clear_registers, is_zero, is_zero_off_trail,
+}
 import ./kernel { Kernel, Position }
 import ./lane_model {
   LaneState, OpCount, PlannedLane, Viewpoint, Whereabouts, brightness, cell_named, new_lane,
@@ -16,7 +19,6 @@ import ./plan {
 }
 import ./rgb { Color, Colors, Plane, channel }
 import ./tally { BranchTally, as_count, idle_of, too_many_steps }
-import ./trail { Trail, Visits }
 
 // What the lanes can read and can't change.
 pub data Surroundings { columns: Row, rows: Row, width: F64, height: F64, table: [F64], seed: Int }
@@ -38,12 +40,14 @@ pub type LaneFile {
   pub readonly colors: Colors,
   streams: [Stream; lane_count] = [0; lane_count],
   stored_cells: Trail,
-  entered_legs: Visits,
+  entered_legs: EnteredLegs,
 }
   claim is_zero_off_trail(@memory, @stored_cells)
 
 pub spec fn LaneFile.fits(self, kernel: Kernel, plan: Plan) -> Bool {
-  @registers.size == plan.row_count and @memory.size == kernel.memory_size
+  @registers.size == plan.row_count
+    and @memory.size == kernel.memory_size
+    and @entered_legs.limit() == plan.clearing.trail_limit
 }
 
 pub spec fn LaneFile.has_blank_memory(self) -> Bool {
@@ -79,18 +83,18 @@ spec fn rows_differ_only_in(mask: Mask, now: [Row], before: [Row]) -> Bool {
   }
 }
 
-// `cleared_after` is that of the plan that the file will run.
+// `clearing` is that of the plan that the file will run.
 pub fn LaneFile.new(
   register_count: Size,
   memory_size: Size,
-  cleared_after: [List<Slot>] = [],
+  clearing: Clearing = Clearing {},
 ) -> LaneFile {
   LaneFile {
     registers: List.filled(register_count, zeros),
     memory: List.filled(memory_size, zeros),
     colors: Colors.all(Color {}),
-    stored_cells: Trail.for_rows(memory_size),
-    entered_legs: Visits.new(cleared_after.map(slots => not slots.is_empty())),
+    stored_cells: Trail.for_cells(memory_size),
+    entered_legs: EnteredLegs.new(clearing),
   }
 }
 
@@ -115,7 +119,7 @@ pub inline fn LaneFile.start(edit self, plan: Plan, around: Surroundings) {
   }
 
   (@registers[plan.columns], @registers[plan.rows]) = (around.columns, around.rows)
-  clear_registers(edit @registers, edit @entered_legs, plan)
+  clear_registers(edit @registers, edit @entered_legs, plan.clearing)
   clear_memory(edit @memory, edit @stored_cells)
   @colors = Colors.all(Color {})
   if plan.may_draw { start_streams(edit @streams, around) } else { @streams.fill(0) }
@@ -127,49 +131,11 @@ inline fn start_streams(edit streams: [Stream; lane_count], around: Surroundings
   }
 }
 
-// A patch may run only a little of a long kernel, so this goes by the legs that it entered.
-inline fn clear_registers(edit registers: [Row], edit entered_legs: Visits, plan: Plan) {
-  proved require registers.size == plan.row_count
-
-  if plan.ops.is_empty() or not is_worth_following(entered_legs, plan) {
-    clear_rows(edit registers, plan.cleared)
-  } else {
-    for at in entered_legs.marks {
-      if plan.cleared_after.get(at) is some(slots) { clear_rows(edit registers, slots) }
-    }
-  }
-
-  entered_legs.clear()
-}
-
-// Many legs may write the same registers, so following them can be more work than clearing all.
-fn is_worth_following(entered_legs: Visits, plan: Plan) -> Bool {
-  if not entered_legs.is_on() { return false }
-
-  var spared = plan.cleared.size
-  for at in entered_legs.marks {
-    spared -= plan.cleared_after.get(at)?.size else 0
-    if spared <= 0 { return false }
-  }
-
-  true
-}
-
-inline fn clear_rows(edit rows: [Row], slots: [Slot]) {
-  proved require every slot in slots { slot < rows.size }
-  claim every row in 0..rows.size {
-    identical(rows[row], if slots.any(slot => slot == row) { zeros } else { (old rows)[row] })
-  }
-
-  for slot in slots { rows[slot] = zeros }
-}
-
-// Lanes are about to run from this position. If a leg starts there, the next patch will clear the
-// registers that the leg writes.
-pub inline fn LaneFile.note_entry(edit self, at: Position) {
+// Lanes are about to run from this position. clearing.stet says where this has to be called.
+pub inline fn LaneFile.note_entry(edit self, plan: Plan, at: Position) {
   claim identical(self, LaneFile { ..old self, entered_legs: @entered_legs })
 
-  @entered_legs.note(at)
+  @entered_legs.note(plan.clearing, at)
 }
 
 // Runs the operation in the active lanes. Returns those that gave it a bad address, which it leaves

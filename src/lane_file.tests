@@ -1,5 +1,6 @@
 import random
 import ./builder { Builder }
+import ./clearing { few_registers }
 import ./operations { Register }
 import ./planner { plan_of }
 import ./profile { count_instructions }
@@ -74,8 +75,8 @@ test "an active lane does what it would alone, and a masked one does nothing" (s
     memory: odd_rows(edit rng, 3),
     colors: Colors.all(Color { red: 1, green: 2, blue: 3 }),
     streams,
-    stored_cells: Trail.for_rows(3),
-    entered_legs: Visits.new([]),
+    stored_cells: Trail.for_cells(3),
+    entered_legs: EnteredLegs.new(Clearing {}),
   }
 
   around = Surroundings { columns, rows: [5.0; lane_count], width: 40.0, height: 6.0, table, seed }
@@ -142,8 +143,8 @@ test "of many totals, the next patch clears just those that this one wrote" (see
   var file = copy warp.file
   file.registers.fill([7.0; lane_count])
   file.start(plan, around)
-  are_all_cleared = plan.cleared.size <= 8
-  for slot in plan.cleared {
+  are_all_cleared = plan.clearing.registers.size <= few_registers
+  for slot in plan.clearing.registers {
     expect (file.registers[slot] == zeros) == (written.has(slot) or are_all_cleared)
   }
 }

@@ -377,30 +377,6 @@ spec fn has_scattered(
   }
 }
 
-// A patch may use only a few cells of a large memory, so this goes by the stores that it made.
-inline fn clear_memory(edit memory: [Row], edit stored_cells: Trail) {
-  proved require is_zero_off_trail(memory, stored_cells)
-  claim every row in memory { is_zero(row) }
-
-  if stored_cells.is_full() {
-    memory.fill(zeros)
-  } else {
-    for cell in stored_cells.marks { memory[cell] = zeros }
-  }
-
-  stored_cells.clear()
-}
-
-// Whether the trail has only cells that exist, and every cell that it leaves out is still 0.
-spec fn is_zero_off_trail(memory: [Row], trail: Trail) -> Bool {
-  (every cell in trail.marks { cell < memory.size })
-    and every cell in 0..memory.size { trail.covers(cell) or is_zero(memory[cell]) }
-}
-
-spec fn is_zero(row: Row) -> Bool {
-  every lane in 0..lane_count { identical(row[lane], 0.0) }
-}
-
 // An address with a fraction is refused and not rounded, since it's most likely a slip.
 inline fn cell_at(address: F64, size: Size) -> Size? {
   claim result == cell_named(address, size)

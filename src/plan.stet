@@ -2,6 +2,7 @@
 // instructions on whole rows of lanes, and count the steps that those would have taken.
 part plan_check
 
+import ./clearing { Clearing }
 import ./flow { max_trace_size }
 import ./kernel {
   Kernel, Position, a_step_stays_before, a_straight_run_stays_before, goals_are_rejoin_points,
@@ -162,19 +163,15 @@ pub data Plan {
   escape_loops: List<EscapeLoop>,
   entries: List<Entry?>,  // There's one for each position that's a head.
   constants: List<Constant>,
-  cleared: List<Slot>,              // The registers that a lane might read before it writes them.
-  cleared_after: List<List<Slot>>,  // If there are many, those that each leg writes, at its start.
-  columns: Slot,                    // This row and the next are given each lane's column and row.
+  clearing: Clearing,
+  columns: Slot,  // This row and the next are given each lane's column and row.
   rows: Slot,
   may_draw: Bool,  // If no lane can draw a random number, a patch needn't start their streams.
 }
   where (every op in ops { op.is_within(row_count) })
     and (every escape in escape_loops { escape.is_within(row_count) })
     and (every constant in constants { constant.slot < row_count })
-    and (every slot in cleared { slot < row_count })
-    and (every slots in cleared_after {
-      every slot in slots { slot < row_count }
-    })
+    and clearing.is_within(row_count)
     and columns < row_count
     and rows < row_count
     and ops.size <= u32.max_value()
@@ -188,8 +185,9 @@ pub spec fn Plan.is_empty_for(self, kernel: Kernel) -> Bool {
     and @row_count == count + 2
     and @columns == count
     and @rows == count + 1
-    and @cleared.size == count
-    and every number, slot in @cleared { slot == number }
+    and @clearing.trail_limit == 0
+    and @clearing.registers.size == count
+    and every number, slot in @clearing.registers { slot == number }
 }
 
 pub fn Op.is_within(self, row_count: Size) -> Bool {

@@ -187,8 +187,8 @@ inline fn LaneFile.run_op(
         | :branch_norm_more(exit)
         | :branch_norm_at_least(exit) => {
       if run.branch(exit, @passing_lanes(op), edit branches) is some(halt) { return halt }
-      if @entered_legs.is_on() and plan.landmarks.get(run.next) is some(landmark) {
-        @note_entry(landmark.at)
+      if not @entered_legs.is_full() and plan.landmarks.get(run.next) is some(landmark) {
+        @note_entry(plan, landmark.at)
       }
     }
     :repeat(steps, escape) => {
@@ -202,7 +202,7 @@ inline fn LaneFile.run_op(
       ledger.note_jump(run.issued, link.to)
       entry = link.entry else return :reached(link.to)
       if link.to == rejoin or entry.reach > allowance - run.issued { return :reached(link.to) }
-      @note_entry(link.to)
+      @note_entry(plan, link.to)
       run.next = entry.op
     }
     else => @calculate(op, active)

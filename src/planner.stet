@@ -7,6 +7,7 @@
 part planner_exits, planner_loops, planner_ops, planner_squares
 
 import ./arithmetic { binary_number, unary_number }
+import ./clearing { Clearing }
 import ./flow { Flow, Trace }
 import ./kernel { Kernel, Position }
 import ./lane_model { binary_value, unary_value, value_of }
@@ -100,8 +101,7 @@ pub fn empty_plan(kernel: Kernel) -> Plan {
     escape_loops: [],
     entries: List.filled(kernel.code.size + 1, none),
     constants: [],
-    cleared: List.filled_by(count, number => Slot(number)),
-    cleared_after: [],
+    clearing: Clearing.of_all(kernel),
     columns: Slot(count),
     rows: Slot(count + 1),
     may_draw: kernel.may_draw,
@@ -121,9 +121,6 @@ pub fn plan_of(kernel: Kernel, width: Size, height: Size) -> Plan {
   made
 }
 
-// It's quicker for each patch to clear this many registers than to note the legs that it enters.
-const few_to_clear = 8
-
 fn draft_plan(kernel: Kernel, width: Size, height: Size) -> Plan {
   flow = Flow.of(kernel)
   var registers = List.filled(kernel.register_count, RegisterFacts {})
@@ -131,17 +128,11 @@ fn draft_plan(kernel: Kernel, width: Size, height: Size) -> Plan {
     if kernel.written_at(at) is some(register) { registers[register.number].writes += 1 }
   }
 
-  var cleared = List<Slot>()
-  for number, edit facts in registers {
+  for edit facts in registers {
     if facts.writes == 0 { facts.number = 0.0 }
-    if facts.writes > 0 and must_start_at_zero(flow, Register.numbered(number)) {
-      cleared.push(Slot(number))
-    }
   }
 
-  var cleared_after = List<List<Slot>>()
-  if cleared.size > few_to_clear { cleared_after = cleared_by_leg(kernel, flow) }
-
+  clearing = Clearing.of(kernel, flow, register => registers[register.number].writes > 0)
   traces = copy flow.traces
   var planner = Planner {
     kernel,
@@ -169,27 +160,9 @@ fn draft_plan(kernel: Kernel, width: Size, height: Size) -> Plan {
     escape_loops: take planner.escape_loops,
     constants: take planner.constants,
     entries,
-    cleared,
-    cleared_after,
+    clearing,
     may_draw: kernel.may_draw,
   }
-}
-
-fn must_start_at_zero(flow: Flow, register: Register) -> Bool { flow.is_live(register, 0) }
-
-fn cleared_by_leg(kernel: Kernel, flow: Flow) -> List<List<Slot>> {
-  var by_start = List.filled(kernel.code.size, List<Slot>())
-  for trace in flow.traces {
-    var start = trace.head
-    for at in trace.head..trace.end {
-      if kernel.code[at] is :branch(_) { start = at + 1 }
-      if kernel.written_at(at) is some(register) and must_start_at_zero(flow, register) {
-        by_start[start].push_unique(Slot(register.number))
-      }
-    }
-  }
-
-  by_start
 }
 
 fn Planner.columns(self) -> Slot { Slot(@kernel.register_count) }

@@ -93,7 +93,7 @@ pub simd fn Warp.new(kernel: Kernel, plan: Plan) -> Warp {
   claim never panics
   claim result.file.fits(kernel, plan)
 
-  var file = LaneFile.new(plan.row_count, kernel.memory_size, plan.cleared_after)
+  var file = LaneFile.new(plan.row_count, kernel.memory_size, plan.clearing)
   file.set_constants(plan)
   Warp { file }
 }
@@ -497,7 +497,7 @@ inline fn Warp.run_planned(
   claim result.0 > 0 or (plan.reach_at(first) == 0 and result.1 is :arrived(_))
   claim idle_of(branches) == idle_of(old branches)
 
-  @file.note_entry(plan.landmarks[first].at)
+  @file.note_entry(plan, plan.landmarks[first].at)
   ledger.begin_stretch(plan.landmarks[first].at, @cost(1, @active.count_ones()))
   (issued, halt) = @file.run_ops(
     proof_only(kernel),
@@ -729,7 +729,7 @@ simd fn Warp.run_singly(
       prove kernel.must_pass(at, rejoin) or kernel.must_pass(at, nowhere)
     }
 
-    @file.note_entry(at)
+    @file.note_entry(plan, at)
     match kernel.code[at] {
       :compute(operation) => {
         faulted = @file.execute(operation, active, around)
