@@ -3,12 +3,13 @@ part frame_lemmas, frame_views
 
 import parallel
 import unicode
+import ./costs { Cost, Part, no_cost, part_of, sums_of, tally_of }
 import ./kernel { Kernel }
 import ./lane_file { Surroundings }
 import ./lane_model { Viewpoint }
 import ./lane_vectors { Lane, Mask, has, lane_count, lanes_where, row_by }
-import ./ledger { Entries, Ledger, Sums }
-import ./moves { Cost, Move, Part, no_cost, part_of, tally_of, total_in, total_of }
+import ./ledger { Entries, Ledger }
+import ./moves { Move, total_in, total_of }
 import ./outline { Extent, Outline, SectionNumber }
 import ./packed_pixels { PackedPixels, Packing }
 import ./picture { Picture, Side }
@@ -83,7 +84,7 @@ pub type Frame {
   claim is_booked(@total, moves_in(@ledgers))
   claim (@watched is none) == (@watched_section is none)
   claim if @watched is some(tallies) and @watched_section is some(section) {
-    section < @outline.names.size and every part in 0..4 {
+    section < @outline.names.size and every part: Part {
       tallies.sum(tally => part_of(tally, part))
         == total_in(moves_in(@ledgers), @outline.extents_of(section), part)
     }
@@ -199,7 +200,7 @@ pub fn render(kernel: Kernel, width: Side, height: Side, options: Options = Opti
     invariant tallies.size == kernel.branches.size
       and idle_of(tallies).sum() == total.idle_at_branches
     invariant are_totals_of(total, tallies, patches[..bounds[number]])
-    invariant every part in 0..4 {
+    invariant every part: Part {
       part_of(total, part) == rendered[..number].sum(each => part_of(each.total, part))
     }
 
@@ -252,24 +253,24 @@ pub fn render(kernel: Kernel, width: Side, height: Side, options: Options = Opti
 }
 
 fn watched_in(batches: [Batch], count: Size) -> List<Tally> {
-  claim every part in 0..4 {
+  claim every part: Part {
     result.sum(tally => part_of(tally, part)) == batches.sum(batch => batch.watched_total(part))
   }
 
   var tallies = List<Tally>()
   tallies.reserve(count)
   for number, batch in batches {
-    invariant every part in 0..4 {
+    invariant every part: Part {
       tallies.sum(tally => part_of(tally, part))
         == batches[..number].sum(each => each.watched_total(part))
     }
 
     spec earlier = tallies
     for at, cost in batch.watched {
-      invariant every part in 0..4 {
+      invariant every part: Part {
         tallies.sum(tally => part_of(tally, part))
           == earlier.sum(tally => part_of(tally, part))
-            + batch.watched[..at].sum(each => each[part])
+            + batch.watched[..at].sum(each => each.of(part))
       }
 
       tallies.push(tally_of(cost))

@@ -133,20 +133,11 @@ proof fn totals_take_in_a_patch(before: Batch, after: Batch, earlier: [Patch], p
   claim are_totals_of(after.total, after.branches, earlier + [patch])
 }
 
-spec fn sums_of(tally: Tally) -> Sums {
-  Sums {
-    issued: tally.issued,
-    active: tally.active,
-    stopped: tally.idle_stopped,
-    absent: tally.idle_off_picture,
-  }
-}
-
 spec fn is_booked(total: Tally, moves: [Move]) -> Bool {
-  every part in 0..4 { part_of(total, part) == total_of(moves, part) }
+  every part: Part { part_of(total, part) == total_of(moves, part) }
 }
 
-spec fn Batch.watched_total(self, part: Part) -> Int { @watched.sum(cost => cost[part]) }
+spec fn Batch.watched_total(self, part: Part) -> Int { @watched.sum(cost => cost.of(part)) }
 
 // Whether its moves have all that its patches cost, and give the watched section what those did.
 spec fn Batch.is_booked(self, watch: Watch) -> Bool {
@@ -154,7 +145,7 @@ spec fn Batch.is_booked(self, watch: Watch) -> Bool {
 
   is_booked(@total, @entries.moves)
     and if watch.is_on() {
-      every part in 0..4 {
+      every part: Part {
         @watched_total(part) == total_in(@entries.moves, watch.extents, part)
       }
     }
@@ -164,12 +155,12 @@ proof fn batches_are_booked(batches: [Batch], watch: Watch) {
   require every batch in batches { batch.is_booked(watch) }
 
   spec moves = moves_in(batches.map(batch => batch.entries))
-  claim every part in 0..4 {
+  claim every part: Part {
     batches.sum(batch => part_of(batch.total, part)) == total_of(moves, part)
   }
 
   claim if watch.is_on() {
-    every part in 0..4 {
+    every part: Part {
       batches.sum(batch => batch.watched_total(part)) == total_in(moves, watch.extents, part)
     }
   }

@@ -5,12 +5,10 @@
 // moved away. Code that no lane runs takes no room.
 part ledger_lemmas
 
+import ./costs { Cost, Part, Sums, add_at_once, add_cost, is_within, no_cost }
 import ./kernel { Position }
 import ./lane_vectors { Mask }
-import ./moves {
-  Cost, Move, MoveList, Part, add_at_once, add_cost, is_within, no_cost, pause_key, start_key,
-  total_in, total_of,
-}
+import ./moves { Move, MoveList, pause_key, start_key, total_in, total_of }
 import ./outline { count_before }
 import ./tally { as_count, too_many_steps }
 import ./watch { Watch, no_instruction_is_watched_twice }
@@ -61,11 +59,14 @@ pub fn Ledger.new(code_size: Size, watch: Watch) -> Ledger {
 }
 
 pub inline fn Ledger.begin_stretch(edit self, at: Position, cost: Cost) {
-  proved require @is_ready(@end), at <= @end, is_within(cost, cost[0]), cost[0] <= Size.largest()
+  proved require @is_ready(@end),
+    at <= @end,
+    is_within(cost, cost.issued()),
+    cost.issued() <= Size.largest()
   claim never panics except [too_many_steps]
   claim @is_at(at, 0) and @cost == cost and @booked == old @booked and @is_same_job(old self)
 
-  @bound = as_count(@bound + cost[0])
+  @bound = as_count(@bound + cost.issued())
   (@cost, @origin, @watched_origin) = (cost, at, @watch.before(at))
   @jumped_after = proof_only(0)
   @list.add(start_key(at), @end, at, cost)
@@ -73,7 +74,7 @@ pub inline fn Ledger.begin_stretch(edit self, at: Position, cost: Cost) {
 
 // The lanes go on from this position, now that the stretch has issued this many instructions.
 pub inline fn Ledger.note_jump(edit self, issued: Int, to: Position) {
-  proved require @has_run(issued), @cost[0] == 1, to <= @end, @can_go_to(to, issued)
+  proved require @has_run(issued), @cost.issued() == 1, to <= @end, @can_go_to(to, issued)
   claim never panics
   claim @is_at(to, issued) and @is_same_stretch(old self)
 
@@ -95,25 +96,33 @@ pub inline fn Ledger.note_jump(edit self, issued: Int, to: Position) {
     @lap = Move { from, to, cost: @cost }
   }
 
-  prove every part in 0..4 {
+  // The jump was added once, whether to the list or to the lap.
+  prove every part: Part {
+    total_of(@list.moves, part) + @lap.total(part)
+      == total_of(old @list.moves, part) + (old @lap).total(part) + @cost.of(part) * (from - to)
+  } by {
+    cases part
+  }
+
+  prove every part: Part {
     total_in(@list.moves, @watch.extents, part) + @lap.total_in(@watch.extents, part)
-      == (old self).watched_total(part) + @cost[part] * (old @watched_origin - @watched_origin)
+      == (old self).watched_total(part) + @cost.of(part) * (old @watched_origin - @watched_origin)
   }
 }
 
 pub inline fn Ledger.end_stretch(edit self, issued: Size) {
-  proved require @has_run(issued), issued * @cost[0] <= Size.largest()
+  proved require @has_run(issued), issued * @cost.issued() <= Size.largest()
   claim never panics except [too_many_steps]
   claim @is_ready(@end) and @is_same_job(old self)
   claim @booked == (old @booked).plus(old @cost, issued)
 
-  @bound = as_count(@bound + (issued + 1) * @cost[0])
+  @bound = as_count(@bound + (issued + 1) * @cost.issued())
   end_laps(edit @list, edit @lap)
   at = @origin + issued
   proof no_instruction_is_watched_twice(@watch, @origin + (@jumped_after else 0), at, @end)
   proof no_instruction_is_watched_twice(@watch, at, @end, @end)
   @list.add(pause_key(at), at, @end, @cost)
-  prove every part in 0..4 {
+  prove every part: Part {
     total_in(@list.moves, @watch.extents, part)
       == (old self).watched_total(part)
         + Move { from: at, to: @end, cost: @cost }.total_in(@watch.extents, part)
@@ -122,7 +131,10 @@ pub inline fn Ledger.end_stretch(edit self, issued: Size) {
   if @is_watching {
     watched = @watch.before(at) - @watched_origin
     prove 0 <= watched <= issued
-    prove every part in 0..4 { 0 <= @cost[part] * watched <= 32 * issued * @cost[0] }
+    prove every part: Part {
+      0 <= @cost.of(part) * watched <= 32 * issued * @cost.issued()
+    }
+
     add_cost(edit @watched, @cost, watched)
   }
 
@@ -147,8 +159,8 @@ inline fn end_laps(edit list: MoveList, edit lap: Move) {
 
 // Adds the cost to each instruction from one position up to the other.
 pub inline fn Ledger.charge(edit self, from: Position, until: Position, cost: Cost) {
-  proved require @is_ready(@end), from < until <= @end, is_within(cost, cost[0])
-  proved require (until - from) * cost[0] <= Size.largest()
+  proved require @is_ready(@end), from < until <= @end, is_within(cost, cost.issued())
+  proved require (until - from) * cost.issued() <= Size.largest()
   claim never panics except [too_many_steps]
   claim @is_ready(@end) and @is_same_job(old self)
   claim @booked == (old @booked).plus(cost, until - from)
@@ -176,10 +188,10 @@ pub fn Ledger.note_bad_addresses(edit self, at: Position, lanes: Mask) {
 pub fn Ledger.close(take self) -> Entries {
   proved require @is_ready(@end)
   claim never panics
-  claim every part in 0..4 { total_of(result.moves, part) == (old @booked).of(part) }
-  claim every part in 0..4 {
+  claim every part: Part { total_of(result.moves, part) == (old @booked).of(part) }
+  claim every part: Part {
     total_in(result.moves, (old @watch).extents, part)
-      == (old @taken).sum(cost => cost[part]) + (old @watched)[part]
+      == (old @taken).sum(cost => cost.of(part)) + (old @watched).of(part)
   }
 
   Entries { moves: (take @list).into_moves(), stops: take @stops }

@@ -1,27 +1,6 @@
 // The terms that the ledger's proofs use. None of this is compiled.
 part of ledger
 
-// A cost of any size.
-pub spec data Sums { issued: Int = 0, active: Int = 0, stopped: Int = 0, absent: Int = 0 }
-
-pub spec fn Sums.of(self, part: Part) -> Int {
-  match part {
-    0 => @issued
-    1 => @active
-    2 => @stopped
-    else => @absent
-  }
-}
-
-pub spec fn Sums.plus(self, cost: Cost, times: Int) -> Sums {
-  Sums {
-    issued: @issued + cost[0] * times,
-    active: @active + cost[1] * times,
-    stopped: @stopped + cost[2] * times,
-    absent: @absent + cost[3] * times,
-  }
-}
-
 // Whether it's between stretches, in a kernel of this size.
 pub spec fn Ledger.is_ready(self, code_size: Int) -> Bool {
   @end == code_size and @jumped_after is none
@@ -29,7 +8,7 @@ pub spec fn Ledger.is_ready(self, code_size: Int) -> Bool {
 
 // Whether it's in a stretch that issues each instruction once as lanes come to it.
 pub spec fn Ledger.is_following(self, code_size: Int) -> Bool {
-  @end == code_size and @cost[0] == 1
+  @end == code_size and @cost.issued() == 1
 }
 
 pub spec fn Ledger.is_same_job(self, before: Ledger) -> Bool {
@@ -61,9 +40,9 @@ spec fn Ledger.has_its_place(self) -> Bool {
     0 <= @origin + issued <= @end
       and 0 <= count_before(@watch.extents, @origin + issued) - @watched_origin <= issued
       and (@is_watching or @watched_origin == 0)
-      and is_within(@cost, @cost[0])
-      and @cost[0] <= Size.largest()
-      and (issued == 0 or @cost[0] == 1)
+      and is_within(@cost, @cost.issued())
+      and @cost.issued() <= Size.largest()
+      and (issued == 0 or @cost.issued() == 1)
       and (@lap.from != @lap.to or @lap == Move {})
   } else {
     @lap == Move {}
@@ -75,7 +54,7 @@ spec fn Ledger.is_bounded(self) -> Bool {
 
   most = @bound + (@jumped_after else 0)
   is_within(@watched, @bound) and is_within(@lap.cost, most) and every move in @list.moves {
-    every part in 0..4 { 0 <= move.cost[part] <= 32 * most - @lap.cost[part] }
+    every part: Part { 0 <= move.cost.of(part) <= 32 * most - @lap.cost.of(part) }
   }
 }
 
@@ -84,8 +63,8 @@ spec fn Ledger.is_balanced(self) -> Bool {
   opaque
 
   ahead = if @jumped_after is none { 0 } else { @end - @origin }
-  every part in 0..4 {
-    total_of(@list.moves, part) + @lap.total(part) == @booked.of(part) + @cost[part] * ahead
+  every part: Part {
+    total_of(@list.moves, part) + @lap.total(part) == @booked.of(part) + @cost.of(part) * ahead
   }
 }
 
@@ -102,7 +81,8 @@ spec fn Ledger.has_watched_all(self) -> Bool {
     count_before(@watch.extents, @end) - @watched_origin
   }
 
-  every part in 0..4 {
-    @watched_total(part) == @taken.sum(cost => cost[part]) + @watched[part] + @cost[part] * ahead
+  every part: Part {
+    @watched_total(part)
+      == @taken.sum(cost => cost.of(part)) + @watched.of(part) + @cost.of(part) * ahead
   }
 }

@@ -1,8 +1,9 @@
 // Works out from a frame's ledgers where in the kernel its effort went.
 part profile_lemmas
 
+import ./costs { Cost, Part, add_cost, no_cost, part_of, tally_of }
 import ./ledger { Entries }
-import ./moves { Cost, Move, Part, add_cost, no_cost, part_of, tally_of, total_in, total_of }
+import ./moves { Move, total_in, total_of }
 import ./outline { Extent, Outline }
 import ./tally { Tally }
 
@@ -25,15 +26,15 @@ pub data Profile {
 
 internal fn Profile.of(ledgers: [Entries], outline: Outline) -> Profile {
   spec moves = moves_in(ledgers)
-  claim every part in 0..4 { steps_in(result.instructions, part) == total_of(moves, part) }
-  claim every part in 0..4 {
+  claim every part: Part { steps_in(result.instructions, part) == total_of(moves, part) }
+  claim every part: Part {
     result.sections.sum(section => part_of(section.own.tally, part))
         + part_of(result.outside.tally, part)
       == total_of(moves, part)
   }
 
   claim result.sections.size == outline.names.size and every number, section in result.sections {
-    section.name == outline.names[number] and every part in 0..4 {
+    section.name == outline.names[number] and every part: Part {
       part_of(section.whole.tally, part) == total_in(moves, outline.extents_of(number), part)
     }
   }
@@ -45,12 +46,12 @@ internal fn Profile.of(ledgers: [Entries], outline: Outline) -> Profile {
     SectionReport { name: outline.names[number], own: own[number], whole: whole[number] }
   })
 
-  prove every part in 0..4 { steps_in(instructions, part) == total_of(moves, part) } by {
+  prove every part: Part { steps_in(instructions, part) == total_of(moves, part) } by {
     all_instructions_add_up(instructions, moves, part)
   }
 
   prove every number in 0..whole.size {
-    every part in 0..4 {
+    every part: Part {
       part_of(whole[number].tally, part) == total_in(moves, outline.extents_of(number), part)
     }
   } by {
@@ -72,7 +73,12 @@ pub fn count_instructions(ledgers: [Entries], code_size: Size) -> List<Counts> {
   var instructions = List<Counts>(), cost = no_cost
   for at in 0..code_size {
     invariant instructions.size == at
-    invariant every part in 0..4 { cost[part] == cost_at(moves_in(ledgers), at - 1, part) }
+    invariant every part: Part { cost.of(part) == cost_at(moves_in(ledgers), at - 1, part) }
+    invariant every earlier, counts in instructions {
+      every part: Part {
+        part_of(counts.tally, part) == cost_at(moves_in(ledgers), earlier, part)
+      }
+    }
 
     add_cost(edit cost, changes[at])
     instructions.push(Counts { tally: tally_of(cost) })
@@ -108,13 +114,13 @@ fn add_stops(edit instructions: [Counts], ledgers: [Entries]) {
 // Returns each section's own counts, and those of the outside.
 fn count_own(instructions: [Counts], outline: Outline) -> (List<Counts>, Counts) {
   claim result.0.size == outline.names.size
-  claim every part in 0..4 {
+  claim every part: Part {
     steps_in(result.0, part) + part_of(result.1.tally, part) == steps_in(instructions, part)
   }
 
   var own = List.filled(outline.names.size, Counts {}), outside = Counts {}
   for at, counts in instructions {
-    invariant every part in 0..4 {
+    invariant every part: Part {
       steps_in(own, part) + part_of(outside.tally, part) == steps_in(instructions[..at], part)
     }
 
@@ -132,7 +138,7 @@ fn count_whole(instructions: [Counts], outline: Outline) -> List<Counts> {
   claim result.size == outline.names.size
   claim every extent in outline.extents { extent.end <= instructions.size }
   claim every section, counts in result {
-    every part in 0..4 {
+    every part: Part {
       part_of(counts.tally, part) == steps_within(instructions, outline.extents_of(section), part)
     }
   }
@@ -140,7 +146,7 @@ fn count_whole(instructions: [Counts], outline: Outline) -> List<Counts> {
   var before: List<Counts> = [Counts {}]
   for at, counts in instructions {
     invariant before.size == at + 1 and every end, sum in before {
-      every part in 0..4 {
+      every part: Part {
         part_of(sum.tally, part) == steps_before(instructions, end, part)
       }
     }
@@ -153,7 +159,7 @@ fn count_whole(instructions: [Counts], outline: Outline) -> List<Counts> {
     invariant every earlier in outline.extents[..number] { earlier.end <= instructions.size }
     invariant every section, sum in whole {
       done = outline.extents[..number].filter(earlier => earlier.section == section)
-      every part in 0..4 {
+      every part: Part {
         part_of(sum.tally, part) == steps_within(instructions, done, part)
       }
     }

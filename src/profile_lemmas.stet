@@ -16,8 +16,8 @@ spec fn cost_before(moves: [Move], end: Int, part: Part) -> Int {
 spec fn are_changes_of(changes: [Cost], moves: [Move]) -> Bool {
   (every move in moves { move.from < changes.size and move.to < changes.size })
     and every at, change in changes {
-      every part in 0..4 {
-        change[part] == cost_at(moves, at, part) - cost_at(moves, at - 1, part)
+      every part: Part {
+        change.of(part) == cost_at(moves, at, part) - cost_at(moves, at - 1, part)
       }
     }
 }
@@ -27,7 +27,7 @@ spec fn are_counts_of(instructions: [Counts], moves: [Move]) -> Bool {
     move.from <= instructions.size and move.to <= instructions.size
   })
     and every at, counts in instructions {
-      every part in 0..4 { part_of(counts.tally, part) == cost_at(moves, at, part) }
+      every part: Part { part_of(counts.tally, part) == cost_at(moves, at, part) }
     }
 }
 
@@ -105,7 +105,7 @@ proof fn all_instructions_add_up(instructions: [Counts], moves: [Move], part: Pa
 
 // The rule of thirty-two gives the fifth count.
 pub proof fn four_parts_are_enough(total: Tally, tallies: [Tally]) {
-  require every part in 0..4 {
+  require every part: Part {
     part_of(total, part) == tallies.sum(tally => part_of(tally, part))
   }
 

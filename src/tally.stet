@@ -12,6 +12,7 @@ pub inline fn as_count(steps: Int) -> Size {
 pub fn too_many_steps() -> never { panic("a count of steps has passed 2^56") }
 
 // Each of the five numbers is counted separately, so the rule below is a real check on them.
+// costs.stet has two other shapes of these counts, and says why.
 pub data Tally {
   issued: Size = 0,            // Instructions, each of which takes thirty-two lane steps.
   active: Size = 0,            // Steps in which the lane ran the instruction.

@@ -7,6 +7,7 @@ part warp_alone, warp_blame, warp_lemmas, warp_rejoining
 
 import masks
 import cpu/simd512
+import ./costs { Cost, Part, Sums, part_of }
 import ./flow { max_trace_size }
 import ./kernel {
   Branch, Kernel, Position, a_step_stays_before, goals_are_rejoin_points, lanes_finish_at_the_end,
@@ -17,8 +18,7 @@ import ./lane_file {
 }
 import ./lane_model { LaneState, LoneLane, Viewpoint, new_lane, steps_add_up }
 import ./lane_vectors { Lane, Mask, all_lanes, has, lane_count }
-import ./ledger { Ledger, Sums }
-import ./moves { Cost, cost_of, part_of }
+import ./ledger { Ledger }
 import ./plan { EscapeLoop, Exit, OpNumber, Plan, a_loop_stays_before }
 import ./post_dominators { nowhere }
 import ./rgb { Color }
@@ -245,7 +245,7 @@ pub fn Warp.tally(self) -> Tally {
   proved require @is_over()
   claim never panics except [too_many_steps]
   claim result.issued == @issued and result.idle_at_branches == @idle_at_branches
-  claim every part in 0..4 { part_of(result, part) == @spent().of(part) }
+  claim every part: Part { part_of(result, part) == @spent().of(part) }
 
   // So the rule on Tally holds by proof, and not only because it's tested as the record is made.
   prove @steps.sum() + @idle_at_branches + @idle_stopped + @absent.count_ones() * @issued
@@ -763,7 +763,12 @@ simd fn Warp.run_singly(
 
 // Returns the cost of issuing an instruction this many times, if no more lanes are stopped.
 inline fn Warp.cost(self, times: Size, active_steps: Int) -> Cost {
-  cost_of(times, active_steps, @stopped.count_ones() * times, @absent.count_ones() * times)
+  Cost.new(
+    issued: times,
+    active: active_steps,
+    stopped: @stopped.count_ones() * times,
+    absent: @absent.count_ones() * times,
+  )
 }
 
 inline fn Warp.count_steps(edit self, issued: Size) {

@@ -212,5 +212,10 @@ pub spec fn has_booked(ledger: Ledger, before: Ledger, spent: Sums, spent_before
 spec fn Warp.has_begun_stretch(self, ledger: Ledger, before: Ledger) -> Bool {
   ledger.is_same_job(before)
     and ledger.booked == before.booked
-    and ledger.cost == [1, @active.count_ones(), @stopped.count_ones(), @absent.count_ones()]
+    and ledger.cost == Cost.new(
+      issued: 1,
+      active: @active.count_ones(),
+      stopped: @stopped.count_ones(),
+      absent: @absent.count_ones(),
+    )
 }
