@@ -1,5 +1,5 @@
 // Renders a picture, with one warp for each patch of it, and keeps the pixels and the counts.
-part frame_lemmas, frame_views
+part frame_batches, frame_lemmas, frame_views
 
 import parallel
 import unicode
@@ -98,33 +98,8 @@ pub type Frame {
       and patch.is_kept_in(pixels)
   }
 
-// More batches let the cores finish at nearly the same time. But each one sets up a warp of its
-// own, so a large warp gets fewer, which have about this many rows between them. A branch's
-// counts and moves take about as much room as a row.
-const rows_to_set_up = 1 << 22
-
-fn batch_count(kernel: Kernel, plan: Plan) -> Int {
-  claim 16 <= result <= 256
-
-  rows = plan.row_count + kernel.memory_size + kernel.branches.size
-  (rows_to_set_up / max(rows, 1)).clamp(16, 256)
-}
-
 // Planning an instruction takes about as long as running it in this many patches.
 const fewest_to_plan = 4
-
-// What one core found in a batch of patches, apart from the patches themselves.
-type Batch {
-  pixels: PackedPixels,
-  branches: List<BranchTally>,
-  total: Tally,
-  entries: Entries = Entries {},
-  watched: List<Cost> = [],  // If a section is watched, there's one for each patch.
-}
-
-spec fn Batch.is_balanced(self, branch_count: Int) -> Bool {
-  @branches.size == branch_count and idle_of(@branches).sum() == @total.idle_at_branches
-}
 
 // Runs the kernel once for each pixel. A lane that's stopped doesn't fail the render, since the
 // rest of the picture helps to find out why. Its pixel's outcome says what happened.
@@ -152,246 +127,48 @@ pub fn render(kernel: Kernel, width: Side, height: Side, options: Options = Opti
     result.patches.size < fewest_to_plan,
   )
 
+  size = (width, height)
   shape = options.patch_shape
   var patches = List.filled(width.ceil_div(shape.width) * height.ceil_div(shape.height), Patch {})
-  plan = if patches.size < fewest_to_plan {
-    planner.empty_plan(kernel)
-  } else {
-    planner.plan_of(kernel, width, height)
-  }
-
+  plan = plan_for(kernel, size, patches.size)
   watch = Watch.of(kernel.outline, options.watch)
-  batch_size = min(patches.size.ceil_div(batch_count(kernel, plan)), packed_pixels.max_patches)
-  bounds = List.filled_by(
-    patches.size.ceil_div(batch_size) + 1,
-    number => min(number * batch_size, patches.size),
-  )
 
-  rendered = parallel.map_parts(edit patches, bounds, (number, edit part) => {
-    render_batch(kernel, plan, watch, (width, height), options, bounds[number], edit part)
-  })
+  cuts = cut_into_batches(kernel, plan, patches.size)
+  batches = render_batches(kernel, plan, watch, size, options, cuts, edit patches)
+  (total, tallies) = add_up(batches, kernel.branches.size, proof_only(cuts), proof_only(patches))
+  watched: List<Tally>? = if watch.is_on() { watched_in(batches, patches.size) } else { none }
+  proof batches_are_booked(batches, watch)
 
-  prove every number, batch in rendered {
-    batch.is_balanced(kernel.branches.size)
-      and are_totals_of(batch.total, batch.branches, patches[bounds[number]..bounds[number + 1]])
-  }
-
-  // Each patch ended as its batch says. Without this step, that takes a long search.
-  spec has_no_plan = patches.size < fewest_to_plan
-  prove every number, patch in patches {
-    patch.has_ended(kernel, (width, height), options, has_no_plan)
-  } by {
-    spec part = number / batch_size
-    prove part < rendered.size and bounds[part] <= number < bounds[part + 1]
-    prove identical(patch, patches[bounds[part]..bounds[part + 1]][number - bounds[part]])
-  }
-
-  prove every number, patch in patches {
-    rendered.get(number / batch_size) is some(batch)
-      and patch.is_drawn(number, (width, height), shape)
-      and patch.is_kept_in(batch.pixels)
-  } by {
-    spec part = number / batch_size
-    prove part < rendered.size and bounds[part] <= number < bounds[part + 1]
-  }
-
-  var total = Tally {}, tallies = List.filled(kernel.branches.size, BranchTally {})
-  for number, batch in rendered {
-    invariant tallies.size == kernel.branches.size
-      and idle_of(tallies).sum() == total.idle_at_branches
-    invariant are_totals_of(total, tallies, patches[..bounds[number]])
-    invariant every part: Part {
-      part_of(total, part) == rendered[..number].sum(each => part_of(each.total, part))
-    }
-
-    add_tallies(edit tallies, batch.branches)
-    total = total.plus(batch.total)
-  }
-
-  branches = List.filled_by(tallies.size, index => {
-    BranchReport {
-      name: kernel.branches[index].name,
-      at: kernel.branches[index].at,
-      tally: tallies[index],
-    }
-  })
-
-  // Without this step, the frame's claim about its branches takes a long search.
-  prove every index, branch in branches { is_branch_total_of(branch.tally, index, patches) } by {
-    prove are_totals_of(total, tallies, patches) and branch.tally == tallies[index]
-  }
-
-  watched: List<Tally>? = if watch.is_on() { watched_in(rendered, patches.size) } else { none }
-  spec all_entries = rendered.map(batch => batch.entries)
-  prove every batch in rendered { batch.is_booked(watch) }
-  proof batches_are_booked(rendered, watch)
-
-  var batches = List<PackedPixels>(), ledgers = List<Entries>()
-  spec all_pixels = rendered.map(batch => batch.pixels)
-  for number, batch in take rendered {
-    invariant identical(batches, all_pixels[..number])
-    invariant identical(ledgers, all_entries[..number])
-
-    batches.push(take batch.pixels)
-    ledgers.push(take batch.entries)
-  }
-
+  (pixels, ledgers) = take_apart(batches)
   Frame {
     width,
     height,
     patch_shape: shape,
     patches,
-    branches,
+    branches: branch_reports(kernel, tallies),
     total,
     watched,
-    batch_size,
-    batches,
+    batch_size: cuts.batch_size,
+    batches: pixels,
     ledgers,
     outline: kernel.outline,
     watched_section: proof_only(watch.section),
   }
 }
 
-fn watched_in(batches: [Batch], count: Size) -> List<Tally> {
-  claim every part: Part {
-    result.sum(tally => part_of(tally, part)) == batches.sum(batch => batch.watched_total(part))
-  }
+fn plan_for(kernel: Kernel, size: (Side, Side), count: Size) -> Plan {
+  claim result.follows(kernel)
+  claim if count < fewest_to_plan { result.is_empty_for(kernel) }
 
-  var tallies = List<Tally>()
-  tallies.reserve(count)
-  for number, batch in batches {
-    invariant every part: Part {
-      tallies.sum(tally => part_of(tally, part))
-        == batches[..number].sum(each => each.watched_total(part))
-    }
-
-    spec earlier = tallies
-    for at, cost in batch.watched {
-      invariant every part: Part {
-        tallies.sum(tally => part_of(tally, part))
-          == earlier.sum(tally => part_of(tally, part))
-            + batch.watched[..at].sum(each => each.of(part))
-      }
-
-      tallies.push(tally_of(cost))
-    }
-  }
-
-  tallies
+  if count < fewest_to_plan { return planner.empty_plan(kernel) }
+  planner.plan_of(kernel, size.0, size.1)
 }
 
-fn add_tallies(edit totals: [BranchTally], more: [BranchTally]) {
-  require totals.size == more.size
-  claim every index in 0..totals.size {
-    totals[index].issued == (old totals)[index].issued + more[index].issued
-      and totals[index].splits == (old totals)[index].splits + more[index].splits
-      and totals[index].idle == (old totals)[index].idle + more[index].idle
-  }
-
-  claim idle_of(totals).sum() == idle_of(old totals).sum() + idle_of(more).sum()
-
-  for index in 0..totals.size { totals[index] = totals[index].plus(more[index]) }
-}
-
-// Renders patches in reading order, from the one with this number.
-simd fn render_batch(
-  kernel: Kernel,
-  plan: Plan,
-  watch: Watch,
-  size: (Side, Side),
-  options: Options,
-  first: Size,
-  edit patches: [Patch],
-) -> Batch {
-  proved require plan.follows(kernel),
-    first + patches.size <= patch_count(size, options.patch_shape)
-  proved require patches.size <= packed_pixels.max_patches, watch.fits(kernel.code.size)
-  claim never panics except [too_many_steps]
-  claim terminates
-  claim have_ended(patches, kernel, size, options, plan.is_empty_for(kernel))
-  claim result.is_balanced(kernel.branches.size)
-  claim result.is_booked(watch)
-  claim are_totals_of(result.total, result.branches, patches)
-  claim are_drawn(patches, first, size, options.patch_shape, result.pixels)
-
-  ((width, height), shape) = (size, options.patch_shape)
-  across = width.ceil_div(shape.width)
-  var left: Size = first % across * shape.width, top: Size = first / across * shape.height
-  var batch = Batch {
-    pixels: PackedPixels.new(),
-    branches: List.filled(kernel.branches.size, BranchTally {}),
-    total: Tally {},
-  }
-
-  (right, down) = (row_by(lane => F64(lane % shape.width)), row_by(lane => F64(lane / shape.width)))
-  var around = Surroundings {
-    columns: right,
-    rows: down,
-    width: F64(width),
-    height: F64(height),
-    table: options.table,
-    seed: options.seed,
-  }
-
-  var warp = Warp.new(kernel, plan), ledger = Ledger.new(kernel.code.size, watch)
-  for number, edit patch in patches {
-    // A patch loses nothing that the earlier ones counted or drew.
-    invariant are_totals_of(batch.total, batch.branches, patches[..number])
-    invariant have_ended(patches[..number], kernel, size, options, plan.is_empty_for(kernel))
-
-    // Each earlier patch is in its place, and the batch has its pixels.
-    invariant are_drawn(patches[..number], first, size, shape, batch.pixels)
-    invariant batch.pixels.has_at_most(number)
-
-    // The ledger has been given just what they cost.
-    invariant ledger.is_ready(kernel.code.size) and identical(ledger.watch, watch)
-    invariant ledger.booked == sums_of(batch.total)
-    invariant if watch.is_on() {
-      ledger.watched == no_cost and identical(ledger.taken, batch.watched)
-    }
-
-    spec before = batch
-    proof the_next_corner(left, top, first + number, size, shape)
-    around.columns = row_by(lane => F64(left) + right[lane])
-    around.rows = row_by(lane => F64(top) + down[lane])
-    lanes = lanes_where(
-      lane => (around.columns[lane] < around.width) & (around.rows[lane] < around.height)
-    )
-
-    prove every lane in 0..lane_count {
-      has(lanes, lane) == is_on_picture(left, top, lane, size, shape)
-    } by {
-      whole_numbers_are_exact(left, lane % shape.width, width)
-      whole_numbers_are_exact(top, lane / shape.width, height)
-    }
-
-    prove every lane in 0..lane_count {
-      identical(around.seen_by(lane), view_of(left, top, lane, size, options))
-    } by {
-      a_lane_sees_its_pixel(around, left, top, lane, size, options)
-    }
-
-    warp.run(kernel, plan, lanes, around, options.step_limit, edit batch.branches, edit ledger)
-    packing = batch.pixels.add(warp, lanes)
-    patch = Patch {
-      left,
-      top,
-      tally: warp.tally(),
-      packing,
-      drawn_by: proof_only(EndedWarp { warp, lanes }),
-    }
-
-    if watch.is_on() { batch.watched.push(ledger.take_watched()) }
-    batch.total = batch.total.plus(patch.tally)
-    proof totals_take_in_a_patch(before, batch, patches[..number], patch)
-
-    left += shape.width
-    if left >= width { (left, top) = (0, top + shape.height) }
-  }
-
-  batch.pixels.finish()
-  batch.entries = ledger.close()
-  batch
+fn branch_reports(kernel: Kernel, tallies: [BranchTally]) -> List<BranchReport> {
+  List.filled_by(tallies.size, index => {
+    branch = kernel.branches[index]
+    BranchReport { name: branch.name, at: branch.at, tally: tallies[index] }
+  })
 }
 
 // Works out where in the kernel the effort went. That goes through all of the kernel's code, so

@@ -221,5 +221,5 @@ proof fn a_lane_sees_its_pixel(
 
   // Adding the floats gives the same as adding the whole numbers.
   whole_numbers_are_exact(left, lane % across, size.0)
-  whole_numbers_are_exact(top, lane / across, size.1)  // So it does for the row.
+  whole_numbers_are_exact(top, lane / across, size.1)
 }
