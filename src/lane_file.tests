@@ -2,11 +2,8 @@ import random
 import ./builder { Builder }
 import ./clearing { few_registers }
 import ./operations { Register }
-import ./planner { plan_of }
-import ./profile { count_instructions }
-import ./warp { Warp }
-import ./watch { no_watch }
 import ../tests/lone_lane { LoneLane, World }
+import ../tests/rigs { PatchJob, Rig }
 
 // These include good addresses, addresses that are nearly good, and values that compare oddly.
 const odd_values: List<F64> = [
@@ -128,23 +125,18 @@ fn guarded_totals(edit rng: random.Rng) -> Kernel {
 test "of many totals, the next patch clears just those that this one wrote" (seed: u32) {
   var rng = random.new(seed)
   kernel = guarded_totals(edit rng)
-  plan = plan_of(kernel, 32, 1)
-  columns = row_by(lane => F64(lane))
-  around = Surroundings { columns, rows: zeros, width: 32.0, height: 1.0, table, seed }
-  var warp = Warp.new(kernel, plan), ledger = Ledger.new(kernel.code.size, no_watch)
-  var branches = List.filled(kernel.branches.size, BranchTally {})
-  warp.run(kernel, plan, all_lanes, around, 10_000, edit branches, edit ledger)
-
-  var written = Set<Size>()
-  for at, counts in count_instructions([ledger.close()], kernel.code.size) {
+  job = PatchJob { step_limit: 10_000 }
+  var rig = Rig.with_plan(kernel), written = Set<Size>()
+  for at, counts in rig.run(job).instructions {
     if counts.tally.issued > 0 and kernel.written_at(at) is some(to) { written.add(to.number) }
   }
 
-  var file = copy warp.file
+  var file = copy rig.warp.file
   file.registers.fill([7.0; lane_count])
-  file.start(plan, around)
-  are_all_cleared = plan.clearing.registers.size <= few_registers
-  for slot in plan.clearing.registers {
+  file.start(rig.plan, rig.surroundings(job))
+  totals = rig.plan.clearing.registers
+  are_all_cleared = totals.size <= few_registers
+  for slot in totals {
     expect (file.registers[slot] == zeros) == (written.has(slot) or are_all_cleared)
   }
 }

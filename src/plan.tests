@@ -1,5 +1,6 @@
 import ./builder { Builder }
-import ./planner { empty_plan, plan_of }
+import ./planner { empty_plan }
+import ../tests/rigs { usual_plan }
 
 // An escape-time loop, and then a load. It has an op of each kind that counts steps.
 fn sample() -> Kernel {
@@ -17,8 +18,8 @@ fn sample() -> Kernel {
 
 test "a plan follows its own kernel, and no other" {
   kernel = sample()
-  expect plan_of(kernel, 32, 3).follows(kernel) and empty_plan(kernel).follows(kernel)
-  expect not plan_of(kernel, 32, 3).follows(Builder.new().finish())
+  expect usual_plan(kernel).follows(kernel) and empty_plan(kernel).follows(kernel)
+  expect not usual_plan(kernel).follows(Builder.new().finish())
 }
 
 type Slip =
@@ -36,7 +37,7 @@ type Slip =
 
 test "a plan that miscounts or misdirects its lanes is refused" {
   slip = each(Slip.all)
-  var plan = plan_of(sample(), 32, 3)
+  var plan = usual_plan(sample())
   for edit op in plan.ops {
     if slip is :missing_aim and op.action is :aim { op.action = :paint }
     match edit op.action {
@@ -80,5 +81,5 @@ test "a skipped block with many registers doesn't take a later loop off the fast
   k.assign(x, k.add(k.subtract(xx, yy), c))
   k.end_loop()
   k.paint(x, y, y)
-  expect plan_of(k.finish(), 32, 3).escape_loops.size == 1
+  expect usual_plan(k.finish()).escape_loops.size == 1
 }

@@ -1,17 +1,19 @@
 import random
 import ./builder { Builder }
 import ./operations
-import ./planner { empty_plan, plan_of }
-import ./profile { Counts, count_instructions }
-import ./watch { no_watch }
 import ../tests/altered_kernels { altered }
 import ../tests/dense_kernels { dense_kernel }
 import ../tests/escape_kernels { escape_kernel }
 import ../tests/lockstep
 import ../tests/lone_lane { World }
+import ../tests/rigs { Effort, PatchJob, Rig, usual_height, usual_plan, usual_row, usual_width }
 import ../tests/tangled_kernels { table, tangled_kernel }
 
 const render_seed = -7
+
+fn job(lanes: Mask = all_lanes, step_limit: Size = 1000) -> PatchJob {
+  PatchJob { lanes, step_limit, seed: render_seed }
+}
 
 fn run_row(kernel: Kernel, lanes: Mask = all_lanes, step_limit: Size = 1000) -> Warp {
   run_and_count(kernel, lanes, step_limit).0
@@ -21,39 +23,20 @@ fn run_and_count(
   kernel: Kernel,
   lanes: Mask = all_lanes,
   step_limit: Size = 1000,
-) -> (Warp, List<BranchTally>, List<Counts>) {
-  run_plan(kernel, plan_of(kernel, 32, 3), lanes, step_limit)
+) -> (Warp, Effort) {
+  var rig = Rig.with_plan(kernel)
+  effort = rig.run(job(lanes, step_limit))
+  (rig.warp, effort)
 }
 
-fn run_plan(
-  kernel: Kernel,
-  plan: Plan,
-  lanes: Mask,
-  step_limit: Size,
-) -> (Warp, List<BranchTally>, List<Counts>) {
-  var columns = [0.0; lane_count]
-  for lane in 0..lane_count { columns[lane] = F64(lane) }
-  around = Surroundings {
-    columns,
-    rows: [1.0; lane_count],
-    width: 32.0,
-    height: 3.0,
-    table,
-    seed: render_seed,
-  }
-
-  var branches = List.filled(kernel.branches.size, BranchTally {})
-  var warp = Warp.new(kernel, plan), ledger = Ledger.new(kernel.code.size, no_watch)
-  warp.run(kernel, plan, lanes, around, step_limit, edit branches, edit ledger)
-  (warp, branches, count_instructions([ledger.close()], kernel.code.size))
+fn alone(kernel: Kernel, column: Lane, step_limit: Size) -> lone_lane.Run {
+  (row, width, height) = (usual_row, usual_width, usual_height)
+  lone_lane.run(kernel, World { column, row, width, height, table, seed: render_seed }, step_limit)
 }
 
-fn alone(kernel: Kernel, lane: Lane, step_limit: Size) -> lone_lane.Run {
-  lone_lane.run(
-    kernel,
-    World { column: lane, row: 1, width: 32, height: 3, table, seed: render_seed },
-    step_limit,
-  )
+fn expect_same_counts(effort: Effort, kernel: Kernel, runs: [lone_lane.Run?]) {
+  expect (effort.total, effort.branches) == lockstep.count(kernel, runs)
+  expect effort.instructions == lockstep.count_instructions(kernel, runs)
 }
 
 // Lane n goes around n times, so it runs 4 + 3 * n instructions.
@@ -113,8 +96,9 @@ test "each lane ends as it would alone, down to its registers and memory" (seed:
   kernel = tangled_kernel(edit rng)
   lanes = if rng.chance(0.7) { all_lanes } else { u32.wrap(rng.next()) }
   step_limit = rng.below(400)
-  (warp, planned) =
-    (run_plan(kernel, empty_plan(kernel), lanes, step_limit).0, run_row(kernel, lanes, step_limit))
+  var rig = Rig.without_plan(kernel)
+  _ = rig.run(job(lanes, step_limit))
+  (warp, planned) = (rig.warp, run_row(kernel, lanes, step_limit))
 
   for lane in 0..lane_count {
     is_launched = (lanes >> lane) % 2 == 1
@@ -144,10 +128,10 @@ test "the generated kernels mix every outcome in one warp" {
 }
 
 test "lanes that leave a loop early wait for the last, and the exit takes the blame" {
-  (warp, branches, _) = run_and_count(countdown())
+  Effort { total, branches, .. } = run_and_count(countdown()).1
 
   // Lane n waits while lane 31 makes 31 - n more passes. Those add up to 496 passes of 3 steps.
-  expect warp.tally() == Tally { issued: 97, active: 32 * 97 - 1488, idle_at_branches: 1488 }
+  expect total == Tally { issued: 97, active: 32 * 97 - 1488, idle_at_branches: 1488 }
   expect branches == [BranchTally { issued: 32, splits: 31, idle: 1488 }]
 }
 
@@ -163,8 +147,8 @@ test "an inner branch is blamed only for the lanes that came to it" {
   k.place(outer_end)
   k.assign(column, column)
 
-  (warp, branches, _) = run_and_count(k.finish())
-  expect warp.tally().issued == 10
+  Effort { total, branches, .. } = run_and_count(k.finish()).1
+  expect total.issued == 10
   expect branches.map(branch => branch.idle) == [24 * 5, 6 * 1]
 }
 
@@ -185,16 +169,13 @@ test "the counts are those of a replay that asks every lane at every step" (seed
     if (lanes >> lane) % 2 == 1 { alone(kernel, lane, step_limit) } else { none }
   })
 
-  (warp, branches, instructions) = run_and_count(kernel, lanes, step_limit)
-  expect (warp.tally(), branches) == lockstep.count(kernel, runs)
-  expect instructions == lockstep.count_instructions(kernel, runs)
+  expect_same_counts(run_and_count(kernel, lanes, step_limit).1, kernel, runs)
 }
 
 fn expect_same_as_alone(kernel: Kernel, step_limit: Size) {
   runs = List<lone_lane.Run?>.filled_by(lane_count, lane => alone(kernel, lane, step_limit))
-  (warp, branches, instructions) = run_and_count(kernel, all_lanes, step_limit)
-  expect (warp.tally(), branches) == lockstep.count(kernel, runs)
-  expect instructions == lockstep.count_instructions(kernel, runs)
+  (warp, effort) = run_and_count(kernel, all_lanes, step_limit)
+  expect_same_counts(effort, kernel, runs)
   for lane in 0..lane_count {
     expected = runs[lane] else panic("every lane was run")
     expect warp.outcome(lane) == expected.outcome and warp.steps[lane] == expected.path.size
@@ -213,7 +194,7 @@ test "an escape-time loop keeps every bit and every count" (seed: u32) {
 
 test "most of the generated loops are run many passes at a time" {
   kernels = List.filled_by(40, seed => escape_kernel(u32(seed)))
-  expect kernels.count(kernel => not plan_of(kernel, 32, 3).escape_loops.is_empty()) >= 28
+  expect kernels.count(kernel => not usual_plan(kernel).escape_loops.is_empty()) >= 28
 }
 
 // Makes three passes from x + y i, adding c + d i, and stores y and the count.
@@ -260,21 +241,11 @@ test "a trace can be cut anywhere, and share any number of registers" {
 
 test "a warp keeps nothing from the patch before" (seed: u32) {
   kernel = dense_kernel(seed)
-  plan = plan_of(kernel, 32, 3)
-  var (warp, branches, _) = run_plan(kernel, plan, all_lanes, 200)
-  var ledger = Ledger.new(kernel.code.size, no_watch)
-  around = Surroundings {
-    columns: [7.0; lane_count],
-    rows: [1.0; lane_count],
-    width: 32.0,
-    height: 3.0,
-    table,
-    seed: render_seed,
-  }
+  var rig = Rig.with_plan(kernel)
+  _ = rig.run(job(step_limit: 200))
+  _ = rig.run(PatchJob { ..job(step_limit: 200), columns: [7.0; lane_count] })
 
-  warp.run(kernel, plan, all_lanes, around, 200, edit branches, edit ledger)
-
-  expected = alone(kernel, 7, 200)
+  (warp, expected) = (rig.warp, alone(kernel, 7, 200))
   for lane in 0..lane_count {
     expect warp.outcome(lane) == expected.outcome and warp.steps[lane] == expected.path.size
     expect warp.file.memory.map(row => row[lane].bits())
@@ -299,22 +270,13 @@ test "a warp keeps nothing from the patch before, if that used little of a large
   }
 
   (kernel, step_limit) = (k.finish(), each(10, 1000))
-  plan = plan_of(kernel, 32, 3)
-  var (warp, branches, _) = run_plan(kernel, plan, all_lanes, step_limit)
-  var ledger = Ledger.new(kernel.code.size, no_watch)
-  around = Surroundings {
-    columns: [0.0; lane_count],
-    rows: [1.0; lane_count],
-    width: 32.0,
-    height: 3.0,
-    table,
-    seed: render_seed,
-  }
-
+  var rig = Rig.with_plan(kernel)
+  _ = rig.run(job(step_limit: step_limit))
   for _ in 0..3 {
-    warp.run(kernel, plan, all_lanes, around, step_limit, edit branches, edit ledger)
-    expect warp.file.memory.map(row => row[0]) == alone(kernel, 0, step_limit).lane.memory
-    expect warp.file.memory[0] == [1.0; lane_count] and warp.file.memory[1] == [0.0; lane_count]
+    _ = rig.run(PatchJob { ..job(step_limit: step_limit), columns: [0.0; lane_count] })
+    memory = rig.warp.file.memory
+    expect memory.map(row => row[0]) == alone(kernel, 0, step_limit).lane.memory
+    expect memory[0] == [1.0; lane_count] and memory[1] == [0.0; lane_count]
   }
 }
 
@@ -342,7 +304,7 @@ test "lanes wait at the top of an escape-time loop, if that's where they rejoin"
   k.store(k.register(), count)
 
   kernel = k.finish()
-  expect plan_of(kernel, 32, 3).escape_loops.size == 1
+  expect usual_plan(kernel).escape_loops.size == 1
   expect_same_as_alone(kernel, 500)
 }
 

@@ -6,19 +6,13 @@
 import parallel
 import random
 import ../src/kernel { Kernel }
-import ../src/lane_file { Surroundings }
 import ../src/lane_vectors { all_lanes, lane_count, row_by }
-import ../src/ledger { Ledger }
-import ../src/plan { Plan }
-import ../src/planner { empty_plan, plan_of }
-import ../src/profile { Counts, count_instructions }
-import ../src/tally { BranchTally, Tally }
-import ../src/warp { Outcome, Warp }
-import ../src/watch { no_watch }
+import ../src/warp { Outcome }
 import ../tests/altered_kernels { altered }
 import ../tests/dense_kernels { dense_kernel }
 import ../tests/escape_kernels { escape_kernel }
-import ../tests/tangled_kernels { table, tangled_kernel }
+import ../tests/rigs { Effort, PatchJob, Rig }
+import ../tests/tangled_kernels { tangled_kernel }
 
 const usual_count = 500_000
 
@@ -26,9 +20,7 @@ type Findings {
   outcomes: List<Outcome>,
   steps: [Int; lane_count],
   memory: List<u64>,
-  tally: Tally,
-  branches: List<BranchTally>,
-  instructions: List<Counts>,
+  effort: Effort,
 }
 
 fn kernel_for(seed: u32) -> Kernel {
@@ -43,34 +35,19 @@ fn kernel_for(seed: u32) -> Kernel {
 }
 
 // Runs two patches in one warp, so that the second can show what the first left behind.
-fn findings(kernel: Kernel, plan: Plan, seed: u32) -> List<Findings> {
-  proved require plan.follows(kernel)
-
-  var rng = random.new(seed), found = List<Findings>()
-  var around = Surroundings {
-    columns: row_by(lane => F64(lane)),
-    rows: [1.0; lane_count],
-    width: 32.0,
-    height: 3.0,
-    table,
-    seed,
-  }
-
-  var warp = Warp.new(kernel, plan)
+fn findings(take rig: Rig, seed: u32) -> List<Findings> {
+  var rng = random.new(seed), found = List<Findings>(), job = PatchJob { seed }
   for lanes in [all_lanes, u32.wrap(rng.next())] {
-    var branches = List.filled(kernel.branches.size, BranchTally {})
-    var ledger = Ledger.new(kernel.code.size, no_watch)
-    warp.run(kernel, plan, lanes, around, 40 + rng.below(500), edit branches, edit ledger)
+    (job.lanes, job.step_limit) = (lanes, 40 + rng.below(500))
+    effort = rig.run(job)
     found.push(Findings {
-      outcomes: List.filled_by(lane_count, lane => warp.outcome(lane)),
-      steps: warp.steps,
-      memory: warp.file.memory.flat_map(row => row.map(value => value.bits())),
-      tally: warp.tally(),
-      branches,
-      instructions: count_instructions([ledger.close()], kernel.code.size),
+      outcomes: List.filled_by(lane_count, lane => rig.warp.outcome(lane)),
+      steps: rig.warp.steps,
+      memory: rig.warp.file.memory.flat_map(row => row.map(value => value.bits())),
+      effort,
     })
 
-    around.columns = row_by(lane => F64(lane_count - 1 - lane))
+    job.columns = row_by(lane => F64(lane_count - 1 - lane))
   }
 
   found
@@ -78,7 +55,7 @@ fn findings(kernel: Kernel, plan: Plan, seed: u32) -> List<Findings> {
 
 fn plan_is_wrong(seed: u32) -> Bool {
   kernel = kernel_for(seed)
-  findings(kernel, plan_of(kernel, 32, 3), seed) != findings(kernel, empty_plan(kernel), seed)
+  findings(Rig.with_plan(kernel), seed) != findings(Rig.without_plan(kernel), seed)
 }
 
 fn main() -> u8 {
