@@ -3,15 +3,12 @@ import crc
 import divergent { Builder, Color, Counts, Frame, Kernel, Options, Tally }
 import ../samples { View, point_in_view }
 import ../tests/lone_patches
+import ../tests/script_checks { check }
 
 const side = 512
 
 // SPEC.md asks for a hundred million lane steps "in seconds".
 const time_allowed = 10s
-
-fn check(holds: Bool, rule: Str) {
-  if not holds { panic("it should be true that {rule}") }
-}
 
 fn timed_render(name: Str, kernel: Kernel, options: Options = Options {}) -> Frame {
   start = Clock.monotonic()

@@ -2,6 +2,7 @@
 //
 // Each kernel has a million branches, so a search that grew with their square would take hours.
 import divergent { BuildError, Builder }
+import ../tests/script_checks { check }
 
 const branch_count = 1_000_000
 const time_allowed = 10s
@@ -36,7 +37,7 @@ fn add_branches(edit k: Builder, shape: Shape) {
 }
 
 // The loop with no way out is either around the branches, or in an if that comes after them.
-fn is_refused_in_time(shape: Shape, is_around: Bool) -> Bool {
+fn check_refusal(shape: Shape, is_around: Bool) {
   var k = Builder.new()
   if not is_around { add_branches(edit k, shape) }
   k.begin_if("enter", k.register())
@@ -50,20 +51,16 @@ fn is_refused_in_time(shape: Shape, is_around: Bool) -> Bool {
     elapsed = Clock.monotonic() - start
     Console.print("{shape.name}: found in {elapsed} that {mistake}")
     expected = BuildError.no_way_out(if is_around { 1 } else { 2 * branch_count + 1 })
-    return mistake == expected and elapsed < time_allowed
+    check(mistake == expected, "the loop with no way out is named")
+    check(elapsed < time_allowed, "it's found in seconds")
+    return
   }
 
-  Console.print("{shape.name}: the kernel was accepted")
-  false
+  panic("{shape.name}: the kernel was accepted")
 }
 
-fn main() -> u8 {
-  var has_failed = false
+fn main() {
   for shape in Shape.all {
-    for is_around in [false, true] {
-      if not is_refused_in_time(shape, is_around) { has_failed = true }
-    }
+    for is_around in [false, true] { check_refusal(shape, is_around) }
   }
-
-  u8(Int(has_failed))
 }

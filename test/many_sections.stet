@@ -3,13 +3,10 @@
 // It should also take under 400 MB, which `/usr/bin/time -v` shows of the built program.
 import divergent { Builder, Counts, Options, Tally }
 import ../samples { View, point_in_view }
+import ../tests/script_checks { check }
 
 const depth = 100_000
 const time_allowed = 5s
-
-fn check(holds: Bool, rule: Str) {
-  if not holds { panic("it should be true that {rule}") }
-}
 
 fn add_mandelbrot(edit k: Builder) {
   (c_x, c_y) = point_in_view(edit k, View { x: -0.7, span: 2.7 })

@@ -12,6 +12,7 @@ import ../tests/altered_kernels { altered }
 import ../tests/dense_kernels { dense_kernel }
 import ../tests/escape_kernels { escape_kernel }
 import ../tests/rigs { Effort, PatchJob, Rig }
+import ../tests/script_checks { check }
 import ../tests/tangled_kernels { tangled_kernel }
 
 const usual_count = 500_000
@@ -58,11 +59,11 @@ fn plan_is_wrong(seed: u32) -> Bool {
   findings(Rig.with_plan(kernel), seed) != findings(Rig.without_plan(kernel), seed)
 }
 
-fn main() -> u8 {
+fn main() {
   numbers = Env.args().map(arg => arg.to_int() else panic("{arg} isn't a number"))
   (first, count) = (numbers.get(0) else 0, numbers.get(1) else usual_count)
   seeds = List.filled_by(count, number => u32(first + number))
   wrong = parallel.filter(seeds, seed => plan_is_wrong(seed))
   Console.print("{wrong.size} of {count.with_commas()} plans were wrong {wrong.first_items(10)}")
-  u8(Int(not wrong.is_empty()))
+  check(wrong.is_empty(), "every plan does what its kernel does")
 }

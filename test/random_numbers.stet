@@ -1,12 +1,9 @@
 // Checks that random numbers are even and show no pattern, which takes many millions of them.
 import divergent { Builder, Color, Kernel, Options, Register, render }
+import ../tests/script_checks { check }
 
 const side = 256
 const white = Color { red: 255, green: 255, blue: 255 }
-
-fn check(holds: Bool, rule: Str) {
-  if not holds { panic("it should be true that {rule}") }
-}
 
 // Draws a number, skips this many of its binary places, and returns whether the next one is 0.
 fn coin(edit k: Builder, skipped: Int) -> Register {

@@ -2,12 +2,11 @@
 //
 // Each kernel is timed against one that has a single instruction in each such block, and so takes
 // the same lane steps.
-import divergent { Builder, Color, Frame, Kernel, Register, Tally }
+import divergent { Builder, Color, Kernel, Register, Tally }
 import ../samples { View, point_in_view }
+import ../tests/script_checks { Stopwatch, check }
 
 const times_allowed = 4
-
-// The other scripts run beside this one, so only the quickest of this many renders counts.
 const most_tries = 10
 
 // Adds `amount` to this many new registers, which have to start at 0, and returns the last.
@@ -52,40 +51,24 @@ fn fractal_after_blocks(count: Size, length: Size) -> Kernel {
   k.finish()
 }
 
-fn render_into(edit quickest: Duration, kernel: Kernel) -> Frame {
-  start = Clock.monotonic()
-  frame = divergent.render(kernel, 1920, 1080)
-  quickest = min(quickest, Clock.monotonic() - start)
-  frame
-}
-
-fn is_as_quick(name: Str, short: Kernel, long: Kernel, total: Tally? = none) -> Bool {
-  var short_time = 1h, long_time = 1h
-  for _ in 0..most_tries {
-    (expected, found) = (render_into(edit short_time, short), render_into(edit long_time, long))
-    if found.total != (total else expected.total) or found.image() != expected.image() {
-      Console.print("{name}: the frame has changed")
-      return false
-    }
-
-    if long_time <= short_time * times_allowed or long_time > 10s { break }
+fn check_times(name: Str, short: Kernel, long: Kernel, total: Tally? = none) {
+  var of_short = Stopwatch.new(), of_long = Stopwatch.new()
+  while of_long.should_try(most_tries, of_short.quickest * times_allowed) {
+    (expected, found) = (of_short.render(short, 1920, 1080), of_long.render(long, 1920, 1080))
+    check(found.total == (total else expected.total), "the blocks of {name} take no steps")
+    check(found.image() == expected.image(), "the blocks of {name} change no pixel")
   }
 
-  Console.print("{name}: {long_time}, against {short_time}")
-  long_time <= short_time * times_allowed
+  Console.print("{name}: {of_long.quickest}, against {of_short.quickest}")
+  check(of_long.quickest <= of_short.quickest * times_allowed, "long blocks add little time")
 }
 
-fn blocks_are_cheap(count: Size, length: Size, total: Tally) -> Bool {
-  is_as_quick(
-    "{count} blocks of {length}",
-    only_blocks(count, 1),
-    only_blocks(count, length),
-    total,
-  )
+fn check_blocks(count: Size, length: Size, total: Tally) {
+  check_times("{count} ifs of {length}", only_blocks(count, 1), only_blocks(count, length), total)
 }
 
 // Each of the first 400 columns enters a block of its own, whose totals still have to start at 0.
-fn entered_blocks_start_at_zero() -> Bool {
+fn check_entered_blocks() {
   var k = Builder.new()
   (x, half) = (k.input(:column), k.number(0.5))
   for column in 0..400 {
@@ -99,21 +82,15 @@ fn entered_blocks_start_at_zero() -> Bool {
     if pixel % 512 < 400 { Color { red: 128, green: 128, blue: 128 } } else { Color {} }
   })
 
-  is_right = divergent.render(k.finish(), 512, 512).image().colors == expected
-  if not is_right {
-    Console.print("a block that one column enters has the wrong color")
-  }
-
-  is_right
+  check(
+    divergent.render(k.finish(), 512, 512).image().colors == expected,
+    "a block that one column enters has its color",
+  )
 }
 
-fn main() -> u8 {
-  results = [
-    blocks_are_cheap(400, 127, Tally { issued: 25_984_800, active: 831_513_600 }),
-    blocks_are_cheap(20, 100, Tally { issued: 1_360_800, active: 43_545_600 }),
-    is_as_quick("a fractal", fractal_after_blocks(20, 1), fractal_after_blocks(20, 100)),
-    entered_blocks_start_at_zero(),
-  ]
-
-  u8(Int(results.has(false)))
+fn main() {
+  check_blocks(400, 127, Tally { issued: 25_984_800, active: 831_513_600 })
+  check_blocks(20, 100, Tally { issued: 1_360_800, active: 43_545_600 })
+  check_times("a fractal", fractal_after_blocks(20, 1), fractal_after_blocks(20, 100))
+  check_entered_blocks()
 }

@@ -5,6 +5,7 @@
 import divergent { Builder, Frame, Options, Register }
 import random
 import ../samples { View, point_in_view }
+import ../tests/script_checks { check }
 
 const side = 512
 const max_passes = 100
@@ -82,8 +83,8 @@ fn julia_with(spare: Spare, amount: Size, c: (F64, F64)) -> Frame {
 }
 
 // To try other cases, pass a seed.
-fn main() -> u8 {
-  var rng = random.new(Env.args().first()?.to_int() else 0), has_failed = false
+fn main() {
+  var rng = random.new(Env.args().first()?.to_int() else 0)
   for spare in Spare.all {
     amount = 1_000_000 + rng.below(100_000)
     c = (-0.8 + 0.02 * rng.float(), 0.15 + 0.01 * rng.float())
@@ -92,11 +93,13 @@ fn main() -> u8 {
     frame = julia_with(spare, amount, c)
     elapsed = Clock.monotonic() - start
     lane_steps = 32 * frame.total.issued
-    is_same = frame.image().colors == julia_with(spare, max_passes, c).image().colors
     Console.print("{spare.name}: {lane_steps.with_commas()} lane steps in {elapsed}")
-    if not is_same { Console.print("{spare.name}: the picture has changed") }
-    if lane_steps < 100_000_000 or elapsed >= time_allowed or not is_same { has_failed = true }
-  }
 
-  u8(Int(has_failed))
+    check(lane_steps >= 100_000_000, "the picture is as much work as SPEC.md speaks of")
+    check(elapsed < time_allowed, "it renders in seconds")
+    check(
+      frame.image().colors == julia_with(spare, max_passes, c).image().colors,
+      "it's the same with little to spare",
+    )
+  }
 }

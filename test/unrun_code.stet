@@ -4,11 +4,10 @@
 // To try other mixtures, pass a seed.
 import divergent { Builder, Color, Register, Tally, Unary }
 import random
+import ../tests/script_checks { Stopwatch, check }
 
 const instruction_count = 1_000_000
 const time_allowed = 3s
-
-// The other scripts run beside this one, so only the quickest of this many renders counts.
 const most_tries = 5
 
 // Each group paints with 90 registers, moves each into the next, and then has eight ways out.
@@ -148,55 +147,44 @@ fn add_many_tops(edit k: Builder, x: Register) {
 }
 
 // Renders a kernel that reads its column, and skips all the rest.
-fn is_cheap(name: Str, width: Int, height: Int, add_code: fn(edit Builder, Register)) -> Bool {
+fn check_unrun(name: Str, width: Int, height: Int, add_code: fn(edit Builder, Register)) {
   var k = Builder.new()
   x = k.input(:column)
   k.begin_if("never", k.register())
   add_code(edit k, x)
   k.end_if()
   kernel = k.finish()
+  check(kernel.code.size >= instruction_count * 99 / 100, "{name} is a million instructions")
 
   pixels = width * height
-  var quickest = 1h
-  for _ in 0..most_tries {
-    start = Clock.monotonic()
-    frame = divergent.render(kernel, width, height)
-    quickest = min(quickest, Clock.monotonic() - start)
-    if kernel.code.size < instruction_count * 99 / 100
-        or frame.total != Tally { issued: 2 * pixels / 32, active: 2 * pixels }
-        or frame.count_pixels(outcome => outcome == :finished(Color {})) != pixels {
-      Console.print("{name}: the kernel or the frame is wrong")
-      return false
-    }
-
-    if quickest < time_allowed or quickest > 3 * time_allowed { break }
+  var stopwatch = Stopwatch.new()
+  while stopwatch.should_try(most_tries, time_allowed) {
+    frame = stopwatch.render(kernel, width, height)
+    check(frame.total == Tally { issued: 2 * pixels / 32, active: 2 * pixels }, "{name} is skipped")
+    check(
+      frame.count_pixels(outcome => outcome == :finished(Color {})) == pixels,
+      "{name} leaves every pixel black",
+    )
   }
 
-  Console.print("{name} at {width} by {height}: {quickest}")
-  quickest < time_allowed
+  Console.print("{name} at {width} by {height}: {stopwatch.quickest}")
+  check(stopwatch.quickest < time_allowed, "it renders in under 3 seconds")
 }
 
-fn shape_is_cheap(shape: Shape, width: Int, height: Int) -> Bool {
+fn check_shape(shape: Shape, width: Int, height: Int) {
   kinds = shape.kinds.map(kind => kind.name).join(", ")
   name =
     "{shape.length} of {kinds} in {shape.ring_size}, with {shape.exits} exits to {shape.to.name}"
-  is_cheap(name, width, height, (edit k, x) => add_groups(edit k, x, shape))
+  check_unrun(name, width, height, (edit k, x) => add_groups(edit k, x, shape))
 }
 
-fn main() -> u8 {
-  var results = List<Bool>(), rng = random.new(Env.args().first()?.to_int() else 0)
-  results.push(is_cheap("rotations", 32, 4, add_rotations))
-  results.push(is_cheap("many tops", 32, 4, add_many_tops))
+fn main() {
+  var rng = random.new(Env.args().first()?.to_int() else 0)
+  check_unrun("rotations", 32, 4, add_rotations)
+  check_unrun("many tops", 32, 4, add_many_tops)
 
   // The smaller picture has no plan, and the larger has a warp for each of many batches.
-  results.push(shape_is_cheap(Shape { kinds: [:total], to: :end }, 24, 4))
-  for kind in Kind.all {
-    results.push(shape_is_cheap(Shape { kinds: [kind], to: :end }, 512, 512))
-  }
-
-  for _ in 0..6 {
-    results.push(shape_is_cheap(drawn_shape(edit rng), 512, 512))
-  }
-
-  u8(Int(results.has(false)))
+  check_shape(Shape { kinds: [:total], to: :end }, 24, 4)
+  for kind in Kind.all { check_shape(Shape { kinds: [kind], to: :end }, 512, 512) }
+  for _ in 0..6 { check_shape(drawn_shape(edit rng), 512, 512) }
 }
