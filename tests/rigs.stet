@@ -28,7 +28,7 @@ pub data PatchJob {
   rows: Row = [F64(usual_row); lane_count],
   lanes: Mask = all_lanes,
   step_limit: Size = 1000,
-  table: List<F64> = tangled_kernels.table,
+  table: [F64] = tangled_kernels.table,
   seed: Int = 0,
 }
 
