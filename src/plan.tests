@@ -1,17 +1,13 @@
 import ./builder { Builder }
 import ./planner { empty_plan }
 import ../tests/rigs { usual_plan }
+import ../tests/usual_loop { add_escape_loop }
 
 // An escape-time loop, and then a load. It has an op of each kind that counts steps.
 fn sample() -> Kernel {
   var k = Builder.new(memory_size: 1)
-  (x, y, c, four) = (k.register(), k.register(), k.input(:column), k.number(4.0))
-  k.begin_loop()
-  (xx, yy) = (k.multiply(x, x), k.multiply(y, y))
-  k.break_if("escaped", k.less(four, k.add(xx, yy)))
-  k.assign(y, k.add(k.multiply(k.add(x, x), y), c))
-  k.assign(x, k.add(k.subtract(xx, yy), c))
-  k.end_loop()
+  (x, y, c) = (k.register(), k.register(), k.input(:column))
+  add_escape_loop(edit k, (x, y), (c, c), :uncounted)
   k.paint(k.load(c), x, y)
   k.finish() catch mistake { panic("{mistake}") }
 }
@@ -73,13 +69,8 @@ test "a skipped block with many registers doesn't take a later loop off the fast
   for total in List.filled_by(300, _ => k.register()) { k.emit(:binary(total, :add, total, x)) }
   k.end_if()
 
-  (c, four) = (k.number(0.3), k.number(4.0))
-  k.begin_loop()
-  (xx, yy) = (k.multiply(x, x), k.multiply(y, y))
-  k.break_if("escaped", k.less(four, k.add(xx, yy)))
-  k.assign(y, k.add(k.multiply(k.add(x, x), y), c))
-  k.assign(x, k.add(k.subtract(xx, yy), c))
-  k.end_loop()
+  c = k.number(0.3)
+  add_escape_loop(edit k, (x, y), (c, c), :uncounted)
   k.paint(x, y, y)
   expect usual_plan(k.finish()).escape_loops.size == 1
 }

@@ -8,6 +8,7 @@ import ../tests/lockstep
 import ../tests/lone_lane { World }
 import ../tests/rigs { Effort, PatchJob, Rig, usual_height, usual_plan, usual_row, usual_width }
 import ../tests/tangled_kernels { table, tangled_kernel }
+import ../tests/usual_loop { add_escape_loop }
 
 const render_seed = -7
 
@@ -362,14 +363,8 @@ test "an odd escape-time loop is run as the kernel says" {
 
 test "an escape-time loop draws on every pass, even if nothing reads the numbers" {
   var k = Builder.new(memory_size: 1)
-  (x, y, c, four) = (k.register(), k.register(), k.random(), k.number(4.0))
-  k.begin_loop()
-  (xx, yy) = (k.multiply(x, x), k.multiply(y, y))
-  k.break_if("escaped", k.less(four, k.add(xx, yy)))
-  _ = k.random()
-  k.assign(y, k.add(k.multiply(k.add(x, x), y), c))
-  k.assign(x, k.add(k.subtract(xx, yy), c))
-  k.end_loop()
+  (x, y, c) = (k.register(), k.register(), k.random())
+  add_escape_loop(edit k, (x, y), (c, c), :uncounted, (edit body) => { _ = body.random() })
   k.store(k.register(), k.random())
   expect_same_as_alone(k.finish(), 600)
 }

@@ -4,6 +4,7 @@ import divergent { Builder, Color, Counts, Frame, Kernel, Options, Tally }
 import ../samples { View, point_in_view }
 import ../tests/lone_patches
 import ../tests/script_checks { check }
+import ../tests/usual_loop { add_escape_loop }
 
 const side = 512
 
@@ -161,18 +162,9 @@ fn check_runaways() {
 // Each lane keeps its orbit, in a memory that has room for far more passes than it makes.
 fn check_large_memory() {
   var k = Builder.new(memory_size: 1 << 20)
-  (c_x, c_y) = point_in_view(edit k, View { x: -0.7, span: 2.7 })
-  (x, y, passes) = (k.register(), k.register(), k.register())
-  (one, four, limit) = (k.number(1.0), k.number(4.0), k.number(100.0))
-  k.begin_loop()
-  (xx, yy) = (k.multiply(x, x), k.multiply(y, y))
-  k.break_if("escaped", k.less(four, k.add(xx, yy)))
-  k.break_unless("passes left", k.less(passes, limit))
-  k.store(passes, x)
-  k.assign(y, k.add(k.multiply(k.add(x, x), y), c_y))
-  k.assign(x, k.add(k.subtract(xx, yy), c_x))
-  k.assign(passes, k.add(passes, one))
-  k.end_loop()
+  c = point_in_view(edit k, View { x: -0.7, span: 2.7 })
+  (x, y, passes, limit) = (k.register(), k.register(), k.register(), k.number(100.0))
+  add_escape_loop(edit k, (x, y), c, :up(passes, limit), (edit body) => body.store(passes, x))
   _ = timed_render("orbits in a large memory", k.finish())
 }
 

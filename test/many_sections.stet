@@ -4,22 +4,15 @@
 import divergent { Builder, Counts, Options, Tally }
 import ../samples { View, point_in_view }
 import ../tests/script_checks { check }
+import ../tests/usual_loop { add_escape_loop }
 
 const depth = 100_000
 const time_allowed = 5s
 
 fn add_mandelbrot(edit k: Builder) {
-  (c_x, c_y) = point_in_view(edit k, View { x: -0.7, span: 2.7 })
-  (x, y, passes) = (k.number(0.0), k.number(0.0), k.number(0.0))
-  (one, four, limit) = (k.number(1.0), k.number(4.0), k.number(1000.0))
-  k.begin_loop()
-  (xx, yy) = (k.multiply(x, x), k.multiply(y, y))
-  k.break_if("escaped", k.less(four, k.add(xx, yy)))
-  k.break_unless("passes left", k.less(passes, limit))
-  k.assign(y, k.add(k.multiply(k.add(x, x), y), c_y))
-  k.assign(x, k.add(k.subtract(xx, yy), c_x))
-  k.assign(passes, k.add(passes, one))
-  k.end_loop()
+  c = point_in_view(edit k, View { x: -0.7, span: 2.7 })
+  (x, y, passes, limit) = (k.number(0.0), k.number(0.0), k.number(0.0), k.number(1000.0))
+  add_escape_loop(edit k, (x, y), c, :up(passes, limit))
   k.paint(k.divide(passes, limit), x, y)
 }
 

@@ -5,6 +5,7 @@
 import divergent { Builder, Color, Kernel, Register, Tally }
 import ../samples { View, point_in_view }
 import ../tests/script_checks { Stopwatch, check }
+import ../tests/usual_loop { add_escape_loop }
 
 const times_allowed = 4
 const most_tries = 10
@@ -37,17 +38,9 @@ fn fractal_after_blocks(count: Size, length: Size) -> Kernel {
   (x, y) = point_in_view(edit k, View { span: 3.2 })
   add_skipped_blocks(edit k, count, length, x)
 
-  (c_x, c_y, four) = (k.number(-0.8), k.number(0.156), k.number(4.0))
-  (left, one) = (k.number(1000.0), k.number(1.0))
-  k.begin_loop()
-  (xx, yy) = (k.multiply(x, x), k.multiply(y, y))
-  k.break_if("escaped", k.less(four, k.add(xx, yy)))
-  k.break_unless("passes left", left)
-  k.assign(y, k.add(k.multiply(k.add(x, x), y), c_y))
-  k.assign(x, k.add(k.subtract(xx, yy), c_x))
-  k.assign(left, k.subtract(left, one))
-  k.end_loop()
-  k.paint(x, y, one)
+  (c_x, c_y, left) = (k.number(-0.8), k.number(0.156), k.number(1000.0))
+  add_escape_loop(edit k, (x, y), (c_x, c_y), :down(left))
+  k.paint(x, y, k.number(1.0))
   k.finish()
 }
 

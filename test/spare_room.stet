@@ -6,6 +6,7 @@ import divergent { Builder, Frame, Options, Register }
 import random
 import ../samples { View, point_in_view }
 import ../tests/script_checks { check }
+import ../tests/usual_loop { add_escape_loop }
 
 const side = 512
 const max_passes = 100
@@ -64,18 +65,13 @@ fn julia_with(spare: Spare, amount: Size, c: (F64, F64)) -> Frame {
   add_unused_code(edit k, spare, amount, x)
 
   (c_x, c_y, limit) = (k.number(c.0), k.number(c.1), k.number(F64(max_passes)))
-  (passes, one, four) = (k.register(), k.number(1.0), k.number(4.0))
-  (cell, step) = (k.number(F64(first)), k.number(F64(stride)))
-  k.begin_loop()
-  (xx, yy) = (k.multiply(x, x), k.multiply(y, y))
-  k.break_if("escaped", k.less(four, k.add(xx, yy)))
-  k.break_unless("passes left", k.less(passes, limit))
-  k.assign(y, k.add(k.multiply(k.add(x, x), y), c_y))
-  k.assign(x, k.add(k.add(k.subtract(xx, yy), c_x), k.load(cell)))
-  k.store(cell, x)
-  k.assign(cell, k.add(cell, step))
-  k.assign(passes, k.add(passes, one))
-  k.end_loop()
+  (passes, cell, step) = (k.register(), k.number(F64(first)), k.number(F64(stride)))
+  add_escape_loop(edit k, (x, y), (c_x, c_y), :up(passes, limit), (edit body) => {
+    body.emit(:binary(x, :add, x, body.load(cell)))
+    body.store(cell, x)
+    body.assign(cell, body.add(cell, step))
+  })
+
   k.paint(k.divide(passes, limit), x, k.look_up(k.register()))
 
   table = List.filled(if spare is :table_cells { amount } else { 1 }, 0.5)
