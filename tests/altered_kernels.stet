@@ -2,6 +2,7 @@
 // one by a single operand shows whether it asks for all that its shortcut needs.
 import random
 import ./drawn_jumps { Jumps, accepted_kernel }
+import ./kernel_lines { Line, builder_for, line_at }
 import ../src/builder { Builder }
 import ../src/kernel { Kernel }
 import ../src/operations { Binary, Operation, Register, Unary }
@@ -28,12 +29,6 @@ const odd_numbers: List<F64> = [
 // This many registers are stored at the end, so that more of a wrong plan's work shows.
 const extra_cells = 2
 
-// An instruction whose target is a position in the original kernel.
-type Line =
-  | compute(Operation)
-  | jump(to: Size)
-  | branch(condition: Register, jumps_if: Bool, to: Size)
-
 type Editor {
   k: Builder,
   rng: random.Rng,
@@ -42,10 +37,8 @@ type Editor {
 }
 
 pub fn altered(kernel: Kernel, seed: u32) -> Kernel {
-  var k = Builder.new(memory_size: kernel.memory_size + extra_cells)
-  for _ in 0..kernel.register_count { _ = k.register() }
   lines = List<List<Line>>.filled_by(kernel.code.size, at => [line_at(kernel, at)])
-  var editor = Editor { k, rng: random.new(~seed), lines }
+  var editor = Editor { k: builder_for(kernel, extra_cells), rng: random.new(~seed), lines }
   for _ in 0..1 + editor.rng.below(3) {
     editor.choose_a_place()
     editor.change()
@@ -57,18 +50,6 @@ pub fn altered(kernel: Kernel, seed: u32) -> Kernel {
     writer.write(jumps, kernel.memory_size)
     writer.k
   })
-}
-
-fn line_at(kernel: Kernel, at: Size) -> Line {
-  match kernel.code[at] {
-    :compute(operation) => :compute(operation)
-    :jump(to) => :jump(to)
-    :branch(index) => {
-      branch = kernel.branches[index]
-      jumps_if = branch.if_false == at + 1
-      :branch(branch.condition, jumps_if, if jumps_if { branch.if_true } else { branch.if_false })
-    }
-  }
 }
 
 // Mostly chooses an instruction in the first loop, if there is one.
@@ -109,11 +90,11 @@ fn Editor.changed(edit self, line: Line) -> List<Line> {
       }),
     ]
     :compute(:unary(to, op, _)) => [:compute(:unary(to, op, @operand()))]
-    :branch(condition, jumps_if, to) => [
+    :branch(name, condition, jumps_if, to) => [
       match @rng.below(3) {
-        0 => :branch(@operand(), jumps_if, to)
-        1 => :branch(condition, not jumps_if, to)
-        else => :branch(condition, jumps_if, @rng.below(@lines.size + 1))
+        0 => :branch(name, @operand(), jumps_if, to)
+        1 => :branch(name, condition, not jumps_if, to)
+        else => :branch(name, condition, jumps_if, @rng.below(@lines.size + 1))
       },
     ]
     else => [line, :compute(@new_operation())]
@@ -135,7 +116,7 @@ fn Editor.varying(edit self, to: Register) -> List<Line> {
 // one may have written. There may also be more of them than the planner follows.
 fn Editor.add_unused_totals(edit self) {
   at = if @rng.chance(0.5) { 0 } else { @rng.below(@lines.size) }
-  @lines[at].push(:branch(@k.register(), false, at + 1))
+  @lines[at].push(:branch("unused", @k.register(), false, at + 1))
   for _ in 0..65 + @rng.below(300) {
     total = @k.register()
     @lines[at].push(:compute(:unary(total, :cos, total)))
@@ -159,7 +140,7 @@ fn Editor.new_branch(edit self) -> List<Line> {
   condition = @k.register()
   [
     :compute(:binary(condition, :less, @operand(), @operand())),
-    :branch(condition, @rng.chance(0.5), @rng.below(@lines.size + 1)),
+    :branch("added", condition, @rng.chance(0.5), @rng.below(@lines.size + 1)),
   ]
 }
 
@@ -186,14 +167,7 @@ fn Editor.write(edit self, jumps: Jumps, first_extra_cell: Size) {
   labels = List.filled_by(@lines.size + 1, _ => @k.label())
   for at, lines in copy @lines {
     @k.place(labels[at])
-    for line in lines {
-      match line {
-        :compute(operation) => @k.emit(operation)
-        :jump(to) => jumps.add(edit @k, labels[to])
-        :branch(condition, true, to) => @k.branch_if("if", condition, labels[to])
-        :branch(condition, false, to) => @k.branch_unless("unless", condition, labels[to])
-      }
-    }
+    for line in lines { line.add(edit @k, labels, jumps) }
   }
 
   @k.place(labels[@lines.size])

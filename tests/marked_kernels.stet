@@ -1,7 +1,7 @@
 // Writes any kernel again with sections that begin and end anywhere, and keeps the plain version of
 // its outline: the names that were open as each instruction was added.
 import random
-import ../src/builder { Builder }
+import ./kernel_lines { builder_for, line_at }
 import ../src/kernel { Kernel }
 
 pub const names: List<Text> = ["a", "b", "c", "d"]
@@ -9,8 +9,7 @@ pub const names: List<Text> = ["a", "b", "c", "d"]
 pub data Marked { kernel: Kernel, first_begun: List<Text>, open_at: List<List<Text>> }
 
 pub fn marked(kernel: Kernel, edit rng: random.Rng) -> Marked {
-  var k = Builder.new(kernel.memory_size)
-  for _ in 0..kernel.register_count { _ = k.register() }
+  var k = builder_for(kernel)
   labels = List.filled_by(kernel.code.size + 1, _ => k.label())
   chance = [0.05, 0.2, 0.6][rng.below(3)]
 
@@ -28,19 +27,9 @@ pub fn marked(kernel: Kernel, edit rng: random.Rng) -> Marked {
     }
 
     k.place(label)
-    match kernel.code.get(at) else break {
-      :compute(operation) => k.emit(operation)
-      :jump(to) => k.jump(labels[to])
-      :branch(index) => {
-        branch = kernel.branches[index]
-        if branch.if_false == at + 1 {
-          k.branch_if(branch.name, branch.condition, labels[branch.if_true])
-        } else {
-          k.branch_unless(branch.name, branch.condition, labels[branch.if_false])
-        }
-      }
-    }
+    if at == kernel.code.size { break }
 
+    line_at(kernel, at).add(edit k, labels)
     open_at.push(open)
   }
 
