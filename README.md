@@ -1,14 +1,22 @@
 # divergent
 
-A simulated graphics processor that runs thirty-two lanes under one program counter, and shows which
-branches and pixels of a fractal leave lanes idle, and where the effort goes.
+This package shows why a fractal is slow to draw on a graphics processor. It simulates one that runs
+thirty-two lanes under one program counter, and tells you which branches and pixels leave lanes idle,
+and where the effort goes.
 
-You build a kernel by calls, and it runs once for each pixel, a patch of thirty-two pixels at a time.
-When lanes disagree at a branch, each side runs under a mask while the other lanes idle, and a stack
-rejoins them at the branch's immediate post-dominator. You get the image, the idle steps by branch, by
-patch and by pixel, and the effort by instruction, by section and by patch.
+You build a *kernel*, which is the program that draws one pixel, from a fixed set of instructions. The
+processor runs it on a *patch* of thirty-two pixels at a time, with one lane for each. When the lanes
+disagree at a branch, those for which it's true run first while the others idle, and then they trade
+places. They rejoin at the branch's *immediate post-dominator*, which is the first instruction that
+every path from there to the end goes through.
+
+You get the image, the idle steps by branch, by patch and by pixel, and the effort by instruction, by
+section and by patch. Much of that is proved to be right, and the rest is tested.
+[What's proved, and what's tested](#whats-proved-and-whats-tested) says which is which.
 
 ## Try the demo
+
+Run these in this folder:
 
     stet build demo/main.stet -o tmp/demo
     tmp/demo mandelbrot tmp/pictures
@@ -46,9 +54,15 @@ of a second on a server processor, even with one core.
 
 ## Write a kernel
 
-Add the package to your project with `stet add PATH_TO_THIS_FOLDER art/divergent`. This program draws
-the Burning Ship. To let it save its pictures, put `may edit ship.png, ship-idle.png` under the limits
-in your package.stet. The package itself needs no permissions.
+Make a project, and add the package to it:
+
+    stet new ship tool empty
+    cd ship
+    stet add PATH_TO_THIS_FOLDER art/divergent
+
+The program below draws the Burning Ship. Save it as src/main.stet. To let it save its pictures, change
+the line `may run nothing` in package.stet to `may edit ship.png, ship-idle.png`. The package itself
+needs no permissions. Then run it with `stet build` and `tmp/main`.
 
 ```stet
 import io
@@ -84,7 +98,7 @@ fn main() {
 }
 ```
 
-Every register holds a 64-bit float and starts at 0. A comparison gives 1 or 0, and any value but 0
+Every register and every cell of memory holds a 64-bit float, and starts at 0. A comparison gives 1 or 0, and any value but 0
 is true. Each instruction takes one step, whatever it does, and that includes `number`, so call it
 before a loop. A call that computes returns a new register. Angles are in radians. Every finite one has
 its sine and cosine, which past 2^53 are within one unit in the last place, and an infinity or a NaN
@@ -135,25 +149,37 @@ bad address is cyan.
 ## Jitter a pixel's position
 
 Add a `random()` to the column and another to the row, and you have a point anywhere in the pixel. This
-smooths the edge of a disk around the picture's corner, by counting how many of sixteen points are in it.
+program smooths the edge of a disk around the picture's corner, by counting how many of sixteen points
+are in it. It runs in the same project, in place of the first.
 
 ```stet
-var k = Builder.new()
-(column, row) = (k.input(:column), k.input(:row))
-(hits, left, samples) = (k.register(), k.number(16.0), k.number(16.0))
-(one, radius_squared) = (k.number(1.0), k.number(50.0 * 50.0))
+import art/divergent { Builder, Options }
 
-k.begin_loop()
-k.break_unless("samples left", left)
-(x, y) = (k.add(column, k.random()), k.add(row, k.random()))
-k.assign(hits, k.add(hits, k.less(k.add(k.multiply(x, x), k.multiply(y, y)), radius_squared)))
-k.assign(left, k.subtract(left, one))
-k.end_loop()
+fn main() {
+  var k = Builder.new()
+  (column, row) = (k.input(:column), k.input(:row))
+  (hits, left, samples) = (k.register(), k.number(16.0), k.number(16.0))
+  (one, radius_squared) = (k.number(1.0), k.number(50.0 * 50.0))
 
-level = k.divide(hits, samples)
-k.paint(level, level, level)
-frame = divergent.render(k.finish(), 64, 64, divergent.Options { seed: 7 })
+  k.begin_loop()
+  k.break_unless("samples left", left)
+  (x, y) = (k.add(column, k.random()), k.add(row, k.random()))
+  k.assign(hits, k.add(hits, k.less(k.add(k.multiply(x, x), k.multiply(y, y)), radius_squared)))
+  k.assign(left, k.subtract(left, one))
+  k.end_loop()
+
+  level = k.divide(hits, samples)
+  k.paint(level, level, level)
+
+  image = divergent.render(k.finish(), 64, 64, Options { seed: 7 }).image()
+  across_the_edge = image.colors[45 * 64..][18..25]
+  Console.print("{across_the_edge.map(color => Int(color.red))}")
+}
 ```
+
+It prints the levels of seven pixels in row 45, which fade from white to black across the edge:
+
+    [255, 255, 143, 64, 0, 0, 0]
 
 `point_in_view` gives the pixel's center. To jitter that, add a draw less a half, times the size of a
 pixel, to each of its coordinates.
@@ -187,7 +213,7 @@ least 1, and larger counts are white too.
 - **Two maps can be compared by color only if they're given the same `white`.** Otherwise each is scaled
   to its own brightest place, so a change that halves the steps everywhere leaves the map as it was.
 - **`profile()` goes through the whole kernel on each call,** so keep its result.
-- **A `random` inside an escape-time loop takes it off the fast path** (see below). One such render took
+- **A `random` inside an escape-time loop takes it off the fast path** (see "How it runs"). One such render took
   over four times as long. Jitter before the loop cost nothing that could be measured.
 - **Keep each register and label with the builder that made it.** One from another builder is refused
   only if this builder has none with its number. Otherwise it's silently taken for that one, and the
@@ -200,51 +226,45 @@ least 1, and larger counts are white too.
   kernel and its plan also take about 200 bytes for each instruction, or up to 800 with many branches.
   So a million instructions on two registers come to 1.2 GB on four cores. bench/memory.stet has
   those, and took 1.1 GB.
+- **Code that no lane runs still has to be planned,** and given room, once for each render. On four
+  cores that takes 2 to 4 ms for a thousand instructions, a tenth of a second for fifty thousand, and
+  up to 1.4 s for a million. It can be most of a quick render's time. A kernel with 20 skipped blocks of
+  1,000 instructions took 37 ms, against 8.7 ms with short blocks.
 - **`finish` may take seconds, or longer, on tens of thousands of branches.** A jump table whose cases
   fall through took 7 s for 30,000 cases, and 76 s for 100,000.
 
-## How it runs
-
-The counts are those of a processor that issues one instruction at a time, but the simulator doesn't
-work that way. It cuts the kernel into traces (src/flow.stet), and plans each as a few vector ops that
-keep the same mask and stack (src/planner.stet). A loop that only squares a complex number, tests its
-size and counts its passes runs many passes at once (src/escape_loop.stet), and is about twice as
-quick as it would be otherwise. Lanes that are near the step limit run the kernel's own instructions.
-
-Between patches, a large memory or a long kernel is cleared only where the last patch went
-(src/clearing.stet), so the length of a block that no lane enters adds next to nothing to a patch's time.
-It's still planned, and given room, once for each render. On four cores that took 2 to 4 ms for a
-thousand instructions, a tenth of a second for fifty thousand, and at most 1.4 s for a million.
-
-To count by instruction, a batch of patches only notes where its lanes start, jump and pause
-(src/ledger.stet), and `profile()` adds that up. It makes the samples 3% to 10% slower to render, and a
-kernel that does nothing but jump nearly a quarter slower. A watch adds a little to that.
-
-bench/frames.stet times 24 frames of 1920 by 1080, with their reports and PNG files. That's 92 billion
-lane steps, and took 1.5 to 2.3 s and 32 MB on four shared cores with AVX-512. bench/unusual.stet times
-tiny and odd inputs.
-
 ## What's proved, and what's tested
 
-A picture of four patches or more is run from a *plan*, which is a faster rewrite of its kernel (see
-"How it runs"). A smaller one runs the kernel's own instructions.
+A proof holds for every input, and a test only for those that it tries. In short:
+
+- **It's proved that the processor keeps its rules,** for every kernel and size of picture. A masked
+  lane changes nothing, lanes rejoin at the right place, the counts add up, and every patch ends.
+- **That each pixel is as if its lane had run alone is proved only for a picture of under four
+  patches.** A larger picture is run from a *plan*, which is a faster rewrite of its kernel. That a
+  plan computes what its kernel does is only tested, on half a million generated kernels.
+- **The rest is only tested, or checked as it runs.** That includes the builder, which instruction and
+  section each count goes to, the pictures, the report, and all that's said here of time and memory.
+
+The sections below give the limits of each proof. `stet prove --thorough` checks the proofs, and
+`stet test --thorough --scripts` runs the tests.
 
 ### Each pixel is as if its lane had run alone
 
-**That's proved only for a picture of under four patches.** There, each lane ends with the outcome,
-steps, registers and memory that a model of one lane gives it (src/kernel_model.stet). In that model,
-the seed changes nothing for a kernel that has no `random`.
+A picture of under four patches runs the kernel's own instructions. It's proved that each of its lanes
+ends with the outcome, steps, registers and memory that a model of one lane gives it
+(src/kernel_model.stet). In that model, the seed changes nothing for a kernel that has no `random`.
 
-**For any larger picture, it's only tested that the plan computes what the kernel does.** That covers:
-- each result and color, which side of a branch a lane takes, and whether it's stopped for a bad address
-- that each pixel starts black, with its own column and row and its registers at 0, and draws its own
-  random numbers in order
-- all that the fast path of an escape-time loop computes, including the pass on which each lane leaves,
-  and so how long it waits.
+For any larger picture, these are only tested:
+- The plan gives each result and color, takes each lane to the right side of a branch, and stops a lane
+  just when it has a bad address.
+- Each pixel starts black, with its own column and row and its registers at 0, and draws its own random
+  numbers in order.
+- The fast path of an escape-time loop (see "How it runs") is right in all that it computes. That
+  includes the pass on which each lane leaves, and so how long it waits.
 
-Two parts of that are proved. Outside the fast path, a lane gets from the plan's ops what it would by
-running them alone (src/op_model.stet). And the tables that choose one op for one or two instructions
-keep their exact result, as does the arithmetic that the planner does on constants.
+Two things about a plan are proved. Outside the fast path, a lane gets from the plan's ops what it
+would by running them alone (src/op_model.stet). And the tables that choose one op for one or two
+instructions keep their exact result, as does the arithmetic that the planner does on constants.
 
 ### Proved, for every kernel and size of picture
 
@@ -285,43 +305,75 @@ These hold whatever a plan computes, once it has passed the check that's describ
   even for a branch's condition. A plan that failed would panic, and that none does is only tested.
 - A finished kernel is checked to name only its own positions, branches and registers.
 - The rule of thirty-two is checked on the picture's total.
-- No count of an instruction or a section is negative, and no instruction is in a watched section twice.
+- It's checked that no count of an instruction or a section is negative, and that no instruction is in a
+  watched section twice.
 - Indexes and sums are checked in the builder, the planner, the code that hands out batches and adds
   them up, the profile, the pictures and the report. So it isn't proved that a whole render never
   panics, or that `finish` ends.
 
 Asking for a pixel outside the picture does panic, and so does a `white` of less than 1.
 
-### Only tested
+### How the rest is tested
 
-- The planner's rewrites and the fast path. test/plans.stet runs half a million generated kernels with
-  a plan and without one, and compares every outcome, count and bit of memory. Most of them just miss
-  one of the planner's patterns. Other tests compare with a one-lane interpreter, and with a tree
-  walker on nested ifs and loops. A plan doesn't write a register that nothing will read, so registers
-  are compared only when there's no plan.
-- How often a patch issued each branch and split at it, how its other idle steps divide between
-  stopped lanes and those off the picture, and that the true side runs first. A step-by-step replay
-  finds all the counts of small pictures again. Those of larger ones, up to 1920 by 1080, are compared
+- **Plans.** test/plans.stet runs half a million generated kernels with a plan and without one, and
+  compares every outcome, count and bit of memory. Most of them just miss one of the planner's patterns.
+  Other tests compare with a one-lane interpreter, and with a tree walker on nested ifs and loops. A
+  plan doesn't write a register that nothing will read, so registers are compared only when there's no
+  plan.
+- **Counts.** A step-by-step replay finds all the counts of small pictures again, and each instruction's
+  active steps are compared with the paths that the pixels take alone. That covers how often a patch
+  issued each branch and split at it, how its other idle steps divide between stopped lanes and those
+  off the picture, and that the true side runs first. Larger pictures, up to 1920 by 1080, are compared
   with running each patch by itself.
-- Each instruction's seven counts, against that replay, and its active steps against the paths that
-  the pixels take alone. test/plans.stet compares them too.
-- Each section's counts, and a watch's in each patch, against a list of what was open at each
-  instruction, in generated kernels whose sections begin and end anywhere. The same tests check that
-  marking and watching change no pixel and no other count.
-- That 100,000 nested sections take under 5 s (test/many_sections.stet). They took 0.2 s and 140 MB.
-  That memory, and the time that counting adds to a render, were measured by hand.
-- Which position `:no_way_out` names, against a plain version, on every kernel of up to four
-  instructions and on drawn ones. test/long_kernels.stet times the check on a million branches.
-- That random numbers are even, and show no pattern between pixels, draws or seeds
-  (test/random_numbers.stet). That a seed gives the same frame again, and that an unused one changes no
-  frame. That a kernel with no `random` is as fast as before was measured by hand.
-- That sines and cosines are right, and from -1 to 1, on drawn angles of every size and against a few
-  exact values (tests/angles.tests). The proofs take them from Stet's library.
-- The pictures and their PNG files are those of plain versions.
-- That long blocks which every lane skips make a large render at most four times as slow as short ones
-  do (test/skipped_blocks.stet), and that a patch clears only what its lanes wrote. That a million
-  instructions which no lane runs take under 3 s, in 22 shapes (test/unrun_code.stet).
-- That what a core is given stays under twice the estimate of memory (tests/memory.tests). Whole
-  programs were measured by hand.
-- The builder's code and its refusals, the samples, the report, and speed at full size, even with a
-  million cells, or hundreds of thousands of instructions, that lanes don't use.
+- **Sections.** Each section's counts, and a watch's in each patch, are compared with a list of what was
+  open at each instruction, in generated kernels whose sections begin and end anywhere. The same tests
+  check that marking and watching change no pixel and no other count.
+- **The builder.** Its code and its refusals are tested on examples. The position that `:no_way_out`
+  names is compared with a plain version, on every kernel of up to four instructions and on drawn ones.
+- **Random numbers.** test/random_numbers.stet checks that they're even, and show no pattern between
+  pixels, draws or seeds. Other tests check that a seed gives the same frame again, and that an unused
+  one changes no frame.
+- **Sines and cosines.** The proofs take them from Stet's library. tests/angles.tests checks that
+  they're right, and from -1 to 1, on drawn angles of every size and against a few exact values.
+- **What you see.** The pictures and their PNG files are compared with plain versions. The samples and
+  the report are tested on examples.
+- **Speed.** A hundred million lane steps have to render in under 10 s, even with a million cells, or
+  hundreds of thousands of instructions, that lanes don't use (test/full_size.stet and
+  test/spare_room.stet). A million instructions that no lane runs have to take under 3 s, in 22 shapes
+  (test/unrun_code.stet), and 100,000 nested sections under 5 s (test/many_sections.stet). A loop with
+  no way out has to be found among a million branches in under 10 s (test/long_kernels.stet).
+- **Skipped blocks.** test/skipped_blocks.stet renders three kernels at 1920 by 1080. They have 400
+  blocks of 127 instructions that every lane skips, 20 blocks of 100, and 20 blocks of 100 before a
+  Julia set. Each has to be at most four times as slow as it is with one instruction in each block.
+  That's no promise for other kernels, as "What to watch for" shows. Another test checks that a patch
+  of a long kernel clears only the registers that the one before it wrote.
+- **Memory.** tests/memory.tests checks that the rows which a core is given stay under twice the
+  estimate.
+
+The memory of whole programs has only been measured by hand. So has the time that counting by
+instruction takes, and that random numbers cost nothing in a kernel that draws none.
+
+## How it runs
+
+The counts are those of a processor that issues one instruction at a time, but the simulator doesn't
+work that way. To follow it through the code, read these in order:
+
+1. `render`, in src/frame.stet, plans the kernel, shares the patches among the cores in batches, and
+   adds up what they found.
+2. A *warp* is the thirty-two lanes that run a patch. src/warp.stet has its main loop, and
+   src/warp_splits.stet has the stack on which lanes part and rejoin.
+3. The planner cuts the kernel into traces (src/flow.stet), and turns each into a few vector ops that
+   keep the same mask and stack (src/planner.stet). Lanes that are near the step limit run the kernel's
+   own instructions instead.
+4. A loop that only squares a complex number, tests its size and counts its passes takes a *fast path*
+   (src/escape_loop.stet). That runs many passes at once, and is about twice as quick.
+5. Between patches, a large memory or a long kernel is cleared only where the last patch went
+   (src/clearing.stet). So a block that no lane enters adds next to nothing to a patch's time, however
+   long it is.
+6. To count by instruction, a batch only notes where its lanes start, jump and pause (src/ledger.stet),
+   and `profile()` adds that up. Those notes take under a tenth of a sample's render, and about a fifth
+   of the time for a kernel that does nothing but jump. A watch adds a little to that.
+
+bench/frames.stet times 24 frames of 1920 by 1080, with their reports and PNG files. That's 92 billion
+lane steps, and takes about 2 s and 32 MB on four shared cores with AVX-512. bench/unusual.stet times
+tiny and odd inputs.
