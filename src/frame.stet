@@ -192,13 +192,6 @@ pub fn Frame.profile(self) -> Profile {
     @total,
     found.sections.map(section => section.own.tally) + [found.outside.tally],
   )
-  prove if @watched is some(tallies) and @watched_section is some(number) {
-    found.sections[number].whole.tally.is_sum_of(tallies)
-  } by {
-    if @watched is some(tallies) and @watched_section is some(number) {
-      four_parts_are_enough(found.sections[number].whole.tally, tallies)
-    }
-  }
 
   found
 }

@@ -77,22 +77,18 @@ fn render_batches(
     batch.is_balanced(kernel.branches.size) and batch.is_booked(watch)
   }
 
+  // Each patch ended as its batch says, is in its place, and has its pixels in that batch.
   claim every number, patch in patches {
     patch.has_ended(kernel, size, options, plan.is_empty_for(kernel))
   } by {
     spec part = number / cuts.batch_size
-    spec (first, end) = (cuts.bounds[part], cuts.bounds[part + 1])
-    prove part < result.size and first <= number < end
-    prove identical(patch, patches[first..end][number - first])
+    prove part < result.size and cuts.bounds[part] <= number < cuts.bounds[part + 1]
   }
 
   claim every number, patch in patches {
     result.get(number / cuts.batch_size) is some(batch)
       and patch.is_drawn(number, size, options.patch_shape)
       and patch.is_kept_in(batch.pixels)
-  } by {
-    spec part = number / cuts.batch_size
-    prove part < result.size and cuts.bounds[part] <= number < cuts.bounds[part + 1]
   }
 
   parallel.map_parts(edit patches, cuts.bounds, (number, edit part) => {
@@ -253,12 +249,7 @@ fn watched_in(batches: [Batch], count: Size) -> List<Tally> {
 
   var tallies = List<Tally>()
   tallies.reserve(count)
-  for number, batch in batches {
-    invariant every part: Part {
-      tallies.sum(tally => part_of(tally, part))
-        == batches[..number].sum(each => each.watched_total(part))
-    }
-
+  for batch in batches {
     spec earlier = tallies
     for at, cost in batch.watched {
       invariant every part: Part {
@@ -281,9 +272,7 @@ fn take_apart(take batches: List<Batch>) -> (List<PackedPixels>, List<Entries>) 
   claim identical(result.0, all_pixels) and identical(result.1, all_entries)
 
   var pixels = List<PackedPixels>(), ledgers = List<Entries>()
-  for number, batch in take batches {
-    invariant identical(pixels, all_pixels[..number]) and identical(ledgers, all_entries[..number])
-
+  for batch in take batches {
     pixels.push(take batch.pixels)
     ledgers.push(take batch.entries)
   }

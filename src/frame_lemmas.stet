@@ -219,7 +219,7 @@ proof fn a_lane_sees_its_pixel(
 
   claim identical(around.seen_by(lane), view_of(left, top, lane, size, options))
 
-  // Adding the floats gives the same as adding the whole numbers.
+  // Adding the floats gives the same as adding the whole numbers, for the column and the row.
   whole_numbers_are_exact(left, lane % across, size.0)
   whole_numbers_are_exact(top, lane / across, size.1)
 }

@@ -101,7 +101,7 @@ pub inline fn Ledger.note_jump(edit self, issued: Int, to: Position) {
     total_of(@list.moves, part) + @lap.total(part)
       == total_of(old @list.moves, part) + (old @lap).total(part) + @cost.of(part) * (from - to)
   } by {
-    cases part
+    cases part  // Without this, the ledger's claims take a long search.
   }
 
   prove every part: Part {

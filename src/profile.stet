@@ -156,7 +156,6 @@ fn count_whole(instructions: [Counts], outline: Outline) -> List<Counts> {
 
   var whole = List.filled(outline.names.size, Counts {})
   for number, extent in outline.extents {
-    invariant every earlier in outline.extents[..number] { earlier.end <= instructions.size }
     invariant every section, sum in whole {
       done = outline.extents[..number].filter(earlier => earlier.section == section)
       every part: Part {

@@ -49,10 +49,7 @@ spec fn steps_before(instructions: [Counts], end: Size, part: Part) -> Int {
 proof fn one_more_instruction(moves: [Move], at: Int, part: Part) {
   claim cost_before(moves, at + 1, part) == cost_before(moves, at, part) + cost_at(moves, at, part)
 
-  if moves.last() is some(move) {
-    one_more_instruction(moves[..moves.size - 1], at, part)
-    prove move.cost_before(at + 1, part) == move.cost_before(at, part) + move.cost_at(at, part)
-  }
+  if moves.last() is some(move) { one_more_instruction(moves[..moves.size - 1], at, part) }
 }
 
 proof fn instructions_add_up(instructions: [Counts], moves: [Move], end: Size, part: Part) {
